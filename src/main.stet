@@ -1,0 +1,45 @@
+// The command line. Only this module touches files, and the others work on text.
+import cli
+import io
+import system
+import ./problems { Invalid }
+import ./releases
+
+// Builds release notes and upgrade guides from DIR/releases.txt and DIR/fragments/*.md.
+type Command =
+  | check(dir: cli.File)  // look for mistakes in the files
+
+Command is cli.Cli
+
+// Some editors begin a file with a byte-order mark.
+fn read_text(path: Path) -> Text { io.read_text(path).trim_prefix("\u{feff}") }
+
+fn check(dir: Path) {
+  count = releases.parse(read_text("{dir}/{releases.file}")).all.size
+  Console.print("No mistakes in {count.with_noun("release", "releases")}.")
+}
+
+fn report(exit_code: u8, message: Str) -> u8 {
+  io.report(exit_code, "relnotes: {system.unquoted_line(message)}")
+}
+
+fn run(command: Command) {
+  match command {
+    :check(dir) => check(dir.path())
+  }
+}
+
+fn main() -> u8 {
+  command = cli.read<Command>("relnotes") catch e { return cli.report(e) }
+  run(command) catch failure {
+    match failure {
+      Invalid(invalid) => {
+        for problem in invalid.problems { _ = report(1, problem.describe()) }
+        return 1
+      }
+      io.Error(error) => return report(3, "{error.unquoted()}")
+    }
+  }
+
+  0
+}

@@ -1,0 +1,82 @@
+// Which release follows which. The file has a line for each: "1.0" for the first, and then lines
+// such as "1.1 follows 1.0". Where two releases follow the same one, the history branches.
+import ./problems { Invalid, Problem }
+
+pub const file = "releases.txt"
+
+pub type ReleaseId = Size  // A position in `Releases.all`.
+pub data Release { name: Text, parent: ReleaseId? }
+
+pub type Releases { pub readonly all: List<Release> = [], ids: Map<Text, ReleaseId> = Map() }
+  // A release comes after the one that it follows, so no release is its own ancestor.
+  claim every id, release in @all {
+    if release.parent is some(parent) { parent < id }
+  }
+
+type BadLine { message: Text }
+
+pub fn parse(text: Str) -> Releases {
+  var releases = Releases {}
+  for index, line in text.lines() {
+    words = line.cut('#').0.words().list()
+    if words.is_empty() { continue }
+
+    // Later lines depend on this one, so only the first mistake is worth reporting.
+    releases.add_line(words) catch e {
+      fail Invalid { problems: [Problem { file, line: index + 1, message: e.message }] }
+    }
+  }
+
+  if releases.all.is_empty() {
+    fail Invalid { problems: [Problem { file, message: "it lists no releases" }] }
+  }
+
+  releases
+}
+
+fn Releases.add_line(edit self, words: [Str]) {
+  match words {
+    [name] if @all.is_empty() => @add(name, none)
+    [name] => fail BadLine { message: "say which release {name} follows" }
+    [name, "follows", earlier] => {
+      parent = @find(earlier)
+        else fail BadLine { message: "{earlier} isn't listed above this line" }
+      @add(name, parent)
+    }
+    else => fail BadLine { message: "expected a line such as \"1.1 follows 1.0\"" }
+  }
+}
+
+fn Releases.add(edit self, name: Str, parent: ReleaseId?) {
+  require if parent is some(id) { id < @all.size }
+
+  if not is_name(name) {
+    fail BadLine { message: "a release's name is a letter or digit, and then those or . - _ +" }
+  }
+
+  if @ids.has(name) { fail BadLine { message: "{name} is listed twice" } }
+  @ids[name] = @all.size
+  @all.push(Release { name, parent })
+}
+
+// A name has to be safe as the name of a folder, and in a list with commas.
+fn is_name(name: Str) -> Bool {
+  first = name.get(0) else return false
+  (first.is_letter() or first.is_digit())
+    and name.bytes.all(c => c.is_letter() or c.is_digit() or c is '.' | '-' | '_' | '+')
+}
+
+pub fn Releases.find(self, name: Str) -> ReleaseId? { @ids.get(name) }
+
+pub fn Releases.name(self, id: ReleaseId) -> Str { @all[id].name }
+
+// Returns the releases that lead to this one, from the first release to this one itself.
+pub fn Releases.lineage(self, id: ReleaseId) -> List<ReleaseId> {
+  var lineage: List<ReleaseId> = [id], oldest = id
+  while @all[oldest].parent is some(parent) {
+    lineage.push(parent)
+    oldest = parent
+  }
+
+  lineage.reversed()
+}
