@@ -2,7 +2,9 @@
 import cli
 import io
 import system
+import ./fragments
 import ./problems { Invalid }
+import ./project { Project, SourceFile }
 import ./releases
 
 // Builds release notes and upgrade guides from DIR/releases.txt and DIR/fragments/*.md.
@@ -14,9 +16,19 @@ Command is cli.Cli
 // Some editors begin a file with a byte-order mark.
 fn read_text(path: Path) -> Text { io.read_text(path).trim_prefix("\u{feff}") }
 
+fn load(dir: Path) -> Project {
+  releases_text = read_text("{dir}/{releases.file}")
+  folder: Path = "{dir}/{fragments.folder}"
+  names = io.list_names(folder).filter(name => not name.starts_with("."))
+  files = names.map(name => SourceFile { name, text: read_text("{folder}/{name}") })
+  project.parse(releases_text, files)
+}
+
 fn check(dir: Path) {
-  count = releases.parse(read_text("{dir}/{releases.file}")).all.size
-  Console.print("No mistakes in {count.with_noun("release", "releases")}.")
+  loaded = load(dir)
+  release_count = loaded.releases.all.size.with_noun("release", "releases")
+  fragment_count = loaded.fragments.size.with_noun("fragment", "fragments")
+  Console.print("No mistakes in {release_count} and {fragment_count}.")
 }
 
 fn report(exit_code: u8, message: Str) -> u8 {

@@ -1,0 +1,126 @@
+// A fragment is the note for one change: some "key: value" lines, a blank line, and a description.
+import unicode
+import ./problems { Problem }
+
+pub const folder = "fragments"
+const extension = ".md"
+
+pub type Change =
+  | adds(name: Text)
+  | fixes(bug: Text)
+  | renames(old_name: Text, new_name: Text)
+  | removes(name: Text)
+
+pub data Fragment {
+  name: Text,  // Its file's name, without the extension.
+  change: Change,
+  releases: List<Text>,
+  description: Text = "",
+}
+
+type Field = adds | fixes | renames | removes | releases
+
+// The fields that have been read so far.
+type Header { change: Change? = none, releases: List<Text>? = none }
+
+type BadLine { message: Text }
+
+pub fn Fragment.problem(self, take message: Text) -> Problem {
+  Problem { file: "{folder}/{@name}{extension}", message }
+}
+
+// Fails with the first Problem in the file.
+pub fn parse(file_name: Str, text: Str) -> Fragment {
+  file = "{folder}/{file_name}"
+  name = file_name.strip_suffix(extension)
+    else fail Problem { file, message: "a fragment's name has to end in {extension}" }
+
+  lines = text.lines()
+  header_size = lines.find_where(line => line.is_blank()) else lines.size
+  var header = Header {}
+  for index, line in lines {
+    {
+      check_printable(line)
+      if index < header_size { header.add_line(line) } else { check_description(line) }
+    } catch e {
+      fail Problem { file, line: index + 1, message: e.message }
+    }
+  }
+
+  change = header.change
+    else fail Problem { file, message: "say what it adds, fixes, renames or removes" }
+  releases = header.releases else fail Problem {
+    file,
+    message: "it needs a \"releases:\" line, left empty if it's unreleased",
+  }
+
+  Fragment { name, change, releases, description: lines[header_size..].join("\n").trim() }
+}
+
+// A fragment's words are printed to a terminal, where a control character could hide a warning.
+fn check_printable(line: Str) {
+  if line.chars.any(c => c != '\t' and Int(c) is 0..=0x1f | 0x7f..=0x9f) {
+    fail BadLine { message: "the line has a control character" }
+  }
+}
+
+// A field that slipped below the blank line would otherwise pass as prose, and have no effect.
+fn check_description(line: Str) {
+  if parse_field(line) is some((field, _)) {
+    fail BadLine { message: "\"{field.name}:\" belongs above the first blank line" }
+  }
+}
+
+fn parse_field(line: Str) -> (Field, Str)? {
+  (key, value) = line.cut(':')
+  (try Field.from_name(key), unicode.trim(try value))
+}
+
+fn Header.add_line(edit self, line: Str) {
+  (field, value) = parse_field(line) else {
+    keys = Field.all.map(known => "{known.name}:").join(" ")
+    fail BadLine { message: "expected a blank line, or one of {keys}" }
+  }
+
+  if value.is_empty() and field != :releases {
+    fail BadLine { message: "\"{field.name}:\" has nothing after it" }
+  }
+
+  match field {
+    :adds => @set_change(:adds(parse_feature(value)))
+    :fixes => @set_change(:fixes(value))
+    :renames => @set_change(parse_rename(value))
+    :removes => @set_change(:removes(parse_feature(value)))
+    :releases => {
+      if @releases is not none { fail BadLine { message: "\"releases:\" is given twice" } }
+      @releases = value.replace(",", " ").words().map(word => copy word)
+    }
+  }
+}
+
+fn Header.set_change(edit self, take change: Change) {
+  if @change is not none {
+    fail BadLine { message: "a fragment describes only one change" }
+  }
+
+  @change = change
+}
+
+fn parse_rename(value: Str) -> Change {
+  (before, some(after)) = value.cut_text(" -> ")
+    else fail BadLine { message: "expected \"renames: OLD -> NEW\"" }
+
+  old_name = parse_feature(unicode.trim(before))
+  new_name = parse_feature(unicode.trim(after))
+  if old_name == new_name { fail BadLine { message: "the two names are the same" } }
+  :renames(old_name, new_name)
+}
+
+// A name is printed between backticks, and has to fit on either side of a rename's arrow.
+fn parse_feature(name: Str) -> Text {
+  if name.has('`') or name.words().has("->") {
+    fail BadLine { message: "a feature's name can't contain ` or a lone ->" }
+  }
+
+  name
+}

@@ -1,0 +1,47 @@
+fn refusal(text: Str) -> Text {
+  _ = parse("a.md", text) catch e { return e.describe().trim_prefix("fragments/a.md:").trim() }
+  "accepted"
+}
+
+fn change_in(line: Str) -> Change { parse("a.md", "{line}\nreleases:").change }
+
+test "a fragment has a header and a description" {
+  expect parse("crash.md", "fixes: #7\r\nreleases: 2.0, 1.0.1\r\n\r\nOne.\r\n\r\nTwo: more.\r\n")
+    == Fragment {
+      name: "crash",
+      change: :fixes("#7"),
+      releases: ["2.0", "1.0.1"],
+      description: "One.\n\nTwo: more.",
+    }
+
+  expect parse("a.md", "releases:\nadds: x").releases.is_empty()
+}
+
+test "each kind of change is read" {
+  expect change_in("adds:  dark mode ") == :adds("dark mode")
+  expect change_in("removes: io::read") == :removes("io::read")
+  expect change_in("renames: p->x  ->  p->y") == :renames("p->x", "p->y")
+}
+
+test "mistakes are refused with their line" {
+  expect refusal("") == "say what it adds, fixes, renames or removes"
+  expect refusal("adds: x") == "it needs a \"releases:\" line, left empty if it's unreleased"
+  expect refusal("adds:") == "1: \"adds:\" has nothing after it"
+  expect refusal("adds: x\nfixes: y") == "2: a fragment describes only one change"
+  expect refusal("releases:\nreleases: 1") == "2: \"releases:\" is given twice"
+  expect refusal("adds: x\nrelease: 1").starts_with("2: expected a blank line, or one of adds: ")
+  expect refusal("adds: x\n\nreleases: 1") == "3: \"releases:\" belongs above the first blank line"
+  expect refusal(each("renames: x", "renames: x -> ", "renames: -> y"))
+    == "1: expected \"renames: OLD -> NEW\""
+  expect refusal("renames: x -> x") == "1: the two names are the same"
+  expect refusal(each("adds: `x`", "renames: x -> y -> z"))
+    == "1: a feature's name can't contain ` or a lone ->"
+  expect refusal("adds: \u{1b}[8m") == "1: the line has a control character"
+  expect parse("a.txt", "adds: x\nreleases:") fails Problem { .. }
+}
+
+test "damaged text is read or refused, and never panics" (position: u8, inserted: Text) {
+  var text = "renames: a -> b\nreleases: 1, 2\n\nWords.\n"
+  text.insert(Int(position) % text.size, inserted)
+  _ = refusal(text)
+}
