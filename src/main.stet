@@ -3,8 +3,9 @@ import cli
 import io
 import system
 import ./fragments
+import ./history { History }
 import ./problems { Invalid }
-import ./project { Project, SourceFile }
+import ./project { SourceFile }
 import ./releases
 
 // Builds release notes and upgrade guides from DIR/releases.txt and DIR/fragments/*.md.
@@ -16,16 +17,16 @@ Command is cli.Cli
 // Some editors begin a file with a byte-order mark.
 fn read_text(path: Path) -> Text { io.read_text(path).trim_prefix("\u{feff}") }
 
-fn load(dir: Path) -> Project {
+fn load(dir: Path) -> History {
   releases_text = read_text("{dir}/{releases.file}")
   folder: Path = "{dir}/{fragments.folder}"
   names = io.list_names(folder).filter(name => not name.starts_with("."))
   files = names.map(name => SourceFile { name, text: read_text("{folder}/{name}") })
-  project.parse(releases_text, files)
+  History.new(project.parse(releases_text, files))
 }
 
 fn check(dir: Path) {
-  loaded = load(dir)
+  loaded = load(dir).project
   release_count = loaded.releases.all.size.with_noun("release", "releases")
   fragment_count = loaded.fragments.size.with_noun("fragment", "fragments")
   Console.print("No mistakes in {release_count} and {fragment_count}.")

@@ -80,3 +80,13 @@ pub fn Releases.lineage(self, id: ReleaseId) -> List<ReleaseId> {
 
   lineage.reversed()
 }
+
+// Returns, for each release, the ones that directly follow it.
+pub fn Releases.followers(self) -> List<List<ReleaseId>> {
+  var followers = List.filled(@all.size, List<ReleaseId>())
+  for id, release in @all {
+    if release.parent is some(parent) { followers[parent].push(id) }
+  }
+
+  followers
+}

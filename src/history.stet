@@ -1,0 +1,35 @@
+// A project whose fragments are known to fit together in every release.
+import ./project { Project }
+import ./releases { ReleaseId }
+import ./replay { State }
+
+pub type History { pub readonly project: Project }
+
+pub fn History.new(take project: Project) -> History {
+  replay_all(project, (_, _, _) => {})
+  History { project }
+}
+
+pub fn History.state_at(self, release: ReleaseId) -> State {
+  var state = State.new()
+  for ancestor in @project.releases.lineage(release) {
+    state.advance(@project, ancestor) catch _ { panic("History.new replayed every release") }
+  }
+
+  state
+}
+
+// Visits every release, in no set order, with the states before and after it. States are large, so
+// one is only kept while a release that follows it is still to be visited.
+pub fn replay_all(project: Project, visit: fn(ReleaseId, State, State)) {
+  var pending: List<(ReleaseId, Frozen<State>)> = [(0, Frozen.of(State.new()))]
+  followers = project.releases.followers()
+  while pending.pop() is some((release, before)) {
+    var after: State = copy before
+    after.advance(project, release)
+    visit(release, before, after)
+
+    frozen = Frozen.of(after)
+    for follower in followers[release] { pending.push((follower, frozen)) }
+  }
+}
