@@ -10,6 +10,7 @@ pub type Change =
   | fixes(bug: Text)
   | renames(old_name: Text, new_name: Text)
   | removes(name: Text)
+  | undoes(fragment: Text)
 
 pub data Fragment {
   name: Text,  // Its file's name, without the extension.
@@ -18,7 +19,7 @@ pub data Fragment {
   description: Text = "",
 }
 
-type Field = adds | fixes | renames | removes | releases
+type Field = adds | fixes | renames | removes | undoes | releases
 
 // The fields that have been read so far.
 type Header { change: Change? = none, releases: List<Text>? = none }
@@ -48,7 +49,7 @@ pub fn parse(file_name: Str, text: Str) -> Fragment {
   }
 
   change = header.change
-    else fail Problem { file, message: "say what it adds, fixes, renames or removes" }
+    else fail Problem { file, message: "say what it adds, fixes, renames, removes or undoes" }
   releases = header.releases else fail Problem {
     file,
     message: "it needs a \"releases:\" line, left empty if it's unreleased",
@@ -91,6 +92,7 @@ fn Header.add_line(edit self, line: Str) {
     :fixes => @set_change(:fixes(value))
     :renames => @set_change(parse_rename(value))
     :removes => @set_change(:removes(parse_feature(value)))
+    :undoes => @set_change(:undoes(value.trim_suffix(extension)))
     :releases => {
       if @releases is not none { fail BadLine { message: "\"releases:\" is given twice" } }
       @releases = value.replace(",", " ").words().map(word => copy word)

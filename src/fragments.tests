@@ -19,12 +19,13 @@ test "a fragment has a header and a description" {
 
 test "each kind of change is read" {
   expect change_in("adds:  dark mode ") == :adds("dark mode")
+  expect change_in(each("undoes: crash", "undoes: crash.md")) == :undoes("crash")
   expect change_in("removes: io::read") == :removes("io::read")
   expect change_in("renames: p->x  ->  p->y") == :renames("p->x", "p->y")
 }
 
 test "mistakes are refused with their line" {
-  expect refusal("") == "say what it adds, fixes, renames or removes"
+  expect refusal("") == "say what it adds, fixes, renames, removes or undoes"
   expect refusal("adds: x") == "it needs a \"releases:\" line, left empty if it's unreleased"
   expect refusal("adds:") == "1: \"adds:\" has nothing after it"
   expect refusal("adds: x\nfixes: y") == "2: a fragment describes only one change"

@@ -58,3 +58,75 @@ test "fragments that don't fit are refused, on any branch" {
   expect refusals(["fixes: #1; releases: 1", "fixes: #1; releases: 1.1"])
     == ["b.md: in 1.1, another fragment already fixes #1"]
 }
+
+test "each kind of change can be undone, and made again by undoing the undo" {
+  (change, changed) = each(
+    ("adds: y", "a=x b=y"),
+    ("renames: x -> y", "a=y"),
+    ("removes: x", ""),
+    ("fixes: #1", "#1 a=x"),
+  )
+  second = "{change}; releases: 2"
+  texts = [
+    "adds: x; releases: 1",
+    second[..],
+    "undoes: b; releases: 3",
+    "undoes: c; releases: 4",
+    "undoes: d; releases: 5",
+  ]
+  expect ["2", "3", "4", "5"].map(release => contents(texts, release))
+    == [changed, "a=x", changed, "a=x"]
+}
+
+test "an undone change lands again in a later release that it lists" {
+  texts = ["fixes: #1; releases: 1, 3", "undoes: a; releases: 2"]
+  expect contents(texts, "2") == "" and contents(texts, "3") == "#1"
+}
+
+test "an undo waits for its target in the same release" {
+  expect contents(["undoes: b; releases: 1", "adds: x; releases: 1"], "1") == ""
+  expect contents(["undoes: b; releases: 2 3", "adds: x; releases: 1 2 3"], "3") == ""
+}
+
+test "a renamed feature can be reverted, and comes back under its last name" {
+  texts = [
+    "adds: x; releases: 1",
+    "renames: x -> y; releases: 2",
+    "undoes: a; releases: 3",
+    "undoes: c; releases: 4",
+  ]
+  expect contents(texts, "3") == "" and contents(texts, "4") == "a=y"
+}
+
+test "an undo that makes no sense is refused" {
+  expect refusals(["undoes: z; releases: 1"]) == ["a.md: there's no fragment called z"]
+  expect refusals(["fixes: #1; releases: 2", "undoes: a; releases: 1.1"])
+    == ["b.md: in 1.1, a isn't there to undo"]
+  expect refusals(["undoes: a; releases: 1"]) == ["a.md: in 1, a isn't there to undo"]
+  expect refusals(["undoes: b; releases: 1", "undoes: a; releases:"])
+    == ["a.md: in 1, b isn't there to undo"]
+  expect refusals(["adds: x; releases: 1", "removes: x; releases: 2", "undoes: a; releases: 3"])
+    == ["c.md: in 3, the feature is already gone"]
+  expect refusals([
+    "adds: x; releases: 1",
+    "renames: x -> y; releases: 2",
+    "renames: y -> z; releases: 3",
+    "undoes: b; releases: 4",
+  ]) == ["d.md: in 4, `y` has since been renamed or removed"]
+  expect refusals([
+    "adds: x; releases: 1",
+    "removes: x; releases: 2",
+    "adds: x; releases: 3",
+    "undoes: b; releases: 4",
+  ]) == ["d.md: in 4, there's already a feature called `x`"]
+}
+
+test "listing a change again doesn't silently fail to bring it back" {
+  reason = "in 3, it can't be made a second time: undo what reversed it instead"
+  expect refusals(["adds: x; releases: 1, 3", "removes: x; releases: 2"]) == ["a.md: {reason}"]
+  expect refusals([
+    "adds: x; releases: 1",
+    "renames: x -> y; releases: 1, 3",
+    "renames: y -> x; releases: 2",
+  ]) == ["b.md: {reason}"]
+}

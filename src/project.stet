@@ -13,6 +13,9 @@ pub type Project {
 
   // For each release, the fragments that list it.
   pub readonly listed: List<List<FragmentId>>,
+
+  // For each fragment that undoes another, that other one.
+  pub readonly undo_targets: Map<FragmentId, FragmentId>,
 }
 
 // The order of `files` settles the order of the changes within a release.
@@ -22,9 +25,10 @@ pub fn parse(releases_text: Str, files: [SourceFile]) -> Project {
 
   var problems = List<Problem>()
   listed = list_by_release(tree, parsed, edit problems)
+  undo_targets = find_undo_targets(parsed, edit problems)
   if not problems.is_empty() { fail Invalid { problems } }
 
-  Project { releases: tree, fragments: parsed, listed }
+  Project { releases: tree, fragments: parsed, listed, undo_targets }
 }
 
 fn parse_fragments(files: [SourceFile]) -> List<Fragment> {
@@ -55,4 +59,22 @@ fn list_by_release(
   }
 
   listed
+}
+
+fn find_undo_targets(
+  parsed: [Fragment],
+  edit problems: List<Problem>,
+) -> Map<FragmentId, FragmentId> {
+  var ids = Map<Text, FragmentId>(), targets = Map<FragmentId, FragmentId>()
+  for id, fragment in parsed { ids[fragment.name] = id }
+  for id, fragment in parsed {
+    :undoes(name) = fragment.change else continue
+    if ids.get(name) is some(target) {
+      targets[id] = target
+    } else {
+      problems.push(fragment.problem("there's no fragment called {name}"))
+    }
+  }
+
+  targets
 }

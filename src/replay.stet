@@ -4,31 +4,40 @@ import ./project { FragmentId, Project }
 import ./releases { ReleaseId }
 import ./version { Conflict, FeatureId, Version }
 
-// What became of a change.
+// What became of a change, which is any fragment but an undo. An undo only switches a change off,
+// and an undo of that undo switches it on again.
 pub data Outcome {
+  is_in_effect: Bool,
   feature: FeatureId?,  // The one that it added, renamed or removed.
-  position: Size,       // Changes that were made later have higher positions.
+  cause: FragmentId,    // The fragment that last switched it: itself, or an undo.
+  release: ReleaseId,   // Where that happened.
+  position: Size,       // Changes that were switched later have higher positions.
 }
 
 // A version, and how it came about.
 pub type State {
   pub readonly version: Version = Version.new(),
   pub readonly outcomes: Map<FragmentId, Outcome> = Map(),
+  undos: Set<FragmentId> = Set(),
   next_position: Size = 0,
 }
 
 // The state before the first release.
 pub fn State.new() -> State { State {} }
 
+fn State.is_in_effect(self, change: FragmentId) -> Bool {
+  @outcomes.get(change) is some(outcome) and outcome.is_in_effect
+}
+
 // Applies the release's fragments in order. One that doesn't fit yet, such as a rename of a feature
 // that a later fragment adds, is tried again after the others.
 pub fn State.advance(edit self, project: Project, release: ReleaseId) {
-  var waiting = Set.of(project.listed[release].filter(id => not @outcomes.has(id)))
+  var waiting = Set.of(project.listed[release].filter(id => not @inherits(project, id)))
   while not waiting.is_empty() {
     round = waiting.keys().sorted()
     var problems = List<Problem>()
     for id in round {
-      @make(project, id) catch conflict {
+      @apply(project, id, release, waiting) catch conflict {
         message = "in {project.releases.name(release)}, {conflict.reason}"
         problems.push(project.fragments[id].problem(message))
         continue
@@ -41,29 +50,100 @@ pub fn State.advance(edit self, project: Project, release: ReleaseId) {
   }
 }
 
-// A change that conflicts leaves the state as it was, so it can be tried again.
-fn State.make(edit self, project: Project, id: FragmentId) {
-  var feature: FeatureId? = none
-  match project.fragments[id].change {
-    :adds(name) => {
-      @version.set_name(id, name)
-      feature = id
-    }
-    :renames(old_name, new_name) => {
-      renamed = @find_feature(old_name)
-      @version.set_name(renamed, new_name)
-      feature = renamed
-    }
-    :removes(name) => {
-      removed = @find_feature(name)
-      @version.remove(removed)
-      feature = removed
-    }
-    :fixes(bug) => @version.fix(bug, id)
+// Listing a release that inherits the change anyway does nothing. That doesn't go for a change that
+// a removal or a rename has since reversed, where the maintainer may expect it to be made again.
+fn State.inherits(self, project: Project, id: FragmentId) -> Bool {
+  @is_in_effect(id) and match project.fragments[id].change {
+    :adds(_) => @version.names.has(id)
+    :renames(old_name, _) => @version.feature_called(old_name) != @outcomes[id].feature
+    :removes(_) | :fixes(_) | :undoes(_) => true
+  }
+}
+
+// A fragment that conflicts leaves the state as it was, so it can be tried again.
+fn State.apply(
+  edit self,
+  project: Project,
+  id: FragmentId,
+  release: ReleaseId,
+  waiting: Set<FragmentId>,
+) {
+  if @is_in_effect(id) {
+    fail Conflict { reason: "it can't be made a second time: undo what reversed it instead" }
   }
 
-  @outcomes[id] = Outcome { feature, position: @next_position }
-  @next_position += 1
+  if project.undo_targets.get(id) is some(target) {
+    if waiting.has(target) or not (@outcomes.has(target) or @undos.has(target)) {
+      fail Conflict { reason: "{project.fragments[target].name} isn't there to undo" }
+    }
+  }
+
+  // Each undo here was applied after its target, so they can't form a cycle.
+  var change = id, is_in_effect = true
+  while project.undo_targets.get(change) is some(target) {
+    change = target
+    is_in_effect = not is_in_effect
+  }
+
+  if is_in_effect != @is_in_effect(change) {
+    feature = if is_in_effect { @make(project, change) } else { @unmake(project, change) }
+    @outcomes[change] = Outcome {
+      is_in_effect,
+      feature,
+      cause: id,
+      release,
+      position: @next_position,
+    }
+
+    @next_position += 1
+  }
+
+  if change != id { @undos.add(id) }
+}
+
+// Returns the feature that was added, renamed or removed.
+fn State.make(edit self, project: Project, change: FragmentId) -> FeatureId? {
+  match project.fragments[change].change {
+    :adds(name) => {
+      if @outcomes.has(change) { @version.restore(change) } else { @version.set_name(change, name) }
+      change
+    }
+    :renames(old_name, new_name) => {
+      feature = @find_feature(old_name)
+      @version.set_name(feature, new_name)
+      feature
+    }
+    :removes(name) => {
+      feature = @find_feature(name)
+      @version.remove(feature)
+      feature
+    }
+    :fixes(bug) => {
+      @version.fix(bug, change)
+      none
+    }
+    :undoes(_) => panic("an undo isn't a change")
+  }
+}
+
+// Reverses a change that's in effect, and returns the same feature as `make` did.
+fn State.unmake(edit self, project: Project, change: FragmentId) -> FeatureId? {
+  changed = @outcomes[change].feature
+  match (project.fragments[change].change, changed) {
+    (:adds(_), some(feature)) => @version.remove(feature)
+    (:renames(old_name, new_name), some(feature)) => {
+      if @version.feature_called(new_name) != feature {
+        fail Conflict { reason: "`{new_name}` has since been renamed or removed" }
+      }
+
+      @version.set_name(feature, old_name)
+    }
+    (:removes(_), some(feature)) => @version.restore(feature)
+    (:fixes(bug), none) => @version.unfix(bug)
+    else => panic("`make` returns a feature for every change but a fix")
+  }
+
+  changed
 }
 
 fn State.find_feature(self, name: Str) -> FeatureId {

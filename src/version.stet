@@ -13,6 +13,9 @@ pub type Version {
 
   // The last feature to have had each name, even if it has since lost it.
   holders: Map<Text, FeatureId> = Map(),
+
+  // What each feature was called when it was last removed.
+  final_names: Map<FeatureId, Text> = Map(),
 }
   // A name leads back to its feature, so no two features share one.
   claim every feature, name in @names { @holders.get(name) == feature }
@@ -39,7 +42,16 @@ pub fn Version.set_name(edit self, feature: FeatureId, name: Str) {
   @holders[name] = feature
 }
 
-pub fn Version.remove(edit self, feature: FeatureId) { _ = @names.swap_remove(feature) }
+pub fn Version.remove(edit self, feature: FeatureId) {
+  name = @names.swap_remove(feature) else fail Conflict { reason: "the feature is already gone" }
+  @final_names[feature] = name
+}
+
+// Brings back a feature that was removed, under the name that it had then.
+pub fn Version.restore(edit self, feature: FeatureId) {
+  name = @final_names.get(feature) else panic("only a removed feature is restored")
+  @set_name(feature, name)
+}
 
 // A bug has one fix at a time. If it could have two, losing one of them would go unreported.
 pub fn Version.fix(edit self, bug: Str, fragment: FragmentId) {
@@ -49,3 +61,5 @@ pub fn Version.fix(edit self, bug: Str, fragment: FragmentId) {
 
   @fixes[bug] = fragment
 }
+
+pub fn Version.unfix(edit self, bug: Str) { _ = @fixes.swap_remove(bug) }
