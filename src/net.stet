@@ -1,0 +1,43 @@
+// The net change between two versions. It depends only on what each one has, and not on the
+// releases between them, so it's the same across branches and backward.
+import ./version { FeatureId, Version }
+
+pub type Difference =
+  | lost(bug: Text)
+  | removed(feature: FeatureId, name: Text)
+  | renamed(feature: FeatureId, old_name: Text, new_name: Text)
+  | added(feature: FeatureId, name: Text)
+  | fixed(bug: Text)
+
+pub fn Difference.feature(self) -> FeatureId? {
+  match self {
+    :removed(feature, _) | :renamed(feature, _, _) | :added(feature, _) => feature
+    :lost(_) | :fixed(_) => none
+  }
+}
+
+pub fn between(start: Version, target: Version) -> Set<Difference> {
+  var differences = Set<Difference>()
+  for feature, old_name in start.names {
+    match target.names.get(feature) {
+      none => differences.add(:removed(feature, old_name))
+      some(new_name) => if new_name != old_name {
+        differences.add(:renamed(feature, old_name, new_name))
+      }
+    }
+  }
+
+  for feature, name in target.names {
+    if not start.names.has(feature) { differences.add(:added(feature, name)) }
+  }
+
+  for bug, _ in start.fixes {
+    if not target.fixes.has(bug) { differences.add(:lost(bug)) }
+  }
+
+  for bug, _ in target.fixes {
+    if not start.fixes.has(bug) { differences.add(:fixed(bug)) }
+  }
+
+  differences
+}
