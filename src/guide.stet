@@ -1,0 +1,125 @@
+// What to tell someone who moves from one version to another: the net change, in the words of the
+// fragments that account for it. A release's notes are the guide from the release that it follows.
+import ./net { Difference }
+import ./project { FragmentId, Project }
+import ./replay { Outcome, State }
+import ./version { FeatureId }
+
+pub data Entry { difference: Difference, paragraphs: List<Text> }
+pub data Guide { entries: List<Entry> }
+
+type Move { project: read Project, start: read State, target: read State }
+
+// What a change or a difference is about. A change accounts for the difference with its subject.
+type Subject = presence(FeatureId) | name(FeatureId) | bug(Text)
+
+// A change that the move switches on or off, with its outcome in the target.
+type Switch { change: FragmentId, outcome: Outcome }
+
+pub fn between(project: Project, start: State, target: State) -> Guide {
+  move = Move { project, start, target }
+  differences = net.between(start.version, target.version)
+  Guide { entries: move.entries(differences, move.switches()) }
+}
+
+// Returns the switches in the order in which the target's history made them.
+fn Move.switches(self) -> List<Switch> {
+  var switches = List<Switch>()
+  for change, outcome in @target.outcomes {
+    if outcome.is_in_effect != @start_has(change, outcome) {
+      switches.push(Switch { change, outcome })
+    }
+  }
+
+  switches.sorted_by(switch => switch.outcome.position)
+}
+
+fn Move.start_has(self, change: FragmentId, outcome: Outcome) -> Bool {
+  if @start.outcomes.get(change) is some(earlier) {
+    return earlier.is_in_effect and earlier.feature == outcome.feature
+  }
+
+  // The undo of a fix also concerns those who lose a backport that has a fragment of its own.
+  @project.fragments[change].change is :fixes(bug)
+    and @start.version.fixes.has(bug)
+    and not @target.version.fixes.has(bug)
+}
+
+fn Move.subject(self, switch: Switch) -> Subject {
+  match (@project.fragments[switch.change].change, switch.outcome.feature) {
+    (:adds(_) | :removes(_), some(feature)) => :presence(feature)
+    (:renames(_, _), some(feature)) => :name(feature)
+    (:fixes(bug), _) => :bug(bug)
+    else => panic("every change but a fix has a feature")
+  }
+}
+
+fn subject_of(difference: Difference) -> Subject {
+  match difference {
+    :added(feature, _) | :removed(feature, _) => :presence(feature)
+    :renamed(feature, _, _) => :name(feature)
+    :lost(bug) | :fixed(bug) => :bug(bug)
+  }
+}
+
+fn Move.entries(self, differences: Set<Difference>, switches: [Switch]) -> List<Entry> {
+  by_subject = switches.group_by(switch => @subject(switch))
+  differences.keys().sorted_by(difference => @position(difference)).map(difference => Entry {
+    difference,
+    paragraphs: @explain(difference, by_subject.get(subject_of(difference)) else []),
+  })
+}
+
+// Within a section, the oldest feature or fix comes first.
+fn Move.position(self, difference: Difference) -> Size {
+  match difference {
+    :lost(bug) => @start.outcomes[@start.version.fixes[bug]].position
+    :fixed(bug) => @target.outcomes[@target.version.fixes[bug]].position
+    :removed(feature, _) => @start.outcomes[feature].position
+    :added(feature, _) | :renamed(feature, _, _) => @target.outcomes[feature].position
+  }
+}
+
+fn Move.explain(self, difference: Difference, switches: [Switch]) -> List<Text> {
+  reasons = switches.flat_map(switch => @reasons(switch))
+  paragraphs: List<Text> = match difference {
+    :lost(bug) => {
+      fix = @start.version.fixes[bug]
+      [@description(fix)] + if switches.is_empty() { [@not_carried(fix)] } else { reasons }
+    }
+    :removed(feature, _) => if switches.is_empty() { [@not_carried(feature)] } else { reasons }
+
+    // The descriptions in a chain are about names that the reader never sees.
+    :renamed(_, _, _) => if switches.size == 1 { reasons } else { [] }
+    :added(feature, _) => {
+      is_described = switches.any(switch => switch.change == feature)
+      if is_described { reasons } else { [@description(feature)] + reasons }
+    }
+    :fixed(_) => reasons
+  }
+
+  paragraphs.filter(paragraph => not paragraph.is_empty())
+}
+
+fn Move.reasons(self, switch: Switch) -> List<Text> {
+  Switch { change, outcome } = switch
+  release = @project.releases.name(outcome.release)
+  if not outcome.is_in_effect {
+    verb = if @project.fragments[change].change is :removes(_) { "Restored" } else { "Reverted" }
+    return ["{verb} in {release}.", @description(outcome.cause)]
+  }
+
+  // That a change was undone and made again is only news to someone who saw it undone.
+  if outcome.cause != change and @start.outcomes.has(change) {
+    return [@description(change), @description(outcome.cause)]
+  }
+
+  [@description(change)]
+}
+
+fn Move.not_carried(self, change: FragmentId) -> Text {
+  release = @project.releases.name(@start.outcomes[change].release)
+  "It came in {release}, and never reached the version that you're moving to."
+}
+
+fn Move.description(self, fragment: FragmentId) -> Text { @project.fragments[fragment].description }

@@ -1,0 +1,89 @@
+import ./history { History }
+import ./samples { sample }
+
+fn guide_for(texts: [Str], from: Str, to: Str) -> Guide {
+  history = History.new(sample(texts))
+  (some(start), some(target)) = (
+    history.project.releases.find(from),
+    history.project.releases.find(to),
+  ) else panic("no such release")
+  between(history.project, history.state_at(start), history.state_at(target))
+}
+
+// Writes each entry on a line, with a slash before each of its paragraphs.
+fn entries(texts: [Str], from: Str, to: Str) -> List<Text> {
+  guide_for(texts, from, to).entries.map(entry => {
+    heading = match entry.difference {
+      :lost(bug) => "lost {bug}"
+      :removed(_, name) => "removed {name}"
+      :renamed(_, old_name, new_name) => "renamed {old_name} {new_name}"
+      :added(_, name) => "added {name}"
+      :fixed(bug) => "fixed {bug}"
+    }
+
+    ([heading] + entry.paragraphs).join(" / ")
+  })
+}
+
+const not_carried = "It came in 1.1, and never reached the version that you're moving to."
+
+test "a backported fix isn't announced again, and is lost until the main line has it" {
+  shared = ["fixes: #1; releases: 1.1, 3; ; Fix."]
+  separate = ["fixes: #1; releases: 1.1; ; Fix.", "fixes: #1; releases: 3; ; Fix."]
+  texts = if each(true, false) { shared[..] } else { separate[..] }
+  expect entries(texts, "1", "3") == ["fixed #1 / Fix."]
+  expect entries(texts, "1.2", "3") == []
+  expect entries(texts, "1.2", "2") == ["lost #1 / Fix. / {not_carried}"]
+}
+
+test "a fix that was reverted is lost, with the reason" {
+  texts = [
+    "fixes: #1; releases: 2; ; Fix.",
+    "undoes: a; releases: 3; ; Slow.",
+    "fixes: #1; releases: 1.1; ; Backport.",
+    "fixes: #1; releases: 4; ; Better.",
+  ]
+  expect entries(texts, "2", "3") == ["lost #1 / Fix. / Reverted in 3. / Slow."]
+  expect entries(texts, "1.1", "3") == ["lost #1 / Backport. / Reverted in 3. / Slow."]
+  expect entries(texts, "1", "3") == [] and entries(texts, "2", "4") == []
+  expect entries(texts, "1", "4") == ["fixed #1 / Better."]
+}
+
+test "renames fold together, and work that came and went is dropped" {
+  texts = [
+    "adds: x; releases: 2; ; New.",
+    "renames: x -> y; releases: 3; ; To y.",
+    "renames: y -> z; releases: 4; ; From y.",
+    "removes: z; releases: 5; ; Unused.",
+  ]
+  expect entries(texts, "2", "3") == ["renamed x y / To y."]
+  expect entries(texts, "2", "4") == ["renamed x z"]
+  expect entries(texts, "4", "2") == ["renamed z x"]
+  expect entries(texts, "1", "4") == ["added z / New."]
+  expect entries(texts, "2", "5") == ["removed x / Unused."]
+  expect entries(texts, "1", "5") == []
+}
+
+test "a feature that's only on the starting branch is removed" {
+  expect entries(["adds: x; releases: 1.1"], "1.2", "2") == ["removed x / {not_carried}"]
+}
+
+test "an undo is only explained to those whom it affects" {
+  redone = [
+    "adds: x; releases: 2; ; New.",
+    "undoes: a; releases: 3; ; Broken.",
+    "undoes: b; releases: 4; ; Back.",
+  ]
+  expect entries(redone, "2", "3") == ["removed x / Reverted in 3. / Broken."]
+  expect entries(redone, "3", "4") == ["added x / New. / Back."]
+  expect entries(redone, "1", "4") == ["added x / New."]
+  expect entries(redone, "2", "4") == []
+
+  restored = [
+    "adds: x; releases: 1; ; New.",
+    "removes: x; releases: 2",
+    "undoes: b; releases: 3; ; Missed.",
+  ]
+  expect entries(restored, "2", "3") == ["added x / New. / Restored in 3. / Missed."]
+  expect entries(restored, "1", "3") == []
+}
