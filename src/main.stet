@@ -2,17 +2,22 @@
 import cli
 import io
 import system
+import ./documents
 import ./fragments
 import ./history { History }
 import ./problems { Invalid }
 import ./project { SourceFile }
-import ./releases
+import ./releases { ReleaseId }
 
 // Builds release notes and upgrade guides from DIR/releases.txt and DIR/fragments/*.md.
 type Command =
-  | check(dir: cli.File)  // look for mistakes in the files
+  | guide(dir: cli.File, from: Text, to: Text)  // print the guide between two versions
+  | check(dir: cli.File)                        // look for mistakes in the files
 
 Command is cli.Cli
+
+// A command line that can be read, but asks for something impossible.
+type BadRequest { message: Text }
 
 // Some editors begin a file with a byte-order mark.
 fn read_text(path: Path) -> Text { io.read_text(path).trim_prefix("\u{feff}") }
@@ -25,6 +30,15 @@ fn load(dir: Path) -> History {
   History.new(project.parse(releases_text, files))
 }
 
+fn find_release(history: History, name: Str) -> ReleaseId {
+  history.project.releases.find(name)
+    else fail BadRequest { message: "{name} isn't in {releases.file}" }
+}
+
+fn guide(history: History, from: Str, to: Str) -> Text {
+  documents.upgrade_guide(history, find_release(history, from), find_release(history, to))
+}
+
 fn check(dir: Path) {
   loaded = load(dir).project
   release_count = loaded.releases.all.size.with_noun("release", "releases")
@@ -32,12 +46,15 @@ fn check(dir: Path) {
   Console.print("No mistakes in {release_count} and {fragment_count}.")
 }
 
+fn print(text: Str) { io.with_stdout(add => add(text)) }
+
 fn report(exit_code: u8, message: Str) -> u8 {
   io.report(exit_code, "relnotes: {system.unquoted_line(message)}")
 }
 
 fn run(command: Command) {
   match command {
+    :guide(dir, from, to) => print(guide(load(dir.path()), from, to))
     :check(dir) => check(dir.path())
   }
 }
@@ -50,6 +67,7 @@ fn main() -> u8 {
         for problem in invalid.problems { _ = report(1, problem.describe()) }
         return 1
       }
+      BadRequest(request) => return report(2, request.message)
       io.Error(error) => return report(3, "{error.unquoted()}")
     }
   }

@@ -27,3 +27,30 @@ test "check reports each kind of failure with its own exit code" with scenarios 
     }
   })
 }
+
+test "guide prints the net change in any direction" with scenarios {
+  with_project(() => {
+    expect run_command("guide p 1.0 2.0")
+      == CommandResult { stdout: "# Upgrading from 1.0 to 2.0\n\n## Added\n\n- `export`\n" }
+    expect run_command("guide p 2.0 2.0").stdout == "# Upgrading from 2.0 to 2.0\n\nNo changes.\n"
+    expect run_command("guide p 2.0 1.0").stdout
+      .starts_with("# Downgrading from 2.0 to 1.0\n\n## Removed\n\n- `export`")
+    expect run_command("guide p 1.0.1 2.0").stdout == """
+      # Moving from 1.0.1 to 2.0
+
+      These versions are on different branches, which parted after 1.0.
+
+      ## Warning: fixes that you lose
+
+      - **#1**: No crash.
+        It came in 1.0.1, and never reached the version that you're moving to.
+
+      ## Added
+
+      - `export`
+
+      """
+    expect run_command("guide p 1.0 3.0")
+      == CommandResult { exit_code: 2, stderr: "relnotes: 3.0 isn't in releases.txt\n" }
+  })
+}

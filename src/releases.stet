@@ -90,3 +90,9 @@ pub fn Releases.followers(self) -> List<List<ReleaseId>> {
 
   followers
 }
+
+// Returns the latest release that's in the lineage of both.
+pub fn Releases.common_ancestor(self, first: ReleaseId, second: ReleaseId) -> ReleaseId {
+  shared = Set.of(@lineage(first)).intersection(Set.of(@lineage(second)))
+  shared.keys().max() else panic("every lineage starts at the first release")
+}

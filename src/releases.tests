@@ -13,6 +13,7 @@ test "a maintenance branch has its own lineage" {
   expect releases.lineage(0) == [0]
   expect releases.lineage(2) == [0, 2]
   expect releases.lineage(3) == [0, 1, 3]
+  expect releases.common_ancestor(2, 3) == 0 and releases.common_ancestor(3, 1) == 1
 }
 
 test "a history has one start and no cycles" {
