@@ -1,8 +1,9 @@
 // The finished documents, with their titles.
-import ./guide
+import ./guide { Guide }
 import ./history { History }
 import ./markdown
 import ./releases { ReleaseId, Releases }
+import ./replay { State }
 
 pub fn upgrade_guide(history: History, from: ReleaseId, to: ReleaseId) -> Text {
   changes = guide.between(history.project, history.state_at(from), history.state_at(to))
@@ -17,4 +18,42 @@ fn guide_title(releases: Releases, from: ReleaseId, to: ReleaseId) -> Text {
 
   markdown.heading(1, "Moving {span}")
     + "\nThese versions are on different branches, which parted after {releases.name(fork)}.\n"
+}
+
+pub fn release_notes(history: History, release: ReleaseId) -> Text {
+  releases = history.project.releases
+  before = releases.all[release].parent.map(parent => history.state_at(parent)) else State.new()
+  notes_text(
+    releases,
+    release,
+    guide.between(history.project, before, history.state_at(release)),
+    1,
+  )
+}
+
+pub data AllNotes {
+  changelog: Text,  // Every release's notes, starting with the last one that's listed.
+  by_release: List<Text>,
+}
+
+pub fn all_notes(history: History) -> AllNotes {
+  releases = history.project.releases
+  var chapters = List<Text>.filled(releases.all.size, "")
+  var by_release = List<Text>.filled(releases.all.size, "")
+  history.each_release((release, before, after) => {
+    changes = guide.between(history.project, before, after)
+    chapters[release] = notes_text(releases, release, changes, 2)
+    by_release[release] = notes_text(releases, release, changes, 1)
+  })
+
+  AllNotes {
+    changelog: "{markdown.heading(1, "Release notes")}\n{chapters.reversed().join("\n")}",
+    by_release,
+  }
+}
+
+fn notes_text(releases: Releases, release: ReleaseId, changes: Guide, level: Size) -> Text {
+  var text = markdown.heading(level, releases.name(release))
+  if releases.all[release].parent is some(parent) { text += "\nFollows {releases.name(parent)}.\n" }
+  text + markdown.sections(changes, level + 1)
 }

@@ -19,9 +19,13 @@ pub fn History.state_at(self, release: ReleaseId) -> State {
   state
 }
 
-// Visits every release, in no set order, with the states before and after it. States are large, so
-// one is only kept while a release that follows it is still to be visited.
-pub fn replay_all(project: Project, visit: fn(ReleaseId, State, State)) {
+// Visits every release, in no set order, with the states before and after it.
+pub fn History.each_release(self, visit: fn(ReleaseId, State, State)) {
+  replay_all(@project, visit) catch _ { panic("History.new replayed every release") }
+}
+
+// States are large, so one is only kept while a release that follows it is still to be visited.
+fn replay_all(project: Project, visit: fn(ReleaseId, State, State)) {
   var pending: List<(ReleaseId, Frozen<State>)> = [(0, Frozen.of(State.new()))]
   followers = project.releases.followers()
   while pending.pop() is some((release, before)) {

@@ -11,6 +11,7 @@ import ./releases { ReleaseId }
 
 // Builds release notes and upgrade guides from DIR/releases.txt and DIR/fragments/*.md.
 type Command =
+  | notes(dir: cli.File, version: Text?)        // print the notes of one release, or of all
   | guide(dir: cli.File, from: Text, to: Text)  // print the guide between two versions
   | check(dir: cli.File)                        // look for mistakes in the files
 
@@ -35,6 +36,11 @@ fn find_release(history: History, name: Str) -> ReleaseId {
     else fail BadRequest { message: "{name} isn't in {releases.file}" }
 }
 
+fn notes(history: History, version: Text?) -> Text {
+  name = version else return documents.all_notes(history).changelog
+  documents.release_notes(history, find_release(history, name))
+}
+
 fn guide(history: History, from: Str, to: Str) -> Text {
   documents.upgrade_guide(history, find_release(history, from), find_release(history, to))
 }
@@ -54,6 +60,7 @@ fn report(exit_code: u8, message: Str) -> u8 {
 
 fn run(command: Command) {
   match command {
+    :notes(dir, version) => print(notes(load(dir.path()), version))
     :guide(dir, from, to) => print(guide(load(dir.path()), from, to))
     :check(dir) => check(dir.path())
   }

@@ -54,3 +54,36 @@ test "guide prints the net change in any direction" with scenarios {
       == CommandResult { exit_code: 2, stderr: "relnotes: 3.0 isn't in releases.txt\n" }
   })
 }
+
+test "notes prints one release, or all of them" with scenarios {
+  with_project(() => {
+    expect run_command("notes p 2.0")
+      == CommandResult { stdout: "# 2.0\n\nFollows 1.0.\n\n## Added\n\n- `export`\n" }
+    expect run_command("notes p 1.0").stdout == "# 1.0\n\nNo changes.\n"
+    expect run_command("notes p 3.0").exit_code == 2
+    expect run_command("notes p").stdout == """
+      # Release notes
+
+      ## 2.0
+
+      Follows 1.0.
+
+      ### Added
+
+      - `export`
+
+      ## 1.0.1
+
+      Follows 1.0.
+
+      ### Fixed
+
+      - **#1**: No crash.
+
+      ## 1.0
+
+      No changes.
+
+      """
+  })
+}
