@@ -6,7 +6,7 @@ import ./releases { ReleaseId, Releases }
 import ./replay { State }
 
 pub fn upgrade_guide(history: History, from: ReleaseId, to: ReleaseId) -> Text {
-  changes = guide.between(history.project, history.state_at(from), history.state_at(to))
+  changes = guide.between(history, history.state_at(from), history.state_at(to))
   guide_title(history.project.releases, from, to) + markdown.sections(changes, 2)
 }
 
@@ -23,12 +23,7 @@ fn guide_title(releases: Releases, from: ReleaseId, to: ReleaseId) -> Text {
 pub fn release_notes(history: History, release: ReleaseId) -> Text {
   releases = history.project.releases
   before = releases.all[release].parent.map(parent => history.state_at(parent)) else State.new()
-  notes_text(
-    releases,
-    release,
-    guide.between(history.project, before, history.state_at(release)),
-    1,
-  )
+  notes_text(releases, release, guide.between(history, before, history.state_at(release)), 1)
 }
 
 pub data AllNotes {
@@ -41,7 +36,7 @@ pub fn all_notes(history: History) -> AllNotes {
   var chapters = List<Text>.filled(releases.all.size, "")
   var by_release = List<Text>.filled(releases.all.size, "")
   history.each_release((release, before, after) => {
-    changes = guide.between(history.project, before, after)
+    changes = guide.between(history, before, after)
     chapters[release] = notes_text(releases, release, changes, 2)
     by_release[release] = notes_text(releases, release, changes, 1)
   })

@@ -16,13 +16,22 @@ pub data Fragment {
   name: Text,  // Its file's name, without the extension.
   change: Change,
   releases: List<Text>,
+  scope: Text? = none,  // The feature that a fix mends.
   description: Text = "",
 }
 
-type Field = adds | fixes | renames | removes | undoes | releases
+table Field | key: Str {
+  adds      | "adds"
+  fixes     | "fixes"
+  renames   | "renames"
+  removes   | "removes"
+  undoes    | "undoes"
+  scope     | "in"
+  releases  | "releases"
+}
 
 // The fields that have been read so far.
-type Header { change: Change? = none, releases: List<Text>? = none }
+type Header { change: Change? = none, releases: List<Text>? = none, scope: Text? = none }
 
 type BadLine { message: Text }
 
@@ -55,7 +64,12 @@ pub fn parse(file_name: Str, text: Str) -> Fragment {
     message: "it needs a \"releases:\" line, left empty if it's unreleased",
   }
 
-  Fragment { name, change, releases, description: lines[header_size..].join("\n").trim() }
+  if header.scope is not none and change is not :fixes(_) {
+    fail Problem { file, message: "only a fix can have an \"in:\" line" }
+  }
+
+  description = copy lines[header_size..].join("\n").trim()
+  Fragment { name, change, releases, scope: header.scope, description }
 }
 
 // A fragment's words are printed to a terminal, where a control character could hide a warning.
@@ -68,23 +82,23 @@ fn check_printable(line: Str) {
 // A field that slipped below the blank line would otherwise pass as prose, and have no effect.
 fn check_description(line: Str) {
   if parse_field(line) is some((field, _)) {
-    fail BadLine { message: "\"{field.name}:\" belongs above the first blank line" }
+    fail BadLine { message: "\"{field.key}:\" belongs above the first blank line" }
   }
 }
 
 fn parse_field(line: Str) -> (Field, Str)? {
   (key, value) = line.cut(':')
-  (try Field.from_name(key), unicode.trim(try value))
+  (try Field.all.first_where(field => field.key == key), unicode.trim(try value))
 }
 
 fn Header.add_line(edit self, line: Str) {
   (field, value) = parse_field(line) else {
-    keys = Field.all.map(known => "{known.name}:").join(" ")
+    keys = Field.all.map(known => "{known.key}:").join(" ")
     fail BadLine { message: "expected a blank line, or one of {keys}" }
   }
 
   if value.is_empty() and field != :releases {
-    fail BadLine { message: "\"{field.name}:\" has nothing after it" }
+    fail BadLine { message: "\"{field.key}:\" has nothing after it" }
   }
 
   match field {
@@ -93,6 +107,10 @@ fn Header.add_line(edit self, line: Str) {
     :renames => @set_change(parse_rename(value))
     :removes => @set_change(:removes(parse_feature(value)))
     :undoes => @set_change(:undoes(value.trim_suffix(extension)))
+    :scope => {
+      if @scope is not none { fail BadLine { message: "\"in:\" is given twice" } }
+      @scope = parse_feature(value)
+    }
     :releases => {
       if @releases is not none { fail BadLine { message: "\"releases:\" is given twice" } }
       @releases = value.replace(",", " ").words().map(word => copy word)

@@ -27,6 +27,8 @@ test "each kind of change is read" {
 test "mistakes are refused with their line" {
   expect refusal("") == "say what it adds, fixes, renames, removes or undoes"
   expect refusal("adds: x") == "it needs a \"releases:\" line, left empty if it's unreleased"
+  expect refusal("adds: x\nin: y\nreleases:") == "only a fix can have an \"in:\" line"
+  expect refusal("in: x\nin: y") == "2: \"in:\" is given twice"
   expect refusal("adds:") == "1: \"adds:\" has nothing after it"
   expect refusal("adds: x\nfixes: y") == "2: a fragment describes only one change"
   expect refusal("releases:\nreleases: 1") == "2: \"releases:\" is given twice"

@@ -1,5 +1,6 @@
 // What to tell someone who moves from one version to another: the net change, in the words of the
 // fragments that account for it. A release's notes are the guide from the release that it follows.
+import ./history { History }
 import ./net { Difference }
 import ./project { FragmentId, Project }
 import ./replay { Outcome, State }
@@ -16,9 +17,9 @@ type Subject = presence(FeatureId) | name(FeatureId) | bug(Text)
 // A change that the move switches on or off, with its outcome in the target.
 type Switch { change: FragmentId, outcome: Outcome }
 
-pub fn between(project: Project, start: State, target: State) -> Guide {
-  move = Move { project, start, target }
-  differences = net.between(start.version, target.version)
+pub fn between(history: History, start: State, target: State) -> Guide {
+  move = Move { project: history.project, start, target }
+  differences = net.between(start.version, target.version, history.scopes)
   Guide { entries: move.entries(differences, move.switches()) }
 }
 

@@ -7,7 +7,7 @@ fn guide_for(texts: [Str], from: Str, to: Str) -> Guide {
     history.project.releases.find(from),
     history.project.releases.find(to),
   ) else panic("no such release")
-  between(history.project, history.state_at(start), history.state_at(target))
+  between(history, history.state_at(start), history.state_at(target))
 }
 
 // Writes each entry on a line, with a slash before each of its paragraphs.
@@ -86,4 +86,21 @@ test "an undo is only explained to those whom it affects" {
   ]
   expect entries(restored, "2", "3") == ["added x / New. / Restored in 3. / Missed."]
   expect entries(restored, "1", "3") == []
+}
+
+test "a fix comes and goes with its feature" {
+  texts = [
+    "adds: x; releases: 2",
+    "fixes: #1; in: x; releases: 3",
+    "renames: x -> y; releases: 4",
+    "removes: y; releases: 5",
+  ]
+  expect entries(texts, "2", "4") == ["renamed x y", "fixed #1"]
+  expect entries(texts, "1", "5") == []
+  expect entries(texts, each("2", "3"), "5") == ["removed x"]
+}
+
+test "a lost fix is called out even if its feature goes too" {
+  texts = ["adds: x; releases: 1", "fixes: #1; in: x; releases: 1.1", "removes: x; releases: 2"]
+  expect entries(texts, "1.1", "2") == ["removed x", "lost #1 / {not_carried}"]
 }

@@ -2,12 +2,15 @@
 import ./project { Project }
 import ./releases { ReleaseId }
 import ./replay { State }
+import ./scopes { Scopes, Search }
 
-pub type History { pub readonly project: Project }
+pub type History { pub readonly project: Project, pub readonly scopes: Scopes }
 
 pub fn History.new(take project: Project) -> History {
-  replay_all(project, (_, _, _) => {})
-  History { project }
+  var search = Search.new()
+  replay_all(project, (release, _, after) => search.look_in(project, release, after.version))
+  found = search.finish(project)
+  History { project, scopes: found }
 }
 
 pub fn History.state_at(self, release: ReleaseId) -> State {

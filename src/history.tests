@@ -130,3 +130,25 @@ test "listing a change again doesn't silently fail to bring it back" {
     "renames: y -> x; releases: 2",
   ]) == ["b.md: {reason}"]
 }
+
+test "a backported fix may name its feature as either branch does" {
+  fix = "fixes: #1; in: {each("x", "y")}; releases: {each("1.1, 3", "3")}"
+  expect History.new(sample([
+    "adds: x; releases: 1",
+    "renames: x -> y; releases: 2",
+    fix[..],
+  ])).scopes == Map.of_pairs([(2, 0)])
+}
+
+test "a fix whose feature is unclear is refused" {
+  expect refusals(["fixes: #1; in: x; releases: 1"])
+    == ["a.md: \"in:\" names no feature in its releases"]
+  expect refusals(["adds: x; releases: 2", "fixes: #1; in: x; releases: 1.1, 3"])
+    == ["b.md: 1.1 never had the feature that it fixes"]
+  expect refusals([
+    "adds: x; releases: 1",
+    "renames: x -> y; releases: 2",
+    "adds: x; releases: 3",
+    "fixes: #1; in: x; releases: 1.1, 3",
+  ]) == ["d.md: \"in:\" names different features in its releases"]
+}

@@ -1,5 +1,7 @@
 // The net change between two versions. It depends only on what each one has, and not on the
 // releases between them, so it's the same across branches and backward.
+import ./project { FragmentId }
+import ./scopes { Scopes }
 import ./version { FeatureId, Version }
 
 pub type Difference =
@@ -16,7 +18,12 @@ pub fn Difference.feature(self) -> FeatureId? {
   }
 }
 
-pub fn between(start: Version, target: Version) -> Set<Difference> {
+// A fix is no news once its feature is gone, and would give away a feature that came and went.
+fn is_moot(fix: FragmentId, target: Version, scopes: Scopes) -> Bool {
+  scopes.get(fix) is some(feature) and not target.names.has(feature)
+}
+
+pub fn between(start: Version, target: Version, scopes: Scopes) -> Set<Difference> {
   var differences = Set<Difference>()
   for feature, old_name in start.names {
     match target.names.get(feature) {
@@ -35,8 +42,10 @@ pub fn between(start: Version, target: Version) -> Set<Difference> {
     if not target.fixes.has(bug) { differences.add(:lost(bug)) }
   }
 
-  for bug, _ in target.fixes {
-    if not start.fixes.has(bug) { differences.add(:fixed(bug)) }
+  for bug, fix in target.fixes {
+    if not start.fixes.has(bug) and not is_moot(fix, target, scopes) {
+      differences.add(:fixed(bug))
+    }
   }
 
   differences

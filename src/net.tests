@@ -15,8 +15,8 @@ test "each kind of difference is found, and what's the same is left out" {
     :added(3, "new"),
     :fixed("recent"),
   ]
-  expect between(start, target) == Set.of(expected)
-  expect between(start, start).is_empty()
+  expect between(start, target, Map()) == Set.of(expected)
+  expect between(start, start, Map()).is_empty()
 }
 
 test "a feature isn't its name" {
@@ -28,5 +28,5 @@ test "a feature isn't its name" {
     :removed(2, "z"),
     :added(3, "z"),
   ]
-  expect between(start, target) == Set.of(expected)
+  expect between(start, target, Map()) == Set.of(expected)
 }

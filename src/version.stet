@@ -32,6 +32,8 @@ pub fn Version.feature_called(self, name: Str) -> FeatureId? {
   if @names.get(holder) == name { holder } else { none }
 }
 
+pub fn Version.last_called(self, name: Str) -> FeatureId? { @holders.get(name) }
+
 // Adds the feature under this name, or renames it if it's there already.
 pub fn Version.set_name(edit self, feature: FeatureId, name: Str) {
   if @feature_called(name) is not none {
