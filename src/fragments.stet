@@ -16,7 +16,8 @@ pub data Fragment {
   name: Text,  // Its file's name, without the extension.
   change: Change,
   releases: List<Text>,
-  scope: Text? = none,  // The feature that a fix mends.
+  scope: Text? = none,     // The feature that a fix mends.
+  steps: List<Text> = [],  // What users have to do because of it.
   description: Text = "",
 }
 
@@ -28,10 +29,17 @@ table Field | key: Str {
   undoes    | "undoes"
   scope     | "in"
   releases  | "releases"
+  step      | "step"
 }
 
 // The fields that have been read so far.
-type Header { change: Change? = none, releases: List<Text>? = none, scope: Text? = none }
+type Header {
+  change: Change? = none,
+  releases: List<Text>? = none,
+  scope: Text? = none,
+  steps: List<Text> = [],
+  last_field: Field? = none,
+}
 
 type BadLine { message: Text }
 
@@ -69,7 +77,7 @@ pub fn parse(file_name: Str, text: Str) -> Fragment {
   }
 
   description = copy lines[header_size..].join("\n").trim()
-  Fragment { name, change, releases, scope: header.scope, description }
+  Fragment { name, change, releases, scope: header.scope, steps: header.steps, description }
 }
 
 // A fragment's words are printed to a terminal, where a control character could hide a warning.
@@ -92,6 +100,12 @@ fn parse_field(line: Str) -> (Field, Str)? {
 }
 
 fn Header.add_line(edit self, line: Str) {
+  is_indented = line != line.trim_start()
+  if is_indented and @last_field == :step {
+    @steps[@steps.size - 1] += "\n{unicode.trim(line)}"
+    return
+  }
+
   (field, value) = parse_field(line) else {
     keys = Field.all.map(known => "{known.key}:").join(" ")
     fail BadLine { message: "expected a blank line, or one of {keys}" }
@@ -101,12 +115,14 @@ fn Header.add_line(edit self, line: Str) {
     fail BadLine { message: "\"{field.key}:\" has nothing after it" }
   }
 
+  @last_field = field
   match field {
     :adds => @set_change(:adds(parse_feature(value)))
     :fixes => @set_change(:fixes(value))
     :renames => @set_change(parse_rename(value))
     :removes => @set_change(:removes(parse_feature(value)))
     :undoes => @set_change(:undoes(value.trim_suffix(extension)))
+    :step => @steps.push(value)
     :scope => {
       if @scope is not none { fail BadLine { message: "\"in:\" is given twice" } }
       @scope = parse_feature(value)

@@ -24,6 +24,12 @@ test "each kind of change is read" {
   expect change_in("renames: p->x  ->  p->y") == :renames("p->x", "p->y")
 }
 
+test "a step goes on over indented lines" {
+  expect parse("a.md", "adds: x\nstep: One\n  more.\nreleases:\nstep: Two.").steps
+    == ["One\nmore.", "Two."]
+  expect refusal("step: One\nadds: x\n  more.").starts_with("3: expected a blank line")
+}
+
 test "mistakes are refused with their line" {
   expect refusal("") == "say what it adds, fixes, renames, removes or undoes"
   expect refusal("adds: x") == "it needs a \"releases:\" line, left empty if it's unreleased"

@@ -4,12 +4,13 @@ import ./history { History }
 import ./net { Difference }
 import ./project { FragmentId, Project }
 import ./replay { Outcome, State }
+import ./scopes { Scopes }
 import ./version { FeatureId }
 
 pub data Entry { difference: Difference, paragraphs: List<Text> }
-pub data Guide { entries: List<Entry> }
+pub data Guide { steps: List<Text> = [], entries: List<Entry> }
 
-type Move { project: read Project, start: read State, target: read State }
+type Move { project: read Project, scopes: read Scopes, start: read State, target: read State }
 
 // What a change or a difference is about. A change accounts for the difference with its subject.
 type Subject = presence(FeatureId) | name(FeatureId) | bug(Text)
@@ -18,9 +19,10 @@ type Subject = presence(FeatureId) | name(FeatureId) | bug(Text)
 type Switch { change: FragmentId, outcome: Outcome }
 
 pub fn between(history: History, start: State, target: State) -> Guide {
-  move = Move { project: history.project, start, target }
+  move = Move { project: history.project, scopes: history.scopes, start, target }
   differences = net.between(start.version, target.version, history.scopes)
-  Guide { entries: move.entries(differences, move.switches()) }
+  switches = move.switches()
+  Guide { steps: move.steps(differences, switches), entries: move.entries(differences, switches) }
 }
 
 // Returns the switches in the order in which the target's history made them.
@@ -32,7 +34,26 @@ fn Move.switches(self) -> List<Switch> {
     }
   }
 
-  switches.sorted_by(switch => switch.outcome.position)
+  @without_detours(switches.sorted_by(switch => switch.outcome.position))
+}
+
+// Drops renames that only led back to the name in the starting version.
+fn Move.without_detours(self, switches: [Switch]) -> List<Switch> {
+  var departures = Map<FeatureId, Size>()
+  for switch in switches {
+    :renames(old_name, new_name) = @project.fragments[switch.change].change else continue
+    feature = switch.outcome.feature else panic("a rename has a feature")
+    name_left = if switch.outcome.is_in_effect { old_name } else { new_name }
+    if @start.version.names.get(feature) == name_left {
+      departures[feature] = switch.outcome.position
+    }
+  }
+
+  switches.filter(switch => {
+    :name(feature) = @subject(switch) else return true
+    departure = departures.get(feature) else return true
+    switch.outcome.position >= departure
+  })
 }
 
 fn Move.start_has(self, change: FragmentId, outcome: Outcome) -> Bool {
@@ -61,6 +82,46 @@ fn subject_of(difference: Difference) -> Subject {
     :renamed(feature, _, _) => :name(feature)
     :lost(bug) | :fixed(bug) => :bug(bug)
   }
+}
+
+fn Move.steps(self, differences: Set<Difference>, switches: [Switch]) -> List<Text> {
+  changed = Set.of(differences.map(difference => subject_of(difference)))
+  var steps = List<Text>(), latest = Map<Subject, List<Text>>()
+  for switch in switches {
+    subject = @subject(switch)
+
+    // A bug that stays fixed may be fixed another way, and that can take steps of its own.
+    is_needed = match subject {
+      :bug(_) => not net.is_moot(switch.change, @target.version, @scopes)
+      :presence(_) | :name(_) => changed.has(subject)
+    }
+
+    own = @steps_for(switch)
+    if not is_needed or own.is_empty() or latest.get(subject) == own { continue }
+    steps.extend(own)
+    latest[subject] = own
+  }
+
+  steps
+}
+
+fn Move.steps_for(self, switch: Switch) -> List<Text> {
+  Switch { change, outcome } = switch
+  var steps = List<Text>()
+  if outcome.is_in_effect and not @came_with_backport(change) {
+    steps.extend(@project.fragments[change].steps)
+  }
+
+  if outcome.cause != change { steps.extend(@project.fragments[outcome.cause].steps) }
+  steps
+}
+
+// Returns whether the user has taken this fix's steps, for another fragment that fixes its bug.
+fn Move.came_with_backport(self, change: FragmentId) -> Bool {
+  fragment = @project.fragments[change]
+  fragment.change is :fixes(bug)
+    and @start.version.fixes.get(bug) is some(backport)
+    and @project.fragments[backport].steps == fragment.steps
 }
 
 fn Move.entries(self, differences: Set<Difference>, switches: [Switch]) -> List<Entry> {

@@ -104,3 +104,45 @@ test "a lost fix is called out even if its feature goes too" {
   texts = ["adds: x; releases: 1", "fixes: #1; in: x; releases: 1.1", "removes: x; releases: 2"]
   expect entries(texts, "1.1", "2") == ["removed x", "lost #1 / {not_carried}"]
 }
+
+fn steps(texts: [Str], from: Str, to: Str) -> List<Text> { guide_for(texts, from, to).steps }
+
+test "steps are in the order of the releases, and not of the files" {
+  texts = [
+    "fixes: #1; releases: 3; step: Reindex.; step: Restart.",
+    "adds: x; releases: 2; step: Migrate.; step: Restart.",
+  ]
+  expect steps(texts, "1", "3") == ["Migrate.", "Restart.", "Reindex.", "Restart."]
+  expect steps(texts, "2", "3") == ["Reindex.", "Restart."]
+  expect steps(texts, "3", "1") == []
+}
+
+test "work that came and went takes its steps with it" {
+  second = "{each("undoes: a", "removes: x")}; releases: 3; step: Clean up."
+  texts = [
+    "adds: x; releases: 2; step: Set up.",
+    second[..],
+    "fixes: #1; in: x; releases: 2; step: Mend.",
+  ]
+  expect steps(texts, "1", "3") == []
+  expect steps(texts, "2", "3") == ["Clean up."]
+}
+
+test "renames that lead back to the start need no steps" {
+  texts = [
+    "adds: x; releases: 1",
+    "renames: x -> y; releases: 2; step: To y.",
+    "renames: y -> x; releases: 3; step: To x.",
+    "renames: x -> z; releases: 4; step: To z.",
+  ]
+  expect steps(texts, "1", "3") == []
+  expect steps(texts, "1", "4") == ["To z."]
+  expect steps(texts, "2", "4") == ["To x.", "To z."]
+}
+
+test "a backport's steps aren't asked for again, but a different fix's steps are" {
+  backport = "fixes: #1; releases: 1.1; step: Reindex."
+  expect steps(["fixes: #1; releases: 1.1, 2; step: Reindex."], "1.1", "2") == []
+  expect steps([backport, "fixes: #1; releases: 2; step: Reindex."], "1.1", "2") == []
+  expect steps([backport, "fixes: #1; releases: 2; step: Migrate."], "1.1", "2") == ["Migrate."]
+}

@@ -26,6 +26,9 @@ pub fn heading(level: Size, title: Str) -> Text { "{"#".repeat(level)} {title}\n
 // Writes what goes below the guide's title. `level` is that of the sections' headings.
 pub fn sections(guide: Guide, level: Size) -> Text {
   var text = ""
+  if not guide.steps.is_empty() { text += "\n{heading(level, "Steps that you must take")}\n" }
+  for index, step in guide.steps { text += list_item("{index + 1}. ", step) }
+
   for section in Section.all {
     entries = guide.entries.filter(entry => section_of(entry.difference) == section)
     if entries.is_empty() { continue }

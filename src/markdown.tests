@@ -30,3 +30,13 @@ test "warnings come before good news, and empty sections are left out" {
     """
   expect sections(Guide { entries: [] }, 2) == "\nNo changes.\n"
 }
+
+test "the steps come before everything else" {
+  guide = Guide {
+    steps: ["One\nmore.", "Two."],
+    entries: [Entry { difference: :lost("#1"), paragraphs: [] }],
+  }
+
+  expect sections(guide, 3)
+    .starts_with("\n### Steps that you must take\n\n1. One\n   more.\n2. Two.\n\n### Warning")
+}

@@ -19,7 +19,7 @@ pub fn Difference.feature(self) -> FeatureId? {
 }
 
 // A fix is no news once its feature is gone, and would give away a feature that came and went.
-fn is_moot(fix: FragmentId, target: Version, scopes: Scopes) -> Bool {
+pub fn is_moot(fix: FragmentId, target: Version, scopes: Scopes) -> Bool {
   scopes.get(fix) is some(feature) and not target.names.has(feature)
 }
 
