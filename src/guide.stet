@@ -113,7 +113,7 @@ fn Move.steps_for(self, switch: Switch) -> List<Text> {
   }
 
   if outcome.cause != change { steps.extend(@project.fragments[outcome.cause].steps) }
-  steps
+  steps.map(step => @fill_names(step, outcome.feature else @scopes.get(change)))
 }
 
 // Returns whether the user has taken this fix's steps, for another fragment that fixes its bug.
@@ -160,7 +160,27 @@ fn Move.explain(self, difference: Difference, switches: [Switch]) -> List<Text> 
     :fixed(_) => reasons
   }
 
-  paragraphs.filter(paragraph => not paragraph.is_empty())
+  feature = @feature_of(difference)
+  paragraphs.filter(text => not text.is_empty()).map(text => @fill_names(text, feature))
+}
+
+fn Move.feature_of(self, difference: Difference) -> FeatureId? {
+  match difference {
+    :removed(feature, _) | :renamed(feature, _, _) | :added(feature, _) => feature
+    :lost(bug) => @scopes.get(@start.version.fixes[bug])
+    :fixed(bug) => @scopes.get(@target.version.fixes[bug])
+  }
+}
+
+// A fragment can't know what its feature is called in the reader's two versions, so it may leave
+// that to the guide. A feature that's in only one of them has that name for both.
+fn Move.fill_names(self, text: Str, subject: FeatureId?) -> Text {
+  feature = subject else return text
+  old_name = @start.version.names.get(feature)
+  new_name = @target.version.names.get(feature)
+  text
+    .replace(`{old-name}`, old_name else new_name else "a former feature")
+    .replace(`{new-name}`, new_name else old_name else "a former feature")
 }
 
 fn Move.reasons(self, switch: Switch) -> List<Text> {

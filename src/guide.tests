@@ -146,3 +146,18 @@ test "a backport's steps aren't asked for again, but a different fix's steps are
   expect steps([backport, "fixes: #1; releases: 2; step: Reindex."], "1.1", "2") == []
   expect steps([backport, "fixes: #1; releases: 2; step: Migrate."], "1.1", "2") == ["Migrate."]
 }
+
+test "placeholders give the reader's names, so that a chain's steps fold into one" {
+  texts = [
+    `adds: x; releases: 2; ; Try {new-name}.`,
+    `renames: x -> y; releases: 3; step: Change {old-name} to {new-name}.`,
+    `renames: y -> z; releases: 4; step: Change {old-name} to {new-name}.`,
+    `removes: z; releases: 5; step: Stop using {old-name}.`,
+    `fixes: #1; in: y; releases: 3; ; {new-name} reads {id}.`,
+  ]
+  expect steps(texts, "2", "4") == ["Change x to z."]
+  expect steps(texts, "3", "4") == ["Change y to z."]
+  expect steps(texts, "2", "5") == ["Stop using x."]
+  expect steps(texts, "1", "4") == []
+  expect entries(texts, "1", "4") == ["added z / Try z.", "fixed #1 / z reads \{id}."]
+}

@@ -11,13 +11,6 @@ pub type Difference =
   | added(feature: FeatureId, name: Text)
   | fixed(bug: Text)
 
-pub fn Difference.feature(self) -> FeatureId? {
-  match self {
-    :removed(feature, _) | :renamed(feature, _, _) | :added(feature, _) => feature
-    :lost(_) | :fixed(_) => none
-  }
-}
-
 // A fix is no news once its feature is gone, and would give away a feature that came and went.
 pub fn is_moot(fix: FragmentId, target: Version, scopes: Scopes) -> Bool {
   scopes.get(fix) is some(feature) and not target.names.has(feature)
