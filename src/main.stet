@@ -13,9 +13,16 @@ import ./releases { ReleaseId }
 type Command =
   | notes(dir: cli.File, version: Text?)        // print the notes of one release, or of all
   | guide(dir: cli.File, from: Text, to: Text)  // print the guide between two versions
+  | build(dir: cli.File, Build)                 // write all the notes, and any guides, to a folder
   | check(dir: cli.File)                        // look for mistakes in the files
 
+data Build {
+  out: cli.File,               // the folder to write to
+  guides: List<(Text, Text)>,  // a guide to write as well
+}
+
 Command is cli.Cli
+Build is cli.Cli { out as "--out OUT", guides as "--guide FROM TO" }
 
 // A command line that can be read, but asks for something impossible.
 type BadRequest { message: Text }
@@ -45,6 +52,25 @@ fn guide(history: History, from: Str, to: Str) -> Text {
   documents.upgrade_guide(history, find_release(history, from), find_release(history, to))
 }
 
+fn build(dir: Path, out: Path, requests: [(Text, Text)]) {
+  history = load(dir)
+  if io.is_within(out, "{dir}/{fragments.folder}") {
+    fail BadRequest { message: "--out can't be in the folder of fragments" }
+  }
+
+  // Everything is worked out first, so that a mistake leaves the folder as it was.
+  guides = requests.map(((from, to)) => guide(history, from, to))
+  all_notes = documents.all_notes(history)
+
+  for id, release in history.project.releases.all {
+    io.make_folders("{out}/{release.name}")
+    io.save("{out}/{release.name}/notes.md", all_notes.by_release[id])
+  }
+
+  for index, (from, to) in requests { io.save("{out}/{to}/from-{from}.md", guides[index]) }
+  io.save("{out}/CHANGELOG.md", all_notes.changelog)
+}
+
 fn check(dir: Path) {
   loaded = load(dir).project
   release_count = loaded.releases.all.size.with_noun("release", "releases")
@@ -62,6 +88,7 @@ fn run(command: Command) {
   match command {
     :notes(dir, version) => print(notes(load(dir.path()), version))
     :guide(dir, from, to) => print(guide(load(dir.path()), from, to))
+    :build(dir, options) => build(dir.path(), options.out.path(), options.guides)
     :check(dir) => check(dir.path())
   }
 }

@@ -1,5 +1,5 @@
 // These tests run the real main on a simulated machine.
-import server/scenarios { CommandResult, run_command, write_file }
+import server/scenarios { CommandResult, check_concurrent, read_file, run_command, write_file }
 
 const files: [(Str, [u8])] = [
   ("p/releases.txt", "\u{feff}1.0\n1.0.1 follows 1.0\n2.0 follows 1.0\n"),
@@ -86,4 +86,57 @@ test "notes prints one release, or all of them" with scenarios {
 
       """
   })
+}
+
+const build_command = "build p --out o --guide 1.0.1 2.0 --guide 1.0 2.0"
+
+// Each file that `build_command` writes, and the command that prints the same text.
+const built_files: [(Str, Str)] = [
+  ("o/CHANGELOG.md", "notes p"),
+  ("o/1.0/notes.md", "notes p 1.0"),
+  ("o/1.0.1/notes.md", "notes p 1.0.1"),
+  ("o/2.0/notes.md", "notes p 2.0"),
+  ("o/2.0/from-1.0.md", "guide p 1.0 2.0"),
+  ("o/2.0/from-1.0.1.md", "guide p 1.0.1 2.0"),
+]
+
+test "build writes the notes for every release, and the requested guides" with scenarios {
+  with_project(() => {
+    expect run_command(build_command) == CommandResult {}
+    for (file, command) in built_files { expect read_file(file) == run_command(command).stdout }
+  })
+}
+
+test "build writes nothing after a mistake, and never among the fragments" with scenarios {
+  with_project(() => {
+    expect run_command("build p --out o --guide 1.0 3.0").exit_code == 2
+    expect run_command("build p --out p/fragments") == CommandResult {
+      exit_code: 2,
+      stderr: "relnotes: --out can't be in the folder of fragments\n",
+    }
+
+    write_file("p/fragments/bad.md", "removes: import\nreleases: 2.0\n")
+    expect run_command(build_command) == CommandResult {
+      exit_code: 1,
+      stderr: "relnotes: fragments/bad.md: in 2.0, no feature is called `import`\n",
+    }
+
+    expect read_file("o/1.0/notes.md") is none and read_file("p/fragments/CHANGELOG.md") is none
+  })
+}
+
+test "whatever fails, each file is whole or missing, and success means all are there"
+    with scenarios {
+  with_project(() => {
+    var exit_code = 1
+    simulate(() => { exit_code = run_command(build_command).exit_code })
+    for (file, command) in built_files {
+      written = read_file(file)
+      expect written == run_command(command).stdout or (written is none and exit_code != 0)
+    }
+  })
+}
+
+test "two builds can write to one folder at once" with scenarios {
+  with_project(() => check_concurrent(build_command, "build p --out o --guide 2.0 1.0"))
 }
