@@ -18,6 +18,9 @@ type Subject = presence(FeatureId) | name(FeatureId) | bug(Text)
 // A change that the move switches on or off, with its outcome in the target.
 type Switch { change: FragmentId, outcome: Outcome }
 
+// The steps that one fragment asks for, and their place in the target's history.
+type Task { subject: Subject, position: Size, steps: List<Text> }
+
 pub fn between(history: History, start: State, target: State) -> Guide {
   move = Move { project: history.project, scopes: history.scopes, start, target }
   differences = net.between(start.version, target.version, history.scopes)
@@ -37,23 +40,21 @@ fn Move.switches(self) -> List<Switch> {
   @without_detours(switches.sorted_by(switch => switch.outcome.position))
 }
 
-// Drops renames that only led back to the name in the starting version.
+// Drops renames that only led back to an earlier name.
 fn Move.without_detours(self, switches: [Switch]) -> List<Switch> {
-  var departures = Map<FeatureId, Size>()
-  for switch in switches {
-    :renames(old_name, new_name) = @project.fragments[switch.change].change else continue
-    feature = switch.outcome.feature else panic("a rename has a feature")
-    name_left = if switch.outcome.is_in_effect { old_name } else { new_name }
-    if @start.version.names.get(feature) == name_left {
-      departures[feature] = switch.outcome.position
+  // For each feature, the renames that are kept so far, each with the name that it left behind.
+  var routes = Map<FeatureId, List<(Text, FragmentId)>>(), detours = Set<FragmentId>()
+  for Switch { change, outcome } in switches {
+    :renames(old_name, new_name) = @project.fragments[change].change else continue
+    (left, reached) = if outcome.is_in_effect { (old_name, new_name) } else { (new_name, old_name) }
+    edit route = routes.get_or_insert(outcome.feature else panic("a rename has a feature"), [])
+    route.push((left, change))
+    if route.find_where(((name, _)) => name == reached) is some(at) {
+      for (_, rename) in route.split_off(at) { detours.add(rename) }
     }
   }
 
-  switches.filter(switch => {
-    :name(feature) = @subject(switch) else return true
-    departure = departures.get(feature) else return true
-    switch.outcome.position >= departure
-  })
+  switches.filter(switch => not detours.has(switch.change))
 }
 
 fn Move.start_has(self, change: FragmentId, outcome: Outcome) -> Bool {
@@ -86,34 +87,47 @@ fn subject_of(difference: Difference) -> Subject {
 
 fn Move.steps(self, differences: Set<Difference>, switches: [Switch]) -> List<Text> {
   changed = Set.of(differences.map(difference => subject_of(difference)))
+  tasks =
+    switches.filter(switch => @needs_steps(switch, changed)).flat_map(switch => @tasks(switch))
+
+  // The renames in a chain often ask for the same thing, once their names are filled in.
   var steps = List<Text>(), latest = Map<Subject, List<Text>>()
-  for switch in switches {
-    subject = @subject(switch)
-
-    // A bug that stays fixed may be fixed another way, and that can take steps of its own.
-    is_needed = match subject {
-      :bug(_) => not net.is_moot(switch.change, @target.version, @scopes)
-      :presence(_) | :name(_) => changed.has(subject)
-    }
-
-    own = @steps_for(switch)
-    if not is_needed or own.is_empty() or latest.get(subject) == own { continue }
-    steps.extend(own)
-    latest[subject] = own
+  for task in tasks.sorted_by(unsorted => unsorted.position) {
+    if task.steps.is_empty() or latest.get(task.subject) == task.steps { continue }
+    steps.extend(task.steps)
+    latest[task.subject] = task.steps
   }
 
   steps
 }
 
-fn Move.steps_for(self, switch: Switch) -> List<Text> {
+fn Move.needs_steps(self, switch: Switch, changed: Set<Subject>) -> Bool {
+  subject = @subject(switch)
+  match subject {
+    :presence(_) | :name(_) => changed.has(subject)
+
+    // A bug that stays fixed may be fixed another way, and that can take steps of its own.
+    :bug(_) => not net.is_moot(switch.change, @target.version, @scopes)
+  }
+}
+
+fn Move.tasks(self, switch: Switch) -> List<Task> {
   Switch { change, outcome } = switch
-  var steps = List<Text>()
+  var tasks = List<Task>()
   if outcome.is_in_effect and not @came_with_backport(change) {
-    steps.extend(@project.fragments[change].steps)
+    // Later steps may rely on these, even if the change was undone for a while in between.
+    position = if @start.outcomes.has(change) { outcome.position } else { outcome.first_position }
+    tasks.push(@task(switch, change, position))
   }
 
-  if outcome.cause != change { steps.extend(@project.fragments[outcome.cause].steps) }
-  steps.map(step => @fill_names(step, outcome.feature else @scopes.get(change)))
+  if outcome.cause != change { tasks.push(@task(switch, outcome.cause, outcome.position)) }
+  tasks
+}
+
+fn Move.task(self, switch: Switch, author: FragmentId, position: Size) -> Task {
+  feature = switch.outcome.feature else @scopes.get(switch.change)
+  steps = @project.fragments[author].steps.map(step => @fill_names(step, feature))
+  Task { subject: @subject(switch), position, steps }
 }
 
 // Returns whether the user has taken this fix's steps, for another fragment that fixes its bug.

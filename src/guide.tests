@@ -161,3 +161,23 @@ test "placeholders give the reader's names, so that a chain's steps fold into on
   expect steps(texts, "1", "4") == []
   expect entries(texts, "1", "4") == ["added z / Try z.", "fixed #1 / z reads \{id}."]
 }
+
+test "a feature that was out for a while is still set up before it's mended" {
+  texts = [
+    "adds: x; releases: 2; step: Set up.",
+    "fixes: #1; in: x; releases: 3; step: Mend.",
+    "undoes: a; releases: 4; step: Clean up.",
+    "undoes: c; releases: 5; step: Switch on.",
+  ]
+  expect steps(texts, "1", "5") == ["Set up.", "Mend.", "Switch on."]
+}
+
+test "a detour at the end of a chain of renames needs no steps" {
+  texts = [
+    "adds: x; releases: 1",
+    "renames: x -> y; releases: 2; step: To y.",
+    "renames: y -> z; releases: 3; step: To z.",
+    "renames: z -> y; releases: 4; step: Back.",
+  ]
+  expect steps(texts, "1", "4") == ["To y."]
+}

@@ -8,10 +8,11 @@ import ./version { Conflict, FeatureId, Version }
 // and an undo of that undo switches it on again.
 pub data Outcome {
   is_in_effect: Bool,
-  feature: FeatureId?,  // The one that it added, renamed or removed.
-  cause: FragmentId,    // The fragment that last switched it: itself, or an undo.
-  release: ReleaseId,   // Where that happened.
-  position: Size,       // Changes that were switched later have higher positions.
+  feature: FeatureId?,   // The one that it added, renamed or removed.
+  cause: FragmentId,     // The fragment that last switched it: itself, or an undo.
+  release: ReleaseId,    // Where that happened.
+  position: Size,        // Changes that were switched later have higher positions.
+  first_position: Size,  // The position at which it was first made.
 }
 
 // A version, and how it came about.
@@ -93,6 +94,7 @@ fn State.apply(
       cause: id,
       release,
       position: @next_position,
+      first_position: @outcomes.get(change)?.first_position else @next_position,
     }
 
     @next_position += 1
