@@ -5,10 +5,27 @@ import ./net { Difference }
 import ./project { FragmentId, Project }
 import ./replay { Outcome, State }
 import ./scopes { Scopes }
-import ./version { FeatureId }
+import ./version { FeatureId, Version }
 
 pub data Entry { difference: Difference, paragraphs: List<Text> }
 pub data Guide { steps: List<Text> = [], entries: List<Entry> }
+
+pub spec fn Guide.lists(self, difference: Difference) -> Bool {
+  any entry in @entries { entry.difference == difference }
+}
+
+// It lists every real difference, and nothing else.
+pub spec fn Guide.is_exact(self, start: Version, target: Version, scopes: Scopes) -> Bool {
+  every difference: Difference {
+    @lists(difference) == net.is_real(difference, start, target, scopes)
+  }
+}
+
+spec fn has_no_repeats(entries: [Entry]) -> Bool {
+  every later in 0..entries.size {
+    every earlier in 0..later { entries[earlier].difference != entries[later].difference }
+  }
+}
 
 type Move { project: read Project, scopes: read Scopes, start: read State, target: read State }
 
@@ -22,6 +39,9 @@ type Switch { change: FragmentId, outcome: Outcome }
 type Task { subject: Subject, position: Size, steps: List<Text> }
 
 pub fn between(history: History, start: State, target: State) -> Guide {
+  claim result.is_exact(start.version, target.version, history.scopes)
+  claim has_no_repeats(result.entries)
+
   move = Move { project: history.project, scopes: history.scopes, start, target }
   differences = net.between(start.version, target.version, history.scopes)
   switches = move.switches()

@@ -69,6 +69,8 @@ fn State.apply(
   release: ReleaseId,
   waiting: Set<FragmentId>,
 ) {
+  claim if fails { identical(self, old self) }
+
   if @is_in_effect(id) {
     fail Conflict { reason: "it can't be made a second time: undo what reversed it instead" }
   }

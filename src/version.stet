@@ -36,6 +36,11 @@ pub fn Version.last_called(self, name: Str) -> FeatureId? { @holders.get(name) }
 
 // Adds the feature under this name, or renames it if it's there already.
 pub fn Version.set_name(edit self, feature: FeatureId, name: Str) {
+  claim if fails { identical(self, old self) } else { @names.get(feature) == name }
+  claim every other: FeatureId {
+    other == feature or @names.get(other) == (old @names).get(other)
+  }
+
   if @feature_called(name) is not none {
     fail Conflict { reason: "there's already a feature called `{name}`" }
   }
