@@ -2,9 +2,12 @@
 
 ## Open questions
 - Is a fix "lost" if the target doesn't have the feature that it mended either? The spec says
-  "always", so it's called out.
+  "always", so it's called out, even if neither version has that feature.
 - Can a release follow two others, as after a merge? The spec doesn't say so. Here it follows one,
   and a change that's merged forward lists a release on each branch.
+- Are two features the same if different fragments add them under one name? Here they aren't, so a
+  guide lists one as removed and the other as added. To keep it one feature, list both branches in
+  one fragment, or undo its removal.
 
 ## Rules that must always hold
 1. A guide never announces a fix that my version already had.
@@ -14,3 +17,25 @@
 5. No real change is left out: my features, changed as the guide says, are the target's features.
 6. The steps that I must take come first, in the order in which they arose.
 7. Fragments that contradict each other are refused, and never turned into a wrong guide.
+
+## Other rules
+- A release's notes are the net change from the release that it follows.
+- The changelog has the releases in the reverse of their order in releases.txt.
+- A mistake in any release stops every command, even one that's about other releases.
+- Names of releases, features and bugs are compared exactly, case included.
+- A release's name is a letter or a digit, and then those or `. - _ +`.
+- Hidden files in fragments/ are skipped. Anything else there has to be a fragment.
+- A fragment can't hold control characters, or a field below its first blank line.
+- A version has one fix for a bug at a time. A follow-up fix needs its own BUG, so that losing it
+  is noticed.
+- Listing a release that inherits a change does nothing. If the change was undone before that
+  release, it lands again, and if a removal or a rename reversed it, that's a mistake.
+- A rename can only be undone while the feature has the name that it gave.
+- A feature that's brought back has the name that it last had. Undoing its removal doesn't repeat
+  the steps of its addition.
+- A rename's steps are left out if the feature is new to the reader, is removed, or returns to the
+  earlier name. A chain of several renames has no description.
+- If the target fixes a bug by another fragment than the start did, its steps are given unless
+  they're the same. The fix itself isn't announced.
+- No steps are made up for going backward, or for leaving behind a change on another branch.
+- `build` replaces each file whole, and removes none. If it's interrupted, run it again.

@@ -1,3 +1,101 @@
 # relnotes
 
-Builds release notes and upgrade guides from a small note for each change.
+Builds release notes and upgrade guides, in Markdown, from a small note (a *fragment*) for each
+change. A guide gives the net change between any two versions, allowing for reverted work,
+backported fixes and renamed features.
+
+    stet build
+    tmp/main check example              # look for mistakes
+    tmp/main notes example              # the notes for every release
+    tmp/main notes example 2.0          # or for one
+    tmp/main guide example 1.0.1 2.0    # a guide, which may cross branches or go backward
+    tmp/main build example --out tmp/site --guide 1.0.1 2.0 --guide 1.0 2.1
+
+`build` writes `CHANGELOG.md`, `VERSION/notes.md` for each release, and `TO/from-FROM.md` for each
+guide. The exit code is 1 for a mistake in the files, 2 for one on the command line, and 3 if a file
+can't be read or written.
+
+The guide above leaves out a fix that 1.0.1 already had, a feature that came and went, and a name
+that only 1.1 used:
+
+```markdown
+# Moving from 1.0.1 to 2.0
+
+These versions are on different branches, which parted after 1.0.
+
+## Steps that you must take
+
+1. In your scripts, change `dump` to `export`.
+2. Run `reindex` once.
+
+## Warning: fixes that you lose
+
+- **#31**: Entries dated February 29 can be opened.
+  It came in 1.0.1, and never reached the version that you're moving to.
+
+## Removed
+
+- `ftp-sync`: It sent passwords in the clear.
+
+## Renamed
+
+- `dump` is now `export`
+
+## Added
+
+- `search`: Finds entries by their words.
+```
+
+## The files
+
+`releases.txt` says which release follows which. Each one comes below the one that it follows.
+
+    1.0
+    1.1 follows 1.0
+    1.0.1 follows 1.0  # A maintenance branch
+
+Each `fragments/NAME.md` has some fields, and may go on with a blank line and a description.
+
+    fixes: #12
+    in: save
+    releases: 1.1, 1.0.1
+
+    `{new-name}` no longer drops the last row.
+
+A fragment needs one of the first five fields, and `releases`.
+
+| Field | Meaning |
+|-|-|
+| `adds: FEATURE` | A new feature. Add one that's older than your notes in the first release. |
+| `fixes: BUG` | A fix. BUG is an issue number or a short title. A backport may have a fragment of its own, with the same BUG. |
+| `renames: OLD -> NEW` | A feature's new name. |
+| `removes: FEATURE` | The end of a feature. |
+| `undoes: NAME` | Reverts that fragment. Undo the undo to bring the change back. |
+| `releases: A, B` | The first release that carries it on each branch. Those that follow inherit it. Leave it empty until it's released. |
+| `in: FEATURE` | For a fix, the feature that it mends, by its name in any of the fix's releases. The fix isn't announced if the target lacks that feature. |
+| `step: TEXT` | Something that users must do. It may be repeated, and goes on over indented lines. |
+
+In a step or a description, `{old-name}` and `{new-name}` stand for what the feature is called in
+the reader's starting and target versions. Use them in a rename's steps, so that a chain's steps
+fold into one. The rest of your text is printed as you wrote it.
+
+Within a release, fragments apply in the order of their file names, and one that doesn't fit yet
+waits for the others. Where the order matters, as when one release undoes both a rename and the
+feature itself, number the files.
+
+## What's proved, and what's tested
+
+Given the features and fixes that two versions have, it's proved that a guide's list of changes:
+
+- never announces a fix that the starting version had, and has a warning for each fix that's lost;
+- has no entry for a feature that's in neither version;
+- announces no fix `in` a feature that the target lacks;
+- has one entry for a renamed feature, from its starting name to its final one;
+- has every other added or removed feature and new fix, once, and nothing else.
+
+It's also proved that two features never share a name in one version.
+
+The rest is only tested: reading the files, refusing contradictions, working out what each version
+has and which feature a fix is in, choosing the steps and descriptions, writing the Markdown with
+the steps first, and not crashing. The tests compare the finished documents with a model on random
+branching histories, run `build` on a failing disk, and build 1,001 releases from 20,001 fragments.

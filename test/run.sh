@@ -18,9 +18,15 @@ expect_text() {
   grep -qF -- "$2" "$1" || { echo "expected '$2' in $1, but got: $(cat "$1")"; exit 1; }
 }
 
-mkdir -p project/fragments
-echo 1.0 > project/releases.txt
-expect_exit 0 "$PROGRAM" check project
+root=$(dirname "$0")/..
+expect_exit 0 "$PROGRAM" check "$root/example"
+
+# The guide that README.md shows is the one that's printed, and the one that's built.
+sed -n '/^```markdown$/,/^```$/p' "$root/README.md" | sed '1d;$d' > expected
+expect_exit 0 "$PROGRAM" guide "$root/example" 1.0.1 2.0
+diff expected out
+expect_exit 0 "$PROGRAM" build "$root/example" --out docs/site --guide 1.0.1 2.0
+diff expected docs/site/2.0/from-1.0.1.md
 
 expect_exit 3 "$PROGRAM" check missing
 expect_text err 'no such file or folder'

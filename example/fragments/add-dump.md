@@ -1,0 +1,4 @@
+adds: dump
+releases: 1.0
+
+Writes your data to a file.
