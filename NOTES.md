@@ -1,13 +1,7 @@
 # Notes
 
 ## Open questions
-- Is a fix "lost" if the target doesn't have the feature that it mended either? The spec says
-  "always", so it's called out, even if neither version has that feature.
-- Can a release follow two others, as after a merge? The spec doesn't say so. Here it follows one,
-  and a change that's merged forward lists a release on each branch.
-- Are two features the same if different fragments add them under one name? Here they aren't, so a
-  guide lists one as removed and the other as added. To keep it one feature, list both branches in
-  one fragment, or undo its removal.
+None.
 
 ## Rules that must always hold
 1. A guide never announces a fix that my version already had.
@@ -19,6 +13,10 @@
 7. Fragments that contradict each other are refused, and never turned into a wrong guide.
 
 ## Other rules
+- A lost fix is always called out, even if neither version has the feature that it mended.
+- A release follows just one other. A change that's merged forward lists a release on each branch.
+- Two fragments that add one name make two features, so a guide lists one as removed and the other
+  as added. To keep it one feature, list both branches in one fragment, or undo its removal.
 - A release's notes are the net change from the release that it follows.
 - The changelog has the releases in the reverse of their order in releases.txt.
 - A mistake in any release stops every command, even one that's about other releases.

@@ -68,6 +68,11 @@ test "a feature that's only on the starting branch is removed" {
   expect entries(["adds: x; releases: 1.1"], "1.2", "2") == ["removed x / {not_carried}"]
 }
 
+test "two fragments that add one name make two features" {
+  texts = ["adds: x; releases: 1.1", "adds: x; releases: 2"]
+  expect entries(texts, "1.1", "2") == ["removed x / {not_carried}", "added x"]
+}
+
 test "an undo is only explained to those whom it affects" {
   redone = [
     "adds: x; releases: 2; ; New.",

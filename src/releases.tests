@@ -24,6 +24,12 @@ test "a history has one start and no cycles" {
   expect refusal("1\n2 after 1") == "releases.txt:2: expected a line such as \"1.1 follows 1.0\""
 }
 
+test "a release follows just one other" {
+  expect refusal("1\n2 follows 1\n3 follows 1, 2")
+    == "releases.txt:3: expected a line such as \"1.1 follows 1.0\""
+  expect refusal("1\n2 follows 1\n3 follows 1\n3 follows 2") == "releases.txt:4: 3 is listed twice"
+}
+
 test "a release's name can't lead out of a folder" {
   expect refusal("v2.0-rc_1+7") == "accepted"
   expect refusal(each("..", "a/b", "-1", "1,2"))
