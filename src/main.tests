@@ -140,3 +140,85 @@ test "whatever fails, each file is whole or missing, and success means all are t
 test "two builds can write to one folder at once" with scenarios {
   with_project(() => check_concurrent(build_command, "build p --out o --guide 2.0 1.0"))
 }
+
+const three_releases: [(Str, [u8])] = [
+  ("p/releases.txt", "1.0\n1.1 follows 1.0\n2.0 follows 1.1\n"),
+  ("p/fragments/.gitkeep", ""),
+]
+
+fn with_three_releases(scene: fn()) {
+  scenarios.run(main, autostart: false, files: three_releases, scene)
+}
+
+// Expects what the guide has below its title, in a project with just this fragment.
+fn expect_guide(fragment: Str, sections: Str) {
+  with_three_releases(() => {
+    write_file("p/fragments/a.md", fragment)
+    expect run_command("guide p 1.0 2.0")
+      == CommandResult { stdout: "# Upgrading from 1.0 to 2.0\n\n{sections}\n" }
+  })
+}
+
+test "a step keeps its nesting" with scenarios {
+  fragment = """
+    adds: tls
+    releases: 1.1
+    step: Put this in config.yml:
+      ```yaml
+      server:
+        tls: true
+      ```
+
+    """
+  expect_guide(fragment, """
+    ## Steps that you must take
+
+    1. Put this in config.yml:
+       ```yaml
+       server:
+         tls: true
+       ```
+
+    ## Added
+
+    - `tls`
+    """)
+}
+
+test "a step keeps a tab, and its names are filled in" with scenarios {
+  with_three_releases(() => {
+    write_file("p/fragments/add.md", "adds: dump\nreleases: 1.0\n")
+    write_file(
+      "p/fragments/rename.md",
+      """
+        renames: dump -> export
+        releases: 2.0
+        step: In your Makefile:
+            ~~~
+            backup:
+            \tapp \{new-name}
+            ~~~
+
+        """,
+    )
+    notes = """
+      # 2.0
+
+      Follows 1.1.
+
+      ## Steps that you must take
+
+      1. In your Makefile:
+         ~~~
+         backup:
+         \tapp export
+         ~~~
+
+      ## Renamed
+
+      - `dump` is now `export`
+
+      """
+    expect run_command("notes p 2.0") == CommandResult { stdout: notes }
+  })
+}
