@@ -11,6 +11,7 @@ None.
 5. No real change is left out: my features, changed as the guide says, are the target's features.
 6. The steps that I must take come first, in the order in which they arose.
 7. Fragments that contradict each other are refused, and never turned into a wrong guide.
+8. Code that I write in a step keeps its lines and their relative indentation, in every document.
 
 ## Other rules
 - A lost fix is always called out, even if neither version has the feature that it mended.
@@ -24,6 +25,7 @@ None.
 - A release's name is a letter or a digit, and then those or `. - _ +`.
 - Hidden files in fragments/ are skipped. Anything else there has to be a fragment.
 - A fragment can't hold control characters, or a field below its first blank line.
+- A step's later lines keep their trailing whitespace. Its first line is trimmed, like any field.
 - A version has one fix for a bug at a time. A follow-up fix needs its own BUG, so that losing it
   is noticed.
 - Listing a release that inherits a change does nothing. If the change was undone before that

@@ -75,6 +75,9 @@ A fragment needs one of the first five fields, and `releases`.
 | `in: FEATURE` | For a fix, the feature that it mends, by its name in any of the fix's releases. The fix isn't announced if the target lacks that feature. |
 | `step: TEXT` | Something that users must do. It may be repeated, and goes on over indented lines. |
 
+A step's later lines lose only the leading spaces and tabs that all of them share, character for
+character, so code keeps its nesting.
+
 In a step or a description, `{old-name}` and `{new-name}` stand for what the feature is called in
 the reader's starting and target versions. Use them in a rename's steps, so that a chain's steps
 fold into one. The rest of your text is printed as you wrote it.

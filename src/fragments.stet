@@ -1,5 +1,6 @@
 // A fragment is the note for one change: some "key: value" lines, a blank line, and a description.
 import unicode
+import ./blocks
 import ./problems { Problem }
 
 pub const folder = "fragments"
@@ -37,9 +38,12 @@ type Header {
   change: Change? = none,
   releases: List<Text>? = none,
   scope: Text? = none,
-  steps: List<Text> = [],
+  steps: List<Step> = [],
   last_field: Field? = none,
 }
+
+// The later lines are as they're written in the file, with all of their indentation.
+type Step { first_line: Text, later_lines: List<Text> = [] }
 
 type BadLine { message: Text }
 
@@ -76,9 +80,12 @@ pub fn parse(file_name: Str, text: Str) -> Fragment {
     fail Problem { file, message: "only a fix can have an \"in:\" line" }
   }
 
+  steps = header.steps.map(step => step.text())
   description = copy lines[header_size..].join("\n").trim()
-  Fragment { name, change, releases, scope: header.scope, steps: header.steps, description }
+  Fragment { name, change, releases, scope: header.scope, steps, description }
 }
+
+fn Step.text(self) -> Text { ([@first_line] + blocks.outdent(@later_lines)).join("\n") }
 
 // A fragment's words are printed to a terminal, where a control character could hide a warning.
 fn check_printable(line: Str) {
@@ -102,7 +109,7 @@ fn parse_field(line: Str) -> (Field, Str)? {
 fn Header.add_line(edit self, line: Str) {
   is_indented = line != line.trim_start()
   if is_indented and @last_field == :step {
-    @steps[@steps.size - 1] += "\n{unicode.trim(line)}"
+    @steps[@steps.size - 1].later_lines.push(line)
     return
   }
 
@@ -122,7 +129,7 @@ fn Header.add_line(edit self, line: Str) {
     :renames => @set_change(parse_rename(value))
     :removes => @set_change(:removes(parse_feature(value)))
     :undoes => @set_change(:undoes(value.trim_suffix(extension)))
-    :step => @steps.push(value)
+    :step => @steps.push(Step { first_line: value })
     :scope => {
       if @scope is not none { fail BadLine { message: "\"in:\" is given twice" } }
       @scope = parse_feature(value)
