@@ -222,3 +222,80 @@ test "a step keeps a tab, and its names are filled in" with scenarios {
     expect run_command("notes p 2.0") == CommandResult { stdout: notes }
   })
 }
+
+test "a blank line in a step's fenced block belongs to the step" with scenarios {
+  fragment = """
+    adds: db
+    step: Run:
+      ```sh
+      app stop
+
+      app migrate
+      ```
+    step: Start it again.
+    releases: 1.1
+
+    Keeps entries in a database.
+
+    """
+  sections = """
+    ## Steps that you must take
+
+    1. Run:
+       ```sh
+       app stop
+
+       app migrate
+       ```
+    2. Start it again.
+
+    ## Added
+
+    - `db`: Keeps entries in a database.
+    """
+  expect_guide(fragment, sections)
+}
+
+test "a shorter fence doesn't close a step's block" with scenarios {
+  fragment = """
+    fixes: #7
+    releases: 1.1
+    step: Start each page with:
+      ````md
+      ```toc
+
+      ```
+      ````
+
+    Pages have contents again.
+
+    """
+  sections = """
+    ## Steps that you must take
+
+    1. Start each page with:
+       ````md
+       ```toc
+
+       ```
+       ````
+
+    ## Fixed
+
+    - **#7**: Pages have contents again.
+    """
+  expect_guide(fragment, sections)
+}
+
+test "check finds a step's fence that's left open" with scenarios {
+  with_three_releases(() => {
+    write_file(
+      "p/fragments/db.md",
+      "adds: db\nreleases: 1.1\nstep: Run:\n  ```sh\n  app stop\n\nKeeps entries in a database.\n",
+    )
+    expect run_command("check p") == CommandResult {
+      exit_code: 1,
+      stderr: "relnotes: fragments/db.md:4: this fence isn't closed within its step's indented lines\n",
+    }
+  })
+}
