@@ -3,6 +3,7 @@
 import random { Rng }
 import ./documents
 import ./history { History }
+import ./problems { Invalid }
 import ./project { SourceFile }
 
 // Features are added in 2, and 1.1 is on another branch.
@@ -26,6 +27,11 @@ fn documents_of(texts: [Text]) -> List<Text> {
   ]
 }
 
+fn section(document: Str, title: Str) -> Text {
+  rest = document.cut_text("# {title}\n\n").1 else panic("the section is missing")
+  rest.cut_text("\n#").0
+}
+
 fn pick(edit rng: Rng, choices: [Str]) -> Text { choices[rng.below(choices.size)] }
 
 fn draw_indentation(edit rng: Rng) -> Text {
@@ -38,39 +44,65 @@ fn draw_line(edit rng: Rng) -> Text {
     + pick(edit rng, ["server:", "- a", "step: b", "adds: c", "d  e", "f \\ ", "\u{a0}é", "g\t"])
 }
 
+// Outside a block, these open none.
+fn draw_prose(edit rng: Rng) -> Text {
+  draw_indentation(edit rng) + pick(edit rng, ["``", "~~ a", "```a```", "```` `", "a ```", "~`~"])
+}
+
+// Only the last line closes it, though others come close.
 fn draw_fenced_block(edit rng: Rng) -> List<Text> {
-  fence = pick(edit rng, ["```", "~~~"])
-  var lines: List<Text> = [draw_indentation(edit rng) + fence + pick(edit rng, ["", "sh"])]
-  for _ in 0..rng.below(5) { lines.push(draw_line(edit rng)) }
-  lines + [draw_indentation(edit rng) + fence]
+  (mark, other) = if rng.below(2) == 0 { ("`", "~") } else { ("~", "`") }
+  fence = mark.repeat(3 + rng.below(3))
+  near_misses = [fence[1..], other.repeat(6), "{fence}sh", "{fence} {fence}", "a{fence}"]
+  info = pick(edit rng, ["", "sh", " a {other}"])
+
+  var lines: List<Text> = [draw_indentation(edit rng) + fence + info]
+  for _ in 0..rng.below(6) {
+    lines.push(match rng.below(3) {
+      0 => ""
+      1 => draw_indentation(edit rng) + pick(edit rng, near_misses)
+      else => draw_line(edit rng)
+    })
+  }
+
+  lines + [draw_indentation(edit rng) + fence + pick(edit rng, ["", mark, " "])]
 }
 
 // Returns a step's lines as they should be printed, so its later lines share no indentation.
 fn draw_step(edit rng: Rng) -> List<Text> {
   loop {
-    var lines: List<Text> = ["Do this:"]
+    var lines: List<Text> = if rng.below(4) == 0 { draw_fenced_block(edit rng) } else { ["Do:"] }
+    lines[0] = lines[0].trim()
     for _ in 0..rng.below(4) {
-      lines += if rng.below(2) == 0 { [draw_line(edit rng)] } else { draw_fenced_block(edit rng) }
+      match rng.below(4) {
+        0 => lines.push(draw_line(edit rng))
+        1 => lines.push(draw_prose(edit rng))
+        else => lines += draw_fenced_block(edit rng)
+      }
     }
 
-    is_shared = [" ", "\t"].any(start => lines[1..].all(line => line.starts_with(start)))
-    if lines.size == 1 or not is_shared { return lines }
+    later = lines[1..].filter(line => not line.is_empty())
+    is_shared = [" ", "\t"].any(start => later.all(line => line.starts_with(start)))
+    if later.is_empty() or not is_shared { return lines }
   }
 }
 
 fn write_step(edit rng: Rng, lines: [Text]) -> Text {
   margin = pick(edit rng, [" ", "\t"]) + draw_indentation(edit rng)
   var text = "step: {lines[0]}\n"
-  for line in lines[1..] { text += "{margin}{line}\n" }
+  for line in lines[1..] {
+    text += if line.is_empty() { "{draw_indentation(edit rng)}\n" } else { "{margin}{line}\n" }
+  }
+
   text
 }
 
 fn indented(lines: [Text], indentation: Str) -> Text {
-  lines.map(line => "{indentation}{line}\n").join("")
+  lines.map(line => if line.is_empty() { "\n" } else { "{indentation}{line}\n" }).join("")
 }
 
 test "every document has each step's lines as they were written" (seed: u64) {
-  var rng = random.new(seed), fragment = "adds: x\n", expected = "# Steps that you must take\n\n"
+  var rng = random.new(seed), fragment = "adds: x\n", expected = ""
   for number in 1..=11 {
     lines = draw_step(edit rng)
     fragment += write_step(edit rng, lines)
@@ -78,9 +110,35 @@ test "every document has each step's lines as they were written" (seed: u64) {
     expected += indented(lines[1..], if number < 10 { "   " } else { "    " })
   }
 
-  fragment += "releases: 2\n\nWords.\n"
+  // Whether a field or the description comes next, the description has nothing of the steps.
+  fragment = if rng.below(2) == 0 { "releases: 2\n{fragment}" } else { "{fragment}releases: 2\n" }
+  fragment += "\nWords.\n"
   for document in documents_of([fragment.replace("\n", pick(edit rng, ["\n", "\r\n"]))]) {
-    expect document.contains("{expected}\n#")
-    expect document.contains("# Added\n\n- `x`: Words.\n")
+    expect section(document, "Steps that you must take") == expected
+    expect section(document, "Added") == "- `x`: Words.\n"
   }
+}
+
+test "a block that's cut short is refused at its opening fence, whatever follows" (seed: u64) {
+  var rng = random.new(seed)
+  before = "adds: x\nreleases: 2\n" + write_step(edit rng, draw_step(edit rng))
+  lead: List<Text> = if rng.below(2) == 0 { [] } else { ["Do:", draw_line(edit rng)] }
+  block = draw_fenced_block(edit rng)
+  opening_line = before.count("\n") + lead.size + 1
+
+  for kept in 1..block.size {
+    step = write_step(edit rng, lead + block[..kept])
+    rest = write_step(edit rng, ["More:"] + block[kept..])
+    for after in ["", "\n", "\nWords.\n", "{block[block.size - 1].trim()}\n", rest] {
+      expect refused_lines(before + step + after) == [opening_line]
+    }
+  }
+}
+
+fn refused_lines(fragment: Str) -> List<Int> {
+  _ = history_of([fragment]) catch Invalid(invalid) {
+    return invalid.problems.filter_map(problem => problem.line)
+  }
+
+  []
 }
