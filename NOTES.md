@@ -12,6 +12,7 @@ None.
 6. The steps that I must take come first, in the order in which they arose.
 7. Fragments that contradict each other are refused, and never turned into a wrong guide.
 8. Code that I write in a step keeps its lines and their relative indentation, in every document.
+9. No part of a step's fenced block is ever printed as a description.
 
 ## Other rules
 - A lost fix is always called out, even if neither version has the feature that it mended.
@@ -24,8 +25,10 @@ None.
 - Names of releases, features and bugs are compared exactly, case included.
 - A release's name is a letter or a digit, and then those or `. - _ +`.
 - Hidden files in fragments/ are skipped. Anything else there has to be a fragment.
-- A fragment can't hold control characters, or a field below its first blank line.
+- A fragment can't hold control characters, or a field below the blank line that ends its fields.
 - A step's later lines keep their trailing whitespace. Its first line is trimmed, like any field.
+- A fence may open right after `step:`. A closing fence may have any spaces and tabs around it, and
+  needs at least one before it.
 - A version has one fix for a bug at a time. A follow-up fix needs its own BUG, so that losing it
   is noticed.
 - Listing a release that inherits a change does nothing. If the change was undone before that

@@ -76,7 +76,20 @@ A fragment needs one of the first five fields, and `releases`.
 | `step: TEXT` | Something that users must do. It may be repeated, and goes on over indented lines. |
 
 A step's later lines lose only the leading spaces and tabs that all of them share, character for
-character, so code keeps its nesting.
+character, so code keeps its nesting. A blank line inside a step's fenced block belongs to the step.
+Any other blank line ends the fields.
+
+    step: Run:
+      ```sh
+      app stop
+
+      app migrate
+      ```
+
+A fence opens at a step's line that starts, after any indentation, with three or more backticks or
+tildes (if backticks, with no other backtick on that line). It closes at a line that holds only that
+character, at least as many times. It's a mistake if the file ends first, or an unindented line
+that isn't blank comes.
 
 In a step or a description, `{old-name}` and `{new-name}` stand for what the feature is called in
 the reader's starting and target versions. Use them in a rename's steps, so that a chain's steps

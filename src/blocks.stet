@@ -4,9 +4,31 @@ const spaces_and_tabs = ascii_set(" \t")
 
 pub fn indentation(line: Str) -> Str { line.first_bytes(line.bytes.skip(0, spaces_and_tabs)) }
 
-// Removes the indentation that all the lines share. A tab never stands for spaces.
+pub fn is_indented(line: Str) -> Bool { not indentation(line).is_empty() }
+
+// Removes the indentation that all the lines share, not counting blank ones, which become empty.
+// A tab never stands for spaces.
 pub fn outdent(lines: [Text]) -> List<Text> {
-  var margin = indentation(lines.first() else return [])
-  for line in lines { margin = margin.common_prefix(line) }
-  lines.map(line => copy line.trim_prefix(margin))
+  var margin = indentation(lines.first_where(line => not line.is_blank()) else "")
+  for line in lines {
+    if not line.is_blank() { margin = margin.common_prefix(line) }
+  }
+
+  lines.map(line => if line.is_blank() { "" } else { copy line.trim_prefix(margin) })
+}
+
+// The run of backticks or tildes that opened a block.
+pub type Fence { mark: u8, size: Size }
+
+pub fn opening_fence(line: Str) -> Fence? {
+  text = line.trim_start().bytes
+  mark = try text.first()
+  size = text.find_where(byte => byte != mark) else text.size
+  is_fence = size >= 3 and (mark == '~' or (mark == '`' and not text[size..].has('`')))
+  if is_fence { Fence { mark, size } } else { none }
+}
+
+pub fn Fence.is_closed_by(self, line: Str) -> Bool {
+  text = line.trim().bytes
+  text.size >= @size and text.all(byte => byte == @mark)
 }

@@ -2,6 +2,7 @@ test "lines lose just the indentation that they share, character for character" 
   expect outdent([]) == []
   expect outdent(["    a ", "  b", "  \tc"]) == ["  a ", "b", "\tc"]
   expect outdent([" \ta", "  b"]) == ["\ta", " b"]
+  expect outdent(["", "  a", " ", "     ", "   b"]) == ["", "a", "", "", " b"]
   expect outdent(["\ta", "    b"]) == ["\ta", "    b"]
   expect outdent([" \u{a0}a", " \u{a0}a"]) == ["\u{a0}a", "\u{a0}a"]
 }

@@ -1,6 +1,6 @@
 // A fragment is the note for one change: some "key: value" lines, a blank line, and a description.
 import unicode
-import ./blocks
+import ./blocks { Fence }
 import ./problems { Problem }
 
 pub const folder = "fragments"
@@ -40,7 +40,11 @@ type Header {
   scope: Text? = none,
   steps: List<Step> = [],
   last_field: Field? = none,
+  open_block: OpenBlock? = none,
 }
+
+// A fenced block in the last step, which hasn't been closed yet.
+type OpenBlock { fence: Fence, line_number: Int }
 
 // The later lines are as they're written in the file, with all of their indentation.
 type Step { first_line: Text, later_lines: List<Text> = [] }
@@ -58,15 +62,23 @@ pub fn parse(file_name: Str, text: Str) -> Fragment {
     else fail Problem { file, message: "a fragment's name has to end in {extension}" }
 
   lines = text.lines()
-  header_size = lines.find_where(line => line.is_blank()) else lines.size
-  var header = Header {}
+  var header = Header {}, header_size = 0
   for index, line in lines {
+    is_in_header = index == header_size and header.goes_on_with(line)
+    if not is_in_header and header.open_block is not none { break }
+    if is_in_header { header_size += 1 }
+
     {
       check_printable(line)
-      if index < header_size { header.add_line(line) } else { check_description(line) }
+      if is_in_header { header.add_line(line, index + 1) } else { check_description(line) }
     } catch e {
       fail Problem { file, line: index + 1, message: e.message }
     }
+  }
+
+  if header.open_block is some(block) {
+    message = "this fence isn't closed within its step's indented lines"
+    fail Problem { file, line: block.line_number, message }
   }
 
   change = header.change
@@ -106,10 +118,16 @@ fn parse_field(line: Str) -> (Field, Str)? {
   (try Field.all.first_where(field => field.key == key), unicode.trim(try value))
 }
 
-fn Header.add_line(edit self, line: Str) {
-  is_indented = line != line.trim_start()
-  if is_indented and @last_field == :step {
+// A blank line ends the fields, unless it's in a step's fenced block.
+fn Header.goes_on_with(self, line: Str) -> Bool {
+  if @open_block is none { return not line.is_blank() }
+  line.is_blank() or blocks.is_indented(line)
+}
+
+fn Header.add_line(edit self, line: Str, line_number: Int) {
+  if @open_block is not none or (blocks.is_indented(line) and @last_field == :step) {
     @steps[@steps.size - 1].later_lines.push(line)
+    @track_fences(line, line_number)
     return
   }
 
@@ -129,7 +147,10 @@ fn Header.add_line(edit self, line: Str) {
     :renames => @set_change(parse_rename(value))
     :removes => @set_change(:removes(parse_feature(value)))
     :undoes => @set_change(:undoes(value.trim_suffix(extension)))
-    :step => @steps.push(Step { first_line: value })
+    :step => {
+      @steps.push(Step { first_line: value })
+      @track_fences(value, line_number)
+    }
     :scope => {
       if @scope is not none { fail BadLine { message: "\"in:\" is given twice" } }
       @scope = parse_feature(value)
@@ -138,6 +159,14 @@ fn Header.add_line(edit self, line: Str) {
       if @releases is not none { fail BadLine { message: "\"releases:\" is given twice" } }
       @releases = value.replace(",", " ").words().map(word => copy word)
     }
+  }
+}
+
+fn Header.track_fences(edit self, step_line: Str, line_number: Int) {
+  if @open_block is some(block) {
+    if block.fence.is_closed_by(step_line) { @open_block = none }
+  } else if blocks.opening_fence(step_line) is some(fence) {
+    @open_block = OpenBlock { fence, line_number }
   }
 }
 

@@ -30,6 +30,13 @@ test "a step goes on over indented lines" {
   expect refusal("step: One\nadds: x\n  more.").starts_with("3: expected a blank line")
 }
 
+test "outside a fence, a blank line ends the fields" {
+  step = each("~~~\n\n  ~~~", "```a```", "``")
+  fragment = parse("a.md", "adds: x\nreleases:\nstep: {step}\n\n  Words.\n~~~")
+  expect fragment.steps == [step.replace("  ", "")] and fragment.description == "Words.\n~~~"
+  expect parse("a.md", "releases:\nfixes: ~~~\n\nWords.").description == "Words."
+}
+
 test "mistakes are refused with their line" {
   expect refusal("") == "say what it adds, fixes, renames, removes or undoes"
   expect refusal("adds: x") == "it needs a \"releases:\" line, left empty if it's unreleased"
