@@ -299,3 +299,43 @@ test "check finds a step's fence that's left open" with scenarios {
     }
   })
 }
+
+test "a description that starts with indented code stands apart" with scenarios {
+  fragment = "adds: find\nreleases: 2.0\n\n    app find cats\n      --limit 3\n\nFinds entries.\n"
+  sections = """
+    ## Added
+
+    - `find`
+
+          app find cats
+            --limit 3
+
+      Finds entries.
+    """
+  expect_guide(fragment, sections)
+}
+
+test "indented code after a step and a blank line is the description" with scenarios {
+  fragment = """
+    adds: find
+    releases: 2.0
+    step: Run `reindex` once,
+          before the first search.
+
+        app find cats
+
+    """
+  sections = """
+    ## Steps that you must take
+
+    1. Run `reindex` once,
+       before the first search.
+
+    ## Added
+
+    - `find`
+
+          app find cats
+    """
+  expect_guide(fragment, sections)
+}
