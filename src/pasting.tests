@@ -6,7 +6,7 @@ import ./history { History }
 import ./problems { Invalid }
 import ./project { SourceFile }
 
-// Features are added in 2, and 1.1 is on another branch.
+// The changes are made in 2, and 1.1 is on another branch.
 const tree = "1\n1.1 follows 1\n2 follows 1"
 
 fn history_of(texts: [Text]) -> History {
@@ -141,4 +141,56 @@ fn refused_lines(fragment: Str) -> List<Int> {
   }
 
   []
+}
+
+fn draw_code(edit rng: Rng) -> List<Text> {
+  if rng.below(4) == 0 {
+    return ["```", " {draw_line(edit rng)}", "", "\t{draw_line(edit rng)}", "```"]
+  }
+
+  margin = pick(edit rng, ["    ", "     ", "        ", "\t", "  \t"])
+  var lines = List<Text>()
+  for _ in 0..rng.below(4) {
+    lines.push(margin + draw_line(edit rng))
+    if rng.below(3) == 0 { lines.push("") }
+  }
+
+  lines + ["{margin}{draw_indentation(edit rng)}end"]
+}
+
+// Each way for a description to reach a document: an earlier fragment, the fields of the described
+// one, the section that it's printed in, and the bullet's text before it.
+const described_changes: [(Str, Str, Str, Str)] = [
+  ("adds: y", "adds: x", "Added", "- `x`"),
+  ("adds: y", "fixes: #1", "Fixed", "- **#1**"),
+  ("adds: y", "renames: y -> x", "Renamed", "- `y` is now `x`"),
+  ("adds: y", "removes: y", "Removed", "- `y`"),
+  ("adds: y", "undoes: 0", "Removed", "- `y`: Reverted in 2."),
+  ("fixes: #1", "undoes: 0", "Warning: fixes that you lose", "- **#1**: Reverted in 2."),
+]
+
+test "every document has a description's code as it was written, apart from prose" (seed: u64) {
+  var rng = random.new(seed)
+  for (earlier, fields, title, label) in described_changes {
+    has_lead = rng.below(3) == 0
+    var lines = draw_code(edit rng)
+    if rng.below(2) == 0 { lines += ["", "Words."] }
+
+    gap = pick(edit rng, ["\n", "\n\n", "     \n", "\n\t\n", "\u{a0}\n"])
+    lead = if has_lead { "Try:\n\n" } else { "" }
+    fragment = "{fields}\nreleases: 2\n{gap}{lead}{indented(lines, "")}{pick(edit rng, ["", "\n"])}"
+
+    run_on = if not has_lead { "" } else if label.ends_with(".") { "\n  Try:" } else { ": Try:" }
+    for document in documents_of(["{earlier}\nreleases: 1", fragment]) {
+      expect section(document, title) == "{label}{run_on}\n\n{indented(lines, "  ")}"
+    }
+  }
+}
+
+test "what a guide adds to a description never runs on from its code" (seed: u64) {
+  var rng = random.new(seed)
+  lines = draw_code(edit rng)
+  history = history_of(["fixes: #1\nreleases: 1.1\n\n{indented(lines, "")}"])
+  expect section(documents.upgrade_guide(history, 1, 2), "Warning: fixes that you lose")
+    .starts_with("- **#1**\n\n{indented(lines, "  ")}\n  It came in 1.1")
 }
