@@ -1,7 +1,9 @@
 # Notes
 
 ## Open questions
-None.
+- Does a tab at the start of a description count as "four spaces or more"? Here it does, since
+  trimming it would break rule 8. The tab is printed as written, after the bullet's two spaces, so a
+  Markdown viewer may count it as too narrow for code. A fence or four spaces avoids that.
 
 ## Rules that must always hold
 1. A guide never announces a fix that my version already had.
@@ -11,7 +13,8 @@ None.
 5. No real change is left out: my features, changed as the guide says, are the target's features.
 6. The steps that I must take come first, in the order in which they arose.
 7. Fragments that contradict each other are refused, and never turned into a wrong guide.
-8. Code that I write in a step keeps its lines and their relative indentation, in every document.
+8. Code that I write in a step or a description keeps its lines and their relative indentation, in
+   every document.
 9. No part of a step's fenced block is ever printed as a description.
 
 ## Other rules

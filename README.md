@@ -91,6 +91,9 @@ tildes (if backticks, with no other backtick on that line). It closes at a line 
 character, at least as many times. It's a mistake if the file ends first, or an unindented line
 that isn't blank comes.
 
+A description keeps its first line's indentation if that's four spaces or more, or has a tab. It
+then stands apart from its label after a blank line, as a fenced block does.
+
 In a step or a description, `{old-name}` and `{new-name}` stand for what the feature is called in
 the reader's starting and target versions. Use them in a rename's steps, so that a chain's steps
 fold into one. The rest of your text is printed as you wrote it.
@@ -113,5 +116,6 @@ It's also proved that two features never share a name in one version.
 
 The rest is only tested: reading the files, refusing contradictions, working out what each version
 has and which feature a fix is in, choosing the steps and descriptions, writing the Markdown with
-the steps first, and not crashing. The tests compare the finished documents with a model on random
-branching histories, run `build` on a failing disk, and build 1,001 releases from 20,001 fragments.
+the steps first, keeping code as it was written, and not crashing. The tests compare the finished
+documents with a model on random branching histories, look for random blocks of code in every kind
+of document, run `build` on a failing disk, and build 1,001 releases from 20,001 fragments.

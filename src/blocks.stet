@@ -2,9 +2,14 @@
 
 const spaces_and_tabs = ascii_set(" \t")
 
-pub fn indentation(line: Str) -> Str { line.first_bytes(line.bytes.skip(0, spaces_and_tabs)) }
+fn indentation(line: Str) -> Str { line.first_bytes(line.bytes.skip(0, spaces_and_tabs)) }
 
 pub fn is_indented(line: Str) -> Bool { not indentation(line).is_empty() }
+
+// Markdown takes four columns of indentation as code, and a tab reaches that far.
+pub fn starts_as_indented_code(text: Str) -> Bool {
+  text.starts_with("    ") or indentation(text).has('\t')
+}
 
 // Removes the indentation that all the lines share, not counting blank ones, which become empty.
 // A tab never stands for spaces.

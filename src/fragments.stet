@@ -93,11 +93,17 @@ pub fn parse(file_name: Str, text: Str) -> Fragment {
   }
 
   steps = header.steps.map(step => step.text())
-  description = copy lines[header_size..].join("\n").trim()
+  description = parse_description(lines[header_size..])
   Fragment { name, change, releases, scope: header.scope, steps, description }
 }
 
 fn Step.text(self) -> Text { ([@first_line] + blocks.outdent(@later_lines)).join("\n") }
+
+fn parse_description(lines: [Str]) -> Text {
+  start = lines.find_where(line => not line.is_blank()) else return ""
+  text = lines[start..].join("\n")
+  if blocks.starts_as_indented_code(text) { text.trim_end() } else { text.trim() }
+}
 
 // A fragment's words are printed to a terminal, where a control character could hide a warning.
 fn check_printable(line: Str) {

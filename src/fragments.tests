@@ -37,6 +37,14 @@ test "outside a fence, a blank line ends the fields" {
   expect parse("a.md", "releases:\nfixes: ~~~\n\nWords.").description == "Words."
 }
 
+test "a description's first line keeps its indentation only if that makes it code" {
+  fields = "adds: x\nreleases:\n\n"
+  expect parse("a.md", "{fields}   a\n   b\n").description == "a\n   b"
+  expect parse("a.md", "{fields}    a\n    b\n").description == "    a\n    b"
+  expect parse("a.md", "{fields}\ta\n\t\tb\n").description == "\ta\n\t\tb"
+  expect parse("a.md", "{fields}    \n").description == ""
+}
+
 test "mistakes are refused with their line" {
   expect refusal("") == "say what it adds, fixes, renames, removes or undoes"
   expect refusal("adds: x") == "it needs a \"releases:\" line, left empty if it's unreleased"

@@ -1,4 +1,5 @@
 // Lays out a guide as Markdown.
+import ./blocks
 import ./guide { Entry, Guide }
 import ./net { Difference }
 
@@ -51,7 +52,9 @@ fn label(difference: Difference) -> Text {
 fn bullet(entry: Entry) -> Text {
   var text = label(entry.difference), is_running_on = true
   for index, paragraph in entry.paragraphs {
-    is_running_on = is_running_on and starts_as_prose(paragraph)
+    // Only a first line can begin indented code. Below prose, an indented line continues it.
+    is_running_on =
+      is_running_on and starts_as_prose(paragraph) and not blocks.starts_as_indented_code(paragraph)
     text += if not is_running_on { "\n\n" } else if index == 0 { ": " } else { "\n" }
     text += paragraph
     is_running_on = is_running_on and paragraph.lines().all(line => starts_as_prose(line))

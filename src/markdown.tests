@@ -5,6 +5,7 @@ fn added_with(take paragraphs: List<Text>) -> Text {
 test "prose runs on, and code stays inside its bullet" {
   expect added_with([]) == "- `x`\n"
   expect added_with(["One\ntwo.", "Three."]) == "- `x`: One\n  two.\n  Three.\n"
+  expect added_with(["One\n    two.", "Three."]) == "- `x`: One\n      two.\n  Three.\n"
   expect added_with(["One.\n\nTwo.", "Three."]) == "- `x`: One.\n\n  Two.\n\n  Three.\n"
   expect added_with(["```\nx()\n```", "Three."]) == "- `x`\n\n  ```\n  x()\n  ```\n\n  Three.\n"
 }
