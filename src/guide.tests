@@ -152,6 +152,13 @@ test "a backport's steps aren't asked for again, but a different fix's steps are
   expect steps([backport, "fixes: #1; releases: 2; step: Migrate."], "1.1", "2") == ["Migrate."]
 }
 
+test "steps are the same if they print the same, so nesting counts and the margin doesn't" {
+  backport = "fixes: #1; releases: 1.1; step: Set:;   a:;     b"
+  expect steps([backport, "fixes: #1; releases: 2; step: Set:; \ta:; \t  b"], "1.1", "2") == []
+  expect steps([backport, "fixes: #1; releases: 2; step: Set:;   a:;   b"], "1.1", "2")
+    == ["Set:\na:\nb"]
+}
+
 test "placeholders give the reader's names, so that a chain's steps fold into one" {
   texts = [
     `adds: x; releases: 2; ; Try {new-name}.`,
