@@ -186,37 +186,98 @@ fn bullets_in(document: Str) -> List<Text> {
   bullets.sorted()
 }
 
-// Where an edit's step falls in the target's log. If the user has seen it undone, that's its
-// return.
-fn World.due(self, id: Int, start: Product, target: Product) -> Int {
-  var latest = id
-  while start.log.has(id)
-      and target.log.first_where(other => @edits[other].undoes == latest) is some(undo) {
-    latest = undo
+// Returns the steps, if they're the document's first section.
+fn steps_in(document: Str) -> List<Text> {
+  first = document.split_text("\n## ").get(1) else return []
+  lines = (first.strip_prefix("Steps that you must take\n\n") else "").lines()
+  List.filled_by(lines.size, index => copy lines[index].trim_prefix("{index + 1}. "))
+}
+
+// An edit, its undo, the undo of that and so on, as far as the product has them.
+fn World.chain(self, id: Int, product: Product) -> List<Int> {
+  var chain = List<Int>()
+  for other in product.log {
+    if other == id or (not chain.is_empty() and @edits[other].undoes == chain.last()) {
+      chain.push(other)
+    }
   }
 
-  target.log.find(latest) else panic("it's from the target's log")
+  chain
+}
+
+fn World.is_in_effect(self, id: Int, product: Product) -> Bool { @chain(id, product).size % 2 == 1 }
+
+// The edits that the target made and the user lacks, and those that it undid and the user has.
+fn World.news(self, start: Product, target: Product) -> List<Int> {
+  target.log.filter(id => {
+    Edit { slot, undoes, .. } = @edits[id]
+    loses_backport = slot is :bug(_) and start.slots.has(slot) and not target.slots.has(slot)
+    user_has = if start.log.has(id) { @is_in_effect(id, start) } else { loses_backport }
+    undoes is none and user_has != @is_in_effect(id, target)
+  })
+}
+
+fn Edit.is_rename(self) -> Bool { @before is not none and @after is not none }
+
+fn Edit.concerns(self, start: Product, target: Product) -> Bool {
+  if @scope is some((feature, _)) { return target.slots.has(:feature(feature)) }
+  if @slot is :bug(_) { return true }
+  match (start.slots.get(@slot), target.slots.get(@slot)) {
+    (some(was), some(now)) => @is_rename() and was != now
+    (none, none) => false
+    else => not @is_rename()
+  }
+}
+
+// The edits whose steps the user needs, in order, with any renames that only make a detour.
+fn World.expected_steps(self, start: Product, target: Product) -> List<Int> {
+  var due = List<(Int, Int)>()  // Each step, after the edit whose place in the log it takes.
+  for id in @news(start, target).filter(id => @edits[id].concerns(start, target)) {
+    latest = @chain(id, target).last() else panic("it's from the target's log")
+
+    // If the user has seen an edit undone, its step is due at its return.
+    if @is_in_effect(id, target) {
+      due.push((if start.log.has(id) { latest } else { id }, id))
+    }
+
+    if latest != id { due.push((latest, latest)) }
+  }
+
+  target.log.flat_map(place => due.filter(step => step.0 == place).map(step => step.1))
+}
+
+// Returns whether the new renames of a feature can lead from one name to another.
+fn World.leads(self, slot: Slot, from: Int?, to: Int?, start: Product, target: Product) -> Bool {
+  renames = @news(start, target).filter(id => @edits[id].slot == slot and @edits[id].is_rename())
+  var names: List<Int?> = [from]
+  for _ in renames {
+    for id in renames {
+      latest = @edits[@chain(id, target).last() else panic("it's from the target's log")]
+      if names.has(latest.before) { names.push(latest.after) }
+    }
+  }
+
+  names.has(to)
+}
+
+fn World.check_steps(self, steps: [Int], start: Product, target: Product) {
+  expected = @expected_steps(start, target)
+  expect steps == expected.filter(id => steps.has(id))
+
+  // The only step that may be missing is that of a rename from which others lead back.
+  for id in expected.filter(id => not steps.has(id)) {
+    missing = @edits[id]
+    expect missing.is_rename()
+      and @leads(missing.slot, missing.after, missing.before, start, target)
+  }
 }
 
 fn World.check(self, document: Str, start: Product, target: Product) {
   expect bullets_in(document) == @expected_bullets(start, target)
 
-  // The steps are the target's, in its order, and none is about a feature that stays as it was.
-  steps = document.lines().filter_map(line => (try line.cut_text(". step ").1).to_int())
-  expect steps == target.log.filter(id => steps.has(id)).sorted_by(id => @due(id, start, target))
-  for id in steps {
-    slot = @edits[id].slot
-    expect slot is :bug(_) or start.slots.get(slot) != target.slots.get(slot)
-  }
-
-  // A feature or an unscoped fix that's new to the user has its step.
-  for id, change in @edits {
-    is_new = not start.log.has(id) and change.scope is none
-    if is_new and target.slots.has(:feature(id)) { expect steps.has(id) }
-    if is_new and change.slot is :bug(_) and target.slots.get(change.slot) == id {
-      expect steps.has(id)
-    }
-  }
+  steps =
+    steps_in(document).map(step => step.trim_prefix("step ").to_int() else panic("it isn't a step"))
+  @check_steps(steps, start, target)
 }
 
 test "every document lists just what really changed" (seed: u64) {

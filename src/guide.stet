@@ -4,6 +4,7 @@ import ./history { History }
 import ./net { Difference }
 import ./project { FragmentId, Project }
 import ./replay { Outcome, State }
+import ./routes { Hop }
 import ./scopes { Scopes }
 import ./version { FeatureId, Version }
 
@@ -62,19 +63,23 @@ fn Move.switches(self) -> List<Switch> {
 
 // Drops renames that only led back to an earlier name.
 fn Move.without_detours(self, switches: [Switch]) -> List<Switch> {
-  // For each feature, the renames that are kept so far, each with the name that it left behind.
-  var routes = Map<FeatureId, List<(Text, FragmentId)>>(), detours = Set<FragmentId>()
-  for Switch { change, outcome } in switches {
-    :renames(old_name, new_name) = @project.fragments[change].change else continue
-    (left, reached) = if outcome.is_in_effect { (old_name, new_name) } else { (new_name, old_name) }
-    edit route = routes.get_or_insert(outcome.feature else panic("a rename has a feature"), [])
-    route.push((left, change))
-    if route.find_where(((name, _)) => name == reached) is some(at) {
-      for (_, rename) in route.split_off(at) { detours.add(rename) }
-    }
+  var hops = Map<Subject, List<Hop>>(), needed = Set<FragmentId>()
+  for switch in switches {
+    if @hop(switch) is some(hop) { hops.get_or_insert(@subject(switch), []).push(hop) }
   }
 
-  switches.filter(switch => not detours.has(switch.change))
+  for _, chain in hops {
+    needed.extend(routes.without_detours(chain).map(hop => hop.rename))
+  }
+
+  switches.filter(switch => @hop(switch) is none or needed.has(switch.change))
+}
+
+fn Move.hop(self, switch: Switch) -> Hop? {
+  Switch { change, outcome } = switch
+  :renames(old_name, new_name) = @project.fragments[change].change else return none
+  (left, reached) = if outcome.is_in_effect { (old_name, new_name) } else { (new_name, old_name) }
+  Hop { rename: change, left, reached }
 }
 
 fn Move.start_has(self, change: FragmentId, outcome: Outcome) -> Bool {

@@ -193,3 +193,26 @@ test "a detour at the end of a chain of renames needs no steps" {
   ]
   expect steps(texts, "1", "4") == ["To y."]
 }
+
+test "renames aren't a detour if the reader has already had the one that links them" {
+  texts = [
+    "adds: x; releases: 1",
+    "renames: x -> y; releases: 1.1",
+    "renames: x -> y; releases: 2",
+    "renames: y -> z; releases: 1.2, 3; step: To z.",
+    "renames: z -> x; releases: 4; step: To x.",
+  ]
+  expect steps(texts, "1.2", "4") == ["To x."]
+}
+
+test "a rename isn't part of a detour if the way back from it was undone" {
+  texts = [
+    "adds: x; releases: 1",
+    "renames: x -> y; releases: 2; step: To y.",
+    "renames: y -> x; releases: 2; step: From y.",
+    "renames: x -> z; releases: 3; step: To z.",
+    "renames: z -> x; releases: 3; step: From z.",
+    "undoes: c; releases: 4",
+  ]
+  expect steps(texts, "1", "4") == ["To y."]
+}
