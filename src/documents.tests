@@ -16,6 +16,7 @@ type Edit {
 }
 
 type Product {
+  number: Int = 0,
   slots: Map<Slot, Int> = Map(),
   log: List<Int> = [],  // The edits that made it, in order.
   own: List<Int> = [],  // Those that were made in this release.
@@ -34,7 +35,7 @@ fn Product.holder(self, name: Int) -> Int? {
 }
 
 fn World.branch(edit self, parent: Int) {
-  @products.push(Product { ..@products[parent], own: [], parent })
+  @products.push(Product { ..@products[parent], number: @products.size, own: [], parent })
 }
 
 fn World.fits(self, change: Edit) -> Bool {
@@ -139,6 +140,8 @@ fn develop(seed: u64) -> World {
   world
 }
 
+const placeholders = `{old-name}/{new-name}`
+
 fn World.history(self) -> History {
   var tree = "", headers = @edits.map(change => "{change.header}\nreleases:")
   for release, product in @products {
@@ -148,39 +151,102 @@ fn World.history(self) -> History {
 
   files = List.filled_by(headers.size, id => SourceFile {
     name: "{id}.md",
-    text: "{headers[id]}\nstep: step {id}",
+    text: "{headers[id]}\nstep: step {id} {placeholders}\n\nabout {id} {placeholders}",
   })
 
   History.new(project.parse(tree, files))
 }
 
-fn World.expected_bullets(self, start: Product, target: Product) -> List<Text> {
-  var bullets = List<Text>()
-  for slot in Set.of(@edits.map(change => change.slot)) {
-    match (slot, start.slots.get(slot), target.slots.get(slot)) {
-      (:feature(_), none, some(name)) => bullets.push("Added - `n{name}`")
-      (:feature(_), some(name), none) => bullets.push("Removed - `n{name}`")
-      (:feature(_), some(was), some(now)) if was != now =>
-        bullets.push("Renamed - `n{was}` is now `n{now}`")
-      (:bug(bug), some(_), none) => bullets.push("Warning: fixes that you lose - **#{bug}**")
-      (:bug(bug), none, some(fix)) => {
-        is_gone =
-          @edits[fix].scope is some((feature, _)) and not target.slots.has(:feature(feature))
-        if not is_gone { bullets.push("Fixed - **#{bug}**") }
-      }
-      else => {}
-    }
-  }
-
-  bullets.sorted()
+fn World.feature_of(self, id: Int) -> Slot? {
+  change = @edits[id]
+  if change.undoes is some(undone) { return @feature_of(undone) }
+  if change.slot is :feature(_) { return change.slot }
+  :feature((try change.scope).0)
 }
 
-// Returns each bullet's label, after the title of its section.
+// What an edit's placeholders should become.
+fn World.names(self, id: Int, start: Product, target: Product) -> Text {
+  slot = @feature_of(id) else return placeholders
+  match (start.slots.get(slot), target.slots.get(slot)) {
+    (some(was), some(now)) => "n{was}/n{now}"
+    (some(only), none) | (none, some(only)) => "n{only}/n{only}"
+    (none, none) => "a former feature/a former feature"
+  }
+}
+
+fn World.about(self, id: Int, start: Product, target: Product) -> Text {
+  "about {id} {@names(id, start, target)}"
+}
+
+fn World.release_of(self, id: Int, product: Product) -> Text {
+  if product.own.has(id) { return "v{product.number}" }
+  @release_of(id, @products[product.parent else panic("it's from the product's log")])
+}
+
+// What the user is told of an edit that's news.
+fn World.story(self, id: Int, start: Product, target: Product) -> List<Text> {
+  latest = @latest(id, target)
+  if not @is_in_effect(id, target) {
+    verb = if @edits[id].after is none { "Restored" } else { "Reverted" }
+    return ["{verb} in {@release_of(latest, target)}.", @about(latest, start, target)]
+  }
+
+  told: List<Int> = if latest != id and start.log.has(id) { [id, latest] } else { [id] }
+  told.map(each => @about(each, start, target))
+}
+
+fn World.left_behind(self, id: Int, start: Product) -> Text {
+  release = @release_of(@latest(id, start), start)
+  "It came in {release}, and never reached the version that you're moving to."
+}
+
+// `news` is the edits that account for the change in this slot.
+fn World.expected_bullet(self, slot: Slot, news: [Int], start: Product, target: Product) -> Text? {
+  var words = news.flat_map(id => @story(id, start, target))
+  label = match (slot, start.slots.get(slot), target.slots.get(slot)) {
+    (:feature(id), none, some(name)) => {
+      if not news.has(id) { words.insert(0, @about(id, start, target)) }
+      "Added - `n{name}`"
+    }
+    (:feature(id), some(name), none) => {
+      if news.is_empty() { words.push(@left_behind(id, start)) }
+      "Removed - `n{name}`"
+    }
+    (:feature(_), some(was), some(now)) if was != now => {
+      if news.size > 1 { words.clear() }
+      "Renamed - `n{was}` is now `n{now}`"
+    }
+    (:bug(bug), some(fix), none) => {
+      words.insert(0, @about(fix, start, target))
+      if news.is_empty() { words.push(@left_behind(fix, start)) }
+      "Warning: fixes that you lose - **#{bug}**"
+    }
+    (:bug(bug), none, some(fix)) if @edits[fix].concerns(start, target) => "Fixed - **#{bug}**"
+    else => return none
+  }
+
+  if words.is_empty() { label } else { "{label}: {words.join(" ")}" }
+}
+
+// A rename that has none of the `steps` is a detour, and accounts for nothing.
+fn World.expected_bullets(self, steps: [Int], start: Product, target: Product) -> List<Text> {
+  news = @news(start, target)
+    .sorted_by(id => target.log.find(@latest(id, target)) else panic("it's from the target's log"))
+  Set.of(@edits.map(change => change.slot))
+    .filter_map(slot => {
+      own = news.filter(id => @edits[id].slot == slot)
+      reasons = own.filter(id => slot is :bug(_) or steps.has(@latest(id, target)))
+      @expected_bullet(slot, reasons, start, target)
+    })
+    .sorted()
+}
+
+// Returns each bullet on one line, after the title of its section.
 fn bullets_in(document: Str) -> List<Text> {
   var bullets = List<Text>(), section = ""
-  for line in document.lines() {
+  for line in document.replace("\n  ", " ").lines() {
     if line.strip_prefix("## ") is some(title) { section = title }
-    if line.starts_with("- ") { bullets.push("{section} {line.cut(':').0}") }
+    if line.starts_with("- ") { bullets.push("{section} {line}") }
   }
 
   bullets.sorted()
@@ -203,6 +269,10 @@ fn World.chain(self, id: Int, product: Product) -> List<Int> {
   }
 
   chain
+}
+
+fn World.latest(self, id: Int, product: Product) -> Int {
+  @chain(id, product).last() else panic("it's from the product's log")
 }
 
 fn World.is_in_effect(self, id: Int, product: Product) -> Bool { @chain(id, product).size % 2 == 1 }
@@ -233,7 +303,7 @@ fn Edit.concerns(self, start: Product, target: Product) -> Bool {
 fn World.expected_steps(self, start: Product, target: Product) -> List<Int> {
   var due = List<(Int, Int)>()  // Each step, after the edit whose place in the log it takes.
   for id in @news(start, target).filter(id => @edits[id].concerns(start, target)) {
-    latest = @chain(id, target).last() else panic("it's from the target's log")
+    latest = @latest(id, target)
 
     // If the user has seen an edit undone, its step is due at its return.
     if @is_in_effect(id, target) {
@@ -252,7 +322,7 @@ fn World.leads(self, slot: Slot, from: Int?, to: Int?, start: Product, target: P
   var names: List<Int?> = [from]
   for _ in renames {
     for id in renames {
-      latest = @edits[@chain(id, target).last() else panic("it's from the target's log")]
+      latest = @edits[@latest(id, target)]
       if names.has(latest.before) { names.push(latest.after) }
     }
   }
@@ -273,17 +343,19 @@ fn World.check_steps(self, steps: [Int], start: Product, target: Product) {
 }
 
 fn World.check(self, document: Str, start: Product, target: Product) {
-  expect bullets_in(document) == @expected_bullets(start, target)
-
-  steps =
-    steps_in(document).map(step => step.trim_prefix("step ").to_int() else panic("it isn't a step"))
+  printed = steps_in(document)
+  steps = printed.filter_map(step => (try step.words().get(1)).to_int())
+  expect printed == steps.map(id => "step {id} {@names(id, start, target)}")
   @check_steps(steps, start, target)
+  expect bullets_in(document) == @expected_bullets(steps, start, target)
 }
 
 test "every document lists just what really changed" (seed: u64) {
   world = develop(seed)
   history = world.history()
   notes = all_notes(history)
+  chapters = notes.by_release.reversed().map(text => "\n{text}".replace("\n#", "\n##"))
+  expect notes.changelog == "# Release notes\n{chapters.join("")}"
   for to, target in world.products {
     expect notes.by_release[to] == release_notes(history, to)
     world.check(

@@ -150,7 +150,7 @@ fn Move.tasks(self, switch: Switch) -> List<Task> {
 }
 
 fn Move.task(self, switch: Switch, author: FragmentId, position: Size) -> Task {
-  feature = switch.outcome.feature else @scopes.get(switch.change)
+  feature = @feature_of(switch)
   steps = @project.fragments[author].steps.map(step => @fill_names(step, feature))
   Task { subject: @subject(switch), position, steps }
 }
@@ -186,7 +186,8 @@ fn Move.explain(self, difference: Difference, switches: [Switch]) -> List<Text> 
   paragraphs: List<Text> = match difference {
     :lost(bug) => {
       fix = @start.version.fixes[bug]
-      [@description(fix)] + if switches.is_empty() { [@not_carried(fix)] } else { reasons }
+      description = @description(fix, @scopes.get(fix))
+      [description] + if switches.is_empty() { [@not_carried(fix)] } else { reasons }
     }
     :removed(feature, _) => if switches.is_empty() { [@not_carried(feature)] } else { reasons }
 
@@ -194,21 +195,16 @@ fn Move.explain(self, difference: Difference, switches: [Switch]) -> List<Text> 
     :renamed(_, _, _) => if switches.size == 1 { reasons } else { [] }
     :added(feature, _) => {
       is_described = switches.any(switch => switch.change == feature)
-      if is_described { reasons } else { [@description(feature)] + reasons }
+      if is_described { reasons } else { [@description(feature, feature)] + reasons }
     }
     :fixed(_) => reasons
   }
 
-  feature = @feature_of(difference)
-  paragraphs.filter(text => not text.is_empty()).map(text => @fill_names(text, feature))
+  paragraphs.filter(text => not text.is_empty())
 }
 
-fn Move.feature_of(self, difference: Difference) -> FeatureId? {
-  match difference {
-    :removed(feature, _) | :renamed(feature, _, _) | :added(feature, _) => feature
-    :lost(bug) => @scopes.get(@start.version.fixes[bug])
-    :fixed(bug) => @scopes.get(@target.version.fixes[bug])
-  }
+fn Move.feature_of(self, switch: Switch) -> FeatureId? {
+  switch.outcome.feature else @scopes.get(switch.change)
 }
 
 // A fragment can't know what its feature is called in the reader's two versions, so it may leave
@@ -224,18 +220,19 @@ fn Move.fill_names(self, text: Str, subject: FeatureId?) -> Text {
 
 fn Move.reasons(self, switch: Switch) -> List<Text> {
   Switch { change, outcome } = switch
+  feature = @feature_of(switch)
   release = @project.releases.name(outcome.release)
   if not outcome.is_in_effect {
     verb = if @project.fragments[change].change is :removes(_) { "Restored" } else { "Reverted" }
-    return ["{verb} in {release}.", @description(outcome.cause)]
+    return ["{verb} in {release}.", @description(outcome.cause, feature)]
   }
 
   // That a change was undone and made again is only news to someone who saw it undone.
   if outcome.cause != change and @start.outcomes.has(change) {
-    return [@description(change), @description(outcome.cause)]
+    return [@description(change, feature), @description(outcome.cause, feature)]
   }
 
-  [@description(change)]
+  [@description(change, feature)]
 }
 
 fn Move.not_carried(self, change: FragmentId) -> Text {
@@ -243,4 +240,6 @@ fn Move.not_carried(self, change: FragmentId) -> Text {
   "It came in {release}, and never reached the version that you're moving to."
 }
 
-fn Move.description(self, fragment: FragmentId) -> Text { @project.fragments[fragment].description }
+fn Move.description(self, fragment: FragmentId, feature: FeatureId?) -> Text {
+  @fill_names(@project.fragments[fragment].description, feature)
+}

@@ -216,3 +216,13 @@ test "a rename isn't part of a detour if the way back from it was undone" {
   ]
   expect steps(texts, "1", "4") == ["To y."]
 }
+
+test "an undo names the feature of the fix that it undoes, whatever a backport says" {
+  texts = [
+    "adds: x; releases: 1",
+    "fixes: #1; releases: 1.1",
+    "fixes: #1; in: x; releases: 2",
+    `undoes: c; releases: 3; ; It slowed {new-name}.`,
+  ]
+  expect entries(texts, "1.1", "3") == ["lost #1 / Reverted in 3. / It slowed x."]
+}
