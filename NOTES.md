@@ -36,6 +36,8 @@
   is noticed.
 - Listing a release that inherits a change does nothing. If the change was undone before that
   release, it lands again, and if a removal or a rename reversed it, that's a mistake.
+- It's a mistake to undo a change that's already undone, or to bring back one that's already back.
+- A rename or a removal that's made again has to find the same feature under its name.
 - A rename can only be undone while the feature has the name that it gave.
 - A feature that's brought back has the name that it last had. Undoing its removal doesn't repeat
   the steps of its addition.

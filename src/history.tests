@@ -121,6 +121,33 @@ test "an undo that makes no sense is refused" {
   ]) == ["d.md: in 4, there's already a feature called `x`"]
 }
 
+test "an undo that would do nothing is refused" {
+  expect refusals(["fixes: #1; releases: 1", "undoes: a; releases: 2", "undoes: a; releases: 3"])
+    == ["c.md: in 3, a is already undone"]
+  expect refusals(["fixes: #1; releases: 1 3", "undoes: a; releases: 2", "undoes: b; releases: 4"])
+    == ["c.md: in 4, a is already back"]
+}
+
+test "a second undo isn't lost to the return that came before it" {
+  back = "undoes: b; releases: {each("4", "3 4")}"
+  texts = ["fixes: #1; releases: 1", "undoes: a; releases: 2", "undoes: a; releases: 4", back[..]]
+  expect contents(texts, "4") == ""
+}
+
+test "a change isn't made again to another feature that took the name" {
+  (listed, last, file) =
+    each(("2", "undoes: c; releases: 5", "f"), ("2 5", "fixes: #1; releases:", "b"))
+  change = "{each("removes: x", "renames: x -> z")}; releases: {listed}"
+  expect refusals([
+    "adds: x; releases: 1",
+    change[..],
+    "undoes: b; releases: 3",
+    "renames: x -> y; releases: 4",
+    "adds: x; releases: 4",
+    last,
+  ]) == ["{file}.md: in 5, `x` has since passed to another feature"]
+}
+
 test "listing a change again doesn't silently fail to bring it back" {
   reason = "in 3, it can't be made a second time: undo what reversed it instead"
   expect refusals(["adds: x; releases: 1, 3", "removes: x; releases: 2"]) == ["a.md: {reason}"]

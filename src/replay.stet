@@ -15,11 +15,14 @@ pub data Outcome {
   first_position: Size,  // The position at which it was first made.
 }
 
+// The change that a fragment switches, and which way.
+pub data Aim { change: FragmentId, is_in_effect: Bool }
+
 // A version, and how it came about.
 pub type State {
   pub readonly version: Version = Version.new(),
   pub readonly outcomes: Map<FragmentId, Outcome> = Map(),
-  undos: Set<FragmentId> = Set(),
+  undos: Map<FragmentId, Aim> = Map(),  // Those that have been applied.
   next_position: Size = 0,
 }
 
@@ -33,7 +36,7 @@ fn State.is_in_effect(self, change: FragmentId) -> Bool {
 // Applies the release's fragments in order. One that doesn't fit yet, such as a rename of a feature
 // that a later fragment adds, is tried again after the others.
 pub fn State.advance(edit self, project: Project, release: ReleaseId) {
-  var waiting = Set.of(project.listed[release].filter(id => not @inherits(project, id)))
+  var waiting = Set.of(project.listed[release].filter(id => not @inherits(project, id, release)))
   while not waiting.is_empty() {
     round = waiting.keys().sorted()
     var problems = List<Problem>()
@@ -53,12 +56,30 @@ pub fn State.advance(edit self, project: Project, release: ReleaseId) {
 
 // Listing a release that inherits the change anyway does nothing. That doesn't go for a change that
 // a removal or a rename has since reversed, where the maintainer may expect it to be made again.
-fn State.inherits(self, project: Project, id: FragmentId) -> Bool {
-  @is_in_effect(id) and match project.fragments[id].change {
+fn State.inherits(self, project: Project, id: FragmentId, release: ReleaseId) -> Bool {
+  aim = @past_aim(id) else return false
+  @is_in_effect(aim.change) == aim.is_in_effect and match project.fragments[id].change {
     :adds(_) => @version.names.has(id)
     :renames(old_name, _) => @version.feature_called(old_name) != @outcomes[id].feature
-    :removes(_) | :fixes(_) | :undoes(_) => true
+    :removes(_) | :fixes(_) => true
+
+    // If its target lands again here, it undoes that too.
+    :undoes(_) => not project.listed[release].has(project.undo_targets[id])
   }
+}
+
+// Returns none if the fragment has never been applied.
+fn State.past_aim(self, id: FragmentId) -> Aim? {
+  if @outcomes.has(id) { Aim { change: id, is_in_effect: true } } else { @undos.get(id) }
+}
+
+fn State.aim(self, project: Project, id: FragmentId, waiting: Set<FragmentId>) -> Aim {
+  target = project.undo_targets.get(id) else return Aim { change: id, is_in_effect: true }
+  if not waiting.has(target) and @past_aim(target) is some(undone) {
+    return Aim { ..undone, is_in_effect: not undone.is_in_effect }
+  }
+
+  fail Conflict { reason: "{project.fragments[target].name} isn't there to undo" }
 }
 
 // A fragment that conflicts leaves the state as it was, so it can be tried again.
@@ -75,34 +96,25 @@ fn State.apply(
     fail Conflict { reason: "it can't be made a second time: undo what reversed it instead" }
   }
 
-  if project.undo_targets.get(id) is some(target) {
-    if waiting.has(target) or not (@outcomes.has(target) or @undos.has(target)) {
-      fail Conflict { reason: "{project.fragments[target].name} isn't there to undo" }
-    }
+  aim = @aim(project, id, waiting)
+  Aim { change, is_in_effect } = aim
+  if is_in_effect == @is_in_effect(change) {
+    state = if is_in_effect { "back" } else { "undone" }
+    fail Conflict { reason: "{project.fragments[change].name} is already {state}" }
   }
 
-  // Each undo here was applied after its target, so they can't form a cycle.
-  var change = id, is_in_effect = true
-  while project.undo_targets.get(change) is some(target) {
-    change = target
-    is_in_effect = not is_in_effect
+  feature = if is_in_effect { @make(project, change) } else { @unmake(project, change) }
+  @outcomes[change] = Outcome {
+    is_in_effect,
+    feature,
+    cause: id,
+    release,
+    position: @next_position,
+    first_position: @outcomes.get(change)?.first_position else @next_position,
   }
 
-  if is_in_effect != @is_in_effect(change) {
-    feature = if is_in_effect { @make(project, change) } else { @unmake(project, change) }
-    @outcomes[change] = Outcome {
-      is_in_effect,
-      feature,
-      cause: id,
-      release,
-      position: @next_position,
-      first_position: @outcomes.get(change)?.first_position else @next_position,
-    }
-
-    @next_position += 1
-  }
-
-  if change != id { @undos.add(id) }
+  @next_position += 1
+  if change != id { @undos[id] = aim }
 }
 
 // Returns the feature that was added, renamed or removed.
@@ -113,12 +125,12 @@ fn State.make(edit self, project: Project, change: FragmentId) -> FeatureId? {
       change
     }
     :renames(old_name, new_name) => {
-      feature = @find_feature(old_name)
+      feature = @find_feature(old_name, change)
       @version.set_name(feature, new_name)
       feature
     }
     :removes(name) => {
-      feature = @find_feature(name)
+      feature = @find_feature(name, change)
       @version.remove(feature)
       feature
     }
@@ -150,6 +162,13 @@ fn State.unmake(edit self, project: Project, change: FragmentId) -> FeatureId? {
   changed
 }
 
-fn State.find_feature(self, name: Str) -> FeatureId {
-  @version.feature_called(name) else fail Conflict { reason: "no feature is called `{name}`" }
+// A change that's made again is made to the same feature, and not to one that took its name.
+fn State.find_feature(self, name: Str, change: FragmentId) -> FeatureId {
+  feature = @version.feature_called(name)
+    else fail Conflict { reason: "no feature is called `{name}`" }
+  if @outcomes.get(change) is some(earlier) and earlier.feature != feature {
+    fail Conflict { reason: "`{name}` has since passed to another feature" }
+  }
+
+  feature
 }

@@ -1,0 +1,74 @@
+// Fragments are refused just if they contradict each other. A sound draft grows by one drawn change
+// at a time, so each contradiction is tried with no other to hide it.
+import random
+import ./drafts { Draft }
+import ./history { History }
+import ./problems { Invalid }
+
+fn check_contents(draft: Draft, history: History) {
+  for release in 0..draft.parents.size {
+    product = draft.product(release)
+    version = history.state_at(release).version
+    names = product.features.filter_map((id, feature) => if feature.is_there {
+      some("{id} n{feature.name}")
+    } else {
+      none
+    })
+
+    fixes = draft.fixes(product).map((bug, id) => "{id} #{bug}")
+    expect version.names.map((id, name) => "{id} {name}").sorted() == names.sorted()
+    expect version.fixes.map((bug, id) => "{id} {bug}").sorted() == fixes.sorted()
+  }
+
+  for id in 0..draft.notes.size { expect history.scopes.get(id) == draft.scope(id) }
+}
+
+// Returns the messages that the draft was refused with.
+fn check_verdict(draft: Draft) -> List<Text> {
+  history = draft.history(_ => "") catch Invalid(invalid) {
+    fair = draft.faults().map(notes => notes.map(id => "fragments/{id}.md").sorted())
+    expect fair.has(Set.of(invalid.problems.map(problem => copy problem.file)).keys().sorted())
+    return invalid.problems.map(problem => copy problem.message)
+  }
+
+  expect draft.faults() == []
+  check_contents(draft, history)
+  []
+}
+
+fn grow(seed: u64) -> List<Text> {
+  var rng = random.new(seed), messages = List<Text>()
+  var draft = Draft.new(edit rng)
+  for _ in 0..150 {
+    next = draft.extended(edit rng)
+    refusal = check_verdict(next)
+    if refusal.is_empty() { draft = next }
+    messages += refusal
+  }
+
+  messages
+}
+
+test "any fragments give each release what they say, or the right ones are refused" (seed: u64) {
+  _ = grow(seed)
+}
+
+test "the drafts reach every kind of contradiction" {
+  messages = List.filled_by(20, seed => grow(u64(seed))).flat_map(some_messages => some_messages)
+  reasons = [
+    "no feature is called",
+    "there's already a feature called",
+    "another fragment already fixes",
+    "the feature is already gone",
+    "has since been renamed or removed",
+    "isn't there to undo",
+    "can't be made a second time",
+    "is already undone",
+    "is already back",
+    "has since passed to another feature",
+    "names no feature",
+    "names different features",
+    "never had the feature",
+  ]
+  expect reasons.filter(reason => not messages.any(message => message.contains(reason))) == []
+}
