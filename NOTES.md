@@ -44,6 +44,7 @@
 - A rename's steps are left out if the feature is new to the reader, is removed, or returns to the
   earlier name. A chain of several renames has no description.
 - If the target fixes a bug by another fragment than the start did, its steps are given unless
-  they print the same, whitespace included. The fix itself isn't announced.
+  they print the same, whitespace included. Even then they're given if the start's fix was undone
+  by a fragment with steps. The fix itself isn't announced.
 - No steps are made up for going backward, or for leaving behind a change on another branch.
 - `build` replaces each file whole, and removes none. If it's interrupted, run it again.

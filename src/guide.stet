@@ -2,6 +2,7 @@
 // fragments that account for it. A release's notes are the guide from the release that it follows.
 import ./history { History }
 import ./net { Difference }
+import ./placeholders { Names }
 import ./project { FragmentId, Project }
 import ./replay { Outcome, State }
 import ./routes { Hop }
@@ -150,17 +151,24 @@ fn Move.tasks(self, switch: Switch) -> List<Task> {
 }
 
 fn Move.task(self, switch: Switch, author: FragmentId, position: Size) -> Task {
-  feature = @feature_of(switch)
-  steps = @project.fragments[author].steps.map(step => @fill_names(step, feature))
-  Task { subject: @subject(switch), position, steps }
+  Task { subject: @subject(switch), position, steps: @steps_of(author, @feature_of(switch)) }
 }
 
-// Returns whether the user has taken this fix's steps, for another fragment that fixes its bug.
+fn Move.steps_of(self, author: FragmentId, feature: FeatureId?) -> List<Text> {
+  @project.fragments[author].steps.map(step => placeholders.fill(step, @names(feature)))
+}
+
+// Returns whether the user has taken this fix's steps, for another fragment that fixes its bug, and
+// isn't about to be told to reverse them.
 fn Move.came_with_backport(self, change: FragmentId) -> Bool {
-  fragment = @project.fragments[change]
-  fragment.change is :fixes(bug)
-    and @start.version.fixes.get(bug) is some(backport)
-    and @project.fragments[backport].steps == fragment.steps
+  :fixes(bug) = @project.fragments[change].change else return false
+  backport = @start.version.fixes.get(bug) else return false
+  if @target.outcomes.get(backport) is some(undone)
+      and not @project.fragments[undone.cause].steps.is_empty() {
+    return false
+  }
+
+  @steps_of(backport, @scopes.get(backport)) == @steps_of(change, @scopes.get(change))
 }
 
 fn Move.entries(self, differences: Set<Difference>, switches: [Switch]) -> List<Entry> {
@@ -207,15 +215,14 @@ fn Move.feature_of(self, switch: Switch) -> FeatureId? {
   switch.outcome.feature else @scopes.get(switch.change)
 }
 
-// A fragment can't know what its feature is called in the reader's two versions, so it may leave
-// that to the guide. A feature that's in only one of them has that name for both.
-fn Move.fill_names(self, text: Str, subject: FeatureId?) -> Text {
-  feature = subject else return text
-  old_name = @start.version.names.get(feature)
-  new_name = @target.version.names.get(feature)
-  text
-    .replace(`{old-name}`, old_name else new_name else "a former feature")
-    .replace(`{new-name}`, new_name else old_name else "a former feature")
+// A feature that's in only one of the two versions has that name for both.
+fn Move.names(self, subject: FeatureId?) -> Names? {
+  feature = try subject
+  (was, now) = (@start.version.names.get(feature), @target.version.names.get(feature))
+  Names {
+    old_name: was else now else "a former feature",
+    new_name: now else was else "a former feature",
+  }
 }
 
 fn Move.reasons(self, switch: Switch) -> List<Text> {
@@ -241,5 +248,5 @@ fn Move.not_carried(self, change: FragmentId) -> Text {
 }
 
 fn Move.description(self, fragment: FragmentId, feature: FeatureId?) -> Text {
-  @fill_names(@project.fragments[fragment].description, feature)
+  placeholders.fill(@project.fragments[fragment].description, @names(feature))
 }

@@ -159,6 +159,24 @@ test "steps are the same if they print the same, so nesting counts and the margi
     == ["Set:\na:\nb"]
 }
 
+test "a backport's steps are compared with their names filled in" {
+  (scope, step, expected) = each(("x", "Check x.", ""), ("y", `Check {new-name}.`, "Check y."))
+  fix = "fixes: #1; in: {scope}; releases: 2; step: {step}"
+  texts = [
+    "adds: x; releases: 1",
+    "adds: y; releases: 1",
+    `fixes: #1; in: x; releases: 1.1; step: Check {new-name}.`,
+    fix[..],
+  ]
+  expect steps(texts, "1.1", "2").join("") == expected
+}
+
+test "a second fix's steps are given again after those of the first one's undo" {
+  (first, second) = ("fixes: #1; releases: 1; step: On.", "fixes: #1; releases: 3; step: On.")
+  expect steps([first, "undoes: a; releases: 2; step: Off.", second], "1", "3") == ["Off.", "On."]
+  expect steps([first, "undoes: a; releases: 2", second], "1", "3") == []
+}
+
 test "placeholders give the reader's names, so that a chain's steps fold into one" {
   texts = [
     `adds: x; releases: 2; ; Try {new-name}.`,
