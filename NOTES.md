@@ -1,6 +1,11 @@
 # Notes
 
 ## Open questions
+- Which gives way when a name passes between features? Steps use only the reader's two names
+  (rule 4), so in strict order (rule 6) they could say "Change x to z" and then "Change z to w",
+  which merges two features. Here rule 10 wins, as the safer one, in just two ways. A step waits
+  until its name is free. And in a trade of names, one feature's steps go through a spare name,
+  though it's still listed as one rename. The other choice is to refuse such histories.
 - Does a tab at the start of a description count as "four spaces or more"? Here it does, since
   trimming it would break rule 8. The tab is printed as written, after the bullet's two spaces, so a
   Markdown viewer may count it as too narrow for code. A fence or four spaces avoids that.
@@ -16,6 +21,8 @@
 8. Code that I write in a step or a description keeps its lines and their relative indentation, in
    every document.
 9. No part of a step's fenced block is ever printed as a description.
+10. If I take an upgrade's steps in order, a name that passes from one feature to another is never
+    used for the second before the steps for the first are done with it.
 
 ## Other rules
 - A lost fix is always called out, even if neither version has the feature that it mended.
@@ -46,5 +53,10 @@
 - If the target fixes a bug by another fragment than the start did, its steps are given unless
   they print the same, whitespace included. Even then they're given if the start's fix was undone
   by a fragment with steps. The fix itself isn't announced.
-- No steps are made up for going backward, or for leaving behind a change on another branch.
+- No steps are made up for going backward, or for leaving behind a change on another branch. So
+  across branches, a step may take a name that only an entry, and no step, tells the reader to free.
+- A step uses a name if a placeholder gives it, or if its fragment adds, removes or renames from or
+  to that name. Its other words aren't searched for names.
+- A trade's spare name is the one that its rename gave, with `_tmp` added until it's unused. If no
+  rename in the trade has both placeholders in its steps, they all stay in the order they arose in.
 - `build` replaces each file whole, and removes none. If it's interrupted, run it again.

@@ -98,6 +98,10 @@ In a step or a description, `{old-name}` and `{new-name}` stand for what the fea
 the reader's starting and target versions. Use them in a rename's steps, so that a chain's steps
 fold into one. The rest of your text is printed as you wrote it.
 
+Steps are in the order in which they arose. But if a name passes from one feature to another, a step
+that uses it for the second waits, with that feature's later steps, for those that use it for the
+first. If features trade names, one goes through a spare name: `x` to `t`, `y` to `x`, `t` to `y`.
+
 Within a release, fragments apply in the order of their file names, and one that doesn't fit yet
 waits for the others. Where the order matters, as when one release undoes both a rename and the
 feature itself, number the files.

@@ -330,9 +330,33 @@ fn World.leads(self, slot: Slot, from: Int?, to: Int?, start: Product, target: P
   names.has(to)
 }
 
-fn World.check_steps(self, steps: [Int], start: Product, target: Product) {
-  expected = @expected_steps(start, target)
-  expect steps == expected.filter(id => steps.has(id))
+// Returns whether one edit's feature ends up with the name that the user knows the other's by.
+fn World.takes_name(self, id: Int, other: Int, start: Product, target: Product) -> Bool {
+  (some(taker), some(giver)) = (@feature_of(id), @feature_of(other)) else return false
+  taker != giver and target.slots.has(taker) and target.slots.get(taker) == start.slots.get(giver)
+}
+
+// Leaves out the steps of features that trade names, since each would wait for another.
+fn World.after_waits(self, steps: [Int], start: Product, target: Product) -> List<Int> {
+  var left = copy steps, order = List<Int>()
+  while left.find_where(id => not left.any(other => @takes_name(id, other, start, target)))
+      is some(at) {
+    order.push(left.remove(at))
+  }
+
+  order
+}
+
+fn step_id(step: Str) -> Int { step.words().get(1)?.to_int() else panic("it isn't a step") }
+
+fn World.check_steps(self, printed: [Text], start: Product, target: Product) {
+  (steps, expected) = (printed.map(step => step_id(step)), @expected_steps(start, target))
+  expect steps.all(id => expected.has(id))
+
+  // A trade's steps have to be there too, but following.tests judges their order and names.
+  order = @after_waits(expected.filter(id => steps.has(id)), start, target)
+  expect printed.filter(step => order.has(step_id(step)))
+    == order.map(id => "step {id} {@names(id, start, target)}")
 
   // The only step that may be missing is that of a rename from which others lead back.
   for id in expected.filter(id => not steps.has(id)) {
@@ -344,9 +368,8 @@ fn World.check_steps(self, steps: [Int], start: Product, target: Product) {
 
 fn World.check(self, document: Str, start: Product, target: Product) {
   printed = steps_in(document)
-  steps = printed.filter_map(step => (try step.words().get(1)).to_int())
-  expect printed == steps.map(id => "step {id} {@names(id, start, target)}")
-  @check_steps(steps, start, target)
+  @check_steps(printed, start, target)
+  steps = printed.map(step => step_id(step))
   expect bullets_in(document) == @expected_bullets(steps, start, target)
 }
 

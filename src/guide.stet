@@ -6,6 +6,7 @@ import ./placeholders { Names }
 import ./project { FragmentId, Project }
 import ./replay { Outcome, State }
 import ./routes { Hop }
+import ./schedule { Task }
 import ./scopes { Scopes }
 import ./version { FeatureId, Version }
 
@@ -37,8 +38,8 @@ type Subject = presence(FeatureId) | name(FeatureId) | bug(Text)
 // A change that the move switches on or off, with its outcome in the target.
 type Switch { change: FragmentId, outcome: Outcome }
 
-// The steps that one fragment asks for, and their place in the target's history.
-type Task { subject: Subject, position: Size, steps: List<Text> }
+// A task, and its place in the target's history.
+type Request { subject: Subject, position: Size, task: Task }
 
 pub fn between(history: History, start: State, target: State) -> Guide {
   claim result.is_exact(start.version, target.version, history.scopes)
@@ -113,18 +114,19 @@ fn subject_of(difference: Difference) -> Subject {
 
 fn Move.steps(self, differences: Set<Difference>, switches: [Switch]) -> List<Text> {
   changed = Set.of(differences.map(difference => subject_of(difference)))
-  tasks =
-    switches.filter(switch => @needs_steps(switch, changed)).flat_map(switch => @tasks(switch))
+  requests =
+    switches.filter(switch => @needs_steps(switch, changed)).flat_map(switch => @requests(switch))
 
   // The renames in a chain often ask for the same thing, once their names are filled in.
-  var steps = List<Text>(), latest = Map<Subject, List<Text>>()
-  for task in tasks.sorted_by(unsorted => unsorted.position) {
-    if task.steps.is_empty() or latest.get(task.subject) == task.steps { continue }
-    steps.extend(task.steps)
-    latest[task.subject] = task.steps
+  var tasks = List<Task>(), latest = Map<Subject, List<Text>>()
+  for Request { subject, task, .. } in requests.sorted_by(request => request.position) {
+    steps = task.printed()
+    if steps.is_empty() or latest.get(subject) == steps { continue }
+    tasks.push(task)
+    latest[subject] = steps
   }
 
-  steps
+  schedule.arrange(tasks, @start.version, @target.version).flat_map(task => task.printed())
 }
 
 fn Move.needs_steps(self, switch: Switch, changed: Set<Subject>) -> Bool {
@@ -137,21 +139,44 @@ fn Move.needs_steps(self, switch: Switch, changed: Set<Subject>) -> Bool {
   }
 }
 
-fn Move.tasks(self, switch: Switch) -> List<Task> {
+fn Move.requests(self, switch: Switch) -> List<Request> {
   Switch { change, outcome } = switch
-  var tasks = List<Task>()
+  var requests = List<Request>()
   if outcome.is_in_effect and not @came_with_backport(change) {
     // Later steps may rely on these, even if the change was undone for a while in between.
     position = if @start.outcomes.has(change) { outcome.position } else { outcome.first_position }
-    tasks.push(@task(switch, change, position))
+    requests.push(@request(switch, change, position))
   }
 
-  if outcome.cause != change { tasks.push(@task(switch, outcome.cause, outcome.position)) }
-  tasks
+  if outcome.cause != change {
+    requests.push(@request(switch, outcome.cause, outcome.position))
+  }
+
+  requests
 }
 
-fn Move.task(self, switch: Switch, author: FragmentId, position: Size) -> Task {
-  Task { subject: @subject(switch), position, steps: @steps_of(author, @feature_of(switch)) }
+fn Move.request(self, switch: Switch, author: FragmentId, position: Size) -> Request {
+  feature = @feature_of(switch)
+  subject = @subject(switch)
+  task = Task {
+    steps: @project.fragments[author].steps,
+    feature,
+    names: @names(feature),
+    own_names: @own_names(switch, author),
+    is_rename: subject is :name(_),
+  }
+
+  Request { subject, position, task }
+}
+
+// The names that a fragment adds or removes, or renames from and to.
+fn Move.own_names(self, switch: Switch, author: FragmentId) -> List<Text> {
+  if @hop(switch) is some(hop) { return [hop.left, hop.reached] }
+  if @project.fragments[author].change is :adds(name) | :removes(name) { return [name] }
+
+  // What's left is a fix, or an undo that removes the feature or brings it back.
+  feature = switch.outcome.feature else return []
+  [@target.version.final_names[feature]]
 }
 
 fn Move.steps_of(self, author: FragmentId, feature: FeatureId?) -> List<Text> {

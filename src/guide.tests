@@ -244,3 +244,65 @@ test "an undo names the feature of the fix that it undoes, whatever a backport s
   ]
   expect entries(texts, "1.1", "3") == ["lost #1 / Reverted in 3. / It slowed x."]
 }
+
+// The features x and y are there from the start, and each of these changes has a step.
+fn handover_steps(changes: [Str]) -> List<Text> {
+  texts = changes.map(change => {
+    step = match change.cut(':').0 {
+      "adds" => `Set up {new-name}.`
+      "removes" => `Drop {old-name}.`
+      else => `{old-name} to {new-name}.`
+    }
+
+    if change.contains("step:") {
+      "releases: 2; {change}"
+    } else {
+      "releases: 2; {change}; step: {step}"
+    }
+  })
+
+  steps(["adds: x; releases: 1", "adds: y; releases: 1"] + texts.map(text => text[..]), "1", "2")
+}
+
+test "a step waits until the name that it uses is free, and no longer" {
+  expect handover_steps([
+    "renames: x -> t",
+    "fixes: #1; step: Before.",
+    "renames: y -> z",
+    "fixes: #2; step: After.",
+    "renames: t -> y",
+  ]) == ["Before.", "y to z.", "x to y.", "After."]
+  expect handover_steps(["renames: y -> t", "renames: x -> y", "removes: t"])
+    == ["Drop y.", "x to y."]
+  expect handover_steps([
+    "adds: t",
+    "fixes: #1; in: t; step: Mend.",
+    "renames: x -> z; step: Call it z.",
+    "renames: t -> x",
+  ]) == ["Call it z.", "Set up x.", "Mend."]
+  expect handover_steps(["renames: x -> t", "undoes: b; step: No y.", "renames: t -> y"])
+    == ["No y.", "x to y."]
+}
+
+test "a step doesn't wait for one that has no use for the name" {
+  expect handover_steps(["renames: y -> t", "adds: y", "removes: t; step: Copy t into y."])
+    == ["Set up y.", "Copy t into y."]
+}
+
+test "features that trade names go through a spare one" {
+  trade: List<Str> = ["renames: x -> t", "renames: y -> x", "renames: t -> y"]
+  expect handover_steps(trade) == ["x to t.", "y to x.", "t to y."]
+  expect handover_steps(trade + ["adds: t"])
+    == ["x to t_tmp.", "y to x.", "t_tmp to y.", "Set up t."]
+}
+
+test "a trade whose steps spell out the names keeps its order" {
+  trade: List<Str> = [
+    "renames: x -> t; step: One.",
+    "renames: y -> x; step: Two.",
+    "renames: t -> y; step: Three.",
+  ]
+  expect handover_steps(trade) == ["One.", "Two.", "Three."]
+  expect handover_steps([`fixes: #1; in: y; step: Mend {new-name}.`] + trade)
+    == ["Mend y.", "One.", "Two.", "Three."]
+}

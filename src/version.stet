@@ -15,7 +15,7 @@ pub type Version {
   holders: Map<Text, FeatureId> = Map(),
 
   // What each feature was called when it was last removed.
-  final_names: Map<FeatureId, Text> = Map(),
+  pub readonly final_names: Map<FeatureId, Text> = Map(),
 }
   // A name leads back to its feature, so no two features share one.
   claim every feature, name in @names { @holders.get(name) == feature }

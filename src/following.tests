@@ -1,0 +1,115 @@
+// A reader does just what an upgrade's steps say, from the top. No step may hit the wrong feature,
+// and at the end each name has to mean what it does in the target.
+import random { Rng }
+import ./documents
+import ./drafts { Act, Draft, Product }
+
+// The feature that each name means in the reader's setup.
+type Setup = Map<Text, Int>
+
+fn setup_of(product: Product) -> Setup {
+  var setup: Setup = Map()
+  for id, feature in product.features {
+    if feature.is_there { setup["n{feature.name}"] = id }
+  }
+
+  setup
+}
+
+// Some drafts go on mostly with renames, so that their features last long enough to trade names.
+fn sound_draft(edit rng: Rng) -> Draft {
+  var draft = Draft.new(edit rng)
+  odds = 1 + rng.below(6)
+  for round in 0..250 {
+    next = draft.extended(edit rng)
+    is_wanted = round < 15 or next.notes.last()?.act is some(:renames(_, _)) or rng.below(odds) == 0
+    if is_wanted and next.faults().is_empty() { draft = next }
+  }
+
+  draft
+}
+
+// A note's step, and the feature that it's meant for. A fix with no "in:" has none.
+fn step_for(draft: Draft, id: Int, product: Product) -> (Text, Int)? {
+  if not product.seen.has(id) { return none }
+  (change, is_wanted) = draft.aim(id)
+  feature = product.touched[change]
+  match (draft.notes[change].act, is_wanted) {
+    (:renames(_, _), _) => (`move {old-name} {new-name}`, feature)
+    (:adds(_), true) | (:removes(_), false) => (`install {new-name}`, feature)
+    (:adds(_), false) | (:removes(_), true) => (`delete {old-name}`, feature)
+    else =>
+      (if id % 2 == 0 { `mend {old-name}` } else { `mend {new-name}` }, try draft.scope(change))
+  }
+}
+
+// The same step with the names from the note's own field, if they're right for this reader.
+fn spelled_step(act: Act, feature: Int, start: Setup, target: Setup) -> Text? {
+  match act {
+    :renames(from, to) if start.get("n{from}") == feature and target.get("n{to}") == feature =>
+      "move n{from} n{to}"
+    :adds(name) if target.get("n{name}") == feature => "install n{name}"
+    :removes(name) if start.get("n{name}") == feature => "delete n{name}"
+    else => none
+  }
+}
+
+// Each step is a line such as "1. move n0 n1 for 7", which ends with the feature that it means.
+fn follow(steps: [Text], start: Setup, target: Setup) {
+  var setup = copy start
+  for step in steps {
+    (action, meant) = step.trim_suffix("!").cut_text(" for ")
+    feature = meant?.to_int() else panic("it isn't a step")
+    words = action.words().list()
+    for name in words[2..] { expect (setup.get(name) else feature) == feature }
+    match words[1..] {
+      // A second wording of the same rename finds nothing left to move.
+      ["move", from, to] => if setup.swap_remove(from) is not none { setup[to] = feature }
+      ["install", name] => setup[name] = feature
+      ["delete", name] => _ = setup.swap_remove(name)
+      else => {}
+    }
+  }
+
+  expect setup == target
+}
+
+// Follows every upgrade in a drawn history, and returns the steps of each.
+fn follow_upgrades(seed: u64) -> List<List<Text>> {
+  var rng = random.new(seed), followed = List<List<Text>>()
+  draft = sound_draft(edit rng)
+  for to in 0..draft.parents.size {
+    product = draft.product(to)
+    written = List.filled_by(draft.notes.size, id => step_for(draft, id, product))
+    var from: Int = to
+    while draft.parents[from] is some(parent) {
+      from = parent
+      (start, target) = (setup_of(draft.product(from)), setup_of(product))
+
+      // One feature's steps spell out its names, and some steps differ so that they don't fold.
+      speller = rng.choice(product.features.keys())
+      history = draft.history(id => {
+        (step, feature) = written[id] else return ""
+        spelled = spelled_step(draft.notes[id].act, feature, start, target) else step
+        ending = if rng.below(4) == 0 { "!" } else { "" }
+        "step: {if speller == feature { spelled } else { step }} for {feature}{ending}"
+      })
+
+      guide = documents.upgrade_guide(history, from, to)
+      steps = guide.lines().filter(line => line.contains(" for ")).map(line => copy line)
+      follow(steps, start, target)
+      followed.push(steps)
+    }
+  }
+
+  followed
+}
+
+test "an upgrade's steps can be followed in order, whichever features pass names on" (seed: u64) {
+  _ = follow_upgrades(seed)
+}
+
+test "the upgrades reach features that trade names" {
+  upgrades = List.filled_by(100, seed => follow_upgrades(u64(seed))).flat_map(found => found)
+  expect upgrades.any(steps => steps.any(step => step.contains("_tmp")))
+}
