@@ -2,10 +2,35 @@
 import ./guide { Guide }
 import ./history { History }
 import ./markdown
+import ./net { Difference }
 import ./releases { ReleaseId, Releases }
 import ./replay { State }
 
+// Every real difference has its heading and its bullet in the text.
+spec fn tells_all(text: [u8], history: History, start: State, target: State) -> Bool {
+  every difference: Difference {
+    if net.is_real(difference, start.version, target.version, history.scopes) {
+      markdown.announces(text, difference)
+    }
+  }
+}
+
 pub fn upgrade_guide(history: History, from: ReleaseId, to: ReleaseId) -> Text {
+  spec start = history.state_at(from)
+  spec target = history.state_at(to)
+  claim result
+    == guide_title(history.project.releases, from, to)
+      + markdown.sections(guide.between(history, start, target), 2)
+  claim tells_all(result, history, start, target)
+
+  // I keep each of my fixes, or read a warning that names it.
+  claim every bug, _ in start.version.fixes {
+    target.version.fixes.has(bug)
+      or (result.contains(" Warning: fixes that you lose\n") and result.contains("- **{bug}**"))
+  } by {
+    prove target.version.fixes.has(bug) or markdown.announces(result, :lost(bug))
+  }
+
   changes = guide.between(history, history.state_at(from), history.state_at(to))
   guide_title(history.project.releases, from, to) + markdown.sections(changes, 2)
 }
@@ -21,9 +46,10 @@ fn guide_title(releases: Releases, from: ReleaseId, to: ReleaseId) -> Text {
 }
 
 pub fn release_notes(history: History, release: ReleaseId) -> Text {
-  releases = history.project.releases
-  before = releases.all[release].parent.map(parent => history.state_at(parent)) else State.new()
-  notes_text(releases, release, guide.between(history, before, history.state_at(release)), 1)
+  claim tells_all(result, history, history.state_before(release), history.state_at(release))
+
+  changes = guide.between(history, history.state_before(release), history.state_at(release))
+  notes_text(history.project.releases, release, changes, 1)
 }
 
 pub data AllNotes {
@@ -48,6 +74,9 @@ pub fn all_notes(history: History) -> AllNotes {
 }
 
 fn notes_text(releases: Releases, release: ReleaseId, changes: Guide, level: Size) -> Text {
+  claim result.ends_with(markdown.sections(changes, level + 1))
+  claim every entry in changes.entries { markdown.announces(result, entry.difference) }
+
   var text = markdown.heading(level, releases.name(release))
   if releases.all[release].parent is some(parent) { text += "\nFollows {releases.name(parent)}.\n" }
   text + markdown.sections(changes, level + 1)

@@ -22,6 +22,10 @@ pub fn History.state_at(self, release: ReleaseId) -> State {
   state
 }
 
+pub fn History.state_before(self, release: ReleaseId) -> State {
+  @project.releases.all[release].parent.map(parent => @state_at(parent)) else State.new()
+}
+
 // Visits every release, in no set order, with the states before and after it.
 pub fn History.each_release(self, visit: fn(ReleaseId, State, State)) {
   replay_all(@project, visit) catch _ { panic("History.new replayed every release") }

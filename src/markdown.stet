@@ -13,6 +13,8 @@ table Section | title: Str {
 }
 
 fn section_of(difference: Difference) -> Section {
+  claim " {result.title}\n" == wording(difference).0
+
   match difference {
     :lost(_) => :lost
     :removed(_, _) => :removed
@@ -24,20 +26,98 @@ fn section_of(difference: Difference) -> Section {
 
 pub fn heading(level: Size, title: Str) -> Text { "{"#".repeat(level)} {title}\n" }
 
+// The heading that a reader looks under for a difference, and how its bullet starts.
+pub spec fn wording(difference: Difference) -> ([u8], [u8]) {
+  match difference {
+    :lost(bug) => (" Warning: fixes that you lose\n", "- **{bug}**")
+    :removed(_, name) => (" Removed\n", "- `{name}`")
+    :renamed(_, was, now) => (" Renamed\n", "- `{was}` is now `{now}`")
+    :added(_, name) => (" Added\n", "- `{name}`")
+    :fixed(bug) => (" Fixed\n", "- **{bug}**")
+  }
+}
+
+pub spec fn announces(text: [u8], difference: Difference) -> Bool {
+  text.contains(wording(difference).0) and text.contains(wording(difference).1)
+}
+
 // Writes what goes below the guide's title. `level` is that of the sections' headings.
 pub fn sections(guide: Guide, level: Size) -> Text {
-  var text = ""
-  if not guide.steps.is_empty() { text += "\n{heading(level, "Steps that you must take")}\n" }
-  for index, step in guide.steps { text += list_item("{index + 1}. ", step) }
-
-  for section in Section.all {
-    entries = guide.entries.filter(entry => section_of(entry.difference) == section)
-    if entries.is_empty() { continue }
-    text += "\n{heading(level, section.title)}\n"
-    for entry in entries { text += bullet(entry) }
+  // The steps come first and the warnings next, and there's nothing but these sections.
+  claim if guide.steps.is_empty() and guide.entries.is_empty() {
+    result == "\nNo changes.\n"
+  } else {
+    result
+      == steps_section(guide.steps, level)
+        + entries_section(guide.entries, :lost, level)
+        + entries_section(guide.entries, :removed, level)
+        + entries_section(guide.entries, :renamed, level)
+        + entries_section(guide.entries, :added, level)
+        + entries_section(guide.entries, :fixed, level)
   }
 
-  if text.is_empty() { "\nNo changes.\n" } else { text }
+  claim every entry in guide.entries { announces(result, entry.difference) }
+
+  if guide.steps.is_empty() and guide.entries.is_empty() { return "\nNo changes.\n" }
+
+  var text = steps_section(guide.steps, level)
+  for section in Section.all { text += entries_section(guide.entries, section, level) }
+  text
+}
+
+fn steps_section(steps: [Text], level: Size) -> Text {
+  // Each step is printed once, in order, with its number.
+  claim if steps.is_empty() {
+    result == ""
+  } else {
+    result
+      == "\n{heading(level, "Steps that you must take")}\n"
+        + range_list(0, steps.size).flat_map(index => numbered(index + 1, steps[index]))
+  }
+
+  if steps.is_empty() { return "" }
+
+  var text = "\n{heading(level, "Steps that you must take")}\n"
+  spec title = text
+  for index, step in steps {
+    invariant text == title + range_list(0, index).flat_map(at => numbered(at + 1, steps[at]))
+
+    text += step_item(index + 1, step)
+  }
+
+  text
+}
+
+fn step_item(number: Int, step: Str) -> Text {
+  claim result == numbered(number, step)
+
+  marker = "{number}. "
+  marker + hang(step, " ".repeat(marker.size))
+}
+
+spec fn numbered(number: Int, step: [u8]) -> [u8] {
+  "{number}. " + hung(step, " ".repeat("{number}. ".size))
+}
+
+fn entries_section(entries: [Entry], section: Section, level: Size) -> Text {
+  // It has one bullet for each entry of its kind, and no other.
+  spec own = entries.filter(entry => section_of(entry.difference) == section)
+  claim if own.is_empty() {
+    result == ""
+  } else {
+    result == "\n{heading(level, section.title)}\n" + own.flat_map(entry => bullet(entry).bytes)
+  }
+
+  claim every entry in entries {
+    if section_of(entry.difference) == section { announces(result, entry.difference) }
+  }
+
+  listed = entries.filter(entry => section_of(entry.difference) == section)
+  if listed.is_empty() { return "" }
+
+  var text = "\n{heading(level, section.title)}\n"
+  for entry in listed { text += bullet(entry) }
+  text
 }
 
 fn label(difference: Difference) -> Text {
@@ -50,7 +130,9 @@ fn label(difference: Difference) -> Text {
 
 // Prose runs on from the label. From the first list or block of code on, paragraphs stand apart.
 fn bullet(entry: Entry) -> Text {
-  var text = label(entry.difference), is_running_on = true
+  claim result.starts_with(wording(entry.difference).1) and result.ends_with("\n")
+
+  var text = "", is_running_on = true
   for index, paragraph in entry.paragraphs {
     // Only a first line can begin indented code. Below prose, an indented line continues it.
     is_running_on =
@@ -60,7 +142,7 @@ fn bullet(entry: Entry) -> Text {
     is_running_on = is_running_on and paragraph.lines().all(line => starts_as_prose(line))
   }
 
-  list_item("- ", text)
+  "- {label(entry.difference)}{hang(text, "  ")}"
 }
 
 const block_markers: List<Text> = ["```", "~~~", "- ", "* ", "+ ", "1. ", "> ", "|"]
@@ -69,14 +151,25 @@ fn starts_as_prose(text: Str) -> Bool {
   not text.is_blank() and not block_markers.any(marker => text.starts_with(marker))
 }
 
-fn list_item(marker: Str, text: Str) -> Text {
-  var item = ""
-  for index, line in text.lines() {
-    if not line.is_blank() {
-      item += "{if index == 0 { marker } else { " ".repeat(marker.size) }}{line}"
-    }
+// Each line as it was written, and all but the first behind the same margin. Blank ones are
+// emptied.
+spec fn hung(text: [u8], margin: [u8]) -> [u8] {
+  lines = text.parts('\n')
+  lines[0] + "\n" + lines[1..].flat_map(line => later_line(line, margin))
+}
 
-    item += "\n"
+spec fn later_line(line: [u8], margin: [u8]) -> [u8] {
+  if every c in utf8_chars(line) { is_blank_char(c) } { "\n" } else { margin + line + "\n" }
+}
+
+// Indents the later lines of a list item, so that they stay inside it.
+fn hang(text: Str, margin: Str) -> Text {
+  claim result == hung(text, margin)
+
+  lines = text.split('\n').list()
+  var item = "{lines[0]}\n"
+  for line in lines[1..] {
+    item += if line.is_blank() { "\n" } else { "{margin}{line}\n" }
   }
 
   item
