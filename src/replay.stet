@@ -1,4 +1,6 @@
 // Works out what a release has, by applying its fragments to the release that it follows.
+part meaning
+
 import ./problems { Invalid, Problem }
 import ./project { FragmentId, Project }
 import ./releases { ReleaseId }
@@ -91,6 +93,23 @@ fn State.apply(
   waiting: Set<FragmentId>,
 ) {
   claim if fails { identical(self, old self) }
+
+  // It's refused just if it's a contradiction, or undoes a fragment that's still waiting.
+  spec is_early = project.undo_targets.get(id) is some(target) and waiting.has(target)
+  claim succeeds
+    == (not is_early
+      and not (old self).is_on(id)
+      and (old self).wish(project, id) is some(wish)
+      and (old self).allows(project, wish))
+
+  // It does what it says, and nothing else.
+  claim if succeeds and (old self).wish(project, id) is some(wish) {
+    differ_by(old @version, @version, (old self).effect(project, wish), wish.change)
+      and every other: FragmentId {
+        @is_on(other)
+          == if other == wish.change { wish.is_in_effect } else { (old self).is_on(other) }
+      }
+  }
 
   if @is_in_effect(id) {
     fail Conflict { reason: "it can't be made a second time: undo what reversed it instead" }

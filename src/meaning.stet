@@ -1,0 +1,74 @@
+// What README.md says that fragments mean, for the claims in replay.stet. None of this runs.
+part of replay
+
+type Effect = names(FeatureId, Text) | drops(FeatureId) | fixes(Text) | unfixes(Text)
+
+spec fn State.is_on(self, change: FragmentId) -> Bool {
+  @outcomes.get(change) is some(outcome) and outcome.is_in_effect
+}
+
+pub spec fn State.has_applied(self, id: FragmentId) -> Bool { @outcomes.has(id) or @undos.has(id) }
+
+// A change wants to be in effect, and an undo wants the opposite of a target that's been applied.
+spec fn State.wish(self, project: Project, id: FragmentId) -> Aim? {
+  target = project.undo_targets.get(id) else return Aim { change: id, is_in_effect: true }
+  if @outcomes.has(target) { return Aim { change: target, is_in_effect: false } }
+  undone = try @undos.get(target)
+  Aim { change: undone.change, is_in_effect: not undone.is_in_effect }
+}
+
+// The feature with this name, unless the change was first made to another.
+spec fn State.meant(self, name: Text, change: FragmentId) -> FeatureId? {
+  feature = try @version.feature_called(name)
+  if @outcomes.get(change) is some(earlier) and earlier.feature != feature { none } else { feature }
+}
+
+// What switching a change would do, if its feature can be found.
+spec fn State.effect(self, project: Project, aim: Aim) -> Effect? {
+  earlier = @outcomes.get(aim.change)
+  match ((try project.fragments.get(aim.change)).change, aim.is_in_effect) {
+    (:adds(name), true) if earlier is none => :names(aim.change, name)
+    (:adds(_), true) => :names(aim.change, try @version.final_names.get(aim.change))
+    (:adds(_), false) => :drops(try (try earlier).feature)
+    (:renames(from, to), true) | (:renames(to, from), false) =>
+      :names(try @meant(from, aim.change), to)
+    (:removes(name), true) => :drops(try @meant(name, aim.change))
+    (:removes(_), false) => {
+      feature = try (try earlier).feature
+      :names(feature, try @version.final_names.get(feature))
+    }
+    (:fixes(bug), true) => :fixes(bug)
+    (:fixes(bug), false) => :unfixes(bug)
+    (:undoes(_), _) => none
+  }
+}
+
+// Anything else is a contradiction.
+spec fn State.allows(self, project: Project, aim: Aim) -> Bool {
+  @is_on(aim.change) != aim.is_in_effect and match @effect(project, aim) {
+    some(:names(_, name)) => @version.feature_called(name) is none
+    some(:drops(feature)) => @version.names.has(feature)
+    some(:fixes(bug)) => not @version.fixes.has(bug)
+    some(:unfixes(_)) => true
+    none => false
+  }
+}
+
+// The effect is the only difference between the two versions.
+spec fn differ_by(before: Version, after: Version, effect: Effect?, change: FragmentId) -> Bool {
+  has_names = every feature: FeatureId {
+    match effect {
+      some(:names(named, name)) if named == feature => after.names.get(feature) == name
+      some(:drops(dropped)) if dropped == feature => not after.names.has(feature)
+      else => after.names.get(feature) == before.names.get(feature)
+    }
+  }
+
+  has_names and every bug: Text {
+    match effect {
+      some(:fixes(fixed)) if fixed == bug => after.fixes.get(bug) == change
+      some(:unfixes(unfixed)) if unfixed == bug => not after.fixes.has(bug)
+      else => after.fixes.get(bug) == before.fixes.get(bug)
+    }
+  }
+}
