@@ -72,3 +72,82 @@ spec fn differ_by(before: Version, after: Version, effect: Effect?, change: Frag
     }
   }
 }
+
+pub spec fn is_fix_of(project: Project, id: FragmentId, bug: Text) -> Bool {
+  project.fragments.get(id) is some(fragment) and fragment.change == :fixes(bug)
+}
+
+pub spec fn is_addition(project: Project, id: FragmentId) -> Bool {
+  project.fragments.get(id) is some(fragment) and fragment.change is :adds(_)
+}
+
+pub spec fn is_removal(project: Project, id: FragmentId) -> Bool {
+  project.fragments.get(id) is some(fragment) and fragment.change is :removes(_)
+}
+
+// The fragment is a removal that found this feature under its name, and it's still in effect.
+pub spec fn State.removes(self, project: Project, id: FragmentId, feature: FeatureId) -> Bool {
+  is_removal(project, id) and @is_on(id) and @outcomes[id].feature == feature
+}
+
+// The version has just the fixes that are in effect.
+spec fn State.has_right_fixes(self, project: Project) -> Bool {
+  (every bug, fix in @version.fixes { @is_on(fix) and is_fix_of(project, fix, bug) })
+    and every fix, outcome in @outcomes {
+      if outcome.is_in_effect and project.fragments.get(fix)?.change is some(:fixes(bug)) {
+        @version.fixes.get(bug) == fix
+      }
+    }
+}
+
+// The version has just the features whose addition is in effect, and whose removal isn't.
+spec fn State.has_right_features(self, project: Project) -> Bool {
+  (every feature, _ in @version.names { @is_on(feature) and is_addition(project, feature) })
+    and (every id, outcome in @outcomes {
+      if is_addition(project, id) {
+        outcome.feature == id
+          and (not outcome.is_in_effect
+            or @version.names.has(id)
+            or any removal, _ in @outcomes { @removes(project, removal, id) })
+      }
+    })
+    and every id, outcome in @outcomes {
+      if is_removal(project, id) and outcome.is_in_effect {
+        outcome.feature is some(feature)
+          and not @version.names.has(feature)
+          and @is_on(feature)
+          and is_addition(project, feature)
+          and every other, _ in @outcomes { other == id or not @removes(project, other, feature) }
+      }
+    }
+}
+
+// A change is only out of effect if a fragment that undoes it has been applied.
+spec fn State.has_right_undos(self, project: Project) -> Bool {
+  (every change, outcome in @outcomes { outcome.is_in_effect or @has_undo_of(project, change) })
+    and every _, aim in @undos { @has_undo_of(project, aim.change) }
+}
+
+spec fn State.has_undo_of(self, project: Project, change: FragmentId) -> Bool {
+  any undo, _ in @undos { project.undo_targets.get(undo) == change }
+}
+
+pub spec fn State.is_sound(self, project: Project) -> Bool {
+  @has_right_fixes(project) and @has_right_features(project) and @has_right_undos(project)
+}
+
+// Since `before`, only listed fragments have been applied, and the rest of them are waiting.
+spec fn State.is_partway(
+  self,
+  before: State,
+  listed: [FragmentId],
+  waiting: Set<FragmentId>,
+) -> Bool {
+  every id: FragmentId {
+    if listed.has(id) {
+      @has_applied(id) or waiting.has(id)
+    } else {
+      @has_applied(id) == before.has_applied(id) and not waiting.has(id)
+    }
+  }
+}

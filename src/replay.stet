@@ -27,6 +27,7 @@ pub type State {
   undos: Map<FragmentId, Aim> = Map(),  // Those that have been applied.
   next_position: Size = 0,
 }
+  claim every _, aim in @undos { @outcomes.has(aim.change) }
 
 // The state before the first release.
 pub fn State.new() -> State { State {} }
@@ -38,11 +39,26 @@ fn State.is_in_effect(self, change: FragmentId) -> Bool {
 // Applies the release's fragments in order. One that doesn't fit yet, such as a rename of a feature
 // that a later fragment adds, is tried again after the others.
 pub fn State.advance(edit self, project: Project, release: ReleaseId) {
+  claim if (old self).is_sound(project) { @is_sound(project) }
+
+  // None of the release's fragments is passed over, and no other is applied.
+  claim if succeeds {
+    every id: FragmentId {
+      @has_applied(id) == ((old self).has_applied(id) or project.listed[release].has(id))
+    }
+  }
+
   var waiting = Set.of(project.listed[release].filter(id => not @inherits(project, id, release)))
   while not waiting.is_empty() {
+    invariant if (old self).is_sound(project) { @is_sound(project) }
+    invariant @is_partway(old self, project.listed[release], waiting)
+
     round = waiting.keys().sorted()
     var problems = List<Problem>()
     for id in round {
+      invariant if (old self).is_sound(project) { @is_sound(project) }
+      invariant @is_partway(old self, project.listed[release], waiting)
+
       @apply(project, id, release, waiting) catch conflict {
         message = "in {project.releases.name(release)}, {conflict.reason}"
         problems.push(project.fragments[id].problem(message))
@@ -110,6 +126,14 @@ fn State.apply(
           == if other == wish.change { wish.is_in_effect } else { (old self).is_on(other) }
       }
   }
+
+  claim every other: FragmentId {
+    @has_applied(other) == ((old self).has_applied(other) or (succeeds and other == id))
+  }
+
+  claim if (old self).has_right_fixes(project) { @has_right_fixes(project) }
+  claim if (old self).has_right_features(project) { @has_right_features(project) }
+  claim if (old self).has_right_undos(project) { @has_right_undos(project) }
 
   if @is_in_effect(id) {
     fail Conflict { reason: "it can't be made a second time: undo what reversed it instead" }
