@@ -31,6 +31,17 @@ pub fn upgrade_guide(history: History, from: ReleaseId, to: ReleaseId) -> Text {
     prove target.version.fixes.has(bug) or markdown.announces(result, :lost(bug))
   }
 
+  // The same from the fragments alone: a fix that never reached the target's branch is called out.
+  claim every fix, fragment in history.project.fragments {
+    if fragment.change is :fixes(bug)
+        and history.project.upholds(from, fix)
+        and not any other, _ in history.project.fragments {
+          history.project.carries(to, other) and replay.is_fix_of(history.project, other, bug)
+        } {
+      markdown.announces(result, :lost(bug))
+    }
+  }
+
   changes = guide.between(history, history.state_at(from), history.state_at(to))
   guide_title(history.project.releases, from, to) + markdown.sections(changes, 2)
 }

@@ -1,5 +1,5 @@
 // A project whose fragments are known to fit together in every release.
-import ./project { Project }
+import ./project { FragmentId, Project }
 import ./releases { ReleaseId }
 import ./replay { State }
 import ./scopes { Scopes, Search }
@@ -14,9 +14,53 @@ pub fn History.new(take project: Project) -> History {
 }
 
 pub fn History.state_at(self, release: ReleaseId) -> State {
+  claim result.is_sound(@project)
+  claim every id: FragmentId { result.has_applied(id) == @project.carries(release, id) }
+
+  // It has nothing from a later release, or from another branch.
+  claim every bug, fix in result.version.fixes {
+    @project.carries(release, fix) and replay.is_fix_of(@project, fix, bug)
+  }
+
+  claim every feature, _ in result.version.names {
+    @project.carries(release, feature) and replay.is_addition(@project, feature)
+  }
+
+  // Nothing goes missing, unless a fragment that it carries undoes or removes it.
+  claim every id, fragment in @project.fragments {
+    if fragment.change is :fixes(bug) and @project.upholds(release, id) {
+      result.version.fixes.get(bug) == id
+    }
+  }
+
+  claim every id, fragment in @project.fragments {
+    if fragment.change is :adds(_) and @project.upholds(release, id) {
+      result.version.names.has(id) or any removal, _ in result.outcomes {
+        @project.carries(release, removal) and result.removes(@project, removal, id)
+      }
+    }
+  }
+
   var state = State.new()
-  for ancestor in @project.releases.lineage(release) {
+  lineage = @project.releases.lineage(release)
+  for done, ancestor in lineage {
+    invariant state.is_sound(@project)
+    invariant every id: FragmentId {
+      state.has_applied(id) == any earlier, listed in @project.listed {
+        lineage[..done].has(earlier) and listed.has(id)
+      }
+    }
+
     state.advance(@project, ancestor) catch _ { panic("History.new replayed every release") }
+  }
+
+  prove every id: FragmentId {
+    if @project.upholds(release, id) { state.is_on(id) }
+  }
+
+  prove every id, _ in state.outcomes { @project.carries(release, id) }
+  prove every id, fragment in @project.fragments {
+    if fragment.change is :adds(_) { replay.is_addition(@project, id) }
   }
 
   state

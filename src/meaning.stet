@@ -3,7 +3,7 @@ part of replay
 
 type Effect = names(FeatureId, Text) | drops(FeatureId) | fixes(Text) | unfixes(Text)
 
-spec fn State.is_on(self, change: FragmentId) -> Bool {
+pub spec fn State.is_on(self, change: FragmentId) -> Bool {
   @outcomes.get(change) is some(outcome) and outcome.is_in_effect
 }
 
@@ -124,8 +124,12 @@ spec fn State.has_right_features(self, project: Project) -> Bool {
 
 // A change is only out of effect if a fragment that undoes it has been applied.
 spec fn State.has_right_undos(self, project: Project) -> Bool {
-  (every change, outcome in @outcomes { outcome.is_in_effect or @has_undo_of(project, change) })
-    and every _, aim in @undos { @has_undo_of(project, aim.change) }
+  (every change, outcome in @outcomes {
+    not project.undo_targets.has(change) and (outcome.is_in_effect or @has_undo_of(project, change))
+  })
+    and every undo, aim in @undos {
+      project.undo_targets.has(undo) and @has_undo_of(project, aim.change)
+    }
 }
 
 spec fn State.has_undo_of(self, project: Project, change: FragmentId) -> Bool {

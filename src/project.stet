@@ -1,7 +1,7 @@
 // The maintainers' files, read and checked against each other's names.
 import ./fragments { Fragment }
 import ./problems { Invalid, Problem }
-import ./releases { Releases }
+import ./releases { ReleaseId, Releases }
 
 pub type FragmentId = Size  // A position in `Project.fragments`.
 
@@ -18,8 +18,34 @@ pub type Project {
   pub readonly undo_targets: Map<FragmentId, FragmentId>,
 }
 
+// The fragment lists this release, or one that leads to it.
+pub spec fn Project.carries(self, release: ReleaseId, id: FragmentId) -> Bool {
+  any earlier, listed in @listed { @releases.leads_to(earlier, release) and listed.has(id) }
+}
+
+// The release carries the change, and no fragment that undoes it.
+pub spec fn Project.upholds(self, release: ReleaseId, change: FragmentId) -> Bool {
+  @carries(release, change)
+    and not @undo_targets.has(change)
+    and every undo, target in @undo_targets { target != change or not @carries(release, undo) }
+}
+
 // The order of `files` settles the order of the changes within a release.
 pub fn parse(releases_text: Str, files: [SourceFile]) -> Project {
+  // A release's list has just the fragments that name it.
+  claim if succeeds {
+    result.listed.size == result.releases.all.size and every release, listed in result.listed {
+      every id, fragment in result.fragments {
+        listed.has(id) == fragment.releases.has(result.releases.all[release].name)
+      }
+    }
+  }
+
+  // Just the undos have a target, and it's the fragment that they name.
+  claim if succeeds {
+    are_targets(result.undo_targets, result.fragments, result.fragments.size)
+  }
+
   tree = releases.parse(releases_text)
   parsed = parse_fragments(files)
 
@@ -41,14 +67,42 @@ fn parse_fragments(files: [SourceFile]) -> List<Fragment> {
   parsed
 }
 
+// The lists are right for the fragments before `next`, and for the first `done` releases of that
+// one.
+spec fn is_listed_up_to(
+  lists: [List<FragmentId>],
+  tree: Releases,
+  parsed: [Fragment],
+  next: Int,
+  done: Int,
+) -> Bool {
+  lists.size == tree.all.size and every release, listed in lists {
+    every id, fragment in parsed {
+      listed.has(id) == any at, name in fragment.releases {
+        name == tree.all[release].name and (id < next or (id == next and at < done))
+      }
+    }
+  }
+}
+
 fn list_by_release(
   tree: Releases,
   parsed: [Fragment],
   edit problems: List<Problem>,
 ) -> List<List<FragmentId>> {
+  claim result.size == tree.all.size and every release, listed in result {
+    every id, fragment in parsed {
+      listed.has(id) == fragment.releases.has(tree.all[release].name)
+    }
+  }
+
   var listed = List.filled(tree.all.size, List<FragmentId>())
   for id, fragment in parsed {
-    for name in fragment.releases {
+    invariant is_listed_up_to(listed, tree, parsed, id, 0)
+
+    for done, name in fragment.releases {
+      invariant is_listed_up_to(listed, tree, parsed, id, done)
+
       if tree.find(name) is some(release) {
         if listed[release].last() == id { problems.push(fragment.problem("it lists {name} twice")) }
         listed[release].push(id)
@@ -61,13 +115,35 @@ fn list_by_release(
   listed
 }
 
+// The targets are right for the fragments before `end`.
+spec fn are_targets(targets: Map<FragmentId, FragmentId>, parsed: [Fragment], end: Int) -> Bool {
+  every id, fragment in parsed {
+    id >= end
+      or if fragment.change is :undoes(name) {
+        targets.get(id) is some(target) and parsed.get(target)?.name == name
+      } else {
+        not targets.has(id)
+      }
+  }
+}
+
 fn find_undo_targets(
   parsed: [Fragment],
   edit problems: List<Problem>,
 ) -> Map<FragmentId, FragmentId> {
+  claim if problems.is_empty() { are_targets(result, parsed, parsed.size) }
+
   var ids = Map<Text, FragmentId>(), targets = Map<FragmentId, FragmentId>()
-  for id, fragment in parsed { ids[fragment.name] = id }
   for id, fragment in parsed {
+    invariant every name, known in ids { parsed.get(known)?.name == name }
+
+    ids[fragment.name] = id
+  }
+
+  for id, fragment in parsed {
+    invariant every undo, _ in targets { undo < id }
+    invariant if problems.is_empty() { are_targets(targets, parsed, id) }
+
     :undoes(name) = fragment.change else continue
     if ids.get(name) is some(target) {
       targets[id] = target

@@ -12,6 +12,8 @@ pub type Releases { pub readonly all: List<Release> = [], ids: Map<Text, Release
   claim every id, release in @all {
     if release.parent is some(parent) { parent < id }
   }
+  claim every id, release in @all { @ids.get(release.name) == id }
+  claim every name, id in @ids { @all.get(id) is some(release) and release.name == name }
 
 type BadLine { message: Text }
 
@@ -66,14 +68,35 @@ fn is_name(name: Str) -> Bool {
     and name.bytes.all(c => c.is_letter() or c.is_digit() or c is '.' | '-' | '_' | '+')
 }
 
-pub fn Releases.find(self, name: Str) -> ReleaseId? { @ids.get(name) }
+pub fn Releases.find(self, name: Str) -> ReleaseId? {
+  claim every id, release in @all { (result == id) == (release.name == name) }
+
+  @ids.get(name)
+}
 
 pub fn Releases.name(self, id: ReleaseId) -> Str { @all[id].name }
 
+// `later` is `earlier`, or follows it, directly or through others.
+pub spec fn Releases.leads_to(self, earlier: ReleaseId, later: ReleaseId) -> Bool {
+  decreases later
+
+  earlier == later or (@all.get(later)?.parent is some(parent) and @leads_to(earlier, parent))
+}
+
 // Returns the releases that lead to this one, from the first release to this one itself.
 pub fn Releases.lineage(self, id: ReleaseId) -> List<ReleaseId> {
+  claim every other: ReleaseId { result.has(other) == @leads_to(other, id) }
+  claim every at in 1..result.size { @all.get(result[at])?.parent == result[at - 1] }
+
   var lineage: List<ReleaseId> = [id], oldest = id
   while @all[oldest].parent is some(parent) {
+    invariant lineage.last() == oldest
+    invariant every other: ReleaseId {
+      @leads_to(other, id) == (lineage.has(other) or @leads_to(other, oldest))
+    }
+
+    invariant every at in 1..lineage.size { @all.get(lineage[at - 1])?.parent == lineage[at] }
+
     lineage.push(parent)
     oldest = parent
   }

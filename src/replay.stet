@@ -41,6 +41,8 @@ fn State.is_in_effect(self, change: FragmentId) -> Bool {
 pub fn State.advance(edit self, project: Project, release: ReleaseId) {
   claim if (old self).is_sound(project) { @is_sound(project) }
 
+  claim release < project.listed.size
+
   // None of the release's fragments is passed over, and no other is applied.
   claim if succeeds {
     every id: FragmentId {
