@@ -128,7 +128,9 @@ spec fn State.has_right_undos(self, project: Project) -> Bool {
     not project.undo_targets.has(change) and (outcome.is_in_effect or @has_undo_of(project, change))
   })
     and every undo, aim in @undos {
-      project.undo_targets.has(undo) and @has_undo_of(project, aim.change)
+      @has_undo_of(project, aim.change)
+        and project.undo_targets.get(undo) is some(target)
+        and (project.undo_targets.has(target) or (aim.change == target and not aim.is_in_effect))
     }
 }
 
@@ -152,6 +154,26 @@ spec fn State.is_partway(
       @has_applied(id) or waiting.has(id)
     } else {
       @has_applied(id) == before.has_applied(id) and not waiting.has(id)
+    }
+  }
+}
+
+spec fn undoes_no_undo(project: Project, listed: [FragmentId]) -> Bool {
+  every id in listed {
+    if project.undo_targets.get(id) is some(target) { not project.undo_targets.has(target) }
+  }
+}
+
+// Once an undo is done with, its change is out of effect and can't land again.
+spec fn State.keeps_undone(
+  self,
+  project: Project,
+  listed: [FragmentId],
+  waiting: Set<FragmentId>,
+) -> Bool {
+  every id in listed {
+    if project.undo_targets.get(id) is some(change) and not waiting.has(id) {
+      not @is_on(change) and not waiting.has(change)
     }
   }
 }

@@ -17,6 +17,8 @@ pub type Project {
   // For each fragment that undoes another, that other one.
   pub readonly undo_targets: Map<FragmentId, FragmentId>,
 }
+  // Just the undos have a target, and it's the fragment that they name.
+  claim are_targets(@undo_targets, @fragments, @fragments.size)
 
 // The fragment lists this release, or one that leads to it.
 pub spec fn Project.carries(self, release: ReleaseId, id: FragmentId) -> Bool {
@@ -39,11 +41,6 @@ pub fn parse(releases_text: Str, files: [SourceFile]) -> Project {
         listed.has(id) == fragment.releases.has(result.releases.all[release].name)
       }
     }
-  }
-
-  // Just the undos have a target, and it's the fragment that they name.
-  claim if succeeds {
-    are_targets(result.undo_targets, result.fragments, result.fragments.size)
   }
 
   tree = releases.parse(releases_text)

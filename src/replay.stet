@@ -39,9 +39,8 @@ fn State.is_in_effect(self, change: FragmentId) -> Bool {
 // Applies the release's fragments in order. One that doesn't fit yet, such as a rename of a feature
 // that a later fragment adds, is tried again after the others.
 pub fn State.advance(edit self, project: Project, release: ReleaseId) {
+  require release < project.listed.size
   claim if (old self).is_sound(project) { @is_sound(project) }
-
-  claim release < project.listed.size
 
   // None of the release's fragments is passed over, and no other is applied.
   claim if succeeds {
@@ -50,16 +49,31 @@ pub fn State.advance(edit self, project: Project, release: ReleaseId) {
     }
   }
 
+  // What it undoes ends up out of effect, unless it also undoes an undo.
+  spec listed = project.listed[release]
+  claim if succeeds and (old self).is_sound(project) and undoes_no_undo(project, listed) {
+    every id in listed {
+      if project.undo_targets.get(id) is some(change) { not @is_on(change) }
+    }
+  }
+
   var waiting = Set.of(project.listed[release].filter(id => not @inherits(project, id, release)))
   while not waiting.is_empty() {
     invariant if (old self).is_sound(project) { @is_sound(project) }
-    invariant @is_partway(old self, project.listed[release], waiting)
+    invariant @is_partway(old self, listed, waiting)
+    invariant if (old self).is_sound(project) and undoes_no_undo(project, listed) {
+      @keeps_undone(project, listed, waiting)
+    }
 
     round = waiting.keys().sorted()
     var problems = List<Problem>()
-    for id in round {
+    for at, id in round {
+      invariant every later in at..round.size { waiting.has(round[later]) }
       invariant if (old self).is_sound(project) { @is_sound(project) }
-      invariant @is_partway(old self, project.listed[release], waiting)
+      invariant @is_partway(old self, listed, waiting)
+      invariant if (old self).is_sound(project) and undoes_no_undo(project, listed) {
+        @keeps_undone(project, listed, waiting)
+      }
 
       @apply(project, id, release, waiting) catch conflict {
         message = "in {project.releases.name(release)}, {conflict.reason}"
@@ -77,6 +91,11 @@ pub fn State.advance(edit self, project: Project, release: ReleaseId) {
 // Listing a release that inherits the change anyway does nothing. That doesn't go for a change that
 // a removal or a rename has since reversed, where the maintainer may expect it to be made again.
 fn State.inherits(self, project: Project, id: FragmentId, release: ReleaseId) -> Bool {
+  claim if result { @has_applied(id) }
+  claim if result and @has_right_undos(project) and project.undo_targets.get(id) is some(target) {
+    not project.listed[release].has(target) and not @is_on(target)
+  }
+
   aim = @past_aim(id) else return false
   @is_in_effect(aim.change) == aim.is_in_effect and match project.fragments[id].change {
     :adds(_) => @version.names.has(id)
@@ -131,6 +150,16 @@ fn State.apply(
 
   claim every other: FragmentId {
     @has_applied(other) == ((old self).has_applied(other) or (succeeds and other == id))
+  }
+
+  // The undo of a change switches that one off, and no other.
+  claim if succeeds
+      and (old self).has_right_undos(project)
+      and project.undo_targets.get(id) is some(target)
+      and not project.undo_targets.has(target) {
+    every other: FragmentId {
+      @is_on(other) == ((old self).is_on(other) and other != target)
+    }
   }
 
   claim if (old self).has_right_fixes(project) { @has_right_fixes(project) }
