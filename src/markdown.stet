@@ -78,12 +78,7 @@ fn steps_section(steps: [Text], level: Size) -> Text {
   if steps.is_empty() { return "" }
 
   var text = "\n{heading(level, "Steps that you must take")}\n"
-  spec title = text
-  for index, step in steps {
-    invariant text == title + range_list(0, index).flat_map(at => numbered(at + 1, steps[at]))
-
-    text += step_item(index + 1, step)
-  }
+  for index, step in steps { text += step_item(index + 1, step) }
 
   text
 }

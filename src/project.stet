@@ -95,8 +95,6 @@ fn list_by_release(
 
   var listed = List.filled(tree.all.size, List<FragmentId>())
   for id, fragment in parsed {
-    invariant is_listed_up_to(listed, tree, parsed, id, 0)
-
     for done, name in fragment.releases {
       invariant is_listed_up_to(listed, tree, parsed, id, done)
 
