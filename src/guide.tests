@@ -306,3 +306,59 @@ test "a trade whose steps spell out the names keeps its order" {
   expect handover_steps([`fixes: #1; in: y; step: Mend {new-name}.`] + trade)
     == ["Mend y.", "One.", "Two.", "Three."]
 }
+
+test "a spare name isn't one that the reader has, will get, or meets in another step" {
+  (from_x, from_y, from_t) = (
+    `renames: x -> t; releases: 3; step: {old-name} to {new-name}.`,
+    `renames: y -> x; releases: 3; step: {old-name} to {new-name}.`,
+    `renames: t -> y; releases: 3; step: Check {old-name}, {new-name}.`,
+  )
+  others: List<Str> = match each(0..3) {
+    0 => ["adds: t; releases: 1", "removes: t; releases: 2"]
+    1 => ["adds: t; releases: 4"]
+    else => [
+      "adds: v; releases: 1",
+      "renames: v -> t; releases: 4; step: v to t.",
+      "renames: t -> w; releases: 4",
+    ]
+  }
+
+  texts = others + ["adds: x; releases: 1", "adds: y; releases: 1", from_x, from_y, from_t]
+  expect steps(texts, "1", "4")[..5]
+    == ["x to t_tmp.", "Check x, t_tmp.", "y to x.", "t_tmp to y.", "Check t_tmp, y."]
+}
+
+test "the renames on both sides of a backported one have their steps" {
+  texts = [
+    "adds: w; releases: 1",
+    "renames: w -> x; releases: 1.1",
+    "renames: w -> x; releases: 2; step: To x.",
+    "renames: x -> y; releases: 1.2, 3; step: To y.",
+    "renames: y -> z; releases: 4; step: To z.",
+  ]
+  expect steps(texts, "1.2", "4") == ["To x.", "To z."]
+}
+
+test "a removal is news if it took another feature on the reader's branch" {
+  texts = [
+    "adds: x; releases: 1",
+    "renames: x -> y; releases: 1.1",
+    "adds: x; releases: 1.1",
+    `removes: x; releases: 1.2, 2; step: Drop {old-name}.`,
+  ]
+  expect steps(texts, "1.2", "2") == ["Drop y."]
+}
+
+test "the oldest feature or fix is listed first" {
+  texts = [
+    "adds: w; releases: 2",
+    "fixes: #1; releases: 2",
+    "adds: x; releases: 2",
+    "fixes: #2; releases: 2",
+    "adds: y; releases: 2",
+    "removes: w; releases: 2",
+  ]
+  (from, to) = each(("1", "2"), ("2", "1"))
+  expect entries(texts, from, to).map(entry => copy entry.words().list()[1])
+    == ["#1", "x", "#2", "y"]
+}
