@@ -108,7 +108,21 @@ feature itself, number the files.
 
 ## What's proved, and what's tested
 
-Given the features and fixes that two versions have, it's proved that a guide's list of changes:
+The proofs start from the parsed files, and end at a document's text. They cover the runs that
+finish, so they don't rule out a crash.
+
+**What a release has** (src/history.stet, src/replay.stet). A release *carries* a fragment that
+lists it, or lists a release that leads to it. It's proved that:
+
+- every fragment that it carries has been applied, and no other;
+- applying one has just the effect that src/meaning.stet gives it, and fails just if it doesn't fit;
+- it has no fix or feature but those that it carries, and has all of those unless it also carries an
+  undo of one, or a feature's removal;
+- a change that the release itself undoes is out of effect there, unless it also undoes an undo;
+- two features never share a name in it.
+
+**A guide's list of changes** (src/promises.stet, src/guide.stet). Given what two versions have,
+it's proved that the list:
 
 - never announces a fix that the starting version had, and has a warning for each fix that's lost;
 - has no entry for a feature that's in neither version;
@@ -116,10 +130,25 @@ Given the features and fixes that two versions have, it's proved that a guide's 
 - has one entry for a renamed feature, from its starting name to its final one;
 - has every other added or removed feature and new fix, once, and nothing else.
 
-It's also proved that two features never share a name in one version.
+**The text** (src/documents.stet, src/markdown.stet). It's proved that a guide is its title, then
+the chosen steps, numbered and in order, then the warnings, and then the other sections, with one
+bullet for each entry. A step's later lines all get the same margin. Every entry, and so every lost
+fix's warning, is in the text of a guide and of `notes DIR VERSION`.
 
-The rest is only tested: reading the files, refusing contradictions, working out what each version
-has and which feature a fix is in, choosing the steps and descriptions, writing the Markdown with
-the steps first, keeping code as it was written, and not crashing. The tests compare the finished
-documents with a model on random branching histories, look for random blocks of code in every kind
-of document, run `build` on a failing disk, and build 1,001 releases from 20,001 fragments.
+**Only tested:**
+
+- reading the files, and printing or saving the text;
+- the order in which one release's fragments apply, and what listing an inherited one does;
+- that a contradiction in any release stops the command, and that sound files are accepted;
+- which feature a fix is in;
+- that the changelog and `build`'s notes give each release the right two versions;
+- choosing and ordering the steps, choosing the descriptions, and filling in the placeholders;
+- keeping code as it was written, from the file to the document, and not crashing.
+
+| Tests | What they do |
+|-|-|
+| src/documents.tests | Compare every document's bullets and steps with a model, on random branching histories. |
+| src/contradictions.tests | Draw fragments that may contradict each other, and compare the refusal, or what each release has, with a model. |
+| src/following.tests | Take a random upgrade's steps in order, while names pass between features. They leave out moves across branches or backward, and steps that spell out a name that neither version has. |
+| src/pasting.tests | Look for random blocks of code in every kind of document. |
+| src/main.tests, test/ | Run `build` on a failing disk, and on 1,001 releases with 20,001 fragments. |
