@@ -67,6 +67,12 @@ pub fn History.state_at(self, release: ReleaseId) -> State {
 }
 
 pub fn History.state_before(self, release: ReleaseId) -> State {
+  claim if @project.releases.all[release].parent is some(parent) {
+    identical(result, @state_at(parent))
+  } else {
+    result.version.names.is_empty() and result.version.fixes.is_empty()
+  }
+
   @project.releases.all[release].parent.map(parent => @state_at(parent)) else State.new()
 }
 

@@ -64,7 +64,15 @@ spec fn differ_by(before: Version, after: Version, effect: Effect?, change: Frag
     }
   }
 
-  has_names and every bug: Text {
+  remembers_names = every feature: FeatureId {
+    if effect is some(:drops(dropped)) and dropped == feature {
+      after.final_names.get(feature) == before.names.get(feature)
+    } else {
+      after.final_names.get(feature) == before.final_names.get(feature)
+    }
+  }
+
+  has_names and remembers_names and every bug: Text {
     match effect {
       some(:fixes(fixed)) if fixed == bug => after.fixes.get(bug) == change
       some(:unfixes(unfixed)) if unfixed == bug => not after.fixes.has(bug)
