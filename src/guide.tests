@@ -362,3 +362,14 @@ test "the oldest feature or fix is listed first" {
   expect entries(texts, from, to).map(entry => copy entry.words().list()[1])
     == ["#1", "x", "#2", "y"]
 }
+
+test "a second fix that came and went isn't mentioned to those who lose the first" {
+  texts = [
+    "fixes: #1; releases: 1; ; Cache.",
+    "undoes: a; releases: 2; step: Delete the cache.; ; Stale.",
+    "fixes: #1; releases: 3; step: Convert.",
+    "undoes: c; releases: 4; step: Convert back.; ; Slow.",
+  ]
+  expect steps(texts, "1", "4") == ["Delete the cache."]
+  expect entries(texts, "1", "4") == ["lost #1 / Cache. / Reverted in 2. / Stale."]
+}
