@@ -281,7 +281,10 @@ fn World.is_in_effect(self, id: Int, product: Product) -> Bool { @chain(id, prod
 fn World.news(self, start: Product, target: Product) -> List<Int> {
   target.log.filter(id => {
     Edit { slot, undoes, .. } = @edits[id]
-    loses_backport = slot is :bug(_) and start.slots.has(slot) and not target.slots.has(slot)
+    loses_backport = slot is :bug(_)
+      and start.slots.get(slot) is some(own_fix)
+      and not target.log.has(own_fix)
+      and not target.slots.has(slot)
     user_has = if start.log.has(id) { @is_in_effect(id, start) } else { loses_backport }
     undoes is none and user_has != @is_in_effect(id, target)
   })

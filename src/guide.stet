@@ -89,9 +89,11 @@ fn Move.start_has(self, change: FragmentId, outcome: Outcome) -> Bool {
     return earlier.is_in_effect and earlier.feature == outcome.feature
   }
 
-  // The undo of a fix also concerns those who lose a backport that has a fragment of its own.
+  // The undo of a fix also concerns those who lose a backport that has a fragment of its own. But
+  // if the reader's own fix is in the target's history, any other one there just came and went.
   @project.fragments[change].change is :fixes(bug)
-    and @start.version.fixes.has(bug)
+    and @start.version.fixes.get(bug) is some(own_fix)
+    and not @target.outcomes.has(own_fix)
     and not @target.version.fixes.has(bug)
 }
 
