@@ -45,6 +45,11 @@ test "a description's first line keeps its indentation only if that makes it cod
   expect parse("a.md", "{fields}    \n").description == ""
 }
 
+test "an indented fence that starts a description stays level with its code" {
+  block = "  ```py\n  if a:\n    b()\n  ```"
+  expect parse("a.md", "adds: x\nreleases:\n\n{block}\n").description == block
+}
+
 test "mistakes are refused with their line" {
   expect refusal("") == "say what it adds, fixes, renames, removes or undoes"
   expect refusal("adds: x") == "it needs a \"releases:\" line, left empty if it's unreleased"
