@@ -145,7 +145,8 @@ fn refused_lines(fragment: Str) -> List<Int> {
 
 fn draw_code(edit rng: Rng) -> List<Text> {
   if rng.below(4) == 0 {
-    return ["```", " {draw_line(edit rng)}", "", "\t{draw_line(edit rng)}", "```"]
+    fence = " ".repeat(rng.below(4)) + pick(edit rng, ["```", "~~~"])
+    return [fence, " {draw_line(edit rng)}", "", "\t{draw_line(edit rng)}", fence]
   }
 
   margin = pick(edit rng, ["    ", "     ", "        ", "\t", "  \t"])
