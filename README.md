@@ -91,8 +91,8 @@ tildes (if backticks, with no other backtick on that line). It closes at a line 
 character, at least as many times. It's a mistake if the file ends first, or an unindented line
 that isn't blank comes.
 
-A description keeps its first line's indentation if that's four spaces or more, or has a tab. It
-then stands apart from its label after a blank line, as a fenced block does.
+A description keeps its first line's indentation if that's four spaces or more, has a tab, or
+comes before a fence. Such code stands apart from its label after a blank line.
 
 In a step or a description, `{old-name}` and `{new-name}` stand for what the feature is called in
 the reader's starting and target versions. Use them in a rename's steps, so that a chain's steps

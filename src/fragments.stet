@@ -102,7 +102,7 @@ fn Step.text(self) -> Text { ([@first_line] + blocks.outdent(@later_lines)).join
 fn parse_description(lines: [Str]) -> Text {
   start = lines.find_where(line => not line.is_blank()) else return ""
   text = lines[start..].join("\n")
-  if blocks.starts_as_indented_code(text) { text.trim_end() } else { text.trim() }
+  if blocks.starts_as_code(text) { text.trim_end() } else { text.trim() }
 }
 
 // A fragment's words are printed to a terminal, where a control character could hide a warning.

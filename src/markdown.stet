@@ -131,7 +131,7 @@ fn bullet(entry: Entry) -> Text {
   for index, paragraph in entry.paragraphs {
     // Only a first line can begin indented code. Below prose, an indented line continues it.
     is_running_on =
-      is_running_on and starts_as_prose(paragraph) and not blocks.starts_as_indented_code(paragraph)
+      is_running_on and starts_as_prose(paragraph) and not blocks.starts_as_code(paragraph)
     text += if not is_running_on { "\n\n" } else if index == 0 { ": " } else { "\n" }
     text += paragraph
     is_running_on = is_running_on and paragraph.lines().all(line => starts_as_prose(line))
