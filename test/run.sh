@@ -33,3 +33,10 @@ expect_text err 'no such file or folder'
 
 expect_exit 0 "$PROGRAM" --help
 expect_text out usage
+
+# A release's folder is named after it, and mustn't turn out to be the folder of fragments.
+cp -R "$root/example" named
+echo 'fragments follows 2.1' >> named/releases.txt
+printf 'adds: notes\nreleases: 1.0\n' > named/fragments/notes.md
+expect_exit 2 "$PROGRAM" build named --out named
+expect_text named/fragments/notes.md 'adds: notes'
