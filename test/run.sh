@@ -40,3 +40,18 @@ echo 'fragments follows 2.1' >> named/releases.txt
 printf 'adds: notes\nreleases: 1.0\n' > named/fragments/notes.md
 expect_exit 2 "$PROGRAM" build named --out named
 expect_text named/fragments/notes.md 'adds: notes'
+
+# Whichever path of a build leads among the fragments, it's refused and nothing is written.
+for path in $(cd docs/site && ls -d * */*); do
+  rm -rf linked before
+  cp -R "$root/example" linked
+  mkdir -p "linked/$(dirname "$path")"
+  case $path in
+    */*) ln -s ../fragments/add-dump.md "linked/$path" ;;
+    *.md) ln -s fragments/add-dump.md "linked/$path" ;;
+    *) ln -s fragments "linked/$path" ;;
+  esac
+  cp -RP linked before
+  expect_exit 2 "$PROGRAM" build linked --out linked --guide 1.0.1 2.0
+  diff -r before linked
+done
