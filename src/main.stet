@@ -52,23 +52,40 @@ fn guide(history: History, from: Str, to: Str) -> Text {
   documents.upgrade_guide(history, find_release(history, from), find_release(history, to))
 }
 
+type Output { path: Path, text: Text }
+
+fn outputs(history: History, out: Path, requests: [(Text, Text)]) -> List<Output> {
+  var files = requests.map(((from, to)) => Output {
+    path: "{out}/{to}/from-{from}.md",
+    text: guide(history, from, to),
+  })
+
+  all_notes = documents.all_notes(history)
+  for id, release in history.project.releases.all {
+    files.push(Output { path: "{out}/{release.name}/notes.md", text: all_notes.by_release[id] })
+  }
+
+  files.push(Output { path: "{out}/CHANGELOG.md", text: all_notes.changelog })
+  files
+}
+
 fn build(dir: Path, out: Path, requests: [(Text, Text)]) {
   history = load(dir)
-  if io.is_within(out, "{dir}/{fragments.folder}") {
+  sources: Path = "{dir}/{fragments.folder}"
+  if io.is_within(out, sources) {
     fail BadRequest { message: "--out can't be in the folder of fragments" }
   }
 
   // Everything is worked out first, so that a mistake leaves the folder as it was.
-  guides = requests.map(((from, to)) => guide(history, from, to))
-  all_notes = documents.all_notes(history)
-
-  for id, release in history.project.releases.all {
-    io.make_folders("{out}/{release.name}")
-    io.save("{out}/{release.name}/notes.md", all_notes.by_release[id])
+  files = outputs(history, out, requests)
+  for file in files {
+    if io.is_within(file.path, sources) {
+      fail BadRequest { message: "{file.path} would be in the folder of fragments" }
+    }
   }
 
-  for index, (from, to) in requests { io.save("{out}/{to}/from-{from}.md", guides[index]) }
-  io.save("{out}/CHANGELOG.md", all_notes.changelog)
+  for release in history.project.releases.all { io.make_folders("{out}/{release.name}") }
+  for file in files { io.save(file.path, file.text) }
 }
 
 fn check(dir: Path) {

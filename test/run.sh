@@ -46,12 +46,14 @@ for path in $(cd docs/site && ls -d * */*); do
   rm -rf linked before
   cp -R "$root/example" linked
   mkdir -p "linked/$(dirname "$path")"
+  refusal=2
   case $path in
-    */*) ln -s ../fragments/add-dump.md "linked/$path" ;;
+    # The runtime itself denies a link that leaves a release's folder.
+    */*) ln -s ../fragments/add-dump.md "linked/$path"; refusal=3 ;;
     *.md) ln -s fragments/add-dump.md "linked/$path" ;;
     *) ln -s fragments "linked/$path" ;;
   esac
   cp -RP linked before
-  expect_exit 2 "$PROGRAM" build linked --out linked --guide 1.0.1 2.0
+  expect_exit $refusal "$PROGRAM" build linked --out linked --guide 1.0.1 2.0
   diff -r before linked
 done
