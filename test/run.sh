@@ -57,3 +57,9 @@ for path in $(cd docs/site && ls -d * */*); do
   expect_exit $refusal "$PROGRAM" build linked --out linked --guide 1.0.1 2.0
   diff -r before linked
 done
+
+if [ -w /dev/full ]; then
+  for command in 'check "$1"' 'notes "$1"' 'guide "$1" 1.0 2.0'; do
+    expect_exit 3 sh -c "\"\$0\" $command > /dev/full" "$PROGRAM" "$root/example"
+  done
+fi
