@@ -92,7 +92,7 @@ fn check(dir: Path) {
   loaded = load(dir).project
   release_count = loaded.releases.all.size.with_noun("release", "releases")
   fragment_count = loaded.fragments.size.with_noun("fragment", "fragments")
-  Console.print("No mistakes in {release_count} and {fragment_count}.")
+  print("No mistakes in {release_count} and {fragment_count}.\n")
 }
 
 fn print(text: Str) { io.with_stdout(add => add(text)) }
