@@ -373,3 +373,14 @@ test "a second fix that came and went isn't mentioned to those who lose the firs
   expect steps(texts, "1", "4") == ["Delete the cache."]
   expect entries(texts, "1", "4") == ["lost #1 / Cache. / Reverted in 2. / Stale."]
 }
+
+test "a chain's rename is asked for once, even if one of its fragments has other steps too" {
+  texts = [
+    "adds: x; releases: 1",
+    `renames: x -> y; releases: 2; step: Stop.; step: {old-name} to {new-name}.; step: Start.`,
+    `renames: y -> z; releases: 3; step: {old-name} to {new-name}.`,
+    `renames: z -> w; releases: 4; step: Stop.; step: {old-name} to {new-name}.; step: Convert.`,
+  ]
+  expect steps(texts, "1", "3") == ["Stop.", "x to z.", "Start."]
+  expect steps(texts, "1", "4") == ["Stop.", "x to w.", "Start.", "Stop.", "Convert."]
+}
