@@ -72,6 +72,10 @@ fn follow(steps: [Text], start: Setup, target: Setup) {
   }
 
   expect setup == target
+
+  // Successive renames appear as one.
+  moves = steps.filter_map(step => step.cut_text(". move ").1)
+  expect moves.all(move => moves.count(other => other == move) == 1)
 }
 
 // Follows every upgrade in a drawn history, and returns the steps of each.
@@ -92,7 +96,8 @@ fn follow_upgrades(seed: u64) -> List<List<Text>> {
         (step, feature) = written[id] else return ""
         spelled = spelled_step(draft.notes[id].act, feature, start, target) else step
         ending = if rng.below(4) == 0 { "!" } else { "" }
-        "step: {if speller == feature { spelled } else { step }} for {feature}{ending}"
+        chore = if rng.below(3) == 0 { "\nstep: Restart." } else { "" }
+        "step: {if speller == feature { spelled } else { step }} for {feature}{ending}{chore}"
       })
 
       guide = documents.upgrade_guide(history, from, to)
