@@ -50,6 +50,8 @@
   the steps of its addition.
 - A rename's steps are left out if the feature is new to the reader, is removed, or returns to the
   earlier name. A chain of several renames has no description.
+- A rename's step that has both placeholders is given once. Its other steps are given again, unless
+  all of its steps match those of the rename before it.
 - If the target fixes a bug by another fragment than the start did, its steps are given unless
   they print the same, whitespace included. Even then they're given if the start's fix was undone
   by a fragment with steps. The fix itself isn't announced.

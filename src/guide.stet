@@ -128,7 +128,7 @@ fn Move.steps(self, differences: Set<Difference>, switches: [Switch]) -> List<Te
     latest[subject] = steps
   }
 
-  schedule.arrange(tasks, @start.version, @target.version).flat_map(task => task.printed())
+  schedule.folded_steps(schedule.arrange(tasks, @start.version, @target.version))
 }
 
 fn Move.needs_steps(self, switch: Switch, changed: Set<Subject>) -> Bool {

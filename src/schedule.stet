@@ -29,6 +29,27 @@ fn Task.can_move(self) -> Bool {
   @is_rename and @has_mark(placeholders.old_mark) and @has_mark(placeholders.new_mark)
 }
 
+// Returns the tasks' steps, with each one that takes a feature from name to name given just once.
+// Any other, such as stopping a server, may be needed again.
+pub fn folded_steps(tasks: [Task]) -> List<Text> {
+  var steps = List<Text>(), moves = Set<Text>()
+  for task in tasks {
+    for step in task.steps {
+      printed = placeholders.fill(step, task.names)
+      if task.is_rename
+          and step.contains(placeholders.old_mark)
+          and step.contains(placeholders.new_mark) {
+        if moves.has(printed) { continue }
+        moves.add(printed)
+      }
+
+      steps.push(printed)
+    }
+  }
+
+  steps
+}
+
 // Takes the tasks in the order in which they arose, and returns them in the order to do them in.
 pub fn arrange(take arisen: List<Task>, start: Version, target: Version) -> List<Task> {
   var tasks = arisen
