@@ -19,11 +19,12 @@ test "an upgrade has no word of a change that's in effect in neither version" (s
   draft = sound_draft(edit rng)
   history = draft.history(id => "step: <{id}>\n\n<{id}>")
   for to in 0..draft.parents.size {
+    target = draft.product(to)
     for from in history.project.releases.lineage(to) {
-      active = draft.product(from).active.union(draft.product(to).active)
+      active = draft.product(from).active.union(target.active)
       guide = documents.upgrade_guide(history, from, to)
       for id in 0..draft.notes.size {
-        expect active.has(draft.aim(id).0) or not guide.contains("<{id}>")
+        if guide.contains("<{id}>") { expect target.seen.has(id) and active.has(draft.aim(id).0) }
       }
     }
   }
