@@ -384,3 +384,15 @@ test "a chain's rename is asked for once, even if one of its fragments has other
   expect steps(texts, "1", "3") == ["Stop.", "x to z.", "Start."]
   expect steps(texts, "1", "4") == ["Stop.", "x to w.", "Start.", "Stop.", "Convert."]
 }
+
+test "a step waits for a name that another feature's steps pass through" {
+  (to_t, from_t) = ("renames: x -> t; step: x to t.", "renames: t -> z; step: t to z.")
+  expect handover_steps(["renames: y -> u", to_t, from_t, "renames: u -> t"])
+    == ["x to t.", "t to z.", "y to t."]
+  expect handover_steps([
+    "renames: y -> u",
+    "renames: x -> y; step: x to y.",
+    "renames: y -> z; step: y to z.",
+    "removes: u",
+  ]) == ["Drop y.", "x to y.", "y to z."]
+}
