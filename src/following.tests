@@ -54,6 +54,32 @@ fn spelled_step(act: Act, feature: Int, start: Setup, target: Setup) -> Text? {
   }
 }
 
+// Returns whether all of a feature's renames can spell out their names, even those in between. That
+// leaves out two open questions in NOTES.md: a name that another feature has in both versions, and
+// the steps of an undo that brings a change back.
+fn can_spell_chain(
+  draft: Draft,
+  feature: Int,
+  product: Product,
+  start: Setup,
+  target: Setup,
+) -> Bool {
+  product.seen.all(id => {
+    (change, is_wanted) = draft.aim(id)
+    :renames(from, to) = draft.notes[change].act else return true
+    is_kept = [from, to].any(
+      name => start.get("n{name}") is some(holder) and target.get("n{name}") == holder
+    )
+    product.touched[change] != feature or not (is_kept or (is_wanted and id != change))
+  })
+}
+
+fn spelled_move(draft: Draft, id: Int) -> Text? {
+  (change, is_wanted) = draft.aim(id)
+  :renames(from, to) = draft.notes[change].act else return none
+  if is_wanted { "move n{from} n{to}" } else { "move n{to} n{from}" }
+}
+
 // Each step is a line such as "1. move n0 n1 for 7", which ends with the feature that it means.
 fn follow(steps: [Text], start: Setup, target: Setup) {
   var setup = copy start
@@ -92,9 +118,13 @@ fn follow_upgrades(seed: u64) -> List<List<Text>> {
 
       // One feature's steps spell out its names, and some steps differ so that they don't fold.
       speller = rng.choice(product.features.keys())
+      is_chain_spelled = speller is some(chosen)
+        and can_spell_chain(draft, chosen, product, start, target)
+        and rng.below(4) > 0
       history = draft.history(id => {
         (step, feature) = written[id] else return ""
-        spelled = spelled_step(draft.notes[id].act, feature, start, target) else step
+        link: Text? = if is_chain_spelled { spelled_move(draft, id) } else { none }
+        spelled = link else spelled_step(draft.notes[id].act, feature, start, target) else step
         ending = if rng.below(4) == 0 { "!" } else { "" }
         chore = if rng.below(3) == 0 { "\nstep: Restart." } else { "" }
         "step: {if speller == feature { spelled } else { step }} for {feature}{ending}{chore}"
