@@ -50,15 +50,16 @@
   the steps of its addition.
 - A rename's steps are left out if the feature is new to the reader, is removed, or returns to the
   earlier name. A chain of several renames has no description.
-- A rename's step that has both placeholders is given once. Its other steps are given again, unless
-  all of its steps match those of the rename before it.
+- A rename's step that has both of the reader's names is given once. Its other steps are given
+  again, unless all of its steps match those of the rename before it.
 - If the target fixes a bug by another fragment than the start did, its steps are given unless
   they print the same, whitespace included. Even then they're given if the start's fix was undone
   by a fragment with steps. The fix itself isn't announced.
 - No steps are made up for going backward, or for leaving behind a change on another branch. So
   across branches, a step may take a name that only an entry, and no step, tells the reader to free.
 - A step uses a name if a placeholder gives it, or if its fragment adds, removes or renames from or
-  to that name. Its other words aren't searched for names.
+  to that name. A name that its feature only has between the two versions also has to be in a step's
+  text, with no letter or digit touching it. Other words aren't searched for names.
 - A trade's spare name is the one that its rename gave, with `_tmp` added until it's unused. If no
-  rename in the trade has both placeholders in its steps, they all stay in the order they arose in.
+  rename in the trade has both placeholders in its steps, each name is used in the order they arose.
 - `build` replaces each file whole, and removes none. If it's interrupted, run it again.

@@ -1,6 +1,7 @@
 // Keeps the steps in the order in which they arose, as far as they can be followed in it. They use
 // the reader's two names for a feature, and skip any that it had in between. So where a name passes
 // from one feature to another, a step could use it for the second while it still means the first.
+import graph
 import ./placeholders { Names }
 import ./version { FeatureId, Version }
 
@@ -29,6 +30,14 @@ fn Task.can_move(self) -> Bool {
   @is_rename and @has_mark(placeholders.old_mark) and @has_mark(placeholders.new_mark)
 }
 
+// Returns whether the step takes the feature from the reader's old name to the new one.
+fn Task.is_whole_rename(self, step: Str) -> Bool {
+  Names { old_name, new_name } = @names else return false
+  @is_rename
+    and (step.contains(placeholders.old_mark) or spells_out(step, old_name))
+    and (step.contains(placeholders.new_mark) or spells_out(step, new_name))
+}
+
 // Returns the tasks' steps, with each one that takes a feature from name to name given just once.
 // Any other, such as stopping a server, may be needed again.
 pub fn folded_steps(tasks: [Task]) -> List<Text> {
@@ -36,9 +45,7 @@ pub fn folded_steps(tasks: [Task]) -> List<Text> {
   for task in tasks {
     for step in task.steps {
       printed = placeholders.fill(step, task.names)
-      if task.is_rename
-          and step.contains(placeholders.old_mark)
-          and step.contains(placeholders.new_mark) {
+      if task.is_whole_rename(step) {
         if moves.has(printed) { continue }
         moves.add(printed)
       }
@@ -52,69 +59,107 @@ pub fn folded_steps(tasks: [Task]) -> List<Text> {
 
 // Takes the tasks in the order in which they arose, and returns them in the order to do them in.
 pub fn arrange(take arisen: List<Task>, start: Version, target: Version) -> List<Task> {
-  var tasks = arisen
+  var tasks = arisen, moved = Set<FeatureId>(), as_written = Set<FeatureId>()
+
+  // Each round but the last puts a feature in one of those sets.
   loop {
-    waits = name_waits(tasks, start, target)
-    order = in_order(tasks, waits)
-    if order.size == tasks.size { return order.map(at => copy tasks[at]) }
+    blocked = waiters(tasks, start, target, as_written)
+    cycles = graph.Graph.of_lists(blocked).cycles()
+    first = cycles.find_where(cycle => cycle is not none)
+      else return in_order(blocked).map(at => copy tasks[at])
 
     // Features that trade names are waiting for each other.
-    done = Set.of(order)
-    stuck = positions(tasks).filter(at => not done.has(at))
-    if stuck.first_where(at => tasks[at].can_move()) is some(mover) {
-      own = stuck.filter(at => tasks[at].feature == tasks[mover].feature)
+    trade = positions(tasks.size).filter(at => cycles[at] == cycles[first])
+    if trade.first_where(at => tasks[at].can_move() and not moved.has(tasks[at].trader()))
+        is some(mover) {
+      feature = tasks[mover].trader()
+      from = trade.first_where(at => tasks[at].feature == feature) else panic("the mover is one")
+      own = positions(tasks.size).filter(at => at >= from and tasks[at].feature == feature)
       spare = spare_name(tasks[mover], tasks, start, target)
       move_aside(edit tasks, own, spare)
+      moved.add(feature)
     } else {
       // Their steps spell out the names, so the order that they were written for is the best one.
-      var others = copy waits
-      others.retain((at, _) => done.has(at))
-      return in_order(tasks, others).map(at => copy tasks[at])
+      as_written.extend(trade.map(at => tasks[at].trader()))
     }
   }
 }
 
-fn positions(tasks: [Task]) -> List<Size> { List.filled_by(tasks.size, at => at) }
+fn Task.trader(self) -> FeatureId { @feature else panic("only a feature's task waits") }
 
-// For each task that uses a name that its feature takes over, the last to use it for the old
-// holder.
-fn name_waits(tasks: [Task], start: Version, target: Version) -> Map<Size, Size> {
-  var last_uses = Map<Text, Size>(), waits = Map<Size, Size>()
-  for at, task in tasks {
-    if used_name(task, start) is some(name) { last_uses[name] = at }
-  }
+fn positions(count: Size) -> List<Size> { List.filled_by(count, at => at) }
 
-  for at, task in tasks {
-    name = used_name(task, target) else continue
-    last_use = last_uses.get(name) else continue
-    if tasks[last_use].feature != task.feature { waits[at] = last_use }
-  }
-
-  waits
+// Returns the names that the task uses. One that its feature only has between the two versions
+// counts if a step spells it out, since placeholders skip it.
+fn Task.used_names(self) -> Set<Text> {
+  Names { old_name, new_name } = @names else return Set()
+  var names = Set.of(@own_names.filter(name => @steps.any(step => spells_out(step, name))))
+  if @uses_name(old_name) { names.add(old_name) }
+  if @uses_name(new_name) { names.add(new_name) }
+  names
 }
 
-// Returns the name that the task's feature has in this version, if the task uses it.
-fn used_name(task: Task, version: Version) -> Text? {
-  name = try version.names.get(try task.feature)
-  if task.uses_name(name) { name } else { none }
+fn spells_out(step: Str, name: Str) -> Bool {
+  text = placeholders.fill(" {step} ", Names { old_name: " ", new_name: " " })
+  parts = text.split_text(name)
+  for at in 1..parts.size {
+    if is_word_break(parts[at - 1].bytes.last()) and is_word_break(parts[at].get(0)) { return true }
+  }
+
+  false
 }
 
-// Keeps taking the oldest task that's waiting neither for a name nor for an earlier task of its
-// feature. Those that never stop waiting are left out.
-fn in_order(tasks: [Task], waits: Map<Size, Size>) -> List<Size> {
-  var blocks = waits.map((at, blocker) => (blocker, at)), latest = Map<FeatureId, Size>()
+expect spells_out(each("t", "to `t`.", "t.conf"), "t")
+expect not spells_out(each("to it", "tt"), "t") and not spells_out(placeholders.new_mark, "new")
+
+fn is_word_break(byte: u8?) -> Bool { byte is some(c) and not c.is_letter() and not c.is_digit() }
+
+// Who gets to use a name first.
+type Turn = has_it_at_start | in_between | has_it_at_end
+
+fn turn(feature: FeatureId, name: Str, start: Version, target: Version) -> Turn {
+  if start.names.get(feature) == name { return :has_it_at_start }
+  if target.names.get(feature) == name { :has_it_at_end } else { :in_between }
+}
+
+// For each task, those that wait for it: its feature's next one, and the next to use each name.
+fn waiters(
+  tasks: [Task],
+  start: Version,
+  target: Version,
+  as_written: Set<FeatureId>,
+) -> List<List<Int>> {
+  var by_feature = Map<FeatureId, List<Size>>(), by_name = Map<Text, List<(Int, Size)>>()
   for at, task in tasks {
     feature = task.feature else continue
-    if latest.put(feature, at) is some(earlier) { blocks.push((earlier, at)) }
+    by_feature.get_or_insert(feature, []).push(at)
+    for name in task.used_names() {
+      own_turn: Turn = if as_written.has(feature) {
+        :in_between
+      } else {
+        turn(feature, name, start, target)
+      }
+
+      by_name.get_or_insert(name, []).push((Int(own_turn), at))
+    }
   }
 
-  var blocked = List.filled(tasks.size, List<Size>()), blocker_counts = List.filled(tasks.size, 0)
-  for (blocker, at) in blocks {
-    blocked[blocker].push(at)
-    blocker_counts[at] += 1
+  var blocked = List.filled(tasks.size, List<Int>())
+  for queue in by_feature.values() + by_name.map((_, users) => users.sorted().map(user => user.1)) {
+    for next in 1..queue.size { blocked[queue[next - 1]].push(queue[next]) }
   }
 
-  var ready = Heap.of(positions(tasks).filter(at => blocker_counts[at] == 0), is_older)
+  blocked
+}
+
+// Keeps taking the oldest task that isn't waiting.
+fn in_order(blocked: [List<Int>]) -> List<Size> {
+  var blocker_counts = List.filled(blocked.size, 0)
+  for waiting in blocked {
+    for at in waiting { blocker_counts[at] += 1 }
+  }
+
+  var ready = Heap.of(positions(blocked.size).filter(at => blocker_counts[at] == 0), is_older)
   var order = List<Size>()
   while ready.pop(is_older) is some(next) {
     order.push(next)
