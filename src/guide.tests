@@ -396,3 +396,15 @@ test "a step waits for a name that another feature's steps pass through" {
     "removes: u",
   ]) == ["Drop y.", "x to y.", "y to z."]
 }
+
+test "a rename that lands again comes after the one that now leads to it" {
+  texts = [
+    "adds: x; releases: 1",
+    "renames: x -> y; releases: 2; step: x to y.",
+    "renames: y -> z; releases: 2 5; step: y to z.",
+    "undoes: c; releases: 3",
+    "undoes: b; releases: 3",
+    "renames: x -> y; releases: 4; step: x to y.",
+  ]
+  expect steps(texts, "1", "5") == ["x to y.", "y to z."]
+}
