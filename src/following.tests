@@ -80,6 +80,10 @@ fn spelled_move(draft: Draft, id: Int) -> Text? {
   if is_wanted { "move n{from} n{to}" } else { "move n{to} n{from}" }
 }
 
+fn steps_in(guide: Str) -> List<Text> {
+  guide.lines().filter(line => line.contains(" for ")).map(line => copy line)
+}
+
 // Each step is a line such as "1. move n0 n1 for 7", which ends with the feature that it means.
 fn follow(steps: [Text], start: Setup, target: Setup) {
   var setup = copy start
@@ -130,8 +134,7 @@ fn follow_upgrades(seed: u64) -> List<List<Text>> {
         "step: {if speller == feature { spelled } else { step }} for {feature}{ending}{chore}"
       })
 
-      guide = documents.upgrade_guide(history, from, to)
-      steps = guide.lines().filter(line => line.contains(" for ")).map(line => copy line)
+      steps = steps_in(documents.upgrade_guide(history, from, to))
       follow(steps, start, target)
       followed.push(steps)
     }
@@ -147,4 +150,33 @@ test "an upgrade's steps can be followed in order, whichever features pass names
 test "the upgrades reach features that trade names" {
   upgrades = List.filled_by(100, seed => follow_upgrades(u64(seed))).flat_map(found => found)
   expect upgrades.any(steps => steps.any(step => step.contains("_tmp")))
+}
+
+// Feature 0 is renamed over and over, and its renames are undone and land again.
+fn tangled_chain(edit rng: Rng) -> Draft {
+  var draft = Draft.new(edit rng)
+  draft.notes.push(drafts.Note { act: :adds(0), releases: [0] })
+  for _ in 0..250 {
+    next = draft.extended(edit rng)
+    is_wanted = match next.notes[next.notes.size - 1].act {
+      :undoes(target) => next.notes[target].act is :renames(_, _)
+      act => act is :renames(_, _)
+    }
+
+    if is_wanted and next.faults().is_empty() { draft = next }
+  }
+
+  draft
+}
+
+test "a chain that spells out its names leads from the reader's to the target's" (seed: u64) {
+  var rng = random.new(seed)
+  draft = tangled_chain(edit rng)
+  history = draft.history(id => spelled_move(draft, id).map(step => "step: {step} for 0") else "")
+  for to in 0..draft.parents.size {
+    for from in history.project.releases.lineage(to) {
+      steps = steps_in(documents.upgrade_guide(history, from, to))
+      follow(steps, setup_of(draft.product(from)), setup_of(draft.product(to)))
+    }
+  }
 }
