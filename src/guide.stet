@@ -51,7 +51,7 @@ pub fn between(history: History, start: State, target: State) -> Guide {
   Guide { steps: move.steps(differences, switches), entries: move.entries(differences, switches) }
 }
 
-// Returns the switches in the order in which the target's history made them.
+// Returns each subject's switches in the order in which the reader goes through them.
 fn Move.switches(self) -> List<Switch> {
   var switches = List<Switch>()
   for change, outcome in @target.outcomes {
@@ -63,18 +63,20 @@ fn Move.switches(self) -> List<Switch> {
   @without_detours(switches.sorted_by(switch => switch.outcome.position))
 }
 
-// Drops renames that only led back to an earlier name.
+// Drops renames that only led back to an earlier name, and links up the rest.
 fn Move.without_detours(self, switches: [Switch]) -> List<Switch> {
-  var hops = Map<Subject, List<Hop>>(), needed = Set<FragmentId>()
+  var hops = Map<Subject, List<Hop>>(), needed = switches.filter(switch => @hop(switch) is none)
   for switch in switches {
     if @hop(switch) is some(hop) { hops.get_or_insert(@subject(switch), []).push(hop) }
   }
 
   for _, chain in hops {
-    needed.extend(routes.without_detours(chain).map(hop => hop.rename))
+    for Hop { rename, .. } in routes.without_detours(chain) {
+      needed.push(Switch { change: rename, outcome: @target.outcomes[rename] })
+    }
   }
 
-  switches.filter(switch => @hop(switch) is none or needed.has(switch.change))
+  needed
 }
 
 fn Move.hop(self, switch: Switch) -> Hop? {
@@ -116,12 +118,11 @@ fn subject_of(difference: Difference) -> Subject {
 
 fn Move.steps(self, differences: Set<Difference>, switches: [Switch]) -> List<Text> {
   changed = Set.of(differences.map(difference => subject_of(difference)))
-  requests =
-    switches.filter(switch => @needs_steps(switch, changed)).flat_map(switch => @requests(switch))
+  requests = @all_requests(switches.filter(switch => @needs_steps(switch, changed)))
 
   // The renames in a chain often ask for the same thing, once their names are filled in.
   var tasks = List<Task>(), latest = Map<Subject, List<Text>>()
-  for Request { subject, task, .. } in requests.sorted_by(request => request.position) {
+  for Request { subject, task, .. } in requests {
     steps = task.printed()
     if steps.is_empty() or latest.get(subject) == steps { continue }
     tasks.push(task)
@@ -139,6 +140,24 @@ fn Move.needs_steps(self, switch: Switch, changed: Set<Subject>) -> Bool {
     // A bug that stays fixed may be fixed another way, and that can take steps of its own.
     :bug(_) => not net.is_moot(switch.change, @target.version, @scopes)
   }
+}
+
+// Returns the requests in the order in which they arose, except that a rename that landed early
+// waits for the one that now leads to it.
+fn Move.all_requests(self, switches: [Switch]) -> List<Request> {
+  var requests = List<Request>(), renamed_at = Map<Subject, Size>()
+  for switch in switches {
+    var own = @requests(switch)
+    subject = @subject(switch)
+    if renamed_at.get(subject) is some(earliest) {
+      for edit request in own { request.position = max(request.position, earliest) }
+    }
+
+    if subject is :name(_) { renamed_at[subject] = own[0].position }
+    requests += own
+  }
+
+  requests.sorted_by(request => request.position)
 }
 
 fn Move.requests(self, switch: Switch) -> List<Request> {
