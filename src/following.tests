@@ -180,3 +180,21 @@ test "a chain that spells out its names leads from the reader's to the target's"
     }
   }
 }
+
+// Where steps can't be made safe to follow, as across branches, they still have to be there.
+test "however steps name their features, every guide ends and has the same ones" (seed: u64) {
+  var rng = random.new(seed)
+  draft = sound_draft(edit rng)
+  wordings = [`{old-name} {new-name}`, `{old-name}`, `{new-name}`, "n0 n1 n2 n3", "n0 n1 n2 n3"]
+  plain = draft.history(id => "step: <{id}>")
+  named = draft.history(id => "step: <{id}> {wordings[rng.below(wordings.size)]}")
+  for to in 0..draft.parents.size {
+    for from in 0..draft.parents.size {
+      expected = documents.upgrade_guide(plain, from, to)
+      guide = documents.upgrade_guide(named, from, to)
+      for id in 0..draft.notes.size {
+        expect guide.contains("<{id}>") == expected.contains("<{id}>")
+      }
+    }
+  }
+}
