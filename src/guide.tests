@@ -408,3 +408,12 @@ test "a rename that lands again comes after the one that now leads to it" {
   ]
   expect steps(texts, "1", "5") == ["x to y.", "y to z."]
 }
+
+test "a step isn't taken for the rename just because one name is part of the other" {
+  texts = [
+    "adds: sync; releases: 1",
+    "renames: sync -> t; releases: 2; step: Stop sync-all.; step: Start.",
+    "renames: t -> sync-all; releases: 3; step: Stop sync-all.; step: Convert.",
+  ]
+  expect steps(texts, "1", "3") == ["Stop sync-all.", "Start.", "Stop sync-all.", "Convert."]
+}

@@ -33,9 +33,9 @@ fn Task.can_move(self) -> Bool {
 // Returns whether the step takes the feature from the reader's old name to the new one.
 fn Task.is_whole_rename(self, step: Str) -> Bool {
   Names { old_name, new_name } = @names else return false
-  @is_rename
-    and (step.contains(placeholders.old_mark) or spells_out(step, old_name))
-    and (step.contains(placeholders.new_mark) or spells_out(step, new_name))
+  is_spelled = [old_name, new_name].all(name => @own_names.has(name) and spells_out(step, name))
+  has_marks = step.contains(placeholders.old_mark) and step.contains(placeholders.new_mark)
+  @is_rename and (is_spelled or has_marks)
 }
 
 // Returns the tasks' steps, with each one that takes a feature from name to name given just once.
