@@ -8,7 +8,29 @@
   though it's still listed as one rename. The other choice is to refuse such histories.
 - Does a tab at the start of a description count as "four spaces or more"? Here it does, since
   trimming it would break rule 8. The tab is printed as written, after the bullet's two spaces, so a
-  Markdown viewer may count it as too narrow for code. A fence or four spaces avoids that.
+  Markdown viewer may count it as too narrow for code. A fence or four spaces avoids that. The
+  other choice is to turn that tab into spaces, which changes the code.
+- Should `check` refuse a step that spells out its feature's name, once that feature is renamed
+  again? Here it's printed as written, which can break rule 10 in a way that no order mends. "Change
+  x to y" and then a step with placeholders gives "x to y", "x to z". And "x to t", "t to z" hits
+  another feature that left t and came back, since that one's steps are dropped.
+- Across branches, should a guide make up a step to free a name? Here it doesn't. If only my branch
+  added y, I'm told "Change x to y", and only the entries below say that my y is removed. The other
+  choice is a first step such as "Stop using y".
+- Should a backport with its own fragment be able to name its original? Here only BUG links them.
+  So I'm asked again for the steps of a rename that my branch made by another fragment. If the main
+  line undoes my fix's original and fixes the bug another way, I don't get the undo's steps. If it
+  undoes several fixes and keeps none, I get those of each. One fragment for both branches avoids
+  all three.
+- Who needs the steps of an undo that brings a change back? Here it's everyone who gains the change,
+  even if they never saw it undone, and nobody who has it in both versions. The other choice is just
+  those who saw it undone, as for its description.
+- Should a fix wait for its feature? Here it doesn't. In one release, its steps come before the
+  addition's if its file does. And if it lands while the feature is removed, no release's notes
+  announce it, even when the feature is back.
+- Should `check` be stricter or looser about text? It accepts a placeholder in a fix with no `in:`,
+  which is printed unfilled, a description's unclosed fence, and HTML in a BUG, which a viewer may
+  hide. It refuses a line such as `step: 5` in a description's fenced block, unless it's indented.
 
 ## Rules that must always hold
 1. A guide never announces a fix that my version already had.
@@ -50,8 +72,9 @@
   the steps of its addition.
 - A rename's steps are left out if the feature is new to the reader, is removed, or returns to the
   earlier name. A chain of several renames has no description.
-- A rename's step that has both of the reader's names is given once. Its other steps are given
-  again, unless all of its steps match those of the rename before it.
+- A rename's step is given once if it has both placeholders, or if it and its fragment spell out both
+  of the reader's names. Other steps are given again, unless all match those of the rename before.
+- A chain's steps follow its names from old to new, even if an undo left its renames in another order.
 - If the target fixes a bug by another fragment than the start did, its steps are given unless
   they print the same, whitespace included. Even then they're given if the start's fix was undone
   by a fragment with steps. The fix itself isn't announced.
@@ -62,4 +85,7 @@
   text, with no letter or digit touching it. Other words aren't searched for names.
 - A trade's spare name is the one that its rename gave, with `_tmp` added until it's unused. If no
   rename in the trade has both placeholders in its steps, each name is used in the order they arose.
+- File names are ordered as text, so `10.md` comes before `9.md`.
+- If the undo of one fix and the bug's next fix have the same steps, they're given once.
+- `build` writes nothing if any of its files would be in fragments/, even through a link.
 - `build` replaces each file whole, and removes none. If it's interrupted, run it again.

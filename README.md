@@ -142,6 +142,7 @@ fix's warning, is in the text of a guide and of `notes DIR VERSION`.
 - that a contradiction in any release stops the command, and that sound files are accepted;
 - which feature a fix is in;
 - that the changelog and `build`'s notes give each release the right two versions;
+- that a command passes on the versions that it was given, and what the titles say;
 - choosing and ordering the steps, choosing the descriptions, and filling in the placeholders;
 - keeping code as it was written, from the file to the document, and not crashing.
 
@@ -149,6 +150,7 @@ fix's warning, is in the text of a guide and of `notes DIR VERSION`.
 |-|-|
 | src/documents.tests | Compare every document's bullets and steps with a model, on random branching histories. |
 | src/contradictions.tests | Draw fragments that may contradict each other, and compare the refusal, or what each release has, with a model. |
-| src/following.tests | Take a random upgrade's steps in order, while names pass between features. They leave out moves across branches or backward, and steps that spell out a name that neither version has. |
+| src/following.tests | Take a random upgrade's steps in order, while names pass between features. They leave out moves across branches or backward, where they only check that no step is lost, and the spelled-out names that NOTES.md asks about. |
+| src/passing.tests | Look for any step or description of work that came and went, in random upgrades. |
 | src/pasting.tests | Look for random blocks of code in every kind of document. |
-| src/main.tests, test/ | Run `build` on a failing disk, and on 1,001 releases with 20,001 fragments. |
+| src/main.tests, test/ | Run `build` on a failing disk, with links into fragments/, and on 1,001 releases with 20,001 fragments. |
