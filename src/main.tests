@@ -339,3 +339,40 @@ test "indented code after a step and a blank line is the description" with scena
     """
   expect_guide(fragment, sections)
 }
+
+// Runs the command on a main line from 1.0 to 2.0, with a branch at 1.0.1.
+fn run_with(named_fragments: [(Str, Str)], command: Str) -> CommandResult {
+  tree = "1.0\n1.1 follows 1.0\n1.2 follows 1.1\n2.0 follows 1.2\n1.0.1 follows 1.0\n"
+  var outcome = CommandResult {}
+  scenarios.run(main, autostart: false, files: [("p/releases.txt", tree)], () => {
+    for (name, text) in named_fragments { write_file("p/fragments/{name}.md", text) }
+    outcome = run_command(command)
+  })
+
+  outcome
+}
+
+test "after a step that spells out its names, placeholders go on from there" with scenarios {
+  written: [(Str, Str)] = [
+    ("add", "adds: dump\nreleases: 1.0\n"),
+    ("r1", "renames: dump -> save\nreleases: 1.1\nstep: Change `dump` to `save`.\n"),
+    (
+      "r2",
+      "renames: save -> export\nreleases: 2.0\nstep: Change `\{old-name}` to `\{new-name}`.\n",
+    ),
+  ]
+  stdout = """
+    # Upgrading from 1.0 to 2.0
+
+    ## Steps that you must take
+
+    1. Change `dump` to `save`.
+    2. Change `save` to `export`.
+
+    ## Renamed
+
+    - `dump` is now `export`
+
+    """
+  expect run_with(written, "guide p 1.0 2.0") == CommandResult { stdout }
+}
