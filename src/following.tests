@@ -29,13 +29,15 @@ fn sound_draft(edit rng: Rng) -> Draft {
   draft
 }
 
+const any_move = `move {old-name} {new-name}`
+
 // A note's step, and the feature that it's meant for. A fix with no "in:" has none.
 fn step_for(draft: Draft, id: Int, product: Product) -> (Text, Int)? {
   if not product.seen.has(id) { return none }
   (change, is_wanted) = draft.aim(id)
   feature = product.touched[change]
   match (draft.notes[change].act, is_wanted) {
-    (:renames(_, _), _) => (`move {old-name} {new-name}`, feature)
+    (:renames(_, _), _) => (any_move, feature)
     (:adds(_), true) | (:removes(_), false) => (`install {new-name}`, feature)
     (:adds(_), false) | (:removes(_), true) => (`delete {old-name}`, feature)
     else =>
@@ -120,14 +122,17 @@ fn follow_upgrades(seed: u64) -> List<List<Text>> {
       from = parent
       (start, target) = (setup_of(draft.product(from)), setup_of(product))
 
-      // One feature's steps spell out its names, and some steps differ so that they don't fold.
+      // One feature's steps spell out its names, in all of its renames or in some. Some steps
+      // differ so that they don't fold.
       speller = rng.choice(product.features.keys())
       is_chain_spelled = speller is some(chosen)
         and can_spell_chain(draft, chosen, product, start, target)
         and rng.below(4) > 0
+      odds = 1 + rng.below(2)
       history = draft.history(id => {
         (step, feature) = written[id] else return ""
-        link: Text? = if is_chain_spelled { spelled_move(draft, id) } else { none }
+        is_spelled = is_chain_spelled and rng.below(odds) == 0
+        link: Text? = if is_spelled { spelled_move(draft, id) } else { none }
         spelled = link else spelled_step(draft.notes[id].act, feature, start, target) else step
         ending = if rng.below(4) == 0 { "!" } else { "" }
         chore = if rng.below(3) == 0 { "\nstep: Restart." } else { "" }
@@ -169,14 +174,20 @@ fn tangled_chain(edit rng: Rng) -> Draft {
   draft
 }
 
-test "a chain that spells out its names leads from the reader's to the target's" (seed: u64) {
+test "a chain leads from the reader's name to the target's, however it's worded" (seed: u64) {
   var rng = random.new(seed)
   draft = tangled_chain(edit rng)
-  history = draft.history(id => spelled_move(draft, id).map(step => "step: {step} for 0") else "")
-  for to in 0..draft.parents.size {
-    for from in history.project.releases.lineage(to) {
-      steps = steps_in(documents.upgrade_guide(history, from, to))
-      follow(steps, setup_of(draft.product(from)), setup_of(draft.product(to)))
+  for odds in 1..=2 {
+    history = draft.history(id => {
+      spelled = spelled_move(draft, id) else return ""
+      "step: {if rng.below(odds) == 0 { spelled } else { any_move }} for 0"
+    })
+
+    for to in 0..draft.parents.size {
+      for from in history.project.releases.lineage(to) {
+        steps = steps_in(documents.upgrade_guide(history, from, to))
+        follow(steps, setup_of(draft.product(from)), setup_of(draft.product(to)))
+      }
     }
   }
 }
