@@ -10,10 +10,6 @@
   trimming it would break rule 8. The tab is printed as written, after the bullet's two spaces, so a
   Markdown viewer may count it as too narrow for code. A fence or four spaces avoids that. The
   other choice is to turn that tab into spaces, which changes the code.
-- Should `check` refuse a step that spells out its feature's name, once that feature is renamed
-  again? Here it's printed as written, which can break rule 10 in a way that no order mends. "Change
-  x to y" and then a step with placeholders gives "x to y", "x to z". And "x to t", "t to z" hits
-  another feature that left t and came back, since that one's steps are dropped.
 - Across branches, should a guide make up a step to free a name? Here it doesn't. If only my branch
   added y, I'm told "Change x to y", and only the entries below say that my y is removed. The other
   choice is a first step such as "Stop using y".
@@ -45,6 +41,8 @@
 9. No part of a step's fenced block is ever printed as a description.
 10. If I take an upgrade's steps in order, a name that passes from one feature to another is never
     used for the second before the steps for the first are done with it.
+11. Within README.md's limits, an upgrade's renaming steps take me from my names to the target's,
+    with or without placeholders.
 
 ## Other rules
 - A lost fix is always called out, even if neither version has the feature that it mended.
@@ -74,6 +72,7 @@
   earlier name. A chain of several renames has no description.
 - A rename's step is given once if it has both placeholders, or if it and its fragment spell out both
   of the reader's names. Other steps are given again, unless all match those of the rename before.
+- The undo of a rename counts as a rename in the other direction.
 - A chain's steps follow its names from old to new, even if an undo left its renames in another order.
 - If the target fixes a bug by another fragment than the start did, its steps are given unless
   they print the same, whitespace included. Even then they're given if the start's fix was undone
@@ -81,8 +80,9 @@
 - No steps are made up for going backward, or for leaving behind a change on another branch. So
   across branches, a step may take a name that only an entry, and no step, tells the reader to free.
 - A step uses a name if a placeholder gives it, or if its fragment adds, removes or renames from or
-  to that name. A name that its feature only has between the two versions also has to be in a step's
-  text, with no letter or digit touching it. Other words aren't searched for names.
+  to that name. A name that its feature only has between the two versions also has to come from a
+  placeholder, or be spelled out, with no letter or digit touching it. Other words aren't searched
+  for names.
 - A trade's spare name is the one that its rename gave, with `_tmp` added until it's unused. If no
   rename in the trade has both placeholders in its steps, each name is used in the order they arose.
 - File names are ordered as text, so `10.md` comes before `9.md`.

@@ -118,7 +118,8 @@ fn subject_of(difference: Difference) -> Subject {
 
 fn Move.steps(self, differences: Set<Difference>, switches: [Switch]) -> List<Text> {
   changed = Set.of(differences.map(difference => subject_of(difference)))
-  requests = @all_requests(switches.filter(switch => @needs_steps(switch, changed)))
+  var requests = @all_requests(switches.filter(switch => @needs_steps(switch, changed)))
+  unfold_spelled_chains(edit requests)
 
   // The renames in a chain often ask for the same thing, once their names are filled in.
   var tasks = List<Task>(), latest = Map<Subject, List<Text>>()
@@ -130,6 +131,14 @@ fn Move.steps(self, differences: Set<Difference>, switches: [Switch]) -> List<Te
   }
 
   schedule.folded_steps(schedule.arrange(tasks, @start.version, @target.version))
+}
+
+// A step that spells out its names leaves the reader partway along the chain, so the other renames
+// in it can't skip any name either.
+fn unfold_spelled_chains(edit requests: [Request]) {
+  spelled = requests.filter(request => request.task.spells_out_rename())
+  chains = Set.of(spelled.map(request => request.subject))
+  for edit request in requests { request.task.is_unfolded = chains.has(request.subject) }
 }
 
 fn Move.needs_steps(self, switch: Switch, changed: Set<Subject>) -> Bool {

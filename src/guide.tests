@@ -417,3 +417,39 @@ test "a step isn't taken for the rename just because one name is part of the oth
   ]
   expect steps(texts, "1", "3") == ["Stop sync-all.", "Start.", "Stop sync-all.", "Convert."]
 }
+
+test "a chain unfolds just if one step has both of its rename's names" {
+  (first, expected) = each(
+    ("x to t.", "x to t. / t to z."),
+    ("Call it t.", "Call it t. / x to z."),
+    ("Stop x.; step: Start t.", "Stop x. / Start t. / x to z."),
+    (`x to t.; step: Check {new-name}.`, "x to t. / Check t. / t to z."),
+  )
+  expect handover_steps(["renames: x -> t; step: {first}", "renames: t -> z"]).join(" / ")
+    == expected
+}
+
+test "a spelled-out step unfolds only the renames of its own chain, for those who get it" {
+  expect handover_steps([
+    "renames: x -> t",
+    "renames: y -> u",
+    "renames: t -> z; step: t to z.",
+    "renames: u -> w",
+    `fixes: #1; in: z; step: Mend {new-name}, once {old-name}.`,
+  ]) == ["x to t.", "y to w.", "t to z.", "Mend z, once x."]
+  expect handover_steps([
+    "renames: x -> t; step: x to t.",
+    "renames: t -> x",
+    "renames: x -> u",
+    "renames: u -> z",
+  ]) == ["x to z."]
+}
+
+test "two features that make the same hop each get its step" {
+  expect handover_steps([
+    "renames: x -> t",
+    "renames: t -> z; step: t to z.",
+    "renames: y -> x; step: y to x.",
+    "renames: x -> t",
+  ]) == ["x to t.", "t to z.", "y to x.", "x to t."]
+}

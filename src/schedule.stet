@@ -12,25 +12,45 @@ pub data Task {
   names: Names?,
   own_names: List<Text>,  // What the feature was called in that change, which they may spell out.
   is_rename: Bool,
+  is_unfolded: Bool = false,  // It's a rename whose placeholders stand for its own two names.
 }
 
-pub fn Task.printed(self) -> List<Text> { @steps.map(step => placeholders.fill(step, @names)) }
+fn Task.placeholder_names(self) -> Names? {
+  if @is_unfolded { Names { old_name: @own_names[0], new_name: @own_names[1] } } else { @names }
+}
+
+pub fn Task.printed(self) -> List<Text> {
+  @steps.map(step => placeholders.fill(step, @placeholder_names()))
+}
 
 fn Task.has_mark(self, mark: Str) -> Bool { @steps.any(step => step.contains(mark)) }
 
-fn Task.uses_name(self, name: Str) -> Bool {
-  Names { old_name, new_name } = @names else return false
-  @own_names.has(name)
-    or (name == old_name and @has_mark(placeholders.old_mark))
+fn Task.fills_in(self, name: Str) -> Bool {
+  Names { old_name, new_name } = @placeholder_names() else return false
+  (name == old_name and @has_mark(placeholders.old_mark))
     or (name == new_name and @has_mark(placeholders.new_mark))
+}
+
+fn Task.uses_name(self, name: Str) -> Bool { @own_names.has(name) or @fills_in(name) }
+
+fn Task.prints_name(self, name: Str) -> Bool {
+  @fills_in(name) or @steps.any(step => spells_out(step, name))
 }
 
 // Returns whether its steps can take the feature from any name to any other.
 fn Task.can_move(self) -> Bool {
-  @is_rename and @has_mark(placeholders.old_mark) and @has_mark(placeholders.new_mark)
+  @is_rename
+    and not @is_unfolded
+    and @has_mark(placeholders.old_mark)
+    and @has_mark(placeholders.new_mark)
 }
 
-// Returns whether the step takes the feature from the reader's old name to the new one.
+// Returns whether it's a rename with a step that spells out both of its names.
+pub fn Task.spells_out_rename(self) -> Bool {
+  @is_rename and @steps.any(step => @own_names.all(name => spells_out(step, name)))
+}
+
+// Returns whether the step has both placeholders, or spells out both of the reader's names.
 fn Task.is_whole_rename(self, step: Str) -> Bool {
   Names { old_name, new_name } = @names else return false
   is_spelled = [old_name, new_name].all(name => @own_names.has(name) and spells_out(step, name))
@@ -41,13 +61,13 @@ fn Task.is_whole_rename(self, step: Str) -> Bool {
 // Returns the tasks' steps, with each one that takes a feature from name to name given just once.
 // Any other, such as stopping a server, may be needed again.
 pub fn folded_steps(tasks: [Task]) -> List<Text> {
-  var steps = List<Text>(), moves = Set<Text>()
+  var steps = List<Text>(), moves = Set<(FeatureId?, Text)>()
   for task in tasks {
     for step in task.steps {
-      printed = placeholders.fill(step, task.names)
+      printed = placeholders.fill(step, task.placeholder_names())
       if task.is_whole_rename(step) {
-        if moves.has(printed) { continue }
-        moves.add(printed)
+        if moves.has((task.feature, printed)) { continue }
+        moves.add((task.feature, printed))
       }
 
       steps.push(printed)
@@ -90,10 +110,10 @@ fn Task.trader(self) -> FeatureId { @feature else panic("only a feature's task w
 fn positions(count: Size) -> List<Size> { List.filled_by(count, at => at) }
 
 // Returns the names that the task uses. One that its feature only has between the two versions
-// counts if a step spells it out, since placeholders skip it.
+// counts just if it's printed.
 fn Task.used_names(self) -> Set<Text> {
   Names { old_name, new_name } = @names else return Set()
-  var names = Set.of(@own_names.filter(name => @steps.any(step => spells_out(step, name))))
+  var names = Set.of(@own_names.filter(name => @prints_name(name)))
   if @uses_name(old_name) { names.add(old_name) }
   if @uses_name(new_name) { names.add(new_name) }
   names
