@@ -453,3 +453,13 @@ test "two features that make the same hop each get its step" {
     "renames: x -> t",
   ]) == ["x to t.", "t to z.", "y to x.", "x to t."]
 }
+
+test "a detour keeps its steps if another feature's steps pass through the name that it frees" {
+  expect handover_steps([
+    "renames: x -> t; step: x to t.",
+    "renames: y -> x; step: y to x.",
+    "renames: x -> z",
+    "renames: t -> x",
+    "renames: x -> y; step: x to y.",
+  ]) == ["x to t.", "y to x.", "x to z.", "t to x.", "x to y."]
+}
