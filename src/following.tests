@@ -57,8 +57,8 @@ fn spelled_step(act: Act, feature: Int, start: Setup, target: Setup) -> Text? {
 }
 
 // Returns whether all of a feature's renames can spell out their names, even those in between. That
-// leaves out two open questions in NOTES.md: a name that another feature has in both versions, and
-// the steps of an undo that brings a change back.
+// leaves out a name that a feature has in both versions, which is a limit in README.md, and an undo
+// that brings a rename back, whose steps repeat the rename's.
 fn can_spell_chain(
   draft: Draft,
   feature: Int,
@@ -104,8 +104,10 @@ fn follow(steps: [Text], start: Setup, target: Setup) {
   }
 
   expect setup == target
+}
 
-  // Successive renames appear as one.
+// Successive renames appear as one.
+fn expect_no_repeats(steps: [Text]) {
   moves = steps.filter_map(step => step.cut_text(". move ").1)
   expect moves.all(move => moves.count(other => other == move) == 1)
 }
@@ -141,6 +143,7 @@ fn follow_upgrades(seed: u64) -> List<List<Text>> {
 
       steps = steps_in(documents.upgrade_guide(history, from, to))
       follow(steps, start, target)
+      expect_no_repeats(steps)
       followed.push(steps)
     }
   }
@@ -187,8 +190,44 @@ test "a chain leads from the reader's name to the target's, however it's worded"
       for from in history.project.releases.lineage(to) {
         steps = steps_in(documents.upgrade_guide(history, from, to))
         follow(steps, setup_of(draft.product(from)), setup_of(draft.product(to)))
+        expect_no_repeats(steps)
       }
     }
+  }
+}
+
+// Three features share five names, so each keeps passing through those that the others have left.
+fn crowded_chains(edit rng: Rng) -> Draft {
+  var draft = Draft { parents: [none, 0] }, names: List<Int> = [0, 1, 2]
+  for name in names {
+    draft.notes.push(drafts.Note { act: :adds(name), releases: [0] })
+  }
+
+  for _ in 0..rng.below(40) {
+    (feature, name) = (rng.below(3), rng.below(5))
+    if names.has(name) { continue }
+    draft.notes.push(drafts.Note { act: :renames(names[feature], name), releases: [1] })
+    names[feature] = name
+  }
+
+  draft
+}
+
+test "chains that cross each other can be followed, however each is worded" (seed: u64) {
+  var rng = random.new(seed)
+  for _ in 0..10 {
+    draft = crowded_chains(edit rng)
+    product = draft.product(1)
+    (start, target) = (setup_of(draft.product(0)), setup_of(product))
+    odds = 1 + rng.below(3)
+    history = draft.history(id => {
+      spelled = spelled_move(draft, id) else return ""
+      feature = product.touched[id]
+      is_spelled = rng.below(odds) == 0 and can_spell_chain(draft, feature, product, start, target)
+      "step: {if is_spelled { spelled } else { any_move }} for {feature}"
+    })
+
+    follow(steps_in(documents.upgrade_guide(history, 0, 1)), start, target)
   }
 }
 
