@@ -1,6 +1,11 @@
 # Notes
 
 ## Open questions
+- May a guide give the steps of a rename that was made and undone between my two versions? Here it
+  doesn't, as rule 3 says, so rules 10 and 11 can fail in one case beyond the three limits. x is
+  renamed to t, another feature's spelled-out steps pass through x, the rename is undone, and x is
+  renamed again by a spelled-out step. I may be told "y to x" while I still have x. Going back by a
+  `renames:` fragment, and not by an undo, avoids it.
 - Which gives way when a name passes between features? Steps use only the reader's two names
   (rule 4), so in strict order (rule 6) they could say "Change x to z" and then "Change z to w",
   which merges two features. Here rule 10 wins, as the safer one, in just two ways. A step waits
@@ -69,7 +74,9 @@
 - A feature that's brought back has the name that it last had. Undoing its removal doesn't repeat
   the steps of its addition.
 - A rename's steps are left out if the feature is new to the reader, is removed, or returns to the
-  earlier name. A chain of several renames has no description.
+  earlier name. But a spelled-out chain keeps its round trips if, without them, a step would give
+  another feature a name that it still has.
+- A chain of several renames has no description.
 - A rename's step is given once if it has both placeholders, or if it and its fragment spell out both
   of the reader's names. Other steps are given again, unless all match those of the rename before.
 - The undo of a rename counts as a rename in the other direction.

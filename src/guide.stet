@@ -48,10 +48,13 @@ pub fn between(history: History, start: State, target: State) -> Guide {
   move = Move { project: history.project, scopes: history.scopes, start, target }
   differences = net.between(start.version, target.version, history.scopes)
   switches = move.switches()
-  Guide { steps: move.steps(differences, switches), entries: move.entries(differences, switches) }
+  Guide {
+    steps: move.steps(differences, switches),
+    entries: move.entries(differences, move.without_detours(switches)),
+  }
 }
 
-// Returns each subject's switches in the order in which the reader goes through them.
+// Returns the switches in the order in which they were last made.
 fn Move.switches(self) -> List<Switch> {
   var switches = List<Switch>()
   for change, outcome in @target.outcomes {
@@ -60,18 +63,18 @@ fn Move.switches(self) -> List<Switch> {
     }
   }
 
-  @without_detours(switches.sorted_by(switch => switch.outcome.position))
+  switches.sorted_by(switch => switch.outcome.position)
 }
 
 // Drops renames that only led back to an earlier name, and links up the rest.
-fn Move.without_detours(self, switches: [Switch]) -> List<Switch> {
+fn Move.without_detours(self, switches: [Switch], except: Set<Subject> = Set()) -> List<Switch> {
   var hops = Map<Subject, List<Hop>>(), needed = switches.filter(switch => @hop(switch) is none)
   for switch in switches {
     if @hop(switch) is some(hop) { hops.get_or_insert(@subject(switch), []).push(hop) }
   }
 
-  for _, chain in hops {
-    for Hop { rename, .. } in routes.without_detours(chain) {
+  for subject, chain in hops {
+    for Hop { rename, .. } in routes.link_up(chain, keeps_detours: except.has(subject)) {
       needed.push(Switch { change: rename, outcome: @target.outcomes[rename] })
     }
   }
@@ -118,7 +121,23 @@ fn subject_of(difference: Difference) -> Subject {
 
 fn Move.steps(self, differences: Set<Difference>, switches: [Switch]) -> List<Text> {
   changed = Set.of(differences.map(difference => subject_of(difference)))
-  var requests = @all_requests(switches.filter(switch => @needs_steps(switch, changed)))
+  needed = switches.filter(switch => @needs_steps(switch, changed))
+
+  // A chain that spells out its names can't step aside to a spare one. If it's in another
+  // feature's way, it takes the detours that made room at the time.
+  var detouring = Set<Subject>()
+  loop {
+    arisen = @tasks(@without_detours(needed, except: detouring))
+    tasks = schedule.arrange(arisen, @start.version, @target.version)
+    in_the_way =
+      schedule.chains_in_the_way(tasks, @start.version).map(feature => Subject.name(feature))
+    if in_the_way.all(chain => detouring.has(chain)) { return schedule.folded_steps(tasks) }
+    detouring.extend(in_the_way)
+  }
+}
+
+fn Move.tasks(self, switches: [Switch]) -> List<Task> {
+  var requests = @all_requests(switches)
   unfold_spelled_chains(edit requests)
 
   // The renames in a chain often ask for the same thing, once their names are filled in.
@@ -130,7 +149,7 @@ fn Move.steps(self, differences: Set<Difference>, switches: [Switch]) -> List<Te
     latest[subject] = steps
   }
 
-  schedule.folded_steps(schedule.arrange(tasks, @start.version, @target.version))
+  tasks
 }
 
 // A step that spells out its names leaves the reader partway along the chain, so the other renames
@@ -190,6 +209,7 @@ fn Move.request(self, switch: Switch, author: FragmentId, position: Size) -> Req
   subject = @subject(switch)
   task = Task {
     steps: @project.fragments[author].steps,
+    change: switch.change,
     feature,
     names: @names(feature),
     own_names: @own_names(switch, author),

@@ -6,13 +6,14 @@ pub data Hop { rename: FragmentId, left: Text, reached: Text }
 
 // The hops are one feature's, oldest first. Each needn't start where the one before it ended, since
 // the reader may have had some renames already, and an undo can cancel an early one.
-pub fn without_detours(take hops: List<Hop>) -> List<Hop> {
+pub fn link_up(take hops: List<Hop>, keeps_detours: Bool) -> List<Hop> {
   var unused = hops, kept = List<Hop>()
   while origin(unused) is some(first_name) {
     var route = List<Hop>(), name = first_name
     while unused.find_where(hop => hop.left == name) is some(next) {
       name = unused[next].reached
       route.push(unused.remove(next))
+      if keeps_detours { continue }
       if route.find_where(hop => hop.left == name) is some(detour) { route.truncate(detour) }
     }
 

@@ -3,11 +3,13 @@
 // from one feature to another, a step could use it for the second while it still means the first.
 import graph
 import ./placeholders { Names }
+import ./project { FragmentId }
 import ./version { FeatureId, Version }
 
 // The steps that one fragment asks for.
 pub data Task {
-  steps: List<Text>,  // With their placeholders.
+  steps: List<Text>,   // With their placeholders.
+  change: FragmentId,  // The fragment itself, or the change that it undoes or brings back.
   feature: FeatureId?,
   names: Names?,
   own_names: List<Text>,  // What the feature was called in that change, which they may spell out.
@@ -37,6 +39,24 @@ fn Task.prints_name(self, name: Str) -> Bool {
   @fills_in(name) or @steps.any(step => spells_out(step, name))
 }
 
+// Returns whether it's a rename whose printed steps give its feature this name.
+fn Task.gives(self, name: Str) -> Bool {
+  is_filled_in = @placeholder_names()?.new_name == name and @has_mark(placeholders.new_mark)
+  is_spelled = @own_names.last() == name and @steps.any(step => spells_out(step, name))
+  @is_rename and (is_filled_in or is_spelled)
+}
+
+// Returns whether it renames its feature from this name, or removes it under this name.
+fn Task.frees(self, name: Str, start: Version) -> Bool {
+  if @is_rename {
+    return @own_names.first() == name
+      or (@placeholder_names()?.old_name == name and @has_mark(placeholders.old_mark))
+  }
+
+  is_fix = @own_names.is_empty()
+  not is_fix and start.feature_called(name) == @feature and @uses_name(name)
+}
+
 // Returns whether its steps can take the feature from any name to any other.
 fn Task.can_move(self) -> Bool {
   @is_rename
@@ -61,13 +81,15 @@ fn Task.is_whole_rename(self, step: Str) -> Bool {
 // Returns the tasks' steps, with each one that takes a feature from name to name given just once.
 // Any other, such as stopping a server, may be needed again.
 pub fn folded_steps(tasks: [Task]) -> List<Text> {
-  var steps = List<Text>(), moves = Set<(FeatureId?, Text)>()
+  var steps = List<Text>(), moves = Set<(FragmentId?, Text)>()
   for task in tasks {
+    // In unfolded chains, two renames may need the same step.
+    hop: FragmentId? = if task.is_unfolded { task.change } else { none }
     for step in task.steps {
       printed = placeholders.fill(step, task.placeholder_names())
       if task.is_whole_rename(step) {
-        if moves.has((task.feature, printed)) { continue }
-        moves.add((task.feature, printed))
+        if moves.has((hop, printed)) { continue }
+        moves.add((hop, printed))
       }
 
       steps.push(printed)
@@ -103,6 +125,40 @@ pub fn arrange(take arisen: List<Task>, start: Version, target: Version) -> List
       as_written.extend(trade.map(at => tasks[at].trader()))
     }
   }
+}
+
+// A step gives one feature a name that another, the holder, still has.
+type Clash { name: Text, holder: FeatureId }
+
+// Follows the tasks in order, as the reader will.
+fn clashes(tasks: [Task], start: Version) -> List<Clash> {
+  var found = List<Clash>(), by_name = Map<Text, Set<FeatureId>>()
+  for task in tasks {
+    feature = task.feature else continue
+    for name in task.used_names() {
+      edit holders = by_name.get_or_insert_by(name, () => {
+        if start.feature_called(name) is some(first) { Set.of([first]) } else { Set() }
+      })
+
+      if task.gives(name) {
+        for holder in holders {
+          if holder != feature { found.push(Clash { name, holder }) }
+        }
+
+        holders.add(feature)
+      } else if task.frees(name, start) {
+        holders.swap_remove(feature)
+      }
+    }
+  }
+
+  found
+}
+
+// Returns the features with unfolded chains that still have a name when a step gives it to another.
+pub fn chains_in_the_way(tasks: [Task], start: Version) -> Set<FeatureId> {
+  unfolded = Set.of(tasks.filter_map(task => if task.is_unfolded { task.feature } else { none }))
+  unfolded.intersection(Set.of(clashes(tasks, start).map(clash => clash.holder)))
 }
 
 fn Task.trader(self) -> FeatureId { @feature else panic("only a feature's task waits") }
