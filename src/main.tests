@@ -376,3 +376,47 @@ test "after a step that spells out its names, placeholders go on from there" wit
     """
   expect run_with(written, "guide p 1.0 2.0") == CommandResult { stdout }
 }
+
+const refixed: [(Str, Str)] = [
+  ("f", "fixes: #12\nreleases: 1.1\nstep: Run `migrate wide`.\n"),
+  ("fb", "fixes: #12\nreleases: 1.0.1\nstep: Run `migrate wide`.\n"),
+  ("fu", "undoes: f\nreleases: 1.2\nstep: Run `migrate narrow`.\n\nToo slow.\n"),
+  ("g", "fixes: #12\nreleases: 1.2\nstep: Run `index add`.\n"),
+]
+
+const across_branches = """
+  # Moving from 1.0.1 to 2.0
+
+  These versions are on different branches, which parted after 1.0.
+  """
+
+test "a backport gets the steps of its original's undo" with scenarios {
+  stdout = """
+    {across_branches}
+
+    ## Steps that you must take
+
+    1. Run `migrate narrow`.
+    2. Run `index add`.
+
+    """
+  expect run_with(refixed, "guide p 1.0.1 2.0") == CommandResult { stdout }
+}
+
+test "a backport doesn't get the undo of another fix for its bug" with scenarios {
+  undo: (Str, Str) = ("gu", "undoes: g\nreleases: 2.0\nstep: Run `index drop`.\n\nToo big.\n")
+  stdout = """
+    {across_branches}
+
+    ## Steps that you must take
+
+    1. Run `migrate narrow`.
+
+    ## Warning: fixes that you lose
+
+    - **#12**: Reverted in 1.2.
+      Too slow.
+
+    """
+  expect run_with(refixed + [undo], "guide p 1.0.1 2.0") == CommandResult { stdout }
+}
