@@ -1,0 +1,48 @@
+// A backport with its own fragment is treated as its original is. These tests need no model of what
+// a guide says, since they compare it with the guide for someone who has that original.
+import random { Rng }
+import ./drafts { Act, Draft, Note }
+import ./guide { Guide }
+import ./history { History }
+
+// Note 0 is the backport, in release 1, which is a branch. Each later note has the next release on
+// the main line, where the bug is fixed, unfixed and fixed again, by a new fix or an old one.
+fn refixed_bug(edit rng: Rng) -> Draft {
+  fix: Act = :fixes(0, none)
+  var draft = Draft {
+    parents: [none, 0, 0],
+    notes: [Note { act: fix, releases: [1] }, Note { act: fix, releases: [2] }],
+  }
+
+  for _ in 0..30 {
+    var next = copy draft
+    act: Act = if rng.below(3) == 0 { fix } else { :undoes(rng.below(draft.notes.size)) }
+    next.parents.push(draft.parents.size - 1)
+    next.notes.push(Note { act, releases: [draft.parents.size] })
+    if next.faults().is_empty() { draft = next }
+  }
+
+  draft
+}
+
+fn guide_for(history: History, from: Size, to: Size) -> Guide {
+  guide.between(history, history.state_at(from), history.state_at(to))
+}
+
+test "a backport's guide is that of the last release whose fix had the same steps" (seed: u64) {
+  var rng = random.new(seed)
+  draft = refixed_bug(edit rng)
+  wordings = ["", "step: Widen.", "step: Widen.\nstep: Index."]
+  steps = draft.notes.map(_ => wordings[rng.below(wordings.size)])
+  history = draft.history(id => match draft.notes[id].act {
+    :undoes(_) => "{if rng.below(4) == 0 { "" } else { "step: Do {id}.\n" }}\nReason {id}."
+    else => steps[id]
+  })
+
+  var with_original: Size? = none
+  for to in 2..draft.parents.size {
+    if draft.fixes(draft.product(to)).any((_, fix) => steps[fix] == steps[0]) { with_original = to }
+    from = with_original else continue
+    expect guide_for(history, 1, to) == guide_for(history, from, to)
+  }
+}
