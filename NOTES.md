@@ -18,11 +18,6 @@
 - Across branches, should a guide make up a step to free a name? Here it doesn't. If only my branch
   added y, I'm told "Change x to y", and only the entries below say that my y is removed. The other
   choice is a first step such as "Stop using y".
-- Should a backport with its own fragment be able to name its original? Here only BUG links them.
-  So I'm asked again for the steps of a rename that my branch made by another fragment. If the main
-  line undoes my fix's original and fixes the bug another way, I don't get the undo's steps. If it
-  undoes several fixes and keeps none, I get those of each. One fragment for both branches avoids
-  all three.
 - Who needs the steps of an undo that brings a change back? Here it's everyone who gains the change,
   even if they never saw it undone, and nobody who has it in both versions. The other choice is just
   those who saw it undone, as for its description.
@@ -48,6 +43,7 @@
     used for the second before the steps for the first are done with it.
 11. Within README.md's limits, an upgrade's renaming steps take me from my names to the target's,
     with or without placeholders.
+12. A matching backport gets the same undo steps as its original.
 
 ## Other rules
 - A lost fix is always called out, even if neither version has the feature that it mended.
@@ -82,8 +78,10 @@
 - The undo of a rename counts as a rename in the other direction.
 - A chain's steps follow its names from old to new, even if an undo left its renames in another order.
 - If the target fixes a bug by another fragment than the start did, its steps are given unless
-  they print the same, whitespace included. Even then they're given if the start's fix was undone
-  by a fragment with steps. The fix itself isn't announced.
+  they print the same, whitespace included. Even then they're given if the start's fix, or its
+  original, was undone by a fragment with steps. The fix itself isn't announced.
+- In finding a backport's original, two fixes with no steps match, and a fix that's brought back
+  lands again.
 - No steps are made up for going backward, or for leaving behind a change on another branch. So
   across branches, a step may take a name that only an entry, and no step, tells the reader to free.
 - A step uses a name if a placeholder gives it, or if its fragment adds, removes or renames from or

@@ -104,6 +104,10 @@ Steps are in the order in which they arose. But if a name passes from one featur
 that uses it for the second waits, with that feature's later steps, for those that use it for the
 first. If features trade names, one goes through a spare name: `x` to `t`, `y` to `x`, `t` to `y`.
 
+If the target doesn't carry the fragment of the reader's fix, that backport's *original* is one of
+the bug's fixes which the target carries and the reader's version doesn't: the last to land whose
+steps print the same. The reader gets the steps and revert reasons of someone who has that original.
+
 Within a release, fragments apply in the order of their file names, and one that doesn't fit yet
 waits for the others. Where the order matters, as when one release undoes both a rename and the
 feature itself, number the files.
@@ -153,6 +157,7 @@ fix's warning, is in the text of a guide and of `notes DIR VERSION`.
 | src/documents.tests | Compare every document's bullets and steps with a model, on random branching histories. |
 | src/contradictions.tests | Draw fragments that may contradict each other, and compare the refusal, or what each release has, with a model. |
 | src/following.tests | Take a random upgrade's steps in order, while names pass between features. They leave out moves across branches or backward, where they only check that no step is lost, and the spelled-out names that NOTES.md asks about. |
+| src/backports.tests | Compare a backport's guide with its original's, while a bug is fixed and unfixed at random. |
 | src/passing.tests | Look for any step or description of work that came and went, in random upgrades. |
 | src/pasting.tests | Look for random blocks of code in every kind of document. |
 | src/main.tests, test/ | Run `build` on a failing disk, with links into fragments/, and on 1,001 releases with 20,001 fragments. |

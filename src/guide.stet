@@ -30,7 +30,15 @@ spec fn has_no_repeats(entries: [Entry]) -> Bool {
   }
 }
 
-type Move { project: read Project, scopes: read Scopes, start: read State, target: read State }
+type Move {
+  project: read Project,
+  scopes: read Scopes,
+  start: read State,
+  target: read State,
+
+  // For each bug that the reader has a backport for, its original in the target's history, if any.
+  originals: Map<Text, FragmentId> = Map(),
+}
 
 // What a change or a difference is about. A change accounts for the difference with its subject.
 type Subject = presence(FeatureId) | name(FeatureId) | bug(Text)
@@ -45,13 +53,38 @@ pub fn between(history: History, start: State, target: State) -> Guide {
   claim result.is_exact(start.version, target.version, history.scopes)
   claim has_no_repeats(result.entries)
 
-  move = Move { project: history.project, scopes: history.scopes, start, target }
+  var move = Move { project: history.project, scopes: history.scopes, start, target }
+  move.originals = move.find_originals()
   differences = net.between(start.version, target.version, history.scopes)
   switches = move.switches()
   Guide {
     steps: move.steps(differences, switches),
     entries: move.entries(differences, move.without_detours(switches)),
   }
+}
+
+// A backport with a fragment of its own doesn't name its original. That's taken to be the last fix
+// for its bug that only the target carries, and whose steps print the same.
+fn Move.find_originals(self) -> Map<Text, FragmentId> {
+  var originals = Map<Text, FragmentId>()
+  for change, outcome in @target.outcomes {
+    if @start.outcomes.has(change) { continue }
+    :fixes(bug) = @project.fragments[change].change else continue
+    backport = @start.version.fixes.get(bug) else continue
+    if @target.outcomes.has(backport) or @steps_of(backport) != @steps_of(change) { continue }
+
+    // A bug has one fix at a time, so the last to be switched is also the last to have landed.
+    edit last = originals.get_or_insert(bug, change)
+    if outcome.position > @target.outcomes[last].position { last = change }
+  }
+
+  originals
+}
+
+// Returns the original of the reader's backport, if the change is a fix for the same bug.
+fn Move.original_for(self, change: FragmentId) -> FragmentId? {
+  :fixes(bug) = @project.fragments[change].change else return none
+  @originals.get(bug)
 }
 
 // Returns the switches in the order in which they were last made.
@@ -94,8 +127,10 @@ fn Move.start_has(self, change: FragmentId, outcome: Outcome) -> Bool {
     return earlier.is_in_effect and earlier.feature == outcome.feature
   }
 
-  // The undo of a fix also concerns those who lose a backport that has a fragment of its own. But
-  // if the reader's own fix is in the target's history, any other one there just came and went.
+  if @original_for(change) is some(original) { return change == original }
+
+  // Those who lose a backport that matches no original get the undo of each fix. But if the
+  // reader's own fix is in the target's history, any other one there just came and went.
   @project.fragments[change].change is :fixes(bug)
     and @start.version.fixes.get(bug) is some(own_fix)
     and not @target.outcomes.has(own_fix)
@@ -193,7 +228,7 @@ fn Move.requests(self, switch: Switch) -> List<Request> {
   var requests = List<Request>()
   if outcome.is_in_effect and not @came_with_backport(change) {
     // Later steps may rely on these, even if the change was undone for a while in between.
-    position = if @start.outcomes.has(change) { outcome.position } else { outcome.first_position }
+    position = if @start_saw(change) { outcome.position } else { outcome.first_position }
     requests.push(@request(switch, change, position))
   }
 
@@ -202,6 +237,13 @@ fn Move.requests(self, switch: Switch) -> List<Request> {
   }
 
   requests
+}
+
+// Returns whether the change had landed by the reader's version, or by their backport's original.
+fn Move.start_saw(self, change: FragmentId) -> Bool {
+  @start.outcomes.has(change)
+    or (@original_for(change) is some(original)
+      and @target.outcomes[change].first_position < @target.outcomes[original].position)
 }
 
 fn Move.request(self, switch: Switch, author: FragmentId, position: Size) -> Request {
@@ -229,8 +271,8 @@ fn Move.own_names(self, switch: Switch, author: FragmentId) -> List<Text> {
   [@target.version.final_names[feature]]
 }
 
-fn Move.steps_of(self, author: FragmentId, feature: FeatureId?) -> List<Text> {
-  @project.fragments[author].steps.map(step => placeholders.fill(step, @names(feature)))
+fn Move.steps_of(self, fix: FragmentId) -> List<Text> {
+  @project.fragments[fix].steps.map(step => placeholders.fill(step, @names(@scopes.get(fix))))
 }
 
 // Returns whether the user has taken this fix's steps, for another fragment that fixes its bug, and
@@ -238,12 +280,12 @@ fn Move.steps_of(self, author: FragmentId, feature: FeatureId?) -> List<Text> {
 fn Move.came_with_backport(self, change: FragmentId) -> Bool {
   :fixes(bug) = @project.fragments[change].change else return false
   backport = @start.version.fixes.get(bug) else return false
-  if @target.outcomes.get(backport) is some(undone)
+  if @target.outcomes.get(@originals.get(bug) else backport) is some(undone)
       and not @project.fragments[undone.cause].steps.is_empty() {
     return false
   }
 
-  @steps_of(backport, @scopes.get(backport)) == @steps_of(change, @scopes.get(change))
+  @steps_of(backport) == @steps_of(change)
 }
 
 fn Move.entries(self, differences: Set<Difference>, switches: [Switch]) -> List<Entry> {

@@ -463,3 +463,28 @@ test "a detour keeps its steps if another feature's steps pass through the name 
     "renames: x -> y; step: x to y.",
   ]) == ["x to t.", "y to x.", "x to z.", "t to x.", "x to y."]
 }
+
+test "a backport that matches no original gets each undo if it's lost, and none if it's not" {
+  texts = [
+    "fixes: #1; releases: 1.1; step: Patch.",
+    "fixes: #1; releases: 2; step: Widen.",
+    "undoes: b; releases: 3; step: Narrow.",
+    "fixes: #1; releases: 3; step: Index.",
+    "undoes: d; releases: 4; step: Drop.",
+  ]
+  expect steps(texts, "1.1", "3") == ["Index."]
+  expect steps(texts, "1.1", "4") == ["Narrow.", "Drop."]
+}
+
+test "a fix that the reader's version carries isn't the original of their backport" {
+  texts = [
+    "adds: x; releases: 1",
+    "fixes: #1; releases: 1; step: Lock x.",
+    "undoes: b; releases: 1",
+    "fixes: #1; releases: 1.1; step: Lock x.",
+    `fixes: #1; in: x; releases: 2; step: Lock {new-name}.`,
+    "undoes: e; releases: 3; step: Unlock.",
+    "undoes: c; releases: 4",
+  ]
+  expect steps(texts, "1.1", "4") == ["Unlock.", "Lock x."]
+}
