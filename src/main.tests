@@ -420,3 +420,29 @@ test "a backport doesn't get the undo of another fix for its bug" with scenarios
     """
   expect run_with(refixed + [undo], "guide p 1.0.1 2.0") == CommandResult { stdout }
 }
+
+test "a name that only my branch has is freed before a rename takes it" with scenarios {
+  written: [(Str, Str)] = [
+    ("a", "adds: dump\nreleases: 1.0\n"),
+    ("b", "adds: export\nreleases: 1.0.1\n"),
+    ("r", "renames: dump -> export\nreleases: 2.0\nstep: Change `\{old-name}` to `\{new-name}`.\n"),
+  ]
+  stdout = """
+    {across_branches}
+
+    ## Steps that you must take
+
+    1. Stop using `export` as you do now: that name passes to another feature.
+    2. Change `dump` to `export`.
+
+    ## Removed
+
+    - `export`: It came in 1.0.1, and never reached the version that you're moving to.
+
+    ## Renamed
+
+    - `dump` is now `export`
+
+    """
+  expect run_with(written, "guide p 1.0.1 2.0") == CommandResult { stdout }
+}
