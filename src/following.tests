@@ -231,7 +231,67 @@ test "chains that cross each other can be followed, however each is worded" (see
   }
 }
 
-// Where steps can't be made safe to follow, as across branches, they still have to be there.
+// Returns the names that the guide's first steps say to stop using.
+fn stopped_names(guide: Str) -> List<Text> {
+  var names = List<Text>()
+  for line in guide.lines() {
+    (number, some(rest)) = line.cut_text(". Stop using `") else continue
+    names.push(rest.cut('`').0)
+    expect number == "{names.size}"
+  }
+
+  names
+}
+
+// Returns the names that a rename's step would hand over while their first holder still has them.
+fn merged_names(steps: [Text], start: Setup) -> List<Text> {
+  var unfreed = copy start, merged = Set<Text>()
+  for step in steps {
+    words = step.words().list()
+    feature = words.last()?.to_int()
+    if words[1] is "move" | "delete" and unfreed.get(words[2]) == feature {
+      _ = unfreed.swap_remove(words[2])
+    }
+
+    if words[1] == "move" and unfreed.get(words[3]) is some(holder) and holder != feature {
+      merged.add(words[3])
+    }
+  }
+
+  merged.keys().sorted()
+}
+
+// Checks the moves between any two releases, and returns how many names they stop.
+fn check_stops(seed: u64) -> Int {
+  var rng = random.new(seed), count = 0
+  draft = sound_draft(edit rng)
+  for to in 0..draft.parents.size {
+    product = draft.product(to)
+    history = draft.history(id => {
+      (step, feature) = step_for(draft, id, product) else return ""
+      "step: {step} for {feature}"
+    })
+
+    for from in 0..draft.parents.size {
+      guide = documents.upgrade_guide(history, from, to)
+      stopped = stopped_names(guide)
+      expect stopped == merged_names(steps_in(guide), setup_of(draft.product(from)))
+      count += stopped.size
+    }
+  }
+
+  count
+}
+
+test "in any direction, the steps first stop just the names that would be merged" (seed: u64) {
+  _ = check_stops(seed)
+}
+
+test "the moves reach names that have to be stopped" {
+  expect List.filled_by(20, seed => check_stops(u64(seed))).sum() > 0
+}
+
+// Where steps can't be made safe to follow, they still have to be there.
 test "however steps name their features, every guide ends and has the same ones" (seed: u64) {
   var rng = random.new(seed)
   draft = sound_draft(edit rng)
