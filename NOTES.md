@@ -15,9 +15,8 @@
   trimming it would break rule 8. The tab is printed as written, after the bullet's two spaces, so a
   Markdown viewer may count it as too narrow for code. A fence or four spaces avoids that. The
   other choice is to turn that tab into spaces, which changes the code.
-- Across branches, should a guide make up a step to free a name? Here it doesn't. If only my branch
-  added y, I'm told "Change x to y", and only the entries below say that my y is removed. The other
-  choice is a first step such as "Stop using y".
+- Does a rename's step "give" a name that it doesn't print? Here it doesn't, so a step such as
+  "Update your scripts" gets no "Stop using" before it, and only the entries show the clash.
 - Who needs the steps of an undo that brings a change back? Here it's everyone who gains the change,
   even if they never saw it undone, and nobody who has it in both versions. The other choice is just
   those who saw it undone, as for its description.
@@ -82,8 +81,11 @@
   original, was undone by a fragment with steps. The fix itself isn't announced.
 - In finding a backport's original, two fixes with no steps match, and a fix that's brought back
   lands again.
-- No steps are made up for going backward, or for leaving behind a change on another branch. So
-  across branches, a step may take a name that only an entry, and no step, tells the reader to free.
+- Apart from "Stop using", no steps are made up for going backward, or for leaving behind a change
+  on another branch. So only the entries tell of a rename that just my branch made, or of a new
+  feature that takes a name from my branch.
+- A feature has its name through the fragment that last added, renamed or restored it. A step frees
+  that name if it uses it, in a rename away from it or a removal, before another feature gets it.
 - A step uses a name if a placeholder gives it, or if its fragment adds, removes or renames from or
   to that name. A name that its feature only has between the two versions also has to come from a
   placeholder, or be spelled out, with no letter or digit touching it. Other words aren't searched

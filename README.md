@@ -104,6 +104,12 @@ Steps are in the order in which they arose. But if a name passes from one featur
 that uses it for the second waits, with that feature's later steps, for those that use it for the
 first. If features trade names, one goes through a spare name: `x` to `t`, `y` to `x`, `t` to `y`.
 
+A rename's step may give a name that another feature has in the reader's version, through a change
+that the target doesn't carry. Unless a step for that feature frees it, the steps begin with one
+like this for each such name, ordered as text:
+
+    Stop using `export` as you do now: that name passes to another feature.
+
 If the target doesn't carry the fragment of the reader's fix, that backport's *original* is one of
 the bug's fixes which the target carries and the reader's version doesn't: the last to land whose
 steps print the same. The reader gets the steps and revert reasons of someone who has that original.

@@ -369,10 +369,27 @@ fn World.check_steps(self, printed: [Text], start: Product, target: Product) {
   }
 }
 
+// The made-up steps, for names that the user's branch gave out and that a rename now takes.
+fn World.expected_stops(self, steps: [Int], start: Product, target: Product) -> List<Text> {
+  var stops = List<Text>()
+  for name in 0..4 {
+    (some(mine), some(theirs)) = (start.holder(name), target.holder(name)) else continue
+    naming = start.log.last_where(id => @edits[id].slot == :feature(mine)) else panic("it's named")
+    is_taken = steps.any(id => @edits[id].slot == :feature(theirs) and @edits[id].is_rename())
+    is_freed = steps.any(id => @edits[id].slot == :feature(mine))
+    if is_taken and not is_freed and not target.log.has(naming) {
+      stops.push("Stop using `n{name}` as you do now: that name passes to another feature.")
+    }
+  }
+
+  stops
+}
+
 fn World.check(self, document: Str, start: Product, target: Product) {
-  printed = steps_in(document)
+  printed = steps_in(document).filter(step => step.starts_with("step "))
   @check_steps(printed, start, target)
   steps = printed.map(step => step_id(step))
+  expect steps_in(document) == @expected_stops(steps, start, target) + printed
   expect bullets_in(document) == @expected_bullets(steps, start, target)
 }
 

@@ -166,9 +166,42 @@ fn Move.steps(self, differences: Set<Difference>, switches: [Switch]) -> List<Te
     tasks = schedule.arrange(arisen, @start.version, @target.version)
     in_the_way =
       schedule.chains_in_the_way(tasks, @start.version).map(feature => Subject.name(feature))
-    if in_the_way.all(chain => detouring.has(chain)) { return schedule.folded_steps(tasks) }
+    if in_the_way.all(chain => detouring.has(chain)) {
+      return @stops(tasks) + schedule.folded_steps(tasks)
+    }
+
     detouring.extend(in_the_way)
   }
+}
+
+// The target's fragments can't be expected to free a name that only the reader's branch gave out.
+// So these are the only steps that a guide makes up.
+fn Move.stops(self, tasks: [Task]) -> List<Text> {
+  clashes = schedule.clashes(tasks, @start.version)
+  if clashes.is_empty() { return [] }
+
+  uncarried = @uncarried_names()
+  unfreed = clashes.filter(clash => uncarried.get(clash.holder) == clash.name)
+  names = Set.of(unfreed.map(clash => copy clash.name)).keys().sorted()
+  names.map(name => "Stop using `{name}` as you do now: that name passes to another feature.")
+}
+
+// Returns the names that the reader's features have through a change that the target doesn't carry.
+fn Move.uncarried_names(self) -> Map<FeatureId, Text> {
+  var names = Map<FeatureId, Text>()
+  for change in @start.outcomes.keys().sorted_by(id => @start.outcomes[id].position) {
+    outcome = @start.outcomes[change]
+    feature = outcome.feature else continue
+
+    // On the target's branch, the same fragment may have found another feature.
+    if @target.carries(outcome.cause) and @target.outcomes[change].feature == feature {
+      _ = names.swap_remove(feature)
+    } else if @start.version.names.get(feature) is some(name) {
+      names[feature] = name
+    }
+  }
+
+  names
 }
 
 fn Move.tasks(self, switches: [Switch]) -> List<Task> {

@@ -488,3 +488,53 @@ test "a fix that the reader's version carries isn't the original of their backpo
   ]
   expect steps(texts, "1.1", "4") == ["Unlock.", "Lock x."]
 }
+
+fn stop(name: Str) -> Text {
+  "Stop using `{name}` as you do now: that name passes to another feature."
+}
+
+const x_to_y = `renames: x -> y; releases: 3; step: {old-name} to {new-name}.`
+
+// The features w and x are there from the start, and the reader comes from the branch.
+fn branch_steps(changes: [Str]) -> List<Text> {
+  steps(["adds: w; releases: 1", "adds: x; releases: 1"] + changes, "1.2", "4")
+}
+
+test "each name that the reader has to give up is stopped once, in the order of the names" {
+  expect branch_steps([
+    "adds: y; releases: 1.1",
+    "renames: w -> v; releases: 1.1",
+    "fixes: #1; releases: 2; step: Mend.",
+    x_to_y,
+    "renames: y -> v; releases: 4; step: y to v.; step: Check v.",
+  ]) == [stop("v"), stop("y"), "Mend.", "x to y.", "y to v.", "Check v."]
+}
+
+test "a name isn't stopped if a step for the reader's feature frees it" {
+  (change, expected) = each(
+    (`renames: w -> z; step: {old-name} to {new-name}.`, "y to z. / x to y."),
+    (`removes: w; step: Drop {old-name}.`, "Drop y. / x to y."),
+    ("renames: w -> z; step: w to z.", "STOP / x to y. / w to z."),
+    ("removes: w; step: Drop w.", "STOP / x to y. / Drop w."),
+    ("removes: w", "STOP / x to y."),
+    (`fixes: #1; in: w; step: Mend {old-name}.`, "STOP / Mend y. / x to y."),
+  )
+  expect branch_steps(["renames: w -> y; releases: 1.1", x_to_y, "releases: 4; {change}"])
+      .join(" / ")
+    == expected.replace("STOP", stop("y"))
+}
+
+test "a name isn't stopped unless a rename's step prints it" {
+  mine = "adds: y; releases: 1.1"
+  expect branch_steps([mine, "renames: x -> y; releases: 3"]) == []
+  expect branch_steps([mine, "renames: x -> y; releases: 3; step: Restart."]) == ["Restart."]
+  expect branch_steps([mine, x_to_y, "renames: y -> z; releases: 4"]) == ["x to z."]
+  expect branch_steps([mine, "adds: y; releases: 3; step: Set up y."]) == ["Set up y."]
+}
+
+test "a name is stopped just if the target doesn't carry the fragment that last gave it" {
+  added = "adds: y; releases: 1"
+  expect branch_steps([added, "removes: y; releases: 2", x_to_y]) == ["x to y."]
+  gone = each("removes: y; releases: 1", "renames: y -> z; releases: 1", "undoes: c; releases: 1")
+  expect branch_steps([added, gone, "undoes: d; releases: 1.1", x_to_y]) == [stop("y"), "x to y."]
+}

@@ -36,6 +36,8 @@ fn State.is_in_effect(self, change: FragmentId) -> Bool {
   @outcomes.get(change) is some(outcome) and outcome.is_in_effect
 }
 
+pub fn State.carries(self, id: FragmentId) -> Bool { @past_aim(id) is not none }
+
 // Applies the release's fragments in order. One that doesn't fit yet, such as a rename of a feature
 // that a later fragment adds, is tried again after the others.
 pub fn State.advance(edit self, project: Project, release: ReleaseId) {

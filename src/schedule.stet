@@ -128,10 +128,10 @@ pub fn arrange(take arisen: List<Task>, start: Version, target: Version) -> List
 }
 
 // A step gives one feature a name that another, the holder, still has.
-type Clash { name: Text, holder: FeatureId }
+pub data Clash { name: Text, holder: FeatureId }
 
 // Follows the tasks in order, as the reader will.
-fn clashes(tasks: [Task], start: Version) -> List<Clash> {
+pub fn clashes(tasks: [Task], start: Version) -> List<Clash> {
   var found = List<Clash>(), by_name = Map<Text, Set<FeatureId>>()
   for task in tasks {
     feature = task.feature else continue
