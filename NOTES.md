@@ -69,7 +69,7 @@
 - A feature that's brought back has the name that it last had. Undoing its removal doesn't repeat
   the steps of its addition.
 - A rename's steps are left out if the feature is new to the reader, is removed, or returns to the
-  earlier name. But a spelled-out chain keeps its round trips if, without them, a step would give
+  earlier name. But a spelled-out chain keeps its round trips where they stop any step from giving
   another feature a name that it still has.
 - A chain of several renames has no description.
 - A rename's step is given once if it has both placeholders, or if it and its fragment spell out both

@@ -100,14 +100,15 @@ fn Move.switches(self) -> List<Switch> {
 }
 
 // Drops renames that only led back to an earlier name, and links up the rest.
-fn Move.without_detours(self, switches: [Switch], except: Set<Subject> = Set()) -> List<Switch> {
+fn Move.without_detours(self, switches: [Switch], except: Set<FeatureId> = Set()) -> List<Switch> {
   var hops = Map<Subject, List<Hop>>(), needed = switches.filter(switch => @hop(switch) is none)
   for switch in switches {
     if @hop(switch) is some(hop) { hops.get_or_insert(@subject(switch), []).push(hop) }
   }
 
   for subject, chain in hops {
-    for Hop { rename, .. } in routes.link_up(chain, keeps_detours: except.has(subject)) {
+    keeps_detours = subject is :name(feature) and except.has(feature)
+    for Hop { rename, .. } in routes.link_up(chain, keeps_detours) {
       needed.push(Switch { change: rename, outcome: @target.outcomes[rename] })
     }
   }
@@ -156,21 +157,25 @@ fn subject_of(difference: Difference) -> Subject {
 
 fn Move.steps(self, differences: Set<Difference>, switches: [Switch]) -> List<Text> {
   changed = Set.of(differences.map(difference => subject_of(difference)))
-  needed = switches.filter(switch => @needs_steps(switch, changed))
+  tasks = @plan(switches.filter(switch => @needs_steps(switch, changed)))
+  @stops(tasks) + schedule.folded_steps(tasks)
+}
 
-  // A chain that spells out its names can't step aside to a spare one. If it's in another
-  // feature's way, it takes the detours that made room at the time.
-  var detouring = Set<Subject>()
+// Returns the tasks in the order to do them in. A chain that spells out its names can't step aside
+// to a spare one. So if it's in another feature's way, it takes the detours that once made room.
+fn Move.plan(self, switches: [Switch]) -> List<Task> {
+  var detouring = Set<FeatureId>()
   loop {
-    arisen = @tasks(@without_detours(needed, except: detouring))
-    tasks = schedule.arrange(arisen, @start.version, @target.version)
-    in_the_way =
-      schedule.chains_in_the_way(tasks, @start.version).map(feature => Subject.name(feature))
-    if in_the_way.all(chain => detouring.has(chain)) {
-      return @stops(tasks) + schedule.folded_steps(tasks)
+    tasks = @tasks(@without_detours(switches, except: detouring))
+    in_the_way = schedule.chains_in_the_way(tasks, @start.version)
+    if in_the_way.is_empty() { return tasks }
+
+    // Detours that didn't get their feature out of the way aren't worth taking.
+    if in_the_way.all(feature => detouring.has(feature)) {
+      return @tasks(@without_detours(switches, except: detouring.difference(in_the_way)))
     }
 
-    detouring.extend(in_the_way)
+    detouring.add_all(in_the_way)
   }
 }
 
@@ -217,7 +222,7 @@ fn Move.tasks(self, switches: [Switch]) -> List<Task> {
     latest[subject] = steps
   }
 
-  tasks
+  schedule.arrange(tasks, @start.version, @target.version)
 }
 
 // A step that spells out its names leaves the reader partway along the chain, so the other renames

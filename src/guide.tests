@@ -538,3 +538,13 @@ test "a name is stopped just if the target doesn't carry the fragment that last 
   gone = each("removes: y; releases: 1", "renames: y -> z; releases: 1", "undoes: c; releases: 1")
   expect branch_steps([added, gone, "undoes: d; releases: 1.1", x_to_y]) == [stop("y"), "x to y."]
 }
+
+test "a detour that wouldn't free the name stays out" {
+  expect branch_steps([
+    "renames: w -> y; releases: 1.1",
+    "renames: w -> t; releases: 2; step: w to t.",
+    x_to_y,
+    "renames: t -> w; releases: 4; step: t to w.",
+    "renames: w -> z; releases: 4; step: w to z.",
+  ]) == [stop("y"), "x to y.", "w to z."]
+}
