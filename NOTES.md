@@ -84,8 +84,9 @@
 - Apart from "Stop using", no steps are made up for going backward, or for leaving behind a change
   on another branch. So only the entries tell of a rename that just my branch made, or of a new
   feature that takes a name from my branch.
-- A feature has its name through the fragment that last added, renamed or restored it. A step frees
-  that name if it uses it, in a rename away from it or a removal, before another feature gets it.
+- A feature has its name through the fragment that last renamed it, and the one that last added or
+  restored it. A step frees that name if it uses it, in a rename away from it or in a removal,
+  before another feature gets it.
 - A step uses a name if a placeholder gives it, or if its fragment adds, removes or renames from or
   to that name. A name that its feature only has between the two versions also has to come from a
   placeholder, or be spelled out, with no letter or digit touching it. Other words aren't searched

@@ -194,14 +194,14 @@ fn Move.stops(self, tasks: [Task]) -> List<Text> {
 // Returns the names that the reader's features have through a change that the target doesn't carry.
 fn Move.uncarried_names(self) -> Map<FeatureId, Text> {
   var names = Map<FeatureId, Text>()
-  for change in @start.outcomes.keys().sorted_by(id => @start.outcomes[id].position) {
-    outcome = @start.outcomes[change]
-    feature = outcome.feature else continue
+  past = @start.outcomes.map((change, outcome) => Switch { change, outcome })
+  for _, switches in past.group_by(switch => @subject(switch)) {
+    last = switches.max_by(switch => switch.outcome.position) else panic("no group is empty")
+    feature = last.outcome.feature else continue
+    name = @start.version.names.get(feature) else continue
 
     // On the target's branch, the same fragment may have found another feature.
-    if @target.carries(outcome.cause) and @target.outcomes[change].feature == feature {
-      _ = names.swap_remove(feature)
-    } else if @start.version.names.get(feature) is some(name) {
+    if not @target.carries(last.outcome.cause) or @target.outcomes[last.change].feature != feature {
       names[feature] = name
     }
   }

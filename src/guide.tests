@@ -548,3 +548,12 @@ test "a detour that wouldn't free the name stays out" {
     "renames: w -> z; releases: 4; step: w to z.",
   ]) == [stop("y"), "x to y.", "w to z."]
 }
+
+test "a feature that's brought back still has its name from the branch's rename" {
+  expect branch_steps([
+    "renames: w -> y; releases: 1.1",
+    "undoes: a; releases: 1.1, 2",
+    "undoes: d; releases: 1.2, 2",
+    x_to_y,
+  ]) == [stop("y"), "x to y."]
+}
