@@ -291,8 +291,21 @@ test "the moves reach names that have to be stopped" {
   expect List.filled_by(20, seed => check_stops(u64(seed))).sum() > 0
 }
 
+// Returns whether the changes are renames that leave each name as often as they reach it.
+fn are_round_trips(changes: Set<Int>, draft: Draft, product: Product) -> Bool {
+  var left = List<(Int, Int)>(), reached = List<(Int, Int)>()
+  for change in changes {
+    :renames(from, to) = draft.notes[change].act else return false
+    (first, second) = if product.active.has(change) { (from, to) } else { (to, from) }
+    left.push((product.touched[change], first))
+    reached.push((product.touched[change], second))
+  }
+
+  left.sorted() == reached.sorted()
+}
+
 // Where steps can't be made safe to follow, they still have to be there.
-test "however steps name their features, every guide ends and has the same ones" (seed: u64) {
+test "however steps are worded, every guide has the same ones, but for detours" (seed: u64) {
   var rng = random.new(seed)
   draft = sound_draft(edit rng)
   wordings = [`{old-name} {new-name}`, `{old-name}`, `{new-name}`, "n0 n1 n2 n3", "n0 n1 n2 n3"]
@@ -302,9 +315,16 @@ test "however steps name their features, every guide ends and has the same ones"
     for from in 0..draft.parents.size {
       expected = documents.upgrade_guide(plain, from, to)
       guide = documents.upgrade_guide(named, from, to)
+      var extra = Set<Int>()
       for id in 0..draft.notes.size {
-        expect guide.contains("<{id}>") == expected.contains("<{id}>")
+        if expected.contains("<{id}>") {
+          expect guide.contains("<{id}>")
+        } else if guide.contains("<{id}>") {
+          extra.add(draft.aim(id).0)
+        }
       }
+
+      expect extra.is_empty() or are_round_trips(extra, draft, draft.product(to))
     }
   }
 }
