@@ -446,3 +446,28 @@ test "a name that only my branch has is freed before a rename takes it" with sce
     """
   expect run_with(written, "guide p 1.0.1 2.0") == CommandResult { stdout }
 }
+
+test "a fix's steps wait for its feature's, whatever their files are called" with scenarios {
+  written: [(Str, Str)] = [
+    ("fix", "fixes: #12\nin: search\nreleases: 1.1\nstep: Rebuild the index.\n"),
+    ("search", "adds: search\nreleases: 1.1\nstep: Create the index.\n"),
+  ]
+  stdout = """
+    # Upgrading from 1.0 to 2.0
+
+    ## Steps that you must take
+
+    1. Create the index.
+    2. Rebuild the index.
+
+    ## Added
+
+    - `search`
+
+    ## Fixed
+
+    - **#12**
+
+    """
+  expect run_with(written, "guide p 1.0 2.0") == CommandResult { stdout }
+}
