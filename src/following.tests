@@ -328,3 +328,29 @@ test "however steps are worded, every guide has the same ones, but for detours" 
     }
   }
 }
+
+// One release adds two features and fixes some bugs, with its files in any order.
+fn mixed_release(edit rng: Rng) -> Draft {
+  var acts: List<Act> = [:adds(0), :adds(1)]
+  for bug in 0..5 {
+    acts.push(:fixes(bug, if rng.below(3) == 0 { none } else { rng.below(2) }))
+  }
+
+  rng.shuffle(edit acts)
+  Draft { parents: [none, 0], notes: acts.map(act => drafts.Note { act, releases: [1] }) }
+}
+
+test "each step is the oldest that doesn't mend a feature that's yet to be set up" (seed: u64) {
+  var rng = random.new(seed)
+  draft = mixed_release(edit rng)
+  var left = List.filled_by(draft.notes.size, id => Int(id)).filter(_ => rng.below(5) > 0)
+  history = draft.history(id => if left.has(id) { "step: Work for {id}" } else { "" })
+  for step in steps_in(documents.upgrade_guide(history, 0, 1)) {
+    next = left.find_where(id => not left.any(other => draft.scope(id) == other))
+      else panic("there are too many steps")
+    id = left.remove(next)
+    expect step.ends_with(" for {id}")
+  }
+
+  expect left == []
+}
