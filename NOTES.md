@@ -20,9 +20,6 @@
 - Who needs the steps of an undo that brings a change back? Here it's everyone who gains the change,
   even if they never saw it undone, and nobody who has it in both versions. The other choice is just
   those who saw it undone, as for its description.
-- Should a fix wait for its feature? Here it doesn't. In one release, its steps come before the
-  addition's if its file does. And if it lands while the feature is removed, no release's notes
-  announce it, even when the feature is back.
 - Should `check` be stricter or looser about text? It accepts a placeholder in a fix with no `in:`,
   which is printed unfilled, a description's unclosed fence, and HTML in a BUG, which a viewer may
   hide. It refuses a line such as `step: 5` in a description's fenced block, unless it's indented.
@@ -46,6 +43,8 @@
 
 ## Other rules
 - A lost fix is always called out, even if neither version has the feature that it mended.
+- If a fix lands while its feature is removed, no release's notes announce it, even when the feature
+  is back in a later one.
 - A release follows just one other. A change that's merged forward lists a release on each branch.
 - Two fragments that add one name make two features, so a guide lists one as removed and the other
   as added. To keep it one feature, list both branches in one fragment, or undo its removal.

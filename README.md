@@ -116,7 +116,8 @@ steps print the same. The reader gets the steps and revert reasons of someone wh
 
 Within a release, fragments apply in the order of their file names, and one that doesn't fit yet
 waits for the others. Where the order matters, as when one release undoes both a rename and the
-feature itself, number the files.
+feature itself, number the files. Whatever their names, a fix's steps wait for that release's steps
+that add, or bring back, the feature that it's `in:`.
 
 ## What's proved, and what's tested
 

@@ -316,7 +316,22 @@ fn World.expected_steps(self, start: Product, target: Product) -> List<Int> {
     if latest != id { due.push((latest, latest)) }
   }
 
-  target.log.flat_map(place => due.filter(step => step.0 == place).map(step => step.1))
+  var left = target.log.flat_map(place => due.filter(step => step.0 == place)), order = List<Int>()
+  while left.find_where(step => not left.any(other => @awaits(step.0, other.0, target)))
+      is some(at) {
+    order.push(left.remove(at).1)
+  }
+
+  order
+}
+
+// Returns whether one edit makes a fix, and the other adds its feature in the same release.
+fn World.awaits(self, id: Int, other: Int, target: Product) -> Bool {
+  @edits[id].slot is :bug(_)
+    and @edits[id].after is not none
+    and @edits[other].before is none
+    and @feature_of(id) == @edits[other].slot
+    and @release_of(id, target) == @release_of(other, target)
 }
 
 // Returns whether the new renames of a feature can lead from one name to another.

@@ -4,6 +4,7 @@ import ./history { History }
 import ./net { Difference }
 import ./placeholders { Names }
 import ./project { FragmentId, Project }
+import ./releases { ReleaseId }
 import ./replay { Outcome, State }
 import ./routes { Hop }
 import ./schedule { Task }
@@ -47,7 +48,7 @@ type Subject = presence(FeatureId) | name(FeatureId) | bug(Text)
 type Switch { change: FragmentId, outcome: Outcome }
 
 // A task, and its place in the target's history.
-type Request { subject: Subject, position: Size, task: Task }
+type Request { subject: Subject, release: ReleaseId, position: Size, task: Task }
 
 pub fn between(history: History, start: State, target: State) -> Guide {
   claim result.is_exact(start.version, target.version, history.scopes)
@@ -214,15 +215,34 @@ fn Move.tasks(self, switches: [Switch]) -> List<Task> {
   unfold_spelled_chains(edit requests)
 
   // The renames in a chain often ask for the same thing, once their names are filled in.
-  var tasks = List<Task>(), latest = Map<Subject, List<Text>>()
-  for Request { subject, task, .. } in requests {
-    steps = task.printed()
-    if steps.is_empty() or latest.get(subject) == steps { continue }
-    tasks.push(task)
-    latest[subject] = steps
+  var kept = List<Request>(), latest = Map<Subject, List<Text>>()
+  for request in take requests {
+    steps = request.task.printed()
+    if steps.is_empty() or latest.get(request.subject) == steps { continue }
+    latest[request.subject] = steps
+    kept.push(request)
   }
 
-  schedule.arrange(tasks, @start.version, @target.version)
+  @delay_early_fixes(edit kept)
+  schedule.arrange(kept.map(request => copy request.task), @start.version, @target.version)
+}
+
+// A fix applies whether or not its feature is there, so it can land first within their release.
+fn Move.delay_early_fixes(self, edit requests: [Request]) {
+  var added_at = Map<(FeatureId?, ReleaseId), Size>()
+  for Request { subject, release, position, task } in requests {
+    if subject is :presence(_) { added_at[(task.feature, release)] = position }
+  }
+
+  requests.sort_by(request => {
+    Request { subject, release, position, task } = request
+    is_fix = subject is :bug(_) and @target.outcomes[task.change].is_in_effect
+    if is_fix and added_at.get((task.feature, release)) is some(added) and position < added {
+      (added, true)
+    } else {
+      (position, false)
+    }
+  })
 }
 
 // A step that spells out its names leaves the reader partway along the chain, so the other renames
@@ -266,12 +286,17 @@ fn Move.requests(self, switch: Switch) -> List<Request> {
   var requests = List<Request>()
   if outcome.is_in_effect and not @came_with_backport(change) {
     // Later steps may rely on these, even if the change was undone for a while in between.
-    position = if @start_saw(change) { outcome.position } else { outcome.first_position }
-    requests.push(@request(switch, change, position))
+    (release, position) = if @start_saw(change) {
+      (outcome.release, outcome.position)
+    } else {
+      (outcome.first_release, outcome.first_position)
+    }
+
+    requests.push(@request(switch, change, release, position))
   }
 
   if outcome.cause != change {
-    requests.push(@request(switch, outcome.cause, outcome.position))
+    requests.push(@request(switch, outcome.cause, outcome.release, outcome.position))
   }
 
   requests
@@ -284,7 +309,13 @@ fn Move.start_saw(self, change: FragmentId) -> Bool {
       and @target.outcomes[change].first_position < @target.outcomes[original].position)
 }
 
-fn Move.request(self, switch: Switch, author: FragmentId, position: Size) -> Request {
+fn Move.request(
+  self,
+  switch: Switch,
+  author: FragmentId,
+  release: ReleaseId,
+  position: Size,
+) -> Request {
   feature = @feature_of(switch)
   subject = @subject(switch)
   task = Task {
@@ -296,7 +327,7 @@ fn Move.request(self, switch: Switch, author: FragmentId, position: Size) -> Req
     is_rename: subject is :name(_),
   }
 
-  Request { subject, position, task }
+  Request { subject, release, position, task }
 }
 
 // The names that a fragment adds or removes, or renames from and to.

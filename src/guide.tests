@@ -557,3 +557,26 @@ test "a feature that's brought back still has its name from the branch's rename"
     x_to_y,
   ]) == [stop("y"), "x to y."]
 }
+
+test "a fix waits for its feature's return only within its own release" {
+  (release, expected) = each(("3", "Restore. Mend."), ("4", "Mend. Restore."))
+  restoration = "undoes: b; releases: {release}; step: Restore."
+  texts = [
+    "adds: x; releases: 1",
+    "removes: x; releases: 2",
+    "fixes: #1; in: x; releases: 3; step: Mend.",
+    restoration[..],
+  ]
+  expect steps(texts, "2", "4").join(" ") == expected
+}
+
+test "a fix waits for its feature even if either is undone for a while later on" {
+  undo = "undoes: {each("a", "b")}; releases: 3"
+  texts = [
+    "fixes: #1; in: x; releases: 2; step: Mend.",
+    "adds: x; releases: 2; step: Set up.",
+    undo[..],
+    "undoes: c; releases: 4; step: Switch on.",
+  ]
+  expect steps(texts, "1", "4") == ["Set up.", "Mend.", "Switch on."]
+}

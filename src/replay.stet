@@ -10,11 +10,14 @@ import ./version { Conflict, FeatureId, Version }
 // and an undo of that undo switches it on again.
 pub data Outcome {
   is_in_effect: Bool,
-  feature: FeatureId?,   // The one that it added, renamed or removed.
-  cause: FragmentId,     // The fragment that last switched it: itself, or an undo.
-  release: ReleaseId,    // Where that happened.
-  position: Size,        // Changes that were switched later have higher positions.
-  first_position: Size,  // The position at which it was first made.
+  feature: FeatureId?,  // The one that it added, renamed or removed.
+  cause: FragmentId,    // The fragment that last switched it: itself, or an undo.
+  release: ReleaseId,   // Where that happened.
+  position: Size,       // Changes that were switched later have higher positions.
+
+  // Where it was first made.
+  first_release: ReleaseId,
+  first_position: Size,
 }
 
 // The change that a fragment switches, and which way.
@@ -186,6 +189,7 @@ fn State.apply(
     cause: id,
     release,
     position: @next_position,
+    first_release: @outcomes.get(change)?.first_release else release,
     first_position: @outcomes.get(change)?.first_position else @next_position,
   }
 
