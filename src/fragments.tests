@@ -74,3 +74,10 @@ test "damaged text is read or refused, and never panics" (position: u8, inserted
   text.insert(Int(position) % text.size, inserted)
   _ = refusal(text)
 }
+
+test "a step goes on over blank lines that lead to an indented fence" {
+  text = "adds: x\nstep: Run this:\n\n\n  ```sh\n  app migrate\n  ```\n  Wait.\n\nWords."
+  fragment = parse("a.md", "releases:\n{text}")
+  expect fragment.steps == ["Run this:\n\n\n```sh\napp migrate\n```\nWait."]
+  expect fragment.description == "Words."
+}
