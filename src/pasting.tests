@@ -68,6 +68,8 @@ fn draw_fenced_block(edit rng: Rng) -> List<Text> {
   lines + [draw_indentation(edit rng) + fence + pick(edit rng, ["", mark, " "])]
 }
 
+fn draw_gap(edit rng: Rng) -> List<Text> { List<Text>.filled(rng.below(3), "") }
+
 // Returns a step's lines as they should be printed, so its later lines share no indentation.
 fn draw_step(edit rng: Rng) -> List<Text> {
   loop {
@@ -77,7 +79,7 @@ fn draw_step(edit rng: Rng) -> List<Text> {
       match rng.below(4) {
         0 => lines.push(draw_line(edit rng))
         1 => lines.push(draw_prose(edit rng))
-        else => lines += draw_fenced_block(edit rng)
+        else => lines += draw_gap(edit rng) + draw_fenced_block(edit rng)
       }
     }
 
@@ -122,7 +124,8 @@ test "every document has each step's lines as they were written" (seed: u64) {
 test "a block that's cut short is refused at its opening fence, whatever follows" (seed: u64) {
   var rng = random.new(seed)
   before = "adds: x\nreleases: 2\n" + write_step(edit rng, draw_step(edit rng))
-  lead: List<Text> = if rng.below(2) == 0 { [] } else { ["Do:", draw_line(edit rng)] }
+  var lead: List<Text> = if rng.below(2) == 0 { [] } else { ["Do:", draw_line(edit rng)] }
+  if not lead.is_empty() { lead += draw_gap(edit rng) }
   block = draw_fenced_block(edit rng)
   opening_line = before.count("\n") + lead.size + 1
 
