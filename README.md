@@ -77,7 +77,8 @@ A fragment needs one of the first five fields, and `releases`.
 
 A step's later lines lose only the leading spaces and tabs that all of them share, character for
 character, so code keeps its nesting. A blank line inside a step's fenced block belongs to the step.
-Any other blank line ends the fields.
+So do blank lines between a step and an indented fence, if that step is the last field so far. Any
+other blank line ends the fields.
 
     step: Run:
       ```sh

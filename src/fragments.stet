@@ -64,9 +64,9 @@ pub fn parse(file_name: Str, text: Str) -> Fragment {
   lines = text.lines()
   var header = Header {}, header_size = 0
   for index, line in lines {
-    is_in_header = index == header_size and header.goes_on_with(line)
+    if index == header_size { header_size += header.lines_to_take(lines[index..]) }
+    is_in_header = index < header_size
     if not is_in_header and header.open_block is not none { break }
-    if is_in_header { header_size += 1 }
 
     {
       check_printable(line)
@@ -124,14 +124,25 @@ fn parse_field(line: Str) -> (Field, Str)? {
   (try Field.all.first_where(field => field.key == key), unicode.trim(try value))
 }
 
-// A blank line ends the fields, unless it's in a step's fenced block.
-fn Header.goes_on_with(self, line: Str) -> Bool {
-  if @open_block is none { return not line.is_blank() }
-  line.is_blank() or blocks.is_indented(line)
+// Returns how many lines lead up to the next one with text, including it, or 0 if the fields end
+// here. A blank line ends them, unless it's in a step's fenced block or leads to one.
+fn Header.lines_to_take(self, rest: [Str]) -> Size {
+  blank_count = rest.find_where(line => not line.is_blank()) else return 0
+  next = rest[blank_count]
+  goes_on = if @open_block is not none {
+    blocks.is_indented(next)
+  } else {
+    blank_count == 0
+      or (@last_field == :step
+        and blocks.is_indented(next)
+        and blocks.opening_fence(next) is not none)
+  }
+
+  if goes_on { blank_count + 1 } else { 0 }
 }
 
 fn Header.add_line(edit self, line: Str, line_number: Int) {
-  if @open_block is not none or (blocks.is_indented(line) and @last_field == :step) {
+  if @last_field == :step and (line.is_blank() or blocks.is_indented(line)) {
     @steps[@steps.size - 1].later_lines.push(line)
     @track_fences(line, line_number)
     return

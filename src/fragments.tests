@@ -81,3 +81,10 @@ test "a step goes on over blank lines that lead to an indented fence" {
   expect fragment.steps == ["Run this:\n\n\n```sh\napp migrate\n```\nWait."]
   expect fragment.description == "Words."
 }
+
+test "a fence starts the description if it's unindented, or a step isn't the last field" {
+  (fields, block) =
+    each(("releases:\nstep: Do.", "```\n```"), ("step: Do.\nreleases:", " ```\n ```"))
+  fragment = parse("a.md", "adds: x\n{fields}\n\n{block}")
+  expect fragment.steps == ["Do."] and fragment.description == block
+}
