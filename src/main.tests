@@ -471,3 +471,46 @@ test "a fix's steps wait for its feature's, whatever their files are called" wit
     """
   expect run_with(written, "guide p 1.0 2.0") == CommandResult { stdout }
 }
+
+test "a step and a description each keep their fenced code" with scenarios {
+  fragment = """
+    adds: range
+    releases: 1.1
+    step: Run this:
+
+      ```sh
+      app migrate
+      ```
+
+    Counts in strides:
+    ```yaml
+    step: 5
+    ```
+
+    """
+  sections = """
+    ## Steps that you must take
+
+    1. Run this:
+
+       ```sh
+       app migrate
+       ```
+
+    ## Added
+
+    - `range`: Counts in strides:
+      ```yaml
+      step: 5
+      ```
+    """
+  expect_guide(fragment, sections)
+}
+
+test "check finds a description's fence that's left open" with scenarios {
+  fragment = "fixes: #12\nreleases: 1.0.1\n\nUse:\n```\napp rows\n"
+  expect run_with([("rows", fragment)], "check p") == CommandResult {
+    exit_code: 1,
+    stderr: "relnotes: fragments/rows.md:5: this fence isn't closed\n",
+  }
+}
