@@ -146,11 +146,29 @@ fn refused_lines(fragment: Str) -> List<Int> {
   []
 }
 
-fn draw_code(edit rng: Rng) -> List<Text> {
-  if rng.below(4) == 0 {
-    fence = " ".repeat(rng.below(4)) + pick(edit rng, ["```", "~~~"])
-    return [fence, " {draw_line(edit rng)}", "", "\t{draw_line(edit rng)}", fence]
+// A description's block opens after at most three spaces, and no whitespace ends a description.
+fn draw_described_block(edit rng: Rng) -> List<Text> {
+  var lines = draw_fenced_block(edit rng)
+  lines[0] = " ".repeat(rng.below(4)) + lines[0].trim_start()
+  lines[lines.size - 1] = lines[lines.size - 1].trim_end()
+  lines
+}
+
+test "a description is refused just for an open fence, or a field outside one" (seed: u64) {
+  var rng = random.new(seed)
+  no_fence = pick(edit rng, ["    ```", "\t~~~", "  \t```", "```a```", "a ~~~"])
+  before = "adds: x\nreleases: 2\n\n" + indented(draw_described_block(edit rng) + [no_fence], "")
+  next_line = before.count("\n") + 1
+  block = draw_described_block(edit rng)
+  expect refused_lines(before + indented(block, "")) == []
+  expect refused_lines(before + "step: 5\n") == [next_line]
+  for kept in 1..block.size {
+    expect refused_lines(before + indented(block[..kept], "")) == [next_line]
   }
+}
+
+fn draw_code(edit rng: Rng) -> List<Text> {
+  if rng.below(4) == 0 { return draw_described_block(edit rng) }
 
   margin = pick(edit rng, ["    ", "     ", "        ", "\t", "  \t"])
   var lines = List<Text>()
