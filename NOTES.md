@@ -55,6 +55,7 @@
 - A release's name is a letter or a digit, and then those or `. - _ +`.
 - Hidden files in fragments/ are skipped. Anything else there has to be a fragment.
 - A fragment can't hold control characters, or a field below the blank line that ends its fields.
+  In a description's fenced block, such a line is code.
 - A step's later lines keep their trailing whitespace. Its first line is trimmed, like any field.
 - A fence may open right after `step:`. A closing fence may have any spaces and tabs around it, and
   needs at least one before it.

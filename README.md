@@ -92,6 +92,9 @@ tildes (if backticks, with no other backtick on that line). It closes at a line 
 character, at least as many times. It's a mistake if the file ends first, or an unindented line
 that isn't blank comes.
 
+A description's fences open and close in the same way, but open after at most three spaces, and
+their lines need no indentation. It's a mistake to leave one open.
+
 A description keeps its first line's indentation if that's four spaces or more, has a tab, or
 comes before a fence. Such code stands apart from its label after a blank line.
 

@@ -7,10 +7,12 @@ fn indentation(line: Str) -> Str { line.first_bytes(line.bytes.skip(0, spaces_an
 pub fn is_indented(line: Str) -> Bool { not indentation(line).is_empty() }
 
 // Markdown takes four columns of indentation as code, and a tab reaches that far.
+pub fn is_indented_code(line: Str) -> Bool {
+  line.starts_with("    ") or indentation(line).has('\t')
+}
+
 pub fn starts_as_code(text: Str) -> Bool {
-  text.starts_with("    ")
-    or indentation(text).has('\t')
-    or opening_fence(text.cut('\n').0) is not none
+  is_indented_code(text) or opening_fence(text.cut('\n').0) is not none
 }
 
 // Removes the indentation that all the lines share, not counting blank ones, which become empty.

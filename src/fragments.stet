@@ -40,10 +40,10 @@ type Header {
   scope: Text? = none,
   steps: List<Step> = [],
   last_field: Field? = none,
-  open_block: OpenBlock? = none,
+  open_block: OpenBlock? = none,  // In the last step.
 }
 
-// A fenced block in the last step, which hasn't been closed yet.
+// A fenced block that hasn't been closed yet.
 type OpenBlock { fence: Fence, line_number: Int }
 
 // The later lines are as they're written in the file, with all of their indentation.
@@ -63,6 +63,7 @@ pub fn parse(file_name: Str, text: Str) -> Fragment {
 
   lines = text.lines()
   var header = Header {}, header_size = 0
+  var description_block: OpenBlock? = none
   for index, line in lines {
     if index == header_size { header_size += header.lines_to_take(lines[index..]) }
     is_in_header = index < header_size
@@ -70,7 +71,11 @@ pub fn parse(file_name: Str, text: Str) -> Fragment {
 
     {
       check_printable(line)
-      if is_in_header { header.add_line(line, index + 1) } else { check_description(line) }
+      if is_in_header {
+        header.add_line(line, index + 1)
+      } else {
+        check_description(line, index + 1, edit description_block)
+      }
     } catch e {
       fail Problem { file, line: index + 1, message: e.message }
     }
@@ -79,6 +84,10 @@ pub fn parse(file_name: Str, text: Str) -> Fragment {
   if header.open_block is some(block) {
     message = "this fence isn't closed within its step's indented lines"
     fail Problem { file, line: block.line_number, message }
+  }
+
+  if description_block is some(block) {
+    fail Problem { file, line: block.line_number, message: "this fence isn't closed" }
   }
 
   change = header.change
@@ -113,9 +122,13 @@ fn check_printable(line: Str) {
 }
 
 // A field that slipped below the blank line would otherwise pass as prose, and have no effect.
-fn check_description(line: Str) {
-  if parse_field(line) is some((field, _)) {
+fn check_description(line: Str, line_number: Int, edit open_block: OpenBlock?) {
+  if open_block is none and parse_field(line) is some((field, _)) {
     fail BadLine { message: "\"{field.key}:\" belongs above the first blank line" }
+  }
+
+  if open_block is not none or not blocks.is_indented_code(line) {
+    track_fences(line, line_number, edit open_block)
   }
 }
 
@@ -144,7 +157,7 @@ fn Header.lines_to_take(self, rest: [Str]) -> Size {
 fn Header.add_line(edit self, line: Str, line_number: Int) {
   if @last_field == :step and (line.is_blank() or blocks.is_indented(line)) {
     @steps[@steps.size - 1].later_lines.push(line)
-    @track_fences(line, line_number)
+    track_fences(line, line_number, edit @open_block)
     return
   }
 
@@ -166,7 +179,7 @@ fn Header.add_line(edit self, line: Str, line_number: Int) {
     :undoes => @set_change(:undoes(value.trim_suffix(extension)))
     :step => {
       @steps.push(Step { first_line: value })
-      @track_fences(value, line_number)
+      track_fences(value, line_number, edit @open_block)
     }
     :scope => {
       if @scope is not none { fail BadLine { message: "\"in:\" is given twice" } }
@@ -179,11 +192,11 @@ fn Header.add_line(edit self, line: Str, line_number: Int) {
   }
 }
 
-fn Header.track_fences(edit self, step_line: Str, line_number: Int) {
-  if @open_block is some(block) {
-    if block.fence.is_closed_by(step_line) { @open_block = none }
-  } else if blocks.opening_fence(step_line) is some(fence) {
-    @open_block = OpenBlock { fence, line_number }
+fn track_fences(line: Str, line_number: Int, edit open_block: OpenBlock?) {
+  if open_block is some(block) {
+    if block.fence.is_closed_by(line) { open_block = none }
+  } else if blocks.opening_fence(line) is some(fence) {
+    open_block = OpenBlock { fence, line_number }
   }
 }
 

@@ -32,8 +32,8 @@ test "a step goes on over indented lines" {
 
 test "outside a fence, a blank line ends the fields" {
   step = each("~~~\n\n  ~~~", "```a```", "``")
-  fragment = parse("a.md", "adds: x\nreleases:\nstep: {step}\n\n  Words.\n~~~")
-  expect fragment.steps == [step.replace("  ", "")] and fragment.description == "Words.\n~~~"
+  fragment = parse("a.md", "adds: x\nreleases:\nstep: {step}\n\n  Words.\n~~~\n~~~")
+  expect fragment.steps == [step.replace("  ", "")] and fragment.description == "Words.\n~~~\n~~~"
   expect parse("a.md", "releases:\nfixes: ~~~\n\nWords.").description == "Words."
 }
 
