@@ -514,3 +514,11 @@ test "check finds a description's fence that's left open" with scenarios {
     stderr: "relnotes: fragments/rows.md:5: this fence isn't closed\n",
   }
 }
+
+test "check finds a placeholder in a fix that's in no feature" with scenarios {
+  fragment = "fixes: #12\nreleases: 1.1\nstep: Run `\{new-name}` again.\n"
+  expect run_with([("rows", fragment)], "check p") == CommandResult {
+    exit_code: 1,
+    stderr: "relnotes: fragments/rows.md: it has a placeholder, so rows needs an \"in:\" line\n",
+  }
+}
