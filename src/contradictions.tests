@@ -1,6 +1,7 @@
 // Fragments are refused just if they contradict each other. A sound draft grows by one drawn change
 // at a time, so each contradiction is tried with no other to hide it.
 import random
+import ./documents
 import ./drafts { Draft }
 import ./history { History }
 import ./problems { Invalid }
@@ -71,4 +72,36 @@ test "the drafts reach every kind of contradiction" {
     "never had the feature",
   ]
   expect reasons.filter(reason => not messages.any(message => message.contains(reason))) == []
+}
+
+// Undos that are unreleased can go round in a circle.
+fn leads_to_bare_fix(draft: Draft, id: Int) -> Bool {
+  var at = id
+  for _ in draft.notes {
+    if draft.notes[at].act is :undoes(target) { at = target }
+  }
+
+  draft.notes[at].act is :fixes(_, none)
+}
+
+test "a placeholder is filled in, or refused just if it leads to no feature" (seed: u64) {
+  var rng = random.new(seed)
+  var draft = Draft.new(edit rng)
+  for _ in 0..150 {
+    next = draft.extended(edit rng)
+    if next.faults().is_empty() { draft = next }
+  }
+
+  wordings: List<Text> = [`step: {old-name}`, `step: {new-name}`, "\n\{old-name}", "\n\{new-name}"]
+  for chosen in 0..draft.notes.size {
+    wording = wordings[rng.below(wordings.size)]
+    history = draft.history(id => if id == chosen { wording } else { "" }) catch Invalid(invalid) {
+      expect leads_to_bare_fix(draft, chosen)
+      expect invalid.problems.map(problem => copy problem.file) == ["fragments/{chosen}.md"]
+      continue
+    }
+
+    expect not leads_to_bare_fix(draft, chosen)
+    expect not documents.all_notes(history).changelog.contains("-name}")
+  }
 }
