@@ -102,7 +102,8 @@ In a step or a description, `{old-name}` and `{new-name}` stand for what the fea
 the reader's starting and target versions. Use them in a rename's steps, so that a chain's steps
 fold into one. But if any rename in the reader's chain has a step that spells out both of that
 rename's names, the placeholders in each rename's steps stand for its own two names. The entry is
-still one rename. The rest of your text is printed as you wrote it.
+still one rename. A placeholder is a mistake in a fix with no `in:`, or in an undo that leads back to
+one. The rest of your text is printed as you wrote it.
 
 Steps are in the order in which they arose. But if a name passes from one feature to another, a step
 that uses it for the second waits, with that feature's later steps, for those that use it for the

@@ -141,6 +141,7 @@ fn develop(seed: u64) -> World {
 }
 
 const placeholders = `{old-name}/{new-name}`
+const no_names = "-/-"  // A fix with no "in:" can't have placeholders, and nor can its undos.
 
 fn World.history(self) -> History {
   var tree = "", headers = @edits.map(change => "{change.header}\nreleases:")
@@ -149,9 +150,12 @@ fn World.history(self) -> History {
     for id in product.own { headers[id] += " v{release}" }
   }
 
-  files = List.filled_by(headers.size, id => SourceFile {
-    name: "{id}.md",
-    text: "{headers[id]}\nstep: step {id} {placeholders}\n\nabout {id} {placeholders}",
+  files = List.filled_by(headers.size, id => {
+    names = if @feature_of(id) is none { no_names } else { placeholders }
+    SourceFile {
+      name: "{id}.md",
+      text: "{headers[id]}\nstep: step {id} {names}\n\nabout {id} {names}",
+    }
   })
 
   History.new(project.parse(tree, files))
@@ -166,7 +170,7 @@ fn World.feature_of(self, id: Int) -> Slot? {
 
 // What an edit's placeholders should become.
 fn World.names(self, id: Int, start: Product, target: Product) -> Text {
-  slot = @feature_of(id) else return placeholders
+  slot = @feature_of(id) else return no_names
   match (start.slots.get(slot), target.slots.get(slot)) {
     (some(was), some(now)) => "n{was}/n{now}"
     (some(only), none) | (none, some(only)) => "n{only}/n{only}"

@@ -308,9 +308,15 @@ fn are_round_trips(changes: Set<Int>, draft: Draft, product: Product) -> Bool {
 test "however steps are worded, every guide has the same ones, but for detours" (seed: u64) {
   var rng = random.new(seed)
   draft = sound_draft(edit rng)
-  wordings = [`{old-name} {new-name}`, `{old-name}`, `{new-name}`, "n0 n1 n2 n3", "n0 n1 n2 n3"]
+  all_names = "n0 n1 n2 n3"
+  wordings = [`{old-name} {new-name}`, `{old-name}`, `{new-name}`, all_names, all_names]
   plain = draft.history(id => "step: <{id}>")
-  named = draft.history(id => "step: <{id}> {wordings[rng.below(wordings.size)]}")
+  named = draft.history(id => {
+    has_feature = draft.notes[id].releases.first() is some(release)
+      and step_for(draft, id, draft.product(release)) is not none
+    "step: <{id}> {if has_feature { wordings[rng.below(wordings.size)] } else { all_names }}"
+  })
+
   for to in 0..draft.parents.size {
     for from in 0..draft.parents.size {
       expected = documents.upgrade_guide(plain, from, to)

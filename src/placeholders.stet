@@ -6,7 +6,9 @@ pub const new_mark = `{new-name}`
 
 pub data Names { old_name: Text, new_name: Text }
 
-// Text that's about no feature has no names, and is left as it is.
+pub fn has_any(text: Str) -> Bool { text.contains(old_mark) or text.contains(new_mark) }
+
+// Text that's about no feature has no names, and `project.parse` lets it have no placeholders.
 pub fn fill(text: Str, names: Names?) -> Text {
   Names { old_name, new_name } = names else return text
   text.split_text(old_mark).map(part => part.replace(new_mark, new_name)).join(old_name)

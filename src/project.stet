@@ -1,5 +1,6 @@
 // The maintainers' files, read and checked against each other's names.
 import ./fragments { Fragment }
+import ./placeholders
 import ./problems { Invalid, Problem }
 import ./releases { ReleaseId, Releases }
 
@@ -49,6 +50,7 @@ pub fn parse(releases_text: Str, files: [SourceFile]) -> Project {
   var problems = List<Problem>()
   listed = list_by_release(tree, parsed, edit problems)
   undo_targets = find_undo_targets(parsed, edit problems)
+  problems += stray_placeholders(parsed, undo_targets)
   if not problems.is_empty() { fail Invalid { problems } }
 
   Project { releases: tree, fragments: parsed, listed, undo_targets }
@@ -148,4 +150,29 @@ fn find_undo_targets(
   }
 
   targets
+}
+
+// A fix with no "in:" has no feature to fill a placeholder from, and nor do the undos that lead
+// back to it. Working outward from the fixes never meets a circle of undos.
+fn stray_placeholders(
+  parsed: [Fragment],
+  undo_targets: Map<FragmentId, FragmentId>,
+) -> List<Problem> {
+  undos = undo_targets.keys().group_by(undo => undo_targets[undo])
+  var problems = List<Problem>()
+  for id, fix in parsed {
+    if fix.change is not :fixes(_) or fix.scope is not none { continue }
+
+    var pending: List<FragmentId> = [id]
+    while pending.pop() is some(next) {
+      if undos.get(next) is some(later) { pending.extend(later) }
+      fragment = parsed[next]
+      if fragment.steps.any(step => placeholders.has_any(step))
+          or placeholders.has_any(fragment.description) {
+        problems.push(fragment.problem("it has a placeholder, so {fix.name} needs an \"in:\" line"))
+      }
+    }
+  }
+
+  problems
 }
