@@ -2,27 +2,15 @@
 
 ## Open questions
 - May a guide give the steps of a rename that was made and undone between my two versions? Here it
-  doesn't, as rule 3 says, so rules 10 and 11 can fail in one case beyond the three limits. x is
-  renamed to t, another feature's spelled-out steps pass through x, the rename is undone, and x is
-  renamed again by a spelled-out step. I may be told "y to x" while I still have x. Going back by a
-  `renames:` fragment, and not by an undo, avoids it.
-- Which gives way when a name passes between features? Steps use only the reader's two names
-  (rule 4), so in strict order (rule 6) they could say "Change x to z" and then "Change z to w",
-  which merges two features. Here rule 10 wins, as the safer one, in just two ways. A step waits
-  until its name is free. And in a trade of names, one feature's steps go through a spare name,
-  though it's still listed as one rename. The other choice is to refuse such histories.
-- Does a tab at the start of a description count as "four spaces or more"? Here it does, since
-  trimming it would break rule 8. The tab is printed as written, after the bullet's two spaces, so a
-  Markdown viewer may count it as too narrow for code. A fence or four spaces avoids that. The
-  other choice is to turn that tab into spaces, which changes the code.
+  doesn't, by rule 3, so rules 10 and 11 can fail beyond README.md's three limits. Say x is renamed
+  to t, y goes through x to z, the first rename is undone, and x is renamed to y. If both chains
+  spell out their names, I'm told "y to x" while I still have x. Going back by a `renames:`
+  fragment, and not by an undo, avoids it.
+- Should a step that spells out only one of its names unfold its chain too? Here it doesn't, as the
+  ticket says, though that can break rule 11. "Change {old-name} to y", and then a step with both
+  placeholders, gives "x to y" and "x to z".
 - Does a rename's step "give" a name that it doesn't print? Here it doesn't, so a step such as
   "Update your scripts" gets no "Stop using" before it, and only the entries show the clash.
-- Who needs the steps of an undo that brings a change back? Here it's everyone who gains the change,
-  even if they never saw it undone, and nobody who has it in both versions. The other choice is just
-  those who saw it undone, as for its description.
-- Should `check` be stricter or looser about text? It accepts a placeholder in a fix with no `in:`,
-  which is printed unfilled, a description's unclosed fence, and HTML in a BUG, which a viewer may
-  hide. It refuses a line such as `step: 5` in a description's fenced block, unless it's indented.
 
 ## Rules that must always hold
 1. A guide never announces a fix that my version already had.
@@ -30,13 +18,19 @@
 3. Something that was added and removed between my version and the target isn't mentioned.
 4. Successive renames appear as one, from the name that I know to the name that I'll get.
 5. No real change is left out: my features, changed as the guide says, are the target's features.
-6. The steps that I must take come first, in the order in which they arose.
+6. The steps that I must take come first, in the order in which they arose, except that:
+   - the "Stop using" steps come before the rest;
+   - a step waits, with its feature's later ones, until the names that it uses are free;
+   - in a trade of names, one feature first moves to a spare name;
+   - a chain's steps follow its names from old to new, whatever order an undo left its renames in;
+   - within a release, a fix's steps wait for those that add its feature.
 7. Fragments that contradict each other are refused, and never turned into a wrong guide.
 8. Code that I write in a step or a description keeps its lines and their relative indentation, in
    every document.
 9. No part of a step's fenced block is ever printed as a description.
 10. If I take an upgrade's steps in order, a name that passes from one feature to another is never
-    used for the second before the steps for the first are done with it.
+    used for the second before the steps for the first are done with it. This wins over rules 4
+    and 6: steps may wait or go through a spare name, though the entry is still one rename.
 11. Within README.md's limits, an upgrade's renaming steps take me from my names to the target's,
     with or without placeholders.
 12. A matching backport gets the same undo steps as its original.
@@ -58,12 +52,18 @@
   In a description's fenced block, such a line is code.
 - A step's later lines keep their trailing whitespace. Its first line is trimmed, like any field.
 - A fence may open right after `step:`. A closing fence may have any spaces and tabs around it, and
-  needs at least one before it.
+  in a step it needs at least one before it.
+- A leading tab starts code. It's printed as written, after the bullet's two spaces, though a viewer
+  may count that as too narrow for code.
+- A BUG is Markdown, and is printed as written, even if it has HTML that a viewer hides.
+- A fragment's text is checked even while it's unreleased.
 - A version has one fix for a bug at a time. A follow-up fix needs its own BUG, so that losing it
   is noticed.
 - Listing a release that inherits a change does nothing. If the change was undone before that
   release, it lands again, and if a removal or a rename reversed it, that's a mistake.
 - It's a mistake to undo a change that's already undone, or to bring back one that's already back.
+- The steps of an undo that brings a change back go to everyone who gains the change, even if they
+  never saw it undone, and to nobody who has it in both versions.
 - A rename or a removal that's made again has to find the same feature under its name.
 - A rename can only be undone while the feature has the name that it gave.
 - A feature that's brought back has the name that it last had. Undoing its removal doesn't repeat
@@ -73,9 +73,9 @@
   another feature a name that it still has.
 - A chain of several renames has no description.
 - A rename's step is given once if it has both placeholders, or if it and its fragment spell out both
-  of the reader's names. Other steps are given again, unless all match those of the rename before.
+  of the reader's names. In a spelled-out chain, that's once for each rename. Other steps are given
+  again, unless all match those of the rename before.
 - The undo of a rename counts as a rename in the other direction.
-- A chain's steps follow its names from old to new, even if an undo left its renames in another order.
 - If the target fixes a bug by another fragment than the start did, its steps are given unless
   they print the same, whitespace included. Even then they're given if the start's fix, or its
   original, was undone by a fragment with steps. The fix itself isn't announced.
@@ -92,7 +92,8 @@
   placeholder, or be spelled out, with no letter or digit touching it. Other words aren't searched
   for names.
 - A trade's spare name is the one that its rename gave, with `_tmp` added until it's unused. If no
-  rename in the trade has both placeholders in its steps, each name is used in the order they arose.
+  chain in the trade folds and has both placeholders in a rename's steps, each name is used in the
+  order that the steps arose.
 - File names are ordered as text, so `10.md` comes before `9.md`.
 - If the undo of one fix and the bug's next fix have the same steps, they're given once.
 - `build` writes nothing if any of its files would be in fragments/, even through a link.

@@ -102,8 +102,8 @@ In a step or a description, `{old-name}` and `{new-name}` stand for what the fea
 the reader's starting and target versions. Use them in a rename's steps, so that a chain's steps
 fold into one. But if any rename in the reader's chain has a step that spells out both of that
 rename's names, the placeholders in each rename's steps stand for its own two names. The entry is
-still one rename. A placeholder is a mistake in a fix with no `in:`, or in an undo that leads back to
-one. The rest of your text is printed as you wrote it.
+still one rename. A placeholder is a mistake in a fix with no `in:`, or in an undo that leads back
+to one. The rest of your text is printed as you wrote it.
 
 Steps are in the order in which they arose. But if a name passes from one feature to another, a step
 that uses it for the second waits, with that feature's later steps, for those that use it for the
@@ -123,6 +123,19 @@ Within a release, fragments apply in the order of their file names, and one that
 waits for the others. Where the order matters, as when one release undoes both a rename and the
 feature itself, number the files. Whatever their names, a fix's steps wait for that release's steps
 that add, or bring back, the feature that it's `in:`.
+
+## Limits
+
+`check` accepts these, though their steps can lead a reader astray. NOTES.md asks about some others.
+
+- **A backport whose steps match no original.** If the main line undoes its fix and fixes the bug
+  another way, the reader misses the undo's steps. If it keeps no fix, they get the steps of every
+  undo. To avoid that, list both branches in one fragment, or give the backport the same steps.
+- **A rename that's backported by its own fragment.** The reader can be asked for that rename's
+  steps again. To avoid that, list both branches in one fragment.
+- **A spelled-out name in between that another feature has in both versions.** If `t` is renamed and
+  comes back, it has no steps, so "`x` to `t`" and "`t` to `z`" hit it. To avoid that, use
+  placeholders in all of the chain's steps, or pass through a name that no other feature has.
 
 ## What's proved, and what's tested
 
@@ -162,13 +175,14 @@ fix's warning, is in the text of a guide and of `notes DIR VERSION`.
 - that the changelog and `build`'s notes give each release the right two versions;
 - that a command passes on the versions that it was given, and what the titles say;
 - choosing and ordering the steps, choosing the descriptions, and filling in the placeholders;
+- finding a backport's original, and the names that a reader has to stop using;
 - keeping code as it was written, from the file to the document, and not crashing.
 
 | Tests | What they do |
 |-|-|
 | src/documents.tests | Compare every document's bullets and steps with a model, on random branching histories. |
-| src/contradictions.tests | Draw fragments that may contradict each other, and compare the refusal, or what each release has, with a model. |
-| src/following.tests | Take a random upgrade's steps in order, while names pass between features. They leave out moves across branches or backward, where they only check that no step is lost, and the spelled-out names that NOTES.md asks about. |
+| src/contradictions.tests | Draw fragments that may contradict each other, and compare the refusal, or what each release has, with a model. Each placeholder has to be filled in or refused. |
+| src/following.tests | Take a random upgrade's steps in order, while names pass between features, with and without placeholders. They leave out the limits above, and the cases that NOTES.md asks about. Across branches or backward, they only check that no step is lost, and that the right names are stopped. |
 | src/backports.tests | Compare a backport's guide with its original's, while a bug is fixed and unfixed at random. |
 | src/passing.tests | Look for any step or description of work that came and went, in random upgrades. |
 | src/pasting.tests | Look for random blocks of code in every kind of document. |
