@@ -1,16 +1,7 @@
 # Notes
 
 ## Open questions
-- May a guide give the steps of a rename that was made and undone between my two versions? Here it
-  doesn't, by rule 3, so rules 10 and 11 can fail beyond README.md's three limits. Say x is renamed
-  to t, y goes through x to z, the first rename is undone, and x is renamed to y. If both chains
-  spell out their names, I'm told "y to x" while I still have x. Going back by a `renames:`
-  fragment, and not by an undo, avoids it.
-- Should a step that spells out only one of its names unfold its chain too? Here it doesn't, as the
-  ticket says, though that can break rule 11. "Change {old-name} to y", and then a step with both
-  placeholders, gives "x to y" and "x to z".
-- Does a rename's step "give" a name that it doesn't print? Here it doesn't, so a step such as
-  "Update your scripts" gets no "Stop using" before it, and only the entries show the clash.
+None.
 
 ## Rules that must always hold
 1. A guide never announces a fix that my version already had.
@@ -30,10 +21,16 @@
 9. No part of a step's fenced block is ever printed as a description.
 10. If I take an upgrade's steps in order, a name that passes from one feature to another is never
     used for the second before the steps for the first are done with it. This wins over rules 4
-    and 6: steps may wait or go through a spare name, though the entry is still one rename.
+    and 6: steps may wait or go through a spare name, though the entry is still one rename. Rule 3
+    wins over it where a rename was made and undone, which is one of README.md's limits.
 11. Within README.md's limits, an upgrade's renaming steps take me from my names to the target's,
     with or without placeholders.
 12. A matching backport gets the same undo steps as its original.
+13. What I read in a draft is exactly what I get once I cut it. A draft never writes.
+14. A cut never changes an earlier release's notes, or a guide between earlier releases.
+15. If a cut is interrupted or a write fails, none of my text is lost, and no command ever shows
+    half a release. Unless the cut had finished, running the same command again finishes it, with
+    the same files as an unbroken cut.
 
 ## Other rules
 - A lost fix is always called out, even if neither version has the feature that it mended.
@@ -71,6 +68,11 @@
 - A rename's steps are left out if the feature is new to the reader, is removed, or returns to the
   earlier name. But a spelled-out chain keeps its round trips where they stop any step from giving
   another feature a name that it still has.
+- A rename that was made and undone between my two versions came and went, so a guide has none of
+  its steps, even if they made room for another feature.
+- A step that spells out only one of its rename's names doesn't unfold its chain.
+- A rename's step gives a name only if it prints it. One such as "Update your scripts" gets no
+  "Stop using" before it, and only the entries show the clash.
 - A chain of several renames has no description.
 - A rename's step is given once if it has both placeholders, or if it and its fragment spell out both
   of the reader's names. In a spelled-out chain, that's once for each rename. Other steps are given
@@ -98,3 +100,17 @@
 - If the undo of one fix and the bug's next fix have the same steps, they're given once.
 - `build` writes nothing if any of its files would be in fragments/, even through a link.
 - `build` replaces each file whole, and removes none. If it's interrupted, run it again.
+- `--from` can't name the release that's being drafted, since that isn't in releases.txt yet.
+- A NAME is tried as a file's whole name, and then with `.md` added.
+- `draft` and `cut` report a mistake on the command line before one in the fragments. But a mistake
+  in releases.txt comes first, and one in a fragment's text comes before "nothing to take".
+- Only the files as cut have to pass `check`, so a cut may mend a mistake. A released fix whose
+  `in:` meant no one feature before the cut may come to mean one.
+- A cut puts VERSION before any whitespace that ends the `releases:` line. It uses a comma or a
+  space that's already there, so `releases: 1.0,` becomes `releases: 1.0, 2.1`.
+- A fix is left behind even if the new release lacks the feature that it's `in:`. A refused draft or
+  cut gives no warnings.
+- Cuts of one folder take turns. If a file is edited after a cut has read it, the cut doesn't
+  overwrite it, and stops with exit code 3.
+- A cut can't rewrite a fragment that's a symbolic link, and stops with exit code 3.
+- No command follows a link from releases.txt or fragments/ to a place outside DIR.

@@ -126,7 +126,7 @@ that add, or bring back, the feature that it's `in:`.
 
 ## Limits
 
-`check` accepts these, though their steps can lead a reader astray. NOTES.md asks about some others.
+`check` accepts these, though their steps can lead a reader astray.
 
 - **A backport whose steps match no original.** If the main line undoes its fix and fixes the bug
   another way, the reader misses the undo's steps. If it keeps no fix, they get the steps of every
@@ -136,6 +136,13 @@ that add, or bring back, the feature that it's `in:`.
 - **A spelled-out name in between that another feature has in both versions.** If `t` is renamed and
   comes back, it has no steps, so "`x` to `t`" and "`t` to `z`" hit it. To avoid that, use
   placeholders in all of the chain's steps, or pass through a name that no other feature has.
+- **A rename that makes room for another feature, and is then undone.** Say `x` is renamed to `t`,
+  `y` goes through `x` to `z`, the first rename is undone, and `x` is renamed to `y`. The undone
+  rename has no steps. So if both chains spell out their names, the reader is told "`y` to `x`"
+  while they still have `x`. To avoid that, go back by a `renames:` fragment, and not by an undo.
+- **A rename's step that spells out only one of its names.** It doesn't unfold its chain, so
+  "Change `{old-name}` to `y`", and then a step with both placeholders, gives "`x` to `y`" and "`x`
+  to `z`". To avoid that, use both placeholders in the step, or spell out both names.
 
 ## What's proved, and what's tested
 
@@ -182,7 +189,7 @@ fix's warning, is in the text of a guide and of `notes DIR VERSION`.
 |-|-|
 | src/documents.tests | Compare every document's bullets and steps with a model, on random branching histories. |
 | src/contradictions.tests | Draw fragments that may contradict each other, and compare the refusal, or what each release has, with a model. Each placeholder has to be filled in or refused. |
-| src/following.tests | Take a random upgrade's steps in order, while names pass between features, with and without placeholders. They leave out the limits above, and the cases that NOTES.md asks about. Across branches or backward, they only check that no step is lost, and that the right names are stopped. |
+| src/following.tests | Take a random upgrade's steps in order, while names pass between features, with and without placeholders. They leave out the limits above. Across branches or backward, they only check that no step is lost, and that the right names are stopped. |
 | src/backports.tests | Compare a backport's guide with its original's, while a bug is fixed and unfixed at random. |
 | src/passing.tests | Look for any step or description of work that came and went, in random upgrades. |
 | src/pasting.tests | Look for random blocks of code in every kind of document. |
