@@ -2,6 +2,7 @@
 import unicode
 import ./blocks { Fence }
 import ./problems { Problem }
+import ./text_file
 
 pub const folder = "fragments"
 const extension = ".md"
@@ -61,7 +62,7 @@ pub fn parse(file_name: Str, text: Str) -> Fragment {
   name = file_name.strip_suffix(extension)
     else fail Problem { file, message: "a fragment's name has to end in {extension}" }
 
-  lines = text.lines()
+  lines = text_file.lines(text)
   var header = Header {}, header_size = 0
   var description_block: OpenBlock? = none
   for index, line in lines {
@@ -104,6 +105,27 @@ pub fn parse(file_name: Str, text: Str) -> Fragment {
   steps = header.steps.map(step => step.text())
   description = parse_description(lines[header_size..])
   Fragment { name, change, releases, scope: header.scope, steps, description }
+}
+
+// Adds a release at the end of the "releases:" field, in a text that `parse` accepts.
+pub fn with_release(text: Str, release: Str) -> Text {
+  // A step's code is indented and a description comes later, so neither is taken for the field.
+  index = text_file.lines(text).find_where(line => parse_field(line) is some((:releases, _)))
+    else panic("a fragment has a \"releases:\" line")
+  raw_lines = text.split('\n').list()
+  (field, padding) = unicode.split_suffix_where(raw_lines[index], c => c.is_space())
+  end = raw_lines[..index].sum(line => line.size + 1) + field.size
+
+  var edited = copy text
+  if not field.ends_with("releases:") and not field.ends_with(",") {
+    edited.insert(end, ", {release}")
+  } else if padding.starts_with(" ") {
+    edited.insert(end + 1, release)
+  } else {
+    edited.insert(end, " {release}")
+  }
+
+  edited
 }
 
 fn Step.text(self) -> Text { ([@first_line] + blocks.outdent(@later_lines)).join("\n") }

@@ -88,3 +88,33 @@ test "a fence starts the description if it's unindented, or a step isn't the las
   fragment = parse("a.md", "adds: x\n{fields}\n\n{block}")
   expect fragment.steps == ["Do."] and fragment.description == block
 }
+
+test "a release goes at the end of the field, and every other byte stays" {
+  (field, edited) = each(
+    ("releases:", "releases: 2.1"),
+    ("releases: ", "releases: 2.1"),
+    ("releases:  ", "releases: 2.1 "),
+    ("releases:\t", "releases: 2.1\t"),
+    ("releases: 1.0.1", "releases: 1.0.1, 2.1"),
+    ("releases:1 2 ", "releases:1 2, 2.1 "),
+    ("releases: 1\u{a0}", "releases: 1, 2.1\u{a0}"),
+    ("releases: 1,", "releases: 1, 2.1"),
+    ("releases: 1, ", "releases: 1, 2.1"),
+  )
+  (before, after) = each(
+    ("", "\nadds: x\n"),
+    ("\u{feff}", "\r\nadds: x\r\n"),
+    ("\u{feff}adds: é\r\n", ""),
+    ("adds: x\nstep: releases:\r\n  ```\n  releases:\n\n  ```\n", "\r\n\n```\nreleases:\n```\n"),
+  )
+  expect with_release(before + field + after, "2.1") == before + edited + after
+}
+
+test "adding a release changes nothing else that's read from a fragment" (pieces: List<u8>) {
+  choices: List<Text> = [" ", ",", "\t", "\u{a0}", "\u{2028}", "1", "é", ":", "releases:", "\r\n"]
+  value = pieces.first_items(6).map(piece => copy choices[Int(piece) % choices.size]).join("")
+  text = "adds: x\nreleases:{value}"
+  fragment = parse("a.md", text) catch _ { return }
+  expect parse("a.md", with_release(text, "2.1"))
+    == Fragment { ..fragment, releases: fragment.releases + ["2.1"] }
+}

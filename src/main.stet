@@ -27,14 +27,11 @@ Build is cli.Cli { out as "--out OUT", guides as "--guide FROM TO" }
 // A command line that can be read, but asks for something impossible.
 type BadRequest { message: Text }
 
-// Some editors begin a file with a byte-order mark.
-fn read_text(path: Path) -> Text { io.read_text(path).trim_prefix("\u{feff}") }
-
 fn load(dir: Path) -> History {
-  releases_text = read_text("{dir}/{releases.file}")
+  releases_text = io.read_text("{dir}/{releases.file}")
   folder: Path = "{dir}/{fragments.folder}"
   names = io.list_names(folder).filter(name => not name.starts_with("."))
-  files = names.map(name => SourceFile { name, text: read_text("{folder}/{name}") })
+  files = names.map(name => SourceFile { name, text: io.read_text("{folder}/{name}") })
   History.new(project.parse(releases_text, files))
 }
 

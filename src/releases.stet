@@ -1,6 +1,7 @@
 // Which release follows which. The file has a line for each: "1.0" for the first, and then lines
 // such as "1.1 follows 1.0". Where two releases follow the same one, the history branches.
 import ./problems { Invalid, Problem }
+import ./text_file
 
 pub const file = "releases.txt"
 
@@ -19,7 +20,7 @@ type BadLine { message: Text }
 
 pub fn parse(text: Str) -> Releases {
   var releases = Releases {}
-  for index, line in text.lines() {
+  for index, line in text_file.lines(text) {
     words = line.cut('#').0.words().list()
     if words.is_empty() { continue }
 
