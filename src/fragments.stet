@@ -5,7 +5,7 @@ import ./problems { Problem }
 import ./text_file
 
 pub const folder = "fragments"
-const extension = ".md"
+pub const extension = ".md"
 
 pub type Change =
   | adds(name: Text)

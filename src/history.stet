@@ -1,5 +1,5 @@
 // A project whose fragments are known to fit together in every release.
-import ./project { FragmentId, Project }
+import ./project { FragmentId, Project, Sources }
 import ./releases { ReleaseId }
 import ./replay { State }
 import ./scopes { Scopes, Search }
@@ -11,6 +11,10 @@ pub fn History.new(take project: Project) -> History {
   replay_all(project, (release, _, after) => search.look_in(project, release, after.version))
   found = search.finish(project)
   History { project, scopes: found }
+}
+
+pub fn History.of(sources: Sources) -> History {
+  History.new(project.parse(sources.releases_text, sources.files))
 }
 
 pub fn History.state_at(self, release: ReleaseId) -> State {

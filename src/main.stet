@@ -2,11 +2,12 @@
 import cli
 import io
 import system
+import ./cutting { Request }
 import ./documents
 import ./fragments
 import ./history { History }
-import ./problems { Invalid }
-import ./project { SourceFile }
+import ./problems { BadRequest, Invalid }
+import ./project { SourceFile, Sources }
 import ./releases { ReleaseId }
 
 // Builds release notes and upgrade guides from DIR/releases.txt and DIR/fragments/*.md.
@@ -15,29 +16,39 @@ type Command =
   | guide(dir: cli.File, from: Text, to: Text)  // print the guide between two versions
   | build(dir: cli.File, Build)                 // write all the notes, and any guides, to a folder
   | check(dir: cli.File)                        // look for mistakes in the files
+  | draft(dir: cli.File, version: Text, Draft)  // print the notes that a new release would have
 
 data Build {
   out: cli.File,               // the folder to write to
   guides: List<(Text, Text)>,  // a guide to write as well
 }
 
+data Draft {
+  follows: Text,     // the release before it
+  also: List<Text>,  // a fragment to take besides the waiting ones
+  only: List<Text>,  // a fragment to take instead of them
+  from: Text?,       // print the guide from this version, and not the notes
+}
+
 Command is cli.Cli
 Build is cli.Cli { out as "--out OUT", guides as "--guide FROM TO" }
 
-// A command line that can be read, but asks for something impossible.
-type BadRequest { message: Text }
+Draft is cli.Cli {
+  follows as "--follows PARENT", also as "--also NAME", only as "--only NAME", from as "--from FROM"
+}
 
-fn load(dir: Path) -> History {
+fn read_sources(dir: Path) -> Sources {
   releases_text = io.read_text("{dir}/{releases.file}")
   folder: Path = "{dir}/{fragments.folder}"
   names = io.list_names(folder).filter(name => not name.starts_with("."))
   files = names.map(name => SourceFile { name, text: io.read_text("{folder}/{name}") })
-  History.new(project.parse(releases_text, files))
+  Sources { releases_text, files }
 }
 
+fn load(dir: Path) -> History { History.of(read_sources(dir)) }
+
 fn find_release(history: History, name: Str) -> ReleaseId {
-  history.project.releases.find(name)
-    else fail BadRequest { message: "{name} isn't in {releases.file}" }
+  history.project.releases.find_requested(name)
 }
 
 fn notes(history: History, version: Text?) -> Text {
@@ -92,6 +103,13 @@ fn check(dir: Path) {
   print("No mistakes in {release_count} and {fragment_count}.\n")
 }
 
+fn draft(dir: Path, version: Str, options: Draft) {
+  Draft { follows, also, only, from } = options
+  planned = cutting.plan(read_sources(dir), Request { version, parent: follows, also, only, from })
+  history = planned.history
+  print(if from is some(start) { guide(history, start, version) } else { notes(history, version) })
+}
+
 fn print(text: Str) { io.with_stdout(add => add(text)) }
 
 fn report(exit_code: u8, message: Str) -> u8 {
@@ -104,6 +122,7 @@ fn run(command: Command) {
     :guide(dir, from, to) => print(guide(load(dir.path()), from, to))
     :build(dir, options) => build(dir.path(), options.out.path(), options.guides)
     :check(dir) => check(dir.path())
+    :draft(dir, version, options) => draft(dir.path(), version, options)
   }
 }
 

@@ -1,5 +1,7 @@
 // These tests run the real main on a simulated machine.
-import server/scenarios { CommandResult, check_concurrent, read_file, run_command, write_file }
+import server/scenarios {
+  CommandResult, check_concurrent, main_host, read_file, run_command, write_file,
+}
 
 const files: [(Str, [u8])] = [
   ("p/releases.txt", "\u{feff}1.0\n1.0.1 follows 1.0\n2.0 follows 1.0\n"),
@@ -521,4 +523,158 @@ test "check finds a placeholder in a fix that's in no feature" with scenarios {
     exit_code: 1,
     stderr: "relnotes: fragments/rows.md: it has a placeholder, so rows needs an \"in:\" line\n",
   }
+}
+
+// Two fragments are waiting, and only the maintenance branch has the fix for #31.
+const waiting: [(Str, [u8])] = [
+  ("p/releases.txt", "1.0\n2.0 follows 1.0\n1.0.1 follows 1.0  # Maintenance\n"),
+  ("p/fragments/dump.md", "adds: dump\nreleases: 1.0\n"),
+  ("p/fragments/leap.md", "fixes: #31\nreleases: 1.0.1\n\nFebruary 29 can be opened.\n"),
+  (
+    "p/fragments/rename1.md",
+    "renames: dump -> save\nreleases: 2.0\nstep: Change `\{old-name}` to `\{new-name}`.\n",
+  ),
+  (
+    "p/fragments/rename2.md",
+    "renames: save -> export\nreleases:\nstep: Change `\{old-name}` to `\{new-name}`.\n",
+  ),
+  (
+    "p/fragments/rows.md",
+    "fixes: #12\nin: export\nreleases:\n\n`\{new-name}` keeps the last row.\n",
+  ),
+]
+
+fn with_waiting(scene: fn()) { scenarios.run(main, autostart: false, files: waiting, scene) }
+
+// Every file in the project, hidden ones included, with its text.
+fn project_files() -> Map<Text, Text> {
+  var found = Map<Text, Text>()
+  main_host().edit_disk(disk => {
+    for path, contents in disk.files {
+      if path.starts_with("p/") { found[path] = contents.utf8_lossy() }
+    }
+  })
+
+  found
+}
+
+// Runs a command that mustn't change any file.
+fn run_unchanging(command: Str) -> CommandResult {
+  before = project_files()
+  outcome = run_command(command)
+  expect not before.is_empty() and project_files() == before
+  outcome
+}
+
+fn refusal(exit_code: Int, message: Str) -> CommandResult {
+  CommandResult { exit_code, stderr: "relnotes: {message}\n" }
+}
+
+test "draft prints the notes of the waiting fragments" with scenarios {
+  stdout = """
+    # 2.1
+
+    Follows 2.0.
+
+    ## Steps that you must take
+
+    1. Change `save` to `export`.
+
+    ## Renamed
+
+    - `save` is now `export`
+
+    ## Fixed
+
+    - **#12**: `export` keeps the last row.
+
+    """
+  with_waiting(() => {
+    expect run_unchanging("draft p 2.1 --follows 2.0") == CommandResult { stdout }
+  })
+}
+
+test "draft prints a guide to the new release" with scenarios {
+  stdout = """
+    # Moving from 1.0.1 to 2.1
+
+    These versions are on different branches, which parted after 1.0.
+
+    ## Steps that you must take
+
+    1. Change `dump` to `export`.
+
+    ## Warning: fixes that you lose
+
+    - **#31**: February 29 can be opened.
+      It came in 1.0.1, and never reached the version that you're moving to.
+
+    ## Renamed
+
+    - `dump` is now `export`
+
+    ## Fixed
+
+    - **#12**: `export` keeps the last row.
+
+    """
+  with_waiting(() => {
+    expect run_unchanging("draft p 2.1 --follows 2.0 --from 1.0.1") == CommandResult { stdout }
+  })
+}
+
+test "a fragment is named with or without .md, and any number of times" with scenarios {
+  with_waiting(() => {
+    write_file("p/fragments/readme.md.md", "fixes: #5\nreleases:\n")
+    names = each("leap --only readme.md", "leap.md --only leap --only readme.md.md")
+    expect run_unchanging("draft p 2.1 --follows 2.0 --only {names}").stdout
+      == "# 2.1\n\nFollows 2.0.\n\n## Fixed\n\n- **#31**: February 29 can be opened.\n- **#5**\n"
+  })
+}
+
+test "a request that's impossible is refused, ahead of a mistake in a fragment" with scenarios {
+  with_waiting(() => {
+    if each(false, true) { write_file("p/fragments/bad.md", "adds:\n") }
+    requests: [(Str, Str)] = [
+      ("2.0 --follows 1.0", "2.0 is already in releases.txt"),
+      ("2#1 --follows 2.0", "a release's name is a letter or digit, and then those or . - _ +"),
+      ("2.1 --follows 3.0", "3.0 isn't in releases.txt"),
+      ("2.1 --follows 2.1", "2.1 isn't in releases.txt"),
+      ("2.1 --follows 2.0 --also nope", "there's no fragment called nope"),
+      ("2.1 --follows 2.0 --only ../releases.txt", "there's no fragment called ../releases.txt"),
+      ("2.1 --follows 2.0 --also leap --only rows", "--also can't be used with --only"),
+    ]
+    for (arguments, message) in requests {
+      expect run_unchanging("draft p {arguments}") == refusal(2, message)
+    }
+
+    for from in ["3.0", "2.1"] {
+      expect run_unchanging("draft p 2.1 --follows 2.0 --from {from}")
+        == refusal(2, "{from} isn't in releases.txt")
+    }
+  })
+}
+
+test "a release needs something to take, which may list it already" with scenarios {
+  with_project(() => {
+    expect run_unchanging("draft p 2.1 --follows 2.0")
+      == refusal(2, "there's nothing for 2.1 to take")
+
+    write_file("p/fragments/pins.md", "adds: pins\nreleases: 2.1\n")
+    expect run_unchanging("draft p 2.1 --follows 2.0").stdout
+      == "# 2.1\n\nFollows 2.0.\n\n## Added\n\n- `pins`\n"
+    expect run_command("check p") == refusal(1, "fragments/pins.md: 2.1 isn't in releases.txt")
+  })
+}
+
+test "a mistake in the files as cut is refused in check's words" with scenarios {
+  (fragment, message) = each(
+    ("removes: nope\nreleases:\n", "a.md: in 2.1, no feature is called `nope`"),
+    ("adds: x\nreleases: 3.0\n", "a.md: 3.0 isn't in releases.txt"),
+    ("releases:\nadds:\n", "a.md:2: \"adds:\" has nothing after it"),
+  )
+  with_waiting(() => {
+    write_file("p/fragments/a.md", fragment)
+    expect run_unchanging("draft p 2.1 --follows 2.0") == refusal(1, "fragments/{message}")
+  })
 }

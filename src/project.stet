@@ -7,6 +7,7 @@ import ./releases { ReleaseId, Releases }
 pub type FragmentId = Size  // A position in `Project.fragments`.
 
 pub data SourceFile { name: Text, text: Text }
+pub data Sources { releases_text: Text, files: List<SourceFile> }
 
 pub type Project {
   pub readonly releases: Releases,
@@ -56,7 +57,7 @@ pub fn parse(releases_text: Str, files: [SourceFile]) -> Project {
   Project { releases: tree, fragments: parsed, listed, undo_targets }
 }
 
-fn parse_fragments(files: [SourceFile]) -> List<Fragment> {
+pub fn parse_fragments(files: [SourceFile]) -> List<Fragment> {
   var parsed = List<Fragment>(), problems = List<Problem>()
   for file in files {
     parsed.push(fragments.parse(file.name, file.text)) catch problem { problems.push(problem) }

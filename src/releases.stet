@@ -1,9 +1,10 @@
 // Which release follows which. The file has a line for each: "1.0" for the first, and then lines
 // such as "1.1 follows 1.0". Where two releases follow the same one, the history branches.
-import ./problems { Invalid, Problem }
+import ./problems { BadRequest, Invalid, Problem }
 import ./text_file
 
 pub const file = "releases.txt"
+pub const name_rule = "a release's name is a letter or digit, and then those or . - _ +"
 
 pub type ReleaseId = Size  // A position in `Releases.all`.
 pub data Release { name: Text, parent: ReleaseId? }
@@ -53,17 +54,14 @@ fn Releases.add_line(edit self, words: [Str]) {
 fn Releases.add(edit self, name: Str, parent: ReleaseId?) {
   require if parent is some(id) { id < @all.size }
 
-  if not is_name(name) {
-    fail BadLine { message: "a release's name is a letter or digit, and then those or . - _ +" }
-  }
-
+  if not is_name(name) { fail BadLine { message: name_rule } }
   if @ids.has(name) { fail BadLine { message: "{name} is listed twice" } }
   @ids[name] = @all.size
   @all.push(Release { name, parent })
 }
 
 // A name has to be safe as the name of a folder, and in a list with commas.
-fn is_name(name: Str) -> Bool {
+pub fn is_name(name: Str) -> Bool {
   first = name.get(0) else return false
   (first.is_letter() or first.is_digit())
     and name.bytes.all(c => c.is_letter() or c.is_digit() or c is '.' | '-' | '_' | '+')
@@ -73,6 +71,11 @@ pub fn Releases.find(self, name: Str) -> ReleaseId? {
   claim every id, release in @all { (result == id) == (release.name == name) }
 
   @ids.get(name)
+}
+
+// Finds a release that the command line names.
+pub fn Releases.find_requested(self, name: Str) -> ReleaseId {
+  @find(name) else fail BadRequest { message: "{name} isn't in {file}" }
 }
 
 pub fn Releases.name(self, id: ReleaseId) -> Str { @all[id].name }

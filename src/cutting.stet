@@ -1,0 +1,63 @@
+// Works out the files as they'll be once a release is cut. A draft is read from those same files.
+import ./fragments
+import ./history { History }
+import ./problems { BadRequest }
+import ./project { FragmentId, SourceFile, Sources }
+import ./releases { Releases }
+import ./text_file
+
+pub data Request {
+  version: Text,
+  parent: Text,
+  also: List<Text> = [],
+  only: List<Text> = [],
+  from: Text? = none,  // Where a guide to the new release starts.
+}
+
+// The files as cut, and what they say.
+pub type Cut { pub readonly sources: Sources, pub readonly history: History }
+
+pub fn plan(before: Sources, request: Request) -> Cut {
+  request.check(releases.parse(before.releases_text))
+  named = Set.of((request.also + request.only).map(name => find_fragment(before.files, name)))
+
+  var after = before, takes_any = false
+  for id, fragment in project.parse_fragments(before.files) {
+    if fragment.releases.has(request.version) {
+      takes_any = true
+    } else if named.has(id) or (request.only.is_empty() and fragment.releases.is_empty()) {
+      takes_any = true
+      after.files[id].text = fragments.with_release(before.files[id].text, request.version)
+    }
+  }
+
+  if not takes_any {
+    fail BadRequest { message: "there's nothing for {request.version} to take" }
+  }
+
+  line = "{request.version} follows {request.parent}"
+  after.releases_text = text_file.with_line(before.releases_text, line)
+  history = History.of(after)
+  Cut { sources: after, history }
+}
+
+fn Request.check(self, tree: Releases) {
+  if not @also.is_empty() and not @only.is_empty() {
+    fail BadRequest { message: "--also can't be used with --only" }
+  }
+
+  if not releases.is_name(@version) { fail BadRequest { message: releases.name_rule } }
+  if tree.find(@version) is not none {
+    fail BadRequest { message: "{@version} is already in {releases.file}" }
+  }
+
+  _ = tree.find_requested(@parent)
+  if @from is some(from) { _ = tree.find_requested(from) }
+}
+
+fn find_fragment(files: [SourceFile], name: Str) -> FragmentId {
+  file_name = "{name}{fragments.extension}"
+  files.find_where(file => file.name == name)
+    else files.find_where(file => file.name == file_name)
+    else fail BadRequest { message: "there's no fragment called {name}" }
+}
