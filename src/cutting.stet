@@ -1,9 +1,10 @@
 // Works out the files as they'll be once a release is cut. A draft is read from those same files.
 import ./fragments
 import ./history { History }
-import ./problems { BadRequest }
+import ./problems { BadRequest, Invalid }
 import ./project { FragmentId, SourceFile, Sources }
-import ./releases { Releases }
+import ./releases { ReleaseId, Releases }
+import ./scopes { Search }
 import ./text_file
 
 pub data Request {
@@ -38,7 +39,24 @@ pub fn plan(before: Sources, request: Request) -> Cut {
   line = "{request.version} follows {request.parent}"
   after.releases_text = text_file.with_line(before.releases_text, line)
   history = History.of(after)
+  release = history.project.releases.find(request.version) else panic("its line was just added")
+  check_scopes_stay(history, release)
   Cut { sources: after, history }
+}
+
+// A fix's feature depends on all of its releases, so a new one could change the notes of the
+// others. The files from before the cut can't be asked, since they needn't pass `check`.
+fn check_scopes_stay(history: History, new_release: ReleaseId) {
+  var earlier = Search.new()
+  history.each_release((release, _, state) => {
+    if release != new_release { earlier.look_in(history.project, release, state.version) }
+  })
+
+  name = history.project.releases.name(new_release)
+  message = "with {name}, \"in:\" would mean another feature than in its earlier releases"
+  problems =
+    earlier.disputed(history.scopes).map(fix => history.project.fragments[fix].problem(message))
+  if not problems.is_empty() { fail Invalid { problems } }
 }
 
 fn Request.check(self, tree: Releases) {

@@ -2,7 +2,7 @@
 // says what each release then has, or which fragments are to blame. It uses none of the real code.
 import random { Rng }
 import ./history { History }
-import ./project { SourceFile }
+import ./project { SourceFile, Sources }
 
 // Names, bugs and fragments are all numbers.
 pub type Act = adds(Int) | renames(Int, Int) | removes(Int) | fixes(Int, scope: Int?) | undoes(Int)
@@ -171,7 +171,9 @@ pub fn Draft.extended(self, edit rng: Rng) -> Draft {
 }
 
 // Gives the draft to the real code. `rest` is what follows each note's two fields.
-pub fn Draft.history(self, rest: fn(Int) -> Text) -> History {
+pub fn Draft.history(self, rest: fn(Int) -> Text) -> History { History.of(@sources(rest)) }
+
+pub fn Draft.sources(self, rest: fn(Int) -> Text) -> Sources {
   var tree = "", files = List<SourceFile>()
   for release, parent in @parents {
     tree += if parent is some(earlier) { "{release} follows {earlier}\n" } else { "{release}\n" }
@@ -191,5 +193,5 @@ pub fn Draft.history(self, rest: fn(Int) -> Text) -> History {
     files.push(SourceFile { name: "{id}.md", text: "{field}\nreleases: {listed}\n{rest(id)}" })
   }
 
-  History.new(project.parse(tree, files))
+  Sources { releases_text: tree, files }
 }

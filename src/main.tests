@@ -678,3 +678,28 @@ test "a mistake in the files as cut is refused in check's words" with scenarios 
     expect run_unchanging("draft p 2.1 --follows 2.0") == refusal(1, "fragments/{message}")
   })
 }
+
+test "a released fix can't come to be in another feature" with scenarios {
+  with_waiting(() => {
+    // In 2.0, `dump` is the past name of `grab`'s feature. On the branch, `dump` is still in use.
+    write_file("p/fragments/grab.md", "adds: grab\nreleases: 1.0\n")
+    write_file("p/fragments/to-dump.md", "renames: grab -> dump\nreleases: 2.0\n")
+    write_file("p/fragments/to-pull.md", "renames: dump -> pull\nreleases: 2.0\n")
+    write_file(
+      "p/fragments/slow.md",
+      "fixes: #7\nin: dump\nreleases: {each("2.0", "2.0, 1.0.2")}\n",
+    )
+    message = "with 1.0.2, \"in:\" would mean another feature than in its earlier releases"
+    expect run_unchanging("draft p 1.0.2 --follows 1.0.1 --only slow")
+      == refusal(1, "fragments/slow.md: {message}")
+  })
+}
+
+test "the new release may be the only one that knows a fix's feature by its name" with scenarios {
+  with_waiting(() => {
+    listed = each("1.0.1", "1.0.1, 2.1")
+    write_file("p/fragments/rows.md", "fixes: #12\nin: export\nreleases: {listed}\n")
+    expect run_command("check p").exit_code == 1
+    expect run_unchanging("draft p 2.1 --follows 2.0 --also rows").stdout.ends_with("- **#12**\n")
+  })
+}

@@ -11,6 +11,10 @@ pub type Scopes = Map<FragmentId, FeatureId>
 // The features that have the name in one of the fix's releases, and those that used to have it.
 type Candidates { present: Set<FeatureId> = Set(), past: Set<FeatureId> = Set() }
 
+fn Candidates.best(self) -> List<FeatureId> {
+  if @present.is_empty() { @past.keys() } else { @present.keys() }
+}
+
 pub type Search { candidates: Map<FragmentId, Candidates> = Map() }
 
 pub fn Search.new() -> Search { Search {} }
@@ -29,8 +33,7 @@ pub fn Search.finish(self, project: Project) -> Scopes {
   var scopes: Scopes = Map(), problems = List<Problem>()
   for fix, found in @candidates {
     fragment = project.fragments[fix]
-    features = if found.present.is_empty() { found.past.keys() } else { found.present.keys() }
-    match features {
+    match found.best() {
       [feature] => scopes[fix] = feature
       [] => problems.push(fragment.problem("\"in:\" names no feature in its releases"))
       else => problems.push(fragment.problem("\"in:\" names different features in its releases"))
@@ -40,6 +43,13 @@ pub fn Search.finish(self, project: Project) -> Scopes {
   problems += misplaced_fixes(project, scopes)
   if not problems.is_empty() { fail Invalid { problems } }
   scopes
+}
+
+// Returns the fixes that mean one feature in the releases looked in, and another in `scopes`.
+pub fn Search.disputed(self, scopes: Scopes) -> List<FragmentId> {
+  @candidates.keys()
+    .sorted()
+    .filter(fix => @candidates[fix].best() is [feature] and scopes[fix] != feature)
 }
 
 // Finds fixes that list a release on a branch that never had their feature.

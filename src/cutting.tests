@@ -1,0 +1,136 @@
+// Random cuts of random histories, compared with the same edits made by hand in a model.
+import random { Rng }
+import ./documents
+import ./drafts { Draft }
+
+type Trial { before: Draft, parent: Int, named: List<Int>, is_only: Bool }
+type Verdict = cut | nothing_to_take | mistake | moved_fix
+
+// A draft has the releases 0 to 6.
+const new_release = 7
+
+fn sound_draft(edit rng: Rng) -> Draft {
+  var draft = Draft.new(edit rng)
+  for _ in 0..150 {
+    next = draft.extended(edit rng)
+    if next.faults().is_empty() { draft = next }
+  }
+
+  draft
+}
+
+// Most of the draft's waiting notes wouldn't fit, so they're often made into new features. A few
+// notes list the new release already.
+fn Trial.new(draft: Draft, edit rng: Rng) -> Trial {
+  var before = draft
+  is_all_released = rng.below(4) == 0
+  for id, edit note in before.notes {
+    if note.releases.is_empty() and (is_all_released or rng.below(8) != 0) {
+      note.act = :adds(100 + id)
+      if is_all_released { note.releases = [0] }
+    }
+
+    if rng.below(200) == 0 { note.releases.push(new_release) }
+  }
+
+  ids = List.filled_by(before.notes.size, id => Int(id))
+  scoped = ids.filter(id => before.notes[id].act is :fixes(_, some(_)))
+  named = List
+    .filled_by(rng.below(3), _ => rng.choice(if rng.below(2) == 0 { scoped } else { ids }))
+    .filter_map(id => id)
+  Trial { before, parent: rng.below(7), named, is_only: not named.is_empty() and rng.below(2) == 0 }
+}
+
+fn Trial.request(self) -> Request {
+  names = @named.map(id => "{id}")
+  request = Request { version: "{new_release}", parent: "{@parent}" }
+  if @is_only { Request { ..request, only: names } } else { Request { ..request, also: names } }
+}
+
+fn Trial.by_hand(self) -> Draft {
+  var after = @before
+  after.parents.push(@parent)
+  for id, edit note in after.notes {
+    if @named.has(id) or (note.releases.is_empty() and not @is_only) {
+      note.releases.push_unique(new_release)
+    }
+  }
+
+  after
+}
+
+fn Trial.earlier(self) -> Draft {
+  var earlier = @before
+  for edit note in earlier.notes { note.releases.retain(release => release != new_release) }
+  earlier
+}
+
+// A placeholder shows which feature a fix is taken to be in.
+fn Trial.sources(self, draft: Draft) -> Sources {
+  draft.sources(id => if draft.notes[id].act is :fixes(_, some(_)) {
+    "step: Mend \{new-name}.\n"
+  } else {
+    "step: Do {id}.\n"
+  })
+}
+
+fn Trial.check(self) -> Verdict {
+  after = @by_hand()
+  earlier = @earlier()
+  takes_any = after.notes.any(note => note.releases.has(new_release))
+  is_sound = after.faults().is_empty()
+  moved = if is_sound {
+    List
+      .filled_by(after.notes.size, id => Int(id))
+      .filter(id => earlier.scope(id) is some(feature) and after.scope(id) != feature)
+  } else {
+    []
+  }
+
+  planned = plan(@sources(@before), @request()) catch failure {
+    match failure {
+      BadRequest(_) => {
+        expect not takes_any
+        return :nothing_to_take
+      }
+      Invalid(invalid) if is_sound => {
+        expect invalid.problems.map(problem => copy problem.file)
+          == moved.map(id => "fragments/{id}.md")
+        return :moved_fix
+      }
+      Invalid(invalid) => {
+        expect History.of(@sources(after)) fails Invalid(invalid)
+        return :mistake
+      }
+    }
+  }
+
+  expect takes_any and is_sound and moved.is_empty()
+  expect planned.sources == @sources(after)
+  check_same_past(History.of(@sources(earlier)), planned.history)
+  :cut
+}
+
+fn check_same_past(before: History, after: History) {
+  for to in 0..new_release {
+    expect documents.release_notes(after, to) == documents.release_notes(before, to)
+    for from in 0..new_release {
+      expect documents.upgrade_guide(after, from, to) == documents.upgrade_guide(before, from, to)
+    }
+  }
+}
+
+fn run_trials(seed: u64) -> List<Verdict> {
+  var rng = random.new(seed)
+  draft = sound_draft(edit rng)
+  List.filled_by(8, _ => Trial.new(draft, edit rng).check())
+}
+
+test "a cut is the edit that I'd make by hand, and leaves the earlier releases alone" (seed: u64) {
+  _ = run_trials(seed)
+}
+
+test "the trials reach every verdict" {
+  verdicts = List.filled_by(60, seed => run_trials(u64(seed))).flat_map(found => found)
+  expect Verdict.all.filter(verdict => not verdicts.has(verdict)) == []
+}
