@@ -15,8 +15,14 @@ pub data Request {
   from: Text? = none,  // Where a guide to the new release starts.
 }
 
+pub data LeftBehind { fragment: Text, bug: Text }
+
 // The files as cut, and what they say.
-pub type Cut { pub readonly sources: Sources, pub readonly history: History }
+pub type Cut {
+  pub readonly sources: Sources,
+  pub readonly history: History,
+  pub readonly left_behind: List<LeftBehind>,
+}
 
 pub fn plan(before: Sources, request: Request) -> Cut {
   request.check(releases.parse(before.releases_text))
@@ -41,7 +47,40 @@ pub fn plan(before: Sources, request: Request) -> Cut {
   history = History.of(after)
   release = history.project.releases.find(request.version) else panic("its line was just added")
   check_scopes_stay(history, release)
-  Cut { sources: after, history }
+
+  // A backport leaves fixes behind on purpose.
+  wanted = if request.only.is_empty() { fixes_at_ends(history) } else { Set<FragmentId>() }
+  left_behind = missed_fixes(history, release, wanted)
+  Cut { sources: after, history, left_behind }
+}
+
+// Returns the fixes that are in effect in any release that nothing follows.
+fn fixes_at_ends(history: History) -> Set<FragmentId> {
+  followers = history.project.releases.followers()
+  var fixes = Set<FragmentId>()
+  history.each_release((release, _, state) => {
+    if followers[release].is_empty() { fixes.extend(state.version.fixes.values()) }
+  })
+
+  fixes
+}
+
+// Returns the wanted fixes for whose bugs the release carries no fix, not even one that it has
+// undone.
+fn missed_fixes(history: History, release: ReleaseId, wanted: Set<FragmentId>) -> List<LeftBehind> {
+  state = history.state_at(release)
+  var carried = Set<Text>(), missed = List<LeftBehind>()
+  for id, fragment in history.project.fragments {
+    if fragment.change is :fixes(bug) and state.carries(id) { carried.add(bug) }
+  }
+
+  for id, fragment in history.project.fragments {
+    if fragment.change is :fixes(bug) and wanted.has(id) and not carried.has(bug) {
+      missed.push(LeftBehind { fragment: fragment.name, bug })
+    }
+  }
+
+  missed
 }
 
 // A fix's feature depends on all of its releases, so a new one could change the notes of the

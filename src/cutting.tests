@@ -4,7 +4,7 @@ import ./documents
 import ./drafts { Draft }
 
 type Trial { before: Draft, parent: Int, named: List<Int>, is_only: Bool }
-type Verdict = cut | nothing_to_take | mistake | moved_fix
+type Verdict = cut | cut_with_warnings | nothing_to_take | mistake | moved_fix
 
 // A draft has the releases 0 to 6.
 const new_release = 7
@@ -107,8 +107,27 @@ fn Trial.check(self) -> Verdict {
 
   expect takes_any and is_sound and moved.is_empty()
   expect planned.sources == @sources(after)
+  expect planned.left_behind == if @is_only { [] } else { stranded(after) }
   check_same_past(History.of(@sources(earlier)), planned.history)
-  :cut
+  if planned.left_behind.is_empty() { :cut } else { :cut_with_warnings }
+}
+
+fn stranded(draft: Draft) -> List<LeftBehind> {
+  ends = List
+    .filled_by(draft.parents.size, release => Int(release))
+    .filter(release => not draft.parents.has(release))
+    .map(release => draft.product(release))
+  carried = draft.product(new_release).seen
+  var found = List<LeftBehind>()
+  for id, note in draft.notes {
+    :fixes(bug, _) = note.act else continue
+    is_carried = carried.any(other => draft.notes[other].act is :fixes(same, _) and same == bug)
+    if ends.any(end => end.active.has(id)) and not is_carried {
+      found.push(LeftBehind { fragment: "{id}", bug: "#{bug}" })
+    }
+  }
+
+  found
 }
 
 fn check_same_past(before: History, after: History) {

@@ -2,7 +2,7 @@
 import cli
 import io
 import system
-import ./cutting { Request }
+import ./cutting { LeftBehind, Request }
 import ./documents
 import ./fragments
 import ./history { History }
@@ -107,7 +107,12 @@ fn draft(dir: Path, version: Str, options: Draft) {
   Draft { follows, also, only, from } = options
   planned = cutting.plan(read_sources(dir), Request { version, parent: follows, also, only, from })
   history = planned.history
+  warn(planned.left_behind)
   print(if from is some(start) { guide(history, start, version) } else { notes(history, version) })
+}
+
+fn warn(left_behind: [LeftBehind]) {
+  for fix in left_behind { _ = report(0, "left behind: {fix.fragment} fixes {fix.bug}") }
 }
 
 fn print(text: Str) { io.with_stdout(add => add(text)) }

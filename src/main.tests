@@ -544,6 +544,8 @@ const waiting: [(Str, [u8])] = [
   ),
 ]
 
+const leap_warning = "relnotes: left behind: leap fixes #31\n"
+
 fn with_waiting(scene: fn()) { scenarios.run(main, autostart: false, files: waiting, scene) }
 
 // Every file in the project, hidden ones included, with its text.
@@ -590,7 +592,8 @@ test "draft prints the notes of the waiting fragments" with scenarios {
 
     """
   with_waiting(() => {
-    expect run_unchanging("draft p 2.1 --follows 2.0") == CommandResult { stdout }
+    expect run_unchanging("draft p 2.1 --follows 2.0")
+      == CommandResult { stdout, stderr: leap_warning }
   })
 }
 
@@ -619,7 +622,8 @@ test "draft prints a guide to the new release" with scenarios {
 
     """
   with_waiting(() => {
-    expect run_unchanging("draft p 2.1 --follows 2.0 --from 1.0.1") == CommandResult { stdout }
+    expect run_unchanging("draft p 2.1 --follows 2.0 --from 1.0.1")
+      == CommandResult { stdout, stderr: leap_warning }
   })
 }
 
@@ -701,5 +705,34 @@ test "the new release may be the only one that knows a fix's feature by its name
     write_file("p/fragments/rows.md", "fixes: #12\nin: export\nreleases: {listed}\n")
     expect run_command("check p").exit_code == 1
     expect run_unchanging("draft p 2.1 --follows 2.0 --also rows").stdout.ends_with("- **#12**\n")
+  })
+}
+
+test "each fix at a branch's end is warned of once, unless its bug's fix is carried"
+    with scenarios {
+  written: [(Str, Str)] = [
+    ("new", "adds: new\nreleases:\n"),
+    ("a", "fixes: Slow \"start\"\nreleases: 1.0.1\n"),
+    ("a-again", "fixes: Slow \"start\"\nreleases: 1.0.3\n"),
+    ("both", "fixes: #1\nreleases: 1.0.1, 1.0.3\n"),
+    ("dropped", "fixes: #2\nreleases: 1.0.1\n"),
+    ("dropped-undo", "undoes: dropped\nreleases: 1.0.2\n"),
+    ("reverted", "fixes: #3\nreleases: 1.0.1, 2.0\n"),
+    ("reverted-undo", "undoes: reverted\nreleases:\n"),
+    ("twin", "fixes: #4\nreleases: 1.0.1\n"),
+    ("twin-main", "fixes: #4\nreleases:\n"),
+  ]
+  tree = "1.0\n2.0 follows 1.0\n1.0.1 follows 1.0\n1.0.2 follows 1.0.1\n1.0.3 follows 1.0\n"
+  scenarios.run(main, autostart: false, files: [("p/releases.txt", tree)], () => {
+    for (name, text) in written { write_file("p/fragments/{name}.md", text) }
+    outcome = run_unchanging("draft p 2.1 --follows 2.0")
+    expect outcome.exit_code == 0 and outcome.stderr == """
+      relnotes: left behind: a-again fixes Slow "start"
+      relnotes: left behind: a fixes Slow "start"
+      relnotes: left behind: both fixes #1
+
+      """
+    expect run_command("draft p 2.1 --follows 2.0 --also a --also both").stderr == ""
+    expect run_command("draft p 2.1 --follows 2.0 --only new").stderr == ""
   })
 }
