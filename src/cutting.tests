@@ -149,6 +149,25 @@ test "a cut is the edit that I'd make by hand, and leaves the earlier releases a
   _ = run_trials(seed)
 }
 
+// Few random cuts move a fix, so this looks for the backports that change what the model finds.
+test "every backport that would move a fix is refused" {
+  var verdicts = List<Verdict>()
+  for seed in 0..100 {
+    var rng = random.new(u64(seed))
+    before = sound_draft(edit rng)
+    for id in 0..before.notes.size {
+      feature = before.scope(id) else continue
+      for parent in 0..new_release {
+        trial = Trial { before, parent, named: [id], is_only: true }
+        scope = trial.by_hand().scope(id) catch _ { continue }
+        if scope is some(other) and other != feature { verdicts.push(trial.check()) }
+      }
+    }
+  }
+
+  expect verdicts.size >= 20 and verdicts.all(verdict => verdict == :moved_fix)
+}
+
 test "the trials reach every verdict" {
   verdicts = List.filled_by(60, seed => run_trials(u64(seed))).flat_map(found => found)
   expect Verdict.all.filter(verdict => not verdicts.has(verdict)) == []
