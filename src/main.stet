@@ -1,5 +1,6 @@
 // The command line. Only this module touches files, and the others work on text.
 import cli
+import file_changes { Snapshot }
 import io
 import system
 import ./cutting { LeftBehind, Request }
@@ -17,6 +18,7 @@ type Command =
   | build(dir: cli.File, Build)                 // write all the notes, and any guides, to a folder
   | check(dir: cli.File)                        // look for mistakes in the files
   | draft(dir: cli.File, version: Text, Draft)  // print the notes that a new release would have
+  | cut(dir: cli.File, version: Text, Cut)      // add it to the files, and print its notes
 
 data Build {
   out: cli.File,               // the folder to write to
@@ -30,6 +32,12 @@ data Draft {
   from: Text?,       // print the guide from this version, and not the notes
 }
 
+data Cut {
+  follows: Text,     // the release before it
+  also: List<Text>,  // a fragment to take besides the waiting ones
+  only: List<Text>,  // a fragment to take instead of them
+}
+
 Command is cli.Cli
 Build is cli.Cli { out as "--out OUT", guides as "--guide FROM TO" }
 
@@ -37,7 +45,21 @@ Draft is cli.Cli {
   follows as "--follows PARENT", also as "--also NAME", only as "--only NAME", from as "--from FROM"
 }
 
+Cut is cli.Cli {
+  follows as "--follows PARENT", also as "--also NAME", only as "--only NAME"
+}
+
+// The limits name these two places, so the runtime would trust a link that a clone planted at one.
+fn check_links(dir: Path) {
+  places: List<Path> = ["{dir}/{releases.file}", "{dir}/{fragments.folder}"]
+  for place in places {
+    if not io.is_within(place, dir) { fail io.error(place, :denied) }
+  }
+}
+
+// A cut writes releases.txt last, and it's read first. So if it lists a release, the fragments do.
 fn read_sources(dir: Path) -> Sources {
+  check_links(dir)
   releases_text = io.read_text("{dir}/{releases.file}")
   folder: Path = "{dir}/{fragments.folder}"
   names = io.list_names(folder).filter(name => not name.starts_with("."))
@@ -111,6 +133,38 @@ fn draft(dir: Path, version: Str, options: Draft) {
   print(if from is some(start) { guide(history, start, version) } else { notes(history, version) })
 }
 
+fn cut(dir: Path, version: Str, options: Cut) {
+  Cut { follows, also, only } = options
+  lock = io.lock("{dir}/{fragments.folder}/")
+  before = read_sources(dir)
+  planned = cutting.plan(before, Request { version, parent: follows, also, only })
+  text = notes(planned.history, version)
+  save_cut(dir, before, planned.sources)
+  _ = take lock
+
+  warn(planned.left_behind)
+  print(text)
+}
+
+// The line in releases.txt is what makes the release. Until it's there, the other commands refuse a
+// fragment that lists the release, and the same cut takes that fragment again.
+fn save_cut(dir: Path, before: Sources, after: Sources) {
+  folder: Path = "{dir}/{fragments.folder}"
+  for id, file in after.files {
+    old_text = before.files[id].text
+    if file.text != old_text { rewrite("{folder}/{file.name}", old_text, file.text) }
+  }
+
+  // An earlier run may have been killed after it replaced a fragment, but before that was durable.
+  io.sync(folder)
+  rewrite("{dir}/{releases.file}", before.releases_text, after.releases_text)
+}
+
+// Fails if someone has edited the file since it was read.
+fn rewrite(path: Path, old_text: Str, new_text: Str) {
+  Snapshot { bytes: copy old_text.bytes }.replace_if_unchanged(path, new_text)
+}
+
 fn warn(left_behind: [LeftBehind]) {
   for fix in left_behind { _ = report(0, "left behind: {fix.fragment} fixes {fix.bug}") }
 }
@@ -128,6 +182,7 @@ fn run(command: Command) {
     :build(dir, options) => build(dir.path(), options.out.path(), options.guides)
     :check(dir) => check(dir.path())
     :draft(dir, version, options) => draft(dir.path(), version, options)
+    :cut(dir, version, options) => cut(dir.path(), version, options)
   }
 }
 

@@ -648,8 +648,9 @@ test "a request that's impossible is refused, ahead of a mistake in a fragment" 
       ("2.1 --follows 2.0 --only ../releases.txt", "there's no fragment called ../releases.txt"),
       ("2.1 --follows 2.0 --also leap --only rows", "--also can't be used with --only"),
     ]
+    command = each("draft", "cut")
     for (arguments, message) in requests {
-      expect run_unchanging("draft p {arguments}") == refusal(2, message)
+      expect run_unchanging("{command} p {arguments}") == refusal(2, message)
     }
 
     for from in ["3.0", "2.1"] {
@@ -661,7 +662,7 @@ test "a request that's impossible is refused, ahead of a mistake in a fragment" 
 
 test "a release needs something to take, which may list it already" with scenarios {
   with_project(() => {
-    expect run_unchanging("draft p 2.1 --follows 2.0")
+    expect run_unchanging("{each("draft", "cut")} p 2.1 --follows 2.0")
       == refusal(2, "there's nothing for 2.1 to take")
 
     write_file("p/fragments/pins.md", "adds: pins\nreleases: 2.1\n")
@@ -679,7 +680,8 @@ test "a mistake in the files as cut is refused in check's words" with scenarios 
   )
   with_waiting(() => {
     write_file("p/fragments/a.md", fragment)
-    expect run_unchanging("draft p 2.1 --follows 2.0") == refusal(1, "fragments/{message}")
+    expect run_unchanging("{each("draft", "cut")} p 2.1 --follows 2.0")
+      == refusal(1, "fragments/{message}")
   })
 }
 
@@ -694,7 +696,7 @@ test "a released fix can't come to be in another feature" with scenarios {
       "fixes: #7\nin: dump\nreleases: {each("2.0", "2.0, 1.0.2")}\n",
     )
     message = "with 1.0.2, \"in:\" would mean another feature than in its earlier releases"
-    expect run_unchanging("draft p 1.0.2 --follows 1.0.1 --only slow")
+    expect run_unchanging("{each("draft", "cut")} p 1.0.2 --follows 1.0.1 --only slow")
       == refusal(1, "fragments/slow.md: {message}")
   })
 }
@@ -734,5 +736,127 @@ test "each fix at a branch's end is warned of once, unless its bug's fix is carr
       """
     expect run_command("draft p 2.1 --follows 2.0 --also a --also both").stderr == ""
     expect run_command("draft p 2.1 --follows 2.0 --only new").stderr == ""
+  })
+}
+
+const main_cut = "cut p 2.1 --follows 2.0 --also leap.md"
+const backport_cut = "cut p 1.0.2 --follows 1.0.1 --only rows"
+
+const main_notes = """
+  # 2.1
+
+  Follows 2.0.
+
+  ## Steps that you must take
+
+  1. Change `save` to `export`.
+
+  ## Renamed
+
+  - `save` is now `export`
+
+  ## Fixed
+
+  - **#31**: February 29 can be opened.
+  - **#12**: `export` keeps the last row.
+
+  """
+
+// Returns what `main_cut` makes of the files in `waiting`.
+fn after_main_cut(before: Map<Text, Text>) -> Map<Text, Text> {
+  var after = before
+  after["p/releases.txt"] += "2.1 follows 2.0\n"
+  for name in ["leap", "rename2", "rows"] {
+    edit text = after["p/fragments/{name}.md"]
+    text = text.replace("1.0.1\n", "1.0.1, 2.1\n").replace("releases:\n", "releases: 2.1\n")
+  }
+
+  after
+}
+
+test "a main release is cut, and then a backport" with scenarios {
+  with_waiting(() => {
+    before = project_files()
+    expect run_command(main_cut) == CommandResult { stdout: main_notes }
+    expect project_files() == after_main_cut(before)
+    expect run_unchanging(main_cut) == refusal(2, "2.1 is already in releases.txt")
+    expect run_command(backport_cut) == CommandResult {
+      stdout: "# 1.0.2\n\nFollows 1.0.1.\n\n## Fixed\n\n- **#12**: `dump` keeps the last row.\n",
+    }
+
+    stdout = """
+      # Moving from 1.0.2 to 2.1
+
+      These versions are on different branches, which parted after 1.0.
+
+      ## Steps that you must take
+
+      1. Change `dump` to `export`.
+
+      ## Renamed
+
+      - `dump` is now `export`
+
+      """
+    expect run_command("guide p 1.0.2 2.1") == CommandResult { stdout }
+  })
+}
+
+test "what I read in a draft is what I get once I cut it" with scenarios {
+  with_waiting(() => {
+    request = each("2.0", "2.0 --also leap", "2.0 --only rename2", "1.0.1 --only dump")
+    from = each("1.0", "1.0.1", "2.0")
+    drafted_notes = run_unchanging("draft p new --follows {request}")
+    drafted_guide = run_unchanging("draft p new --follows {request} --from {from}")
+    expect drafted_notes.exit_code == 0 and drafted_guide.exit_code == 0
+    expect run_command("cut p new --follows {request}") == drafted_notes
+    expect run_command("notes p new").stdout == drafted_notes.stdout
+    expect run_command("guide p {from} new").stdout == drafted_guide.stdout
+  })
+}
+
+test "a cut keeps line endings, comments, marks and code that looks like a field" with scenarios {
+  mark = each("", "\u{feff}")
+  listed = "{mark}adds: search\r\nreleases: 2.1\r\n"
+  pins = "{mark}adds: pins\r\nstep: Put this in app.yml:\r\n  ```yaml\r\n  releases:\r\n  ```\r\n"
+  tree = "{mark}1.0\r\n2.0 follows 1.0  # Current"
+  stdout = """
+    # 2.1
+
+    Follows 2.0.
+
+    ## Steps that you must take
+
+    1. Put this in app.yml:
+       ```yaml
+       releases:
+       ```
+
+    ## Added
+
+    - `search`
+    - `pins`
+
+    """
+  scenarios.run(main, autostart: false, files: [("p/releases.txt", tree)], () => {
+    write_file("p/fragments/a.md", listed)
+    write_file("p/fragments/b.md", "{pins}releases:\r\n")
+    expect run_command("cut p 2.1 --follows 2.0") == CommandResult { stdout }
+    expect read_file("p/releases.txt") == "{tree}\r\n2.1 follows 2.0\r\n"
+    expect read_file("p/fragments/a.md") == listed
+    expect read_file("p/fragments/b.md") == "{pins}releases: 2.1\r\n"
+  })
+}
+
+test "a backport to a branch that never had the fix's feature is refused" with scenarios {
+  tree = "1.0\n2.0 follows 1.0\n1.0.1 follows 1.0  # Maintenance\n"
+  scenarios.run(main, autostart: false, files: [("p/releases.txt", tree)], () => {
+    write_file("p/fragments/search.md", "adds: search\nreleases: 2.0\n")
+    write_file("p/fragments/accents.md", "fixes: #40\nin: search\nreleases: 2.0\n")
+    write_file("p/fragments/crash.md", "fixes: #41\nreleases:\n")
+    expect run_unchanging("cut p 1.0.2 --follows 1.0.1 --only crash --only accents")
+      == refusal(1, "fragments/accents.md: 1.0.2 never had the feature that it fixes")
+    expect run_command("check p")
+      == CommandResult { stdout: "No mistakes in 3 releases and 3 fragments.\n" }
   })
 }

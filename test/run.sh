@@ -58,6 +58,20 @@ for path in $(cd docs/site && ls -d * */*); do
   diff -r before linked
 done
 
+# The folder to build in may be a link that leaves the project, but the project's own files may not.
+mkdir elsewhere
+cp -R "$root/example" outward
+ln -s ../elsewhere outward/site
+expect_exit 0 "$PROGRAM" build outward --out outward/site
+for name in releases.txt fragments; do
+  mv "outward/$name" elsewhere
+  ln -s "../elsewhere/$name" outward
+  expect_exit 3 "$PROGRAM" check outward
+  expect_exit 3 "$PROGRAM" cut outward 1.0.2 --follows 1.0.1 --only add-search
+  rm "outward/$name"
+  mv "elsewhere/$name" outward
+done
+
 if [ -w /dev/full ]; then
   for command in 'check "$1"' 'notes "$1"' 'guide "$1" 1.0 2.0'; do
     expect_exit 3 sh -c "\"\$0\" $command > /dev/full" "$PROGRAM" "$root/example"
