@@ -2,7 +2,7 @@
 import ./fragments
 import ./history { History }
 import ./problems { BadRequest, Invalid }
-import ./project { FragmentId, SourceFile, Sources }
+import ./project { FragmentId, Project, SourceFile, Sources }
 import ./releases { ReleaseId, Releases }
 import ./scopes { Search }
 import ./text_file
@@ -25,6 +25,15 @@ pub type Cut {
 }
 
 pub fn plan(before: Sources, request: Request) -> Cut {
+  // None of my text is lost.
+  claim if succeeds {
+    result.sources.releases_text.starts_with(before.releases_text)
+      and result.sources.files.size == before.files.size
+      and every id, file in result.sources.files {
+        file.name == before.files[id].name and text_file.keeps_all(before.files[id].text, file.text)
+      }
+  }
+
   request.check(releases.parse(before.releases_text))
   named = Set.of((request.also + request.only).map(name => find_fragment(before.files, name)))
 
@@ -68,19 +77,60 @@ fn fixes_at_ends(history: History) -> Set<FragmentId> {
 // Returns the wanted fixes for whose bugs the release carries no fix, not even one that it has
 // undone.
 fn missed_fixes(history: History, release: ReleaseId, wanted: Set<FragmentId>) -> List<LeftBehind> {
-  state = history.state_at(release)
-  var carried = Set<Text>(), missed = List<LeftBehind>()
-  for id, fragment in history.project.fragments {
-    if fragment.change is :fixes(bug) and state.carries(id) { carried.add(bug) }
+  claim every warning: LeftBehind {
+    result.has(warning) == any id, fragment in history.project.fragments {
+      wanted.has(id)
+        and fragment.name == warning.fragment
+        and fragment.change == :fixes(warning.bug)
+        and not carries_fix(history.project, release, warning.bug)
+    }
   }
 
+  carried = carried_bugs(history, release)
+  var missed = List<LeftBehind>()
   for id, fragment in history.project.fragments {
+    invariant every warning: LeftBehind {
+      missed.has(warning) == any earlier, fix in history.project.fragments {
+        earlier < id
+          and wanted.has(earlier)
+          and fix.name == warning.fragment
+          and fix.change == :fixes(warning.bug)
+          and not carried.has(warning.bug)
+      }
+    }
+
     if fragment.change is :fixes(bug) and wanted.has(id) and not carried.has(bug) {
       missed.push(LeftBehind { fragment: fragment.name, bug })
     }
   }
 
   missed
+}
+
+spec fn carries_fix(project: Project, release: ReleaseId, bug: Text) -> Bool {
+  any id, fragment in project.fragments {
+    project.carries(release, id) and fragment.change == :fixes(bug)
+  }
+}
+
+fn carried_bugs(history: History, release: ReleaseId) -> Set<Text> {
+  claim every bug: Text {
+    result.has(bug) == carries_fix(history.project, release, bug)
+  }
+
+  state = history.state_at(release)
+  var bugs = Set<Text>()
+  for id, fragment in history.project.fragments {
+    invariant every bug: Text {
+      bugs.has(bug) == any earlier, fix in history.project.fragments {
+        earlier < id and state.has_applied(earlier) and fix.change == :fixes(bug)
+      }
+    }
+
+    if fragment.change is :fixes(bug) and state.carries(id) { bugs.add(bug) }
+  }
+
+  bugs
 }
 
 // A fix's feature depends on all of its releases, so a new one could change the notes of the

@@ -109,6 +109,8 @@ pub fn parse(file_name: Str, text: Str) -> Fragment {
 
 // Adds a release at the end of the "releases:" field, in a text that `parse` accepts.
 pub fn with_release(text: Str, release: Str) -> Text {
+  claim text_file.keeps_all(text, result)
+
   // A step's code is indented and a description comes later, so neither is taken for the field.
   index = text_file.lines(text).find_where(line => parse_field(line) is some((:releases, _)))
     else panic("a fragment has a \"releases:\" line")

@@ -126,6 +126,8 @@ fn check(dir: Path) {
 }
 
 fn draft(dir: Path, version: Str, options: Draft) {
+  claim never uses files except [files.read]
+
   Draft { follows, also, only, from } = options
   planned = cutting.plan(read_sources(dir), Request { version, parent: follows, also, only, from })
   history = planned.history
@@ -134,6 +136,11 @@ fn draft(dir: Path, version: Str, options: Draft) {
 }
 
 fn cut(dir: Path, version: Str, options: Cut) {
+  // A cut that's refused writes nothing, and one that isn't saved prints no notes.
+  claim never uses files except [files.read, io.lock, save_cut]
+  claim before save_cut(_, _, _) { cutting.plan returned _ }
+  claim before print(_) { save_cut returned _ }
+
   Cut { follows, also, only } = options
   lock = io.lock("{dir}/{fragments.folder}/")
   before = read_sources(dir)

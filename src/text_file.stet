@@ -3,6 +3,13 @@
 // Some editors begin a file with a byte-order mark.
 pub fn lines(text: Str) -> List<Str> { text.trim_prefix("\u{feff}").lines() }
 
+// `after` is `before` with some bytes put in at one place, or with none.
+pub spec fn keeps_all(before: [u8], after: [u8]) -> Bool {
+  after.size >= before.size and any at in 0..=before.size {
+    after[..at] == before[..at] and after[after.size - before.size + at..] == before[at..]
+  }
+}
+
 // Adds a line at the end, with the line ending that the text last used.
 pub fn with_line(text: Str, line: Str) -> Text {
   ending = if text.find_last('\n') is some(at) and text.get(at - 1) == '\r' { "\r\n" } else { "\n" }
