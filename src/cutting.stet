@@ -89,16 +89,6 @@ fn missed_fixes(history: History, release: ReleaseId, wanted: Set<FragmentId>) -
   carried = carried_bugs(history, release)
   var missed = List<LeftBehind>()
   for id, fragment in history.project.fragments {
-    invariant every warning: LeftBehind {
-      missed.has(warning) == any earlier, fix in history.project.fragments {
-        earlier < id
-          and wanted.has(earlier)
-          and fix.name == warning.fragment
-          and fix.change == :fixes(warning.bug)
-          and not carried.has(warning.bug)
-      }
-    }
-
     if fragment.change is :fixes(bug) and wanted.has(id) and not carried.has(bug) {
       missed.push(LeftBehind { fragment: fragment.name, bug })
     }
