@@ -11,6 +11,8 @@ backported fixes and renamed features.
     tmp/main guide example 1.0.1 2.0    # a guide, which may cross branches or go backward
     tmp/main build example --out tmp/site --guide 1.0.1 2.0 --guide 1.0 2.1
 
+`draft` and `cut` make a new release (see "Making a release").
+
 `build` writes `CHANGELOG.md`, `VERSION/notes.md` for each release, and `TO/from-FROM.md` for each
 guide. The exit code is 1 for a mistake in the files, 2 for one on the command line, and 3 if a file
 can't be read or written.
@@ -124,6 +126,62 @@ waits for the others. Where the order matters, as when one release undoes both a
 feature itself, number the files. Whatever their names, a fix's steps wait for that release's steps
 that add, or bring back, the feature that it's `in:`.
 
+## Making a release
+
+    draft DIR VERSION --follows PARENT [--also NAME]... [--only NAME]... [--from FROM]
+    cut DIR VERSION --follows PARENT [--also NAME]... [--only NAME]...
+
+A release takes every *waiting* fragment, whose `releases:` is empty, and each that `--also` names.
+With `--only` it takes the named ones instead. A named fragment may be released already, and NAME
+may end in `.md`. A fragment that already lists VERSION is always taken, though the other commands
+refuse it until the cut.
+
+`cut` adds VERSION to those fragments, adds `VERSION follows PARENT` to releases.txt, and prints the
+release's notes. Every other byte stays. `draft` prints the same notes, or with `--from` a guide,
+and writes nothing.
+
+**A main release.** In a copy of the example, two fragments are waiting, and a hotfix is only on the
+maintenance branch. Read the notes that 2.2 would have:
+
+```sh
+cp -R example tmp/demo
+printf 'adds: tags\nreleases:\n' > tmp/demo/fragments/add-tags.md
+printf 'fixes: #41\nin: export\nreleases:\n' > tmp/demo/fragments/fix-accents.md
+printf 'fixes: #40\nreleases: 1.0.1\n' > tmp/demo/fragments/fix-login.md
+tmp/main draft tmp/demo 2.2 --follows 2.1
+```
+
+That also warns, on standard error:
+
+    relnotes: left behind: fix-login fixes #40
+
+Without `--only`, there's such a line for each fix that's in effect at the end of a branch, if the
+new release carries no fix for its bug, not even an undone one. Once the hotfix is in the main
+line's code, take it too. Read the guide for those on 1.0.1, and then cut:
+
+```sh
+tmp/main draft tmp/demo 2.2 --follows 2.1 --also fix-login --from 1.0.1
+tmp/main cut tmp/demo 2.2 --follows 2.1 --also fix-login
+```
+
+The hotfix now has `releases: 1.0.1, 2.2`, and the other two have `releases: 2.2`.
+
+**A backport.** `--only` takes just the fix, and would leave any waiting fragment alone:
+
+```sh
+tmp/main draft tmp/demo 1.0.2 --follows 1.0.1 --only fix-accents
+tmp/main cut tmp/demo 1.0.2 --follows 1.0.1 --only fix-accents
+```
+
+**Refusals** write nothing. The exit code is 2 if VERSION exists or isn't a release's name, PARENT
+or FROM isn't in releases.txt, NAME is no fragment, `--also` comes with `--only`, or there's nothing
+to take. It's 1 if `check` would find a mistake in the files as cut, or if a released fix's `in:`
+would come to mean another feature.
+
+**If a cut is interrupted,** or a write fails (exit code 3), run the same command again. It writes
+releases.txt last, and until then the other commands refuse the fragments that list VERSION. If it
+says that VERSION is already in releases.txt, the cut had finished.
+
 ## Limits
 
 `check` accepts these, though their steps can lead a reader astray.
@@ -146,8 +204,8 @@ that add, or bring back, the feature that it's `in:`.
 
 ## What's proved, and what's tested
 
-The proofs start from the parsed files, and end at a document's text. They cover the runs that
-finish, so they don't rule out a crash.
+The proofs about documents start from the parsed files, and end at a document's text. All of the
+proofs cover the runs that finish, so they don't rule out a crash.
 
 **What a release has** (src/history.stet, src/replay.stet). A release *carries* a fragment that
 lists it, or lists a release that leads to it. It's proved that:
@@ -173,6 +231,14 @@ the chosen steps, numbered and in order, then the warnings, and then the other s
 bullet for each entry. A step's later lines all get the same margin. Every entry, and so every lost
 fix's warning, is in the text of a guide and of `notes DIR VERSION`.
 
+**A draft or a cut** (src/cutting.stet, src/main.stet). It's proved that:
+
+- the files that a cut works out keep every byte of yours, in order: text is only put in, at one
+  place in a fragment, and at the end of releases.txt;
+- `draft` never writes, and `cut` writes only once its plan has passed the checks;
+- given the fixes at the ends of the branches, those left behind are just the ones for whose bugs
+  the release carries no fix.
+
 **Only tested:**
 
 - reading the files, and printing or saving the text;
@@ -183,6 +249,10 @@ fix's warning, is in the text of a guide and of `notes DIR VERSION`.
 - that a command passes on the versions that it was given, and what the titles say;
 - choosing and ordering the steps, choosing the descriptions, and filling in the placeholders;
 - finding a backport's original, and the names that a reader has to stop using;
+- which fragments a release takes, what's put in them and where, and which cuts are refused;
+- finding the fixes at the ends of the branches, and printing the warnings in order;
+- that a draft is what its cut gives, and that a cut leaves earlier notes and guides alone;
+- saving a cut, and finishing one that was interrupted;
 - keeping code as it was written, from the file to the document, and not crashing.
 
 | Tests | What they do |
@@ -193,4 +263,5 @@ fix's warning, is in the text of a guide and of `notes DIR VERSION`.
 | src/backports.tests | Compare a backport's guide with its original's, while a bug is fixed and unfixed at random. |
 | src/passing.tests | Look for any step or description of work that came and went, in random upgrades. |
 | src/pasting.tests | Look for random blocks of code in every kind of document. |
-| src/main.tests, test/ | Run `build` on a failing disk, with links into fragments/, and on 1,001 releases with 20,001 fragments. |
+| src/cutting.tests | Compare random cuts, their refusals and their warnings with a model that's edited by hand. Every earlier document has to stay the same. |
+| src/main.tests, test/ | Run `build` on a failing disk, and with links into fragments/. Stop `cut` by a kill, a power cut or a failing disk at each file operation, and run it beside other commands. Run this page's walkthrough, and try `build`, `draft` and `cut` on 1,001 releases with 20,001 fragments. |

@@ -35,3 +35,12 @@ test "$(grep -c '^## ' site/CHANGELOG.md)" = 1001
 test "$(grep 'is now' $guide)" = '- `name1` is now `name500`'
 test "$(grep -c '^- \*\*hot' $guide)" = 1
 test "$(grep -c '^- \*\*bug' $guide)" = $((498 * 19))
+
+# The next release takes 200 waiting fragments and one hotfix, and leaves the other hotfixes behind.
+for n in $(seq 200); do printf 'adds: new%s\nreleases:\n' "$n" > "project/fragments/new$n.md"; done
+"$PROGRAM" draft project 501.0 --follows 500.0 --also hotfix7 > drafted 2> warnings
+"$PROGRAM" cut project 501.0 --follows 500.0 --also hotfix7 > printed 2> /dev/null
+cmp drafted printed
+test "$(grep -c '^- ' printed)" = 201
+test "$(grep -c 'left behind: hotfix' warnings)" = 499
+test "$(grep -l '501\.0' project/fragments/new* project/fragments/hotfix* | wc -l)" -eq 201

@@ -28,6 +28,17 @@ diff expected out
 expect_exit 0 "$PROGRAM" build "$root/example" --out docs/site --guide 1.0.1 2.0
 diff expected docs/site/2.0/from-1.0.1.md
 
+# README.md's walkthrough does what it says.
+mkdir tmp
+cp -R "$root/example" example
+ln -s "$PROGRAM" tmp/main
+sed -n '/^```sh$/,/^```$/p' "$root/README.md" | grep -v '^```' > walkthrough
+expect_exit 0 sh -e walkthrough
+sed -n 's/^    \(relnotes: left behind\)/\1/p' "$root/README.md" | diff - err
+expect_text tmp/demo/fragments/fix-login.md 'releases: 1.0.1, 2.2'
+expect_text tmp/demo/fragments/fix-accents.md 'releases: 2.2, 1.0.2'
+expect_text tmp/demo/fragments/add-tags.md 'releases: 2.2'
+
 expect_exit 3 "$PROGRAM" check missing
 expect_text err 'no such file or folder'
 
