@@ -31,11 +31,19 @@ None.
 15. If a cut is interrupted or a write fails, none of my text is lost, and no command ever shows
     half a release. Unless the cut had finished, running the same command again finishes it, with
     the same files as an unbroken cut.
+16. Quiet fixes are counted, and not announced one by one. Their steps are still given. Rule 2 wins
+    over this: if I'd lose a quiet fix, the warning names and describes it like any other.
 
 ## Other rules
 - A lost fix is always called out, even if neither version has the feature that it mended.
 - If a fix lands while its feature is removed, no release's notes announce it, even when the feature
   is back in a later one.
+- A document counts just the quiet fixes that it would otherwise announce. So it doesn't count one
+  whose bug my version had a fix for, one that came and went, or one whose feature the target lacks.
+- Of a bug's fragments, the one that's in effect in the target decides whether its fix is quiet. A
+  quiet fix that's brought back is quiet again, and the description of that undo isn't printed.
+- The count of quiet fixes is in plain digits, as in `- 1200 minor fixes`.
+- `quiet: no` is a mistake wherever `quiet: yes` would be, such as in a fragment that isn't a fix.
 - A release follows just one other. A change that's merged forward lists a release on each branch.
 - Two fragments that add one name make two features, so a guide lists one as removed and the other
   as added. To keep it one feature, list both branches in one fragment, or undo its removal.
@@ -108,8 +116,8 @@ None.
   `in:` meant no one feature before the cut may come to mean one.
 - A cut puts VERSION before any whitespace that ends the `releases:` line. It uses a comma or a
   space that's already there, so `releases: 1.0,` becomes `releases: 1.0, 2.1`.
-- A fix is left behind even if the new release lacks the feature that it's `in:`. A refused draft or
-  cut gives no warnings.
+- A fix is left behind even if it's quiet, or the new release lacks the feature that it's `in:`. A
+  refused draft or cut gives no warnings.
 - Cuts of one folder take turns. If a file is edited after a cut has read it, the cut doesn't
   overwrite it, and stops with exit code 3.
 - A cut can't rewrite a fragment that's a symbolic link, and stops with exit code 3.
