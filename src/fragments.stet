@@ -19,6 +19,7 @@ pub data Fragment {
   change: Change,
   releases: List<Text>,
   scope: Text? = none,     // The feature that a fix mends.
+  is_quiet: Bool = false,  // A quiet fix is counted, and not announced.
   steps: List<Text> = [],  // What users have to do because of it.
   description: Text = "",
 }
@@ -30,6 +31,7 @@ table Field | key: Str {
   removes   | "removes"
   undoes    | "undoes"
   scope     | "in"
+  quiet     | "quiet"
   releases  | "releases"
   step      | "step"
 }
@@ -39,6 +41,7 @@ type Header {
   change: Change? = none,
   releases: List<Text>? = none,
   scope: Text? = none,
+  is_quiet: Bool? = none,
   steps: List<Step> = [],
   last_field: Field? = none,
   open_block: OpenBlock? = none,  // In the last step.
@@ -102,9 +105,14 @@ pub fn parse(file_name: Str, text: Str) -> Fragment {
     fail Problem { file, message: "only a fix can have an \"in:\" line" }
   }
 
+  if header.is_quiet is not none and change is not :fixes(_) {
+    fail Problem { file, message: "only a fix can have a \"quiet:\" line" }
+  }
+
+  is_quiet = header.is_quiet else false
   steps = header.steps.map(step => step.text())
   description = parse_description(lines[header_size..])
-  Fragment { name, change, releases, scope: header.scope, steps, description }
+  Fragment { name, change, releases, scope: header.scope, is_quiet, steps, description }
 }
 
 // Adds a release at the end of the "releases:" field, in a text that `parse` accepts.
@@ -208,6 +216,14 @@ fn Header.add_line(edit self, line: Str, line_number: Int) {
     :scope => {
       if @scope is not none { fail BadLine { message: "\"in:\" is given twice" } }
       @scope = parse_feature(value)
+    }
+    :quiet => {
+      if @is_quiet is not none { fail BadLine { message: "\"quiet:\" is given twice" } }
+      @is_quiet = match value {
+        "yes" => true
+        "no" => false
+        else => fail BadLine { message: "expected \"quiet: yes\" or \"quiet: no\"" }
+      }
     }
     :releases => {
       if @releases is not none { fail BadLine { message: "\"releases:\" is given twice" } }

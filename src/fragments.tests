@@ -69,6 +69,33 @@ test "mistakes are refused with their line" {
   expect parse("a.txt", "adds: x\nreleases:") fails Problem { .. }
 }
 
+test "a fix is quiet only if it says so" {
+  plain = parse("a.md", "fixes: #1\nreleases:")
+  expect not plain.is_quiet and parse("a.md", "fixes: #1\nquiet: no\nreleases:") == plain
+  text = each("quiet: yes\nfixes: #1\nreleases:", "fixes: #1\r\nreleases:\r\nquiet:yes \r\n")
+  expect parse("a.md", text) == Fragment { ..plain, is_quiet: true }
+}
+
+test "quiet has to be yes or no" {
+  expect refusal("quiet: {each("true", "Yes", "NO", "yes no", "yes # A typo")}")
+    == "1: expected \"quiet: yes\" or \"quiet: no\""
+  expect refusal("quiet:") == "1: \"quiet:\" has nothing after it"
+}
+
+test "quiet is given once, among the fields of a fix" {
+  field = each("quiet: yes", "quiet: no")
+  change = each("adds: x", "removes: x", "renames: x -> y", "undoes: b")
+  expect refusal("{field}\n{change}\nreleases:") == "only a fix can have a \"quiet:\" line"
+  expect refusal("{field}\n{field}") == "2: \"quiet:\" is given twice"
+  expect refusal("fixes: #1\n\n{field}") == "3: \"quiet:\" belongs above the first blank line"
+}
+
+test "quiet isn't a field in a step or in code" {
+  fragment = parse("a.md", "fixes: #1\nreleases:\nstep: Set:\n  quiet: yes\n\n```\nquiet: yes\n```")
+  expect not fragment.is_quiet and fragment.steps == ["Set:\nquiet: yes"]
+  expect fragment.description == "```\nquiet: yes\n```"
+}
+
 test "damaged text is read or refused, and never panics" (position: u8, inserted: Text) {
   var text = "renames: a -> b\nreleases: 1, 2\n\nWords.\n"
   text.insert(Int(position) % text.size, inserted)

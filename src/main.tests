@@ -966,3 +966,15 @@ test "a cut doesn't overwrite what I save after it has read the files" with scen
     expect run_command(main_cut).stdout.ends_with("- **#12**: Better words.\n")
   })
 }
+
+test "check finds a mistake in a quiet line, even before it's released" with scenarios {
+  (fragment, message) = each(
+    ("adds: tags\nquiet: yes\nreleases:\n", " only a fix can have a \"quiet:\" line"),
+    ("fixes: #1\nquiet: true\nreleases: 1.1\n", "2: expected \"quiet: yes\" or \"quiet: no\""),
+    (
+      "fixes: #1\nreleases: 1.1\n\nquiet: yes\n",
+      "4: \"quiet:\" belongs above the first blank line",
+    ),
+  )
+  expect run_with([("a", fragment)], "check p") == refusal(1, "fragments/a.md:{message}")
+}
