@@ -6,10 +6,11 @@ import ./net { Difference }
 import ./releases { ReleaseId, Releases }
 import ./replay { State }
 
-// Every real difference has its heading and its bullet in the text.
+// Every real difference but a quiet fix has its heading and its bullet in the text.
 spec fn tells_all(text: [u8], history: History, start: State, target: State) -> Bool {
   every difference: Difference {
-    if net.is_real(difference, start.version, target.version, history.scopes) {
+    if net.is_real(difference, start.version, target.version, history.scopes)
+        and not guide.is_quiet_fix(difference, history.project, target.version) {
       markdown.announces(text, difference)
     }
   }
@@ -86,7 +87,9 @@ pub fn all_notes(history: History) -> AllNotes {
 
 fn notes_text(releases: Releases, release: ReleaseId, changes: Guide, level: Size) -> Text {
   claim result.ends_with(markdown.sections(changes, level + 1))
-  claim every entry in changes.entries { markdown.announces(result, entry.difference) }
+  claim every entry in changes.entries {
+    entry.is_quiet or markdown.announces(result, entry.difference)
+  }
 
   var text = markdown.heading(level, releases.name(release))
   if releases.all[release].parent is some(parent) { text += "\nFollows {releases.name(parent)}.\n" }

@@ -11,7 +11,8 @@ import ./schedule { Task }
 import ./scopes { Scopes }
 import ./version { FeatureId, Version }
 
-pub data Entry { difference: Difference, paragraphs: List<Text> }
+// A quiet entry is only counted, and has no bullet of its own.
+pub data Entry { difference: Difference, paragraphs: List<Text>, is_quiet: Bool = false }
 pub data Guide { steps: List<Text> = [], entries: List<Entry> }
 
 pub spec fn Guide.lists(self, difference: Difference) -> Bool {
@@ -23,6 +24,14 @@ pub spec fn Guide.is_exact(self, start: Version, target: Version, scopes: Scopes
   every difference: Difference {
     @lists(difference) == net.is_real(difference, start, target, scopes)
   }
+}
+
+// It's a new fix, and the fragment that makes it in the target says `quiet: yes`.
+pub spec fn is_quiet_fix(difference: Difference, project: Project, target: Version) -> Bool {
+  difference is :fixed(bug)
+    and target.fixes.get(bug) is some(fix)
+    and project.fragments.get(fix) is some(fragment)
+    and fragment.is_quiet
 }
 
 spec fn has_no_repeats(entries: [Entry]) -> Bool {
@@ -53,6 +62,9 @@ type Request { subject: Subject, release: ReleaseId, position: Size, task: Task 
 pub fn between(history: History, start: State, target: State) -> Guide {
   claim result.is_exact(start.version, target.version, history.scopes)
   claim has_no_repeats(result.entries)
+  claim every entry in result.entries {
+    entry.is_quiet == is_quiet_fix(entry.difference, history.project, target.version)
+  }
 
   var move = Move { project: history.project, scopes: history.scopes, start, target }
   move.originals = move.find_originals()
@@ -362,7 +374,13 @@ fn Move.entries(self, differences: Set<Difference>, switches: [Switch]) -> List<
   differences.keys().sorted_by(difference => @position(difference)).map(difference => Entry {
     difference,
     paragraphs: @explain(difference, by_subject.get(subject_of(difference)) else []),
+    is_quiet: @is_quiet(difference),
   })
+}
+
+// Losing a fix is never quiet.
+fn Move.is_quiet(self, difference: Difference) -> Bool {
+  difference is :fixed(bug) and @project.fragments[@target.version.fixes[bug]].is_quiet
 }
 
 // Within a section, the oldest feature or fix comes first.

@@ -56,7 +56,7 @@ pub fn sections(guide: Guide, level: Size) -> Text {
         + entries_section(guide.entries, :fixed, level)
   }
 
-  claim every entry in guide.entries { announces(result, entry.difference) }
+  claim every entry in guide.entries { entry.is_quiet or announces(result, entry.difference) }
 
   if guide.steps.is_empty() and guide.entries.is_empty() { return "\nNo changes.\n" }
 
@@ -95,24 +95,41 @@ spec fn numbered(number: Int, step: [u8]) -> [u8] {
 }
 
 fn entries_section(entries: [Entry], section: Section, level: Size) -> Text {
-  // It has one bullet for each entry of its kind, and no other.
+  // It has one bullet for each entry of its kind that isn't quiet, and then counts the quiet ones.
   spec own = entries.filter(entry => section_of(entry.difference) == section)
   claim if own.is_empty() {
     result == ""
   } else {
-    result == "\n{heading(level, section.title)}\n" + own.flat_map(entry => bullet(entry).bytes)
+    result
+      == "\n{heading(level, section.title)}\n"
+        + own.filter(entry => not entry.is_quiet).flat_map(entry => bullet(entry).bytes)
+        + tally(own.count(entry => entry.is_quiet))
   }
 
   claim every entry in entries {
-    if section_of(entry.difference) == section { announces(result, entry.difference) }
+    if section_of(entry.difference) == section and not entry.is_quiet {
+      announces(result, entry.difference)
+    }
   }
 
   listed = entries.filter(entry => section_of(entry.difference) == section)
   if listed.is_empty() { return "" }
 
   var text = "\n{heading(level, section.title)}\n"
-  for entry in listed { text += bullet(entry) }
-  text
+  for entry in listed.filter(entry => not entry.is_quiet) { text += bullet(entry) }
+  text + quiet_bullet(listed.count(entry => entry.is_quiet))
+}
+
+// What a reader is told of this many quiet fixes.
+pub spec fn tally(count: Int) -> [u8] {
+  if count == 0 { "" } else if count == 1 { "- 1 minor fix\n" } else { "- {count} minor fixes\n" }
+}
+
+fn quiet_bullet(count: Size) -> Text {
+  claim result == tally(count)
+
+  if count == 0 { return "" }
+  "- {count} minor {if count == 1 { "fix" } else { "fixes" }}\n"
 }
 
 fn label(difference: Difference) -> Text {
