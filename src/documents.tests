@@ -13,6 +13,7 @@ type Edit {
   header: Text,
   undoes: Int? = none,
   scope: (Int, Int)? = none,  // A fix's feature, and the name that the fragment calls it.
+  is_quiet: Bool = false,
 }
 
 type Product {
@@ -143,6 +144,19 @@ fn develop(seed: u64) -> World {
 const placeholders = `{old-name}/{new-name}`
 const no_names = "-/-"  // A fix with no "in:" can't have placeholders, and nor can its undos.
 
+// Marks about half of the fixes as quiet.
+fn World.quieted(self, seed: u64) -> World {
+  var world = copy self, rng = random.new(seed)
+  for edit change in world.edits {
+    if change.header.starts_with("fixes:") {
+      change.is_quiet = rng.below(2) == 0
+      change.header += if change.is_quiet { "\nquiet: yes" } else { "\nquiet: no" }
+    }
+  }
+
+  world
+}
+
 fn World.history(self) -> History {
   var tree = "", headers = @edits.map(change => "{change.header}\nreleases:")
   for release, product in @products {
@@ -225,7 +239,8 @@ fn World.expected_bullet(self, slot: Slot, news: [Int], start: Product, target: 
       if news.is_empty() { words.push(@left_behind(fix, start)) }
       "Warning: fixes that you lose - **#{bug}**"
     }
-    (:bug(bug), none, some(fix)) if @edits[fix].concerns(start, target) => "Fixed - **#{bug}**"
+    (:bug(bug), none, some(fix))
+      if @edits[fix].concerns(start, target) and not @edits[fix].is_quiet => "Fixed - **#{bug}**"
     else => return none
   }
 
@@ -243,6 +258,20 @@ fn World.expected_bullets(self, steps: [Int], start: Product, target: Product) -
       @expected_bullet(slot, reasons, start, target)
     })
     .sorted()
+}
+
+fn World.expected_tally(self, start: Product, target: Product) -> List<Text> {
+  count = target.slots.count(
+    (slot, fix) => slot is :bug(_)
+      and not start.slots.has(slot)
+      and @edits[fix].is_quiet
+      and @edits[fix].concerns(start, target)
+  )
+  match count {
+    0 => []
+    1 => ["Fixed - 1 minor fix"]
+    else => ["Fixed - {count} minor fixes"]
+  }
 }
 
 // Returns each bullet on one line, after the title of its section.
@@ -409,11 +438,12 @@ fn World.check(self, document: Str, start: Product, target: Product) {
   @check_steps(printed, start, target)
   steps = printed.map(step => step_id(step))
   expect steps_in(document) == @expected_stops(steps, start, target) + printed
-  expect bullets_in(document) == @expected_bullets(steps, start, target)
+  expect bullets_in(document)
+    == (@expected_bullets(steps, start, target) + @expected_tally(start, target)).sorted()
 }
 
 test "every document lists just what really changed" (seed: u64) {
-  world = develop(seed)
+  world = if each(false, true) { develop(seed).quieted(seed) } else { develop(seed) }
   history = world.history()
   notes = all_notes(history)
   chapters = notes.by_release.reversed().map(text => "\n{text}".replace("\n#", "\n##"))
@@ -429,6 +459,47 @@ test "every document lists just what really changed" (seed: u64) {
       world.check(upgrade_guide(history, from, to), start, target)
     }
   }
+}
+
+// Takes the bullets of these bugs out of the Fixed section, and counts them at its end.
+fn quiet_by_hand(document: Str, bugs: [Int]) -> Text {
+  (before, some(fixed)) = document.cut_text("\n## Fixed\n") else return document
+  bullets = fixed.trim_end().split_text("\n- ").list()[1..]
+  var kept = bullets
+    .filter(text => not bugs.any(bug => text.starts_with("**#{bug}**")))
+    .map(text => copy text)
+  count = bullets.size - kept.size
+  if count > 0 { kept.push(count.with_noun("minor fix", "minor fixes")) }
+  "{before}\n## Fixed\n\n- {kept.join("\n- ")}\n"
+}
+
+test "quiet changes nothing but those fixes' bullets, so no step or warning is lost" (seed: u64) {
+  world = develop(seed).quieted(seed)
+  (plain, quiet) = (develop(seed).history(), world.history())
+  for to, target in world.products {
+    bugs = target.slots.filter_map(
+      (slot, fix) => if slot is :bug(bug) and world.edits[fix].is_quiet { bug } else { none }
+    )
+    for from in 0..world.products.size {
+      expect upgrade_guide(quiet, from, to) == quiet_by_hand(upgrade_guide(plain, from, to), bugs)
+    }
+  }
+}
+
+test "the model reaches quiet fixes that are brought back, in a feature, or counted together" {
+  worlds = List.filled_by(20, seed => develop(u64(seed)).quieted(u64(seed)))
+  expect worlds.any(
+    world => world.edits.any(
+      change => change.undoes is not none
+        and change.slot is :bug(_)
+        and change.after is some(fix)
+        and world.edits[fix].is_quiet
+    )
+  )
+  expect worlds.any(
+    world => world.edits.any(change => change.is_quiet and change.scope is not none)
+  )
+  expect worlds.any(world => all_notes(world.history()).changelog.contains(" minor fixes\n"))
 }
 
 test "the model reaches backports, and undos of undos" {
