@@ -58,7 +58,10 @@ fn guide_title(releases: Releases, from: ReleaseId, to: ReleaseId) -> Text {
 }
 
 pub fn release_notes(history: History, release: ReleaseId) -> Text {
-  claim tells_all(result, history, history.state_before(release), history.state_at(release))
+  spec start = history.state_before(release)
+  spec target = history.state_at(release)
+  claim result.ends_with(markdown.sections(guide.between(history, start, target), 2))
+  claim tells_all(result, history, start, target)
 
   changes = guide.between(history, history.state_before(release), history.state_at(release))
   notes_text(history.project.releases, release, changes, 1)

@@ -115,13 +115,22 @@ fn entries_section(entries: [Entry], section: Section, level: Size) -> Text {
   listed = entries.filter(entry => section_of(entry.difference) == section)
   if listed.is_empty() { return "" }
 
-  var text = "\n{heading(level, section.title)}\n"
-  for entry in listed.filter(entry => not entry.is_quiet) { text += bullet(entry) }
-  text + quiet_bullet(listed.count(entry => entry.is_quiet))
+  "\n{heading(level, section.title)}\n"
+    + bullets(listed.filter(entry => not entry.is_quiet))
+    + quiet_bullet(listed.count(entry => entry.is_quiet))
+}
+
+fn bullets(entries: [Entry]) -> Text {
+  claim result == entries.flat_map(entry => bullet(entry).bytes)
+  claim every entry in entries { result.contains(wording(entry.difference).1) }
+
+  var text = ""
+  for entry in entries { text += bullet(entry) }
+  text
 }
 
 // What a reader is told of this many quiet fixes.
-pub spec fn tally(count: Int) -> [u8] {
+spec fn tally(count: Int) -> [u8] {
   if count == 0 { "" } else if count == 1 { "- 1 minor fix\n" } else { "- {count} minor fixes\n" }
 }
 
