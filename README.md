@@ -75,6 +75,7 @@ A fragment needs one of the first five fields, and `releases`.
 | `undoes: NAME` | Reverts that fragment. Undo the undo to bring the change back. |
 | `releases: A, B` | The first release that carries it on each branch. Those that follow inherit it. Leave it empty until it's released. |
 | `in: FEATURE` | For a fix, the feature that it mends, by its name in any of the fix's releases. The fix isn't announced if the target lacks that feature. |
+| `quiet: yes` | For a fix, count it and don't announce it (see "Quiet fixes"). `quiet: no` is the same as leaving it out. |
 | `step: TEXT` | Something that users must do. It may be repeated, and goes on over indented lines. |
 
 A step's later lines lose only the leading spaces and tabs that all of them share, character for
@@ -125,6 +126,24 @@ Within a release, fragments apply in the order of their file names, and one that
 waits for the others. Where the order matters, as when one release undoes both a rename and the
 feature itself, number the files. Whatever their names, a fix's steps wait for that release's steps
 that add, or bring back, the feature that it's `in:`.
+
+## Quiet fixes
+
+Mark a fix that few people need to read about, such as a typo:
+
+    fixes: #52
+    quiet: yes
+    releases: 1.1
+
+Notes, the changelog and guides leave out its bullet, and their Fixed section ends with a count:
+
+    - **#50**: Large files open again.
+    - 2 minor fixes
+
+Its steps are still given, and a reader who would lose it still gets the warning that names it.
+It's the fragment that's quiet, so another one for the same bug is announced as usual. It's a
+mistake to give a value other than `yes` or `no`, or to put `quiet:` in anything but a fix. An undo
+can't have it, even if it undoes a fix.
 
 ## Making a release
 
@@ -224,12 +243,14 @@ it's proved that the list:
 - has no entry for a feature that's in neither version;
 - announces no fix `in` a feature that the target lacks;
 - has one entry for a renamed feature, from its starting name to its final one;
-- has every other added or removed feature and new fix, once, and nothing else.
+- has every other added or removed feature and new fix, once, and nothing else;
+- marks as quiet just the new fixes whose fragment in the target is quiet, and so never a warning.
 
 **The text** (src/documents.stet, src/markdown.stet). It's proved that a guide is its title, then
 the chosen steps, numbered and in order, then the warnings, and then the other sections, with one
-bullet for each entry. A step's later lines all get the same margin. Every entry, and so every lost
-fix's warning, is in the text of a guide and of `notes DIR VERSION`.
+bullet for each entry that isn't quiet. The quiet ones have only a last bullet in Fixed, which gives
+their number. A step's later lines all get the same margin. Every entry that isn't quiet, and so
+every lost fix's warning, is in the text of a guide and of `notes DIR VERSION`, as is that count.
 
 **A draft or a cut** (src/cutting.stet, src/main.stet). It's proved that:
 
@@ -257,11 +278,11 @@ fix's warning, is in the text of a guide and of `notes DIR VERSION`.
 
 | Tests | What they do |
 |-|-|
-| src/documents.tests | Compare every document's bullets and steps with a model, on random branching histories. |
+| src/documents.tests | Compare every document's bullets and steps with a model, on random branching histories. Check that making fixes quiet changes nothing but their bullets. |
 | src/contradictions.tests | Draw fragments that may contradict each other, and compare the refusal, or what each release has, with a model. Each placeholder has to be filled in or refused. |
 | src/following.tests | Take a random upgrade's steps in order, while names pass between features, with and without placeholders. They leave out the limits above. Across branches or backward, they only check that no step is lost, and that the right names are stopped. |
 | src/backports.tests | Compare a backport's guide with its original's, while a bug is fixed and unfixed at random. |
 | src/passing.tests | Look for any step or description of work that came and went, in random upgrades. |
 | src/pasting.tests | Look for random blocks of code in every kind of document. |
 | src/cutting.tests | Compare random cuts, their refusals and their warnings with a model that's edited by hand. Every earlier document has to stay the same. |
-| src/main.tests, test/ | Run `build` on a failing disk, and with links into fragments/. Stop `cut` by a kill, a power cut or a failing disk at each file operation, and run it beside other commands. Run this page's walkthrough, and try `build`, `draft` and `cut` on 1,001 releases with 20,001 fragments. |
+| src/main.tests, test/ | Run `build` on a failing disk, and with links into fragments/. Stop `cut` by a kill, a power cut or a failing disk at each file operation, and run it beside other commands. Run this page's walkthrough, and try `build`, `draft` and `cut` on 1,001 releases with 20,001 fragments, and `guide` once their fixes are quiet. |

@@ -44,3 +44,8 @@ cmp drafted printed
 test "$(grep -c '^- ' printed)" = 201
 test "$(grep -c 'left behind: hotfix' warnings)" = 499
 test "$(grep -l '501\.0' project/fragments/new* project/fragments/hotfix* | wc -l)" -eq 201
+
+# Once the fixes are quiet, the guide counts those that it listed, and keeps the rest of its text.
+(cd project/fragments && sed -i 's/^fixes: /quiet: yes\n&/' fix* hotfix*)
+"$PROGRAM" guide project 1.1 500.0 > quiet
+{ grep -v '^- \*\*bug' $guide; echo "- $((498 * 19)) minor fixes"; } | cmp - quiet
