@@ -370,6 +370,15 @@ fn Move.came_with_backport(self, change: FragmentId) -> Bool {
 }
 
 fn Move.entries(self, differences: Set<Difference>, switches: [Switch]) -> List<Entry> {
+  claim has_no_repeats(result)
+  claim every difference: Difference {
+    differences.has(difference) == any entry in result { entry.difference == difference }
+  }
+
+  claim every entry in result {
+    entry.is_quiet == is_quiet_fix(entry.difference, @project, @target.version)
+  }
+
   by_subject = switches.group_by(switch => @subject(switch))
   differences.keys().sorted_by(difference => @position(difference)).map(difference => Entry {
     difference,
