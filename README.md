@@ -223,18 +223,21 @@ says that VERSION is already in releases.txt, the cut had finished.
 
 ## What's proved, and what's tested
 
-The proofs about documents start from the parsed files, and end at a document's text. All of the
-proofs cover the runs that finish, so they don't rule out a crash.
+The proofs about documents start from the files once they've been read, and end at a document's
+text. No proof rules out a crash.
 
 **What a release has** (src/history.stet, src/replay.stet). A release *carries* a fragment that
 lists it, or lists a release that leads to it. It's proved that:
 
-- every fragment that it carries has been applied, and no other;
-- applying one has just the effect that src/meaning.stet gives it, and fails just if it doesn't fit;
-- it has no fix or feature but those that it carries, and has all of those unless it also carries an
-  undo of one, or a feature's removal;
-- a change that the release itself undoes is out of effect there, unless it also undoes an undo;
-- two features never share a name in it.
+- every fragment that the release carries has been applied, and no other;
+- applying a fragment does just what src/meaning.stet says, and fails only if it doesn't fit;
+- each of the release's fixes and features comes from a fragment that it carries;
+- it has every fix and feature that it carries, except any that was undone or removed;
+- what it undoes is out of effect in it, as long as it undoes no undo;
+- no two of its features share a name.
+
+That undone or removed work stays out of later releases until it's brought back, and that a feature
+keeps its latest name, is only tested.
 
 **A guide's list of changes** (src/promises.stet, src/guide.stet). Given what two versions have,
 it's proved that the list:
@@ -244,31 +247,35 @@ it's proved that the list:
 - announces no fix `in` a feature that the target lacks;
 - has one entry for a renamed feature, from its starting name to its final one;
 - has every other added or removed feature and new fix, once, and nothing else;
-- marks as quiet just the new fixes whose fragment in the target is quiet, and so never a warning.
+- keeps a new fix quiet just if its fragment in the target is quiet, and never a warning.
 
-**The text** (src/documents.stet, src/markdown.stet). It's proved that a guide is its title, then
-the chosen steps, numbered and in order, then the warnings, and then the other sections, with one
-bullet for each entry that isn't quiet. The quiet ones have only a last bullet in Fixed, which gives
-their number. A step's later lines all get the same margin. Every entry that isn't quiet, and so
-every lost fix's warning, is in the text of a guide and of `notes DIR VERSION`, as is that count.
+**The text** (src/documents.stet, src/markdown.stet). For a guide, and for `notes DIR VERSION`, it's
+proved that:
+
+- the chosen steps come first, numbered and in order, then the warnings, and then the other sections;
+- a step's later lines all get the same margin;
+- each warning, and each other entry that isn't quiet, has one bullet that starts with its name;
+- quiet fixes have just the last bullet in Fixed, which gives their number.
+
+The rest of a bullet, such as its description, is only tested. So are the changelog and the notes
+that `build` writes, though the same code lays them out.
 
 **A draft or a cut** (src/cutting.stet, src/main.stet). It's proved that:
 
 - the files that a cut works out keep every byte of yours, in order: text is only put in, at one
   place in a fragment, and at the end of releases.txt;
-- `draft` never writes, and `cut` writes only once its plan has passed the checks;
-- given the fixes at the ends of the branches, those left behind are just the ones for whose bugs
-  the release carries no fix.
+- `draft` never writes, and nor does a `cut` that's refused;
+- of the fixes found at the ends of the branches, one is left behind just if the new release carries
+  no fix for its bug, not even an undone one.
 
-**Only tested:**
+**Also only tested:**
 
 - reading the files, and printing or saving the text;
 - the order in which one release's fragments apply, and what listing an inherited one does;
 - that a contradiction in any release stops the command, and that sound files are accepted;
 - which feature a fix is in;
-- that the changelog and `build`'s notes give each release the right two versions;
-- that a command passes on the versions that it was given, and what the titles say;
-- choosing and ordering the steps, choosing the descriptions, and filling in the placeholders;
+- that a command uses the versions that it was given, and what the titles say;
+- choosing and ordering the steps, a quiet fix's included, and filling in the placeholders;
 - finding a backport's original, and the names that a reader has to stop using;
 - which fragments a release takes, what's put in them and where, and which cuts are refused;
 - finding the fixes at the ends of the branches, and printing the warnings in order;
