@@ -580,3 +580,16 @@ test "a fix waits for its feature even if either is undone for a while later on"
   ]
   expect steps(texts, "1", "4") == ["Set up.", "Mend.", "Switch on."]
 }
+
+test "a fix waits for the undo of mine, even if that waits for a name" {
+  texts = [
+    "adds: x; releases: 1",
+    "adds: y; releases: 1",
+    "fixes: #1; in: y; releases: 1",
+    `undoes: c; releases: 2; step: Drop {new-name}.`,
+    "fixes: #1; releases: 2; step: Rebuild.",
+    "renames: x -> z; releases: 3; step: x to z.",
+    "renames: y -> x; releases: 4; step: y to x.",
+  ]
+  expect steps(texts, "1", "4") == ["x to z.", "Drop x.", "Rebuild.", "y to x."]
+}

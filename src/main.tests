@@ -348,6 +348,10 @@ test "indented code after a step and a blank line is the description" with scena
 // Runs the command on a main line from 1.0 to 2.0, with a branch at 1.0.1.
 fn run_with(named_fragments: [(Str, Str)], command: Str) -> CommandResult {
   tree = "1.0\n1.1 follows 1.0\n1.2 follows 1.1\n2.0 follows 1.2\n1.0.1 follows 1.0\n"
+  run_in(tree, named_fragments, command)
+}
+
+fn run_in(tree: Str, named_fragments: [(Str, Str)], command: Str) -> CommandResult {
   var outcome = CommandResult {}
   scenarios.run(main, autostart: false, files: [("p/releases.txt", tree)], () => {
     for (name, text) in named_fragments { write_file("p/fragments/{name}.md", text) }
@@ -1125,4 +1129,70 @@ test "a quiet fix that's lost or left behind is still called out" with scenarios
     """
   expect run_with(written, "guide p 1.0.1 2.0") == CommandResult { stdout: guide }
   expect run_with(written, "draft p 2.1 --follows 2.0").stderr == leap_warning
+}
+
+const five_releases = "1.0\n1.1 follows 1.0\n1.2 follows 1.1\n1.3 follows 1.2\n1.4 follows 1.3\n"
+
+test "my fix is undone before its replacement, though that landed twice" with scenarios {
+  written: [(Str, Str)] = [
+    ("old", "fixes: #7\nreleases: 1.0, 1.2\nstep: Create the index on names.\n"),
+    ("drop", "undoes: old\nreleases: 1.1, 1.3\nstep: Drop the index.\n"),
+    ("new", "fixes: #7\nreleases: 1.1, 1.3\nstep: Create the index on ids.\n"),
+    ("back", "undoes: new\nreleases: 1.2\nstep: Drop the index.\n"),
+  ]
+  stdout = """
+    # Upgrading from 1.0 to 1.3
+
+    ## Steps that you must take
+
+    1. Drop the index.
+    2. Create the index on ids.
+
+    """
+  expect run_in(five_releases, written, "guide p 1.0 1.3") == CommandResult { stdout }
+}
+
+test "my backport is undone before an older fix is brought back" with scenarios {
+  written: [(Str, Str)] = [
+    ("f", "fixes: #1\nreleases: 1.1\nstep: Create the index on names.\n"),
+    ("f-undo", "undoes: f\nreleases: 1.2\nstep: Drop the index on names.\n"),
+    ("g", "fixes: #1\nreleases: 1.2, 1.0.1\nstep: Create the index on ids.\n"),
+    ("g-undo", "undoes: g\nreleases: 2.0\nstep: Drop every index.\n"),
+    ("redo", "undoes: f-undo\nreleases: 2.0\nstep: Restart the server.\n"),
+  ]
+  stdout = "{across_branches}\n\n" + """
+    ## Steps that you must take
+
+    1. Drop every index.
+    2. Create the index on names.
+    3. Restart the server.
+
+    """
+  expect run_with(written, "guide p 1.0.1 2.0") == CommandResult { stdout }
+}
+
+test "a feature that landed three times is still added before it's mended" with scenarios {
+  written: [(Str, Str)] = [
+    ("add", "adds: search\nreleases: 1.0, 1.2, 1.4\nstep: Create the index.\n"),
+    ("pull", "undoes: add\nreleases: 1.1, 1.3\n"),
+    ("fix", "fixes: #8\nin: search\nreleases: 1.2\nstep: Rebuild the index.\n"),
+  ]
+  stdout = """
+    # Upgrading from 1.1 to 1.4
+
+    ## Steps that you must take
+
+    1. Create the index.
+    2. Rebuild the index.
+
+    ## Added
+
+    - `search`
+
+    ## Fixed
+
+    - **#8**
+
+    """
+  expect run_in(five_releases, written, "guide p 1.1 1.4") == CommandResult { stdout }
 }
