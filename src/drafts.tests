@@ -170,6 +170,43 @@ pub fn Draft.extended(self, edit rng: Rng) -> Draft {
   next
 }
 
+// A sound draft that's written a release at a time, whose work keeps being undone and landing again.
+// Its renames are never undone.
+pub fn Draft.restless(edit rng: Rng) -> Draft {
+  var draft = Draft.new(edit rng)
+  for name in 0..2 { draft.notes.push(Note { act: :adds(name), releases: [0] }) }
+  for release in 0..draft.parents.size {
+    var switched = Set<Int>()  // Once in a release is enough.
+    for _ in 0..25 {
+      // One bug gets half of the attention, so that its fixes replace each other over and over.
+      ids = List.filled_by(draft.notes.size, id => Int(id))
+      favorites = ids.filter(id => draft.notes[draft.aim(id).0].act is :fixes(0, _))
+      earlier = rng.choice(if rng.below(2) == 0 { favorites } else { ids }) else 0
+      name = rng.below(4)
+      act: Act? = match rng.below(20) {
+        0 => :adds(name)
+        1..=4 => :renames(name, (name + 1 + rng.below(3)) % 4)
+        5 => :removes(name)
+        6 | 7 => :fixes(rng.below(2), if rng.below(4) == 0 { none } else { name })
+        8..=12 if draft.notes[earlier].act is not :renames(_, _) => :undoes(earlier)
+        else => none
+      }
+
+      var next = copy draft
+      if act is some(new_act) { next.notes.push(Note { act: new_act, releases: [] }) }
+      id = if act is none { earlier } else { draft.notes.size }
+      next.notes[id].releases.push_unique(release)
+      change = next.aim(id).0
+      if not switched.has(change) and next.faults().is_empty() {
+        draft = next
+        switched.add(change)
+      }
+    }
+  }
+
+  draft
+}
+
 // Gives the draft to the real code. `rest` is what follows each note's two fields.
 pub fn Draft.history(self, rest: fn(Int) -> Text) -> History { History.of(@sources(rest)) }
 

@@ -1,0 +1,69 @@
+// Some steps do harm unless others come first. These tests look for that harm in every guide, and
+// need no model of the order that the rest should come in.
+import random { Rng }
+import ./documents
+import ./drafts { Draft }
+
+// What a note's step does for the reader.
+type Work = sets_up(feature: Int) | mends(bug: Int, feature: Int?) | unmends(bug: Int) | other
+
+fn work_of(draft: Draft, id: Int) -> Work {
+  (change, is_wanted) = draft.aim(id)
+  match (draft.notes[change].act, is_wanted) {
+    (:adds(_), true) => :sets_up(change)
+    (:removes(_), false) => :sets_up(draft.product(draft.notes[id].releases[0]).touched[change])
+    (:fixes(bug, _), true) => :mends(bug, draft.scope(change))
+    (:fixes(bug, _), false) => :unmends(bug)
+    else => :other
+  }
+}
+
+// Each note has a step that starts with its number. Most use names, so that they may have to wait.
+fn draw_step(edit rng: Rng, draft: Draft, id: Int) -> Text {
+  wordings = ["", "n0 n1 n2 n3", `{old-name}`, `{new-name}`, `{old-name} {new-name}`]
+  has_feature = draft.notes[draft.aim(id).0].act is not :fixes(_, none)
+  "step: <{id}> {wordings[rng.below(if has_feature { wordings.size } else { 2 })]}"
+}
+
+// Returns what the steps of each guide do, in order, whichever way it goes.
+fn guides_of(seed: u64) -> List<List<Work>> {
+  var rng = random.new(seed), guides = List<List<Work>>()
+  draft = Draft.restless(edit rng)
+  works = List.filled_by(draft.notes.size, id => work_of(draft, id))
+  history = draft.history(id => draw_step(edit rng, draft, id))
+  for to in 0..draft.parents.size {
+    for from in 0..draft.parents.size {
+      lines = documents.upgrade_guide(history, from, to).lines().map(line => copy line)
+      ids = lines.filter_map(line => (try line.cut('<').1).cut('>').0.to_int())
+      guides.push(ids.map(id => works[id]))
+    }
+  }
+
+  guides
+}
+
+test "no guide undoes my fix after a step of its replacement" (seed: u64) {
+  for works in guides_of(seed) {
+    for at, work in works {
+      if work is :mends(bug, _) { expect not works[at..].has(:unmends(bug)) }
+    }
+  }
+}
+
+test "no guide mends a feature before a step has set it up, if any does" (seed: u64) {
+  for works in guides_of(seed) {
+    for at, work in works {
+      if work is :mends(_, some(feature)) and works.find(:sets_up(feature)) is some(first) {
+        expect first < at
+      }
+    }
+  }
+}
+
+test "the guides reach fixes that replace mine, and fixes in new features" {
+  guides = List.filled_by(10, seed => guides_of(u64(seed))).flat_map(found => found)
+  expect guides.any(works => works.any(work => work is :mends(bug, _) and works.has(:unmends(bug))))
+  expect guides.any(
+    works => works.any(work => work is :mends(_, some(feature)) and works.has(:sets_up(feature)))
+  )
+}
