@@ -14,7 +14,7 @@ None.
    - a step waits, with its feature's later ones, until the names that it uses are free;
    - in a trade of names, one feature first moves to a spare name;
    - a chain's steps follow its names from old to new, whatever order an undo left its renames in;
-   - within a release, a fix's steps wait for those that add its feature.
+   - a fix's steps wait for those that add its feature, and for those that undo my fix (rule 17).
 7. Fragments that contradict each other are refused, and never turned into a wrong guide.
 8. Code that I write in a step or a description keeps its lines and their relative indentation, in
    every document.
@@ -33,6 +33,8 @@ None.
     the same files as an unbroken cut.
 16. Quiet fixes are counted, and not announced one by one. Their steps are still given. Rule 2 wins
     over this: if I'd lose a quiet fix, the warning names and describes it like any other.
+17. A guide never has me undo my old fix after I've taken the steps of its replacement, or mend a
+    feature before I've added it, however often a change lands and whichever steps wait for a name.
 
 ## Other rules
 - A lost fix is always called out, even if neither version has the feature that it mended.
@@ -105,7 +107,14 @@ None.
   chain in the trade folds and has both placeholders in a rename's steps, each name is used in the
   order that the steps arose.
 - File names are ordered as text, so `10.md` comes before `9.md`.
-- If the undo of one fix and the bug's next fix have the same steps, they're given once.
+- If the undo of one fix and the bug's next fix have the same steps, they're given once. That's in
+  the fix's place if its feature has steps that set it up, and the undone fix wasn't in it.
+- A fix waits for the steps that first give me its feature, even by undoing a removal in a later
+  release. It doesn't wait for those of a later return, unless they're in its own release.
+- If a fix first landed before mine was last undone, it waits for that undo. But if a rename in
+  between would outdate a name that the fix prints, the undo comes forward instead.
+- A fix that waits for an undo in another feature lets its own feature's later steps go first, if
+  the undo waits for them and the fix prints no name that they'd outdate.
 - `build` writes nothing if any of its files would be in fragments/, even through a link.
 - `build` replaces each file whole, and removes none. If it's interrupted, run it again.
 - `--from` can't name the release that's being drafted, since that isn't in releases.txt yet.

@@ -124,8 +124,11 @@ steps print the same. The reader gets the steps and revert reasons of someone wh
 
 Within a release, fragments apply in the order of their file names, and one that doesn't fit yet
 waits for the others. Where the order matters, as when one release undoes both a rename and the
-feature itself, number the files. Whatever their names, a fix's steps wait for that release's steps
-that add, or bring back, the feature that it's `in:`.
+feature itself, number the files.
+
+Whatever the files' names, and however often a change lands, a fix's steps come after those that
+add, or bring back, the feature that it's `in:`. They also come after the steps that undo the
+reader's own fix for that bug.
 
 ## Quiet fixes
 
@@ -288,6 +291,7 @@ that `build` writes, though the same code lays them out.
 | src/documents.tests | Compare every document's bullets and steps with a model, on random branching histories. Check that making fixes quiet changes nothing but their bullets. |
 | src/contradictions.tests | Draw fragments that may contradict each other, and compare the refusal, or what each release has, with a model. Each placeholder has to be filled in or refused. |
 | src/following.tests | Take a random upgrade's steps in order, while names pass between features, with and without placeholders. They leave out the limits above. Across branches or backward, they only check that no step is lost, and that the right names are stopped. |
+| src/ordering.tests | Look in every guide for a fix that comes before its feature, or before the undo of the fix that it replaces, while random work is undone and lands again. |
 | src/backports.tests | Compare a backport's guide with its original's, while a bug is fixed and unfixed at random. |
 | src/passing.tests | Look for any step or description of work that came and went, in random upgrades. |
 | src/pasting.tests | Look for random blocks of code in every kind of document. |

@@ -350,7 +350,11 @@ fn World.expected_steps(self, start: Product, target: Product) -> List<Int> {
   }
 
   var left = target.log.flat_map(place => due.filter(step => step.0 == place)), order = List<Int>()
-  while left.find_where(step => not left.any(other => @awaits(step.0, other.0, target)))
+  first_setups = Map.of(left.filter(step => @sets_up(step.1)).reversed(), step => {
+    (@edits[step.1].slot, step.1)
+  })
+
+  while left.find_where(step => not left.any(other => @awaits(step, other, first_setups, target)))
       is some(at) {
     order.push(left.remove(at).1)
   }
@@ -358,13 +362,33 @@ fn World.expected_steps(self, start: Product, target: Product) -> List<Int> {
   order
 }
 
-// Returns whether one edit makes a fix, and the other adds its feature in the same release.
-fn World.awaits(self, id: Int, other: Int, target: Product) -> Bool {
-  @edits[id].slot is :bug(_)
-    and @edits[id].after is not none
-    and @edits[other].before is none
-    and @feature_of(id) == @edits[other].slot
-    and @release_of(id, target) == @release_of(other, target)
+fn World.sets_up(self, id: Int) -> Bool {
+  @edits[id].slot is :feature(_) and @edits[id].before is none
+}
+
+fn World.mends(self, id: Int) -> Bool { @edits[id].slot is :bug(_) and @edits[id].before is none }
+
+// Returns whether one edit makes a fix, and the other undoes a fix for the same bug.
+fn World.replaces(self, id: Int, other: Int) -> Bool {
+  @mends(id) and @edits[other].slot == @edits[id].slot and not @mends(other)
+}
+
+// A fix waits for the undo of the one that it replaces, for the step that first sets its feature
+// up, and for any other that does so in its own release.
+fn World.awaits(
+  self,
+  step: (Int, Int),
+  other: (Int, Int),
+  first_setups: Map<Slot, Int>,
+  target: Product,
+) -> Bool {
+  slot = @edits[other.1].slot
+  is_same_release = @release_of(step.0, target) == @release_of(other.0, target)
+  @replaces(step.1, other.1)
+    or (@mends(step.1)
+      and @sets_up(other.1)
+      and @feature_of(step.1) == slot
+      and (first_setups[slot] == other.1 or is_same_release))
 }
 
 // Returns whether the new renames of a feature can lead from one name to another.
@@ -390,12 +414,17 @@ fn World.takes_name(self, id: Int, other: Int, start: Product, target: Product) 
 // Leaves out the steps of features that trade names, since each would wait for another.
 fn World.after_waits(self, steps: [Int], start: Product, target: Product) -> List<Int> {
   var left = copy steps, order = List<Int>()
-  while left.find_where(id => not left.any(other => @takes_name(id, other, start, target)))
-      is some(at) {
+  while left.find_where(id => not @is_held_up(id, left, start, target)) is some(at) {
     order.push(left.remove(at))
   }
 
   order
+}
+
+fn World.is_held_up(self, id: Int, left: [Int], start: Product, target: Product) -> Bool {
+  earlier = left[..left.find(id) else panic("it's one of them")]
+  left.any(other => @takes_name(id, other, start, target) or @replaces(id, other))
+    or (@feature_of(id) is some(feature) and earlier.any(other => @feature_of(other) == feature))
 }
 
 fn step_id(step: Str) -> Int { step.words().get(1)?.to_int() else panic("it isn't a step") }

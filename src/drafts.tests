@@ -170,8 +170,8 @@ pub fn Draft.extended(self, edit rng: Rng) -> Draft {
   next
 }
 
-// A sound draft that's written a release at a time, whose work keeps being undone and landing again.
-// Its renames are never undone.
+// A sound draft that's written a release at a time, whose work keeps being undone and landing
+// again. Its renames are never undone.
 pub fn Draft.restless(edit rng: Rng) -> Draft {
   var draft = Draft.new(edit rng)
   for name in 0..2 { draft.notes.push(Note { act: :adds(name), releases: [0] }) }

@@ -7,7 +7,7 @@ import ./project { FragmentId, Project }
 import ./releases { ReleaseId }
 import ./replay { Outcome, State }
 import ./routes { Hop }
-import ./schedule { Task }
+import ./schedule { Purpose, Task }
 import ./scopes { Scopes }
 import ./version { FeatureId, Version }
 
@@ -223,37 +223,87 @@ fn Move.uncarried_names(self) -> Map<FeatureId, Text> {
 }
 
 fn Move.tasks(self, switches: [Switch]) -> List<Task> {
-  var requests = @all_requests(switches)
+  var requests = undo_before_replacing(add_before_mending(@all_requests(switches)))
   unfold_spelled_chains(edit requests)
-
-  // The renames in a chain often ask for the same thing, once their names are filled in.
-  var kept = List<Request>(), latest = Map<Subject, List<Text>>()
-  for request in take requests {
-    steps = request.task.printed()
-    if steps.is_empty() or latest.get(request.subject) == steps { continue }
-    latest[request.subject] = steps
-    kept.push(request)
-  }
-
-  @delay_early_fixes(edit kept)
-  schedule.arrange(kept.map(request => copy request.task), @start.version, @target.version)
+  schedule.arrange(without_repeats(requests), @start.version, @target.version)
 }
 
-// A fix applies whether or not its feature is there, so it can land first within their release.
-fn Move.delay_early_fixes(self, edit requests: [Request]) {
-  var added_at = Map<(FeatureId?, ReleaseId), Size>()
-  for Request { subject, release, position, task } in requests {
-    if subject is :presence(_) { added_at[(task.feature, release)] = position }
+// The renames in a chain often ask for the same thing, once their names are filled in.
+fn without_repeats(take requests: List<Request>) -> List<Task> {
+  var kept = List<Task>(), latest = Map<Subject, Size>(), set_up = Set<FeatureId?>()
+  for Request { subject, task, .. } in take requests {
+    if task.steps.is_empty() { continue }
+    if task.purpose is :sets_up { set_up.add(task.feature) }
+    if latest.get(subject) is some(at) and kept[at].printed() == task.printed() {
+      // The undo of another fix can't stand in for one that has to wait for its feature.
+      if kept[at].feature == task.feature or not set_up.has(task.feature) { continue }
+      kept[at].steps.clear()
+    }
+
+    latest[subject] = kept.size
+    kept.push(task)
   }
 
-  requests.sort_by(request => {
-    Request { subject, release, position, task } = request
-    is_fix = subject is :bug(_) and @target.outcomes[task.change].is_in_effect
-    if is_fix and added_at.get((task.feature, release)) is some(added) and position < added {
-      (added, true)
+  kept.retain(task => not task.steps.is_empty())
+  kept
+}
+
+// A place in a list of requests: that of one of them, or just beside it.
+type Side = before | same | after
+type Place = (Size, Side)
+
+fn reordered(requests: [Request], place_of: fn(Size) -> Place) -> List<Request> {
+  places = schedule.positions(requests.size).map(at => place_of(at))
+  schedule.positions(requests.size)
+    .sorted_by(at => (places[at].0, Int(places[at].1)))
+    .map(at => copy requests[at])
+}
+
+// The place of the request at `at`, if it has to come after another.
+fn waiting(at: Size, awaited: Size?) -> Place {
+  if awaited is some(other) and other > at { (other, :after) } else { (at, :same) }
+}
+
+// A fix applies whether or not its feature is there, and the feature may land again after it. So it
+// waits for the steps that first set that feature up, and for any others in its own release.
+fn add_before_mending(requests: [Request]) -> List<Request> {
+  var arrivals = Map<FeatureId?, Size>(), first = Map<FeatureId?, Size>()
+  var last_in_release = Map<(FeatureId?, ReleaseId), Size>()
+  for at, Request { release, position, task, .. } in requests {
+    if task.purpose is not :sets_up { continue }
+    is_arrival = arrivals.get_or_insert(task.feature, position) == position
+    if task.steps.is_empty() { continue }
+    if is_arrival and not first.has(task.feature) { first[task.feature] = at }
+    last_in_release[(task.feature, release)] = at
+  }
+
+  reordered(requests, at => {
+    Request { release, task, .. } = requests[at]
+    if task.purpose is not :mends(_) { return (at, :same) }
+    waiting(at, last_in_release.get((task.feature, release)) else first.get(task.feature))
+  })
+}
+
+// The target's fix may have first landed before the reader's was last undone. It then waits for
+// that undo, unless a rename in between would spoil its steps, in which case the undo comes
+// forward.
+fn undo_before_replacing(requests: [Request]) -> List<Request> {
+  var fixed_at = Map<Text, Size>(), places = Map<Size, Place>(), undone_at = Map<Text, Size>()
+  for at, Request { task, .. } in requests {
+    if task.steps.is_empty() { continue }
+    if task.purpose is :mends(bug) and not fixed_at.has(bug) { fixed_at[bug] = at }
+    :unmends(bug) = task.purpose else continue
+    fix = fixed_at.get(bug) else continue
+    if requests[fix..at].any(other => other.task.outdates(requests[fix].task)) {
+      places[at] = (fix, :before)
     } else {
-      (position, false)
+      undone_at[bug] = at
     }
+  }
+
+  reordered(requests, at => {
+    :mends(bug) = requests[at].task.purpose else return places.get(at) else (at, :same)
+    waiting(at, undone_at.get(bug))
   })
 }
 
@@ -329,17 +379,27 @@ fn Move.request(
   position: Size,
 ) -> Request {
   feature = @feature_of(switch)
-  subject = @subject(switch)
   task = Task {
     steps: @project.fragments[author].steps,
     change: switch.change,
     feature,
     names: @names(feature),
     own_names: @own_names(switch, author),
-    is_rename: subject is :name(_),
+    purpose: @purpose(switch),
   }
 
-  Request { subject, release, position, task }
+  Request { subject: @subject(switch), release, position, task }
+}
+
+fn Move.purpose(self, switch: Switch) -> Purpose {
+  match (@project.fragments[switch.change].change, switch.outcome.is_in_effect) {
+    (:adds(_), true) | (:removes(_), false) => :sets_up
+    (:adds(_), false) | (:removes(_), true) => :removes
+    (:renames(_, _), _) => :renames
+    (:fixes(bug), true) => :mends(bug)
+    (:fixes(bug), false) => :unmends(bug)
+    (:undoes(_), _) => panic("an undo isn't a change")
+  }
 }
 
 // The names that a fragment adds or removes, or renames from and to.

@@ -558,16 +558,15 @@ test "a feature that's brought back still has its name from the branch's rename"
   ]) == [stop("y"), "x to y."]
 }
 
-test "a fix waits for its feature's return only within its own release" {
-  (release, expected) = each(("3", "Restore. Mend."), ("4", "Mend. Restore."))
-  restoration = "undoes: b; releases: {release}; step: Restore."
+test "a fix waits for its feature's return, even in a later release" {
+  restoration = "undoes: b; releases: {each("3", "4")}; step: Restore."
   texts = [
     "adds: x; releases: 1",
     "removes: x; releases: 2",
     "fixes: #1; in: x; releases: 3; step: Mend.",
     restoration[..],
   ]
-  expect steps(texts, "2", "4").join(" ") == expected
+  expect steps(texts, "2", "4") == ["Restore.", "Mend."]
 }
 
 test "a fix waits for its feature even if either is undone for a while later on" {
@@ -592,4 +591,45 @@ test "a fix waits for the undo of mine, even if that waits for a name" {
     "renames: y -> x; releases: 4; step: y to x.",
   ]
   expect steps(texts, "1", "4") == ["x to z.", "Drop x.", "Rebuild.", "y to x."]
+}
+
+test "a fix that waits for an undo in another feature needn't hold up its own feature's rename" {
+  texts = [
+    "adds: x; releases: 1",
+    "adds: y; releases: 1",
+    "fixes: #1; in: y; releases: 1",
+    `undoes: c; releases: 2; step: Drop {new-name}.`,
+    "fixes: #1; in: x; releases: 2; step: Rebuild.",
+    "renames: x -> z; releases: 3; step: x to z.",
+    "renames: y -> x; releases: 4; step: y to x.",
+  ]
+  expect steps(texts, "1", "4") == ["x to z.", "Drop x.", "Rebuild.", "y to x."]
+}
+
+test "a fix that lands twice waits for my fix's undo, unless a rename would then spoil it" {
+  (mend, expected) = each(
+    ("Mend.", "x to y. Drop. Mend."),
+    ("Mend x.", "Drop. Mend x. x to y."),
+    (`Mend {old-name}.`, "Drop. Mend x. x to y."),
+  )
+  fix = "fixes: #1; in: x; releases: 2, 4; step: {mend}"
+  texts = [
+    "adds: x; releases: 1",
+    "fixes: #1; releases: 1, 3",
+    "undoes: b; releases: 2, 4; step: Drop.",
+    fix[..],
+    "undoes: d; releases: 3",
+    "renames: x -> y; releases: 3; step: x to y.",
+  ]
+  expect steps(texts, "1", "4").join(" ") == expected
+}
+
+test "a step that both undoes my fix and makes the next waits for that one's feature" {
+  texts = [
+    "fixes: #1; releases: 1",
+    "undoes: a; releases: 2; step: Reindex.",
+    "adds: x; releases: 3; step: Set up.",
+    "fixes: #1; in: x; releases: 4; step: Reindex.",
+  ]
+  expect steps(texts, "1", "4") == ["Set up.", "Reindex."]
 }

@@ -6,6 +6,9 @@ import ./placeholders { Names }
 import ./project { FragmentId }
 import ./version { FeatureId, Version }
 
+// What a task does for the reader. An undo has the purpose of the opposite change.
+pub type Purpose = sets_up | renames | removes | mends(bug: Text) | unmends(bug: Text)
+
 // The steps that one fragment asks for.
 pub data Task {
   steps: List<Text>,   // With their placeholders.
@@ -13,9 +16,11 @@ pub data Task {
   feature: FeatureId?,
   names: Names?,
   own_names: List<Text>,  // What the feature was called in that change, which they may spell out.
-  is_rename: Bool,
+  purpose: Purpose,
   is_unfolded: Bool = false,  // It's a rename whose placeholders stand for its own two names.
 }
+
+fn Task.is_rename(self) -> Bool { @purpose is :renames }
 
 fn Task.placeholder_names(self) -> Names? {
   if @is_unfolded { Names { old_name: @own_names[0], new_name: @own_names[1] } } else { @names }
@@ -43,12 +48,12 @@ fn Task.prints_name(self, name: Str) -> Bool {
 fn Task.gives(self, name: Str) -> Bool {
   is_filled_in = @placeholder_names()?.new_name == name and @has_mark(placeholders.new_mark)
   is_spelled = @own_names.last() == name and @steps.any(step => spells_out(step, name))
-  @is_rename and (is_filled_in or is_spelled)
+  @is_rename() and (is_filled_in or is_spelled)
 }
 
 // Returns whether it renames its feature from this name, or removes it under this name.
 fn Task.frees(self, name: Str, start: Version) -> Bool {
-  if @is_rename {
+  if @is_rename() {
     return @own_names.first() == name
       or (@placeholder_names()?.old_name == name and @has_mark(placeholders.old_mark))
   }
@@ -57,9 +62,17 @@ fn Task.frees(self, name: Str, start: Version) -> Bool {
   not is_fix and start.feature_called(name) == @feature and @uses_name(name)
 }
 
+// Returns whether it's a rename after which the other task would print a name that's out of date.
+pub fn Task.outdates(self, other: Task) -> Bool {
+  if not @is_rename() or @feature != other.feature { return false }
+  Names { old_name, new_name } = @names else panic("a feature has names")
+  (old_name != new_name and other.prints_name(old_name))
+    or (@own_names.first() is some(left) and other.prints_name(left))
+}
+
 // Returns whether its steps can take the feature from any name to any other.
 fn Task.can_move(self) -> Bool {
-  @is_rename
+  @is_rename()
     and not @is_unfolded
     and @has_mark(placeholders.old_mark)
     and @has_mark(placeholders.new_mark)
@@ -67,7 +80,7 @@ fn Task.can_move(self) -> Bool {
 
 // Returns whether it's a rename with a step that spells out both of its names.
 pub fn Task.spells_out_rename(self) -> Bool {
-  @is_rename and @steps.any(step => @own_names.all(name => spells_out(step, name)))
+  @is_rename() and @steps.any(step => @own_names.all(name => spells_out(step, name)))
 }
 
 // Returns whether the step has both placeholders, or spells out both of the reader's names.
@@ -75,7 +88,7 @@ fn Task.is_whole_rename(self, step: Str) -> Bool {
   Names { old_name, new_name } = @names else return false
   is_spelled = [old_name, new_name].all(name => @own_names.has(name) and spells_out(step, name))
   has_marks = step.contains(placeholders.old_mark) and step.contains(placeholders.new_mark)
-  @is_rename and (is_spelled or has_marks)
+  @is_rename() and (is_spelled or has_marks)
 }
 
 // Returns the tasks' steps, with each one that takes a feature from name to name given just once.
@@ -102,17 +115,21 @@ pub fn folded_steps(tasks: [Task]) -> List<Text> {
 // Takes the tasks in the order in which they arose, and returns them in the order to do them in.
 pub fn arrange(take arisen: List<Task>, start: Version, target: Version) -> List<Task> {
   var tasks = arisen, moved = Set<FeatureId>(), as_written = Set<FeatureId>()
+  var trailing = Set<FragmentId>()  // Fixes that their features' later steps don't wait for.
 
-  // Each round but the last puts a feature in one of those sets.
+  // Each round but the last adds to one of those sets.
   loop {
-    blocked = waiters(tasks, start, target, as_written)
+    blocked = waiters(tasks, start, target, as_written, trailing)
     cycles = graph.Graph.of_lists(blocked).cycles()
     first = cycles.find_where(cycle => cycle is not none)
       else return in_order(blocked).map(at => copy tasks[at])
 
     // Features that trade names are waiting for each other.
     trade = positions(tasks.size).filter(at => cycles[at] == cycles[first])
-    if trade.first_where(at => tasks[at].can_move() and not moved.has(tasks[at].trader()))
+    if trade.first_where(at => not trailing.has(tasks[at].change) and can_trail(at, trade, tasks))
+        is some(fix) {
+      trailing.add(tasks[fix].change)
+    } else if trade.first_where(at => tasks[at].can_move() and not moved.has(tasks[at].trader()))
         is some(mover) {
       feature = tasks[mover].trader()
       from = trade.first_where(at => tasks[at].feature == feature) else panic("the mover is one")
@@ -125,6 +142,15 @@ pub fn arrange(take arisen: List<Task>, start: Version, target: Version) -> List
       as_written.extend(trade.map(at => tasks[at].trader()))
     }
   }
+}
+
+// Returns whether a fix is in the trade because it waits for an undo in another feature, and can
+// just as well come after its own feature's renames.
+fn can_trail(at: Size, trade: [Size], tasks: [Task]) -> Bool {
+  fix = tasks[at]
+  :mends(bug) = fix.purpose else return false
+  trade.any(undo => tasks[undo].purpose == :unmends(bug) and tasks[undo].feature != fix.feature)
+    and not tasks.any(own => own.change == fix.change and tasks.any(other => other.outdates(own)))
 }
 
 // A step gives one feature a name that another, the holder, still has.
@@ -163,7 +189,7 @@ pub fn chains_in_the_way(tasks: [Task], start: Version) -> Set<FeatureId> {
 
 fn Task.trader(self) -> FeatureId { @feature else panic("only a feature's task waits") }
 
-fn positions(count: Size) -> List<Size> { List.filled_by(count, at => at) }
+pub fn positions(count: Size) -> List<Size> { List.filled_by(count, at => at) }
 
 // Returns the names that the task uses. One that its feature only has between the two versions
 // counts just if it's printed.
@@ -198,17 +224,28 @@ fn turn(feature: FeatureId, name: Str, start: Version, target: Version) -> Turn 
   if target.names.get(feature) == name { :has_it_at_end } else { :in_between }
 }
 
-// For each task, those that wait for it: its feature's next one, and the next to use each name.
+// For each task, those that wait for it: its feature's next one, its bug's next fix, and the next
+// to use each name.
 fn waiters(
   tasks: [Task],
   start: Version,
   target: Version,
   as_written: Set<FeatureId>,
+  trailing: Set<FragmentId>,
 ) -> List<List<Int>> {
-  var by_feature = Map<FeatureId, List<Size>>(), by_name = Map<Text, List<(Int, Size)>>()
+  var blocked = List.filled(tasks.size, List<Int>())
+  var last_for_bug = Map<Text, Size>(), last_for_feature = Map<FeatureId, Size>()
+  var by_name = Map<Text, List<(Int, Size)>>()
   for at, task in tasks {
+    if task.purpose is :mends(bug) and last_for_bug.get(bug) is some(last) {
+      blocked[last].push(at)
+    }
+
+    if task.purpose is :mends(bug) | :unmends(bug) { last_for_bug[bug] = at }
+
     feature = task.feature else continue
-    by_feature.get_or_insert(feature, []).push(at)
+    if last_for_feature.get(feature) is some(last) { blocked[last].push(at) }
+    if not trailing.has(task.change) { last_for_feature[feature] = at }
     for name in task.used_names() {
       own_turn: Turn = if as_written.has(feature) {
         :in_between
@@ -220,8 +257,7 @@ fn waiters(
     }
   }
 
-  var blocked = List.filled(tasks.size, List<Int>())
-  for queue in by_feature.values() + by_name.map((_, users) => users.sorted().map(user => user.1)) {
+  for queue in by_name.map((_, users) => users.sorted().map(user => user.1)) {
     for next in 1..queue.size { blocked[queue[next - 1]].push(queue[next]) }
   }
 
