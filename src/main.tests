@@ -1196,3 +1196,69 @@ test "a feature that landed three times is still added before it's mended" with 
     """
   expect run_in(five_releases, written, "guide p 1.1 1.4") == CommandResult { stdout }
 }
+
+test "a new or removed feature is renamed, if its step spells out a name in between"
+    with scenarios {
+  written: [(Str, Str)] = [
+    ("add-ftp", "adds: ftp\nreleases: 1.0\n"),
+    ("add-x", "adds: x\nreleases: 1.1\nstep: Create x.conf.\n"),
+    ("rename-ftp", "renames: ftp -> sync\nreleases: 1.1\nstep: Move ftp.conf to sync.conf.\n"),
+    ("remove-sync", "removes: sync\nreleases: 1.2\nstep: Delete sync.conf.\n"),
+    ("rename-x", "renames: x -> y\nreleases: 1.2\nstep: Move x.conf to y.conf.\n"),
+  ]
+  stdout = """
+    # Upgrading from 1.0 to 1.2
+
+    ## Steps that you must take
+
+    1. Create x.conf.
+    2. Move ftp.conf to sync.conf.
+    3. Delete sync.conf.
+    4. Move x.conf to y.conf.
+
+    ## Removed
+
+    - `ftp`
+
+    ## Added
+
+    - `y`
+
+    """
+  expect run_in(five_releases, written, "guide p 1.0 1.2") == CommandResult { stdout }
+}
+
+test "once a fix spells out a name in between, each step has the name of its day" with scenarios {
+  move = `step: Move {old-name}.conf to {new-name}.conf.`
+  (first, second) =
+    ("renames: x -> y\nreleases: 1.2\n{move}", "renames: y -> z\nreleases: 1.4\n{move}")
+  written: [(Str, Str)] = [
+    (
+      "add",
+      "adds: x\nreleases: 1.1\nstep: Create \{new-name}.conf.\n\nSet it up in \{new-name}.conf.\n",
+    ),
+    ("r1", first),
+    ("fix", "fixes: #1\nin: y\nreleases: 1.3\nstep: Set a limit in y.conf.\n"),
+    ("r2", second),
+  ]
+  stdout = """
+    # Upgrading from 1.0 to 1.4
+
+    ## Steps that you must take
+
+    1. Create x.conf.
+    2. Move x.conf to y.conf.
+    3. Set a limit in y.conf.
+    4. Move y.conf to z.conf.
+
+    ## Added
+
+    - `z`: Set it up in z.conf.
+
+    ## Fixed
+
+    - **#1**
+
+    """
+  expect run_in(five_releases, written, "guide p 1.0 1.4") == CommandResult { stdout }
+}
