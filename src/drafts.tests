@@ -17,6 +17,7 @@ pub data Product {
   active: Set<Int> = Set(),             // The changes that are in effect.
   touched: Map<Int, Int> = Map(),       // The feature that each change was made to.
   namings: List<(Int, Int)> = [],       // Each name that was given, and to which feature.
+  switches: List<(Int, Size)> = [],     // Each change that was switched, after how many namings.
 }
 
 pub data Blame { notes: List<Int> }
@@ -77,6 +78,7 @@ fn Draft.applied(self, id: Int, before: Product, waiting: [Int]) -> Product? {
 
   if after.touched.get_or_insert(change, feature) != feature { return none }
   after.seen.add(id)
+  after.switches.push((change, after.namings.size))
   if is_wanted { after.active.add(change) } else { after.active.swap_remove(change) }
   after
 }

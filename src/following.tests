@@ -99,6 +99,7 @@ fn follow(steps: [Text], start: Setup, target: Setup) {
       ["move", from, to] => if setup.swap_remove(from) is not none { setup[to] = feature }
       ["install", name] => setup[name] = feature
       ["delete", name] => _ = setup.swap_remove(name)
+      ["edit", name] => expect setup.has(name)
       else => {}
     }
   }
@@ -229,6 +230,95 @@ test "chains that cross each other can be followed, however each is worded" (see
 
     follow(steps_in(documents.upgrade_guide(history, 0, 1)), start, target)
   }
+}
+
+// What a feature was called whenever this change was switched, if that was always the same.
+fn name_of_its_day(change: Int, feature: Int, product: Product) -> Text? {
+  var names = Set<Int>()
+  for (switched, count) in product.switches {
+    if switched != change { continue }
+    names.add((try product.namings[..count].last_where(given => given.1 == feature)).0)
+  }
+
+  if names.keys() is [name] { "n{name}" } else { none }
+}
+
+// A note's step as it's written by someone who only knows the names of the day.
+fn step_of_its_day(draft: Draft, id: Int, product: Product, start: Setup, target: Setup) -> Text? {
+  if spelled_move(draft, id) is some(move) { return move }
+  (step, feature) = try step_for(draft, id, product)
+  name = try name_of_its_day(draft.aim(id).0, feature, product)
+  verb = step.cut(' ').0
+  if verb != "mend" { return "{verb} {name}" }
+  if start.get(name) == feature or target.get(name) == feature { none } else { "edit {name}" }
+}
+
+// Returns the features that came back after another had used their name, with that name.
+fn lenders(namings: [(Int, Int)], since: Size) -> List<(Int, Text)> {
+  var found = List<(Int, Text)>()
+  for at in since..namings.size {
+    (name, feature) = namings[at]
+    last = namings[..at].find_last_where(given => given.1 == feature) else continue
+    if namings[last].0 == name and namings[last + 1..at].any(given => given.0 == name) {
+      found.push((feature, "n{name}"))
+    }
+  }
+
+  found
+}
+
+// Follows every upgrade in a history where any step may spell out its names. Returns their steps.
+fn follow_spelled_upgrades(seed: u64) -> List<List<Text>> {
+  var rng = random.new(seed), followed = List<List<Text>>()
+  draft = Draft.restless(edit rng)
+  for to in 0..draft.parents.size {
+    product = draft.product(to)
+    written = List.filled_by(draft.notes.size, id => step_for(draft, id, product))
+    var from: Int = to
+    while draft.parents[from] is some(parent) {
+      from = parent
+      earlier = draft.product(from)
+      (start, target) = (setup_of(earlier), setup_of(product))
+
+      // These two are limits in README.md.
+      if not lenders(product.namings, earlier.namings.size).is_empty() { continue }
+      trespassers = product.namings[earlier.namings.size..].filter(((name, feature)) => {
+        start.get("n{name}") is some(holder)
+          and holder != feature
+          and target.get("n{name}") == holder
+      })
+
+      odds = 1 + rng.below(3)
+      history = draft.history(id => {
+        (step, feature) = written[id] else return ""
+        is_spelled = rng.below(odds) == 0 and not trespassers.any(given => given.1 == feature)
+        spelled: Text? = if is_spelled {
+          step_of_its_day(draft, id, product, start, target)
+        } else {
+          none
+        }
+
+        "step: {spelled else step} for {feature}"
+      })
+
+      steps = steps_in(documents.upgrade_guide(history, from, to))
+      follow(steps, start, target)
+      followed.push(steps)
+    }
+  }
+
+  followed
+}
+
+test "an upgrade leads to the target's names, whichever steps spell out those of their day" (
+  seed: u64,
+) {
+  _ = follow_spelled_upgrades(seed)
+}
+
+test "the upgrades reach fixes that spell out a name in between" {
+  upgrades = List.filled_by(10, seed => follow_spelled_upgrades(u64(seed))).flat_map(found => found)
+  expect upgrades.any(steps => steps.any(step => step.contains(". edit ")))
 }
 
 // Returns the names that the guide's first steps say to stop using.
