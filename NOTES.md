@@ -14,7 +14,8 @@ None.
    - a step waits, with its feature's later ones, until the names that it uses are free;
    - in a trade of names, one feature first moves to a spare name;
    - a chain's steps follow its names from old to new, whatever order an undo left its renames in;
-   - a fix's steps wait for those that add its feature, and for those that undo my fix (rule 17).
+   - a fix's steps wait for those that add its feature, and for those that undo my fix (rule 17);
+   - a feature's renames wait for the steps that add it, and its removal waits for them.
 7. Fragments that contradict each other are refused, and never turned into a wrong guide.
 8. Code that I write in a step or a description keeps its lines and their relative indentation, in
    every document.
@@ -23,7 +24,7 @@ None.
     used for the second before the steps for the first are done with it. This wins over rules 4
     and 6: steps may wait or go through a spare name, though the entry is still one rename. Rule 3
     wins over it where a rename was made and undone, which is one of README.md's limits.
-11. Within README.md's limits, an upgrade's renaming steps take me from my names to the target's,
+11. Within README.md's limits, an upgrade's steps, taken in order, leave me with the target's names,
     with or without placeholders.
 12. A matching backport gets the same undo steps as its original.
 13. What I read in a draft is exactly what I get once I cut it. A draft never writes.
@@ -78,6 +79,9 @@ None.
 - A rename's steps are left out if the feature is new to the reader, is removed, or returns to the
   earlier name. But a spelled-out chain keeps its round trips where they stop any step from giving
   another feature a name that it still has.
+- If a step that isn't a rename's spells out a name in between, all of its feature's renames have
+  their steps, round trips included. The placeholders in its other steps give the name that the
+  renames above them have led to, so never one from a rename that came and went.
 - A rename that was made and undone between my two versions came and went, so a guide has none of
   its steps, even if they made room for another feature.
 - A step that spells out only one of its rename's names doesn't unfold its chain.

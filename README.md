@@ -108,6 +108,12 @@ rename's names, the placeholders in each rename's steps stand for its own two na
 still one rename. A placeholder is a mistake in a fix with no `in:`, or in an undo that leads back
 to one. The rest of your text is printed as you wrote it.
 
+Any other step may spell out a name that its feature has only between the reader's two versions, as
+"Create x.conf" does if `x` is later renamed. The guide then gives the steps of each of that
+feature's renames, as in a spelled-out chain, even if the feature is new or removed. The
+placeholders in its other steps stand for its name when each arose. The entries stay the same, and a
+rename that was made and undone stays out.
+
 Steps are in the order in which they arose. But if a name passes from one feature to another, a step
 that uses it for the second waits, with that feature's later steps, for those that use it for the
 first. If features trade names, one goes through a spare name: `x` to `t`, `y` to `x`, `t` to `y`.
@@ -290,7 +296,7 @@ that `build` writes, though the same code lays them out.
 |-|-|
 | src/documents.tests | Compare every document's bullets and steps with a model, on random branching histories. Check that making fixes quiet changes nothing but their bullets. |
 | src/contradictions.tests | Draw fragments that may contradict each other, and compare the refusal, or what each release has, with a model. Each placeholder has to be filled in or refused. |
-| src/following.tests | Take a random upgrade's steps in order, while names pass between features, with and without placeholders. They leave out the limits above. Across branches or backward, they only check that no step is lost, and that the right names are stopped. |
+| src/following.tests | Take a random upgrade's steps in order, while names pass between features, with placeholders or with any kind of step spelling out its names. They leave out the limits above. Across branches or backward, they only check that no step is lost, and that the right names are stopped. |
 | src/ordering.tests | Look in every guide for a fix that comes before its feature, or before the undo of the fix that it replaces, while random work is undone and lands again. |
 | src/backports.tests | Compare a backport's guide with its original's, while a bug is fixed and unfixed at random. |
 | src/passing.tests | Look for any step or description of work that came and went, in random upgrades. |

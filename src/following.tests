@@ -247,10 +247,14 @@ fn name_of_its_day(change: Int, feature: Int, product: Product) -> Text? {
 fn step_of_its_day(draft: Draft, id: Int, product: Product, start: Setup, target: Setup) -> Text? {
   if spelled_move(draft, id) is some(move) { return move }
   (step, feature) = try step_for(draft, id, product)
-  name = try name_of_its_day(draft.aim(id).0, feature, product)
+  (change, is_wanted) = draft.aim(id)
+  name = try name_of_its_day(change, feature, product)
   verb = step.cut(' ').0
   if verb != "mend" { return "{verb} {name}" }
-  if start.get(name) == feature or target.get(name) == feature { none } else { "edit {name}" }
+  if start.get(name) == feature or target.get(name) == feature { return none }
+
+  // A fix needs its feature to be there, but its undo may come while the feature is removed.
+  if is_wanted { "edit {name}" } else { "mend {name}" }
 }
 
 // Returns the features that came back after another had used their name, with that name.
@@ -289,16 +293,20 @@ fn follow_spelled_upgrades(seed: u64) -> List<List<Text>> {
       })
 
       odds = 1 + rng.below(3)
+      spelled_chains = product.features.keys().filter(_ => rng.below(2) == 0)
       history = draft.history(id => {
         (step, feature) = written[id] else return ""
-        is_spelled = rng.below(odds) == 0 and not trespassers.any(given => given.1 == feature)
-        spelled: Text? = if is_spelled {
-          step_of_its_day(draft, id, product, start, target)
-        } else {
-          none
+        may_spell = not trespassers.any(given => given.1 == feature)
+          and (step != any_move or spelled_chains.has(feature))
+        spelled = step_of_its_day(draft, id, product, start, target)
+        if may_spell and rng.below(odds) == 0 and spelled is some(words) {
+          return "step: {words} for {feature}"
         }
 
-        "step: {spelled else step} for {feature}"
+        // So is a fix's placeholder, where its feature may trade names by steps that spell them
+        // out.
+        is_nameless = step.starts_with("mend") and spelled_chains.has(feature)
+        "step: {if is_nameless { "mend" } else { step }} for {feature}"
       })
 
       steps = steps_in(documents.upgrade_guide(history, from, to))
@@ -394,8 +402,19 @@ fn are_round_trips(changes: Set<Int>, draft: Draft, product: Product) -> Bool {
   left.sorted() == reached.sorted()
 }
 
+// Returns whether the change is a rename, and another kind of step for its feature has this
+// wording.
+fn is_retraced(change: Int, wording: Str, guide: Str, draft: Draft, product: Product) -> Bool {
+  draft.notes[change].act is :renames(_, _) and product.seen.any(id => {
+    step_for(draft, id, product) is some((step, feature))
+      and step != any_move
+      and feature == product.touched[change]
+      and guide.contains("<{id}> {wording}")
+  })
+}
+
 // Where steps can't be made safe to follow, they still have to be there.
-test "however steps are worded, every guide has the same ones, but for detours" (seed: u64) {
+test "however steps are worded, every guide has the same ones, but for some renames" (seed: u64) {
   var rng = random.new(seed)
   draft = sound_draft(edit rng)
   all_names = "n0 n1 n2 n3"
@@ -420,7 +439,10 @@ test "however steps are worded, every guide has the same ones, but for detours" 
         }
       }
 
-      expect extra.is_empty() or are_round_trips(extra, draft, draft.product(to))
+      if extra.is_empty() { continue }
+      product = draft.product(to)
+      extra.retain(change => not is_retraced(change, all_names, guide, draft, product))
+      expect are_round_trips(extra, draft, product)
     }
   }
 }

@@ -114,19 +114,26 @@ fn Move.switches(self) -> List<Switch> {
 
 // Drops renames that only led back to an earlier name, and links up the rest.
 fn Move.without_detours(self, switches: [Switch], except: Set<FeatureId> = Set()) -> List<Switch> {
-  var hops = Map<Subject, List<Hop>>(), needed = switches.filter(switch => @hop(switch) is none)
+  var needed = switches.filter(switch => @hop(switch) is none)
+  for subject, chain in @hops(switches) {
+    keeps_detours = subject is :name(feature) and except.has(feature)
+    needed += routes.link_up(chain, keeps_detours).map(hop => @switch_of(hop))
+  }
+
+  needed
+}
+
+fn Move.hops(self, switches: [Switch]) -> Map<Subject, List<Hop>> {
+  var hops = Map<Subject, List<Hop>>()
   for switch in switches {
     if @hop(switch) is some(hop) { hops.get_or_insert(@subject(switch), []).push(hop) }
   }
 
-  for subject, chain in hops {
-    keeps_detours = subject is :name(feature) and except.has(feature)
-    for Hop { rename, .. } in routes.link_up(chain, keeps_detours) {
-      needed.push(Switch { change: rename, outcome: @target.outcomes[rename] })
-    }
-  }
+  hops
+}
 
-  needed
+fn Move.switch_of(self, hop: Hop) -> Switch {
+  Switch { change: hop.rename, outcome: @target.outcomes[hop.rename] }
 }
 
 fn Move.hop(self, switch: Switch) -> Hop? {
@@ -170,22 +177,74 @@ fn subject_of(difference: Difference) -> Subject {
 
 fn Move.steps(self, differences: Set<Difference>, switches: [Switch]) -> List<Text> {
   changed = Set.of(differences.map(difference => subject_of(difference)))
-  tasks = @plan(switches.filter(switch => @needs_steps(switch, changed)))
+  needed = switches.filter(switch => @needs_steps(switch, changed))
+  retraced = @retraced_features(needed)
+  others =
+    needed.filter(switch => not (@subject(switch) is :name(feature) and retraced.has(feature)))
+  tasks = @plan(others, @whole_chains(switches, retraced))
   @stops(tasks) + schedule.folded_steps(tasks)
+}
+
+// Returns the features that the reader has to take through every rename, because some other step
+// spells out a name that they only have between the two versions.
+fn Move.retraced_features(self, needed: [Switch]) -> Set<FeatureId> {
+  passing = @passing_names()
+  var retraced = Set<FeatureId>()
+  for switch in needed {
+    feature = @feature_of(switch) else continue
+    names = passing.get(feature) else continue
+    if @hop(switch) is none
+        and @requests(switch).any(request => names.any(name => request.task.spells_out(name))) {
+      retraced.add(feature)
+    }
+  }
+
+  retraced
+}
+
+// Returns the names that each feature has between the two versions, and in neither of them.
+fn Move.passing_names(self) -> Map<FeatureId, Set<Text>> {
+  var passing = Map<FeatureId, Set<Text>>()
+  for change, outcome in @target.outcomes {
+    :renames(from, to) = @project.fragments[change].change else continue
+    if @start.outcomes.get(change) == outcome { continue }
+    feature = outcome.feature else panic("a rename has a feature")
+    for name in [from, to] {
+      if @start.version.names.get(feature) != name and @target.version.names.get(feature) != name {
+        passing.get_or_insert(feature, Set()).add(name)
+      }
+    }
+  }
+
+  passing
+}
+
+// Returns these features' renames, round trips included, each chain from its old name to its new.
+fn Move.whole_chains(self, switches: [Switch], features: Set<FeatureId>) -> List<Switch> {
+  var chains = List<Switch>()
+  for subject, hops in @hops(switches) {
+    :name(feature) = subject else panic("a rename changes a name")
+    if not features.has(feature) { continue }
+    last_name = @target.version.names.get(feature) else @target.version.final_names[feature]
+    chains += routes.link_up_all(hops, last_name).map(hop => @switch_of(hop))
+  }
+
+  chains
 }
 
 // Returns the tasks in the order to do them in. A chain that spells out its names can't step aside
 // to a spare one. So if it's in another feature's way, it takes the detours that once made room.
-fn Move.plan(self, switches: [Switch]) -> List<Task> {
+fn Move.plan(self, switches: [Switch], whole_chains: [Switch]) -> List<Task> {
   var detouring = Set<FeatureId>()
   loop {
-    tasks = @tasks(@without_detours(switches, except: detouring))
+    tasks = @tasks(@without_detours(switches, except: detouring), whole_chains)
     in_the_way = schedule.chains_in_the_way(tasks, @start.version)
     if in_the_way.is_empty() { return tasks }
 
     // Detours that didn't get their feature out of the way aren't worth taking.
     if in_the_way.all(feature => detouring.has(feature)) {
-      return @tasks(@without_detours(switches, except: detouring.difference(in_the_way)))
+      worthwhile = detouring.difference(in_the_way)
+      return @tasks(@without_detours(switches, except: worthwhile), whole_chains)
     }
 
     detouring.add_all(in_the_way)
@@ -199,7 +258,7 @@ fn Move.stops(self, tasks: [Task]) -> List<Text> {
   if clashes.is_empty() { return [] }
 
   uncarried = @uncarried_names()
-  unfreed = clashes.filter(clash => uncarried.get(clash.holder) == clash.name)
+  unfreed = clashes.filter(clash => clash.is_rename and uncarried.get(clash.holder) == clash.name)
   names = Set.of(unfreed.map(clash => copy clash.name)).keys().sorted()
   names.map(name => "Stop using `{name}` as you do now: that name passes to another feature.")
 }
@@ -222,9 +281,10 @@ fn Move.uncarried_names(self) -> Map<FeatureId, Text> {
   names
 }
 
-fn Move.tasks(self, switches: [Switch]) -> List<Task> {
-  var requests = undo_before_replacing(add_before_mending(@all_requests(switches)))
+fn Move.tasks(self, switches: [Switch], whole_chains: [Switch]) -> List<Task> {
+  var requests = undo_before_replacing(within_lifetimes(@all_requests(switches + whole_chains)))
   unfold_spelled_chains(edit requests)
+  unfold_features(edit requests, Set.of(whole_chains.map(switch => switch.outcome.feature)))
   schedule.arrange(without_repeats(requests), @start.version, @target.version)
 }
 
@@ -266,10 +326,12 @@ fn waiting(at: Size, awaited: Size?) -> Place {
 
 // A fix applies whether or not its feature is there, and the feature may land again after it. So it
 // waits for the steps that first set that feature up, and for any others in its own release.
-fn add_before_mending(requests: [Request]) -> List<Request> {
+// Renames likewise wait for their feature to be set up, and its removal waits for them.
+fn within_lifetimes(requests: [Request]) -> List<Request> {
   var arrivals = Map<FeatureId?, Size>(), first = Map<FeatureId?, Size>()
-  var last_in_release = Map<(FeatureId?, ReleaseId), Size>()
+  var last_in_release = Map<(FeatureId?, ReleaseId), Size>(), last_rename = Map<FeatureId?, Size>()
   for at, Request { release, position, task, .. } in requests {
+    if task.purpose is :renames { last_rename[task.feature] = at }
     if task.purpose is not :sets_up { continue }
     is_arrival = arrivals.get_or_insert(task.feature, position) == position
     if task.steps.is_empty() { continue }
@@ -279,8 +341,12 @@ fn add_before_mending(requests: [Request]) -> List<Request> {
 
   reordered(requests, at => {
     Request { release, task, .. } = requests[at]
-    if task.purpose is not :mends(_) { return (at, :same) }
-    waiting(at, last_in_release.get((task.feature, release)) else first.get(task.feature))
+    waiting(at, match task.purpose {
+      :mends(_) => last_in_release.get((task.feature, release)) else first.get(task.feature)
+      :renames => first.get(task.feature)
+      :removes => last_rename.get(task.feature)
+      :sets_up | :unmends(_) => none
+    })
   })
 }
 
@@ -313,6 +379,29 @@ fn unfold_spelled_chains(edit requests: [Request]) {
   spelled = requests.filter(request => request.task.spells_out_rename())
   chains = Set.of(spelled.map(request => request.subject))
   for edit request in requests { request.task.is_unfolded = chains.has(request.subject) }
+}
+
+// Has each of these features' steps use the name that the renames before it have led to.
+fn unfold_features(edit requests: [Request], features: Set<FeatureId?>) {
+  var names = Map<FeatureId?, Text>(), made = Set<FragmentId>()
+  for Request { task, .. } in reverse requests {
+    if task.purpose is :renames and features.has(task.feature) {
+      names[task.feature] = task.own_names[0]
+    }
+  }
+
+  for edit request in requests {
+    edit task = request.task
+    edit name = names.get(task.feature) else continue
+    task.is_unfolded = true
+    if task.purpose is not :renames {
+      task.own_names = [name]
+    } else if not made.has(task.change) {
+      // An undo that brings a rename back has steps of its own, but doesn't move the feature again.
+      made.add(task.change)
+      name = task.own_names[1]
+    }
+  }
 }
 
 fn Move.needs_steps(self, switch: Switch, changed: Set<Subject>) -> Bool {

@@ -285,8 +285,10 @@ test "a step waits until the name that it uses is free, and no longer" {
 }
 
 test "a step doesn't wait for one that has no use for the name" {
+  expect handover_steps(["renames: y -> t", "adds: y", "removes: t; step: Copy it into y."])
+    == ["Set up y.", "Copy it into y."]
   expect handover_steps(["renames: y -> t", "adds: y", "removes: t; step: Copy t into y."])
-    == ["Set up y.", "Copy t into y."]
+    == ["y to t.", "Set up y.", "Copy t into y."]
 }
 
 test "features that trade names go through a spare one" {
@@ -632,4 +634,68 @@ test "a step that both undoes my fix and makes the next waits for that one's fea
     "fixes: #1; in: x; releases: 4; step: Reindex.",
   ]
   expect steps(texts, "1", "4") == ["Set up.", "Reindex."]
+}
+
+test "only a name that's spelled out, and is in neither version, brings back the renames" {
+  (step, expected) = each(
+    ("Edit t.conf.", "x to t. Edit t.conf. t to z."),
+    (`Copy t into {old-name}/{new-name}.`, "x to t. Copy t into t/t. t to z."),
+    ("Edit x, y and z in it.", "x to z. Edit x, y and z in it."),
+  )
+  fix = "fixes: #1; in: z; step: {step}"
+  expect handover_steps(["renames: x -> t", fix[..], "renames: t -> z"]).join(" ") == expected
+}
+
+test "a name from before my version isn't one in between" {
+  texts = [
+    "adds: w; releases: 1",
+    "renames: w -> x; releases: 1",
+    `renames: x -> y; releases: 2; step: {old-name} to {new-name}.`,
+    "fixes: #1; in: y; releases: 2; step: Delete w.",
+    `renames: y -> z; releases: 3; step: {old-name} to {new-name}.`,
+  ]
+  expect steps(texts, "1", "3") == ["x to z.", "Delete w."]
+}
+
+test "a round trip has its steps if a fix spells out its name, and still has no entry" {
+  texts = [
+    "adds: x; releases: 1",
+    `renames: x -> t; releases: 2; step: {old-name} to {new-name}.`,
+    "fixes: #1; in: t; releases: 2; step: Edit t.",
+    `renames: t -> x; releases: 3; step: {old-name} to {new-name}.`,
+    `renames: x -> z; releases: 4; step: {old-name} to {new-name}.; ; To {new-name}.`,
+  ]
+  expect steps(texts, "1", "3") == ["x to t.", "Edit t.", "t to x."]
+  expect entries(texts, "1", "3") == ["fixed #1"]
+  expect steps(texts, "1", "4") == ["x to t.", "Edit t.", "t to x.", "x to z."]
+  expect entries(texts, "1", "4") == ["renamed x z / To z.", "fixed #1"]
+}
+
+test "a round trip comes before an older rename whose way back was undone" {
+  expect handover_steps([
+    "renames: x -> z",
+    "renames: z -> x",
+    "renames: x -> t",
+    "fixes: #1; in: z; step: Edit t.",
+    "renames: t -> x",
+    "undoes: d",
+  ]) == ["x to t.", "Edit t.", "t to x.", "x to z."]
+}
+
+test "a rename that came and went stays out, and no placeholder gives its name" {
+  texts = [
+    "adds: x; releases: 2; step: Create x.",
+    "renames: x -> t; releases: 3; step: x to t.",
+    `fixes: #1; in: t; releases: 3; step: Mend {new-name}.`,
+    "undoes: b; releases: 4; step: t to x.",
+    "renames: x -> z; releases: 5; step: x to z.",
+  ]
+  expect steps(texts, "1", "5") == ["Create x.", "Mend x.", "x to z."]
+}
+
+test "a step that a new feature's rename repeats is given each time" {
+  expect handover_steps([
+    "adds: t; step: Create t.",
+    "renames: t -> z; step: Check z.; step: t to z.; step: Check z.",
+  ]) == ["Create t.", "Check z.", "t to z.", "Check z."]
 }

@@ -8,19 +8,41 @@ pub data Hop { rename: FragmentId, left: Text, reached: Text }
 // the reader may have had some renames already, and an undo can cancel an early one.
 pub fn link_up(take hops: List<Hop>, keeps_detours: Bool) -> List<Hop> {
   var unused = hops, kept = List<Hop>()
-  while origin(unused) is some(first_name) {
-    var route = List<Hop>(), name = first_name
-    while unused.find_where(hop => hop.left == name) is some(next) {
-      name = unused[next].reached
-      route.push(unused.remove(next))
-      if keeps_detours { continue }
-      if route.find_where(hop => hop.left == name) is some(detour) { route.truncate(detour) }
-    }
+  while origin(unused) is some(first_name) { kept += walk(edit unused, first_name, keeps_detours) }
+  kept
+}
 
-    kept += route
+// Links up the hops with every circle that touches their route, which ends at `last_name`.
+pub fn link_up_all(hops: [Hop], last_name: Str) -> List<Hop> {
+  var route = link_up(hops, keeps_detours: true)
+  var unused = hops.filter(hop => not route.has(hop)), at = route.size
+  loop {
+    name = route.get(at)?.left else last_name
+    if unused.find_where(hop => hop.left == name) is some(next) {
+      // Without its first hop, a circle is a route back to this name.
+      first = unused.remove(next)
+      circle = [first] + walk(edit unused, first.reached, keeps_detours: true)
+      route = route[..at] + circle + route[at..]
+      at += circle.size
+    } else if at == 0 {
+      return route
+    } else {
+      at -= 1
+    }
+  }
+}
+
+// Keeps taking the oldest unused hop that goes on from where the last one ended.
+fn walk(edit unused: List<Hop>, first_name: Str, keeps_detours: Bool) -> List<Hop> {
+  var route = List<Hop>(), name = copy first_name
+  while unused.find_where(hop => hop.left == name) is some(next) {
+    name = unused[next].reached
+    route.push(unused.remove(next))
+    if keeps_detours { continue }
+    if route.find_where(hop => hop.left == name) is some(detour) { route.truncate(detour) }
   }
 
-  kept
+  route
 }
 
 // Returns a name that's left more often than it's reached. Without one, the hops are all circles.

@@ -17,13 +17,14 @@ pub data Task {
   names: Names?,
   own_names: List<Text>,  // What the feature was called in that change, which they may spell out.
   purpose: Purpose,
-  is_unfolded: Bool = false,  // It's a rename whose placeholders stand for its own two names.
+  is_unfolded: Bool = false,  // Its placeholders stand for its own names, and not the reader's.
 }
 
 fn Task.is_rename(self) -> Bool { @purpose is :renames }
 
 fn Task.placeholder_names(self) -> Names? {
-  if @is_unfolded { Names { old_name: @own_names[0], new_name: @own_names[1] } } else { @names }
+  if not @is_unfolded { return @names }
+  Names { old_name: @own_names[0], new_name: @own_names[@own_names.size - 1] }
 }
 
 pub fn Task.printed(self) -> List<Text> {
@@ -40,14 +41,17 @@ fn Task.fills_in(self, name: Str) -> Bool {
 
 fn Task.uses_name(self, name: Str) -> Bool { @own_names.has(name) or @fills_in(name) }
 
-fn Task.prints_name(self, name: Str) -> Bool {
-  @fills_in(name) or @steps.any(step => spells_out(step, name))
-}
+pub fn Task.spells_out(self, name: Str) -> Bool { @steps.any(step => spells_out(step, name)) }
 
-// Returns whether it's a rename whose printed steps give its feature this name.
+fn Task.prints_name(self, name: Str) -> Bool { @fills_in(name) or @spells_out(name) }
+
+// Returns whether its printed steps give its feature this name, by a rename or an unfolded
+// addition.
 fn Task.gives(self, name: Str) -> Bool {
+  if @purpose is :sets_up { return @is_unfolded and @prints_name(name) }
+
   is_filled_in = @placeholder_names()?.new_name == name and @has_mark(placeholders.new_mark)
-  is_spelled = @own_names.last() == name and @steps.any(step => spells_out(step, name))
+  is_spelled = @own_names.last() == name and @spells_out(name)
   @is_rename() and (is_filled_in or is_spelled)
 }
 
@@ -58,8 +62,8 @@ fn Task.frees(self, name: Str, start: Version) -> Bool {
       or (@placeholder_names()?.old_name == name and @has_mark(placeholders.old_mark))
   }
 
-  is_fix = @own_names.is_empty()
-  not is_fix and start.feature_called(name) == @feature and @uses_name(name)
+  is_known = @is_unfolded or start.feature_called(name) == @feature
+  @purpose is :removes and is_known and @uses_name(name)
 }
 
 // Returns whether it's a rename after which the other task would print a name that's out of date.
@@ -86,7 +90,8 @@ pub fn Task.spells_out_rename(self) -> Bool {
 // Returns whether the step has both placeholders, or spells out both of the reader's names.
 fn Task.is_whole_rename(self, step: Str) -> Bool {
   Names { old_name, new_name } = @names else return false
-  is_spelled = [old_name, new_name].all(name => @own_names.has(name) and spells_out(step, name))
+  is_spelled = old_name != new_name
+    and [old_name, new_name].all(name => @own_names.has(name) and spells_out(step, name))
   has_marks = step.contains(placeholders.old_mark) and step.contains(placeholders.new_mark)
   @is_rename() and (is_spelled or has_marks)
 }
@@ -154,7 +159,7 @@ fn can_trail(at: Size, trade: [Size], tasks: [Task]) -> Bool {
 }
 
 // A step gives one feature a name that another, the holder, still has.
-pub data Clash { name: Text, holder: FeatureId }
+pub data Clash { name: Text, holder: FeatureId, is_rename: Bool }
 
 // Follows the tasks in order, as the reader will.
 pub fn clashes(tasks: [Task], start: Version) -> List<Clash> {
@@ -168,7 +173,9 @@ pub fn clashes(tasks: [Task], start: Version) -> List<Clash> {
 
       if task.gives(name) {
         for holder in holders {
-          if holder != feature { found.push(Clash { name, holder }) }
+          if holder != feature {
+            found.push(Clash { name, holder, is_rename: task.is_rename() })
+          }
         }
 
         holders.add(feature)
@@ -202,6 +209,8 @@ fn Task.used_names(self) -> Set<Text> {
 }
 
 fn spells_out(step: Str, name: Str) -> Bool {
+  if not step.contains(name) { return false }  // This is much quicker than the rest.
+
   text = placeholders.fill(" {step} ", Names { old_name: " ", new_name: " " })
   parts = text.split_text(name)
   for at in 1..parts.size {
@@ -219,9 +228,13 @@ fn is_word_break(byte: u8?) -> Bool { byte is some(c) and not c.is_letter() and 
 // Who gets to use a name first.
 type Turn = has_it_at_start | in_between | has_it_at_end
 
-fn turn(feature: FeatureId, name: Str, start: Version, target: Version) -> Turn {
-  if start.names.get(feature) == name { return :has_it_at_start }
-  if target.names.get(feature) == name { :has_it_at_end } else { :in_between }
+fn Task.turn(self, name: Str, start: Version, target: Version) -> Turn {
+  match (start.names.get(@trader()) == name, target.names.get(@trader()) == name) {
+    (true, true) if @is_unfolded => :in_between  // Others may use it during the round trip.
+    (true, _) => :has_it_at_start
+    (false, true) => :has_it_at_end
+    (false, false) => :in_between
+  }
 }
 
 // For each task, those that wait for it: its feature's next one, its bug's next fix, and the next
@@ -250,7 +263,7 @@ fn waiters(
       own_turn: Turn = if as_written.has(feature) {
         :in_between
       } else {
-        turn(feature, name, start, target)
+        task.turn(name, start, target)
       }
 
       by_name.get_or_insert(name, []).push((Int(own_turn), at))
