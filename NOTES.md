@@ -118,7 +118,8 @@ None.
 - If a fix first landed before mine was last undone, it waits for that undo. But if a rename in
   between would outdate a name that the fix prints, the undo comes forward instead.
 - A fix that waits for an undo in another feature lets its own feature's later steps go first, if
-  the undo waits for them and the fix prints no name that they'd outdate.
+  the undo waits for them and the fix prints no name that they'd outdate. If it does print one, the
+  undo comes first of all, and its placeholders stand for the name in my version.
 - `build` writes nothing if any of its files would be in fragments/, even through a link.
 - `build` replaces each file whole, and removes none. If it's interrupted, run it again.
 - `--from` can't name the release that's being drafted, since that isn't in releases.txt yet.

@@ -699,3 +699,17 @@ test "a step that a new feature's rename repeats is given each time" {
     "renames: t -> z; step: Check z.; step: t to z.; step: Check z.",
   ]) == ["Create t.", "Check z.", "t to z.", "Check z."]
 }
+
+test "my fix is undone first of all, under my name, if its replacement can't wait for another" {
+  texts = [
+    "adds: x; releases: 1",
+    "fixes: #1; in: x; releases: 1",
+    `undoes: b; releases: 2; step: Drop {new-name}.`,
+    `renames: x -> t; releases: 2; step: {old-name} to {new-name}.`,
+    "adds: y; releases: 3; step: Create y.",
+    "fixes: #1; in: y; releases: 3; step: Edit y.",
+    "renames: y -> z; releases: 4; step: y to z.",
+    `renames: t -> y; releases: 4; step: {old-name} to {new-name}.`,
+  ]
+  expect steps(texts, "1", "4") == ["Drop x.", "Create y.", "Edit y.", "y to z.", "x to y."]
+}

@@ -122,7 +122,7 @@ pub fn arrange(take arisen: List<Task>, start: Version, target: Version) -> List
   var tasks = arisen, moved = Set<FeatureId>(), as_written = Set<FeatureId>()
   var trailing = Set<FragmentId>()  // Fixes that their features' later steps don't wait for.
 
-  // Each round but the last adds to one of those sets.
+  // Each round but the last adds to one of those sets, or takes a task out of its feature.
   loop {
     blocked = waiters(tasks, start, target, as_written, trailing)
     cycles = graph.Graph.of_lists(blocked).cycles()
@@ -142,6 +142,9 @@ pub fn arrange(take arisen: List<Task>, start: Version, target: Version) -> List
       spare = spare_name(tasks[mover], tasks, start, target)
       move_aside(edit tasks, own, spare)
       moved.add(feature)
+    } else if trade.first_where(at => must_lead(at, trade, tasks)) is some(undo) {
+      lead = tasks.remove(undo).at_start(start)
+      tasks.insert(0, lead)
     } else {
       // Their steps spell out the names, so the order that they were written for is the best one.
       as_written.extend(trade.map(at => tasks[at].trader()))
@@ -156,6 +159,23 @@ fn can_trail(at: Size, trade: [Size], tasks: [Task]) -> Bool {
   :mends(bug) = fix.purpose else return false
   trade.any(undo => tasks[undo].purpose == :unmends(bug) and tasks[undo].feature != fix.feature)
     and not tasks.any(own => own.change == fix.change and tasks.any(other => other.outdates(own)))
+}
+
+// Returns whether an undo waits for a name which only comes free after the fix that replaces it.
+fn must_lead(at: Size, trade: [Size], tasks: [Task]) -> Bool {
+  undo = tasks[at]
+  :unmends(bug) = undo.purpose else return false
+  others = trade.map(other => copy tasks[other])
+  others.any(fix => fix.purpose == :mends(bug) and fix.feature != undo.feature)
+    and others.any(own => own.feature == undo.feature and own.skips_to_new_name())
+}
+
+fn Task.skips_to_new_name(self) -> Bool { not @is_unfolded and @has_mark(placeholders.new_mark) }
+
+// The same task for a reader who has yet to take any step, so that it waits for nothing.
+fn Task.at_start(self, start: Version) -> Task {
+  name = start.names.get(@trader()) else return Task { ..self, feature: none }
+  Task { ..self, feature: none, names: Names { old_name: name, new_name: name } }
 }
 
 // A step gives one feature a name that another, the holder, still has.
