@@ -713,3 +713,16 @@ test "my fix is undone first of all, under my name, if its replacement can't wai
   ]
   expect steps(texts, "1", "4") == ["Drop x.", "Create y.", "Edit y.", "y to z.", "x to y."]
 }
+
+test "my fix is undone first of all if its feature takes a name that the replacement uses" {
+  texts = [
+    "adds: x; releases: 1",
+    "adds: y; releases: 1",
+    "fixes: #1; in: x; releases: 1",
+    "renames: y -> z; releases: 2; step: y to z.",
+    "renames: x -> y; releases: 3; step: x to y.",
+    "undoes: c; releases: 4; step: Drop.",
+    `fixes: #1; in: z; releases: 4; step: Clear {old-name}.`,
+  ]
+  expect steps(texts, "1", "4") == ["Drop.", "y to z.", "Clear y.", "x to y."]
+}

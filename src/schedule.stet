@@ -161,21 +161,25 @@ fn can_trail(at: Size, trade: [Size], tasks: [Task]) -> Bool {
     and not tasks.any(own => own.change == fix.change and tasks.any(other => other.outdates(own)))
 }
 
-// Returns whether an undo waits for a name which only comes free after the fix that replaces it.
+// Returns whether an undo and its replacement in another feature wait for each other, and the order
+// in which the steps arose won't do, since some have the reader's names and not those of their day.
 fn must_lead(at: Size, trade: [Size], tasks: [Task]) -> Bool {
   undo = tasks[at]
   :unmends(bug) = undo.purpose else return false
-  others = trade.map(other => copy tasks[other])
-  others.any(fix => fix.purpose == :mends(bug) and fix.feature != undo.feature)
-    and others.any(own => own.feature == undo.feature and own.skips_to_new_name())
+  trade.any(fix => tasks[fix].purpose == :mends(bug) and tasks[fix].feature != undo.feature)
+    and trade.any(other => tasks[other].is_folded())
+    and not (undo.is_unfolded and undo.spells_out(undo.own_names[0]))
 }
 
-fn Task.skips_to_new_name(self) -> Bool { not @is_unfolded and @has_mark(placeholders.new_mark) }
+fn Task.is_folded(self) -> Bool {
+  not @is_unfolded and @steps.any(step => placeholders.has_any(step))
+}
 
 // The same task for a reader who has yet to take any step, so that it waits for nothing.
 fn Task.at_start(self, start: Version) -> Task {
   name = start.names.get(@trader()) else return Task { ..self, feature: none }
-  Task { ..self, feature: none, names: Names { old_name: name, new_name: name } }
+  names = Names { old_name: name, new_name: name }
+  Task { ..self, feature: none, names, is_unfolded: false }
 }
 
 // A step gives one feature a name that another, the holder, still has.
