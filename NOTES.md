@@ -15,7 +15,7 @@ None.
    - in a trade of names, one feature first moves to a spare name;
    - a chain's steps follow its names from old to new, whatever order an undo left its renames in;
    - a fix's steps wait for those that add its feature, and for those that undo my fix (rule 17);
-   - a feature's renames wait for the steps that add it, and its removal waits for them.
+   - a feature's addition comes before its renames, and its removal after them.
 7. Fragments that contradict each other are refused, and never turned into a wrong guide.
 8. Code that I write in a step or a description keeps its lines and their relative indentation, in
    every document.

@@ -282,7 +282,8 @@ fn Move.uncarried_names(self) -> Map<FeatureId, Text> {
 }
 
 fn Move.tasks(self, switches: [Switch], whole_chains: [Switch]) -> List<Task> {
-  var requests = undo_before_replacing(within_lifetimes(@all_requests(switches + whole_chains)))
+  arisen = @all_requests(switches + whole_chains)
+  var requests = undo_before_replacing(add_before_mending(around_renames(arisen)))
   unfold_spelled_chains(edit requests)
   unfold_features(edit requests, Set.of(whole_chains.map(switch => switch.outcome.feature)))
   schedule.arrange(without_repeats(requests), @start.version, @target.version)
@@ -324,29 +325,49 @@ fn waiting(at: Size, awaited: Size?) -> Place {
   if awaited is some(other) and other > at { (other, :after) } else { (at, :same) }
 }
 
+// For each feature, the request whose steps first give it to the reader. If its arrival has no
+// steps, those of a later return don't count.
+fn first_setups(requests: [Request]) -> Map<FeatureId?, Size> {
+  var arrivals = Map<FeatureId?, Size>(), first = Map<FeatureId?, Size>()
+  for at, Request { position, task, .. } in requests {
+    if task.purpose is not :sets_up or first.has(task.feature) { continue }
+    is_arrival = arrivals.get_or_insert(task.feature, position) == position
+    if is_arrival and not task.steps.is_empty() { first[task.feature] = at }
+  }
+
+  first
+}
+
+// An addition or a removal that lands more than once may have its place among its feature's
+// renames.
+fn around_renames(requests: [Request]) -> List<Request> {
+  setups = first_setups(requests)
+  renames = schedule.positions(requests.size)
+    .filter(at => requests[at].task.purpose is :renames)
+    .group_by(at => requests[at].task.feature)
+  reordered(requests, at => {
+    Task { feature, purpose, .. } = requests[at].task
+    own = renames.get(feature) else return (at, :same)
+    if setups.get(feature) == at and own[0] < at { return (own[0], :before) }
+    if purpose is :removes { waiting(at, own.last()) } else { (at, :same) }
+  })
+}
+
 // A fix applies whether or not its feature is there, and the feature may land again after it. So it
 // waits for the steps that first set that feature up, and for any others in its own release.
-// Renames likewise wait for their feature to be set up, and its removal waits for them.
-fn within_lifetimes(requests: [Request]) -> List<Request> {
-  var arrivals = Map<FeatureId?, Size>(), first = Map<FeatureId?, Size>()
-  var last_in_release = Map<(FeatureId?, ReleaseId), Size>(), last_rename = Map<FeatureId?, Size>()
-  for at, Request { release, position, task, .. } in requests {
-    if task.purpose is :renames { last_rename[task.feature] = at }
-    if task.purpose is not :sets_up { continue }
-    is_arrival = arrivals.get_or_insert(task.feature, position) == position
-    if task.steps.is_empty() { continue }
-    if is_arrival and not first.has(task.feature) { first[task.feature] = at }
-    last_in_release[(task.feature, release)] = at
+fn add_before_mending(requests: [Request]) -> List<Request> {
+  setups = first_setups(requests)
+  var last_in_release = Map<(FeatureId?, ReleaseId), Size>()
+  for at, Request { release, task, .. } in requests {
+    if task.purpose is :sets_up and not task.steps.is_empty() {
+      last_in_release[(task.feature, release)] = at
+    }
   }
 
   reordered(requests, at => {
     Request { release, task, .. } = requests[at]
-    waiting(at, match task.purpose {
-      :mends(_) => last_in_release.get((task.feature, release)) else first.get(task.feature)
-      :renames => first.get(task.feature)
-      :removes => last_rename.get(task.feature)
-      :sets_up | :unmends(_) => none
-    })
+    if task.purpose is not :mends(_) { return (at, :same) }
+    waiting(at, last_in_release.get((task.feature, release)) else setups.get(task.feature))
   })
 }
 

@@ -726,3 +726,14 @@ test "my fix is undone first of all if its feature takes a name that the replace
   ]
   expect steps(texts, "1", "4") == ["Drop.", "y to z.", "Clear y.", "x to y."]
 }
+
+test "an addition that lands again stays ahead of its renames, and of others that take its name" {
+  texts = [
+    "adds: x; releases: 1, 2, 5; step: Create x.",
+    "undoes: a; releases: 1, 3",
+    "renames: x -> y; releases: 2; step: x to y.",
+    "adds: x; releases: 4; step: Create another x.",
+    "renames: x -> z; releases: 5; step: x to z.",
+  ]
+  expect steps(texts, "1", "5") == ["Create x.", "x to y.", "Create another x.", "x to z."]
+}
