@@ -1262,3 +1262,33 @@ test "once a fix spells out a name in between, each step has the name of its day
     """
   expect run_in(five_releases, written, "guide p 1.0 1.4") == CommandResult { stdout }
 }
+
+test "a name that's used while my feature is removed is stopped, if no step frees it"
+    with scenarios {
+  written: [(Str, Str)] = [
+    ("x", "adds: x\nreleases: 1.0\n"),
+    ("y", "adds: y\nreleases: 1.0\n"),
+    ("drop", "{each("removes: y", "undoes: y")}\nreleases: 1.1\n"),
+    ("r1", "renames: x -> y\nreleases: 1.1\nstep: Change x to y.\n"),
+    ("r2", "renames: y -> z\nreleases: 1.2\nstep: Change y to z.\n"),
+    ("back", "undoes: drop\nreleases: 1.2\n"),
+    ("r3", "renames: y -> x\nreleases: 1.3\nstep: Change y to x.\n"),
+  ]
+  stdout = """
+    # Upgrading from 1.0 to 1.3
+
+    ## Steps that you must take
+
+    1. Stop using `y` as you do now: that name passes to another feature.
+    2. Change x to y.
+    3. Change y to z.
+    4. Change y to x.
+
+    ## Renamed
+
+    - `x` is now `z`
+    - `y` is now `x`
+
+    """
+  expect run_in(five_releases, written, "guide p 1.0 1.3") == CommandResult { stdout }
+}
