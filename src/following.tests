@@ -3,6 +3,7 @@
 import random { Rng }
 import ./documents
 import ./drafts { Act, Draft, Product }
+import ./history { History }
 
 // The feature that each name means in the reader's setup.
 type Setup = Map<Text, Int>
@@ -99,7 +100,7 @@ fn follow(steps: [Text], start: Setup, target: Setup) {
       ["move", from, to] => if setup.swap_remove(from) is not none { setup[to] = feature }
       ["install", name] => setup[name] = feature
       ["delete", name] => _ = setup.swap_remove(name)
-      ["edit", name] => expect setup.has(name)
+      ["edit", name] => expect setup.has(name) or not target.values().has(feature)
       else => {}
     }
   }
@@ -271,62 +272,128 @@ fn lenders(namings: [(Int, Int)], since: Size) -> List<(Int, Text)> {
   found
 }
 
-// Follows every upgrade in a history where any step may spell out its names. Returns their steps.
-fn follow_spelled_upgrades(seed: u64) -> List<List<Text>> {
-  var rng = random.new(seed), followed = List<List<Text>>()
-  draft = Draft.restless(edit rng)
+// Writes each note's step for one upgrade, within README.md's limits. Any may spell out its names.
+fn spelled_history(edit rng: Rng, draft: Draft, earlier: Product, product: Product) -> History {
+  (start, target) = (setup_of(earlier), setup_of(product))
+  trespassers = product.namings[earlier.namings.size..].filter(((name, feature)) => {
+    start.get("n{name}") is some(holder) and holder != feature and target.get("n{name}") == holder
+  })
+
+  odds = 1 + rng.below(3)
+  spelled_chains = product.features.keys().filter(_ => rng.below(2) == 0)
+  draft.history(id => {
+    (step, feature) = step_for(draft, id, product) else return ""
+    may_spell = not trespassers.any(given => given.1 == feature)
+      and (step != any_move or spelled_chains.has(feature))
+    spelled = step_of_its_day(draft, id, product, start, target)
+    if may_spell and rng.below(odds) == 0 and spelled is some(words) {
+      return "step: {words} for {feature}"
+    }
+
+    // A fix's placeholder can come too early in a spelled-out trade, or before its feature is back.
+    is_early = spelled_chains.has(feature) or not (draft.aim(id).1 or start.values().has(feature))
+    "step: {if step.starts_with("mend") and is_early { "mend" } else { step }} for {feature}"
+  })
+}
+
+// Follows every upgrade, and returns their guides. A reader who stops using a name moves that
+// feature by hand, so the steps only have to be right for the others.
+fn follow_spelled_upgrades(edit rng: Rng, draft: Draft) -> List<Text> {
+  var guides = List<Text>()
   for to in 0..draft.parents.size {
     product = draft.product(to)
-    written = List.filled_by(draft.notes.size, id => step_for(draft, id, product))
     var from: Int = to
     while draft.parents[from] is some(parent) {
       from = parent
       earlier = draft.product(from)
-      (start, target) = (setup_of(earlier), setup_of(product))
-
-      // These two are limits in README.md.
-      if not lenders(product.namings, earlier.namings.size).is_empty() { continue }
-      trespassers = product.namings[earlier.namings.size..].filter(((name, feature)) => {
-        start.get("n{name}") is some(holder)
-          and holder != feature
-          and target.get("n{name}") == holder
+      var start = setup_of(earlier), target = setup_of(product)
+      loans = lenders(product.namings, earlier.namings.size)
+      is_within_limits = loans.all(((feature, name)) => {
+        start.get(name) == feature and target.values().has(feature)
       })
 
-      odds = 1 + rng.below(3)
-      spelled_chains = product.features.keys().filter(_ => rng.below(2) == 0)
-      history = draft.history(id => {
-        (step, feature) = written[id] else return ""
-        may_spell = not trespassers.any(given => given.1 == feature)
-          and (step != any_move or spelled_chains.has(feature))
-        spelled = step_of_its_day(draft, id, product, start, target)
-        if may_spell and rng.below(odds) == 0 and spelled is some(words) {
-          return "step: {words} for {feature}"
-        }
+      if not is_within_limits { continue }
 
-        // So is a fix's placeholder, where its feature may trade names by steps that spell them
-        // out.
-        is_nameless = step.starts_with("mend") and spelled_chains.has(feature)
-        "step: {if is_nameless { "mend" } else { step }} for {feature}"
-      })
+      guide = documents.upgrade_guide(spelled_history(edit rng, draft, earlier, product), from, to)
+      steps = steps_in(guide)
+      for name in stopped_names(guide) {
+        stopped = start.swap_remove(name) else panic("the reader has the name")
 
-      steps = steps_in(documents.upgrade_guide(history, from, to))
+        // It's only stopped if a step takes it before any for its own feature has used it.
+        expect loans.has((stopped, name))
+        expect steps.first_where(step => step.contains(" {name} ") and not step.contains(". mend "))
+            is some(first)
+          and not first.ends_with(" for {stopped}")
+        target.retain((_, feature) => feature != stopped)
+      }
+
       follow(steps, start, target)
-      followed.push(steps)
+      guides.push(guide)
     }
   }
 
-  followed
+  guides
 }
 
-test "an upgrade leads to the target's names, whichever steps spell out those of their day" (
-  seed: u64,
-) {
-  _ = follow_spelled_upgrades(seed)
+fn follow_restless(seed: u64) -> List<Text> {
+  var rng = random.new(seed)
+  draft = Draft.restless(edit rng)
+  follow_spelled_upgrades(edit rng, draft)
+}
+
+test "an upgrade leads to the target's names, whichever steps spell out their own" (seed: u64) {
+  _ = follow_restless(seed)
 }
 
 test "the upgrades reach fixes that spell out a name in between" {
-  upgrades = List.filled_by(10, seed => follow_spelled_upgrades(u64(seed))).flat_map(found => found)
-  expect upgrades.any(steps => steps.any(step => step.contains(". edit ")))
+  expect any seed in 0..10 {
+    follow_restless(u64(seed)).any(guide => guide.contains(". edit "))
+  }
+}
+
+// Three features share five names. One is removed while the others are renamed, and then comes
+// back.
+fn lent_name(edit rng: Rng) -> Draft {
+  var draft = Draft { parents: [none, 0] }
+  for name in 0..3 {
+    draft.notes.push(drafts.Note { act: :adds(name), releases: [0] })
+  }
+
+  draft.notes.push(drafts.Note { act: :removes(0), releases: [1] })
+  for _ in 0..40 {
+    var next = copy draft
+    from = rng.below(5)
+    act: Act = if rng.below(8) == 0 {
+      :undoes(3)
+    } else {
+      :renames(from, (from + 1 + rng.below(4)) % 5)
+    }
+
+    next.notes.push(drafts.Note { act, releases: [1] })
+    if next.faults().is_empty() { draft = next }
+  }
+
+  draft
+}
+
+fn follow_loans(seed: u64) -> List<Text> {
+  var rng = random.new(seed), guides = List<Text>()
+  for _ in 0..10 {
+    draft = lent_name(edit rng)
+    guides += follow_spelled_upgrades(edit rng, draft)
+  }
+
+  guides
+}
+
+test "no step merges another feature with one that was removed for a while" (seed: u64) {
+  _ = follow_loans(seed)
+}
+
+test "the upgrades reach a returning feature whose name has to be stopped" {
+  expect any seed in 0..10 {
+    follow_loans(u64(seed)).any(guide => guide.contains("Stop using"))
+  }
 }
 
 // Returns the names that the guide's first steps say to stop using.
