@@ -77,8 +77,8 @@ None.
 - A feature that's brought back has the name that it last had. Undoing its removal doesn't repeat
   the steps of its addition.
 - A rename's steps are left out if the feature is new to the reader, is removed, or returns to the
-  earlier name. But a spelled-out chain keeps its round trips where they stop any step from giving
-  another feature a name that it still has.
+  earlier name. But a spelled-out chain keeps its round trips where they stop any step from using
+  a name for another feature while it still has it.
 - If a step that isn't a rename's spells out a name in between, all of its feature's renames have
   their steps, round trips included. The placeholders in its other steps give the name that the
   renames above them have led to, so never one from a rename that came and went.
@@ -87,6 +87,9 @@ None.
 - A step that spells out only one of its rename's names doesn't unfold its chain.
 - A rename's step gives a name only if it prints it. One such as "Update your scripts" gets no
   "Stop using" before it, and only the entries show the clash.
+- A name that's borrowed from a removed feature of mine is stopped whether a rename or an addition
+  gives it, and also if it's by a placeholder in a chain that's spelled out. The feature has to
+  have been removed between my two versions.
 - A chain of several renames has no description.
 - A rename's step is given once if it has both placeholders, or if it and its fragment spell out both
   of the reader's names. In a spelled-out chain, that's once for each rename. Other steps are given

@@ -124,6 +124,9 @@ like this for each such name, ordered as text:
 
     Stop using `export` as you do now: that name passes to another feature.
 
+The same goes if a spelled-out step gives the reader's name for a feature that was removed and
+brought back, and has another name in the target, and no step can free that name first.
+
 If the target doesn't carry the fragment of the reader's fix, that backport's *original* is one of
 the bug's fixes which the target carries and the reader's version doesn't: the last to land whose
 steps print the same. The reader gets the steps and revert reasons of someone who has that original.
@@ -226,6 +229,10 @@ says that VERSION is already in releases.txt, the cut had finished.
   `y` goes through `x` to `z`, the first rename is undone, and `x` is renamed to `y`. The undone
   rename has no steps. So if both chains spell out their names, the reader is told "`y` to `x`"
   while they still have `x`. To avoid that, go back by a `renames:` fragment, and not by an undo.
+- **A name that's borrowed while its feature is removed.** A reader who's told to stop using it has
+  to move that feature to its new name themselves, since its own steps then find nothing. There's no
+  such warning if the target lacks that feature, or if it only has the name in between. To avoid
+  all that, use placeholders in both features' steps, or don't borrow the name.
 - **A rename's step that spells out only one of its names.** It doesn't unfold its chain, so
   "Change `{old-name}` to `y`", and then a step with both placeholders, gives "`x` to `y`" and "`x`
   to `z`". To avoid that, use both placeholders in the step, or spell out both names.

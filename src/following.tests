@@ -360,7 +360,7 @@ fn lent_name(edit rng: Rng) -> Draft {
   }
 
   draft.notes.push(drafts.Note { act: :removes(0), releases: [1] })
-  for _ in 0..40 {
+  for _ in 0..20 + rng.below(20) {
     var next = copy draft
     from = rng.below(5)
     act: Act = if rng.below(8) == 0 {
@@ -391,7 +391,7 @@ test "no step merges another feature with one that was removed for a while" (see
 }
 
 test "the upgrades reach a returning feature whose name has to be stopped" {
-  expect any seed in 0..10 {
+  expect any seed in 0..100 {
     follow_loans(u64(seed)).any(guide => guide.contains("Stop using"))
   }
 }

@@ -7,7 +7,7 @@ import ./project { FragmentId, Project }
 import ./releases { ReleaseId }
 import ./replay { Outcome, State }
 import ./routes { Hop }
-import ./schedule { Purpose, Task }
+import ./schedule { Clash, Purpose, Task }
 import ./scopes { Scopes }
 import ./version { FeatureId, Version }
 
@@ -251,14 +251,23 @@ fn Move.plan(self, switches: [Switch], whole_chains: [Switch]) -> List<Task> {
   }
 }
 
-// The target's fragments can't be expected to free a name that only the reader's branch gave out.
-// So these are the only steps that a guide makes up.
+// The target's fragments can't be expected to free a name that only the reader's branch gave out,
+// or one that was free while its feature was removed. So these are the only steps that a guide
+// makes up.
 fn Move.stops(self, tasks: [Task]) -> List<Text> {
   clashes = schedule.clashes(tasks, @start.version)
   if clashes.is_empty() { return [] }
 
-  uncarried = @uncarried_names()
-  unfreed = clashes.filter(clash => clash.is_rename and uncarried.get(clash.holder) == clash.name)
+  (uncarried, lent) = (@uncarried_names(), @lent_names())
+  unfreed = clashes.filter(clash => {
+    Clash { at, name, holder } = clash
+    task = tasks[at]
+    is_spelled = task.is_unfolded or task.spells_out(name)
+    task.gives(name)
+      and ((task.purpose is :renames and uncarried.get(holder) == name)
+        or (is_spelled and lent.get(holder) == name))
+  })
+
   names = Set.of(unfreed.map(clash => copy clash.name)).keys().sorted()
   names.map(name => "Stop using `{name}` as you do now: that name passes to another feature.")
 }
@@ -276,6 +285,26 @@ fn Move.uncarried_names(self) -> Map<FeatureId, Text> {
     if not @target.carries(last.outcome.cause) or @target.outcomes[last.change].feature != feature {
       names[feature] = name
     }
+  }
+
+  names
+}
+
+// Returns the reader's names for features that were removed and brought back between the two
+// versions, and have another name in the target.
+fn Move.lent_names(self) -> Map<FeatureId, Text> {
+  var names = Map<FeatureId, Text>()
+  for change, outcome in @target.outcomes {
+    was_removed = match @project.fragments[change].change {
+      :removes(_) => true
+      :adds(_) => outcome.position != outcome.first_position
+      else => false
+    }
+
+    if not was_removed or @start.outcomes.get(change) == outcome { continue }
+    feature = outcome.feature else panic("every change but a fix has a feature")
+    name = @start.version.names.get(feature) else continue
+    if @target.version.names.get(feature) is some(now) and now != name { names[feature] = name }
   }
 
   names

@@ -737,3 +737,57 @@ test "an addition that lands again stays ahead of its renames, and of others tha
   ]
   expect steps(texts, "1", "5") == ["Create x.", "x to y.", "Create another x.", "x to z."]
 }
+
+test "a returning feature's name is stopped only if no step can free it first" {
+  (last, expected) = each(
+    ("renames: y -> w; step: y to w.", "y to w. / x to y. / y to z."),
+    ("renames: y -> x", "y to x_tmp. / x to y. / y to z. / x_tmp to x."),
+    ("renames: y -> x; step: y to x.", "STOP / x to y. / y to z. / y to x."),
+    ("renames: y -> w; step: Restart.", "Restart. / x to y. / y to z."),
+  )
+  (to_y, from_y) = ("renames: x -> y; step: x to y.", "renames: y -> z; step: y to z.")
+  expect handover_steps(["removes: y", to_y, from_y, "undoes: c", last]).join(" / ")
+    == expected.replace("STOP", stop("y"))
+}
+
+test "a returning feature's name is stopped for a spelled-out step, if it has another name now" {
+  (taker, renamed_in, expected) = each(
+    ("renames: x -> y; step: x to y.", "3", "STOP / x to y. / y to z."),
+    ("adds: y; step: Create y.", "3", "STOP / Create y. / y to z."),
+    ("renames: x -> y; step: x to y.", "4", "x to y. / y to z."),
+  )
+  (take_y, rename_y) = ("releases: 2; {taker}", "renames: y -> w; releases: {renamed_in}")
+  texts = [
+    "adds: x; releases: 1",
+    "adds: y; releases: 1",
+    "removes: y; releases: 2",
+    take_y[..],
+    `renames: y -> z; releases: 2; step: {old-name} to {new-name}.`,
+    "undoes: c; releases: 3",
+    rename_y[..],
+  ]
+  expect steps(texts, "1", "3").join(" / ") == expected.replace("STOP", stop("y"))
+}
+
+test "a feature is done with a name in between before another borrows it" {
+  expect handover_steps([
+    "renames: y -> t; step: y to t.",
+    "removes: t",
+    "renames: x -> t; step: x to t.",
+    "renames: t -> z; step: t to z.",
+    "undoes: d",
+    "renames: t -> w; step: t to w.",
+  ]) == ["y to t.", "t to w.", "x to t.", "t to z."]
+}
+
+test "a borrower takes its detours, so that the stopped feature's steps don't move it" {
+  expect handover_steps([
+    "removes: y",
+    "renames: x -> y; step: x to y.",
+    "renames: y -> z; step: y to z.",
+    "undoes: c",
+    "renames: y -> x; step: y to x.",
+    "renames: z -> y; step: z to y.",
+    "renames: y -> z; step: y to z.",
+  ]) == [stop("y"), "x to y.", "y to z.", "y to x.", "z to y.", "y to z."]
+}

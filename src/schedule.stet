@@ -45,14 +45,16 @@ pub fn Task.spells_out(self, name: Str) -> Bool { @steps.any(step => spells_out(
 
 fn Task.prints_name(self, name: Str) -> Bool { @fills_in(name) or @spells_out(name) }
 
-// Returns whether its printed steps give its feature this name, by a rename or an unfolded
-// addition.
-fn Task.gives(self, name: Str) -> Bool {
-  if @purpose is :sets_up { return @is_unfolded and @prints_name(name) }
-
+// Returns whether its printed steps give its feature this name. An addition's placeholder for the
+// target's name doesn't count.
+pub fn Task.gives(self, name: Str) -> Bool {
   is_filled_in = @placeholder_names()?.new_name == name and @has_mark(placeholders.new_mark)
   is_spelled = @own_names.last() == name and @spells_out(name)
-  @is_rename() and (is_filled_in or is_spelled)
+  match @purpose {
+    :renames => is_filled_in or is_spelled
+    :sets_up => is_spelled or (@is_unfolded and @fills_in(name))
+    :removes | :mends(_) | :unmends(_) => false
+  }
 }
 
 // Returns whether it renames its feature from this name, or removes it under this name.
@@ -182,13 +184,13 @@ fn Task.at_start(self, start: Version) -> Task {
   Task { ..self, feature: none, names, is_unfolded: false }
 }
 
-// A step gives one feature a name that another, the holder, still has.
-pub data Clash { name: Text, holder: FeatureId, is_rename: Bool }
+// The task at `at` gives one feature a name, or takes it away, while another, the holder, has it.
+pub data Clash { at: Size, name: Text, holder: FeatureId }
 
 // Follows the tasks in order, as the reader will.
 pub fn clashes(tasks: [Task], start: Version) -> List<Clash> {
   var found = List<Clash>(), by_name = Map<Text, Set<FeatureId>>()
-  for task in tasks {
+  for at, task in tasks {
     feature = task.feature else continue
     for name in task.used_names() {
       edit holders = by_name.get_or_insert_by(name, () => {
@@ -196,15 +198,13 @@ pub fn clashes(tasks: [Task], start: Version) -> List<Clash> {
       })
 
       if task.gives(name) {
-        for holder in holders {
-          if holder != feature {
-            found.push(Clash { name, holder, is_rename: task.is_rename() })
-          }
-        }
-
         holders.add(feature)
-      } else if task.frees(name, start) {
-        holders.swap_remove(feature)
+      } else if not (task.frees(name, start) and holders.swap_remove(feature)) {
+        continue
+      }
+
+      for holder in holders {
+        if holder != feature { found.push(Clash { at, name, holder }) }
       }
     }
   }
@@ -212,7 +212,7 @@ pub fn clashes(tasks: [Task], start: Version) -> List<Clash> {
   found
 }
 
-// Returns the features with unfolded chains that still have a name when a step gives it to another.
+// Returns the features with unfolded chains that still have a name when another's step needs it.
 pub fn chains_in_the_way(tasks: [Task], start: Version) -> Set<FeatureId> {
   unfolded = Set.of(tasks.filter_map(task => if task.is_unfolded { task.feature } else { none }))
   unfolded.intersection(Set.of(clashes(tasks, start).map(clash => clash.holder)))
@@ -272,7 +272,7 @@ fn waiters(
 ) -> List<List<Int>> {
   var blocked = List.filled(tasks.size, List<Int>())
   var last_for_bug = Map<Text, Size>(), last_for_feature = Map<FeatureId, Size>()
-  var by_name = Map<Text, List<(Int, Size)>>()
+  var by_name = Map<Text, List<(Int, Size, Size)>>(), held_since = Map<(FeatureId, Text), Size>()
   for at, task in tasks {
     if task.purpose is :mends(bug) and last_for_bug.get(bug) is some(last) {
       blocked[last].push(at)
@@ -284,17 +284,20 @@ fn waiters(
     if last_for_feature.get(feature) is some(last) { blocked[last].push(at) }
     if not trailing.has(task.change) { last_for_feature[feature] = at }
     for name in task.used_names() {
-      own_turn: Turn = if as_written.has(feature) {
-        :in_between
-      } else {
-        task.turn(name, start, target)
-      }
-
-      by_name.get_or_insert(name, []).push((Int(own_turn), at))
+      // Another feature may have had the name while this one was removed, but has to wait its turn.
+      edit since = held_since.get_or_insert((feature, name), at)
+      if task.is_rename() and task.gives(name) { since = at }
+      by_name.get_or_insert(name, []).push(
+        if as_written.has(feature) {
+          (Int(Turn.in_between), at, at)
+        } else {
+          (Int(task.turn(name, start, target)), since, at)
+        }
+      )
     }
   }
 
-  for queue in by_name.map((_, users) => users.sorted().map(user => user.1)) {
+  for queue in by_name.map((_, users) => users.sorted().map(user => user.2)) {
     for next in 1..queue.size { blocked[queue[next - 1]].push(queue[next]) }
   }
 
