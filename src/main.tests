@@ -1292,3 +1292,18 @@ test "a name that's used while my feature is removed is stopped, if no step free
     """
   expect run_in(five_releases, written, "guide p 1.0 1.3") == CommandResult { stdout }
 }
+
+fn make_link(target: Str, at: Str) {
+  main_host().run_function(() => {
+    io.make_folders(system.any_path(at.cut_last('/').0))
+    file_details.make_symlink(system.any_path(target), system.any_path(at))
+  })
+}
+
+test "build doesn't overwrite releases.txt through a link" with scenarios {
+  with_project(() => {
+    make_link("releases.txt", "p/CHANGELOG.md")
+    expect run_unchanging("build p --out p")
+      == refusal(2, "p/CHANGELOG.md is a link, so it can't be written")
+  })
+}
