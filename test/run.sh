@@ -52,21 +52,45 @@ printf 'adds: notes\nreleases: 1.0\n' > named/fragments/notes.md
 expect_exit 2 "$PROGRAM" build named --out named
 expect_text named/fragments/notes.md 'adds: notes'
 
-# Whichever path of a build leads among the fragments, it's refused and nothing is written.
-for path in $(cd docs/site && ls -d * */*); do
+# Makes a project with a file of its own, and the folder for this path of a build.
+fresh_project() {
   rm -rf linked before
   cp -R "$root/example" linked
-  mkdir -p "linked/$(dirname "$path")"
-  refusal=2
-  case $path in
-    # The runtime itself denies a link that leaves a release's folder.
-    */*) ln -s ../fragments/add-dump.md "linked/$path"; refusal=3 ;;
-    *.md) ln -s fragments/add-dump.md "linked/$path" ;;
-    *) ln -s fragments "linked/$path" ;;
-  esac
+  mkdir -p "linked/$(dirname "$1")"
+  echo mine > linked/mine
+}
+
+# Expects a build to be refused because of this path, and to write nothing.
+expect_refusal() {
   cp -RP linked before
-  expect_exit $refusal "$PROGRAM" build linked --out linked --guide 1.0.1 2.0
-  diff -r before linked
+  expect_exit 2 "$PROGRAM" build linked --out linked --guide 1.0.1 2.0
+  expect_text err "linked/$1"
+  diff -r --no-dereference before linked
+  test "$(cat outside)" = mine
+}
+
+echo mine > outside
+for path in $(cd docs/site && ls -d *.md */*); do
+  # No file is written through a link, wherever that leads.
+  up=$(echo "$path" | sed 's|[^/]*$||; s|.*/|../|')
+  for target in releases.txt fragments/add-dump.md fragments mine missing ../outside "$path"; do
+    fresh_project "$path"
+    ln -s "$up$target" "linked/$path"
+    expect_refusal "$path"
+  done
+
+  # Nor may it be the file that releases.txt leads to.
+  fresh_project "$path"
+  mv linked/releases.txt "linked/$path"
+  ln -s "$path" linked/releases.txt
+  expect_refusal "$path"
+done
+
+# Nor may a release's folder lead among the fragments.
+for path in $(cd docs/site && ls -d */); do
+  fresh_project CHANGELOG.md
+  ln -s fragments "linked/${path%/}"
+  expect_refusal "$path"
 done
 
 # The folder to build in may be a link that leaves the project, but the project's own files may not.
