@@ -36,6 +36,7 @@ None.
     over this: if I'd lose a quiet fix, the warning names and describes it like any other.
 17. A guide never has me undo my old fix after I've taken the steps of its replacement, or mend a
     feature before I've added it, however often a change lands and whichever steps wait for a name.
+18. `build` never overwrites releases.txt, a fragment, or the file behind a link.
 
 ## Other rules
 - A lost fix is always called out, even if neither version has the feature that it mended.
@@ -123,7 +124,10 @@ None.
 - A fix that waits for an undo in another feature lets its own feature's later steps go first, if
   the undo waits for them and the fix prints no name that they'd outdate. If it does print one, the
   undo comes first of all, and its placeholders stand for the name in my version.
-- `build` writes nothing if any of its files would be in fragments/, even through a link.
+- `build` writes nothing if any of its files would be in fragments/, even through a link, or is
+  the one that releases.txt is a link to. The exit code is 2.
+- OUT, or a release's folder in it, may be a link. A hard link is replaced like any other file, so
+  its other names keep their text.
 - `build` replaces each file whole, and removes none. If it's interrupted, run it again.
 - `--from` can't name the release that's being drafted, since that isn't in releases.txt yet.
 - A NAME is tried as a file's whole name, and then with `.md` added.

@@ -15,7 +15,8 @@ backported fixes and renamed features.
 
 `build` writes `CHANGELOG.md`, `VERSION/notes.md` for each release, and `TO/from-FROM.md` for each
 guide. The exit code is 1 for a mistake in the files, 2 for one on the command line, and 3 if a file
-can't be read or written.
+can't be read or written. If one of `build`'s files is a symbolic link, it names that file, writes
+nothing and exits with 2.
 
 The guide above leaves out a fix that 1.0.1 already had, a feature that came and went, and a name
 that only 1.1 used:
@@ -309,4 +310,4 @@ that `build` writes, though the same code lays them out.
 | src/passing.tests | Look for any step or description of work that came and went, in random upgrades. |
 | src/pasting.tests | Look for random blocks of code in every kind of document. |
 | src/cutting.tests | Compare random cuts, their refusals and their warnings with a model that's edited by hand. Every earlier document has to stay the same. |
-| src/main.tests, test/ | Run `build` on a failing disk, and with links into fragments/. Stop `cut` by a kill, a power cut or a failing disk at each file operation, and run it beside other commands. Run this page's walkthrough, and try `build`, `draft` and `cut` on 1,001 releases with 20,001 fragments, and `guide` once their fixes are quiet. |
+| src/main.tests, test/ | Run `build` on a failing disk, and with each of its files as a link. Stop `cut` by a kill, a power cut or a failing disk at each file operation, and run it beside other commands. Run this page's walkthrough, and try `build`, `draft` and `cut` on 1,001 releases with 20,001 fragments, and `guide` once their fixes are quiet. |

@@ -1,6 +1,7 @@
 // The command line. Only this module touches files, and the others work on text.
 import cli
 import file_changes { Snapshot }
+import file_details
 import io
 import system
 import ./cutting { LeftBehind, Request }
@@ -99,20 +100,30 @@ fn outputs(history: History, out: Path, requests: [(Text, Text)]) -> List<Output
   files
 }
 
+// A save follows a link, and the project's own files may be links too.
+fn check_output(dir: Path, path: Path) {
+  if file_details.metadata(path, follow: false)?.kind == :link {
+    fail BadRequest { message: "{path} is a link, so it can't be written" }
+  }
+
+  if io.is_within(path, "{dir}/{fragments.folder}") {
+    fail BadRequest { message: "{path} would be in the folder of fragments" }
+  }
+
+  if io.is_within("{dir}/{releases.file}", path) {
+    fail BadRequest { message: "{path} would replace {releases.file}" }
+  }
+}
+
 fn build(dir: Path, out: Path, requests: [(Text, Text)]) {
   history = load(dir)
-  sources: Path = "{dir}/{fragments.folder}"
-  if io.is_within(out, sources) {
+  if io.is_within(out, "{dir}/{fragments.folder}") {
     fail BadRequest { message: "--out can't be in the folder of fragments" }
   }
 
   // Everything is worked out first, so that a mistake leaves the folder as it was.
   files = outputs(history, out, requests)
-  for file in files {
-    if io.is_within(file.path, sources) {
-      fail BadRequest { message: "{file.path} would be in the folder of fragments" }
-    }
-  }
+  for file in files { check_output(dir, file.path) }
 
   for release in history.project.releases.all { io.make_folders("{out}/{release.name}") }
   for file in files { io.save(file.path, file.text) }
