@@ -1307,3 +1307,11 @@ test "build doesn't overwrite releases.txt through a link" with scenarios {
       == refusal(2, "p/CHANGELOG.md is a link, so it can't be written")
   })
 }
+
+test "check finds a quiet fix whose command would be lost in its description" with scenarios {
+  fragment = "fixes: #1\nquiet: yes\nreleases: 1.1\nstep: Run this once:\n\n    app reindex\n"
+  expect run_with([("stale-index", fragment)], "check p") == refusal(
+    1,
+    "fragments/stale-index.md:6: a quiet fix's description isn't printed: make this part of the step",
+  )
+}
