@@ -216,3 +216,31 @@ test "what a guide adds to a description never runs on from its code" (seed: u64
   expect section(documents.upgrade_guide(history, 1, 2), "Warning: fixes that you lose")
     .starts_with("- **#1**\n\n{indented(lines, "  ")}\n  It came in 1.1")
 }
+
+test "what's meant to go on from a quiet fix's step is printed, or else refused" (seed: u64) {
+  var rng = random.new(seed)
+  step = write_step(edit rng, draw_step(edit rng))
+  gap = pick(edit rng, ["\n", "\n\n", "  \n"])
+  code = if rng.below(3) == 0 {
+    [pick(edit rng, [" ", "   "]) + "end"]
+  } else {
+    draw_code(edit rng)
+  }
+
+  rest = "{gap}{indented(code, "")}"
+  fragment = "fixes: #1\nquiet: yes\nreleases: 2\n{step}{rest}"
+  if refused_lines(fragment).is_empty() {
+    for document in documents_of([fragment]) {
+      expect code.all(line => document.contains(line.trim()))
+    }
+  }
+
+  // Nothing is mistaken for a part of the step in these.
+  for sound in [
+    "fixes: #1\nquiet: yes\nreleases: 2\n{step}{gap}Words.\n{rest}",
+    "fixes: #1\nquiet: yes\n{step}releases: 2\n{rest}",
+    "fixes: #1\nquiet: no\nreleases: 2\nstep: Do:\n{gap}    end\n",
+  ] {
+    expect refused_lines(sound) == []
+  }
+}
