@@ -158,6 +158,10 @@ It's the fragment that's quiet, so another one for the same bug is announced as 
 mistake to give a value other than `yes` or `no`, or to put `quiet:` in anything but a fix. An undo
 can't have it, even if it undoes a fix.
 
+If a quiet fix's last field is a step, it's a mistake for its description to start with an indented
+line or a fence, since that code wouldn't be printed. To keep it in the step, take out the blank
+line above it and indent it, or put it in an indented fence.
+
 ## Making a release
 
     draft DIR VERSION --follows PARENT [--also NAME]... [--only NAME]... [--from FROM]

@@ -110,6 +110,11 @@ pub fn parse(file_name: Str, text: Str) -> Fragment {
   }
 
   is_quiet = header.is_quiet else false
+  if is_quiet and header.last_field == :step and leading_code(lines[header_size..]) is some(at) {
+    message = "a quiet fix's description isn't printed: make this part of the step"
+    fail Problem { file, line: header_size + at + 1, message }
+  }
+
   steps = header.steps.map(step => step.text())
   description = parse_description(lines[header_size..])
   Fragment { name, change, releases, scope: header.scope, is_quiet, steps, description }
@@ -139,6 +144,13 @@ pub fn with_release(text: Str, release: Str) -> Text {
 }
 
 fn Step.text(self) -> Text { ([@first_line] + blocks.outdent(@later_lines)).join("\n") }
+
+// Returns where a description starts, if that line could be meant to go on from a step above it.
+fn leading_code(lines: [Str]) -> Size? {
+  start = try lines.find_where(line => not line.is_blank())
+  is_code = blocks.is_indented(lines[start]) or blocks.opening_fence(lines[start]) is not none
+  if is_code { start } else { none }
+}
 
 fn parse_description(lines: [Str]) -> Text {
   start = lines.find_where(line => not line.is_blank()) else return ""
