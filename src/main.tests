@@ -1315,3 +1315,32 @@ test "check finds a quiet fix whose command would be lost in its description" wi
     "fragments/stale-index.md:6: a quiet fix's description isn't printed: make this part of the step",
   )
 }
+
+test "a heading stands apart from its label, and a fence doesn't close after four spaces"
+    with scenarios {
+  written: [(Str, Str)] = [
+    ("a", "adds: pins\nreleases: 1.1\n\n#### Pinning\nKeeps an entry on top.\n"),
+    ("b", "adds: pages\nreleases: 1.1\n\nA page may hold code:\n```\nSample:\n    ```\n```\n"),
+    ("c", "adds: tags\nreleases: 1.1\n\n#12 asked for these.\n"),
+  ]
+  stdout = """
+    # 1.1
+
+    Follows 1.0.
+
+    ## Added
+
+    - `pins`
+
+      #### Pinning
+      Keeps an entry on top.
+    - `pages`: A page may hold code:
+      ```
+      Sample:
+          ```
+      ```
+    - `tags`: #12 asked for these.
+
+    """
+  expect run_with(written, "notes p 1.1") == CommandResult { stdout }
+}
