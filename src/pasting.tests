@@ -146,12 +146,18 @@ fn refused_lines(fragment: Str) -> List<Int> {
   []
 }
 
-// A description's block opens after at most three spaces, and no whitespace ends a description.
+// A description's block opens and closes after at most three spaces, so a fence that's indented
+// further is part of its code. No whitespace ends a description.
 fn draw_described_block(edit rng: Rng) -> List<Text> {
   var lines = draw_fenced_block(edit rng)
   lines[0] = " ".repeat(rng.below(4)) + lines[0].trim_start()
-  lines[lines.size - 1] = lines[lines.size - 1].trim_end()
-  lines
+  last = lines.pop() else panic("a block has two fences")
+  closing = last.trim()
+  if rng.below(2) == 0 {
+    lines.push(pick(edit rng, ["    ", "      ", "\t", "  \t"]) + closing)
+  }
+
+  lines + [" ".repeat(rng.below(4)) + closing]
 }
 
 test "a description is refused just for an open fence, or a field outside one" (seed: u64) {
@@ -206,6 +212,20 @@ test "every document has a description's code as it was written, apart from pros
     for document in documents_of(["{earlier}\nreleases: 1", fragment]) {
       expect section(document, title) == "{label}{run_on}\n\n{indented(lines, "  ")}"
     }
+  }
+}
+
+test "a description that starts with a heading is laid out like one that starts with a list" {
+  (count, after) = (each(1..=7), each(" Title", "Title", " ", "\tTitle"))
+  start = "#".repeat(count) + after
+  is_heading = count <= 6 and after.starts_with(" ")
+
+  for (earlier, fields, _, _) in described_changes {
+    (before, described) = ("{earlier}\nreleases: 1", "{fields}\nreleases: 2\n\n")
+    alike = if is_heading { "- <>" } else { "<>" }
+    expect documents_of([before, "{described}{start}\nWords."])
+      == documents_of([before, "{described}{alike}\nWords."])
+        .map(document => document.replace(alike, start))
   }
 }
 
