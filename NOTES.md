@@ -60,8 +60,8 @@ None.
 - A fragment can't hold control characters, or a field below the blank line that ends its fields.
   In a description's fenced block, such a line is code.
 - A step's later lines keep their trailing whitespace. Its first line is trimmed, like any field.
-- A fence may open right after `step:`. A closing fence may have any spaces and tabs around it, and
-  in a step it needs at least one before it.
+- A fence may open right after `step:`. A closing fence may have any spaces and tabs after it. In a
+  step it needs at least one before it, and in a description it can't have a tab before it.
 - A leading tab starts code. It's printed as written, after the bullet's two spaces, though a viewer
   may count that as too narrow for code.
 - A BUG is Markdown, and is printed as written, even if it has HTML that a viewer hides.

@@ -96,11 +96,12 @@ tildes (if backticks, with no other backtick on that line). It closes at a line 
 character, at least as many times. It's a mistake if the file ends first, or an unindented line
 that isn't blank comes.
 
-A description's fences open and close in the same way, but open after at most three spaces, and
+A description's fences open and close in the same way, but only after at most three spaces, and
 their lines need no indentation. It's a mistake to leave one open.
 
 A description keeps its first line's indentation if that's four spaces or more, has a tab, or
-comes before a fence. Such code stands apart from its label after a blank line.
+comes before a fence. Such code stands apart from its label after a blank line. So does a
+description that starts with a list, or with a heading (one to six `#`, and then a space).
 
 In a step or a description, `{old-name}` and `{new-name}` stand for what the feature is called in
 the reader's starting and target versions. Use them in a rename's steps, so that a chain's steps

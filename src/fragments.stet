@@ -171,9 +171,7 @@ fn check_description(line: Str, line_number: Int, edit open_block: OpenBlock?) {
     fail BadLine { message: "\"{field.key}:\" belongs above the first blank line" }
   }
 
-  if open_block is not none or not blocks.is_indented_code(line) {
-    track_fences(line, line_number, edit open_block)
-  }
+  if not blocks.is_indented_code(line) { track_fences(line, line_number, edit open_block) }
 }
 
 fn parse_field(line: Str) -> (Field, Str)? {

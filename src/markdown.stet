@@ -149,15 +149,17 @@ fn label(difference: Difference) -> Text {
   }
 }
 
-// Prose runs on from the label. From the first list or block of code on, paragraphs stand apart.
+// Prose runs on from the label. From the first list, heading or code on, paragraphs stand apart.
 fn bullet(entry: Entry) -> Text {
   claim result.starts_with(wording(entry.difference).1) and result.ends_with("\n")
 
   var text = "", is_running_on = true
   for index, paragraph in entry.paragraphs {
     // Only a first line can begin indented code. Below prose, an indented line continues it.
-    is_running_on =
-      is_running_on and starts_as_prose(paragraph) and not blocks.starts_as_code(paragraph)
+    is_running_on = is_running_on
+      and starts_as_prose(paragraph)
+      and not blocks.starts_as_code(paragraph)
+      and not starts_as_heading(paragraph)
     text += if not is_running_on { "\n\n" } else if index == 0 { ": " } else { "\n" }
     text += paragraph
     is_running_on = is_running_on and paragraph.lines().all(line => starts_as_prose(line))
@@ -170,6 +172,11 @@ const block_markers: List<Text> = ["```", "~~~", "- ", "* ", "+ ", "1. ", "> ", 
 
 fn starts_as_prose(text: Str) -> Bool {
   not text.is_blank() and not block_markers.any(marker => text.starts_with(marker))
+}
+
+fn starts_as_heading(text: Str) -> Bool {
+  level = text.bytes.skip(0, "#")
+  1 <= level <= 6 and text.get(level) == ' '
 }
 
 // Each line as it was written, and all but the first behind the same margin. Blank ones are
