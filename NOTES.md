@@ -90,11 +90,12 @@ None.
   "Stop using" before it, and only the entries show the clash.
 - A name that's borrowed from a removed feature of mine is stopped whether a rename or an addition
   gives it, and also if it's by a placeholder in a chain that's spelled out. The feature has to
-  have been removed between my two versions.
+  have been removed between my two versions. Features that both pass through another name keep the
+  order in which they did so, even if the other order would have freed mine.
 - A chain of several renames has no description.
-- A rename's step is given once if it has both placeholders, or if it and its fragment spell out both
-  of the reader's names. In a spelled-out chain, that's once for each rename. Other steps are given
-  again, unless all match those of the rename before.
+- A rename's step is given once if it has both placeholders, or if it and its fragment spell out
+  both of the reader's names. In a spelled-out chain, that's once for each rename. Other steps are
+  given again, unless all match those of the rename before.
 - The undo of a rename counts as a rename in the other direction.
 - If the target fixes a bug by another fragment than the start did, its steps are given unless
   they print the same, whitespace included. Even then they're given if the start's fix, or its

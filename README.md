@@ -221,27 +221,63 @@ says that VERSION is already in releases.txt, the cut had finished.
 
 ## Limits
 
-`check` accepts these, though their steps can lead a reader astray.
+`check` accepts these, and no guide warns of them, though their steps can lead a reader astray.
 
 - **A backport whose steps match no original.** If the main line undoes its fix and fixes the bug
   another way, the reader misses the undo's steps. If it keeps no fix, they get the steps of every
   undo. To avoid that, list both branches in one fragment, or give the backport the same steps.
 - **A rename that's backported by its own fragment.** The reader can be asked for that rename's
   steps again. To avoid that, list both branches in one fragment.
-- **A spelled-out name in between that another feature has in both versions.** If `t` is renamed and
-  comes back, it has no steps, so "`x` to `t`" and "`t` to `z`" hit it. To avoid that, use
-  placeholders in all of the chain's steps, or pass through a name that no other feature has.
+- **A spelled-out name in between that another feature has in both versions.** If `t` is renamed or
+  removed and comes back, it has no steps, so "`x` to `t`" and "`t` to `z`" hit it. To avoid that,
+  use placeholders in all of that feature's steps, or pass through a name that no other feature has.
 - **A rename that makes room for another feature, and is then undone.** Say `x` is renamed to `t`,
   `y` goes through `x` to `z`, the first rename is undone, and `x` is renamed to `y`. The undone
   rename has no steps. So if both chains spell out their names, the reader is told "`y` to `x`"
   while they still have `x`. To avoid that, go back by a `renames:` fragment, and not by an undo.
 - **A name that's borrowed while its feature is removed.** A reader who's told to stop using it has
   to move that feature to its new name themselves, since its own steps then find nothing. There's no
-  such warning if the target lacks that feature, or if it only has the name in between. To avoid
-  all that, use placeholders in both features' steps, or don't borrow the name.
+  "Stop using" at all if the target lacks that feature, or if it only got the name after the
+  reader's version. To avoid both, use placeholders in those features' steps, or don't borrow the
+  name.
 - **A rename's step that spells out only one of its names.** It doesn't unfold its chain, so
   "Change `{old-name}` to `y`", and then a step with both placeholders, gives "`x` to `y`" and "`x`
   to `z`". To avoid that, use both placeholders in the step, or spell out both names.
+- **A spelled-out step that's given under another name.** That happens if the name came from a
+  rename that was undone, or if the change is undone and lands again after a rename. Use
+  placeholders there. An undo that brings a rename back shouldn't repeat that rename's step.
+- **A fix's step that uses a name too early.** "Set `{new-name}`.limit" comes before the rename if
+  it arose first, and may then hit a feature that still has the name. Use `{old-name}` in such a
+  fix, or spell out the name of its day. Within a release, number the files.
+- **Moving across branches, or backward.** No steps are made up for it but "Stop using", and a
+  downgrade doesn't say that its steps are incomplete. A spelled-out rename, or an addition's step,
+  can hit a feature that the reader's branch gave that name. Use placeholders in renames, keep a
+  name for one feature on all branches, and have readers go by the entries.
+- **A name beside letters that aren't ASCII** counts as spelled out, as `r` does in "résumé", so a
+  chain may not fold. Reword the step.
+
+These can mislead you, or stop a command.
+
+- **A fix that lands while its feature is removed** is in no release's notes, and nor are its steps.
+  Release it with the feature's return, or later.
+- **`cut` only warns of some work that's left behind.** It's silent about a hotfix if the main line
+  undid its own fix for that bug, and about anything but a fix, such as a removal that was
+  backported with `--only`. Read `draft --from` for each branch, and take what's missing with
+  `--also`.
+- **Merging a branch forward** applies its fragments by file name, and not in the order of its
+  releases, so a rename can find the wrong feature, or the cut be refused. Number the files.
+- **A fix's `in:` goes by the names that its release ends with.** If that release renames `x` and
+  adds a new `x`, write the new name for a fix in the old feature. And listing a later release that
+  only inherits the fix is refused if the name has changed hands by then, so leave that release out.
+- **`fixes: #12, #13` is one bug,** which isn't `#12`. Give each bug its own fragment.
+- **`undoes:` drops one `.md`.** To undo `fix-README.md.md`, write that whole file name.
+- **Your Markdown is printed as written.** HTML in a BUG can hide the warnings after it, so put it
+  in backticks. A description that's an indented list nests under its first item, so don't indent
+  it. Two descriptions that share a link's label get the same address, so use inline links.
+- **If releases.txt or a fragment is a link,** a cut can stop partway with exit code 3, and the
+  other commands then refuse the project. Replace the link with its file, and run the cut again.
+- **Memory** grows faster than the history. `check` takes 1.6 GB on 1,001 releases with 20,001
+  fragments, and 13 GB on three times that. Fold old releases into the first one.
 
 ## What's proved, and what's tested
 
@@ -274,7 +310,8 @@ it's proved that the list:
 **The text** (src/documents.stet, src/markdown.stet). For a guide, and for `notes DIR VERSION`, it's
 proved that:
 
-- the chosen steps come first, numbered and in order, then the warnings, and then the other sections;
+- the chosen steps come first, numbered and in order, then the warnings, and then the other
+  sections;
 - a step's later lines all get the same margin;
 - each warning, and each other entry that isn't quiet, has one bullet that starts with its name;
 - quiet fixes have just the last bullet in Fixed, which gives their number.
@@ -299,6 +336,7 @@ that `build` writes, though the same code lays them out.
 - that a command uses the versions that it was given, and what the titles say;
 - choosing and ordering the steps, a quiet fix's included, and filling in the placeholders;
 - finding a backport's original, and the names that a reader has to stop using;
+- that `build` refuses links, and spares the project's own files;
 - which fragments a release takes, what's put in them and where, and which cuts are refused;
 - finding the fixes at the ends of the branches, and printing the warnings in order;
 - that a draft is what its cut gives, and that a cut leaves earlier notes and guides alone;
@@ -309,10 +347,10 @@ that `build` writes, though the same code lays them out.
 |-|-|
 | src/documents.tests | Compare every document's bullets and steps with a model, on random branching histories. Check that making fixes quiet changes nothing but their bullets. |
 | src/contradictions.tests | Draw fragments that may contradict each other, and compare the refusal, or what each release has, with a model. Each placeholder has to be filled in or refused. |
-| src/following.tests | Take a random upgrade's steps in order, while names pass between features, with placeholders or with any kind of step spelling out its names. They leave out the limits above. Across branches or backward, they only check that no step is lost, and that the right names are stopped. |
+| src/following.tests | Take a random upgrade's steps in order, while names pass between features, and while a removed feature's name is borrowed. Any kind of step may have placeholders or spell out its names. They leave out the limits above. Across branches or backward, they only check that no step is lost, and that the right names are stopped. |
 | src/ordering.tests | Look in every guide for a fix that comes before its feature, or before the undo of the fix that it replaces, while random work is undone and lands again. |
 | src/backports.tests | Compare a backport's guide with its original's, while a bug is fixed and unfixed at random. |
 | src/passing.tests | Look for any step or description of work that came and went, in random upgrades. |
-| src/pasting.tests | Look for random blocks of code in every kind of document. |
+| src/pasting.tests | Look for random blocks of code in every kind of document, also below a quiet fix's step, and compare a heading's layout with a list's. |
 | src/cutting.tests | Compare random cuts, their refusals and their warnings with a model that's edited by hand. Every earlier document has to stay the same. |
 | src/main.tests, test/ | Run `build` on a failing disk, and with each of its files as a link. Stop `cut` by a kill, a power cut or a failing disk at each file operation, and run it beside other commands. Run this page's walkthrough, and try `build`, `draft` and `cut` on 1,001 releases with 20,001 fragments, and `guide` once their fixes are quiet. |

@@ -1,5 +1,8 @@
 # Reviews
 
+The owner has settled both reviews below. What wasn't fixed stays as it is, and README.md's limits
+have the findings that can mislead or stop a user.
+
 ## 2027-01-07, at a1447ea
 
 ### What I tried
