@@ -17,13 +17,9 @@ pub fn link_up_all(hops: [Hop], last_name: Str) -> List<Hop> {
   var route = link_up(hops, keeps_detours: true)
   var unused = hops.filter(hop => not route.has(hop)), at = route.size
   loop {
-    name = route.get(at)?.left else last_name
-    if unused.find_where(hop => hop.left == name) is some(next) {
-      // Without its first hop, a circle is a route back to this name.
-      first = unused.remove(next)
-      circle = [first] + walk(edit unused, first.reached, keeps_detours: true)
+    circle = walk(edit unused, route.get(at)?.left else last_name, keeps_detours: true)
+    if not circle.is_empty() {
       route = route[..at] + circle + route[at..]
-      at += circle.size
     } else if at == 0 {
       return route
     } else {
