@@ -273,7 +273,8 @@ These can mislead you, or stop a command.
 - **`undoes:` drops one `.md`.** To undo `fix-README.md.md`, write that whole file name.
 - **Your Markdown is printed as written.** HTML in a BUG can hide the warnings after it, so put it
   in backticks. A description that's an indented list nests under its first item, so don't indent
-  it. Two descriptions that share a link's label get the same address, so use inline links.
+  it. Two descriptions that share a link's label get the same address, so use inline links. A viewer
+  may count a leading tab as too narrow for code, so use four spaces or a fence.
 - **If releases.txt or a fragment is a link,** a cut can stop partway with exit code 3, and the
   other commands then refuse the project. Replace the link with its file, and run the cut again.
 - **Memory** grows faster than the history. `check` takes 1.6 GB on 1,001 releases with 20,001
