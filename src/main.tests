@@ -1344,3 +1344,185 @@ test "a heading stands apart from its label, and a fence doesn't close after fou
     """
   expect run_with(written, "notes p 1.1") == CommandResult { stdout }
 }
+
+test "a downgrade warns of the fixes that I lose, and reverses the renames" with scenarios {
+  written: [(Str, Str)] = [
+    ("dump", "adds: dump\nreleases: 1.0\n"),
+    (
+      "rename",
+      "renames: dump -> export\nreleases: 1.1\nstep: Change \{old-name} to \{new-name}.\n",
+    ),
+    ("tags", "adds: tags\nreleases: 1.2\n\nGroups entries.\n"),
+    ("dates", "fixes: #5\nreleases: 1.2\n\nDates sort properly.\n"),
+  ]
+  stdout = """
+    # Downgrading from 1.2 to 1.0
+
+    ## Warning: fixes that you lose
+
+    - **#5**: Dates sort properly.
+      It came in 1.2, and never reached the version that you're moving to.
+
+    ## Removed
+
+    - `tags`: It came in 1.2, and never reached the version that you're moving to.
+
+    ## Renamed
+
+    - `export` is now `dump`
+
+    """
+  expect run_with(written, "guide p 1.2 1.0") == CommandResult { stdout }
+}
+
+test "I get the steps of my fix's undo, and none of a feature that came and went" with scenarios {
+  written: [(Str, Str)] = [
+    ("cache", "fixes: #3\nreleases: 1.0\n\nSearches are quick again.\n"),
+    (
+      "cache-undo",
+      "undoes: cache\nreleases: 1.1\nstep: Delete the cache.\n\nIt gave stale results.\n",
+    ),
+    ("themes", "adds: themes\nreleases: 1.1\nstep: Choose a theme.\n"),
+    ("themes-fix", "fixes: #4\nin: themes\nreleases: 1.1\nstep: Reload the theme.\n"),
+    ("themes-gone", "removes: themes\nreleases: 1.2\nstep: Delete your themes.\n"),
+  ]
+  stdout = """
+    # Upgrading from 1.0 to 1.2
+
+    ## Steps that you must take
+
+    1. Delete the cache.
+
+    ## Warning: fixes that you lose
+
+    - **#3**: Searches are quick again.
+      Reverted in 1.1.
+      It gave stale results.
+
+    """
+  expect run_with(written, "guide p 1.0 1.2") == CommandResult { stdout }
+}
+
+test "a trade's spare name isn't one that a new feature takes" with scenarios {
+  written: [(Str, Str)] = [
+    ("add-x", "adds: x\nreleases: 1.0\n"),
+    ("add-y", "adds: y\nreleases: 1.0\n"),
+    ("r1", "renames: x -> t\nreleases: 1.1\nstep: Change \{old-name} to \{new-name}.\n"),
+    ("r2", "renames: y -> x\nreleases: 1.1\nstep: Change \{old-name} to \{new-name}.\n"),
+    ("r3", "renames: t -> y\nreleases: 1.1\nstep: Change \{old-name} to \{new-name}.\n"),
+    ("new-t", "adds: t\nreleases: 1.2\nstep: Set up \{new-name}.\n"),
+  ]
+  stdout = """
+    # Upgrading from 1.0 to 1.2
+
+    ## Steps that you must take
+
+    1. Change x to t_tmp.
+    2. Change y to x.
+    3. Change t_tmp to y.
+    4. Set up t.
+
+    ## Renamed
+
+    - `x` is now `y`
+    - `y` is now `x`
+
+    ## Added
+
+    - `t`
+
+    """
+  expect run_with(written, "guide p 1.0 1.2") == CommandResult { stdout }
+}
+
+test "a round trip's steps surround the fix that spells out its name" with scenarios {
+  written: [(Str, Str)] = [
+    ("add-x", "adds: x\nreleases: 1.0\n"),
+    ("r1", "renames: x -> t\nreleases: 1.1\nstep: Change \{old-name} to \{new-name}.\n"),
+    ("size", "fixes: #6\nin: t\nreleases: 1.1\nstep: Set a limit in t.conf.\n"),
+    ("r2", "renames: t -> x\nreleases: 1.2\nstep: Change \{old-name} to \{new-name}.\n"),
+  ]
+  stdout = """
+    # Upgrading from 1.0 to 1.2
+
+    ## Steps that you must take
+
+    1. Change x to t.
+    2. Set a limit in t.conf.
+    3. Change t to x.
+
+    ## Fixed
+
+    - **#6**
+
+    """
+  expect run_with(written, "guide p 1.0 1.2") == CommandResult { stdout }
+}
+
+test "a guide across branches counts only the quiet fixes that I gain" with scenarios {
+  written: [(Str, Str)] = [
+    ("typo", "fixes: #8\nquiet: yes\nreleases: 1.0.1\n\nThe help is spelled properly.\n"),
+    ("margin", "fixes: #9\nquiet: yes\nreleases: 1.0.1, 1.1\n"),
+    ("comma", "fixes: #10\nquiet: yes\nreleases: 1.2\n"),
+  ]
+  stdout = """
+    # Moving from 1.0.1 to 1.2
+
+    These versions are on different branches, which parted after 1.0.
+
+    ## Warning: fixes that you lose
+
+    - **#8**: The help is spelled properly.
+      It came in 1.0.1, and never reached the version that you're moving to.
+
+    ## Fixed
+
+    - 1 minor fix
+
+    """
+  expect run_with(written, "guide p 1.0.1 1.2") == CommandResult { stdout }
+}
+
+test "a feature that's brought back has the steps of its return, and not of its addition"
+    with scenarios {
+  written: [(Str, Str)] = [
+    ("ftp", "adds: ftp\nreleases: 1.0\nstep: Open port 21.\n\nCopies entries to a server.\n"),
+    ("ftp-gone", "removes: ftp\nreleases: 1.1\n"),
+    (
+      "ftp-back",
+      "undoes: ftp-gone\nreleases: 1.2\nstep: Switch \{new-name} on again.\n\nMany people missed it.\n",
+    ),
+  ]
+  stdout = """
+    # 1.2
+
+    Follows 1.1.
+
+    ## Steps that you must take
+
+    1. Switch ftp on again.
+
+    ## Added
+
+    - `ftp`: Copies entries to a server.
+      Restored in 1.2.
+      Many people missed it.
+
+    """
+  expect run_with(written, "notes p 1.2") == CommandResult { stdout }
+}
+
+test "a mistake on another branch stops a release's notes" with scenarios {
+  written: [(Str, Str)] = [
+    ("tags", "adds: tags\nreleases: 1.1\n"),
+    ("labels", "renames: tags -> labels\nreleases: 1.2, 1.0.1\n"),
+  ]
+  expect run_with(written, "notes p 1.2")
+    == refusal(1, "fragments/labels.md: in 1.0.1, no feature is called `tags`")
+}
+
+test "build refuses a guide to a release that doesn't exist" with scenarios {
+  written: [(Str, Str)] = [("tags", "adds: tags\nreleases: 1.1\n")]
+  expect run_with(written, "build p --out site --guide 1.0 3.0")
+    == refusal(2, "3.0 isn't in releases.txt")
+}
