@@ -7,9 +7,10 @@ import ./project { FragmentId, Project }
 import ./releases { ReleaseId }
 import ./replay { Outcome, State }
 import ./routes { Hop }
-import ./schedule { Clash, Purpose, Task }
 import ./scopes { Scopes }
-import ./sequence { Request, Subject }
+import ./steps/schedule { Clash }
+import ./steps/sequence { Request, Subject }
+import ./steps/task { Purpose, Task }
 import ./version { FeatureId, Version }
 
 // A quiet entry is only counted, and has no bullet of its own.

@@ -2,101 +2,10 @@
 // the reader's two names for a feature, and skip any that it had in between. So where a name passes
 // from one feature to another, a step could use it for the second while it still means the first.
 import graph
-import ./placeholders { Names }
-import ./project { FragmentId }
-import ./version { FeatureId, Version }
-
-// What a task does for the reader. An undo has the purpose of the opposite change.
-pub type Purpose = sets_up | renames | removes | mends(bug: Text) | unmends(bug: Text)
-
-// The steps that one fragment asks for.
-pub data Task {
-  steps: List<Text>,   // With their placeholders.
-  change: FragmentId,  // The fragment itself, or the change that it undoes or brings back.
-  feature: FeatureId?,
-  names: Names?,
-  own_names: List<Text>,  // What the feature was called in that change, which they may spell out.
-  purpose: Purpose,
-  is_unfolded: Bool = false,  // Its placeholders stand for its own names, and not the reader's.
-}
-
-fn Task.is_rename(self) -> Bool { @purpose is :renames }
-
-fn Task.placeholder_names(self) -> Names? {
-  if not @is_unfolded { return @names }
-  Names { old_name: @own_names[0], new_name: @own_names[@own_names.size - 1] }
-}
-
-pub fn Task.printed(self) -> List<Text> {
-  @steps.map(step => placeholders.fill(step, @placeholder_names()))
-}
-
-fn Task.has_mark(self, mark: Str) -> Bool { @steps.any(step => step.contains(mark)) }
-
-fn Task.fills_in(self, name: Str) -> Bool {
-  Names { old_name, new_name } = @placeholder_names() else return false
-  (name == old_name and @has_mark(placeholders.old_mark))
-    or (name == new_name and @has_mark(placeholders.new_mark))
-}
-
-fn Task.uses_name(self, name: Str) -> Bool { @own_names.has(name) or @fills_in(name) }
-
-pub fn Task.spells_out(self, name: Str) -> Bool { @steps.any(step => spells_out(step, name)) }
-
-fn Task.prints_name(self, name: Str) -> Bool { @fills_in(name) or @spells_out(name) }
-
-// Returns whether its printed steps give its feature this name. An addition's placeholder for the
-// target's name doesn't count.
-pub fn Task.gives(self, name: Str) -> Bool {
-  is_filled_in = @placeholder_names()?.new_name == name and @has_mark(placeholders.new_mark)
-  is_spelled = @own_names.last() == name and @spells_out(name)
-  match @purpose {
-    :renames => is_filled_in or is_spelled
-    :sets_up => is_spelled or (@is_unfolded and @fills_in(name))
-    :removes | :mends(_) | :unmends(_) => false
-  }
-}
-
-// Returns whether it renames its feature from this name, or removes it under this name.
-fn Task.frees(self, name: Str, start: Version) -> Bool {
-  if @is_rename() {
-    return @own_names.first() == name
-      or (@placeholder_names()?.old_name == name and @has_mark(placeholders.old_mark))
-  }
-
-  is_known = @is_unfolded or start.feature_called(name) == @feature
-  @purpose is :removes and is_known and @uses_name(name)
-}
-
-// Returns whether it's a rename after which the other task would print a name that's out of date.
-pub fn Task.outdates(self, other: Task) -> Bool {
-  if not @is_rename() or @feature != other.feature { return false }
-  Names { old_name, new_name } = @names else panic("a feature has names")
-  (old_name != new_name and other.prints_name(old_name))
-    or (@own_names.first() is some(left) and other.prints_name(left))
-}
-
-// Returns whether its steps can take the feature from any name to any other.
-fn Task.can_move(self) -> Bool {
-  @is_rename()
-    and not @is_unfolded
-    and @has_mark(placeholders.old_mark)
-    and @has_mark(placeholders.new_mark)
-}
-
-// Returns whether it's a rename with a step that spells out both of its names.
-pub fn Task.spells_out_rename(self) -> Bool {
-  @is_rename() and @steps.any(step => @own_names.all(name => spells_out(step, name)))
-}
-
-// Returns whether the step has both placeholders, or spells out both of the reader's names.
-fn Task.is_whole_rename(self, step: Str) -> Bool {
-  Names { old_name, new_name } = @names else return false
-  is_spelled = old_name != new_name
-    and [old_name, new_name].all(name => @own_names.has(name) and spells_out(step, name))
-  has_marks = step.contains(placeholders.old_mark) and step.contains(placeholders.new_mark)
-  @is_rename() and (is_spelled or has_marks)
-}
+import ../placeholders { Names }
+import ../project { FragmentId }
+import ../version { FeatureId, Version }
+import ./task { Task }
 
 // Returns the tasks' steps, with each one that takes a feature from name to name given just once.
 // Any other, such as stopping a server, may be needed again.
@@ -173,17 +82,6 @@ fn must_lead(at: Size, trade: [Size], tasks: [Task]) -> Bool {
     and not (undo.is_unfolded and undo.spells_out(undo.own_names[0]))
 }
 
-fn Task.is_folded(self) -> Bool {
-  not @is_unfolded and @steps.any(step => placeholders.has_any(step))
-}
-
-// The same task for a reader who has yet to take any step, so that it waits for nothing.
-fn Task.at_start(self, start: Version) -> Task {
-  name = start.names.get(@trader()) else return Task { ..self, feature: none }
-  names = Names { old_name: name, new_name: name }
-  Task { ..self, feature: none, names, is_unfolded: false }
-}
-
 // The task at `at` gives one feature a name, or takes it away, while another, the holder, has it.
 pub data Clash { at: Size, name: Text, holder: FeatureId }
 
@@ -218,43 +116,14 @@ pub fn chains_in_the_way(tasks: [Task], start: Version) -> Set<FeatureId> {
   unfolded.intersection(Set.of(clashes(tasks, start).map(clash => clash.holder)))
 }
 
-fn Task.trader(self) -> FeatureId { @feature else panic("only a feature's task waits") }
-
-pub fn positions(count: Size) -> List<Size> { List.filled_by(count, at => at) }
-
-// Returns the names that the task uses. One that its feature only has between the two versions
-// counts just if it's printed.
-fn Task.used_names(self) -> Set<Text> {
-  Names { old_name, new_name } = @names else return Set()
-  var names = Set.of(@own_names.filter(name => @prints_name(name)))
-  if @uses_name(old_name) { names.add(old_name) }
-  if @uses_name(new_name) { names.add(new_name) }
-  names
-}
-
-fn spells_out(step: Str, name: Str) -> Bool {
-  if not step.contains(name) { return false }  // This is much quicker than the rest.
-
-  text = placeholders.fill(" {step} ", Names { old_name: " ", new_name: " " })
-  parts = text.split_text(name)
-  for at in 1..parts.size {
-    if is_word_break(parts[at - 1].bytes.last()) and is_word_break(parts[at].get(0)) { return true }
-  }
-
-  false
-}
-
-expect spells_out(each("t", "to `t`.", "t.conf"), "t")
-expect not spells_out(each("to it", "tt"), "t") and not spells_out(placeholders.new_mark, "new")
-
-fn is_word_break(byte: u8?) -> Bool { byte is some(c) and not c.is_letter() and not c.is_digit() }
+fn positions(count: Size) -> List<Size> { List.filled_by(count, at => at) }
 
 // Who gets to use a name first.
 type Turn = has_it_at_start | in_between | has_it_at_end
 
-fn Task.turn(self, name: Str, start: Version, target: Version) -> Turn {
-  match (start.names.get(@trader()) == name, target.names.get(@trader()) == name) {
-    (true, true) if @is_unfolded => :in_between  // Others may use it during the round trip.
+fn turn(task: Task, name: Str, start: Version, target: Version) -> Turn {
+  match (start.names.get(task.trader()) == name, target.names.get(task.trader()) == name) {
+    (true, true) if task.is_unfolded => :in_between  // Others may use it during the round trip.
     (true, _) => :has_it_at_start
     (false, true) => :has_it_at_end
     (false, false) => :in_between
@@ -291,7 +160,7 @@ fn waiters(
         if as_written.has(feature) {
           (Int(Turn.in_between), at, at)
         } else {
-          (Int(task.turn(name, start, target)), since, at)
+          (Int(turn(task, name, start, target)), since, at)
         }
       )
     }

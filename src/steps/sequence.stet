@@ -1,10 +1,10 @@
 // Turns what the fragments ask for into tasks that make sense one after another. A change can land
 // more than once, so the order in which they arose isn't always that. Waiting for a name that
 // another feature has is left to schedule.stet.
-import ./project { FragmentId }
-import ./releases { ReleaseId }
-import ./schedule { Task }
-import ./version { FeatureId }
+import ../project { FragmentId }
+import ../releases { ReleaseId }
+import ../version { FeatureId }
+import ./task { Task }
 
 // What a change or a difference is about. A change accounts for the difference with its subject.
 pub type Subject = presence(FeatureId) | name(FeatureId) | bug(Text)
@@ -45,10 +45,10 @@ type Side = before | same | after
 type Place = (Size, Side)
 
 fn reordered(requests: [Request], place_of: fn(Size) -> Place) -> List<Request> {
-  places = schedule.positions(requests.size).map(at => place_of(at))
-  schedule.positions(requests.size)
-    .sorted_by(at => (places[at].0, Int(places[at].1)))
-    .map(at => copy requests[at])
+  List
+    .filled_by(requests.size, at => (place_of(at), at))
+    .sorted_by(((place, _)) => (place.0, Int(place.1)))
+    .map(((_, at)) => copy requests[at])
 }
 
 // The place of the request at `at`, if it has to come after another.
@@ -73,9 +73,11 @@ fn first_setups(requests: [Request]) -> Map<FeatureId?, Size> {
 // renames.
 fn around_renames(requests: [Request]) -> List<Request> {
   setups = first_setups(requests)
-  renames = schedule.positions(requests.size)
-    .filter(at => requests[at].task.purpose is :renames)
-    .group_by(at => requests[at].task.feature)
+  var renames = Map<FeatureId?, List<Size>>()
+  for at, Request { task, .. } in requests {
+    if task.is_rename() { renames.get_or_insert(task.feature, []).push(at) }
+  }
+
   reordered(requests, at => {
     Task { feature, purpose, .. } = requests[at].task
     own = renames.get(feature) else return (at, :same)
