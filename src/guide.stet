@@ -1,16 +1,18 @@
 // What to tell someone who moves from one version to another: the net change, in the words of the
 // fragments that account for it. A release's notes are the guide from the release that it follows.
 import ./history { History }
+import ./moves { Move }
 import ./net { Difference }
 import ./placeholders { Names }
 import ./project { FragmentId, Project }
 import ./releases { ReleaseId }
-import ./replay { Outcome, State }
+import ./replay { State }
 import ./routes { Hop }
 import ./scopes { Scopes }
 import ./steps/schedule { Clash }
-import ./steps/sequence { Request, Subject }
+import ./steps/sequence { Request }
 import ./steps/task { Purpose, Task }
+import ./switches { Subject, Switch }
 import ./version { FeatureId, Version }
 
 // A quiet entry is only counted, and has no bullet of its own.
@@ -42,19 +44,6 @@ spec fn has_no_repeats(entries: [Entry]) -> Bool {
   }
 }
 
-type Move {
-  project: read Project,
-  scopes: read Scopes,
-  start: read State,
-  target: read State,
-
-  // For each bug that the reader has a backport for, its original in the target's history, if any.
-  originals: Map<Text, FragmentId> = Map(),
-}
-
-// A change that the move switches on or off, with its outcome in the target.
-type Switch { change: FragmentId, outcome: Outcome }
-
 pub fn between(history: History, start: State, target: State) -> Guide {
   claim result.is_exact(start.version, target.version, history.scopes)
   claim has_no_repeats(result.entries)
@@ -62,135 +51,57 @@ pub fn between(history: History, start: State, target: State) -> Guide {
     entry.is_quiet == is_quiet_fix(entry.difference, history.project, target.version)
   }
 
-  var move = Move { project: history.project, scopes: history.scopes, start, target }
-  move.originals = move.find_originals()
+  move = Move { project: history.project, scopes: history.scopes, start, target }
   differences = net.between(start.version, target.version, history.scopes)
-  switches = move.switches()
+  switched = switches.of_move(move)
   Guide {
-    steps: move.steps(differences, switches),
-    entries: move.entries(differences, move.without_detours(switches)),
+    steps: steps_for(move, differences, switched),
+    entries: entries_for(move, differences, without_detours(move, switched)),
   }
-}
-
-// A backport with a fragment of its own doesn't name its original. That's taken to be the last fix
-// for its bug that only the target carries, and whose steps print the same.
-fn Move.find_originals(self) -> Map<Text, FragmentId> {
-  var originals = Map<Text, FragmentId>()
-  for change, outcome in @target.outcomes {
-    if @start.outcomes.has(change) { continue }
-    :fixes(bug) = @project.fragments[change].change else continue
-    backport = @start.version.fixes.get(bug) else continue
-    if @target.outcomes.has(backport) or @steps_of(backport) != @steps_of(change) { continue }
-
-    // A bug has one fix at a time, so the last to be switched is also the last to have landed.
-    edit last = originals.get_or_insert(bug, change)
-    if outcome.position > @target.outcomes[last].position { last = change }
-  }
-
-  originals
-}
-
-// Returns the original of the reader's backport, if the change is a fix for the same bug.
-fn Move.original_for(self, change: FragmentId) -> FragmentId? {
-  :fixes(bug) = @project.fragments[change].change else return none
-  @originals.get(bug)
-}
-
-// Returns the switches in the order in which they were last made.
-fn Move.switches(self) -> List<Switch> {
-  var switches = List<Switch>()
-  for change, outcome in @target.outcomes {
-    if outcome.is_in_effect != @start_has(change, outcome) {
-      switches.push(Switch { change, outcome })
-    }
-  }
-
-  switches.sorted_by(switch => switch.outcome.position)
 }
 
 // Drops renames that only led back to an earlier name, and links up the rest.
-fn Move.without_detours(self, switches: [Switch], except: Set<FeatureId> = Set()) -> List<Switch> {
-  var needed = switches.filter(switch => @hop(switch) is none)
-  for subject, chain in @hops(switches) {
+fn without_detours(move: Move, switched: [Switch], except: Set<FeatureId> = Set()) -> List<Switch> {
+  var needed = switched.filter(switch => switch.subject is not :name(_))
+  for subject, chain in hops_of(move, switched) {
     keeps_detours = subject is :name(feature) and except.has(feature)
-    needed += routes.link_up(chain, keeps_detours).map(hop => @switch_of(hop))
+    needed += routes.link_up(chain, keeps_detours).map(hop => copy switched[hop.at])
   }
 
   needed
 }
 
-fn Move.hops(self, switches: [Switch]) -> Map<Subject, List<Hop>> {
+fn hops_of(move: Move, switched: [Switch]) -> Map<Subject, List<Hop>> {
   var hops = Map<Subject, List<Hop>>()
-  for switch in switches {
-    if @hop(switch) is some(hop) { hops.get_or_insert(@subject(switch), []).push(hop) }
+  for at, switch in switched {
+    names = switch.renaming(move) else continue
+    hop = Hop { at, left: names.old_name, reached: names.new_name }
+    hops.get_or_insert(switch.subject, []).push(hop)
   }
 
   hops
 }
 
-fn Move.switch_of(self, hop: Hop) -> Switch {
-  Switch { change: hop.rename, outcome: @target.outcomes[hop.rename] }
-}
-
-fn Move.hop(self, switch: Switch) -> Hop? {
-  Switch { change, outcome } = switch
-  :renames(old_name, new_name) = @project.fragments[change].change else return none
-  (left, reached) = if outcome.is_in_effect { (old_name, new_name) } else { (new_name, old_name) }
-  Hop { rename: change, left, reached }
-}
-
-fn Move.start_has(self, change: FragmentId, outcome: Outcome) -> Bool {
-  if @start.outcomes.get(change) is some(earlier) {
-    return earlier.is_in_effect and earlier.feature == outcome.feature
-  }
-
-  if @original_for(change) is some(original) { return change == original }
-
-  // Those who lose a backport that matches no original get the undo of each fix. But if the
-  // reader's own fix is in the target's history, any other one there just came and went.
-  @project.fragments[change].change is :fixes(bug)
-    and @start.version.fixes.get(bug) is some(own_fix)
-    and not @target.outcomes.has(own_fix)
-    and not @target.version.fixes.has(bug)
-}
-
-fn Move.subject(self, switch: Switch) -> Subject {
-  match (@project.fragments[switch.change].change, switch.outcome.feature) {
-    (:adds(_) | :removes(_), some(feature)) => :presence(feature)
-    (:renames(_, _), some(feature)) => :name(feature)
-    (:fixes(bug), _) => :bug(bug)
-    else => panic("every change but a fix has a feature")
-  }
-}
-
-fn subject_of(difference: Difference) -> Subject {
-  match difference {
-    :added(feature, _) | :removed(feature, _) => :presence(feature)
-    :renamed(feature, _, _) => :name(feature)
-    :lost(bug) | :fixed(bug) => :bug(bug)
-  }
-}
-
-fn Move.steps(self, differences: Set<Difference>, switches: [Switch]) -> List<Text> {
-  changed = Set.of(differences.map(difference => subject_of(difference)))
-  needed = switches.filter(switch => @needs_steps(switch, changed))
-  retraced = @retraced_features(needed)
-  others =
-    needed.filter(switch => not (@subject(switch) is :name(feature) and retraced.has(feature)))
-  tasks = @plan(others, @whole_chains(switches, retraced))
-  @stops(tasks) + schedule.folded_steps(tasks)
+fn steps_for(move: Move, differences: Set<Difference>, switched: [Switch]) -> List<Text> {
+  changed = Set.of(differences.map(difference => switches.subject_of(difference)))
+  needed = switched.filter(switch => needs_steps(move, switch, changed))
+  retraced = retraced_features(move, needed)
+  others = needed.filter(switch => not (switch.subject is :name(feature) and retraced.has(feature)))
+  tasks = plan(move, others, whole_chains_of(move, switched, retraced))
+  stops(move, tasks) + schedule.folded_steps(tasks)
 }
 
 // Returns the features that the reader has to take through every rename, because some other step
 // spells out a name that they only have between the two versions.
-fn Move.retraced_features(self, needed: [Switch]) -> Set<FeatureId> {
-  passing = @passing_names()
+fn retraced_features(move: Move, needed: [Switch]) -> Set<FeatureId> {
+  passing = passing_names(move)
   var retraced = Set<FeatureId>()
   for switch in needed {
-    feature = @feature_of(switch) else continue
+    feature = switch.feature else continue
     names = passing.get(feature) else continue
-    if @hop(switch) is none
-        and @requests(switch).any(request => names.any(name => request.task.spells_out(name))) {
+    if switch.subject is not :name(_)
+        and requests_of(move, switch)
+          .any(request => names.any(name => request.task.spells_out(name))) {
       retraced.add(feature)
     }
   }
@@ -199,14 +110,15 @@ fn Move.retraced_features(self, needed: [Switch]) -> Set<FeatureId> {
 }
 
 // Returns the names that each feature has between the two versions, and in neither of them.
-fn Move.passing_names(self) -> Map<FeatureId, Set<Text>> {
+fn passing_names(move: Move) -> Map<FeatureId, Set<Text>> {
   var passing = Map<FeatureId, Set<Text>>()
-  for change, outcome in @target.outcomes {
-    :renames(from, to) = @project.fragments[change].change else continue
-    if @start.outcomes.get(change) == outcome { continue }
+  for change, outcome in move.target.outcomes {
+    :renames(from, to) = move.project.fragments[change].change else continue
+    if move.start.outcomes.get(change) == outcome { continue }
     feature = outcome.feature else panic("a rename has a feature")
     for name in [from, to] {
-      if @start.version.names.get(feature) != name and @target.version.names.get(feature) != name {
+      if move.start.version.names.get(feature) != name
+          and move.target.version.names.get(feature) != name {
         passing.get_or_insert(feature, Set()).add(name)
       }
     }
@@ -216,13 +128,13 @@ fn Move.passing_names(self) -> Map<FeatureId, Set<Text>> {
 }
 
 // Returns these features' renames, round trips included, each chain from its old name to its new.
-fn Move.whole_chains(self, switches: [Switch], features: Set<FeatureId>) -> List<Switch> {
+fn whole_chains_of(move: Move, switched: [Switch], features: Set<FeatureId>) -> List<Switch> {
   var chains = List<Switch>()
-  for subject, hops in @hops(switches) {
+  for subject, hops in hops_of(move, switched) {
     :name(feature) = subject else panic("a rename changes a name")
     if not features.has(feature) { continue }
-    last_name = @target.version.names.get(feature) else @target.version.final_names[feature]
-    chains += routes.link_up_all(hops, last_name).map(hop => @switch_of(hop))
+    last_name = move.target.version.names.get(feature) else move.target.version.final_names[feature]
+    chains += routes.link_up_all(hops, last_name).map(hop => copy switched[hop.at])
   }
 
   chains
@@ -230,17 +142,17 @@ fn Move.whole_chains(self, switches: [Switch], features: Set<FeatureId>) -> List
 
 // Returns the tasks in the order to do them in. A chain that spells out its names can't step aside
 // to a spare one. So if it's in another feature's way, it takes the detours that once made room.
-fn Move.plan(self, switches: [Switch], whole_chains: [Switch]) -> List<Task> {
+fn plan(move: Move, switched: [Switch], whole_chains: [Switch]) -> List<Task> {
   var detouring = Set<FeatureId>()
   loop {
-    tasks = @tasks(@without_detours(switches, except: detouring), whole_chains)
-    in_the_way = schedule.chains_in_the_way(tasks, @start.version)
+    tasks = tasks_for(move, without_detours(move, switched, except: detouring), whole_chains)
+    in_the_way = schedule.chains_in_the_way(tasks, move.start.version)
     if in_the_way.is_empty() { return tasks }
 
     // Detours that didn't get their feature out of the way aren't worth taking.
     if in_the_way.all(feature => detouring.has(feature)) {
       worthwhile = detouring.difference(in_the_way)
-      return @tasks(@without_detours(switches, except: worthwhile), whole_chains)
+      return tasks_for(move, without_detours(move, switched, except: worthwhile), whole_chains)
     }
 
     detouring.add_all(in_the_way)
@@ -250,11 +162,11 @@ fn Move.plan(self, switches: [Switch], whole_chains: [Switch]) -> List<Task> {
 // The target's fragments can't be expected to free a name that only the reader's branch gave out,
 // or one that was free while its feature was removed. So these are the only steps that a guide
 // makes up.
-fn Move.stops(self, tasks: [Task]) -> List<Text> {
-  clashes = schedule.clashes(tasks, @start.version)
+fn stops(move: Move, tasks: [Task]) -> List<Text> {
+  clashes = schedule.clashes(tasks, move.start.version)
   if clashes.is_empty() { return [] }
 
-  (uncarried, lent) = (@uncarried_names(), @lent_names())
+  (uncarried, lent) = (uncarried_names(move), lent_names(move))
   unfreed = clashes.filter(clash => {
     Clash { at, name, holder } = clash
     task = tasks[at]
@@ -269,16 +181,19 @@ fn Move.stops(self, tasks: [Task]) -> List<Text> {
 }
 
 // Returns the names that the reader's features have through a change that the target doesn't carry.
-fn Move.uncarried_names(self) -> Map<FeatureId, Text> {
+fn uncarried_names(move: Move) -> Map<FeatureId, Text> {
   var names = Map<FeatureId, Text>()
-  past = @start.outcomes.map((change, outcome) => Switch { change, outcome })
-  for _, switches in past.group_by(switch => @subject(switch)) {
-    last = switches.max_by(switch => switch.outcome.position) else panic("no group is empty")
-    feature = last.outcome.feature else continue
-    name = @start.version.names.get(feature) else continue
+  outcomes = move.start.outcomes
+  by_subject =
+    outcomes.keys().group_by(change => switches.subject_of_change(move, change, outcomes[change]))
+  for _, changes in by_subject {
+    last = changes.max_by(change => outcomes[change].position) else panic("no group is empty")
+    feature = outcomes[last].feature else continue
+    name = move.start.version.names.get(feature) else continue
 
     // On the target's branch, the same fragment may have found another feature.
-    if not @target.carries(last.outcome.cause) or @target.outcomes[last.change].feature != feature {
+    if not move.target.carries(outcomes[last].cause)
+        or move.target.outcomes[last].feature != feature {
       names[feature] = name
     }
   }
@@ -288,47 +203,47 @@ fn Move.uncarried_names(self) -> Map<FeatureId, Text> {
 
 // Returns the reader's names for features that were removed and brought back between the two
 // versions, and have another name in the target.
-fn Move.lent_names(self) -> Map<FeatureId, Text> {
+fn lent_names(move: Move) -> Map<FeatureId, Text> {
   var names = Map<FeatureId, Text>()
-  for change, outcome in @target.outcomes {
-    was_removed = match @project.fragments[change].change {
+  for change, outcome in move.target.outcomes {
+    was_removed = match move.project.fragments[change].change {
       :removes(_) => true
       :adds(_) => outcome.position != outcome.first_position
       else => false
     }
 
-    if not was_removed or @start.outcomes.get(change) == outcome { continue }
+    if not was_removed or move.start.outcomes.get(change) == outcome { continue }
     feature = outcome.feature else panic("every change but a fix has a feature")
-    name = @start.version.names.get(feature) else continue
-    if @target.version.names.get(feature) is some(now) and now != name { names[feature] = name }
+    name = move.start.version.names.get(feature) else continue
+    if move.target.version.names.get(feature) is some(now) and now != name { names[feature] = name }
   }
 
   names
 }
 
-fn Move.tasks(self, switches: [Switch], whole_chains: [Switch]) -> List<Task> {
+fn tasks_for(move: Move, switched: [Switch], whole_chains: [Switch]) -> List<Task> {
   retraced = Set.of(whole_chains.map(switch => switch.outcome.feature))
-  tasks = sequence.tasks(@all_requests(switches + whole_chains), retraced)
-  schedule.arrange(tasks, @start.version, @target.version)
+  tasks = sequence.tasks(all_requests(move, switched + whole_chains), retraced)
+  schedule.arrange(tasks, move.start.version, move.target.version)
 }
 
-fn Move.needs_steps(self, switch: Switch, changed: Set<Subject>) -> Bool {
-  subject = @subject(switch)
+fn needs_steps(move: Move, switch: Switch, changed: Set<Subject>) -> Bool {
+  subject = switch.subject
   match subject {
     :presence(_) | :name(_) => changed.has(subject)
 
     // A bug that stays fixed may be fixed another way, and that can take steps of its own.
-    :bug(_) => not net.is_moot(switch.change, @target.version, @scopes)
+    :bug(_) => not net.is_moot(switch.change, move.target.version, move.scopes)
   }
 }
 
 // Returns the requests in the order in which they arose, except that a rename that landed early
 // waits for the one that now leads to it.
-fn Move.all_requests(self, switches: [Switch]) -> List<Request> {
+fn all_requests(move: Move, switched: [Switch]) -> List<Request> {
   var requests = List<Request>(), renamed_at = Map<Subject, Size>()
-  for switch in switches {
-    var own = @requests(switch)
-    subject = @subject(switch)
+  for switch in switched {
+    var own = requests_of(move, switch)
+    subject = switch.subject
     if renamed_at.get(subject) is some(earliest) {
       for edit request in own { request.position = max(request.position, earliest) }
     }
@@ -340,56 +255,49 @@ fn Move.all_requests(self, switches: [Switch]) -> List<Request> {
   requests.sorted_by(request => request.position)
 }
 
-fn Move.requests(self, switch: Switch) -> List<Request> {
-  Switch { change, outcome } = switch
+fn requests_of(move: Move, switch: Switch) -> List<Request> {
+  Switch { change, outcome, .. } = switch
   var requests = List<Request>()
-  if outcome.is_in_effect and not @came_with_backport(change) {
+  if switch.has_own_steps {
     // Later steps may rely on these, even if the change was undone for a while in between.
-    (release, position) = if @start_saw(change) {
+    (release, position) = if switch.was_seen {
       (outcome.release, outcome.position)
     } else {
       (outcome.first_release, outcome.first_position)
     }
 
-    requests.push(@request(switch, change, release, position))
+    requests.push(request_of(move, switch, change, release, position))
   }
 
   if outcome.cause != change {
-    requests.push(@request(switch, outcome.cause, outcome.release, outcome.position))
+    requests.push(request_of(move, switch, outcome.cause, outcome.release, outcome.position))
   }
 
   requests
 }
 
-// Returns whether the change had landed by the reader's version, or by their backport's original.
-fn Move.start_saw(self, change: FragmentId) -> Bool {
-  @start.outcomes.has(change)
-    or (@original_for(change) is some(original)
-      and @target.outcomes[change].first_position < @target.outcomes[original].position)
-}
-
-fn Move.request(
-  self,
+fn request_of(
+  move: Move,
   switch: Switch,
   author: FragmentId,
   release: ReleaseId,
   position: Size,
 ) -> Request {
-  feature = @feature_of(switch)
+  feature = switch.feature
   task = Task {
-    steps: @project.fragments[author].steps,
+    steps: move.project.fragments[author].steps,
     change: switch.change,
     feature,
-    names: @names(feature),
-    own_names: @own_names(switch, author),
-    purpose: @purpose(switch),
+    names: move.names(feature),
+    own_names: own_names_of(move, switch, author),
+    purpose: purpose_of(move, switch),
   }
 
-  Request { subject: @subject(switch), release, position, task }
+  Request { subject: switch.subject, release, position, task }
 }
 
-fn Move.purpose(self, switch: Switch) -> Purpose {
-  match (@project.fragments[switch.change].change, switch.outcome.is_in_effect) {
+fn purpose_of(move: Move, switch: Switch) -> Purpose {
+  match (move.project.fragments[switch.change].change, switch.outcome.is_in_effect) {
     (:adds(_), true) | (:removes(_), false) => :sets_up
     (:adds(_), false) | (:removes(_), true) => :removes
     (:renames(_, _), _) => :renames
@@ -400,80 +308,73 @@ fn Move.purpose(self, switch: Switch) -> Purpose {
 }
 
 // The names that a fragment adds or removes, or renames from and to.
-fn Move.own_names(self, switch: Switch, author: FragmentId) -> List<Text> {
-  if @hop(switch) is some(hop) { return [hop.left, hop.reached] }
-  if @project.fragments[author].change is :adds(name) | :removes(name) { return [name] }
+fn own_names_of(move: Move, switch: Switch, author: FragmentId) -> List<Text> {
+  if switch.renaming(move) is some(names) { return [names.old_name, names.new_name] }
+  if move.project.fragments[author].change is :adds(name) | :removes(name) { return [name] }
 
   // What's left is a fix, or an undo that removes the feature or brings it back.
   feature = switch.outcome.feature else return []
-  [@target.version.final_names[feature]]
+  [move.target.version.final_names[feature]]
 }
 
-fn Move.steps_of(self, fix: FragmentId) -> List<Text> {
-  @project.fragments[fix].steps.map(step => placeholders.fill(step, @names(@scopes.get(fix))))
-}
-
-// Returns whether the user has taken this fix's steps, for another fragment that fixes its bug, and
-// isn't about to be told to reverse them.
-fn Move.came_with_backport(self, change: FragmentId) -> Bool {
-  :fixes(bug) = @project.fragments[change].change else return false
-  backport = @start.version.fixes.get(bug) else return false
-  if @target.outcomes.get(@originals.get(bug) else backport) is some(undone)
-      and not @project.fragments[undone.cause].steps.is_empty() {
-    return false
-  }
-
-  @steps_of(backport) == @steps_of(change)
-}
-
-fn Move.entries(self, differences: Set<Difference>, switches: [Switch]) -> List<Entry> {
+fn entries_for(move: Move, differences: Set<Difference>, switched: [Switch]) -> List<Entry> {
   claim has_no_repeats(result)
   claim every difference: Difference {
     differences.has(difference) == any entry in result { entry.difference == difference }
   }
 
   claim every entry in result {
-    entry.is_quiet == is_quiet_fix(entry.difference, @project, @target.version)
+    entry.is_quiet == is_quiet_fix(entry.difference, move.project, move.target.version)
   }
 
-  by_subject = switches.group_by(switch => @subject(switch))
-  differences.keys().sorted_by(difference => @position(difference)).map(difference => Entry {
-    difference,
-    paragraphs: @explain(difference, by_subject.get(subject_of(difference)) else []),
-    is_quiet: @is_quiet(difference),
-  })
+  by_subject = switched.group_by(switch => switch.subject)
+  differences.keys()
+    .sorted_by(difference => position_of(move, difference))
+    .map(difference => Entry {
+      difference,
+      paragraphs: explain(
+        move,
+        difference,
+        by_subject.get(switches.subject_of(difference)) else [],
+      ),
+      is_quiet: is_quiet(move, difference),
+    })
 }
 
 // Losing a fix is never quiet.
-fn Move.is_quiet(self, difference: Difference) -> Bool {
-  difference is :fixed(bug) and @project.fragments[@target.version.fixes[bug]].is_quiet
+fn is_quiet(move: Move, difference: Difference) -> Bool {
+  difference is :fixed(bug) and move.project.fragments[move.target.version.fixes[bug]].is_quiet
 }
 
 // Within a section, the oldest feature or fix comes first.
-fn Move.position(self, difference: Difference) -> Size {
+fn position_of(move: Move, difference: Difference) -> Size {
   match difference {
-    :lost(bug) => @start.outcomes[@start.version.fixes[bug]].position
-    :fixed(bug) => @target.outcomes[@target.version.fixes[bug]].position
-    :removed(feature, _) => @start.outcomes[feature].position
-    :added(feature, _) | :renamed(feature, _, _) => @target.outcomes[feature].position
+    :lost(bug) => move.start.outcomes[move.start.version.fixes[bug]].position
+    :fixed(bug) => move.target.outcomes[move.target.version.fixes[bug]].position
+    :removed(feature, _) => move.start.outcomes[feature].position
+    :added(feature, _) | :renamed(feature, _, _) => move.target.outcomes[feature].position
   }
 }
 
-fn Move.explain(self, difference: Difference, switches: [Switch]) -> List<Text> {
-  reasons = switches.flat_map(switch => @reasons(switch))
+fn explain(move: Move, difference: Difference, switched: [Switch]) -> List<Text> {
+  reasons = switched.flat_map(switch => reasons_for(move, switch))
   paragraphs: List<Text> = match difference {
     :lost(bug) => {
-      fix = @start.version.fixes[bug]
-      description = @description(fix, @scopes.get(fix))
-      [description] + if switches.is_empty() { [@not_carried(fix)] } else { reasons }
+      fix = move.start.version.fixes[bug]
+      description = describe(move, fix, move.scopes.get(fix))
+      [description] + if switched.is_empty() { [never_reached(move, fix)] } else { reasons }
     }
-    :removed(feature, _) => if switches.is_empty() { [@not_carried(feature)] } else { reasons }
+    :removed(feature, _) => if switched.is_empty() {
+      [never_reached(move, feature)]
+    } else {
+      reasons
+    }
 
     // The descriptions in a chain are about names that the reader never sees.
-    :renamed(_, _, _) => if switches.size == 1 { reasons } else { [] }
+    :renamed(_, _, _) => if switched.size == 1 { reasons } else { [] }
     :added(feature, _) => {
-      is_described = switches.any(switch => switch.change == feature)
-      if is_described { reasons } else { [@description(feature, feature)] + reasons }
+      is_described = switched.any(switch => switch.change == feature)
+      if is_described { reasons } else { [describe(move, feature, feature)] + reasons }
     }
     :fixed(_) => reasons
   }
@@ -481,42 +382,33 @@ fn Move.explain(self, difference: Difference, switches: [Switch]) -> List<Text> 
   paragraphs.filter(text => not text.is_empty())
 }
 
-fn Move.feature_of(self, switch: Switch) -> FeatureId? {
-  switch.outcome.feature else @scopes.get(switch.change)
-}
-
-// A feature that's in only one of the two versions has that name for both.
-fn Move.names(self, subject: FeatureId?) -> Names? {
-  feature = try subject
-  (was, now) = (@start.version.names.get(feature), @target.version.names.get(feature))
-  Names {
-    old_name: was else now else "a former feature",
-    new_name: now else was else "a former feature",
-  }
-}
-
-fn Move.reasons(self, switch: Switch) -> List<Text> {
-  Switch { change, outcome } = switch
-  feature = @feature_of(switch)
-  release = @project.releases.name(outcome.release)
+fn reasons_for(move: Move, switch: Switch) -> List<Text> {
+  Switch { change, outcome, .. } = switch
+  feature = switch.feature
+  release = move.project.releases.name(outcome.release)
   if not outcome.is_in_effect {
-    verb = if @project.fragments[change].change is :removes(_) { "Restored" } else { "Reverted" }
-    return ["{verb} in {release}.", @description(outcome.cause, feature)]
+    verb = if move.project.fragments[change].change is :removes(_) {
+      "Restored"
+    } else {
+      "Reverted"
+    }
+
+    return ["{verb} in {release}.", describe(move, outcome.cause, feature)]
   }
 
   // That a change was undone and made again is only news to someone who saw it undone.
-  if outcome.cause != change and @start.outcomes.has(change) {
-    return [@description(change, feature), @description(outcome.cause, feature)]
+  if outcome.cause != change and move.start.outcomes.has(change) {
+    return [describe(move, change, feature), describe(move, outcome.cause, feature)]
   }
 
-  [@description(change, feature)]
+  [describe(move, change, feature)]
 }
 
-fn Move.not_carried(self, change: FragmentId) -> Text {
-  release = @project.releases.name(@start.outcomes[change].release)
+fn never_reached(move: Move, change: FragmentId) -> Text {
+  release = move.project.releases.name(move.start.outcomes[change].release)
   "It came in {release}, and never reached the version that you're moving to."
 }
 
-fn Move.description(self, fragment: FragmentId, feature: FeatureId?) -> Text {
-  placeholders.fill(@project.fragments[fragment].description, @names(feature))
+fn describe(move: Move, fragment: FragmentId, feature: FeatureId?) -> Text {
+  placeholders.fill(move.project.fragments[fragment].description, move.names(feature))
 }

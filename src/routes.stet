@@ -1,8 +1,7 @@
 // Tells the renames that take a feature somewhere from those that only lead round in a circle.
-import ./project { FragmentId }
 
-// A rename, in the direction in which the reader goes through it.
-pub data Hop { rename: FragmentId, left: Text, reached: Text }
+// A rename, in the direction in which the reader goes through it, and its place in a list.
+pub data Hop { at: Size, left: Text, reached: Text }
 
 // The hops are one feature's, oldest first. Each needn't start where the one before it ended, since
 // the reader may have had some renames already, and an undo can cancel an early one.

@@ -3,11 +3,9 @@
 // another feature has is left to schedule.stet.
 import ../project { FragmentId }
 import ../releases { ReleaseId }
+import ../switches { Subject }
 import ../version { FeatureId }
 import ./task { Task }
-
-// What a change or a difference is about. A change accounts for the difference with its subject.
-pub type Subject = presence(FeatureId) | name(FeatureId) | bug(Text)
 
 // A task, and its place in the target's history.
 pub data Request { subject: Subject, release: ReleaseId, position: Size, task: Task }
