@@ -1,5 +1,6 @@
 // What to tell someone who moves from one version to another: the net change, in the words of the
 // fragments that account for it. A release's notes are the guide from the release that it follows.
+import ./chains
 import ./history { History }
 import ./moves { Move }
 import ./net { Difference }
@@ -7,7 +8,6 @@ import ./placeholders { Names }
 import ./project { FragmentId, Project }
 import ./releases { ReleaseId }
 import ./replay { State }
-import ./routes { Hop }
 import ./scopes { Scopes }
 import ./steps/schedule { Clash }
 import ./steps/sequence { Request }
@@ -56,38 +56,20 @@ pub fn between(history: History, start: State, target: State) -> Guide {
   switched = switches.of_move(move)
   Guide {
     steps: steps_for(move, differences, switched),
-    entries: entries_for(move, differences, without_detours(move, switched)),
+    entries: entries_for(move, differences, chains.link_up(move, switched, _ => :skipped)),
   }
-}
-
-// Drops renames that only led back to an earlier name, and links up the rest.
-fn without_detours(move: Move, switched: [Switch], except: Set<FeatureId> = Set()) -> List<Switch> {
-  var needed = switched.filter(switch => switch.subject is not :name(_))
-  for subject, chain in hops_of(move, switched) {
-    keeps_detours = subject is :name(feature) and except.has(feature)
-    needed += routes.link_up(chain, keeps_detours).map(hop => copy switched[hop.at])
-  }
-
-  needed
-}
-
-fn hops_of(move: Move, switched: [Switch]) -> Map<Subject, List<Hop>> {
-  var hops = Map<Subject, List<Hop>>()
-  for at, switch in switched {
-    names = switch.renaming(move) else continue
-    hop = Hop { at, left: names.old_name, reached: names.new_name }
-    hops.get_or_insert(switch.subject, []).push(hop)
-  }
-
-  hops
 }
 
 fn steps_for(move: Move, differences: Set<Difference>, switched: [Switch]) -> List<Text> {
   changed = Set.of(differences.map(difference => switches.subject_of(difference)))
   needed = switched.filter(switch => needs_steps(move, switch, changed))
   retraced = retraced_features(move, needed)
-  others = needed.filter(switch => not (switch.subject is :name(feature) and retraced.has(feature)))
-  tasks = plan(move, others, whole_chains_of(move, switched, retraced))
+  renames = switched.filter(
+    switch => switch.subject is :name(feature)
+      and retraced.has(feature)
+      and not changed.has(switch.subject)
+  )
+  tasks = plan(move, needed + renames, retraced)
   stops(move, tasks) + schedule.folded_steps(tasks)
 }
 
@@ -127,35 +109,23 @@ fn passing_names(move: Move) -> Map<FeatureId, Set<Text>> {
   passing
 }
 
-// Returns these features' renames, round trips included, each chain from its old name to its new.
-fn whole_chains_of(move: Move, switched: [Switch], features: Set<FeatureId>) -> List<Switch> {
-  var chains = List<Switch>()
-  for subject, hops in hops_of(move, switched) {
-    :name(feature) = subject else panic("a rename changes a name")
-    if not features.has(feature) { continue }
-    last_name = move.target.version.names.get(feature) else move.target.version.final_names[feature]
-    chains += routes.link_up_all(hops, last_name).map(hop => copy switched[hop.at])
-  }
-
-  chains
-}
-
-// Returns the tasks in the order to do them in. A chain that spells out its names can't step aside
-// to a spare one. So if it's in another feature's way, it takes the detours that once made room.
-fn plan(move: Move, switched: [Switch], whole_chains: [Switch]) -> List<Task> {
-  var detouring = Set<FeatureId>()
+// Returns the tasks in the order to do them in. An unfolded chain can't move aside to a spare name.
+// So if it's in another feature's way, it takes the round trips that once made room.
+fn plan(move: Move, switched: [Switch], retraced: Set<FeatureId>) -> List<Task> {
+  var making_room = Set<FeatureId>()
   loop {
-    tasks = tasks_for(move, without_detours(move, switched, except: detouring), whole_chains)
-    in_the_way = schedule.chains_in_the_way(tasks, move.start.version)
+    tasks = tasks_for(move, switched, retraced, making_room)
+
+    // A retraced feature has no more round trips to take.
+    in_the_way = schedule.chains_in_the_way(tasks, move.start.version).difference(retraced)
     if in_the_way.is_empty() { return tasks }
 
-    // Detours that didn't get their feature out of the way aren't worth taking.
-    if in_the_way.all(feature => detouring.has(feature)) {
-      worthwhile = detouring.difference(in_the_way)
-      return tasks_for(move, without_detours(move, switched, except: worthwhile), whole_chains)
+    // Round trips that didn't get their feature out of the way aren't worth taking.
+    if making_room.has_all(in_the_way) {
+      return tasks_for(move, switched, retraced, making_room.difference(in_the_way))
     }
 
-    detouring.add_all(in_the_way)
+    making_room.add_all(in_the_way)
   }
 }
 
@@ -221,9 +191,23 @@ fn lent_names(move: Move) -> Map<FeatureId, Text> {
   names
 }
 
-fn tasks_for(move: Move, switched: [Switch], whole_chains: [Switch]) -> List<Task> {
-  retraced = Set.of(whole_chains.map(switch => switch.outcome.feature))
-  tasks = sequence.tasks(all_requests(move, switched + whole_chains), retraced)
+fn tasks_for(
+  move: Move,
+  switched: [Switch],
+  retraced: Set<FeatureId>,
+  making_room: Set<FeatureId>,
+) -> List<Task> {
+  linked = chains.link_up(move, switched, feature => {
+    if retraced.has(feature) {
+      :all
+    } else if making_room.has(feature) {
+      :on_the_way
+    } else {
+      :skipped
+    }
+  })
+
+  tasks = sequence.tasks(all_requests(move, linked), retraced)
   schedule.arrange(tasks, move.start.version, move.target.version)
 }
 

@@ -11,7 +11,7 @@ import ./task { Task }
 pub data Request { subject: Subject, release: ReleaseId, position: Size, task: Task }
 
 // The `retraced` features are those that the reader takes through every one of their renames.
-pub fn tasks(arisen: [Request], retraced: Set<FeatureId?>) -> List<Task> {
+pub fn tasks(arisen: [Request], retraced: Set<FeatureId>) -> List<Task> {
   var requests = undo_before_replacing(add_before_mending(around_renames(arisen)))
   unfold_spelled_chains(edit requests)
   unfold_features(edit requests, retraced)
@@ -134,10 +134,10 @@ fn unfold_spelled_chains(edit requests: [Request]) {
 }
 
 // Has each of these features' steps use the name that the renames before it have led to.
-fn unfold_features(edit requests: [Request], features: Set<FeatureId?>) {
+fn unfold_features(edit requests: [Request], features: Set<FeatureId>) {
   var names = Map<FeatureId?, Text>(), made = Set<FragmentId>()
   for Request { task, .. } in reverse requests {
-    if task.purpose is :renames and features.has(task.feature) {
+    if task.purpose is :renames and task.feature is some(feature) and features.has(feature) {
       names[task.feature] = task.own_names[0]
     }
   }
