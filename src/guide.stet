@@ -9,7 +9,8 @@ import ./project { FragmentId, Project }
 import ./releases { ReleaseId }
 import ./replay { State }
 import ./scopes { Scopes }
-import ./steps/schedule { Clash }
+import ./steps/clashes
+import ./steps/schedule
 import ./steps/sequence { Request }
 import ./steps/task { Purpose, Task }
 import ./switches { Subject, Switch }
@@ -70,7 +71,7 @@ fn steps_for(move: Move, differences: Set<Difference>, switched: [Switch]) -> Li
       and not changed.has(switch.subject)
   )
   tasks = plan(move, needed + renames, retraced)
-  stops(move, tasks) + schedule.folded_steps(tasks)
+  clashes.stop_steps(move, tasks) + schedule.folded_steps(tasks)
 }
 
 // Returns the features that the reader has to take through every rename, because some other step
@@ -117,7 +118,7 @@ fn plan(move: Move, switched: [Switch], retraced: Set<FeatureId>) -> List<Task> 
     tasks = tasks_for(move, switched, retraced, making_room)
 
     // A retraced feature has no more round trips to take.
-    in_the_way = schedule.chains_in_the_way(tasks, move.start.version).difference(retraced)
+    in_the_way = clashes.unfolded_in_the_way(tasks, move.start.version).difference(retraced)
     if in_the_way.is_empty() { return tasks }
 
     // Round trips that didn't get their feature out of the way aren't worth taking.
@@ -127,68 +128,6 @@ fn plan(move: Move, switched: [Switch], retraced: Set<FeatureId>) -> List<Task> 
 
     making_room.add_all(in_the_way)
   }
-}
-
-// The target's fragments can't be expected to free a name that only the reader's branch gave out,
-// or one that was free while its feature was removed. So these are the only steps that a guide
-// makes up.
-fn stops(move: Move, tasks: [Task]) -> List<Text> {
-  clashes = schedule.clashes(tasks, move.start.version)
-  if clashes.is_empty() { return [] }
-
-  (uncarried, lent) = (uncarried_names(move), lent_names(move))
-  unfreed = clashes.filter(clash => {
-    Clash { at, name, holder } = clash
-    task = tasks[at]
-    is_spelled = task.is_unfolded or task.spells_out(name)
-    task.gives(name)
-      and ((task.purpose is :renames and uncarried.get(holder) == name)
-        or (is_spelled and lent.get(holder) == name))
-  })
-
-  names = Set.of(unfreed.map(clash => copy clash.name)).keys().sorted()
-  names.map(name => "Stop using `{name}` as you do now: that name passes to another feature.")
-}
-
-// Returns the names that the reader's features have through a change that the target doesn't carry.
-fn uncarried_names(move: Move) -> Map<FeatureId, Text> {
-  var names = Map<FeatureId, Text>()
-  outcomes = move.start.outcomes
-  by_subject =
-    outcomes.keys().group_by(change => switches.subject_of_change(move, change, outcomes[change]))
-  for _, changes in by_subject {
-    last = changes.max_by(change => outcomes[change].position) else panic("no group is empty")
-    feature = outcomes[last].feature else continue
-    name = move.start.version.names.get(feature) else continue
-
-    // On the target's branch, the same fragment may have found another feature.
-    if not move.target.carries(outcomes[last].cause)
-        or move.target.outcomes[last].feature != feature {
-      names[feature] = name
-    }
-  }
-
-  names
-}
-
-// Returns the reader's names for features that were removed and brought back between the two
-// versions, and have another name in the target.
-fn lent_names(move: Move) -> Map<FeatureId, Text> {
-  var names = Map<FeatureId, Text>()
-  for change, outcome in move.target.outcomes {
-    was_removed = match move.project.fragments[change].change {
-      :removes(_) => true
-      :adds(_) => outcome.position != outcome.first_position
-      else => false
-    }
-
-    if not was_removed or move.start.outcomes.get(change) == outcome { continue }
-    feature = outcome.feature else panic("every change but a fix has a feature")
-    name = move.start.version.names.get(feature) else continue
-    if move.target.version.names.get(feature) is some(now) and now != name { names[feature] = name }
-  }
-
-  names
 }
 
 fn tasks_for(

@@ -82,40 +82,6 @@ fn must_lead(at: Size, trade: [Size], tasks: [Task]) -> Bool {
     and not (undo.is_unfolded and undo.spells_out(undo.own_names[0]))
 }
 
-// The task at `at` gives one feature a name, or takes it away, while another, the holder, has it.
-pub data Clash { at: Size, name: Text, holder: FeatureId }
-
-// Follows the tasks in order, as the reader will.
-pub fn clashes(tasks: [Task], start: Version) -> List<Clash> {
-  var found = List<Clash>(), by_name = Map<Text, Set<FeatureId>>()
-  for at, task in tasks {
-    feature = task.feature else continue
-    for name in task.used_names() {
-      edit holders = by_name.get_or_insert_by(name, () => {
-        if start.feature_called(name) is some(first) { Set.of([first]) } else { Set() }
-      })
-
-      if task.gives(name) {
-        holders.add(feature)
-      } else if not (task.frees(name, start) and holders.swap_remove(feature)) {
-        continue
-      }
-
-      for holder in holders {
-        if holder != feature { found.push(Clash { at, name, holder }) }
-      }
-    }
-  }
-
-  found
-}
-
-// Returns the features with unfolded chains that still have a name when another's step needs it.
-pub fn chains_in_the_way(tasks: [Task], start: Version) -> Set<FeatureId> {
-  unfolded = Set.of(tasks.filter_map(task => if task.is_unfolded { task.feature } else { none }))
-  unfolded.intersection(Set.of(clashes(tasks, start).map(clash => clash.holder)))
-}
-
 fn positions(count: Size) -> List<Size> { List.filled_by(count, at => at) }
 
 // Who gets to use a name first.
