@@ -10,8 +10,9 @@ import ./releases { ReleaseId }
 import ./replay { State }
 import ./scopes { Scopes }
 import ./steps/clashes
+import ./steps/folding
 import ./steps/schedule
-import ./steps/sequence { Request }
+import ./steps/sequence
 import ./steps/task { Purpose, Task }
 import ./switches { Subject, Switch }
 import ./version { FeatureId, Version }
@@ -71,7 +72,7 @@ fn steps_for(move: Move, differences: Set<Difference>, switched: [Switch]) -> Li
       and not changed.has(switch.subject)
   )
   tasks = plan(move, needed + renames, retraced)
-  clashes.stop_steps(move, tasks) + schedule.folded_steps(tasks)
+  clashes.stop_steps(move, tasks) + folding.printed_steps(tasks)
 }
 
 // Returns the features that the reader has to take through every rename, because some other step
@@ -83,8 +84,7 @@ fn retraced_features(move: Move, needed: [Switch]) -> Set<FeatureId> {
     feature = switch.feature else continue
     names = passing.get(feature) else continue
     if switch.subject is not :name(_)
-        and requests_of(move, switch)
-          .any(request => names.any(name => request.task.spells_out(name))) {
+        and tasks_of(move, switch).any(task => names.any(name => task.spells_out(name))) {
       retraced.add(feature)
     }
   }
@@ -146,8 +146,10 @@ fn tasks_for(
     }
   })
 
-  tasks = sequence.tasks(all_requests(move, linked), retraced)
-  schedule.arrange(tasks, move.start.version, move.target.version)
+  var tasks = sequence.in_order(linked.flat_map(switch => tasks_of(move, switch)))
+  folding.unfold_chains(edit tasks)
+  folding.unfold_features(edit tasks, retraced)
+  schedule.arrange(folding.without_repeats(tasks), move.start.version, move.target.version)
 }
 
 fn needs_steps(move: Move, switch: Switch, changed: Set<Subject>) -> Bool {
@@ -160,27 +162,9 @@ fn needs_steps(move: Move, switch: Switch, changed: Set<Subject>) -> Bool {
   }
 }
 
-// Returns the requests in the order in which they arose, except that a rename that landed early
-// waits for the one that now leads to it.
-fn all_requests(move: Move, switched: [Switch]) -> List<Request> {
-  var requests = List<Request>(), renamed_at = Map<Subject, Size>()
-  for switch in switched {
-    var own = requests_of(move, switch)
-    subject = switch.subject
-    if renamed_at.get(subject) is some(earliest) {
-      for edit request in own { request.position = max(request.position, earliest) }
-    }
-
-    if subject is :name(_) { renamed_at[subject] = own[0].position }
-    requests += own
-  }
-
-  requests.sorted_by(request => request.position)
-}
-
-fn requests_of(move: Move, switch: Switch) -> List<Request> {
+fn tasks_of(move: Move, switch: Switch) -> List<Task> {
   Switch { change, outcome, .. } = switch
-  var requests = List<Request>()
+  var tasks = List<Task>()
   if switch.has_own_steps {
     // Later steps may rely on these, even if the change was undone for a while in between.
     (release, position) = if switch.was_seen {
@@ -189,34 +173,35 @@ fn requests_of(move: Move, switch: Switch) -> List<Request> {
       (outcome.first_release, outcome.first_position)
     }
 
-    requests.push(request_of(move, switch, change, release, position))
+    tasks.push(task_of(move, switch, change, release, position))
   }
 
   if outcome.cause != change {
-    requests.push(request_of(move, switch, outcome.cause, outcome.release, outcome.position))
+    tasks.push(task_of(move, switch, outcome.cause, outcome.release, outcome.position))
   }
 
-  requests
+  tasks
 }
 
-fn request_of(
+fn task_of(
   move: Move,
   switch: Switch,
   author: FragmentId,
   release: ReleaseId,
   position: Size,
-) -> Request {
-  feature = switch.feature
-  task = Task {
+) -> Task {
+  Task {
     steps: move.project.fragments[author].steps,
     change: switch.change,
-    feature,
-    names: move.names(feature),
-    own_names: own_names_of(move, switch, author),
+    is_return: switch.outcome.is_in_effect and author != switch.change,
+    subject: switch.subject,
     purpose: purpose_of(move, switch),
+    feature: switch.feature,
+    release,
+    position,
+    names: move.names(switch.feature),
+    own_names: own_names_of(move, switch, author),
   }
-
-  Request { subject: switch.subject, release, position, task }
 }
 
 fn purpose_of(move: Move, switch: Switch) -> Purpose {

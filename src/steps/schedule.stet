@@ -7,27 +7,6 @@ import ../project { FragmentId }
 import ../version { FeatureId, Version }
 import ./task { Task }
 
-// Returns the tasks' steps, with each one that takes a feature from name to name given just once.
-// Any other, such as stopping a server, may be needed again.
-pub fn folded_steps(tasks: [Task]) -> List<Text> {
-  var steps = List<Text>(), moves = Set<(FragmentId?, Text)>()
-  for task in tasks {
-    // In unfolded chains, two renames may need the same step.
-    hop: FragmentId? = if task.is_unfolded { task.change } else { none }
-    for step in task.steps {
-      printed = placeholders.fill(step, task.placeholder_names())
-      if task.is_whole_rename(step) {
-        if moves.has((hop, printed)) { continue }
-        moves.add((hop, printed))
-      }
-
-      steps.push(printed)
-    }
-  }
-
-  steps
-}
-
 // Takes the tasks in the order in which they arose, and returns them in the order to do them in.
 pub fn arrange(take arisen: List<Task>, start: Version, target: Version) -> List<Task> {
   var tasks = arisen, moved = Set<FeatureId>(), as_written = Set<FeatureId>()

@@ -1,6 +1,8 @@
 // The unit that's chosen and ordered on the way to a guide's steps, and the names that it uses.
 import ../placeholders { Names }
 import ../project { FragmentId }
+import ../releases { ReleaseId }
+import ../switches { Subject }
 import ../version { FeatureId, Version }
 
 // What a task does for the reader. An undo has the purpose of the opposite change.
@@ -10,10 +12,17 @@ pub type Purpose = sets_up | renames | removes | mends(bug: Text) | unmends(bug:
 pub data Task {
   steps: List<Text>,   // With their placeholders.
   change: FragmentId,  // The fragment itself, or the change that it undoes or brings back.
+  is_return: Bool,     // The fragment is an undo that brings that change back.
+  subject: Subject,
+  purpose: Purpose,
   feature: FeatureId?,
+
+  // Where it arose in the target's history.
+  release: ReleaseId,
+  position: Size,
+
   names: Names?,
   own_names: List<Text>,  // What the feature was called in that change, which they may spell out.
-  purpose: Purpose,
   is_unfolded: Bool = false,  // Its placeholders stand for its own names, and not the reader's.
 }
 
