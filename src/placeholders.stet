@@ -6,6 +6,8 @@ pub const new_mark = `{new-name}`
 
 pub data Names { old_name: Text, new_name: Text }
 
+pub fn Names.both(name: Str) -> Names { Names { old_name: name, new_name: name } }
+
 pub fn has_any(text: Str) -> Bool { text.contains(old_mark) or text.contains(new_mark) }
 
 // Text that's about no feature has no names, and `project.parse` lets it have no placeholders.

@@ -2,6 +2,7 @@
 import ../chains { RoundTrips }
 import ../moves { Move }
 import ../net { Difference }
+import ../placeholders { Names }
 import ../project { FragmentId }
 import ../releases { ReleaseId }
 import ../switches { Subject, Switch }
@@ -116,8 +117,8 @@ fn task_of(
     feature: switch.feature,
     release,
     position,
-    names: move.names(switch.feature),
-    own_names: own_names_of(move, switch, author),
+    reader_names: move.names(switch.feature),
+    day_names: day_names_of(move, switch, author),
   }
 }
 
@@ -132,12 +133,14 @@ fn purpose_of(move: Move, switch: Switch) -> Purpose {
   }
 }
 
-// The names that a fragment adds or removes, or renames from and to.
-fn own_names_of(move: Move, switch: Switch, author: FragmentId) -> List<Text> {
-  if switch.renaming(move) is some(names) { return [names.old_name, names.new_name] }
-  if move.project.fragments[author].change is :adds(name) | :removes(name) { return [name] }
+// The names that a fragment renames from and to, or the one that it adds or removes.
+fn day_names_of(move: Move, switch: Switch, author: FragmentId) -> Names? {
+  if switch.renaming(move) is some(names) { return names }
+  if move.project.fragments[author].change is :adds(name) | :removes(name) {
+    return Names.both(name)
+  }
 
   // What's left is a fix, or an undo that removes the feature or brings it back.
-  feature = switch.outcome.feature else return []
-  [move.target.version.final_names[feature]]
+  feature = try switch.outcome.feature
+  Names.both(move.target.version.final_names[feature])
 }

@@ -1,6 +1,6 @@
 // Settles what the tasks' placeholders stand for, and drops the steps that then say the same thing.
 // Together, that's what makes a chain's steps fold into one.
-import ../placeholders
+import ../placeholders { Names }
 import ../project { FragmentId }
 import ../switches { Subject }
 import ../version { FeatureId }
@@ -18,7 +18,7 @@ pub fn unfold_features(edit tasks: [Task], retraced: Set<FeatureId>) {
   var names = Map<FeatureId?, Text>()
   for task in reverse tasks {
     if task.is_rename() and task.feature is some(feature) and retraced.has(feature) {
-      names[feature] = task.own_names[0]
+      names[feature] = task.renaming().old_name
     }
   }
 
@@ -26,9 +26,9 @@ pub fn unfold_features(edit tasks: [Task], retraced: Set<FeatureId>) {
     edit name = names.get(task.feature) else continue
     task.is_unfolded = true
     if not task.is_rename() {
-      task.own_names = [name]
+      task.day_names = Names.both(name)
     } else if not task.is_return {
-      name = task.own_names[1]
+      name = task.renaming().new_name
     }
   }
 }

@@ -57,8 +57,8 @@ fn must_lead(at: Size, trade: [Size], tasks: [Task]) -> Bool {
   undo = tasks[at]
   :unmends(bug) = undo.purpose else return false
   trade.any(fix => tasks[fix].purpose == :mends(bug) and tasks[fix].feature != undo.feature)
-    and trade.any(other => tasks[other].is_folded())
-    and not (undo.is_unfolded and undo.spells_out(undo.own_names[0]))
+    and trade.any(other => tasks[other].fills_in_reader_names())
+    and not (undo.is_unfolded and undo.day_names is some(day) and undo.spells_out(day.old_name))
 }
 
 fn positions(count: Size) -> List<Size> { List.filled_by(count, at => at) }
@@ -142,7 +142,7 @@ fn is_older(first: Size, second: Size) -> Bool { first < second }
 
 // Returns a name that means nothing else to the reader, if possible the one that the rename gave.
 fn spare_name(mover: Task, tasks: [Task], start: Version, target: Version) -> Text {
-  var name = copy mover.own_names.last() else panic("a rename has two names")
+  var name = mover.renaming().new_name
   while start.feature_called(name) is not none
       or target.feature_called(name) is not none
       or tasks.any(task => task.feature != mover.feature and task.uses_name(name)) {
@@ -157,13 +157,16 @@ fn move_aside(edit tasks: List<Task>, own: [Size], spare: Str) {
   var first_halves = List<Task>()
   for at in own {
     edit task = tasks[at]
-    names = task.names else panic("a feature has names")
-    task.own_names.clear()
+    names = task.reader_names else panic("a feature has names")
+
+    // The feature no longer passes through the names of its day. If its tasks still counted as
+    // using them, they'd go on waiting for the other features in the trade.
+    task.day_names = none
     if task.can_move() {
-      first_halves.push(Task { ..task, names: Names { ..names, new_name: spare } })
+      first_halves.push(Task { ..task, reader_names: Names { ..names, new_name: spare } })
     }
 
-    task.names = Names { ..names, old_name: spare }
+    task.reader_names = Names { ..names, old_name: spare }
   }
 
   for index, half in take first_halves { tasks.insert(own[0] + index, half) }

@@ -1,4 +1,5 @@
 // The unit that's chosen and ordered on the way to a guide's steps, and the names that it uses.
+// pipeline.stet explains the terms.
 import ../placeholders { Names }
 import ../project { FragmentId }
 import ../releases { ReleaseId }
@@ -21,16 +22,20 @@ pub data Task {
   release: ReleaseId,
   position: Size,
 
-  names: Names?,
-  own_names: List<Text>,  // What the feature was called in that change, which they may spell out.
-  is_unfolded: Bool = false,  // Its placeholders stand for its own names, and not the reader's.
+  // A fix that's in no feature has neither pair of names, and any other has names of the day only
+  // if it's unfolded. Those are one name twice, except in a rename.
+  reader_names: Names?,
+  day_names: Names?,
+  is_unfolded: Bool = false,
 }
 
 pub fn Task.is_rename(self) -> Bool { @purpose is :renames }
 
+// Only for a rename whose feature hasn't been moved aside to a spare name.
+pub fn Task.renaming(self) -> Names { @day_names else panic("a rename has two names") }
+
 pub fn Task.placeholder_names(self) -> Names? {
-  if not @is_unfolded { return @names }
-  Names { old_name: @own_names[0], new_name: @own_names[@own_names.size - 1] }
+  if @is_unfolded { @day_names } else { @reader_names }
 }
 
 pub fn Task.printed(self) -> List<Text> {
@@ -45,7 +50,11 @@ fn Task.fills_in(self, name: Str) -> Bool {
     or (name == new_name and @has_mark(placeholders.new_mark))
 }
 
-pub fn Task.uses_name(self, name: Str) -> Bool { @own_names.has(name) or @fills_in(name) }
+fn Task.has_day_name(self, name: Str) -> Bool {
+  @day_names is some(day) and (day.old_name == name or day.new_name == name)
+}
+
+pub fn Task.uses_name(self, name: Str) -> Bool { @has_day_name(name) or @fills_in(name) }
 
 pub fn Task.spells_out(self, name: Str) -> Bool { @steps.any(step => spells_out(step, name)) }
 
@@ -55,7 +64,7 @@ fn Task.prints_name(self, name: Str) -> Bool { @fills_in(name) or @spells_out(na
 // target's name doesn't count.
 pub fn Task.gives(self, name: Str) -> Bool {
   is_filled_in = @placeholder_names()?.new_name == name and @has_mark(placeholders.new_mark)
-  is_spelled = @own_names.last() == name and @spells_out(name)
+  is_spelled = @day_names?.new_name == name and @spells_out(name)
   match @purpose {
     :renames => is_filled_in or is_spelled
     :sets_up => is_spelled or (@is_unfolded and @fills_in(name))
@@ -66,7 +75,7 @@ pub fn Task.gives(self, name: Str) -> Bool {
 // Returns whether it renames its feature from this name, or removes it under this name.
 pub fn Task.frees(self, name: Str, start: Version) -> Bool {
   if @is_rename() {
-    return @own_names.first() == name
+    return @day_names?.old_name == name
       or (@placeholder_names()?.old_name == name and @has_mark(placeholders.old_mark))
   }
 
@@ -77,9 +86,9 @@ pub fn Task.frees(self, name: Str, start: Version) -> Bool {
 // Returns whether it's a rename after which the other task would print a name that's out of date.
 pub fn Task.outdates(self, other: Task) -> Bool {
   if not @is_rename() or @feature != other.feature { return false }
-  Names { old_name, new_name } = @names else panic("a feature has names")
+  Names { old_name, new_name } = @reader_names else panic("a feature has names")
   (old_name != new_name and other.prints_name(old_name))
-    or (@own_names.first() is some(left) and other.prints_name(left))
+    or (@day_names is some(day) and other.prints_name(day.old_name))
 }
 
 // Returns whether its steps can take the feature from any name to any other.
@@ -92,27 +101,29 @@ pub fn Task.can_move(self) -> Bool {
 
 // Returns whether it's a rename with a step that spells out both of its names.
 pub fn Task.spells_out_rename(self) -> Bool {
-  @is_rename() and @steps.any(step => @own_names.all(name => spells_out(step, name)))
+  @is_rename()
+    and @day_names is some(day)
+    and @steps.any(step => spells_out(step, day.old_name) and spells_out(step, day.new_name))
 }
 
 // Returns whether the step has both placeholders, or spells out both of the reader's names.
 pub fn Task.is_whole_rename(self, step: Str) -> Bool {
-  Names { old_name, new_name } = @names else return false
+  Names { old_name, new_name } = @reader_names else return false
   is_spelled = old_name != new_name
-    and [old_name, new_name].all(name => @own_names.has(name) and spells_out(step, name))
+    and [old_name, new_name].all(name => @has_day_name(name) and spells_out(step, name))
   has_marks = step.contains(placeholders.old_mark) and step.contains(placeholders.new_mark)
   @is_rename() and (is_spelled or has_marks)
 }
 
-pub fn Task.is_folded(self) -> Bool {
+// Returns whether it has a placeholder that stands for one of the reader's names.
+pub fn Task.fills_in_reader_names(self) -> Bool {
   not @is_unfolded and @steps.any(step => placeholders.has_any(step))
 }
 
 // The same task for a reader who has yet to take any step, so that it waits for nothing.
 pub fn Task.at_start(self, start: Version) -> Task {
   name = start.names.get(@trader()) else return Task { ..self, feature: none }
-  names = Names { old_name: name, new_name: name }
-  Task { ..self, feature: none, names, is_unfolded: false }
+  Task { ..self, feature: none, reader_names: Names.both(name), is_unfolded: false }
 }
 
 pub fn Task.trader(self) -> FeatureId { @feature else panic("only a feature's task waits") }
@@ -120,8 +131,13 @@ pub fn Task.trader(self) -> FeatureId { @feature else panic("only a feature's ta
 // Returns the names that the task uses. One that its feature only has between the two versions
 // counts just if it's printed.
 pub fn Task.used_names(self) -> Set<Text> {
-  Names { old_name, new_name } = @names else return Set()
-  var names = Set.of(@own_names.filter(name => @prints_name(name)))
+  Names { old_name, new_name } = @reader_names else return Set()
+  var names = Set<Text>()
+  if @day_names is some(day) {
+    if @prints_name(day.old_name) { names.add(day.old_name) }
+    if @is_rename() and @prints_name(day.new_name) { names.add(day.new_name) }
+  }
+
   if @uses_name(old_name) { names.add(old_name) }
   if @uses_name(new_name) { names.add(new_name) }
   names
@@ -130,7 +146,7 @@ pub fn Task.used_names(self) -> Set<Text> {
 fn spells_out(step: Str, name: Str) -> Bool {
   if not step.contains(name) { return false }  // This is much quicker than the rest.
 
-  text = placeholders.fill(" {step} ", Names { old_name: " ", new_name: " " })
+  text = placeholders.fill(" {step} ", Names.both(" "))
   parts = text.split_text(name)
   for at in 1..parts.size {
     if is_word_break(parts[at - 1].bytes.last()) and is_word_break(parts[at].get(0)) { return true }
