@@ -120,14 +120,6 @@ pub fn Task.fills_in_reader_names(self) -> Bool {
   not @is_unfolded and @steps.any(step => placeholders.has_any(step))
 }
 
-// The same task for a reader who has yet to take any step, so that it waits for nothing.
-pub fn Task.at_start(self, start: Version) -> Task {
-  name = start.names.get(@trader()) else return Task { ..self, feature: none }
-  Task { ..self, feature: none, reader_names: Names.both(name), is_unfolded: false }
-}
-
-pub fn Task.trader(self) -> FeatureId { @feature else panic("only a feature's task waits") }
-
 // Returns the names that the task uses. One that its feature only has between the two versions
 // counts just if it's printed.
 pub fn Task.used_names(self) -> Set<Text> {
