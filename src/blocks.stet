@@ -1,4 +1,46 @@
-// How blocks of code are marked in the maintainers' text: by indentation, or between fences.
+// Markdown's rules for the maintainers' text: what starts a block, and how code is marked.
+
+// What a text's first line is, and what follows from that. The columns differ on purpose.
+// - is_code: a description that starts so keeps its indentation, which is part of its meaning.
+// - stands_apart: a paragraph that starts so can't run on from a label or from prose.
+// - ends_prose: nothing runs on from a paragraph that has such a line anywhere. That leaves out
+//   what's indented, since below prose it only goes on from that, and headings, which end with
+//   their line.
+// - could_be_step: the line might have been meant for a step above it. A step's lines need only one
+//   space, where Markdown's code needs four.
+pub table Start  | is_code: Bool | stands_apart: Bool | ends_prose: Bool | could_be_step: Bool {
+  prose          | false         | false              | false            | false
+  indented_prose | false         | false              | false            | true
+  indented_code  | true          | true               | false            | true
+  indented_fence | true          | true               | false            | true
+  fence          | true          | true               | true             | true
+  heading        | false         | true               | false            | false
+  marker         | false         | true               | true             | false
+  blank          | false         | true               | true             | false
+}
+
+// These start a list, a quote or a table. Three backticks count even where they open no fence,
+// which only costs a blank line.
+const markers: List<Text> = ["- ", "* ", "+ ", "1. ", "> ", "|", "```"]
+
+pub fn start_of(text: Str) -> Start {
+  if text.is_blank() { return :blank }
+  if is_indented_code(text) { return :indented_code }
+
+  is_fence = opening_fence(text.cut('\n').0) is not none
+  if is_indented(text) {
+    return if is_fence { :indented_fence } else { :indented_prose }
+  }
+
+  if is_fence { return :fence }
+  if is_heading(text) { return :heading }
+  if markers.any(marker => text.starts_with(marker)) { :marker } else { :prose }
+}
+
+fn is_heading(text: Str) -> Bool {
+  level = text.bytes.skip(0, "#")
+  1 <= level <= 6 and text.get(level) == ' '
+}
 
 const spaces_and_tabs = ascii_set(" \t")
 
@@ -9,10 +51,6 @@ pub fn is_indented(line: Str) -> Bool { not indentation(line).is_empty() }
 // Markdown takes four columns of indentation as code, and a tab reaches that far.
 pub fn is_indented_code(line: Str) -> Bool {
   line.starts_with("    ") or indentation(line).has('\t')
-}
-
-pub fn starts_as_code(text: Str) -> Bool {
-  is_indented_code(text) or opening_fence(text.cut('\n').0) is not none
 }
 
 // Removes the indentation that all the lines share, not counting blank ones, which become empty.

@@ -148,14 +148,13 @@ fn Step.text(self) -> Text { ([@first_line] + blocks.outdent(@later_lines)).join
 // Returns where a description starts, if that line could be meant to go on from a step above it.
 fn leading_code(lines: [Str]) -> Size? {
   start = try lines.find_where(line => not line.is_blank())
-  is_code = blocks.is_indented(lines[start]) or blocks.opening_fence(lines[start]) is not none
-  if is_code { start } else { none }
+  if blocks.start_of(lines[start]).could_be_step { start } else { none }
 }
 
 fn parse_description(lines: [Str]) -> Text {
   start = lines.find_where(line => not line.is_blank()) else return ""
   text = lines[start..].join("\n")
-  if blocks.starts_as_code(text) { text.trim_end() } else { text.trim() }
+  if blocks.start_of(text).is_code { text.trim_end() } else { text.trim() }
 }
 
 // A fragment's words are printed to a terminal, where a control character could hide a warning.

@@ -155,28 +155,14 @@ fn bullet(entry: Entry) -> Text {
 
   var text = "", is_running_on = true
   for index, paragraph in entry.paragraphs {
-    // Only a first line can begin indented code. Below prose, an indented line continues it.
-    is_running_on = is_running_on
-      and starts_as_prose(paragraph)
-      and not blocks.starts_as_code(paragraph)
-      and not starts_as_heading(paragraph)
+    is_running_on = is_running_on and not blocks.start_of(paragraph).stands_apart
     text += if not is_running_on { "\n\n" } else if index == 0 { ": " } else { "\n" }
     text += paragraph
-    is_running_on = is_running_on and paragraph.lines().all(line => starts_as_prose(line))
+    is_running_on =
+      is_running_on and not paragraph.lines().any(line => blocks.start_of(line).ends_prose)
   }
 
   "- {label(entry.difference)}{hang(text, "  ")}"
-}
-
-const block_markers: List<Text> = ["```", "~~~", "- ", "* ", "+ ", "1. ", "> ", "|"]
-
-fn starts_as_prose(text: Str) -> Bool {
-  not text.is_blank() and not block_markers.any(marker => text.starts_with(marker))
-}
-
-fn starts_as_heading(text: Str) -> Bool {
-  level = text.bytes.skip(0, "#")
-  1 <= level <= 6 and text.get(level) == ' '
 }
 
 // Each line as it was written, and all but the first behind the same margin. Blank ones are
