@@ -27,12 +27,12 @@ pub fn start_of(text: Str) -> Start {
   if text.is_blank() { return :blank }
   if is_indented_code(text) { return :indented_code }
 
-  is_fence = opening_fence(text.cut('\n').0) is not none
+  opens_block = is_fence(text.cut('\n').0)
   if is_indented(text) {
-    return if is_fence { :indented_fence } else { :indented_prose }
+    return if opens_block { :indented_fence } else { :indented_prose }
   }
 
-  if is_fence { return :fence }
+  if opens_block { return :fence }
   if is_heading(text) { return :heading }
   if markers.any(marker => text.starts_with(marker)) { :marker } else { :prose }
 }
@@ -65,17 +65,36 @@ pub fn outdent(lines: [Text]) -> List<Text> {
 }
 
 // The run of backticks or tildes that opened a block.
-pub type Fence { mark: u8, size: Size }
+type Fence { mark: u8, size: Size }
 
-pub fn opening_fence(line: Str) -> Fence? {
+fn opening_fence(line: Str) -> Fence? {
   text = line.trim_start().bytes
   mark = try text.first()
   size = text.find_where(byte => byte != mark) else text.size
-  is_fence = size >= 3 and (mark == '~' or (mark == '`' and not text[size..].has('`')))
-  if is_fence { Fence { mark, size } } else { none }
+  is_opening = size >= 3 and (mark == '~' or (mark == '`' and not text[size..].has('`')))
+  if is_opening { Fence { mark, size } } else { none }
 }
 
-pub fn Fence.is_closed_by(self, line: Str) -> Bool {
+fn Fence.is_closed_by(self, line: Str) -> Bool {
   text = line.trim().bytes
   text.size >= @size and text.all(byte => byte == @mark)
 }
+
+// Follows the fenced blocks in some lines, which are added in order.
+pub type Fences { open: OpenBlock? = none }
+type OpenBlock { fence: Fence, line_number: Int }
+
+pub fn Fences.new() -> Fences { Fences {} }
+
+pub fn Fences.add_line(edit self, line: Str, line_number: Int) {
+  if @open is some(block) {
+    if block.fence.is_closed_by(line) { @open = none }
+  } else if opening_fence(line) is some(fence) {
+    @open = OpenBlock { fence, line_number }
+  }
+}
+
+// Returns the number of the line that opened a block, if it's still open.
+pub fn Fences.open_since(self) -> Int? { @open?.line_number }
+
+pub fn is_fence(line: Str) -> Bool { opening_fence(line) is not none }
