@@ -1,14 +1,14 @@
-// Fragments are refused just if they contradict each other. A sound draft grows by one drawn change
-// at a time, so each contradiction is tried with no other to hide it.
+// Fragments are refused just if they contradict each other. A sound timeline grows by one drawn
+// change at a time, so each contradiction is tried with no other to hide it.
 import random
 import ./documents
-import ./drafts { Draft }
+import ./timelines { Timeline }
 import ./history { History }
 import ./problems { Invalid }
 
-fn check_contents(draft: Draft, history: History) {
-  for release in 0..draft.parents.size {
-    product = draft.product(release)
+fn check_contents(timeline: Timeline, history: History) {
+  for release in 0..timeline.parents.size {
+    product = timeline.product(release)
     version = history.state_at(release).version
     names = product.features.filter_map((id, feature) => if feature.is_there {
       some("{id} n{feature.name}")
@@ -16,34 +16,34 @@ fn check_contents(draft: Draft, history: History) {
       none
     })
 
-    fixes = draft.fixes(product).map((bug, id) => "{id} #{bug}")
+    fixes = timeline.fixes(product).map((bug, id) => "{id} #{bug}")
     expect version.names.map((id, name) => "{id} {name}").sorted() == names.sorted()
     expect version.fixes.map((bug, id) => "{id} {bug}").sorted() == fixes.sorted()
   }
 
-  for id in 0..draft.notes.size { expect history.scopes.get(id) == draft.scope(id) }
+  for id in 0..timeline.notes.size { expect history.scopes.get(id) == timeline.scope(id) }
 }
 
-// Returns the messages that the draft was refused with.
-fn check_verdict(draft: Draft) -> List<Text> {
-  history = draft.history(_ => "") catch Invalid(invalid) {
-    fair = draft.faults().map(notes => notes.map(id => "fragments/{id}.md").sorted())
+// Returns the messages that the timeline was refused with.
+fn check_verdict(timeline: Timeline) -> List<Text> {
+  history = timeline.history(_ => "") catch Invalid(invalid) {
+    fair = timeline.faults().map(notes => notes.map(id => "fragments/{id}.md").sorted())
     expect fair.has(Set.of(invalid.problems.map(problem => copy problem.file)).keys().sorted())
     return invalid.problems.map(problem => copy problem.message)
   }
 
-  expect draft.faults() == []
-  check_contents(draft, history)
+  expect timeline.faults() == []
+  check_contents(timeline, history)
   []
 }
 
 fn grow(seed: u64) -> List<Text> {
   var rng = random.new(seed), messages = List<Text>()
-  var draft = Draft.new(edit rng)
+  var timeline = Timeline.new(edit rng)
   for _ in 0..150 {
-    next = draft.extended(edit rng)
+    next = timeline.extended(edit rng)
     refusal = check_verdict(next)
-    if refusal.is_empty() { draft = next }
+    if refusal.is_empty() { timeline = next }
     messages += refusal
   }
 
@@ -54,7 +54,7 @@ test "any fragments give each release what they say, or the right ones are refus
   _ = grow(seed)
 }
 
-test "the drafts reach every kind of contradiction" {
+test "the timelines reach every kind of contradiction" {
   messages = List.filled_by(20, seed => grow(u64(seed))).flat_map(some_messages => some_messages)
   reasons = [
     "no feature is called",
@@ -75,33 +75,37 @@ test "the drafts reach every kind of contradiction" {
 }
 
 // Undos that are unreleased can go round in a circle.
-fn leads_to_bare_fix(draft: Draft, id: Int) -> Bool {
+fn leads_to_bare_fix(timeline: Timeline, id: Int) -> Bool {
   var at = id
-  for _ in draft.notes {
-    if draft.notes[at].act is :undoes(target) { at = target }
+  for _ in timeline.notes {
+    if timeline.notes[at].act is :undoes(target) { at = target }
   }
 
-  draft.notes[at].act is :fixes(_, none)
+  timeline.notes[at].act is :fixes(_, none)
 }
 
 test "a placeholder is filled in, or refused just if it leads to no feature" (seed: u64) {
   var rng = random.new(seed)
-  var draft = Draft.new(edit rng)
+  var timeline = Timeline.new(edit rng)
   for _ in 0..150 {
-    next = draft.extended(edit rng)
-    if next.faults().is_empty() { draft = next }
+    next = timeline.extended(edit rng)
+    if next.faults().is_empty() { timeline = next }
   }
 
   wordings: List<Text> = [`step: {old-name}`, `step: {new-name}`, "\n\{old-name}", "\n\{new-name}"]
-  for chosen in 0..draft.notes.size {
+  for chosen in 0..timeline.notes.size {
     wording = wordings[rng.below(wordings.size)]
-    history = draft.history(id => if id == chosen { wording } else { "" }) catch Invalid(invalid) {
-      expect leads_to_bare_fix(draft, chosen)
+    history = timeline.history(id => if id == chosen {
+      wording
+    } else {
+      ""
+    }) catch Invalid(invalid) {
+      expect leads_to_bare_fix(timeline, chosen)
       expect invalid.problems.map(problem => copy problem.file) == ["fragments/{chosen}.md"]
       continue
     }
 
-    expect not leads_to_bare_fix(draft, chosen)
+    expect not leads_to_bare_fix(timeline, chosen)
     expect not documents.all_notes(history).changelog.contains("-name}")
   }
 }

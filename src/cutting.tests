@@ -1,28 +1,28 @@
 // Random cuts of random histories, compared with the same edits made by hand in a model.
 import random { Rng }
 import ./documents
-import ./drafts { Draft }
+import ./timelines { Timeline }
 
-type Trial { before: Draft, parent: Int, named: List<Int>, is_only: Bool }
+type Trial { before: Timeline, parent: Int, named: List<Int>, is_only: Bool }
 type Verdict = cut | cut_with_warnings | nothing_to_take | mistake | moved_fix
 
-// A draft has the releases 0 to 6.
+// A timeline has the releases 0 to 6.
 const new_release = 7
 
-fn sound_draft(edit rng: Rng) -> Draft {
-  var draft = Draft.new(edit rng)
+fn sound_timeline(edit rng: Rng) -> Timeline {
+  var timeline = Timeline.new(edit rng)
   for _ in 0..150 {
-    next = draft.extended(edit rng)
-    if next.faults().is_empty() { draft = next }
+    next = timeline.extended(edit rng)
+    if next.faults().is_empty() { timeline = next }
   }
 
-  draft
+  timeline
 }
 
-// Most of the draft's waiting notes wouldn't fit, so they're often made into new features. A few
+// Most of the timeline's waiting notes wouldn't fit, so they're often made into new features. A few
 // notes list the new release already.
-fn Trial.new(draft: Draft, edit rng: Rng) -> Trial {
-  var before = draft
+fn Trial.new(timeline: Timeline, edit rng: Rng) -> Trial {
+  var before = timeline
   is_all_released = rng.below(4) == 0
   for id, edit note in before.notes {
     if note.releases.is_empty() and (is_all_released or rng.below(8) != 0) {
@@ -47,7 +47,7 @@ fn Trial.request(self) -> Request {
   if @is_only { Request { ..request, only: names } } else { Request { ..request, also: names } }
 }
 
-fn Trial.by_hand(self) -> Draft {
+fn Trial.by_hand(self) -> Timeline {
   var after = @before
   after.parents.push(@parent)
   for id, edit note in after.notes {
@@ -59,15 +59,15 @@ fn Trial.by_hand(self) -> Draft {
   after
 }
 
-fn Trial.earlier(self) -> Draft {
+fn Trial.earlier(self) -> Timeline {
   var earlier = @before
   for edit note in earlier.notes { note.releases.retain(release => release != new_release) }
   earlier
 }
 
 // A placeholder shows which feature a fix is taken to be in.
-fn Trial.sources(self, draft: Draft) -> Sources {
-  draft.sources(id => if draft.notes[id].act is :fixes(_, some(_)) {
+fn Trial.sources(self, timeline: Timeline) -> Sources {
+  timeline.sources(id => if timeline.notes[id].act is :fixes(_, some(_)) {
     "step: Mend \{new-name}.\n"
   } else {
     "step: Do {id}.\n"
@@ -112,16 +112,16 @@ fn Trial.check(self) -> Verdict {
   if planned.left_behind.is_empty() { :cut } else { :cut_with_warnings }
 }
 
-fn stranded(draft: Draft) -> List<LeftBehind> {
+fn stranded(timeline: Timeline) -> List<LeftBehind> {
   ends = List
-    .filled_by(draft.parents.size, release => Int(release))
-    .filter(release => not draft.parents.has(release))
-    .map(release => draft.product(release))
-  carried = draft.product(new_release).seen
+    .filled_by(timeline.parents.size, release => Int(release))
+    .filter(release => not timeline.parents.has(release))
+    .map(release => timeline.product(release))
+  carried = timeline.product(new_release).seen
   var found = List<LeftBehind>()
-  for id, note in draft.notes {
+  for id, note in timeline.notes {
     :fixes(bug, _) = note.act else continue
-    is_carried = carried.any(other => draft.notes[other].act is :fixes(same, _) and same == bug)
+    is_carried = carried.any(other => timeline.notes[other].act is :fixes(same, _) and same == bug)
     if ends.any(end => end.active.has(id)) and not is_carried {
       found.push(LeftBehind { fragment: "{id}", bug: "#{bug}" })
     }
@@ -141,8 +141,8 @@ fn check_same_past(before: History, after: History) {
 
 fn run_trials(seed: u64) -> List<Verdict> {
   var rng = random.new(seed)
-  draft = sound_draft(edit rng)
-  List.filled_by(8, _ => Trial.new(draft, edit rng).check())
+  timeline = sound_timeline(edit rng)
+  List.filled_by(8, _ => Trial.new(timeline, edit rng).check())
 }
 
 test "a cut is the edit that I'd make by hand, and leaves the earlier releases alone" (seed: u64) {
@@ -154,7 +154,7 @@ test "every backport that would move a fix is refused" {
   var verdicts = List<Verdict>()
   for seed in 0..100 {
     var rng = random.new(u64(seed))
-    before = sound_draft(edit rng)
+    before = sound_timeline(edit rng)
     for id in 0..before.notes.size {
       feature = before.scope(id) else continue
       for parent in 0..new_release {

@@ -2,7 +2,7 @@
 // and at the end each name has to mean what it does in the target.
 import random { Rng }
 import ./documents
-import ./drafts { Act, Draft, Product }
+import ./timelines { Act, Timeline, Product }
 import ./history { History }
 
 // The feature that each name means in the reader's setup.
@@ -17,32 +17,32 @@ fn setup_of(product: Product) -> Setup {
   setup
 }
 
-// Some drafts go on mostly with renames, so that their features last long enough to trade names.
-fn sound_draft(edit rng: Rng) -> Draft {
-  var draft = Draft.new(edit rng)
+// Some timelines go on mostly with renames, so that their features last long enough to trade names.
+fn sound_timeline(edit rng: Rng) -> Timeline {
+  var timeline = Timeline.new(edit rng)
   odds = 1 + rng.below(6)
   for round in 0..250 {
-    next = draft.extended(edit rng)
+    next = timeline.extended(edit rng)
     is_wanted = round < 15 or next.notes.last()?.act is some(:renames(_, _)) or rng.below(odds) == 0
-    if is_wanted and next.faults().is_empty() { draft = next }
+    if is_wanted and next.faults().is_empty() { timeline = next }
   }
 
-  draft
+  timeline
 }
 
 const any_move = `move {old-name} {new-name}`
 
 // A note's step, and the feature that it's meant for. A fix with no "in:" has none.
-fn step_for(draft: Draft, id: Int, product: Product) -> (Text, Int)? {
+fn step_for(timeline: Timeline, id: Int, product: Product) -> (Text, Int)? {
   if not product.seen.has(id) { return none }
-  (change, is_wanted) = draft.aim(id)
+  (change, is_wanted) = timeline.aim(id)
   feature = product.touched[change]
-  match (draft.notes[change].act, is_wanted) {
+  match (timeline.notes[change].act, is_wanted) {
     (:renames(_, _), _) => (any_move, feature)
     (:adds(_), true) | (:removes(_), false) => (`install {new-name}`, feature)
     (:adds(_), false) | (:removes(_), true) => (`delete {old-name}`, feature)
     else =>
-      (if id % 2 == 0 { `mend {old-name}` } else { `mend {new-name}` }, try draft.scope(change))
+      (if id % 2 == 0 { `mend {old-name}` } else { `mend {new-name}` }, try timeline.scope(change))
   }
 }
 
@@ -61,15 +61,15 @@ fn spelled_step(act: Act, feature: Int, start: Setup, target: Setup) -> Text? {
 // leaves out a name that a feature has in both versions, which is a limit in README.md, and an undo
 // that brings a rename back, whose steps repeat the rename's.
 fn can_spell_chain(
-  draft: Draft,
+  timeline: Timeline,
   feature: Int,
   product: Product,
   start: Setup,
   target: Setup,
 ) -> Bool {
   product.seen.all(id => {
-    (change, is_wanted) = draft.aim(id)
-    :renames(from, to) = draft.notes[change].act else return true
+    (change, is_wanted) = timeline.aim(id)
+    :renames(from, to) = timeline.notes[change].act else return true
     is_kept = [from, to].any(
       name => start.get("n{name}") is some(holder) and target.get("n{name}") == holder
     )
@@ -77,9 +77,9 @@ fn can_spell_chain(
   })
 }
 
-fn spelled_move(draft: Draft, id: Int) -> Text? {
-  (change, is_wanted) = draft.aim(id)
-  :renames(from, to) = draft.notes[change].act else return none
+fn spelled_move(timeline: Timeline, id: Int) -> Text? {
+  (change, is_wanted) = timeline.aim(id)
+  :renames(from, to) = timeline.notes[change].act else return none
   if is_wanted { "move n{from} n{to}" } else { "move n{to} n{from}" }
 }
 
@@ -117,27 +117,27 @@ fn expect_no_repeats(steps: [Text]) {
 // Follows every upgrade in a drawn history, and returns the steps of each.
 fn follow_upgrades(seed: u64) -> List<List<Text>> {
   var rng = random.new(seed), followed = List<List<Text>>()
-  draft = sound_draft(edit rng)
-  for to in 0..draft.parents.size {
-    product = draft.product(to)
-    written = List.filled_by(draft.notes.size, id => step_for(draft, id, product))
+  timeline = sound_timeline(edit rng)
+  for to in 0..timeline.parents.size {
+    product = timeline.product(to)
+    written = List.filled_by(timeline.notes.size, id => step_for(timeline, id, product))
     var from: Int = to
-    while draft.parents[from] is some(parent) {
+    while timeline.parents[from] is some(parent) {
       from = parent
-      (start, target) = (setup_of(draft.product(from)), setup_of(product))
+      (start, target) = (setup_of(timeline.product(from)), setup_of(product))
 
       // One feature's steps spell out its names, in all of its renames or in some. Some steps
       // differ so that they don't fold.
       speller = rng.choice(product.features.keys())
       is_chain_spelled = speller is some(chosen)
-        and can_spell_chain(draft, chosen, product, start, target)
+        and can_spell_chain(timeline, chosen, product, start, target)
         and rng.below(4) > 0
       odds = 1 + rng.below(2)
-      history = draft.history(id => {
+      history = timeline.history(id => {
         (step, feature) = written[id] else return ""
         is_spelled = is_chain_spelled and rng.below(odds) == 0
-        link: Text? = if is_spelled { spelled_move(draft, id) } else { none }
-        spelled = link else spelled_step(draft.notes[id].act, feature, start, target) else step
+        link: Text? = if is_spelled { spelled_move(timeline, id) } else { none }
+        spelled = link else spelled_step(timeline.notes[id].act, feature, start, target) else step
         ending = if rng.below(4) == 0 { "!" } else { "" }
         chore = if rng.below(3) == 0 { "\nstep: Restart." } else { "" }
         "step: {if speller == feature { spelled } else { step }} for {feature}{ending}{chore}"
@@ -163,35 +163,35 @@ test "the upgrades reach features that trade names" {
 }
 
 // Feature 0 is renamed over and over, and its renames are undone and land again.
-fn tangled_chain(edit rng: Rng) -> Draft {
-  var draft = Draft.new(edit rng)
-  draft.notes.push(drafts.Note { act: :adds(0), releases: [0] })
+fn tangled_chain(edit rng: Rng) -> Timeline {
+  var timeline = Timeline.new(edit rng)
+  timeline.notes.push(timelines.Note { act: :adds(0), releases: [0] })
   for _ in 0..250 {
-    next = draft.extended(edit rng)
+    next = timeline.extended(edit rng)
     is_wanted = match next.notes[next.notes.size - 1].act {
       :undoes(target) => next.notes[target].act is :renames(_, _)
       act => act is :renames(_, _)
     }
 
-    if is_wanted and next.faults().is_empty() { draft = next }
+    if is_wanted and next.faults().is_empty() { timeline = next }
   }
 
-  draft
+  timeline
 }
 
 test "a chain leads from the reader's name to the target's, however it's worded" (seed: u64) {
   var rng = random.new(seed)
-  draft = tangled_chain(edit rng)
+  timeline = tangled_chain(edit rng)
   for odds in 1..=2 {
-    history = draft.history(id => {
-      spelled = spelled_move(draft, id) else return ""
+    history = timeline.history(id => {
+      spelled = spelled_move(timeline, id) else return ""
       "step: {if rng.below(odds) == 0 { spelled } else { any_move }} for 0"
     })
 
-    for to in 0..draft.parents.size {
+    for to in 0..timeline.parents.size {
       for from in history.project.releases.lineage(to) {
         steps = steps_in(documents.upgrade_guide(history, from, to))
-        follow(steps, setup_of(draft.product(from)), setup_of(draft.product(to)))
+        follow(steps, setup_of(timeline.product(from)), setup_of(timeline.product(to)))
         expect_no_repeats(steps)
       }
     }
@@ -199,33 +199,34 @@ test "a chain leads from the reader's name to the target's, however it's worded"
 }
 
 // Three features share five names, so each keeps passing through those that the others have left.
-fn crowded_chains(edit rng: Rng) -> Draft {
-  var draft = Draft { parents: [none, 0] }, names: List<Int> = [0, 1, 2]
+fn crowded_chains(edit rng: Rng) -> Timeline {
+  var timeline = Timeline { parents: [none, 0] }, names: List<Int> = [0, 1, 2]
   for name in names {
-    draft.notes.push(drafts.Note { act: :adds(name), releases: [0] })
+    timeline.notes.push(timelines.Note { act: :adds(name), releases: [0] })
   }
 
   for _ in 0..rng.below(40) {
     (feature, name) = (rng.below(3), rng.below(5))
     if names.has(name) { continue }
-    draft.notes.push(drafts.Note { act: :renames(names[feature], name), releases: [1] })
+    timeline.notes.push(timelines.Note { act: :renames(names[feature], name), releases: [1] })
     names[feature] = name
   }
 
-  draft
+  timeline
 }
 
 test "chains that cross each other can be followed, however each is worded" (seed: u64) {
   var rng = random.new(seed)
   for _ in 0..10 {
-    draft = crowded_chains(edit rng)
-    product = draft.product(1)
-    (start, target) = (setup_of(draft.product(0)), setup_of(product))
+    timeline = crowded_chains(edit rng)
+    product = timeline.product(1)
+    (start, target) = (setup_of(timeline.product(0)), setup_of(product))
     odds = 1 + rng.below(3)
-    history = draft.history(id => {
-      spelled = spelled_move(draft, id) else return ""
+    history = timeline.history(id => {
+      spelled = spelled_move(timeline, id) else return ""
       feature = product.touched[id]
-      is_spelled = rng.below(odds) == 0 and can_spell_chain(draft, feature, product, start, target)
+      is_spelled =
+        rng.below(odds) == 0 and can_spell_chain(timeline, feature, product, start, target)
       "step: {if is_spelled { spelled } else { any_move }} for {feature}"
     })
 
@@ -245,10 +246,16 @@ fn name_of_its_day(change: Int, feature: Int, product: Product) -> Text? {
 }
 
 // A note's step as it's written by someone who only knows the names of the day.
-fn step_of_its_day(draft: Draft, id: Int, product: Product, start: Setup, target: Setup) -> Text? {
-  if spelled_move(draft, id) is some(move) { return move }
-  (step, feature) = try step_for(draft, id, product)
-  (change, is_wanted) = draft.aim(id)
+fn step_of_its_day(
+  timeline: Timeline,
+  id: Int,
+  product: Product,
+  start: Setup,
+  target: Setup,
+) -> Text? {
+  if spelled_move(timeline, id) is some(move) { return move }
+  (step, feature) = try step_for(timeline, id, product)
+  (change, is_wanted) = timeline.aim(id)
   name = try name_of_its_day(change, feature, product)
   verb = step.cut(' ').0
   if verb != "mend" { return "{verb} {name}" }
@@ -273,7 +280,12 @@ fn lenders(namings: [(Int, Int)], since: Size) -> List<(Int, Text)> {
 }
 
 // Writes each note's step for one upgrade, within README.md's limits. Any may spell out its names.
-fn spelled_history(edit rng: Rng, draft: Draft, earlier: Product, product: Product) -> History {
+fn spelled_history(
+  edit rng: Rng,
+  timeline: Timeline,
+  earlier: Product,
+  product: Product,
+) -> History {
   (start, target) = (setup_of(earlier), setup_of(product))
   trespassers = product.namings[earlier.namings.size..].filter(((name, feature)) => {
     start.get("n{name}") is some(holder) and holder != feature and target.get("n{name}") == holder
@@ -281,31 +293,32 @@ fn spelled_history(edit rng: Rng, draft: Draft, earlier: Product, product: Produ
 
   odds = 1 + rng.below(3)
   spelled_chains = product.features.keys().filter(_ => rng.below(2) == 0)
-  draft.history(id => {
-    (step, feature) = step_for(draft, id, product) else return ""
+  timeline.history(id => {
+    (step, feature) = step_for(timeline, id, product) else return ""
     may_spell = not trespassers.any(given => given.1 == feature)
       and (step != any_move or spelled_chains.has(feature))
-    spelled = step_of_its_day(draft, id, product, start, target)
+    spelled = step_of_its_day(timeline, id, product, start, target)
     if may_spell and rng.below(odds) == 0 and spelled is some(words) {
       return "step: {words} for {feature}"
     }
 
     // A fix's placeholder can come too early in a spelled-out trade, or before its feature is back.
-    is_early = spelled_chains.has(feature) or not (draft.aim(id).1 or start.values().has(feature))
+    is_early =
+      spelled_chains.has(feature) or not (timeline.aim(id).1 or start.values().has(feature))
     "step: {if step.starts_with("mend") and is_early { "mend" } else { step }} for {feature}"
   })
 }
 
 // Follows every upgrade, and returns their guides. A reader who stops using a name moves that
 // feature by hand, so the steps only have to be right for the others.
-fn follow_spelled_upgrades(edit rng: Rng, draft: Draft) -> List<Text> {
+fn follow_spelled_upgrades(edit rng: Rng, timeline: Timeline) -> List<Text> {
   var guides = List<Text>()
-  for to in 0..draft.parents.size {
-    product = draft.product(to)
+  for to in 0..timeline.parents.size {
+    product = timeline.product(to)
     var from: Int = to
-    while draft.parents[from] is some(parent) {
+    while timeline.parents[from] is some(parent) {
       from = parent
-      earlier = draft.product(from)
+      earlier = timeline.product(from)
       var start = setup_of(earlier), target = setup_of(product)
       loans = lenders(product.namings, earlier.namings.size)
       is_within_limits = loans.all(((feature, name)) => {
@@ -314,7 +327,8 @@ fn follow_spelled_upgrades(edit rng: Rng, draft: Draft) -> List<Text> {
 
       if not is_within_limits { continue }
 
-      guide = documents.upgrade_guide(spelled_history(edit rng, draft, earlier, product), from, to)
+      guide =
+        documents.upgrade_guide(spelled_history(edit rng, timeline, earlier, product), from, to)
       steps = steps_in(guide)
       for name in stopped_names(guide) {
         stopped = start.swap_remove(name) else panic("the reader has the name")
@@ -337,8 +351,8 @@ fn follow_spelled_upgrades(edit rng: Rng, draft: Draft) -> List<Text> {
 
 fn follow_restless(seed: u64) -> List<Text> {
   var rng = random.new(seed)
-  draft = Draft.restless(edit rng)
-  follow_spelled_upgrades(edit rng, draft)
+  timeline = Timeline.restless(edit rng)
+  follow_spelled_upgrades(edit rng, timeline)
 }
 
 test "an upgrade leads to the target's names, whichever steps spell out their own" (seed: u64) {
@@ -353,15 +367,15 @@ test "the upgrades reach fixes that spell out a name in between" {
 
 // Three features share five names. One is removed while the others are renamed, and then comes
 // back.
-fn lent_name(edit rng: Rng) -> Draft {
-  var draft = Draft { parents: [none, 0] }
+fn lent_name(edit rng: Rng) -> Timeline {
+  var timeline = Timeline { parents: [none, 0] }
   for name in 0..3 {
-    draft.notes.push(drafts.Note { act: :adds(name), releases: [0] })
+    timeline.notes.push(timelines.Note { act: :adds(name), releases: [0] })
   }
 
-  draft.notes.push(drafts.Note { act: :removes(0), releases: [1] })
+  timeline.notes.push(timelines.Note { act: :removes(0), releases: [1] })
   for _ in 0..20 + rng.below(20) {
-    var next = copy draft
+    var next = copy timeline
     from = rng.below(5)
     act: Act = if rng.below(8) == 0 {
       :undoes(3)
@@ -369,18 +383,18 @@ fn lent_name(edit rng: Rng) -> Draft {
       :renames(from, (from + 1 + rng.below(4)) % 5)
     }
 
-    next.notes.push(drafts.Note { act, releases: [1] })
-    if next.faults().is_empty() { draft = next }
+    next.notes.push(timelines.Note { act, releases: [1] })
+    if next.faults().is_empty() { timeline = next }
   }
 
-  draft
+  timeline
 }
 
 fn follow_loans(seed: u64) -> List<Text> {
   var rng = random.new(seed), guides = List<Text>()
   for _ in 0..10 {
-    draft = lent_name(edit rng)
-    guides += follow_spelled_upgrades(edit rng, draft)
+    timeline = lent_name(edit rng)
+    guides += follow_spelled_upgrades(edit rng, timeline)
   }
 
   guides
@@ -429,18 +443,18 @@ fn merged_names(steps: [Text], start: Setup) -> List<Text> {
 // Checks the moves between any two releases, and returns how many names they stop.
 fn check_stops(seed: u64) -> Int {
   var rng = random.new(seed), count = 0
-  draft = sound_draft(edit rng)
-  for to in 0..draft.parents.size {
-    product = draft.product(to)
-    history = draft.history(id => {
-      (step, feature) = step_for(draft, id, product) else return ""
+  timeline = sound_timeline(edit rng)
+  for to in 0..timeline.parents.size {
+    product = timeline.product(to)
+    history = timeline.history(id => {
+      (step, feature) = step_for(timeline, id, product) else return ""
       "step: {step} for {feature}"
     })
 
-    for from in 0..draft.parents.size {
+    for from in 0..timeline.parents.size {
       guide = documents.upgrade_guide(history, from, to)
       stopped = stopped_names(guide)
-      expect stopped == merged_names(steps_in(guide), setup_of(draft.product(from)))
+      expect stopped == merged_names(steps_in(guide), setup_of(timeline.product(from)))
       count += stopped.size
     }
   }
@@ -457,10 +471,10 @@ test "the moves reach names that have to be stopped" {
 }
 
 // Returns whether the changes are renames that leave each name as often as they reach it.
-fn are_round_trips(changes: Set<Int>, draft: Draft, product: Product) -> Bool {
+fn are_round_trips(changes: Set<Int>, timeline: Timeline, product: Product) -> Bool {
   var left = List<(Int, Int)>(), reached = List<(Int, Int)>()
   for change in changes {
-    :renames(from, to) = draft.notes[change].act else return false
+    :renames(from, to) = timeline.notes[change].act else return false
     (first, second) = if product.active.has(change) { (from, to) } else { (to, from) }
     left.push((product.touched[change], first))
     reached.push((product.touched[change], second))
@@ -471,9 +485,15 @@ fn are_round_trips(changes: Set<Int>, draft: Draft, product: Product) -> Bool {
 
 // Returns whether the change is a rename, and another kind of step for its feature has this
 // wording.
-fn is_retraced(change: Int, wording: Str, guide: Str, draft: Draft, product: Product) -> Bool {
-  draft.notes[change].act is :renames(_, _) and product.seen.any(id => {
-    step_for(draft, id, product) is some((step, feature))
+fn is_retraced(
+  change: Int,
+  wording: Str,
+  guide: Str,
+  timeline: Timeline,
+  product: Product,
+) -> Bool {
+  timeline.notes[change].act is :renames(_, _) and product.seen.any(id => {
+    step_for(timeline, id, product) is some((step, feature))
       and step != any_move
       and feature == product.touched[change]
       and guide.contains("<{id}> {wording}")
@@ -483,55 +503,55 @@ fn is_retraced(change: Int, wording: Str, guide: Str, draft: Draft, product: Pro
 // Where steps can't be made safe to follow, they still have to be there.
 test "however steps are worded, every guide has the same ones, but for some renames" (seed: u64) {
   var rng = random.new(seed)
-  draft = sound_draft(edit rng)
+  timeline = sound_timeline(edit rng)
   all_names = "n0 n1 n2 n3"
   wordings = [`{old-name} {new-name}`, `{old-name}`, `{new-name}`, all_names, all_names]
-  plain = draft.history(id => "step: <{id}>")
-  named = draft.history(id => {
-    has_feature = draft.notes[id].releases.first() is some(release)
-      and step_for(draft, id, draft.product(release)) is not none
+  plain = timeline.history(id => "step: <{id}>")
+  named = timeline.history(id => {
+    has_feature = timeline.notes[id].releases.first() is some(release)
+      and step_for(timeline, id, timeline.product(release)) is not none
     "step: <{id}> {if has_feature { wordings[rng.below(wordings.size)] } else { all_names }}"
   })
 
-  for to in 0..draft.parents.size {
-    for from in 0..draft.parents.size {
+  for to in 0..timeline.parents.size {
+    for from in 0..timeline.parents.size {
       expected = documents.upgrade_guide(plain, from, to)
       guide = documents.upgrade_guide(named, from, to)
       var extra = Set<Int>()
-      for id in 0..draft.notes.size {
+      for id in 0..timeline.notes.size {
         if expected.contains("<{id}>") {
           expect guide.contains("<{id}>")
         } else if guide.contains("<{id}>") {
-          extra.add(draft.aim(id).0)
+          extra.add(timeline.aim(id).0)
         }
       }
 
       if extra.is_empty() { continue }
-      product = draft.product(to)
-      extra.retain(change => not is_retraced(change, all_names, guide, draft, product))
-      expect are_round_trips(extra, draft, product)
+      product = timeline.product(to)
+      extra.retain(change => not is_retraced(change, all_names, guide, timeline, product))
+      expect are_round_trips(extra, timeline, product)
     }
   }
 }
 
 // One release adds two features and fixes some bugs, with its files in any order.
-fn mixed_release(edit rng: Rng) -> Draft {
+fn mixed_release(edit rng: Rng) -> Timeline {
   var acts: List<Act> = [:adds(0), :adds(1)]
   for bug in 0..5 {
     acts.push(:fixes(bug, if rng.below(3) == 0 { none } else { rng.below(2) }))
   }
 
   rng.shuffle(edit acts)
-  Draft { parents: [none, 0], notes: acts.map(act => drafts.Note { act, releases: [1] }) }
+  Timeline { parents: [none, 0], notes: acts.map(act => timelines.Note { act, releases: [1] }) }
 }
 
 test "each step is the oldest that doesn't mend a feature that's yet to be set up" (seed: u64) {
   var rng = random.new(seed)
-  draft = mixed_release(edit rng)
-  var left = List.filled_by(draft.notes.size, id => Int(id)).filter(_ => rng.below(5) > 0)
-  history = draft.history(id => if left.has(id) { "step: Work for {id}" } else { "" })
+  timeline = mixed_release(edit rng)
+  var left = List.filled_by(timeline.notes.size, id => Int(id)).filter(_ => rng.below(5) > 0)
+  history = timeline.history(id => if left.has(id) { "step: Work for {id}" } else { "" })
   for step in steps_in(documents.upgrade_guide(history, 0, 1)) {
-    next = left.find_where(id => not left.any(other => draft.scope(id) == other))
+    next = left.find_where(id => not left.any(other => timeline.scope(id) == other))
       else panic("there are too many steps")
     id = left.remove(next)
     expect step.ends_with(" for {id}")

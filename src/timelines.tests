@@ -7,7 +7,7 @@ import ./project { SourceFile, Sources }
 // Names, bugs and fragments are all numbers.
 pub type Act = adds(Int) | renames(Int, Int) | removes(Int) | fixes(Int, scope: Int?) | undoes(Int)
 pub data Note { act: Act, releases: List<Int> }
-pub data Draft { parents: List<Int?>, notes: List<Note> = [] }
+pub data Timeline { parents: List<Int?>, notes: List<Note> = [] }
 
 pub data Feature { name: Int, is_there: Bool = true }
 
@@ -40,13 +40,13 @@ fn Product.drop(edit self, feature: Int) -> Int? {
 }
 
 // The change at the end of a chain of undos, and whether this note wants it in effect.
-pub fn Draft.aim(self, id: Int) -> (Int, Bool) {
+pub fn Timeline.aim(self, id: Int) -> (Int, Bool) {
   :undoes(target) = @notes[id].act else return (id, true)
   (change, is_wanted) = @aim(target)
   (change, not is_wanted)
 }
 
-pub fn Draft.fixes(self, product: Product) -> Map<Int, Int> {
+pub fn Timeline.fixes(self, product: Product) -> Map<Int, Int> {
   var fixes = Map<Int, Int>()
   for id in product.active {
     if @notes[id].act is :fixes(bug, _) { fixes[bug] = id }
@@ -56,7 +56,7 @@ pub fn Draft.fixes(self, product: Product) -> Map<Int, Int> {
 }
 
 // Returns none if the note doesn't fit.
-fn Draft.applied(self, id: Int, before: Product, waiting: [Int]) -> Product? {
+fn Timeline.applied(self, id: Int, before: Product, waiting: [Int]) -> Product? {
   if @notes[id].act is :undoes(target) and (waiting.has(target) or not before.seen.has(target)) {
     return none
   }
@@ -83,7 +83,7 @@ fn Draft.applied(self, id: Int, before: Product, waiting: [Int]) -> Product? {
   after
 }
 
-fn Draft.is_inherited(self, id: Int, product: Product, release: Int) -> Bool {
+fn Timeline.is_inherited(self, id: Int, product: Product, release: Int) -> Bool {
   if not product.seen.has(id) { return false }
   (change, is_wanted) = @aim(id)
   product.active.has(change) == is_wanted and match @notes[id].act {
@@ -95,7 +95,7 @@ fn Draft.is_inherited(self, id: Int, product: Product, release: Int) -> Bool {
 }
 
 // Fails with the notes that never fit, in the first release on the way that has any.
-pub fn Draft.product(self, release: Int) -> Product fails Blame {
+pub fn Timeline.product(self, release: Int) -> Product fails Blame {
   var product = if @parents[release] is some(parent) { @product(parent) } else { Product {} }
   var waiting = List.filled_by(@notes.size, id => Int(id))
   waiting.retain(id => @notes[id].releases.has(release) and not @is_inherited(id, product, release))
@@ -111,7 +111,7 @@ pub fn Draft.product(self, release: Int) -> Product fails Blame {
 }
 
 // The feature that a fix's "in:" means, if there's just one, and all its releases have had it.
-pub fn Draft.scope(self, id: Int) -> Int? {
+pub fn Timeline.scope(self, id: Int) -> Int? {
   :fixes(_, some(name)) = @notes[id].act else return none
   products = @notes[id].releases.map(release => @product(release))
   present = products.filter_map(product => product.holder(name))
@@ -121,8 +121,8 @@ pub fn Draft.scope(self, id: Int) -> Int? {
   if products.all(product => product.features.has(feature)) { feature } else { none }
 }
 
-// Each list of notes that the draft could rightly be refused for. A sound draft has none.
-pub fn Draft.faults(self) -> List<List<Int>> {
+// Each list of notes that the timeline could rightly be refused for. A sound timeline has none.
+pub fn Timeline.faults(self) -> List<List<Int>> {
   var faults = List<List<Int>>(), unclear = List<Int>()
   for release in 0..@parents.size {
     _ = @product(release) catch blame { faults.push(blame.notes) }
@@ -139,17 +139,17 @@ pub fn Draft.faults(self) -> List<List<Int>> {
 }
 
 // Seven releases, most of which follow the one before, and no notes.
-pub fn Draft.new(edit rng: Rng) -> Draft {
+pub fn Timeline.new(edit rng: Rng) -> Timeline {
   var parents: List<Int?> = [none]
   for release in 1..7 {
     parents.push(if rng.below(3) == 0 { rng.below(release) } else { release - 1 })
   }
 
-  Draft { parents }
+  Timeline { parents }
 }
 
 // Adds a note, or lists an old one in one more release.
-pub fn Draft.extended(self, edit rng: Rng) -> Draft {
+pub fn Timeline.extended(self, edit rng: Rng) -> Timeline {
   var next = self
   name = rng.below(4)
 
@@ -172,17 +172,20 @@ pub fn Draft.extended(self, edit rng: Rng) -> Draft {
   next
 }
 
-// A sound draft that's written a release at a time, whose work keeps being undone and landing
+// A sound timeline that's written a release at a time, whose work keeps being undone and landing
 // again. Its renames are never undone.
-pub fn Draft.restless(edit rng: Rng) -> Draft {
-  var draft = Draft.new(edit rng)
-  for name in 0..2 { draft.notes.push(Note { act: :adds(name), releases: [0] }) }
-  for release in 0..draft.parents.size {
+pub fn Timeline.restless(edit rng: Rng) -> Timeline {
+  var timeline = Timeline.new(edit rng)
+  for name in 0..2 {
+    timeline.notes.push(Note { act: :adds(name), releases: [0] })
+  }
+
+  for release in 0..timeline.parents.size {
     var switched = Set<Int>()  // Once in a release is enough.
     for _ in 0..25 {
       // One bug gets half of the attention, so that its fixes replace each other over and over.
-      ids = List.filled_by(draft.notes.size, id => Int(id))
-      favorites = ids.filter(id => draft.notes[draft.aim(id).0].act is :fixes(0, _))
+      ids = List.filled_by(timeline.notes.size, id => Int(id))
+      favorites = ids.filter(id => timeline.notes[timeline.aim(id).0].act is :fixes(0, _))
       earlier = rng.choice(if rng.below(2) == 0 { favorites } else { ids }) else 0
       name = rng.below(4)
       act: Act? = match rng.below(20) {
@@ -190,29 +193,29 @@ pub fn Draft.restless(edit rng: Rng) -> Draft {
         1..=4 => :renames(name, (name + 1 + rng.below(3)) % 4)
         5 => :removes(name)
         6 | 7 => :fixes(rng.below(2), if rng.below(4) == 0 { none } else { name })
-        8..=12 if draft.notes[earlier].act is not :renames(_, _) => :undoes(earlier)
+        8..=12 if timeline.notes[earlier].act is not :renames(_, _) => :undoes(earlier)
         else => none
       }
 
-      var next = copy draft
+      var next = copy timeline
       if act is some(new_act) { next.notes.push(Note { act: new_act, releases: [] }) }
-      id = if act is none { earlier } else { draft.notes.size }
+      id = if act is none { earlier } else { timeline.notes.size }
       next.notes[id].releases.push_unique(release)
       change = next.aim(id).0
       if not switched.has(change) and next.faults().is_empty() {
-        draft = next
+        timeline = next
         switched.add(change)
       }
     }
   }
 
-  draft
+  timeline
 }
 
-// Gives the draft to the real code. `rest` is what follows each note's two fields.
-pub fn Draft.history(self, rest: fn(Int) -> Text) -> History { History.of(@sources(rest)) }
+// Gives the timeline to the real code. `rest` is what follows each note's two fields.
+pub fn Timeline.history(self, rest: fn(Int) -> Text) -> History { History.of(@sources(rest)) }
 
-pub fn Draft.sources(self, rest: fn(Int) -> Text) -> Sources {
+pub fn Timeline.sources(self, rest: fn(Int) -> Text) -> Sources {
   var tree = "", files = List<SourceFile>()
   for release, parent in @parents {
     tree += if parent is some(earlier) { "{release} follows {earlier}\n" } else { "{release}\n" }
