@@ -1,7 +1,7 @@
 // A backport with its own fragment is treated as its original is. These tests need no model of what
 // a guide says, since they compare it with the guide for someone who has that original.
 import random { Rng }
-import ./timelines { Act, Timeline, Note }
+import ./timelines { Act, Note, Timeline }
 import ./guide { Guide }
 import ./history { History }
 

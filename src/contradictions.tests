@@ -86,12 +86,7 @@ fn leads_to_bare_fix(timeline: Timeline, id: Int) -> Bool {
 
 test "a placeholder is filled in, or refused just if it leads to no feature" (seed: u64) {
   var rng = random.new(seed)
-  var timeline = Timeline.new(edit rng)
-  for _ in 0..150 {
-    next = timeline.extended(edit rng)
-    if next.faults().is_empty() { timeline = next }
-  }
-
+  timeline = Timeline.sound(edit rng, 150)
   wordings: List<Text> = [`step: {old-name}`, `step: {new-name}`, "\n\{old-name}", "\n\{new-name}"]
   for chosen in 0..timeline.notes.size {
     wording = wordings[rng.below(wordings.size)]

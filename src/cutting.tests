@@ -9,16 +9,6 @@ type Verdict = cut | cut_with_warnings | nothing_to_take | mistake | moved_fix
 // A timeline has the releases 0 to 6.
 const new_release = 7
 
-fn sound_timeline(edit rng: Rng) -> Timeline {
-  var timeline = Timeline.new(edit rng)
-  for _ in 0..150 {
-    next = timeline.extended(edit rng)
-    if next.faults().is_empty() { timeline = next }
-  }
-
-  timeline
-}
-
 // Most of the timeline's waiting notes wouldn't fit, so they're often made into new features. A few
 // notes list the new release already.
 fn Trial.new(timeline: Timeline, edit rng: Rng) -> Trial {
@@ -33,7 +23,7 @@ fn Trial.new(timeline: Timeline, edit rng: Rng) -> Trial {
     if rng.below(200) == 0 { note.releases.push(new_release) }
   }
 
-  ids = List.filled_by(before.notes.size, id => Int(id))
+  ids = before.ids()
   scoped = ids.filter(id => before.notes[id].act is :fixes(_, some(_)))
   named = List
     .filled_by(rng.below(3), _ => rng.choice(if rng.below(2) == 0 { scoped } else { ids }))
@@ -80,9 +70,7 @@ fn Trial.check(self) -> Verdict {
   takes_any = after.notes.any(note => note.releases.has(new_release))
   is_sound = after.faults().is_empty()
   moved = if is_sound {
-    List
-      .filled_by(after.notes.size, id => Int(id))
-      .filter(id => earlier.scope(id) is some(feature) and after.scope(id) != feature)
+    after.ids().filter(id => earlier.scope(id) is some(feature) and after.scope(id) != feature)
   } else {
     []
   }
@@ -141,7 +129,7 @@ fn check_same_past(before: History, after: History) {
 
 fn run_trials(seed: u64) -> List<Verdict> {
   var rng = random.new(seed)
-  timeline = sound_timeline(edit rng)
+  timeline = Timeline.sound(edit rng, 150)
   List.filled_by(8, _ => Trial.new(timeline, edit rng).check())
 }
 
@@ -154,7 +142,7 @@ test "every backport that would move a fix is refused" {
   var verdicts = List<Verdict>()
   for seed in 0..100 {
     var rng = random.new(u64(seed))
-    before = sound_timeline(edit rng)
+    before = Timeline.sound(edit rng, 150)
     for id in 0..before.notes.size {
       feature = before.scope(id) else continue
       for parent in 0..new_release {

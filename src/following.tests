@@ -2,7 +2,7 @@
 // and at the end each name has to mean what it does in the target.
 import random { Rng }
 import ./documents
-import ./timelines { Act, Timeline, Product }
+import ./timelines { Act, Note, Product, Timeline }
 import ./history { History }
 
 // The feature that each name means in the reader's setup.
@@ -15,19 +15,6 @@ fn setup_of(product: Product) -> Setup {
   }
 
   setup
-}
-
-// Some timelines go on mostly with renames, so that their features last long enough to trade names.
-fn sound_timeline(edit rng: Rng) -> Timeline {
-  var timeline = Timeline.new(edit rng)
-  odds = 1 + rng.below(6)
-  for round in 0..250 {
-    next = timeline.extended(edit rng)
-    is_wanted = round < 15 or next.notes.last()?.act is some(:renames(_, _)) or rng.below(odds) == 0
-    if is_wanted and next.faults().is_empty() { timeline = next }
-  }
-
-  timeline
 }
 
 const any_move = `move {old-name} {new-name}`
@@ -117,7 +104,7 @@ fn expect_no_repeats(steps: [Text]) {
 // Follows every upgrade in a drawn history, and returns the steps of each.
 fn follow_upgrades(seed: u64) -> List<List<Text>> {
   var rng = random.new(seed), followed = List<List<Text>>()
-  timeline = sound_timeline(edit rng)
+  timeline = Timeline.with_trades(edit rng)
   for to in 0..timeline.parents.size {
     product = timeline.product(to)
     written = List.filled_by(timeline.notes.size, id => step_for(timeline, id, product))
@@ -165,16 +152,11 @@ test "the upgrades reach features that trade names" {
 // Feature 0 is renamed over and over, and its renames are undone and land again.
 fn tangled_chain(edit rng: Rng) -> Timeline {
   var timeline = Timeline.new(edit rng)
-  timeline.notes.push(timelines.Note { act: :adds(0), releases: [0] })
-  for _ in 0..250 {
-    next = timeline.extended(edit rng)
-    is_wanted = match next.notes[next.notes.size - 1].act {
-      :undoes(target) => next.notes[target].act is :renames(_, _)
-      act => act is :renames(_, _)
-    }
-
-    if is_wanted and next.faults().is_empty() { timeline = next }
-  }
+  timeline.notes.push(Note { act: :adds(0), releases: [0] })
+  timeline.grow(edit rng, 250, (edit _, next) => match next.notes[next.notes.size - 1].act {
+    :undoes(target) => next.notes[target].act is :renames(_, _)
+    act => act is :renames(_, _)
+  })
 
   timeline
 }
@@ -202,13 +184,13 @@ test "a chain leads from the reader's name to the target's, however it's worded"
 fn crowded_chains(edit rng: Rng) -> Timeline {
   var timeline = Timeline { parents: [none, 0] }, names: List<Int> = [0, 1, 2]
   for name in names {
-    timeline.notes.push(timelines.Note { act: :adds(name), releases: [0] })
+    timeline.notes.push(Note { act: :adds(name), releases: [0] })
   }
 
   for _ in 0..rng.below(40) {
     (feature, name) = (rng.below(3), rng.below(5))
     if names.has(name) { continue }
-    timeline.notes.push(timelines.Note { act: :renames(names[feature], name), releases: [1] })
+    timeline.notes.push(Note { act: :renames(names[feature], name), releases: [1] })
     names[feature] = name
   }
 
@@ -370,10 +352,10 @@ test "the upgrades reach fixes that spell out a name in between" {
 fn lent_name(edit rng: Rng) -> Timeline {
   var timeline = Timeline { parents: [none, 0] }
   for name in 0..3 {
-    timeline.notes.push(timelines.Note { act: :adds(name), releases: [0] })
+    timeline.notes.push(Note { act: :adds(name), releases: [0] })
   }
 
-  timeline.notes.push(timelines.Note { act: :removes(0), releases: [1] })
+  timeline.notes.push(Note { act: :removes(0), releases: [1] })
   for _ in 0..20 + rng.below(20) {
     var next = copy timeline
     from = rng.below(5)
@@ -383,7 +365,7 @@ fn lent_name(edit rng: Rng) -> Timeline {
       :renames(from, (from + 1 + rng.below(4)) % 5)
     }
 
-    next.notes.push(timelines.Note { act, releases: [1] })
+    next.notes.push(Note { act, releases: [1] })
     if next.faults().is_empty() { timeline = next }
   }
 
@@ -443,7 +425,7 @@ fn merged_names(steps: [Text], start: Setup) -> List<Text> {
 // Checks the moves between any two releases, and returns how many names they stop.
 fn check_stops(seed: u64) -> Int {
   var rng = random.new(seed), count = 0
-  timeline = sound_timeline(edit rng)
+  timeline = Timeline.with_trades(edit rng)
   for to in 0..timeline.parents.size {
     product = timeline.product(to)
     history = timeline.history(id => {
@@ -503,7 +485,7 @@ fn is_retraced(
 // Where steps can't be made safe to follow, they still have to be there.
 test "however steps are worded, every guide has the same ones, but for some renames" (seed: u64) {
   var rng = random.new(seed)
-  timeline = sound_timeline(edit rng)
+  timeline = Timeline.with_trades(edit rng)
   all_names = "n0 n1 n2 n3"
   wordings = [`{old-name} {new-name}`, `{old-name}`, `{new-name}`, all_names, all_names]
   plain = timeline.history(id => "step: <{id}>")
@@ -542,13 +524,13 @@ fn mixed_release(edit rng: Rng) -> Timeline {
   }
 
   rng.shuffle(edit acts)
-  Timeline { parents: [none, 0], notes: acts.map(act => timelines.Note { act, releases: [1] }) }
+  Timeline { parents: [none, 0], notes: acts.map(act => Note { act, releases: [1] }) }
 }
 
 test "each step is the oldest that doesn't mend a feature that's yet to be set up" (seed: u64) {
   var rng = random.new(seed)
   timeline = mixed_release(edit rng)
-  var left = List.filled_by(timeline.notes.size, id => Int(id)).filter(_ => rng.below(5) > 0)
+  var left = timeline.ids().filter(_ => rng.below(5) > 0)
   history = timeline.history(id => if left.has(id) { "step: Work for {id}" } else { "" })
   for step in steps_in(documents.upgrade_guide(history, 0, 1)) {
     next = left.find_where(id => not left.any(other => timeline.scope(id) == other))

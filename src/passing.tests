@@ -1,22 +1,12 @@
 // Work that came and went leaves no trace in an upgrade's steps or descriptions. This needs no
 // model of what a guide should say, so it can't share a mistake with the code.
-import random { Rng }
+import random
 import ./documents
 import ./timelines { Timeline }
 
-fn sound_timeline(edit rng: Rng) -> Timeline {
-  var timeline = Timeline.new(edit rng)
-  for _ in 0..200 {
-    next = timeline.extended(edit rng)
-    if next.faults().is_empty() { timeline = next }
-  }
-
-  timeline
-}
-
 test "an upgrade has no word of a change that's in effect in neither version" (seed: u64) {
   var rng = random.new(seed)
-  timeline = sound_timeline(edit rng)
+  timeline = Timeline.sound(edit rng, 200)
   history = timeline.history(id => "step: <{id}>\n\n<{id}>")
   for to in 0..timeline.parents.size {
     target = timeline.product(to)

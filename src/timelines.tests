@@ -39,6 +39,8 @@ fn Product.drop(edit self, feature: Int) -> Int? {
   feature
 }
 
+pub fn Timeline.ids(self) -> List<Int> { List.filled_by(@notes.size, id => Int(id)) }
+
 // The change at the end of a chain of undos, and whether this note wants it in effect.
 pub fn Timeline.aim(self, id: Int) -> (Int, Bool) {
   :undoes(target) = @notes[id].act else return (id, true)
@@ -97,7 +99,7 @@ fn Timeline.is_inherited(self, id: Int, product: Product, release: Int) -> Bool 
 // Fails with the notes that never fit, in the first release on the way that has any.
 pub fn Timeline.product(self, release: Int) -> Product fails Blame {
   var product = if @parents[release] is some(parent) { @product(parent) } else { Product {} }
-  var waiting = List.filled_by(@notes.size, id => Int(id))
+  var waiting = @ids()
   waiting.retain(id => @notes[id].releases.has(release) and not @is_inherited(id, product, release))
   for _ in 0..waiting.size {
     for id in copy waiting {
@@ -172,6 +174,39 @@ pub fn Timeline.extended(self, edit rng: Rng) -> Timeline {
   next
 }
 
+// Tries this many extensions, and keeps each that's wanted and leaves the timeline sound.
+pub fn Timeline.grow(
+  edit self,
+  edit rng: Rng,
+  tries: Int,
+  is_wanted: fn(edit Rng, Timeline) -> Bool,
+) {
+  for _ in 0..tries {
+    next = @extended(edit rng)
+    if is_wanted(edit rng, next) and next.faults().is_empty() { self = next }
+  }
+}
+
+// A sound timeline with any kind of work in it.
+pub fn Timeline.sound(edit rng: Rng, tries: Int) -> Timeline {
+  var timeline = Timeline.new(edit rng)
+  timeline.grow(edit rng, tries, (edit _, _) => true)
+  timeline
+}
+
+// A sound timeline that may go on mostly with renames, so that its features last long enough to
+// trade names.
+pub fn Timeline.with_trades(edit rng: Rng) -> Timeline {
+  var timeline = Timeline.new(edit rng)
+  odds = 1 + rng.below(6)
+  timeline.grow(edit rng, 15, (edit _, _) => true)
+  timeline.grow(edit rng, 235, (edit dice, next) => {
+    next.notes.last()?.act is some(:renames(_, _)) or dice.below(odds) == 0
+  })
+
+  timeline
+}
+
 // A sound timeline that's written a release at a time, whose work keeps being undone and landing
 // again. Its renames are never undone.
 pub fn Timeline.restless(edit rng: Rng) -> Timeline {
@@ -184,7 +219,7 @@ pub fn Timeline.restless(edit rng: Rng) -> Timeline {
     var switched = Set<Int>()  // Once in a release is enough.
     for _ in 0..25 {
       // One bug gets half of the attention, so that its fixes replace each other over and over.
-      ids = List.filled_by(timeline.notes.size, id => Int(id))
+      ids = timeline.ids()
       favorites = ids.filter(id => timeline.notes[timeline.aim(id).0].act is :fixes(0, _))
       earlier = rng.choice(if rng.below(2) == 0 { favorites } else { ids }) else 0
       name = rng.below(4)
