@@ -6,35 +6,68 @@ import server/scenarios {
   write_file,
 }
 
-const files: [(Str, [u8])] = [
-  ("p/releases.txt", "\u{feff}1.0\n1.0.1 follows 1.0\n2.0 follows 1.0\n"),
-  ("p/fragments/.gitkeep", ""),
-  ("p/fragments/crash.md", "fixes: #1\nreleases: 1.0.1\n\nNo crash.\n"),
-  ("p/fragments/export.md", "adds: export\nreleases: 2.0\n"),
+// Runs the scene on a machine whose folder p has this releases.txt, and these fragments, each with
+// its name and text.
+pub fn with_project(tree: Str, written: [(Str, Str)], scene: fn()) {
+  paths = written.map(((name, _)) => "p/fragments/{name}.md")
+  var files: List<(Str, [u8])> = [("p/releases.txt", tree), ("p/fragments/.gitkeep", "")]
+  for at, (_, text) in written { files.push((paths[at], text)) }
+  scenarios.run(main, autostart: false, files: files, scene)
+}
+
+// Every file in the project, hidden ones included, with its text.
+pub fn project_files() -> Map<Text, Text> {
+  var found = Map<Text, Text>()
+  main_host().edit_disk(disk => {
+    for path, contents in disk.files {
+      if path.starts_with("p/") { found[path] = contents.utf8_lossy() }
+    }
+  })
+
+  found
+}
+
+// Runs a command that mustn't change any file.
+pub fn run_unchanging(command: Str) -> CommandResult {
+  before = project_files()
+  outcome = run_command(command)
+  expect not before.is_empty() and project_files() == before
+  outcome
+}
+
+pub fn refusal(exit_code: Int, message: Str) -> CommandResult {
+  CommandResult { exit_code, stderr: "relnotes: {message}\n" }
+}
+
+// Some texts for releases.txt.
+pub const up_to_1_2 = "1.0\n1.1 follows 1.0\n1.2 follows 1.1\n"
+pub const up_to_1_4 = "1.0\n1.1 follows 1.0\n1.2 follows 1.1\n1.3 follows 1.2\n1.4 follows 1.3\n"
+pub const up_to_2_0 = "1.0\n1.1 follows 1.0\n2.0 follows 1.1\n"
+
+pub const with_branch =
+  "1.0\n1.1 follows 1.0\n1.2 follows 1.1\n2.0 follows 1.2\n1.0.1 follows 1.0\n"
+
+pub const two_branches = "\u{feff}1.0\n1.0.1 follows 1.0\n2.0 follows 1.0\n"
+
+pub const crash_and_export: [(Str, Str)] = [
+  ("crash", "fixes: #1\nreleases: 1.0.1\n\nNo crash.\n"),
+  ("export", "adds: export\nreleases: 2.0\n"),
 ]
 
-fn with_project(scene: fn()) { scenarios.run(main, autostart: false, files: files, scene) }
-
 test "check reports each kind of failure with its own exit code" with scenarios {
-  with_project(() => {
+  with_project(two_branches, crash_and_export, () => {
     expect run_command("check p")
       == CommandResult { stdout: "No mistakes in 3 releases and 2 fragments.\n" }
     expect run_command("check").exit_code == 2
-    expect run_command("check q") == CommandResult {
-      exit_code: 3,
-      stderr: "relnotes: q/releases.txt: no such file or folder\n",
-    }
+    expect run_command("check q") == refusal(3, "q/releases.txt: no such file or folder")
 
     write_file("p/releases.txt", "1.0\n2.0\n")
-    expect run_command("check p") == CommandResult {
-      exit_code: 1,
-      stderr: "relnotes: releases.txt:2: say which release 2.0 follows\n",
-    }
+    expect run_command("check p") == refusal(1, "releases.txt:2: say which release 2.0 follows")
   })
 }
 
 test "guide prints the net change in any direction" with scenarios {
-  with_project(() => {
+  with_project(two_branches, crash_and_export, () => {
     expect run_command("guide p 1.0 2.0")
       == CommandResult { stdout: "# Upgrading from 1.0 to 2.0\n\n## Added\n\n- `export`\n" }
     expect run_command("guide p 2.0 2.0").stdout == "# Upgrading from 2.0 to 2.0\n\nNo changes.\n"
@@ -55,13 +88,12 @@ test "guide prints the net change in any direction" with scenarios {
       - `export`
 
       """
-    expect run_command("guide p 1.0 3.0")
-      == CommandResult { exit_code: 2, stderr: "relnotes: 3.0 isn't in releases.txt\n" }
+    expect run_command("guide p 1.0 3.0") == refusal(2, "3.0 isn't in releases.txt")
   })
 }
 
 test "notes prints one release, or all of them" with scenarios {
-  with_project(() => {
+  with_project(two_branches, crash_and_export, () => {
     expect run_command("notes p 2.0")
       == CommandResult { stdout: "# 2.0\n\nFollows 1.0.\n\n## Added\n\n- `export`\n" }
     expect run_command("notes p 1.0").stdout == "# 1.0\n\nNo changes.\n"
@@ -106,25 +138,21 @@ const built_files: [(Str, Str)] = [
 ]
 
 test "build writes the notes for every release, and the requested guides" with scenarios {
-  with_project(() => {
+  with_project(two_branches, crash_and_export, () => {
     expect run_command(build_command) == CommandResult {}
     for (file, command) in built_files { expect read_file(file) == run_command(command).stdout }
   })
 }
 
 test "build writes nothing after a mistake, and never among the fragments" with scenarios {
-  with_project(() => {
+  with_project(two_branches, crash_and_export, () => {
     expect run_command("build p --out o --guide 1.0 3.0").exit_code == 2
-    expect run_command("build p --out p/fragments") == CommandResult {
-      exit_code: 2,
-      stderr: "relnotes: --out can't be in the folder of fragments\n",
-    }
+    expect run_command("build p --out p/fragments")
+      == refusal(2, "--out can't be in the folder of fragments")
 
     write_file("p/fragments/bad.md", "removes: import\nreleases: 2.0\n")
-    expect run_command(build_command) == CommandResult {
-      exit_code: 1,
-      stderr: "relnotes: fragments/bad.md: in 2.0, no feature is called `import`\n",
-    }
+    expect run_command(build_command)
+      == refusal(1, "fragments/bad.md: in 2.0, no feature is called `import`")
 
     expect read_file("o/1.0/notes.md") is none and read_file("p/fragments/CHANGELOG.md") is none
   })
@@ -132,7 +160,7 @@ test "build writes nothing after a mistake, and never among the fragments" with 
 
 test "whatever fails, each file is whole or missing, and success means all are there"
     with scenarios {
-  with_project(() => {
+  with_project(two_branches, crash_and_export, () => {
     var exit_code = 1
     simulate(() => { exit_code = run_command(build_command).exit_code })
     for (file, command) in built_files {
@@ -143,22 +171,14 @@ test "whatever fails, each file is whole or missing, and success means all are t
 }
 
 test "two builds can write to one folder at once" with scenarios {
-  with_project(() => check_concurrent(build_command, "build p --out o --guide 2.0 1.0"))
-}
-
-const three_releases: [(Str, [u8])] = [
-  ("p/releases.txt", "1.0\n1.1 follows 1.0\n2.0 follows 1.1\n"),
-  ("p/fragments/.gitkeep", ""),
-]
-
-fn with_three_releases(scene: fn()) {
-  scenarios.run(main, autostart: false, files: three_releases, scene)
+  with_project(two_branches, crash_and_export, () => {
+    check_concurrent(build_command, "build p --out o --guide 2.0 1.0")
+  })
 }
 
 // Expects what the guide has below its title, in a project with just this fragment.
 fn expect_guide(fragment: Str, sections: Str) {
-  with_three_releases(() => {
-    write_file("p/fragments/a.md", fragment)
+  with_project(up_to_2_0, [("a", fragment)], () => {
     expect run_command("guide p 1.0 2.0")
       == CommandResult { stdout: "# Upgrading from 1.0 to 2.0\n\n{sections}\n" }
   })
@@ -191,7 +211,7 @@ test "a step keeps its nesting" with scenarios {
 }
 
 test "a step keeps a tab, and its names are filled in" with scenarios {
-  with_three_releases(() => {
+  with_project(up_to_2_0, [], () => {
     write_file("p/fragments/add.md", "adds: dump\nreleases: 1.0\n")
     write_file(
       "p/fragments/rename.md",
@@ -293,15 +313,13 @@ test "a shorter fence doesn't close a step's block" with scenarios {
 }
 
 test "check finds a step's fence that's left open" with scenarios {
-  with_three_releases(() => {
+  with_project(up_to_2_0, [], () => {
     write_file(
       "p/fragments/db.md",
       "adds: db\nreleases: 1.1\nstep: Run:\n  ```sh\n  app stop\n\nKeeps entries in a database.\n",
     )
-    expect run_command("check p") == CommandResult {
-      exit_code: 1,
-      stderr: "relnotes: fragments/db.md:4: this fence isn't closed within its step's indented lines\n",
-    }
+    expect run_command("check p")
+      == refusal(1, "fragments/db.md:4: this fence isn't closed within its step's indented lines")
   })
 }
 
@@ -345,22 +363,6 @@ test "indented code after a step and a blank line is the description" with scena
   expect_guide(fragment, sections)
 }
 
-// Runs the command on a main line from 1.0 to 2.0, with a branch at 1.0.1.
-fn run_with(named_fragments: [(Str, Str)], command: Str) -> CommandResult {
-  tree = "1.0\n1.1 follows 1.0\n1.2 follows 1.1\n2.0 follows 1.2\n1.0.1 follows 1.0\n"
-  run_in(tree, named_fragments, command)
-}
-
-fn run_in(tree: Str, named_fragments: [(Str, Str)], command: Str) -> CommandResult {
-  var outcome = CommandResult {}
-  scenarios.run(main, autostart: false, files: [("p/releases.txt", tree)], () => {
-    for (name, text) in named_fragments { write_file("p/fragments/{name}.md", text) }
-    outcome = run_command(command)
-  })
-
-  outcome
-}
-
 test "after a step that spells out its names, placeholders go on from there" with scenarios {
   written: [(Str, Str)] = [
     ("add", "adds: dump\nreleases: 1.0\n"),
@@ -383,7 +385,9 @@ test "after a step that spells out its names, placeholders go on from there" wit
     - `dump` is now `export`
 
     """
-  expect run_with(written, "guide p 1.0 2.0") == CommandResult { stdout }
+  with_project(with_branch, written, () => {
+    expect run_command("guide p 1.0 2.0") == CommandResult { stdout }
+  })
 }
 
 const refixed: [(Str, Str)] = [
@@ -409,7 +413,9 @@ test "a backport gets the steps of its original's undo" with scenarios {
     2. Run `index add`.
 
     """
-  expect run_with(refixed, "guide p 1.0.1 2.0") == CommandResult { stdout }
+  with_project(with_branch, refixed, () => {
+    expect run_command("guide p 1.0.1 2.0") == CommandResult { stdout }
+  })
 }
 
 test "a backport doesn't get the undo of another fix for its bug" with scenarios {
@@ -427,7 +433,9 @@ test "a backport doesn't get the undo of another fix for its bug" with scenarios
       Too slow.
 
     """
-  expect run_with(refixed + [undo], "guide p 1.0.1 2.0") == CommandResult { stdout }
+  with_project(with_branch, refixed + [undo], () => {
+    expect run_command("guide p 1.0.1 2.0") == CommandResult { stdout }
+  })
 }
 
 test "a name that only my branch has is freed before a rename takes it" with scenarios {
@@ -453,7 +461,9 @@ test "a name that only my branch has is freed before a rename takes it" with sce
     - `dump` is now `export`
 
     """
-  expect run_with(written, "guide p 1.0.1 2.0") == CommandResult { stdout }
+  with_project(with_branch, written, () => {
+    expect run_command("guide p 1.0.1 2.0") == CommandResult { stdout }
+  })
 }
 
 test "a fix's steps wait for its feature's, whatever their files are called" with scenarios {
@@ -478,7 +488,9 @@ test "a fix's steps wait for its feature's, whatever their files are called" wit
     - **#12**
 
     """
-  expect run_with(written, "guide p 1.0 2.0") == CommandResult { stdout }
+  with_project(with_branch, written, () => {
+    expect run_command("guide p 1.0 2.0") == CommandResult { stdout }
+  })
 }
 
 test "a step and a description each keep their fenced code" with scenarios {
@@ -518,66 +530,34 @@ test "a step and a description each keep their fenced code" with scenarios {
 
 test "check finds a description's fence that's left open" with scenarios {
   fragment = "fixes: #12\nreleases: 1.0.1\n\nUse:\n```\napp rows\n"
-  expect run_with([("rows", fragment)], "check p") == CommandResult {
-    exit_code: 1,
-    stderr: "relnotes: fragments/rows.md:5: this fence isn't closed\n",
-  }
+  with_project(with_branch, [("rows", fragment)], () => {
+    expect run_command("check p") == refusal(1, "fragments/rows.md:5: this fence isn't closed")
+  })
 }
 
 test "check finds a placeholder in a fix that's in no feature" with scenarios {
   fragment = "fixes: #12\nreleases: 1.1\nstep: Run `\{new-name}` again.\n"
-  expect run_with([("rows", fragment)], "check p") == CommandResult {
-    exit_code: 1,
-    stderr: "relnotes: fragments/rows.md: it has a placeholder, so rows needs an \"in:\" line\n",
-  }
+  with_project(with_branch, [("rows", fragment)], () => {
+    expect run_command("check p")
+      == refusal(1, "fragments/rows.md: it has a placeholder, so rows needs an \"in:\" line")
+  })
 }
 
+const maintained = "1.0\n2.0 follows 1.0\n1.0.1 follows 1.0  # Maintenance\n"
+
 // Two fragments are waiting, and only the maintenance branch has the fix for #31.
-const waiting: [(Str, [u8])] = [
-  ("p/releases.txt", "1.0\n2.0 follows 1.0\n1.0.1 follows 1.0  # Maintenance\n"),
-  ("p/fragments/dump.md", "adds: dump\nreleases: 1.0\n"),
-  ("p/fragments/leap.md", "fixes: #31\nreleases: 1.0.1\n\nFebruary 29 can be opened.\n"),
+const waiting: [(Str, Str)] = [
+  ("dump", "adds: dump\nreleases: 1.0\n"),
+  ("leap", "fixes: #31\nreleases: 1.0.1\n\nFebruary 29 can be opened.\n"),
   (
-    "p/fragments/rename1.md",
+    "rename1",
     "renames: dump -> save\nreleases: 2.0\nstep: Change `\{old-name}` to `\{new-name}`.\n",
   ),
-  (
-    "p/fragments/rename2.md",
-    "renames: save -> export\nreleases:\nstep: Change `\{old-name}` to `\{new-name}`.\n",
-  ),
-  (
-    "p/fragments/rows.md",
-    "fixes: #12\nin: export\nreleases:\n\n`\{new-name}` keeps the last row.\n",
-  ),
+  ("rename2", "renames: save -> export\nreleases:\nstep: Change `\{old-name}` to `\{new-name}`.\n"),
+  ("rows", "fixes: #12\nin: export\nreleases:\n\n`\{new-name}` keeps the last row.\n"),
 ]
 
 const leap_warning = "relnotes: left behind: leap fixes #31\n"
-
-fn with_waiting(scene: fn()) { scenarios.run(main, autostart: false, files: waiting, scene) }
-
-// Every file in the project, hidden ones included, with its text.
-fn project_files() -> Map<Text, Text> {
-  var found = Map<Text, Text>()
-  main_host().edit_disk(disk => {
-    for path, contents in disk.files {
-      if path.starts_with("p/") { found[path] = contents.utf8_lossy() }
-    }
-  })
-
-  found
-}
-
-// Runs a command that mustn't change any file.
-fn run_unchanging(command: Str) -> CommandResult {
-  before = project_files()
-  outcome = run_command(command)
-  expect not before.is_empty() and project_files() == before
-  outcome
-}
-
-fn refusal(exit_code: Int, message: Str) -> CommandResult {
-  CommandResult { exit_code, stderr: "relnotes: {message}\n" }
-}
 
 test "draft prints the notes of the waiting fragments" with scenarios {
   stdout = """
@@ -598,7 +578,7 @@ test "draft prints the notes of the waiting fragments" with scenarios {
     - **#12**: `export` keeps the last row.
 
     """
-  with_waiting(() => {
+  with_project(maintained, waiting, () => {
     expect run_unchanging("draft p 2.1 --follows 2.0")
       == CommandResult { stdout, stderr: leap_warning }
   })
@@ -628,14 +608,14 @@ test "draft prints a guide to the new release" with scenarios {
     - **#12**: `export` keeps the last row.
 
     """
-  with_waiting(() => {
+  with_project(maintained, waiting, () => {
     expect run_unchanging("draft p 2.1 --follows 2.0 --from 1.0.1")
       == CommandResult { stdout, stderr: leap_warning }
   })
 }
 
 test "a fragment is named with or without .md, and any number of times" with scenarios {
-  with_waiting(() => {
+  with_project(maintained, waiting, () => {
     write_file("p/fragments/readme.md.md", "fixes: #5\nreleases:\n")
     names = each("leap --only readme.md", "leap.md --only leap --only readme.md.md")
     expect run_unchanging("draft p 2.1 --follows 2.0 --only {names}").stdout
@@ -644,7 +624,7 @@ test "a fragment is named with or without .md, and any number of times" with sce
 }
 
 test "a request that's impossible is refused, ahead of a mistake in a fragment" with scenarios {
-  with_waiting(() => {
+  with_project(maintained, waiting, () => {
     if each(false, true) { write_file("p/fragments/bad.md", "adds:\n") }
     requests: [(Str, Str)] = [
       ("2.0 --follows 1.0", "2.0 is already in releases.txt"),
@@ -668,7 +648,7 @@ test "a request that's impossible is refused, ahead of a mistake in a fragment" 
 }
 
 test "a release needs something to take, which may list it already" with scenarios {
-  with_project(() => {
+  with_project(two_branches, crash_and_export, () => {
     expect run_unchanging("{each("draft", "cut")} p 2.1 --follows 2.0")
       == refusal(2, "there's nothing for 2.1 to take")
 
@@ -685,7 +665,7 @@ test "a mistake in the files as cut is refused in check's words" with scenarios 
     ("adds: x\nreleases: 3.0\n", "a.md: 3.0 isn't in releases.txt"),
     ("releases:\nadds:\n", "a.md:2: \"adds:\" has nothing after it"),
   )
-  with_waiting(() => {
+  with_project(maintained, waiting, () => {
     write_file("p/fragments/a.md", fragment)
     expect run_unchanging("{each("draft", "cut")} p 2.1 --follows 2.0")
       == refusal(1, "fragments/{message}")
@@ -693,7 +673,7 @@ test "a mistake in the files as cut is refused in check's words" with scenarios 
 }
 
 test "a released fix can't come to be in another feature" with scenarios {
-  with_waiting(() => {
+  with_project(maintained, waiting, () => {
     // In 2.0, `dump` is the past name of `grab`'s feature. On the branch, `dump` is still in use.
     write_file("p/fragments/grab.md", "adds: grab\nreleases: 1.0\n")
     write_file("p/fragments/to-dump.md", "renames: grab -> dump\nreleases: 2.0\n")
@@ -709,7 +689,7 @@ test "a released fix can't come to be in another feature" with scenarios {
 }
 
 test "the new release may be the only one that knows a fix's feature by its name" with scenarios {
-  with_waiting(() => {
+  with_project(maintained, waiting, () => {
     listed = each("1.0.1", "1.0.1, 2.1")
     write_file("p/fragments/rows.md", "fixes: #12\nin: export\nreleases: {listed}\n")
     expect run_command("check p").exit_code == 1
@@ -732,8 +712,7 @@ test "each fix at a branch's end is warned of once, unless its bug's fix is carr
     ("twin-main", "fixes: #4\nreleases:\n"),
   ]
   tree = "1.0\n2.0 follows 1.0\n1.0.1 follows 1.0\n1.0.2 follows 1.0.1\n1.0.3 follows 1.0\n"
-  scenarios.run(main, autostart: false, files: [("p/releases.txt", tree)], () => {
-    for (name, text) in written { write_file("p/fragments/{name}.md", text) }
+  with_project(tree, written, () => {
     outcome = run_unchanging("draft p 2.1 --follows 2.0")
     expect outcome.exit_code == 0 and outcome.stderr == """
       relnotes: left behind: a-again fixes Slow "start"
@@ -782,7 +761,7 @@ fn after_main_cut(before: Map<Text, Text>) -> Map<Text, Text> {
 }
 
 test "a main release is cut, and then a backport" with scenarios {
-  with_waiting(() => {
+  with_project(maintained, waiting, () => {
     before = project_files()
     expect run_command(main_cut) == CommandResult { stdout: main_notes }
     expect project_files() == after_main_cut(before)
@@ -810,7 +789,7 @@ test "a main release is cut, and then a backport" with scenarios {
 }
 
 test "what I read in a draft is what I get once I cut it" with scenarios {
-  with_waiting(() => {
+  with_project(maintained, waiting, () => {
     request = each("2.0", "2.0 --also leap", "2.0 --only rename2", "1.0.1 --only dump")
     from = each("1.0", "1.0.1", "2.0")
     drafted_notes = run_unchanging("draft p new --follows {request}")
@@ -845,7 +824,7 @@ test "a cut keeps line endings, comments, marks and code that looks like a field
     - `pins`
 
     """
-  scenarios.run(main, autostart: false, files: [("p/releases.txt", tree)], () => {
+  with_project(tree, [], () => {
     write_file("p/fragments/a.md", listed)
     write_file("p/fragments/b.md", "{pins}releases:\r\n")
     expect run_command("cut p 2.1 --follows 2.0") == CommandResult { stdout }
@@ -857,7 +836,7 @@ test "a cut keeps line endings, comments, marks and code that looks like a field
 
 test "a backport to a branch that never had the fix's feature is refused" with scenarios {
   tree = "1.0\n2.0 follows 1.0\n1.0.1 follows 1.0  # Maintenance\n"
-  scenarios.run(main, autostart: false, files: [("p/releases.txt", tree)], () => {
+  with_project(tree, [], () => {
     write_file("p/fragments/search.md", "adds: search\nreleases: 2.0\n")
     write_file("p/fragments/accents.md", "fixes: #40\nin: search\nreleases: 2.0\n")
     write_file("p/fragments/crash.md", "fixes: #41\nreleases:\n")
@@ -872,7 +851,7 @@ test "a backport to a branch that never had the fix's feature is refused" with s
 test "a cut that's stopped is finished by the same command, even if that's stopped too"
     with scenarios {
   set_time_limit(120s)
-  with_waiting(() => {
+  with_project(maintained, waiting, () => {
     check_all_or_nothing(main_cut, reads: [main_cut.replace("cut", "draft")])
   })
 }
@@ -892,7 +871,7 @@ fn reading(command: Str) -> CommandResult? {
 }
 
 test "whatever stops a cut, no text is lost and no half of a release is shown" with scenarios {
-  with_waiting(() => {
+  with_project(maintained, waiting, () => {
     before = project_files()
     after = after_main_cut(before)
     for path, text in after { write_file("whole/{path}", text) }
@@ -920,7 +899,7 @@ test "whatever stops a cut, no text is lost and no half of a release is shown" w
 }
 
 test "a write that fails gives exit code 3, and prints no notes" with scenarios {
-  with_waiting(() => {
+  with_project(maintained, waiting, () => {
     after = after_main_cut(project_files())
     path = each("p/fragments/leap.md", "p/fragments/rows.md", "p/releases.txt")
     set_mode(path, 0o444)
@@ -936,11 +915,13 @@ fn set_mode(path: Str, mode: Int) {
 }
 
 test "two cuts at once take turns" with scenarios {
-  with_waiting(() => check_concurrent(main_cut, each(backport_cut, main_cut)))
+  with_project(maintained, waiting, () => {
+    check_concurrent(main_cut, each(backport_cut, main_cut))
+  })
 }
 
 test "a command that's overtaken by a cut shows all of the release, or none of it" with scenarios {
-  with_waiting(() => {
+  with_project(maintained, waiting, () => {
     before = reading("notes p")
     operation = each(1..=20)
     (meanwhile, cut) = sim.pause_at_file_operation(
@@ -956,7 +937,7 @@ test "a command that's overtaken by a cut shows all of the release, or none of i
 }
 
 test "a cut doesn't overwrite what I save after it has read the files" with scenarios {
-  with_waiting(() => {
+  with_project(maintained, waiting, () => {
     edited = "fixes: #12\nin: export\nreleases:\n\nBetter words.\n"
     (outcome, _) = sim.pause_at_file_operation(
       30,
@@ -980,7 +961,9 @@ test "check finds a mistake in a quiet line, even before it's released" with sce
       "4: \"quiet:\" belongs above the first blank line",
     ),
   )
-  expect run_with([("a", fragment)], "check p") == refusal(1, "fragments/a.md:{message}")
+  with_project(with_branch, [("a", fragment)], () => {
+    expect run_command("check p") == refusal(1, "fragments/a.md:{message}")
+  })
 }
 
 const add_save: (Str, Str) = ("add-save", "adds: save\nreleases: 1.0\n")
@@ -1005,7 +988,9 @@ test "quiet fixes are counted after the others" with scenarios {
     - 2 minor fixes
 
     """
-  expect run_with(written, "notes p 1.1") == CommandResult { stdout: notes }
+  with_project(with_branch, written, () => {
+    expect run_command("notes p 1.1") == CommandResult { stdout: notes }
+  })
 }
 
 test "a quiet fix's steps are still given" with scenarios {
@@ -1033,7 +1018,9 @@ test "a quiet fix's steps are still given" with scenarios {
     - 1 minor fix
 
     """
-  expect run_with([add_save, ("cache", fragment)], "notes p 1.1") == CommandResult { stdout: notes }
+  with_project(with_branch, [add_save, ("cache", fragment)], () => {
+    expect run_command("notes p 1.1") == CommandResult { stdout: notes }
+  })
 }
 
 test "it's the fragment that's quiet, and not the bug" with scenarios {
@@ -1063,13 +1050,12 @@ test "it's the fragment that's quiet, and not the bug" with scenarios {
     - `save`
 
     """
-  timer: [(Str, [u8])] = [
-    ("p/releases.txt", "1.0\n1.1 follows 1.0\n1.0.1 follows 1.0\n"),
-    ("p/fragments/add-save.md", "adds: save\nreleases: 1.0\n"),
-    ("p/fragments/main.md", "fixes: #7\nreleases: 1.1\n\nThe timer was rewritten.\n"),
-    ("p/fragments/port.md", "fixes: #7\nquiet: yes\nreleases: 1.0.1\n\nThe timer waits longer.\n"),
+  timer: [(Str, Str)] = [
+    ("add-save", "adds: save\nreleases: 1.0\n"),
+    ("main", "fixes: #7\nreleases: 1.1\n\nThe timer was rewritten.\n"),
+    ("port", "fixes: #7\nquiet: yes\nreleases: 1.0.1\n\nThe timer waits longer.\n"),
   ]
-  scenarios.run(main, autostart: false, files: timer, () => {
+  with_project("1.0\n1.1 follows 1.0\n1.0.1 follows 1.0\n", timer, () => {
     expect run_command("notes p") == CommandResult { stdout: changelog }
     expect run_command("build p --out o --guide 1.0 1.0.1") == CommandResult {}
     expect read_file("o/CHANGELOG.md") == changelog
@@ -1091,20 +1077,21 @@ test "a guide counts the quiet fixes of all its releases" with scenarios {
     ("d", "fixes: #4\nquiet: yes\nreleases:\n"),
     ("tags", "adds: tags\nreleases: 1.2\n"),
   ]
-  expect run_with(written, "guide p 1.0 1.2") == CommandResult {
-    stdout: "# Upgrading from 1.0 to 1.2\n\n## Added\n\n- `tags`\n\n## Fixed\n\n- 3 minor fixes\n",
-  }
+  with_project(with_branch, written, () => {
+    expect run_command("guide p 1.0 1.2") == CommandResult {
+      stdout: "# Upgrading from 1.0 to 1.2\n\n## Added\n\n- `tags`\n\n## Fixed\n\n- 3 minor fixes\n",
+    }
+  })
 }
 
 test "a draft and a cut count quiet fixes" with scenarios {
-  unreleased: [(Str, [u8])] = [
-    ("p/releases.txt", "1.0\n"),
-    ("p/fragments/add-save.md", "adds: save\nreleases: 1.0\n"),
-    ("p/fragments/a.md", "fixes: #1\nreleases:\nquiet: yes\n\nA typo.\n"),
-    ("p/fragments/b.md", "fixes: #2\nreleases:\n\nNo more crashes.\n"),
+  unreleased: [(Str, Str)] = [
+    ("add-save", "adds: save\nreleases: 1.0\n"),
+    ("a", "fixes: #1\nreleases:\nquiet: yes\n\nA typo.\n"),
+    ("b", "fixes: #2\nreleases:\n\nNo more crashes.\n"),
   ]
   notes = "# 1.1\n\nFollows 1.0.\n\n## Fixed\n\n- **#2**: No more crashes.\n- 1 minor fix\n"
-  scenarios.run(main, autostart: false, files: unreleased, () => {
+  with_project("1.0\n", unreleased, () => {
     expect run_unchanging("draft p 1.1 --follows 1.0") == CommandResult { stdout: notes }
     expect run_command("cut p 1.1 --follows 1.0") == CommandResult { stdout: notes }
     expect read_file("p/fragments/a.md") == "fixes: #1\nreleases: 1.1\nquiet: yes\n\nA typo.\n"
@@ -1127,11 +1114,11 @@ test "a quiet fix that's lost or left behind is still called out" with scenarios
       It came in 1.0.1, and never reached the version that you're moving to.
 
     """
-  expect run_with(written, "guide p 1.0.1 2.0") == CommandResult { stdout: guide }
-  expect run_with(written, "draft p 2.1 --follows 2.0").stderr == leap_warning
+  with_project(with_branch, written, () => {
+    expect run_command("guide p 1.0.1 2.0") == CommandResult { stdout: guide }
+    expect run_command("draft p 2.1 --follows 2.0").stderr == leap_warning
+  })
 }
-
-const five_releases = "1.0\n1.1 follows 1.0\n1.2 follows 1.1\n1.3 follows 1.2\n1.4 follows 1.3\n"
 
 test "my fix is undone before its replacement, though that landed twice" with scenarios {
   written: [(Str, Str)] = [
@@ -1149,7 +1136,9 @@ test "my fix is undone before its replacement, though that landed twice" with sc
     2. Create the index on ids.
 
     """
-  expect run_in(five_releases, written, "guide p 1.0 1.3") == CommandResult { stdout }
+  with_project(up_to_1_4, written, () => {
+    expect run_command("guide p 1.0 1.3") == CommandResult { stdout }
+  })
 }
 
 test "my backport is undone before an older fix is brought back" with scenarios {
@@ -1168,7 +1157,9 @@ test "my backport is undone before an older fix is brought back" with scenarios 
     3. Restart the server.
 
     """
-  expect run_with(written, "guide p 1.0.1 2.0") == CommandResult { stdout }
+  with_project(with_branch, written, () => {
+    expect run_command("guide p 1.0.1 2.0") == CommandResult { stdout }
+  })
 }
 
 test "a feature that landed three times is still added before it's mended" with scenarios {
@@ -1194,7 +1185,9 @@ test "a feature that landed three times is still added before it's mended" with 
     - **#8**
 
     """
-  expect run_in(five_releases, written, "guide p 1.1 1.4") == CommandResult { stdout }
+  with_project(up_to_1_4, written, () => {
+    expect run_command("guide p 1.1 1.4") == CommandResult { stdout }
+  })
 }
 
 test "a new or removed feature is renamed, if its step spells out a name in between"
@@ -1225,7 +1218,9 @@ test "a new or removed feature is renamed, if its step spells out a name in betw
     - `y`
 
     """
-  expect run_in(five_releases, written, "guide p 1.0 1.2") == CommandResult { stdout }
+  with_project(up_to_1_4, written, () => {
+    expect run_command("guide p 1.0 1.2") == CommandResult { stdout }
+  })
 }
 
 test "once a fix spells out a name in between, each step has the name of its day" with scenarios {
@@ -1260,7 +1255,9 @@ test "once a fix spells out a name in between, each step has the name of its day
     - **#1**
 
     """
-  expect run_in(five_releases, written, "guide p 1.0 1.4") == CommandResult { stdout }
+  with_project(up_to_1_4, written, () => {
+    expect run_command("guide p 1.0 1.4") == CommandResult { stdout }
+  })
 }
 
 test "a name that's used while my feature is removed is stopped, if no step frees it"
@@ -1290,7 +1287,9 @@ test "a name that's used while my feature is removed is stopped, if no step free
     - `y` is now `x`
 
     """
-  expect run_in(five_releases, written, "guide p 1.0 1.3") == CommandResult { stdout }
+  with_project(up_to_1_4, written, () => {
+    expect run_command("guide p 1.0 1.3") == CommandResult { stdout }
+  })
 }
 
 fn make_link(target: Str, at: Str) {
@@ -1301,7 +1300,7 @@ fn make_link(target: Str, at: Str) {
 }
 
 test "build doesn't overwrite releases.txt through a link" with scenarios {
-  with_project(() => {
+  with_project(two_branches, crash_and_export, () => {
     make_link("releases.txt", "p/CHANGELOG.md")
     expect run_unchanging("build p --out p")
       == refusal(2, "p/CHANGELOG.md is a link, so it can't be written")
@@ -1310,10 +1309,12 @@ test "build doesn't overwrite releases.txt through a link" with scenarios {
 
 test "check finds a quiet fix whose command would be lost in its description" with scenarios {
   fragment = "fixes: #1\nquiet: yes\nreleases: 1.1\nstep: Run this once:\n\n    app reindex\n"
-  expect run_with([("stale-index", fragment)], "check p") == refusal(
-    1,
-    "fragments/stale-index.md:6: a quiet fix's description isn't printed: make this part of the step",
-  )
+  with_project(with_branch, [("stale-index", fragment)], () => {
+    expect run_command("check p") == refusal(
+      1,
+      "fragments/stale-index.md:6: a quiet fix's description isn't printed: make this part of the step",
+    )
+  })
 }
 
 test "a heading stands apart from its label, and a fence doesn't close after four spaces"
@@ -1342,7 +1343,9 @@ test "a heading stands apart from its label, and a fence doesn't close after fou
     - `tags`: #12 asked for these.
 
     """
-  expect run_with(written, "notes p 1.1") == CommandResult { stdout }
+  with_project(with_branch, written, () => {
+    expect run_command("notes p 1.1") == CommandResult { stdout }
+  })
 }
 
 test "a downgrade warns of the fixes that I lose, and reverses the renames" with scenarios {
@@ -1372,7 +1375,9 @@ test "a downgrade warns of the fixes that I lose, and reverses the renames" with
     - `export` is now `dump`
 
     """
-  expect run_with(written, "guide p 1.2 1.0") == CommandResult { stdout }
+  with_project(up_to_1_2, written, () => {
+    expect run_command("guide p 1.2 1.0") == CommandResult { stdout }
+  })
 }
 
 test "I get the steps of my fix's undo, and none of a feature that came and went" with scenarios {
@@ -1400,7 +1405,9 @@ test "I get the steps of my fix's undo, and none of a feature that came and went
       It gave stale results.
 
     """
-  expect run_with(written, "guide p 1.0 1.2") == CommandResult { stdout }
+  with_project(up_to_1_2, written, () => {
+    expect run_command("guide p 1.0 1.2") == CommandResult { stdout }
+  })
 }
 
 test "a trade's spare name isn't one that a new feature takes" with scenarios {
@@ -1432,7 +1439,9 @@ test "a trade's spare name isn't one that a new feature takes" with scenarios {
     - `t`
 
     """
-  expect run_with(written, "guide p 1.0 1.2") == CommandResult { stdout }
+  with_project(up_to_1_2, written, () => {
+    expect run_command("guide p 1.0 1.2") == CommandResult { stdout }
+  })
 }
 
 test "a round trip's steps surround the fix that spells out its name" with scenarios {
@@ -1456,7 +1465,9 @@ test "a round trip's steps surround the fix that spells out its name" with scena
     - **#6**
 
     """
-  expect run_with(written, "guide p 1.0 1.2") == CommandResult { stdout }
+  with_project(up_to_1_2, written, () => {
+    expect run_command("guide p 1.0 1.2") == CommandResult { stdout }
+  })
 }
 
 test "a guide across branches counts only the quiet fixes that I gain" with scenarios {
@@ -1480,7 +1491,9 @@ test "a guide across branches counts only the quiet fixes that I gain" with scen
     - 1 minor fix
 
     """
-  expect run_with(written, "guide p 1.0.1 1.2") == CommandResult { stdout }
+  with_project(up_to_1_2 + "1.0.1 follows 1.0\n", written, () => {
+    expect run_command("guide p 1.0.1 1.2") == CommandResult { stdout }
+  })
 }
 
 test "a feature that's brought back has the steps of its return, and not of its addition"
@@ -1509,7 +1522,9 @@ test "a feature that's brought back has the steps of its return, and not of its 
       Many people missed it.
 
     """
-  expect run_with(written, "notes p 1.2") == CommandResult { stdout }
+  with_project(up_to_1_2, written, () => {
+    expect run_command("notes p 1.2") == CommandResult { stdout }
+  })
 }
 
 test "a mistake on another branch stops a release's notes" with scenarios {
@@ -1517,12 +1532,16 @@ test "a mistake on another branch stops a release's notes" with scenarios {
     ("tags", "adds: tags\nreleases: 1.1\n"),
     ("labels", "renames: tags -> labels\nreleases: 1.2, 1.0.1\n"),
   ]
-  expect run_with(written, "notes p 1.2")
-    == refusal(1, "fragments/labels.md: in 1.0.1, no feature is called `tags`")
+  with_project(up_to_1_2 + "1.0.1 follows 1.0\n", written, () => {
+    expect run_command("notes p 1.2")
+      == refusal(1, "fragments/labels.md: in 1.0.1, no feature is called `tags`")
+  })
 }
 
 test "build refuses a guide to a release that doesn't exist" with scenarios {
   written: [(Str, Str)] = [("tags", "adds: tags\nreleases: 1.1\n")]
-  expect run_with(written, "build p --out site --guide 1.0 3.0")
-    == refusal(2, "3.0 isn't in releases.txt")
+  with_project(up_to_1_2, written, () => {
+    expect run_command("build p --out site --guide 1.0 3.0")
+      == refusal(2, "3.0 isn't in releases.txt")
+  })
 }
