@@ -1,10 +1,9 @@
 // These tests run the real main on a simulated machine.
 import file_details
-import sim
 import server/scenarios {
-  CommandResult, check_all_or_nothing, check_concurrent, main_host, read_file, run_command,
-  write_file,
+  CommandResult, check_concurrent, main_host, read_file, run_command, write_file,
 }
+import ./cutting { leap_warning }
 
 // Runs the scene on a machine whose folder p has this releases.txt, and these fragments, each with
 // its name and text.
@@ -540,415 +539,6 @@ test "check finds a placeholder in a fix that's in no feature" with scenarios {
   with_project(with_branch, [("rows", fragment)], () => {
     expect run_command("check p")
       == refusal(1, "fragments/rows.md: it has a placeholder, so rows needs an \"in:\" line")
-  })
-}
-
-const maintained = "1.0\n2.0 follows 1.0\n1.0.1 follows 1.0  # Maintenance\n"
-
-// Two fragments are waiting, and only the maintenance branch has the fix for #31.
-const waiting: [(Str, Str)] = [
-  ("dump", "adds: dump\nreleases: 1.0\n"),
-  ("leap", "fixes: #31\nreleases: 1.0.1\n\nFebruary 29 can be opened.\n"),
-  (
-    "rename1",
-    "renames: dump -> save\nreleases: 2.0\nstep: Change `\{old-name}` to `\{new-name}`.\n",
-  ),
-  ("rename2", "renames: save -> export\nreleases:\nstep: Change `\{old-name}` to `\{new-name}`.\n"),
-  ("rows", "fixes: #12\nin: export\nreleases:\n\n`\{new-name}` keeps the last row.\n"),
-]
-
-const leap_warning = "relnotes: left behind: leap fixes #31\n"
-
-test "draft prints the notes of the waiting fragments" with scenarios {
-  stdout = """
-    # 2.1
-
-    Follows 2.0.
-
-    ## Steps that you must take
-
-    1. Change `save` to `export`.
-
-    ## Renamed
-
-    - `save` is now `export`
-
-    ## Fixed
-
-    - **#12**: `export` keeps the last row.
-
-    """
-  with_project(maintained, waiting, () => {
-    expect run_unchanging("draft p 2.1 --follows 2.0")
-      == CommandResult { stdout, stderr: leap_warning }
-  })
-}
-
-test "draft prints a guide to the new release" with scenarios {
-  stdout = """
-    # Moving from 1.0.1 to 2.1
-
-    These versions are on different branches, which parted after 1.0.
-
-    ## Steps that you must take
-
-    1. Change `dump` to `export`.
-
-    ## Warning: fixes that you lose
-
-    - **#31**: February 29 can be opened.
-      It came in 1.0.1, and never reached the version that you're moving to.
-
-    ## Renamed
-
-    - `dump` is now `export`
-
-    ## Fixed
-
-    - **#12**: `export` keeps the last row.
-
-    """
-  with_project(maintained, waiting, () => {
-    expect run_unchanging("draft p 2.1 --follows 2.0 --from 1.0.1")
-      == CommandResult { stdout, stderr: leap_warning }
-  })
-}
-
-test "a fragment is named with or without .md, and any number of times" with scenarios {
-  with_project(maintained, waiting, () => {
-    write_file("p/fragments/readme.md.md", "fixes: #5\nreleases:\n")
-    names = each("leap --only readme.md", "leap.md --only leap --only readme.md.md")
-    expect run_unchanging("draft p 2.1 --follows 2.0 --only {names}").stdout
-      == "# 2.1\n\nFollows 2.0.\n\n## Fixed\n\n- **#31**: February 29 can be opened.\n- **#5**\n"
-  })
-}
-
-test "a request that's impossible is refused, ahead of a mistake in a fragment" with scenarios {
-  with_project(maintained, waiting, () => {
-    if each(false, true) { write_file("p/fragments/bad.md", "adds:\n") }
-    requests: [(Str, Str)] = [
-      ("2.0 --follows 1.0", "2.0 is already in releases.txt"),
-      ("2#1 --follows 2.0", "a release's name is a letter or digit, and then those or . - _ +"),
-      ("2.1 --follows 3.0", "3.0 isn't in releases.txt"),
-      ("2.1 --follows 2.1", "2.1 isn't in releases.txt"),
-      ("2.1 --follows 2.0 --also nope", "there's no fragment called nope"),
-      ("2.1 --follows 2.0 --only ../releases.txt", "there's no fragment called ../releases.txt"),
-      ("2.1 --follows 2.0 --also leap --only rows", "--also can't be used with --only"),
-    ]
-    command = each("draft", "cut")
-    for (arguments, message) in requests {
-      expect run_unchanging("{command} p {arguments}") == refusal(2, message)
-    }
-
-    for from in ["3.0", "2.1"] {
-      expect run_unchanging("draft p 2.1 --follows 2.0 --from {from}")
-        == refusal(2, "{from} isn't in releases.txt")
-    }
-  })
-}
-
-test "a release needs something to take, which may list it already" with scenarios {
-  with_project(two_branches, crash_and_export, () => {
-    expect run_unchanging("{each("draft", "cut")} p 2.1 --follows 2.0")
-      == refusal(2, "there's nothing for 2.1 to take")
-
-    write_file("p/fragments/pins.md", "adds: pins\nreleases: 2.1\n")
-    expect run_unchanging("draft p 2.1 --follows 2.0").stdout
-      == "# 2.1\n\nFollows 2.0.\n\n## Added\n\n- `pins`\n"
-    expect run_command("check p") == refusal(1, "fragments/pins.md: 2.1 isn't in releases.txt")
-  })
-}
-
-test "a mistake in the files as cut is refused in check's words" with scenarios {
-  (fragment, message) = each(
-    ("removes: nope\nreleases:\n", "a.md: in 2.1, no feature is called `nope`"),
-    ("adds: x\nreleases: 3.0\n", "a.md: 3.0 isn't in releases.txt"),
-    ("releases:\nadds:\n", "a.md:2: \"adds:\" has nothing after it"),
-  )
-  with_project(maintained, waiting, () => {
-    write_file("p/fragments/a.md", fragment)
-    expect run_unchanging("{each("draft", "cut")} p 2.1 --follows 2.0")
-      == refusal(1, "fragments/{message}")
-  })
-}
-
-test "a released fix can't come to be in another feature" with scenarios {
-  with_project(maintained, waiting, () => {
-    // In 2.0, `dump` is the past name of `grab`'s feature. On the branch, `dump` is still in use.
-    write_file("p/fragments/grab.md", "adds: grab\nreleases: 1.0\n")
-    write_file("p/fragments/to-dump.md", "renames: grab -> dump\nreleases: 2.0\n")
-    write_file("p/fragments/to-pull.md", "renames: dump -> pull\nreleases: 2.0\n")
-    write_file(
-      "p/fragments/slow.md",
-      "fixes: #7\nin: dump\nreleases: {each("2.0", "2.0, 1.0.2")}\n",
-    )
-    message = "with 1.0.2, \"in:\" would mean another feature than in its earlier releases"
-    expect run_unchanging("{each("draft", "cut")} p 1.0.2 --follows 1.0.1 --only slow")
-      == refusal(1, "fragments/slow.md: {message}")
-  })
-}
-
-test "the new release may be the only one that knows a fix's feature by its name" with scenarios {
-  with_project(maintained, waiting, () => {
-    listed = each("1.0.1", "1.0.1, 2.1")
-    write_file("p/fragments/rows.md", "fixes: #12\nin: export\nreleases: {listed}\n")
-    expect run_command("check p").exit_code == 1
-    expect run_unchanging("draft p 2.1 --follows 2.0 --also rows").stdout.ends_with("- **#12**\n")
-  })
-}
-
-test "each fix at a branch's end is warned of once, unless its bug's fix is carried"
-    with scenarios {
-  written: [(Str, Str)] = [
-    ("new", "adds: new\nreleases:\n"),
-    ("a", "fixes: Slow \"start\"\nreleases: 1.0.1\n"),
-    ("a-again", "fixes: Slow \"start\"\nreleases: 1.0.3\n"),
-    ("both", "fixes: #1\nreleases: 1.0.1, 1.0.3\n"),
-    ("dropped", "fixes: #2\nreleases: 1.0.1\n"),
-    ("dropped-undo", "undoes: dropped\nreleases: 1.0.2\n"),
-    ("reverted", "fixes: #3\nreleases: 1.0.1, 2.0\n"),
-    ("reverted-undo", "undoes: reverted\nreleases:\n"),
-    ("twin", "fixes: #4\nreleases: 1.0.1\n"),
-    ("twin-main", "fixes: #4\nreleases:\n"),
-  ]
-  tree = "1.0\n2.0 follows 1.0\n1.0.1 follows 1.0\n1.0.2 follows 1.0.1\n1.0.3 follows 1.0\n"
-  with_project(tree, written, () => {
-    outcome = run_unchanging("draft p 2.1 --follows 2.0")
-    expect outcome.exit_code == 0 and outcome.stderr == """
-      relnotes: left behind: a-again fixes Slow "start"
-      relnotes: left behind: a fixes Slow "start"
-      relnotes: left behind: both fixes #1
-
-      """
-    expect run_command("draft p 2.1 --follows 2.0 --also a --also both").stderr == ""
-    expect run_command("draft p 2.1 --follows 2.0 --only new").stderr == ""
-  })
-}
-
-const main_cut = "cut p 2.1 --follows 2.0 --also leap.md"
-const backport_cut = "cut p 1.0.2 --follows 1.0.1 --only rows"
-
-const main_notes = """
-  # 2.1
-
-  Follows 2.0.
-
-  ## Steps that you must take
-
-  1. Change `save` to `export`.
-
-  ## Renamed
-
-  - `save` is now `export`
-
-  ## Fixed
-
-  - **#31**: February 29 can be opened.
-  - **#12**: `export` keeps the last row.
-
-  """
-
-// Returns what `main_cut` makes of the files in `waiting`.
-fn after_main_cut(before: Map<Text, Text>) -> Map<Text, Text> {
-  var after = before
-  after["p/releases.txt"] += "2.1 follows 2.0\n"
-  for name in ["leap", "rename2", "rows"] {
-    edit text = after["p/fragments/{name}.md"]
-    text = text.replace("1.0.1\n", "1.0.1, 2.1\n").replace("releases:\n", "releases: 2.1\n")
-  }
-
-  after
-}
-
-test "a main release is cut, and then a backport" with scenarios {
-  with_project(maintained, waiting, () => {
-    before = project_files()
-    expect run_command(main_cut) == CommandResult { stdout: main_notes }
-    expect project_files() == after_main_cut(before)
-    expect run_unchanging(main_cut) == refusal(2, "2.1 is already in releases.txt")
-    expect run_command(backport_cut) == CommandResult {
-      stdout: "# 1.0.2\n\nFollows 1.0.1.\n\n## Fixed\n\n- **#12**: `dump` keeps the last row.\n",
-    }
-
-    stdout = """
-      # Moving from 1.0.2 to 2.1
-
-      These versions are on different branches, which parted after 1.0.
-
-      ## Steps that you must take
-
-      1. Change `dump` to `export`.
-
-      ## Renamed
-
-      - `dump` is now `export`
-
-      """
-    expect run_command("guide p 1.0.2 2.1") == CommandResult { stdout }
-  })
-}
-
-test "what I read in a draft is what I get once I cut it" with scenarios {
-  with_project(maintained, waiting, () => {
-    request = each("2.0", "2.0 --also leap", "2.0 --only rename2", "1.0.1 --only dump")
-    from = each("1.0", "1.0.1", "2.0")
-    drafted_notes = run_unchanging("draft p new --follows {request}")
-    drafted_guide = run_unchanging("draft p new --follows {request} --from {from}")
-    expect drafted_notes.exit_code == 0 and drafted_guide.exit_code == 0
-    expect run_command("cut p new --follows {request}") == drafted_notes
-    expect run_command("notes p new").stdout == drafted_notes.stdout
-    expect run_command("guide p {from} new").stdout == drafted_guide.stdout
-  })
-}
-
-test "a cut keeps line endings, comments, marks and code that looks like a field" with scenarios {
-  mark = each("", "\u{feff}")
-  listed = "{mark}adds: search\r\nreleases: 2.1\r\n"
-  pins = "{mark}adds: pins\r\nstep: Put this in app.yml:\r\n  ```yaml\r\n  releases:\r\n  ```\r\n"
-  tree = "{mark}1.0\r\n2.0 follows 1.0  # Current"
-  stdout = """
-    # 2.1
-
-    Follows 2.0.
-
-    ## Steps that you must take
-
-    1. Put this in app.yml:
-       ```yaml
-       releases:
-       ```
-
-    ## Added
-
-    - `search`
-    - `pins`
-
-    """
-  with_project(tree, [], () => {
-    write_file("p/fragments/a.md", listed)
-    write_file("p/fragments/b.md", "{pins}releases:\r\n")
-    expect run_command("cut p 2.1 --follows 2.0") == CommandResult { stdout }
-    expect read_file("p/releases.txt") == "{tree}\r\n2.1 follows 2.0\r\n"
-    expect read_file("p/fragments/a.md") == listed
-    expect read_file("p/fragments/b.md") == "{pins}releases: 2.1\r\n"
-  })
-}
-
-test "a backport to a branch that never had the fix's feature is refused" with scenarios {
-  tree = "1.0\n2.0 follows 1.0\n1.0.1 follows 1.0  # Maintenance\n"
-  with_project(tree, [], () => {
-    write_file("p/fragments/search.md", "adds: search\nreleases: 2.0\n")
-    write_file("p/fragments/accents.md", "fixes: #40\nin: search\nreleases: 2.0\n")
-    write_file("p/fragments/crash.md", "fixes: #41\nreleases:\n")
-    expect run_unchanging("cut p 1.0.2 --follows 1.0.1 --only crash --only accents")
-      == refusal(1, "fragments/accents.md: 1.0.2 never had the feature that it fixes")
-    expect run_command("check p")
-      == CommandResult { stdout: "No mistakes in 3 releases and 3 fragments.\n" }
-  })
-}
-
-// Between the first fragment and releases.txt, it's only a draft that can show the state.
-test "a cut that's stopped is finished by the same command, even if that's stopped too"
-    with scenarios {
-  set_time_limit(120s)
-  with_project(maintained, waiting, () => {
-    check_all_or_nothing(main_cut, reads: [main_cut.replace("cut", "draft")])
-  })
-}
-
-fn readings(dir: Str) -> List<CommandResult?> {
-  commands: List<Text> = ["check {dir}", "notes {dir}", "notes {dir} 2.1", "guide {dir} 1.0.1 2.1"]
-  commands.map(command => reading(command))
-}
-
-// Returns none if the command refuses a fragment that lists 2.1 too early.
-fn reading(command: Str) -> CommandResult? {
-  outcome = run_command(command)
-  is_early = outcome.exit_code == 1
-    and outcome.stdout == ""
-    and outcome.stderr.lines().all(line => line.ends_with(".md: 2.1 isn't in releases.txt"))
-  if is_early { none } else { outcome }
-}
-
-test "whatever stops a cut, no text is lost and no half of a release is shown" with scenarios {
-  with_project(maintained, waiting, () => {
-    before = project_files()
-    after = after_main_cut(before)
-    for path, text in after { write_file("whole/{path}", text) }
-    (read_before, read_after) = (readings("p"), readings("whole/p"))
-    exit_code = simulate(() => run_command(main_cut).exit_code)
-
-    // If the last sync failed, a power cut may yet take the whole release back between two
-    // readings.
-    for path, text in before {
-      expect read_file(path) == text or read_file(path) == after[path]
-    }
-
-    for at, outcome in readings("p") {
-      expect outcome == read_after[at]
-        or (exit_code != 0 and (outcome is none or outcome == read_before[at]))
-    }
-
-    if read_file("p/releases.txt") != after["p/releases.txt"] {
-      expect exit_code != 0
-      expect run_command(main_cut) == CommandResult { stdout: main_notes }
-    }
-
-    expect project_files() == after
-  })
-}
-
-test "a write that fails gives exit code 3, and prints no notes" with scenarios {
-  with_project(maintained, waiting, () => {
-    after = after_main_cut(project_files())
-    path = each("p/fragments/leap.md", "p/fragments/rows.md", "p/releases.txt")
-    set_mode(path, 0o444)
-    expect run_command(main_cut) == refusal(3, "{path}: access is denied")
-    set_mode(path, 0o644)
-    expect run_command(main_cut) == CommandResult { stdout: main_notes }
-    expect project_files() == after
-  })
-}
-
-fn set_mode(path: Str, mode: Int) {
-  main_host().run_function(() => file_details.chmod(system.any_path(path), mode))
-}
-
-test "two cuts at once take turns" with scenarios {
-  with_project(maintained, waiting, () => {
-    check_concurrent(main_cut, each(backport_cut, main_cut))
-  })
-}
-
-test "a command that's overtaken by a cut shows all of the release, or none of it" with scenarios {
-  with_project(maintained, waiting, () => {
-    before = reading("notes p")
-    operation = each(1..=20)
-    (meanwhile, cut) = sim.pause_at_file_operation(
-      operation,
-      1m,
-      () => reading("notes p"),
-      _ => run_command(main_cut),
-    )
-
-    if operation == 20 { expect cut is none }  // So no operation was left out.
-    expect meanwhile is none or meanwhile == before or meanwhile == reading("notes p")
-  })
-}
-
-test "a cut doesn't overwrite what I save after it has read the files" with scenarios {
-  with_project(maintained, waiting, () => {
-    edited = "fixes: #12\nin: export\nreleases:\n\nBetter words.\n"
-    (outcome, _) = sim.pause_at_file_operation(
-      30,
-      1m,
-      () => run_command(main_cut),
-      _ => write_file("p/fragments/rows.md", edited),
-    )
-
-    expect outcome.exit_code == 3 and outcome.stderr.contains("rows.md")
-    expect read_file("p/fragments/rows.md") == edited
-    expect run_command(main_cut).stdout.ends_with("- **#12**: Better words.\n")
   })
 }
 
