@@ -1,4 +1,4 @@
-fn refusal(text: Str) -> Text {
+pub fn mistake_in(text: Str) -> Text {
   _ = parse("a.md", text) catch e { return e.describe().trim_prefix("fragments/a.md:").trim() }
   "accepted"
 }
@@ -27,7 +27,7 @@ test "each kind of change is read" {
 test "a step goes on over indented lines" {
   expect parse("a.md", "adds: x\nstep: One\n  more.\nreleases:\nstep: Two.").steps
     == ["One\nmore.", "Two."]
-  expect refusal("step: One\nadds: x\n  more.").starts_with("3: expected a blank line")
+  expect mistake_in("step: One\nadds: x\n  more.").starts_with("3: expected a blank line")
 }
 
 test "outside a fence, a blank line ends the fields" {
@@ -51,55 +51,29 @@ test "an indented fence that starts a description stays level with its code" {
 }
 
 test "mistakes are refused with their line" {
-  expect refusal("") == "say what it adds, fixes, renames, removes or undoes"
-  expect refusal("adds: x") == "it needs a \"releases:\" line, left empty if it's unreleased"
-  expect refusal("adds: x\nin: y\nreleases:") == "only a fix can have an \"in:\" line"
-  expect refusal("in: x\nin: y") == "2: \"in:\" is given twice"
-  expect refusal("adds:") == "1: \"adds:\" has nothing after it"
-  expect refusal("adds: x\nfixes: y") == "2: a fragment describes only one change"
-  expect refusal("releases:\nreleases: 1") == "2: \"releases:\" is given twice"
-  expect refusal("adds: x\nrelease: 1").starts_with("2: expected a blank line, or one of adds: ")
-  expect refusal("adds: x\n\nreleases: 1") == "3: \"releases:\" belongs above the first blank line"
-  expect refusal(each("renames: x", "renames: x -> ", "renames: -> y"))
+  expect mistake_in("") == "say what it adds, fixes, renames, removes or undoes"
+  expect mistake_in("adds: x") == "it needs a \"releases:\" line, left empty if it's unreleased"
+  expect mistake_in("adds: x\nin: y\nreleases:") == "only a fix can have an \"in:\" line"
+  expect mistake_in("in: x\nin: y") == "2: \"in:\" is given twice"
+  expect mistake_in("adds:") == "1: \"adds:\" has nothing after it"
+  expect mistake_in("adds: x\nfixes: y") == "2: a fragment describes only one change"
+  expect mistake_in("releases:\nreleases: 1") == "2: \"releases:\" is given twice"
+  expect mistake_in("adds: x\nrelease: 1").starts_with("2: expected a blank line, or one of adds: ")
+  expect mistake_in("adds: x\n\nreleases: 1")
+    == "3: \"releases:\" belongs above the first blank line"
+  expect mistake_in(each("renames: x", "renames: x -> ", "renames: -> y"))
     == "1: expected \"renames: OLD -> NEW\""
-  expect refusal("renames: x -> x") == "1: the two names are the same"
-  expect refusal(each("adds: `x`", "renames: x -> y -> z"))
+  expect mistake_in("renames: x -> x") == "1: the two names are the same"
+  expect mistake_in(each("adds: `x`", "renames: x -> y -> z"))
     == "1: a feature's name can't contain ` or a lone ->"
-  expect refusal("adds: \u{1b}[8m") == "1: the line has a control character"
+  expect mistake_in("adds: \u{1b}[8m") == "1: the line has a control character"
   expect parse("a.txt", "adds: x\nreleases:") fails Problem { .. }
-}
-
-test "a fix is quiet only if it says so" {
-  plain = parse("a.md", "fixes: #1\nreleases:")
-  expect not plain.is_quiet and parse("a.md", "fixes: #1\nquiet: no\nreleases:") == plain
-  text = each("quiet: yes\nfixes: #1\nreleases:", "fixes: #1\r\nreleases:\r\nquiet:yes \r\n")
-  expect parse("a.md", text) == Fragment { ..plain, is_quiet: true }
-}
-
-test "quiet has to be yes or no" {
-  expect refusal("quiet: {each("true", "Yes", "NO", "yes no", "yes # A typo")}")
-    == "1: expected \"quiet: yes\" or \"quiet: no\""
-  expect refusal("quiet:") == "1: \"quiet:\" has nothing after it"
-}
-
-test "quiet is given once, among the fields of a fix" {
-  field = each("quiet: yes", "quiet: no")
-  change = each("adds: x", "removes: x", "renames: x -> y", "undoes: b")
-  expect refusal("{field}\n{change}\nreleases:") == "only a fix can have a \"quiet:\" line"
-  expect refusal("{field}\n{field}") == "2: \"quiet:\" is given twice"
-  expect refusal("fixes: #1\n\n{field}") == "3: \"quiet:\" belongs above the first blank line"
-}
-
-test "quiet isn't a field in a step or in code" {
-  fragment = parse("a.md", "fixes: #1\nreleases:\nstep: Set:\n  quiet: yes\n\n```\nquiet: yes\n```")
-  expect not fragment.is_quiet and fragment.steps == ["Set:\nquiet: yes"]
-  expect fragment.description == "```\nquiet: yes\n```"
 }
 
 test "damaged text is read or refused, and never panics" (position: u8, inserted: Text) {
   var text = "renames: a -> b\nreleases: 1, 2\n\nWords.\n"
   text.insert(Int(position) % text.size, inserted)
-  _ = refusal(text)
+  _ = mistake_in(text)
 }
 
 test "a step goes on over blank lines that lead to an indented fence" {

@@ -32,20 +32,6 @@ test "warnings come before good news, and empty sections are left out" {
   expect sections(Guide { entries: [] }, 2) == "\nNo changes.\n"
 }
 
-test "quiet fixes are counted in the last bullet" {
-  (count, last) = each((1, "- 1 minor fix"), (2, "- 2 minor fixes"), (1200, "- 1200 minor fixes"))
-  quiet = List.filled_by(count, bug => Entry {
-    difference: :fixed("#{bug}"),
-    paragraphs: ["A typo."],
-    is_quiet: true,
-  })
-
-  announced = Entry { difference: :fixed("Crash"), paragraphs: ["```\nx()\n```"] }
-  expect sections(Guide { entries: quiet }, 2) == "\n## Fixed\n\n{last}\n"
-  expect sections(Guide { entries: quiet + [announced] }, 2)
-    == "\n## Fixed\n\n- **Crash**\n\n  ```\n  x()\n  ```\n{last}\n"
-}
-
 test "the steps come before everything else" {
   guide = Guide {
     steps: ["One\nmore.", "Two."],
