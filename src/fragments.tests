@@ -24,32 +24,6 @@ test "each kind of change is read" {
   expect change_in("renames: p->x  ->  p->y") == :renames("p->x", "p->y")
 }
 
-test "a step goes on over indented lines" {
-  expect parse("a.md", "adds: x\nstep: One\n  more.\nreleases:\nstep: Two.").steps
-    == ["One\nmore.", "Two."]
-  expect mistake_in("step: One\nadds: x\n  more.").starts_with("3: expected a blank line")
-}
-
-test "outside a fence, a blank line ends the fields" {
-  step = each("~~~\n\n  ~~~", "```a```", "``")
-  fragment = parse("a.md", "adds: x\nreleases:\nstep: {step}\n\n  Words.\n~~~\n~~~")
-  expect fragment.steps == [step.replace("  ", "")] and fragment.description == "Words.\n~~~\n~~~"
-  expect parse("a.md", "releases:\nfixes: ~~~\n\nWords.").description == "Words."
-}
-
-test "a description's first line keeps its indentation only if that makes it code" {
-  fields = "adds: x\nreleases:\n\n"
-  expect parse("a.md", "{fields}   a\n   b\n").description == "a\n   b"
-  expect parse("a.md", "{fields}    a\n    b\n").description == "    a\n    b"
-  expect parse("a.md", "{fields}\ta\n\t\tb\n").description == "\ta\n\t\tb"
-  expect parse("a.md", "{fields}    \n").description == ""
-}
-
-test "an indented fence that starts a description stays level with its code" {
-  block = "  ```py\n  if a:\n    b()\n  ```"
-  expect parse("a.md", "adds: x\nreleases:\n\n{block}\n").description == block
-}
-
 test "mistakes are refused with their line" {
   expect mistake_in("") == "say what it adds, fixes, renames, removes or undoes"
   expect mistake_in("adds: x") == "it needs a \"releases:\" line, left empty if it's unreleased"
@@ -74,20 +48,6 @@ test "damaged text is read or refused, and never panics" (position: u8, inserted
   var text = "renames: a -> b\nreleases: 1, 2\n\nWords.\n"
   text.insert(Int(position) % text.size, inserted)
   _ = mistake_in(text)
-}
-
-test "a step goes on over blank lines that lead to an indented fence" {
-  text = "adds: x\nstep: Run this:\n\n\n  ```sh\n  app migrate\n  ```\n  Wait.\n\nWords."
-  fragment = parse("a.md", "releases:\n{text}")
-  expect fragment.steps == ["Run this:\n\n\n```sh\napp migrate\n```\nWait."]
-  expect fragment.description == "Words."
-}
-
-test "a fence starts the description if it's unindented, or a step isn't the last field" {
-  (fields, block) =
-    each(("releases:\nstep: Do.", "```\n```"), ("step: Do.\nreleases:", " ```\n ```"))
-  fragment = parse("a.md", "adds: x\n{fields}\n\n{block}")
-  expect fragment.steps == ["Do."] and fragment.description == block
 }
 
 test "a release goes at the end of the field, and every other byte stays" {

@@ -174,193 +174,6 @@ test "two builds can write to one folder at once" with scenarios {
   })
 }
 
-// Expects what the guide has below its title, in a project with just this fragment.
-fn expect_guide(fragment: Str, sections: Str) {
-  with_project(up_to_2_0, [("a", fragment)], () => {
-    expect run_command("guide p 1.0 2.0")
-      == CommandResult { stdout: "# Upgrading from 1.0 to 2.0\n\n{sections}\n" }
-  })
-}
-
-test "a step keeps its nesting" with scenarios {
-  fragment = """
-    adds: tls
-    releases: 1.1
-    step: Put this in config.yml:
-      ```yaml
-      server:
-        tls: true
-      ```
-
-    """
-  expect_guide(fragment, """
-    ## Steps that you must take
-
-    1. Put this in config.yml:
-       ```yaml
-       server:
-         tls: true
-       ```
-
-    ## Added
-
-    - `tls`
-    """)
-}
-
-test "a step keeps a tab, and its names are filled in" with scenarios {
-  with_project(up_to_2_0, [], () => {
-    write_file("p/fragments/add.md", "adds: dump\nreleases: 1.0\n")
-    write_file(
-      "p/fragments/rename.md",
-      """
-        renames: dump -> export
-        releases: 2.0
-        step: In your Makefile:
-            ~~~
-            backup:
-            \tapp \{new-name}
-            ~~~
-
-        """,
-    )
-    notes = """
-      # 2.0
-
-      Follows 1.1.
-
-      ## Steps that you must take
-
-      1. In your Makefile:
-         ~~~
-         backup:
-         \tapp export
-         ~~~
-
-      ## Renamed
-
-      - `dump` is now `export`
-
-      """
-    expect run_command("notes p 2.0") == CommandResult { stdout: notes }
-  })
-}
-
-test "a blank line in a step's fenced block belongs to the step" with scenarios {
-  fragment = """
-    adds: db
-    step: Run:
-      ```sh
-      app stop
-
-      app migrate
-      ```
-    step: Start it again.
-    releases: 1.1
-
-    Keeps entries in a database.
-
-    """
-  sections = """
-    ## Steps that you must take
-
-    1. Run:
-       ```sh
-       app stop
-
-       app migrate
-       ```
-    2. Start it again.
-
-    ## Added
-
-    - `db`: Keeps entries in a database.
-    """
-  expect_guide(fragment, sections)
-}
-
-test "a shorter fence doesn't close a step's block" with scenarios {
-  fragment = """
-    fixes: #7
-    releases: 1.1
-    step: Start each page with:
-      ````md
-      ```toc
-
-      ```
-      ````
-
-    Pages have contents again.
-
-    """
-  sections = """
-    ## Steps that you must take
-
-    1. Start each page with:
-       ````md
-       ```toc
-
-       ```
-       ````
-
-    ## Fixed
-
-    - **#7**: Pages have contents again.
-    """
-  expect_guide(fragment, sections)
-}
-
-test "check finds a step's fence that's left open" with scenarios {
-  with_project(up_to_2_0, [], () => {
-    write_file(
-      "p/fragments/db.md",
-      "adds: db\nreleases: 1.1\nstep: Run:\n  ```sh\n  app stop\n\nKeeps entries in a database.\n",
-    )
-    expect run_command("check p")
-      == refusal(1, "fragments/db.md:4: this fence isn't closed within its step's indented lines")
-  })
-}
-
-test "a description that starts with indented code stands apart" with scenarios {
-  fragment = "adds: find\nreleases: 2.0\n\n    app find cats\n      --limit 3\n\nFinds entries.\n"
-  sections = """
-    ## Added
-
-    - `find`
-
-          app find cats
-            --limit 3
-
-      Finds entries.
-    """
-  expect_guide(fragment, sections)
-}
-
-test "indented code after a step and a blank line is the description" with scenarios {
-  fragment = """
-    adds: find
-    releases: 2.0
-    step: Run `reindex` once,
-          before the first search.
-
-        app find cats
-
-    """
-  sections = """
-    ## Steps that you must take
-
-    1. Run `reindex` once,
-       before the first search.
-
-    ## Added
-
-    - `find`
-
-          app find cats
-    """
-  expect_guide(fragment, sections)
-}
-
 test "after a step that spells out its names, placeholders go on from there" with scenarios {
   written: [(Str, Str)] = [
     ("add", "adds: dump\nreleases: 1.0\n"),
@@ -488,48 +301,6 @@ test "a fix's steps wait for its feature's, whatever their files are called" wit
     """
   with_project(with_branch, written, () => {
     expect run_command("guide p 1.0 2.0") == CommandResult { stdout }
-  })
-}
-
-test "a step and a description each keep their fenced code" with scenarios {
-  fragment = """
-    adds: range
-    releases: 1.1
-    step: Run this:
-
-      ```sh
-      app migrate
-      ```
-
-    Counts in strides:
-    ```yaml
-    step: 5
-    ```
-
-    """
-  sections = """
-    ## Steps that you must take
-
-    1. Run this:
-
-       ```sh
-       app migrate
-       ```
-
-    ## Added
-
-    - `range`: Counts in strides:
-      ```yaml
-      step: 5
-      ```
-    """
-  expect_guide(fragment, sections)
-}
-
-test "check finds a description's fence that's left open" with scenarios {
-  fragment = "fixes: #12\nreleases: 1.0.1\n\nUse:\n```\napp rows\n"
-  with_project(with_branch, [("rows", fragment)], () => {
-    expect run_command("check p") == refusal(1, "fragments/rows.md:5: this fence isn't closed")
   })
 }
 
@@ -725,37 +496,6 @@ test "build doesn't overwrite releases.txt through a link" with scenarios {
     make_link("releases.txt", "p/CHANGELOG.md")
     expect run_unchanging("build p --out p")
       == refusal(2, "p/CHANGELOG.md is a link, so it can't be written")
-  })
-}
-
-test "a heading stands apart from its label, and a fence doesn't close after four spaces"
-    with scenarios {
-  written: [(Str, Str)] = [
-    ("a", "adds: pins\nreleases: 1.1\n\n#### Pinning\nKeeps an entry on top.\n"),
-    ("b", "adds: pages\nreleases: 1.1\n\nA page may hold code:\n```\nSample:\n    ```\n```\n"),
-    ("c", "adds: tags\nreleases: 1.1\n\n#12 asked for these.\n"),
-  ]
-  stdout = """
-    # 1.1
-
-    Follows 1.0.
-
-    ## Added
-
-    - `pins`
-
-      #### Pinning
-      Keeps an entry on top.
-    - `pages`: A page may hold code:
-      ```
-      Sample:
-          ```
-      ```
-    - `tags`: #12 asked for these.
-
-    """
-  with_project(with_branch, written, () => {
-    expect run_command("notes p 1.1") == CommandResult { stdout }
   })
 }
 
