@@ -1,40 +1,6 @@
-import ./history { History }
-import ./samples { sample }
+import ./samples { entries, handover_steps, steps }
 
-fn guide_for(texts: [Str], from: Str, to: Str) -> Guide {
-  history = History.new(sample(texts))
-  (some(start), some(target)) = (
-    history.project.releases.find(from),
-    history.project.releases.find(to),
-  ) else panic("no such release")
-  between(history, history.state_at(start), history.state_at(target))
-}
-
-// Writes each entry on a line, with a slash before each of its paragraphs.
-fn entries(texts: [Str], from: Str, to: Str) -> List<Text> {
-  guide_for(texts, from, to).entries.map(entry => {
-    heading = match entry.difference {
-      :lost(bug) => "lost {bug}"
-      :removed(_, name) => "removed {name}"
-      :renamed(_, old_name, new_name) => "renamed {old_name} {new_name}"
-      :added(_, name) => "added {name}"
-      :fixed(bug) => "fixed {bug}"
-    }
-
-    ([heading] + entry.paragraphs).join(" / ")
-  })
-}
-
-const not_carried = "It came in 1.1, and never reached the version that you're moving to."
-
-test "a backported fix isn't announced again, and is lost until the main line has it" {
-  shared = ["fixes: #1; releases: 1.1, 3; ; Fix."]
-  separate = ["fixes: #1; releases: 1.1; ; Fix.", "fixes: #1; releases: 3; ; Fix."]
-  texts = if each(true, false) { shared[..] } else { separate[..] }
-  expect entries(texts, "1", "3") == ["fixed #1 / Fix."]
-  expect entries(texts, "1.2", "3") == []
-  expect entries(texts, "1.2", "2") == ["lost #1 / Fix. / {not_carried}"]
-}
+pub const not_carried = "It came in 1.1, and never reached the version that you're moving to."
 
 test "a fix that was reverted is lost, with the reason" {
   texts = [
@@ -110,8 +76,6 @@ test "a lost fix is called out even if its feature goes too" {
   expect entries(texts, "1.1", "2") == ["removed x", "lost #1 / {not_carried}"]
 }
 
-fn steps(texts: [Str], from: Str, to: Str) -> List<Text> { guide_for(texts, from, to).steps }
-
 test "steps are in the order of the releases, and not of the files" {
   texts = [
     "fixes: #1; releases: 3; step: Reindex.; step: Restart.",
@@ -120,17 +84,6 @@ test "steps are in the order of the releases, and not of the files" {
   expect steps(texts, "1", "3") == ["Migrate.", "Restart.", "Reindex.", "Restart."]
   expect steps(texts, "2", "3") == ["Reindex.", "Restart."]
   expect steps(texts, "3", "1") == []
-}
-
-test "work that came and went takes its steps with it" {
-  second = "{each("undoes: a", "removes: x")}; releases: 3; step: Clean up."
-  texts = [
-    "adds: x; releases: 2; step: Set up.",
-    second[..],
-    "fixes: #1; in: x; releases: 2; step: Mend.",
-  ]
-  expect steps(texts, "1", "3") == []
-  expect steps(texts, "2", "3") == ["Clean up."]
 }
 
 test "renames that lead back to the start need no steps" {
@@ -143,38 +96,6 @@ test "renames that lead back to the start need no steps" {
   expect steps(texts, "1", "3") == []
   expect steps(texts, "1", "4") == ["To z."]
   expect steps(texts, "2", "4") == ["To x.", "To z."]
-}
-
-test "a backport's steps aren't asked for again, but a different fix's steps are" {
-  backport = "fixes: #1; releases: 1.1; step: Reindex."
-  expect steps(["fixes: #1; releases: 1.1, 2; step: Reindex."], "1.1", "2") == []
-  expect steps([backport, "fixes: #1; releases: 2; step: Reindex."], "1.1", "2") == []
-  expect steps([backport, "fixes: #1; releases: 2; step: Migrate."], "1.1", "2") == ["Migrate."]
-}
-
-test "steps are the same if they print the same, so nesting counts and the margin doesn't" {
-  backport = "fixes: #1; releases: 1.1; step: Set:;   a:;     b"
-  expect steps([backport, "fixes: #1; releases: 2; step: Set:; \ta:; \t  b"], "1.1", "2") == []
-  expect steps([backport, "fixes: #1; releases: 2; step: Set:;   a:;   b"], "1.1", "2")
-    == ["Set:\na:\nb"]
-}
-
-test "a backport's steps are compared with their names filled in" {
-  (scope, step, expected) = each(("x", "Check x.", ""), ("y", `Check {new-name}.`, "Check y."))
-  fix = "fixes: #1; in: {scope}; releases: 2; step: {step}"
-  texts = [
-    "adds: x; releases: 1",
-    "adds: y; releases: 1",
-    `fixes: #1; in: x; releases: 1.1; step: Check {new-name}.`,
-    fix[..],
-  ]
-  expect steps(texts, "1.1", "2").join("") == expected
-}
-
-test "a second fix's steps are given again after those of the first one's undo" {
-  (first, second) = ("fixes: #1; releases: 1; step: On.", "fixes: #1; releases: 3; step: On.")
-  expect steps([first, "undoes: a; releases: 2; step: Off.", second], "1", "3") == ["Off.", "On."]
-  expect steps([first, "undoes: a; releases: 2", second], "1", "3") == []
 }
 
 test "placeholders give the reader's names, so that a chain's steps fold into one" {
@@ -243,25 +164,6 @@ test "an undo names the feature of the fix that it undoes, whatever a backport s
     `undoes: c; releases: 3; ; It slowed {new-name}.`,
   ]
   expect entries(texts, "1.1", "3") == ["lost #1 / Reverted in 3. / It slowed x."]
-}
-
-// The features x and y are there from the start, and each of these changes has a step.
-fn handover_steps(changes: [Str]) -> List<Text> {
-  texts = changes.map(change => {
-    step = match change.cut(':').0 {
-      "adds" => `Set up {new-name}.`
-      "removes" => `Drop {old-name}.`
-      else => `{old-name} to {new-name}.`
-    }
-
-    if change.contains("step:") {
-      "releases: 2; {change}"
-    } else {
-      "releases: 2; {change}; step: {step}"
-    }
-  })
-
-  steps(["adds: x; releases: 1", "adds: y; releases: 1"] + texts.map(text => text[..]), "1", "2")
 }
 
 test "a step waits until the name that it uses is free, and no longer" {
@@ -365,17 +267,6 @@ test "the oldest feature or fix is listed first" {
     == ["#1", "x", "#2", "y"]
 }
 
-test "a second fix that came and went isn't mentioned to those who lose the first" {
-  texts = [
-    "fixes: #1; releases: 1; ; Cache.",
-    "undoes: a; releases: 2; step: Delete the cache.; ; Stale.",
-    "fixes: #1; releases: 3; step: Convert.",
-    "undoes: c; releases: 4; step: Convert back.; ; Slow.",
-  ]
-  expect steps(texts, "1", "4") == ["Delete the cache."]
-  expect entries(texts, "1", "4") == ["lost #1 / Cache. / Reverted in 2. / Stale."]
-}
-
 test "a chain's rename is asked for once, even if one of its fragments has other steps too" {
   texts = [
     "adds: x; releases: 1",
@@ -464,31 +355,6 @@ test "a detour keeps its steps if another feature's steps pass through the name 
     "renames: t -> x",
     "renames: x -> y; step: x to y.",
   ]) == ["x to t.", "y to x.", "x to z.", "t to x.", "x to y."]
-}
-
-test "a backport that matches no original gets each undo if it's lost, and none if it's not" {
-  texts = [
-    "fixes: #1; releases: 1.1; step: Patch.",
-    "fixes: #1; releases: 2; step: Widen.",
-    "undoes: b; releases: 3; step: Narrow.",
-    "fixes: #1; releases: 3; step: Index.",
-    "undoes: d; releases: 4; step: Drop.",
-  ]
-  expect steps(texts, "1.1", "3") == ["Index."]
-  expect steps(texts, "1.1", "4") == ["Narrow.", "Drop."]
-}
-
-test "a fix that the reader's version carries isn't the original of their backport" {
-  texts = [
-    "adds: x; releases: 1",
-    "fixes: #1; releases: 1; step: Lock x.",
-    "undoes: b; releases: 1",
-    "fixes: #1; releases: 1.1; step: Lock x.",
-    `fixes: #1; in: x; releases: 2; step: Lock {new-name}.`,
-    "undoes: e; releases: 3; step: Unlock.",
-    "undoes: c; releases: 4",
-  ]
-  expect steps(texts, "1.1", "4") == ["Unlock.", "Lock x."]
 }
 
 fn stop(name: Str) -> Text {
@@ -680,17 +546,6 @@ test "a round trip comes before an older rename whose way back was undone" {
     "renames: t -> x",
     "undoes: d",
   ]) == ["x to t.", "Edit t.", "t to x.", "x to z."]
-}
-
-test "a rename that came and went stays out, and no placeholder gives its name" {
-  texts = [
-    "adds: x; releases: 2; step: Create x.",
-    "renames: x -> t; releases: 3; step: x to t.",
-    `fixes: #1; in: t; releases: 3; step: Mend {new-name}.`,
-    "undoes: b; releases: 4; step: t to x.",
-    "renames: x -> z; releases: 5; step: x to z.",
-  ]
-  expect steps(texts, "1", "5") == ["Create x.", "Mend x.", "x to z."]
 }
 
 test "a step that a new feature's rename repeats is given each time" {

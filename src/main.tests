@@ -47,6 +47,12 @@ pub const with_branch =
 
 pub const two_branches = "\u{feff}1.0\n1.0.1 follows 1.0\n2.0 follows 1.0\n"
 
+pub const across_branches = """
+  # Moving from 1.0.1 to 2.0
+
+  These versions are on different branches, which parted after 1.0.
+  """
+
 pub const crash_and_export: [(Str, Str)] = [
   ("crash", "fixes: #1\nreleases: 1.0.1\n\nNo crash.\n"),
   ("export", "adds: export\nreleases: 2.0\n"),
@@ -198,54 +204,6 @@ test "after a step that spells out its names, placeholders go on from there" wit
     """
   with_project(with_branch, written, () => {
     expect run_command("guide p 1.0 2.0") == CommandResult { stdout }
-  })
-}
-
-const refixed: [(Str, Str)] = [
-  ("f", "fixes: #12\nreleases: 1.1\nstep: Run `migrate wide`.\n"),
-  ("fb", "fixes: #12\nreleases: 1.0.1\nstep: Run `migrate wide`.\n"),
-  ("fu", "undoes: f\nreleases: 1.2\nstep: Run `migrate narrow`.\n\nToo slow.\n"),
-  ("g", "fixes: #12\nreleases: 1.2\nstep: Run `index add`.\n"),
-]
-
-const across_branches = """
-  # Moving from 1.0.1 to 2.0
-
-  These versions are on different branches, which parted after 1.0.
-  """
-
-test "a backport gets the steps of its original's undo" with scenarios {
-  stdout = """
-    {across_branches}
-
-    ## Steps that you must take
-
-    1. Run `migrate narrow`.
-    2. Run `index add`.
-
-    """
-  with_project(with_branch, refixed, () => {
-    expect run_command("guide p 1.0.1 2.0") == CommandResult { stdout }
-  })
-}
-
-test "a backport doesn't get the undo of another fix for its bug" with scenarios {
-  undo: (Str, Str) = ("gu", "undoes: g\nreleases: 2.0\nstep: Run `index drop`.\n\nToo big.\n")
-  stdout = """
-    {across_branches}
-
-    ## Steps that you must take
-
-    1. Run `migrate narrow`.
-
-    ## Warning: fixes that you lose
-
-    - **#12**: Reverted in 1.2.
-      Too slow.
-
-    """
-  with_project(with_branch, refixed + [undo], () => {
-    expect run_command("guide p 1.0.1 2.0") == CommandResult { stdout }
   })
 }
 
@@ -528,36 +486,6 @@ test "a downgrade warns of the fixes that I lose, and reverses the renames" with
     """
   with_project(up_to_1_2, written, () => {
     expect run_command("guide p 1.2 1.0") == CommandResult { stdout }
-  })
-}
-
-test "I get the steps of my fix's undo, and none of a feature that came and went" with scenarios {
-  written: [(Str, Str)] = [
-    ("cache", "fixes: #3\nreleases: 1.0\n\nSearches are quick again.\n"),
-    (
-      "cache-undo",
-      "undoes: cache\nreleases: 1.1\nstep: Delete the cache.\n\nIt gave stale results.\n",
-    ),
-    ("themes", "adds: themes\nreleases: 1.1\nstep: Choose a theme.\n"),
-    ("themes-fix", "fixes: #4\nin: themes\nreleases: 1.1\nstep: Reload the theme.\n"),
-    ("themes-gone", "removes: themes\nreleases: 1.2\nstep: Delete your themes.\n"),
-  ]
-  stdout = """
-    # Upgrading from 1.0 to 1.2
-
-    ## Steps that you must take
-
-    1. Delete the cache.
-
-    ## Warning: fixes that you lose
-
-    - **#3**: Searches are quick again.
-      Reverted in 1.1.
-      It gave stale results.
-
-    """
-  with_project(up_to_1_2, written, () => {
-    expect run_command("guide p 1.0 1.2") == CommandResult { stdout }
   })
 }
 
