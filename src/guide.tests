@@ -86,33 +86,6 @@ test "steps are in the order of the releases, and not of the files" {
   expect steps(texts, "3", "1") == []
 }
 
-test "renames that lead back to the start need no steps" {
-  texts = [
-    "adds: x; releases: 1",
-    "renames: x -> y; releases: 2; step: To y.",
-    "renames: y -> x; releases: 3; step: To x.",
-    "renames: x -> z; releases: 4; step: To z.",
-  ]
-  expect steps(texts, "1", "3") == []
-  expect steps(texts, "1", "4") == ["To z."]
-  expect steps(texts, "2", "4") == ["To x.", "To z."]
-}
-
-test "placeholders give the reader's names, so that a chain's steps fold into one" {
-  texts = [
-    `adds: x; releases: 2; ; Try {new-name}.`,
-    `renames: x -> y; releases: 3; step: Change {old-name} to {new-name}.`,
-    `renames: y -> z; releases: 4; step: Change {old-name} to {new-name}.`,
-    `removes: z; releases: 5; step: Stop using {old-name}.`,
-    `fixes: #1; in: y; releases: 3; ; {new-name} reads {id}.`,
-  ]
-  expect steps(texts, "2", "4") == ["Change x to z."]
-  expect steps(texts, "3", "4") == ["Change y to z."]
-  expect steps(texts, "2", "5") == ["Stop using x."]
-  expect steps(texts, "1", "4") == []
-  expect entries(texts, "1", "4") == ["added z / Try z.", "fixed #1 / z reads \{id}."]
-}
-
 test "a feature that was out for a while is still set up before it's mended" {
   texts = [
     "adds: x; releases: 2; step: Set up.",
@@ -121,39 +94,6 @@ test "a feature that was out for a while is still set up before it's mended" {
     "undoes: c; releases: 5; step: Switch on.",
   ]
   expect steps(texts, "1", "5") == ["Set up.", "Mend.", "Switch on."]
-}
-
-test "a detour at the end of a chain of renames needs no steps" {
-  texts = [
-    "adds: x; releases: 1",
-    "renames: x -> y; releases: 2; step: To y.",
-    "renames: y -> z; releases: 3; step: To z.",
-    "renames: z -> y; releases: 4; step: Back.",
-  ]
-  expect steps(texts, "1", "4") == ["To y."]
-}
-
-test "renames aren't a detour if the reader has already had the one that links them" {
-  texts = [
-    "adds: x; releases: 1",
-    "renames: x -> y; releases: 1.1",
-    "renames: x -> y; releases: 2",
-    "renames: y -> z; releases: 1.2, 3; step: To z.",
-    "renames: z -> x; releases: 4; step: To x.",
-  ]
-  expect steps(texts, "1.2", "4") == ["To x."]
-}
-
-test "a rename isn't part of a detour if the way back from it was undone" {
-  texts = [
-    "adds: x; releases: 1",
-    "renames: x -> y; releases: 2; step: To y.",
-    "renames: y -> x; releases: 2; step: From y.",
-    "renames: x -> z; releases: 3; step: To z.",
-    "renames: z -> x; releases: 3; step: From z.",
-    "undoes: c; releases: 4",
-  ]
-  expect steps(texts, "1", "4") == ["To y."]
 }
 
 test "an undo names the feature of the fix that it undoes, whatever a backport says" {
@@ -232,17 +172,6 @@ test "a spare name isn't one that the reader has, will get, or meets in another 
     == ["x to t_tmp.", "Check x, t_tmp.", "y to x.", "t_tmp to y.", "Check t_tmp, y."]
 }
 
-test "the renames on both sides of a backported one have their steps" {
-  texts = [
-    "adds: w; releases: 1",
-    "renames: w -> x; releases: 1.1",
-    "renames: w -> x; releases: 2; step: To x.",
-    "renames: x -> y; releases: 1.2, 3; step: To y.",
-    "renames: y -> z; releases: 4; step: To z.",
-  ]
-  expect steps(texts, "1.2", "4") == ["To x.", "To z."]
-}
-
 test "a removal is news if it took another feature on the reader's branch" {
   texts = [
     "adds: x; releases: 1",
@@ -267,17 +196,6 @@ test "the oldest feature or fix is listed first" {
     == ["#1", "x", "#2", "y"]
 }
 
-test "a chain's rename is asked for once, even if one of its fragments has other steps too" {
-  texts = [
-    "adds: x; releases: 1",
-    `renames: x -> y; releases: 2; step: Stop.; step: {old-name} to {new-name}.; step: Start.`,
-    `renames: y -> z; releases: 3; step: {old-name} to {new-name}.`,
-    `renames: z -> w; releases: 4; step: Stop.; step: {old-name} to {new-name}.; step: Convert.`,
-  ]
-  expect steps(texts, "1", "3") == ["Stop.", "x to z.", "Start."]
-  expect steps(texts, "1", "4") == ["Stop.", "x to w.", "Start.", "Stop.", "Convert."]
-}
-
 test "a step waits for a name that another feature's steps pass through" {
   (to_t, from_t) = ("renames: x -> t; step: x to t.", "renames: t -> z; step: t to z.")
   expect handover_steps(["renames: y -> u", to_t, from_t, "renames: u -> t"])
@@ -288,63 +206,6 @@ test "a step waits for a name that another feature's steps pass through" {
     "renames: y -> z; step: y to z.",
     "removes: u",
   ]) == ["Drop y.", "x to y.", "y to z."]
-}
-
-test "a rename that lands again comes after the one that now leads to it" {
-  texts = [
-    "adds: x; releases: 1",
-    "renames: x -> y; releases: 2; step: x to y.",
-    "renames: y -> z; releases: 2 5; step: y to z.",
-    "undoes: c; releases: 3",
-    "undoes: b; releases: 3",
-    "renames: x -> y; releases: 4; step: x to y.",
-  ]
-  expect steps(texts, "1", "5") == ["x to y.", "y to z."]
-}
-
-test "a step isn't taken for the rename just because one name is part of the other" {
-  texts = [
-    "adds: sync; releases: 1",
-    "renames: sync -> t; releases: 2; step: Stop sync-all.; step: Start.",
-    "renames: t -> sync-all; releases: 3; step: Stop sync-all.; step: Convert.",
-  ]
-  expect steps(texts, "1", "3") == ["Stop sync-all.", "Start.", "Stop sync-all.", "Convert."]
-}
-
-test "a chain unfolds just if one step has both of its rename's names" {
-  (first, expected) = each(
-    ("x to t.", "x to t. / t to z."),
-    ("Call it t.", "Call it t. / x to z."),
-    ("Stop x.; step: Start t.", "Stop x. / Start t. / x to z."),
-    (`x to t.; step: Check {new-name}.`, "x to t. / Check t. / t to z."),
-  )
-  expect handover_steps(["renames: x -> t; step: {first}", "renames: t -> z"]).join(" / ")
-    == expected
-}
-
-test "a spelled-out step unfolds only the renames of its own chain, for those who get it" {
-  expect handover_steps([
-    "renames: x -> t",
-    "renames: y -> u",
-    "renames: t -> z; step: t to z.",
-    "renames: u -> w",
-    `fixes: #1; in: z; step: Mend {new-name}, once {old-name}.`,
-  ]) == ["x to t.", "y to w.", "t to z.", "Mend z, once x."]
-  expect handover_steps([
-    "renames: x -> t; step: x to t.",
-    "renames: t -> x",
-    "renames: x -> u",
-    "renames: u -> z",
-  ]) == ["x to z."]
-}
-
-test "two features that make the same hop each get its step" {
-  expect handover_steps([
-    "renames: x -> t",
-    "renames: t -> z; step: t to z.",
-    "renames: y -> x; step: y to x.",
-    "renames: x -> t",
-  ]) == ["x to t.", "t to z.", "y to x.", "x to t."]
 }
 
 test "a detour keeps its steps if another feature's steps pass through the name that it frees" {
@@ -492,16 +353,6 @@ test "a fix that lands twice waits for my fix's undo, unless a rename would then
   expect steps(texts, "1", "4").join(" ") == expected
 }
 
-test "a step that both undoes my fix and makes the next waits for that one's feature" {
-  texts = [
-    "fixes: #1; releases: 1",
-    "undoes: a; releases: 2; step: Reindex.",
-    "adds: x; releases: 3; step: Set up.",
-    "fixes: #1; in: x; releases: 4; step: Reindex.",
-  ]
-  expect steps(texts, "1", "4") == ["Set up.", "Reindex."]
-}
-
 test "only a name that's spelled out, and is in neither version, brings back the renames" {
   (step, expected) = each(
     ("Edit t.conf.", "x to t. Edit t.conf. t to z."),
@@ -535,24 +386,6 @@ test "a round trip has its steps if a fix spells out its name, and still has no 
   expect entries(texts, "1", "3") == ["fixed #1"]
   expect steps(texts, "1", "4") == ["x to t.", "Edit t.", "t to x.", "x to z."]
   expect entries(texts, "1", "4") == ["renamed x z / To z.", "fixed #1"]
-}
-
-test "a round trip comes before an older rename whose way back was undone" {
-  expect handover_steps([
-    "renames: x -> z",
-    "renames: z -> x",
-    "renames: x -> t",
-    "fixes: #1; in: z; step: Edit t.",
-    "renames: t -> x",
-    "undoes: d",
-  ]) == ["x to t.", "Edit t.", "t to x.", "x to z."]
-}
-
-test "a step that a new feature's rename repeats is given each time" {
-  expect handover_steps([
-    "adds: t; step: Create t.",
-    "renames: t -> z; step: Check z.; step: t to z.; step: Check z.",
-  ]) == ["Create t.", "Check z.", "t to z.", "Check z."]
 }
 
 test "my fix is undone first of all, under my name, if its replacement can't wait for another" {

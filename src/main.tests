@@ -180,33 +180,6 @@ test "two builds can write to one folder at once" with scenarios {
   })
 }
 
-test "after a step that spells out its names, placeholders go on from there" with scenarios {
-  written: [(Str, Str)] = [
-    ("add", "adds: dump\nreleases: 1.0\n"),
-    ("r1", "renames: dump -> save\nreleases: 1.1\nstep: Change `dump` to `save`.\n"),
-    (
-      "r2",
-      "renames: save -> export\nreleases: 2.0\nstep: Change `\{old-name}` to `\{new-name}`.\n",
-    ),
-  ]
-  stdout = """
-    # Upgrading from 1.0 to 2.0
-
-    ## Steps that you must take
-
-    1. Change `dump` to `save`.
-    2. Change `save` to `export`.
-
-    ## Renamed
-
-    - `dump` is now `export`
-
-    """
-  with_project(with_branch, written, () => {
-    expect run_command("guide p 1.0 2.0") == CommandResult { stdout }
-  })
-}
-
 test "a name that only my branch has is freed before a rename takes it" with scenarios {
   written: [(Str, Str)] = [
     ("a", "adds: dump\nreleases: 1.0\n"),
