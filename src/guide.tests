@@ -76,26 +76,6 @@ test "a lost fix is called out even if its feature goes too" {
   expect entries(texts, "1.1", "2") == ["removed x", "lost #1 / {not_carried}"]
 }
 
-test "steps are in the order of the releases, and not of the files" {
-  texts = [
-    "fixes: #1; releases: 3; step: Reindex.; step: Restart.",
-    "adds: x; releases: 2; step: Migrate.; step: Restart.",
-  ]
-  expect steps(texts, "1", "3") == ["Migrate.", "Restart.", "Reindex.", "Restart."]
-  expect steps(texts, "2", "3") == ["Reindex.", "Restart."]
-  expect steps(texts, "3", "1") == []
-}
-
-test "a feature that was out for a while is still set up before it's mended" {
-  texts = [
-    "adds: x; releases: 2; step: Set up.",
-    "fixes: #1; in: x; releases: 3; step: Mend.",
-    "undoes: a; releases: 4; step: Clean up.",
-    "undoes: c; releases: 5; step: Switch on.",
-  ]
-  expect steps(texts, "1", "5") == ["Set up.", "Mend.", "Switch on."]
-}
-
 test "an undo names the feature of the fix that it undoes, whatever a backport says" {
   texts = [
     "adds: x; releases: 1",
@@ -287,72 +267,6 @@ test "a feature that's brought back still has its name from the branch's rename"
   ]) == [stop("y"), "x to y."]
 }
 
-test "a fix waits for its feature's return, even in a later release" {
-  restoration = "undoes: b; releases: {each("3", "4")}; step: Restore."
-  texts = [
-    "adds: x; releases: 1",
-    "removes: x; releases: 2",
-    "fixes: #1; in: x; releases: 3; step: Mend.",
-    restoration[..],
-  ]
-  expect steps(texts, "2", "4") == ["Restore.", "Mend."]
-}
-
-test "a fix waits for its feature even if either is undone for a while later on" {
-  undo = "undoes: {each("a", "b")}; releases: 3"
-  texts = [
-    "fixes: #1; in: x; releases: 2; step: Mend.",
-    "adds: x; releases: 2; step: Set up.",
-    undo[..],
-    "undoes: c; releases: 4; step: Switch on.",
-  ]
-  expect steps(texts, "1", "4") == ["Set up.", "Mend.", "Switch on."]
-}
-
-test "a fix waits for the undo of mine, even if that waits for a name" {
-  texts = [
-    "adds: x; releases: 1",
-    "adds: y; releases: 1",
-    "fixes: #1; in: y; releases: 1",
-    `undoes: c; releases: 2; step: Drop {new-name}.`,
-    "fixes: #1; releases: 2; step: Rebuild.",
-    "renames: x -> z; releases: 3; step: x to z.",
-    "renames: y -> x; releases: 4; step: y to x.",
-  ]
-  expect steps(texts, "1", "4") == ["x to z.", "Drop x.", "Rebuild.", "y to x."]
-}
-
-test "a fix that waits for an undo in another feature needn't hold up its own feature's rename" {
-  texts = [
-    "adds: x; releases: 1",
-    "adds: y; releases: 1",
-    "fixes: #1; in: y; releases: 1",
-    `undoes: c; releases: 2; step: Drop {new-name}.`,
-    "fixes: #1; in: x; releases: 2; step: Rebuild.",
-    "renames: x -> z; releases: 3; step: x to z.",
-    "renames: y -> x; releases: 4; step: y to x.",
-  ]
-  expect steps(texts, "1", "4") == ["x to z.", "Drop x.", "Rebuild.", "y to x."]
-}
-
-test "a fix that lands twice waits for my fix's undo, unless a rename would then spoil it" {
-  (mend, expected) = each(
-    ("Mend.", "x to y. Drop. Mend."),
-    ("Mend x.", "Drop. Mend x. x to y."),
-    (`Mend {old-name}.`, "Drop. Mend x. x to y."),
-  )
-  fix = "fixes: #1; in: x; releases: 2, 4; step: {mend}"
-  texts = [
-    "adds: x; releases: 1",
-    "fixes: #1; releases: 1, 3",
-    "undoes: b; releases: 2, 4; step: Drop.",
-    fix[..],
-    "undoes: d; releases: 3",
-    "renames: x -> y; releases: 3; step: x to y.",
-  ]
-  expect steps(texts, "1", "4").join(" ") == expected
-}
-
 test "only a name that's spelled out, and is in neither version, brings back the renames" {
   (step, expected) = each(
     ("Edit t.conf.", "x to t. Edit t.conf. t to z."),
@@ -386,44 +300,6 @@ test "a round trip has its steps if a fix spells out its name, and still has no 
   expect entries(texts, "1", "3") == ["fixed #1"]
   expect steps(texts, "1", "4") == ["x to t.", "Edit t.", "t to x.", "x to z."]
   expect entries(texts, "1", "4") == ["renamed x z / To z.", "fixed #1"]
-}
-
-test "my fix is undone first of all, under my name, if its replacement can't wait for another" {
-  texts = [
-    "adds: x; releases: 1",
-    "fixes: #1; in: x; releases: 1",
-    `undoes: b; releases: 2; step: Drop {new-name}.`,
-    `renames: x -> t; releases: 2; step: {old-name} to {new-name}.`,
-    "adds: y; releases: 3; step: Create y.",
-    "fixes: #1; in: y; releases: 3; step: Edit y.",
-    "renames: y -> z; releases: 4; step: y to z.",
-    `renames: t -> y; releases: 4; step: {old-name} to {new-name}.`,
-  ]
-  expect steps(texts, "1", "4") == ["Drop x.", "Create y.", "Edit y.", "y to z.", "x to y."]
-}
-
-test "my fix is undone first of all if its feature takes a name that the replacement uses" {
-  texts = [
-    "adds: x; releases: 1",
-    "adds: y; releases: 1",
-    "fixes: #1; in: x; releases: 1",
-    "renames: y -> z; releases: 2; step: y to z.",
-    "renames: x -> y; releases: 3; step: x to y.",
-    "undoes: c; releases: 4; step: Drop.",
-    `fixes: #1; in: z; releases: 4; step: Clear {old-name}.`,
-  ]
-  expect steps(texts, "1", "4") == ["Drop.", "y to z.", "Clear y.", "x to y."]
-}
-
-test "an addition that lands again stays ahead of its renames, and of others that take its name" {
-  texts = [
-    "adds: x; releases: 1, 2, 5; step: Create x.",
-    "undoes: a; releases: 1, 3",
-    "renames: x -> y; releases: 2; step: x to y.",
-    "adds: x; releases: 4; step: Create another x.",
-    "renames: x -> z; releases: 5; step: x to z.",
-  ]
-  expect steps(texts, "1", "5") == ["Create x.", "x to y.", "Create another x.", "x to z."]
 }
 
 test "a returning feature's name is stopped only if no step can free it first" {

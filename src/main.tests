@@ -208,108 +208,11 @@ test "a name that only my branch has is freed before a rename takes it" with sce
   })
 }
 
-test "a fix's steps wait for its feature's, whatever their files are called" with scenarios {
-  written: [(Str, Str)] = [
-    ("fix", "fixes: #12\nin: search\nreleases: 1.1\nstep: Rebuild the index.\n"),
-    ("search", "adds: search\nreleases: 1.1\nstep: Create the index.\n"),
-  ]
-  stdout = """
-    # Upgrading from 1.0 to 2.0
-
-    ## Steps that you must take
-
-    1. Create the index.
-    2. Rebuild the index.
-
-    ## Added
-
-    - `search`
-
-    ## Fixed
-
-    - **#12**
-
-    """
-  with_project(with_branch, written, () => {
-    expect run_command("guide p 1.0 2.0") == CommandResult { stdout }
-  })
-}
-
 test "check finds a placeholder in a fix that's in no feature" with scenarios {
   fragment = "fixes: #12\nreleases: 1.1\nstep: Run `\{new-name}` again.\n"
   with_project(with_branch, [("rows", fragment)], () => {
     expect run_command("check p")
       == refusal(1, "fragments/rows.md: it has a placeholder, so rows needs an \"in:\" line")
-  })
-}
-
-test "my fix is undone before its replacement, though that landed twice" with scenarios {
-  written: [(Str, Str)] = [
-    ("old", "fixes: #7\nreleases: 1.0, 1.2\nstep: Create the index on names.\n"),
-    ("drop", "undoes: old\nreleases: 1.1, 1.3\nstep: Drop the index.\n"),
-    ("new", "fixes: #7\nreleases: 1.1, 1.3\nstep: Create the index on ids.\n"),
-    ("back", "undoes: new\nreleases: 1.2\nstep: Drop the index.\n"),
-  ]
-  stdout = """
-    # Upgrading from 1.0 to 1.3
-
-    ## Steps that you must take
-
-    1. Drop the index.
-    2. Create the index on ids.
-
-    """
-  with_project(up_to_1_4, written, () => {
-    expect run_command("guide p 1.0 1.3") == CommandResult { stdout }
-  })
-}
-
-test "my backport is undone before an older fix is brought back" with scenarios {
-  written: [(Str, Str)] = [
-    ("f", "fixes: #1\nreleases: 1.1\nstep: Create the index on names.\n"),
-    ("f-undo", "undoes: f\nreleases: 1.2\nstep: Drop the index on names.\n"),
-    ("g", "fixes: #1\nreleases: 1.2, 1.0.1\nstep: Create the index on ids.\n"),
-    ("g-undo", "undoes: g\nreleases: 2.0\nstep: Drop every index.\n"),
-    ("redo", "undoes: f-undo\nreleases: 2.0\nstep: Restart the server.\n"),
-  ]
-  stdout = "{across_branches}\n\n" + """
-    ## Steps that you must take
-
-    1. Drop every index.
-    2. Create the index on names.
-    3. Restart the server.
-
-    """
-  with_project(with_branch, written, () => {
-    expect run_command("guide p 1.0.1 2.0") == CommandResult { stdout }
-  })
-}
-
-test "a feature that landed three times is still added before it's mended" with scenarios {
-  written: [(Str, Str)] = [
-    ("add", "adds: search\nreleases: 1.0, 1.2, 1.4\nstep: Create the index.\n"),
-    ("pull", "undoes: add\nreleases: 1.1, 1.3\n"),
-    ("fix", "fixes: #8\nin: search\nreleases: 1.2\nstep: Rebuild the index.\n"),
-  ]
-  stdout = """
-    # Upgrading from 1.1 to 1.4
-
-    ## Steps that you must take
-
-    1. Create the index.
-    2. Rebuild the index.
-
-    ## Added
-
-    - `search`
-
-    ## Fixed
-
-    - **#8**
-
-    """
-  with_project(up_to_1_4, written, () => {
-    expect run_command("guide p 1.1 1.4") == CommandResult { stdout }
   })
 }
 

@@ -1,37 +1,10 @@
 // A reader does just what an upgrade's steps say, from the top. No step may hit the wrong feature,
 // and at the end each name has to mean what it does in the target.
 import random { Rng }
-import ./documents
-import ./timelines { Act, Note, Product, Timeline }
-import ./history { History }
-
-// The feature that each name means in the reader's setup.
-type Setup = Map<Text, Int>
-
-fn setup_of(product: Product) -> Setup {
-  var setup: Setup = Map()
-  for id, feature in product.features {
-    if feature.is_there { setup["n{feature.name}"] = id }
-  }
-
-  setup
-}
-
-const any_move = `move {old-name} {new-name}`
-
-// A note's step, and the feature that it's meant for. A fix with no "in:" has none.
-fn step_for(timeline: Timeline, id: Int, product: Product) -> (Text, Int)? {
-  if not product.seen.has(id) { return none }
-  (change, is_wanted) = timeline.aim(id)
-  feature = product.touched[change]
-  match (timeline.notes[change].act, is_wanted) {
-    (:renames(_, _), _) => (any_move, feature)
-    (:adds(_), true) | (:removes(_), false) => (`install {new-name}`, feature)
-    (:adds(_), false) | (:removes(_), true) => (`delete {old-name}`, feature)
-    else =>
-      (if id % 2 == 0 { `mend {old-name}` } else { `mend {new-name}` }, try timeline.scope(change))
-  }
-}
+import ../documents
+import ../history { History }
+import ../timelines { Act, Note, Product, Timeline }
+import ./readers { Setup, any_move, setup_of, step_for, steps_in, stopped_names }
 
 // The same step with the names from the note's own field, if they're right for this reader.
 fn spelled_step(act: Act, feature: Int, start: Setup, target: Setup) -> Text? {
@@ -68,10 +41,6 @@ fn spelled_move(timeline: Timeline, id: Int) -> Text? {
   (change, is_wanted) = timeline.aim(id)
   :renames(from, to) = timeline.notes[change].act else return none
   if is_wanted { "move n{from} n{to}" } else { "move n{to} n{from}" }
-}
-
-fn steps_in(guide: Str) -> List<Text> {
-  guide.lines().filter(line => line.contains(" for ")).map(line => copy line)
 }
 
 // Each step is a line such as "1. move n0 n1 for 7", which ends with the feature that it means.
@@ -392,18 +361,6 @@ test "the upgrades reach a returning feature whose name has to be stopped" {
   }
 }
 
-// Returns the names that the guide's first steps say to stop using.
-fn stopped_names(guide: Str) -> List<Text> {
-  var names = List<Text>()
-  for line in guide.lines() {
-    (number, some(rest)) = line.cut_text(". Stop using `") else continue
-    names.push(rest.cut('`').0)
-    expect number == "{names.size}"
-  }
-
-  names
-}
-
 // Returns the names that a rename's step would hand over while their first holder still has them.
 fn merged_names(steps: [Text], start: Setup) -> List<Text> {
   var unfreed = copy start, merged = Set<Text>()
@@ -514,30 +471,4 @@ test "however steps are worded, every guide has the same ones, but for some rena
       expect are_round_trips(extra, timeline, product)
     }
   }
-}
-
-// One release adds two features and fixes some bugs, with its files in any order.
-fn mixed_release(edit rng: Rng) -> Timeline {
-  var acts: List<Act> = [:adds(0), :adds(1)]
-  for bug in 0..5 {
-    acts.push(:fixes(bug, if rng.below(3) == 0 { none } else { rng.below(2) }))
-  }
-
-  rng.shuffle(edit acts)
-  Timeline { parents: [none, 0], notes: acts.map(act => Note { act, releases: [1] }) }
-}
-
-test "each step is the oldest that doesn't mend a feature that's yet to be set up" (seed: u64) {
-  var rng = random.new(seed)
-  timeline = mixed_release(edit rng)
-  var left = timeline.ids().filter(_ => rng.below(5) > 0)
-  history = timeline.history(id => if left.has(id) { "step: Work for {id}" } else { "" })
-  for step in steps_in(documents.upgrade_guide(history, 0, 1)) {
-    next = left.find_where(id => not left.any(other => timeline.scope(id) == other))
-      else panic("there are too many steps")
-    id = left.remove(next)
-    expect step.ends_with(" for {id}")
-  }
-
-  expect left == []
 }
