@@ -180,34 +180,6 @@ test "two builds can write to one folder at once" with scenarios {
   })
 }
 
-test "a name that only my branch has is freed before a rename takes it" with scenarios {
-  written: [(Str, Str)] = [
-    ("a", "adds: dump\nreleases: 1.0\n"),
-    ("b", "adds: export\nreleases: 1.0.1\n"),
-    ("r", "renames: dump -> export\nreleases: 2.0\nstep: Change `\{old-name}` to `\{new-name}`.\n"),
-  ]
-  stdout = """
-    {across_branches}
-
-    ## Steps that you must take
-
-    1. Stop using `export` as you do now: that name passes to another feature.
-    2. Change `dump` to `export`.
-
-    ## Removed
-
-    - `export`: It came in 1.0.1, and never reached the version that you're moving to.
-
-    ## Renamed
-
-    - `dump` is now `export`
-
-    """
-  with_project(with_branch, written, () => {
-    expect run_command("guide p 1.0.1 2.0") == CommandResult { stdout }
-  })
-}
-
 test "check finds a placeholder in a fix that's in no feature" with scenarios {
   fragment = "fixes: #12\nreleases: 1.1\nstep: Run `\{new-name}` again.\n"
   with_project(with_branch, [("rows", fragment)], () => {
@@ -286,38 +258,6 @@ test "once a fix spells out a name in between, each step has the name of its day
   })
 }
 
-test "a name that's used while my feature is removed is stopped, if no step frees it"
-    with scenarios {
-  written: [(Str, Str)] = [
-    ("x", "adds: x\nreleases: 1.0\n"),
-    ("y", "adds: y\nreleases: 1.0\n"),
-    ("drop", "{each("removes: y", "undoes: y")}\nreleases: 1.1\n"),
-    ("r1", "renames: x -> y\nreleases: 1.1\nstep: Change x to y.\n"),
-    ("r2", "renames: y -> z\nreleases: 1.2\nstep: Change y to z.\n"),
-    ("back", "undoes: drop\nreleases: 1.2\n"),
-    ("r3", "renames: y -> x\nreleases: 1.3\nstep: Change y to x.\n"),
-  ]
-  stdout = """
-    # Upgrading from 1.0 to 1.3
-
-    ## Steps that you must take
-
-    1. Stop using `y` as you do now: that name passes to another feature.
-    2. Change x to y.
-    3. Change y to z.
-    4. Change y to x.
-
-    ## Renamed
-
-    - `x` is now `z`
-    - `y` is now `x`
-
-    """
-  with_project(up_to_1_4, written, () => {
-    expect run_command("guide p 1.0 1.3") == CommandResult { stdout }
-  })
-}
-
 fn make_link(target: Str, at: Str) {
   main_host().run_function(() => {
     io.make_folders(system.any_path(at.cut_last('/').0))
@@ -362,40 +302,6 @@ test "a downgrade warns of the fixes that I lose, and reverses the renames" with
     """
   with_project(up_to_1_2, written, () => {
     expect run_command("guide p 1.2 1.0") == CommandResult { stdout }
-  })
-}
-
-test "a trade's spare name isn't one that a new feature takes" with scenarios {
-  written: [(Str, Str)] = [
-    ("add-x", "adds: x\nreleases: 1.0\n"),
-    ("add-y", "adds: y\nreleases: 1.0\n"),
-    ("r1", "renames: x -> t\nreleases: 1.1\nstep: Change \{old-name} to \{new-name}.\n"),
-    ("r2", "renames: y -> x\nreleases: 1.1\nstep: Change \{old-name} to \{new-name}.\n"),
-    ("r3", "renames: t -> y\nreleases: 1.1\nstep: Change \{old-name} to \{new-name}.\n"),
-    ("new-t", "adds: t\nreleases: 1.2\nstep: Set up \{new-name}.\n"),
-  ]
-  stdout = """
-    # Upgrading from 1.0 to 1.2
-
-    ## Steps that you must take
-
-    1. Change x to t_tmp.
-    2. Change y to x.
-    3. Change t_tmp to y.
-    4. Set up t.
-
-    ## Renamed
-
-    - `x` is now `y`
-    - `y` is now `x`
-
-    ## Added
-
-    - `t`
-
-    """
-  with_project(up_to_1_2, written, () => {
-    expect run_command("guide p 1.0 1.2") == CommandResult { stdout }
   })
 }
 

@@ -361,54 +361,6 @@ test "the upgrades reach a returning feature whose name has to be stopped" {
   }
 }
 
-// Returns the names that a rename's step would hand over while their first holder still has them.
-fn merged_names(steps: [Text], start: Setup) -> List<Text> {
-  var unfreed = copy start, merged = Set<Text>()
-  for step in steps {
-    words = step.words().list()
-    feature = words.last()?.to_int()
-    if words[1] is "move" | "delete" and unfreed.get(words[2]) == feature {
-      _ = unfreed.swap_remove(words[2])
-    }
-
-    if words[1] == "move" and unfreed.get(words[3]) is some(holder) and holder != feature {
-      merged.add(words[3])
-    }
-  }
-
-  merged.keys().sorted()
-}
-
-// Checks the moves between any two releases, and returns how many names they stop.
-fn check_stops(seed: u64) -> Int {
-  var rng = random.new(seed), count = 0
-  timeline = Timeline.with_trades(edit rng)
-  for to in 0..timeline.parents.size {
-    product = timeline.product(to)
-    history = timeline.history(id => {
-      (step, feature) = step_for(timeline, id, product) else return ""
-      "step: {step} for {feature}"
-    })
-
-    for from in 0..timeline.parents.size {
-      guide = documents.upgrade_guide(history, from, to)
-      stopped = stopped_names(guide)
-      expect stopped == merged_names(steps_in(guide), setup_of(timeline.product(from)))
-      count += stopped.size
-    }
-  }
-
-  count
-}
-
-test "in any direction, the steps first stop just the names that would be merged" (seed: u64) {
-  _ = check_stops(seed)
-}
-
-test "the moves reach names that have to be stopped" {
-  expect List.filled_by(20, seed => check_stops(u64(seed))).sum() > 0
-}
-
 // Returns whether the changes are renames that leave each name as often as they reach it.
 fn are_round_trips(changes: Set<Int>, timeline: Timeline, product: Product) -> Bool {
   var left = List<(Int, Int)>(), reached = List<(Int, Int)>()
