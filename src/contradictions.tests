@@ -1,10 +1,12 @@
 // Fragments are refused just if they contradict each other. A sound timeline grows by one drawn
 // change at a time, so each contradiction is tried with no other to hide it.
 import random
+import server/scenarios { run_command }
 import ./documents
-import ./timelines { Timeline }
 import ./history { History }
+import ./main { refusal, with_branch, with_project }
 import ./problems { Invalid }
+import ./timelines { Timeline }
 
 fn check_contents(timeline: Timeline, history: History) {
   for release in 0..timeline.parents.size {
@@ -72,6 +74,14 @@ test "the timelines reach every kind of contradiction" {
     "never had the feature",
   ]
   expect reasons.filter(reason => not messages.any(message => message.contains(reason))) == []
+}
+
+test "check finds a placeholder in a fix that's in no feature" with scenarios {
+  fragment = "fixes: #12\nreleases: 1.1\nstep: Run `\{new-name}` again.\n"
+  with_project(with_branch, [("rows", fragment)], () => {
+    expect run_command("check p")
+      == refusal(1, "fragments/rows.md: it has a placeholder, so rows needs an \"in:\" line")
+  })
 }
 
 // Undos that are unreleased can go round in a circle.

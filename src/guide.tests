@@ -1,19 +1,11 @@
-import ./samples { entries, handover_steps, steps }
+// A guide's entries. The tests of its steps are in steps/.
+import server/scenarios { CommandResult, run_command }
+import ./main { up_to_1_2, with_project }
+import ./samples { entries }
 
 pub const not_carried = "It came in 1.1, and never reached the version that you're moving to."
 
-test "a fix that was reverted is lost, with the reason" {
-  texts = [
-    "fixes: #1; releases: 2; ; Fix.",
-    "undoes: a; releases: 3; ; Slow.",
-    "fixes: #1; releases: 1.1; ; Backport.",
-    "fixes: #1; releases: 4; ; Better.",
-  ]
-  expect entries(texts, "2", "3") == ["lost #1 / Fix. / Reverted in 3. / Slow."]
-  expect entries(texts, "1.1", "3") == ["lost #1 / Backport. / Reverted in 3. / Slow."]
-  expect entries(texts, "1", "3") == [] and entries(texts, "2", "4") == []
-  expect entries(texts, "1", "4") == ["fixed #1 / Better."]
-}
+// ## Features
 
 test "renames fold together, and work that came and went is dropped" {
   texts = [
@@ -59,6 +51,21 @@ test "an undo is only explained to those whom it affects" {
   expect entries(restored, "1", "3") == []
 }
 
+// ## Fixes
+
+test "a fix that was reverted is lost, with the reason" {
+  texts = [
+    "fixes: #1; releases: 2; ; Fix.",
+    "undoes: a; releases: 3; ; Slow.",
+    "fixes: #1; releases: 1.1; ; Backport.",
+    "fixes: #1; releases: 4; ; Better.",
+  ]
+  expect entries(texts, "2", "3") == ["lost #1 / Fix. / Reverted in 3. / Slow."]
+  expect entries(texts, "1.1", "3") == ["lost #1 / Backport. / Reverted in 3. / Slow."]
+  expect entries(texts, "1", "3") == [] and entries(texts, "2", "4") == []
+  expect entries(texts, "1", "4") == ["fixed #1 / Better."]
+}
+
 test "a fix comes and goes with its feature" {
   texts = [
     "adds: x; releases: 2",
@@ -86,15 +93,7 @@ test "an undo names the feature of the fix that it undoes, whatever a backport s
   expect entries(texts, "1.1", "3") == ["lost #1 / Reverted in 3. / It slowed x."]
 }
 
-test "a removal is news if it took another feature on the reader's branch" {
-  texts = [
-    "adds: x; releases: 1",
-    "renames: x -> y; releases: 1.1",
-    "adds: x; releases: 1.1",
-    `removes: x; releases: 1.2, 2; step: Drop {old-name}.`,
-  ]
-  expect steps(texts, "1.2", "2") == ["Drop y."]
-}
+// ## Both
 
 test "the oldest feature or fix is listed first" {
   texts = [
@@ -110,37 +109,34 @@ test "the oldest feature or fix is listed first" {
     == ["#1", "x", "#2", "y"]
 }
 
-test "only a name that's spelled out, and is in neither version, brings back the renames" {
-  (step, expected) = each(
-    ("Edit t.conf.", "x to t. Edit t.conf. t to z."),
-    (`Copy t into {old-name}/{new-name}.`, "x to t. Copy t into t/t. t to z."),
-    ("Edit x, y and z in it.", "x to z. Edit x, y and z in it."),
-  )
-  fix = "fixes: #1; in: z; step: {step}"
-  expect handover_steps(["renames: x -> t", fix[..], "renames: t -> z"]).join(" ") == expected
-}
-
-test "a name from before my version isn't one in between" {
-  texts = [
-    "adds: w; releases: 1",
-    "renames: w -> x; releases: 1",
-    `renames: x -> y; releases: 2; step: {old-name} to {new-name}.`,
-    "fixes: #1; in: y; releases: 2; step: Delete w.",
-    `renames: y -> z; releases: 3; step: {old-name} to {new-name}.`,
+test "a downgrade warns of the fixes that I lose, and reverses the renames" with scenarios {
+  written: [(Str, Str)] = [
+    ("dump", "adds: dump\nreleases: 1.0\n"),
+    (
+      "rename",
+      "renames: dump -> export\nreleases: 1.1\nstep: Change \{old-name} to \{new-name}.\n",
+    ),
+    ("tags", "adds: tags\nreleases: 1.2\n\nGroups entries.\n"),
+    ("dates", "fixes: #5\nreleases: 1.2\n\nDates sort properly.\n"),
   ]
-  expect steps(texts, "1", "3") == ["x to z.", "Delete w."]
-}
+  stdout = """
+    # Downgrading from 1.2 to 1.0
 
-test "a round trip has its steps if a fix spells out its name, and still has no entry" {
-  texts = [
-    "adds: x; releases: 1",
-    `renames: x -> t; releases: 2; step: {old-name} to {new-name}.`,
-    "fixes: #1; in: t; releases: 2; step: Edit t.",
-    `renames: t -> x; releases: 3; step: {old-name} to {new-name}.`,
-    `renames: x -> z; releases: 4; step: {old-name} to {new-name}.; ; To {new-name}.`,
-  ]
-  expect steps(texts, "1", "3") == ["x to t.", "Edit t.", "t to x."]
-  expect entries(texts, "1", "3") == ["fixed #1"]
-  expect steps(texts, "1", "4") == ["x to t.", "Edit t.", "t to x.", "x to z."]
-  expect entries(texts, "1", "4") == ["renamed x z / To z.", "fixed #1"]
+    ## Warning: fixes that you lose
+
+    - **#5**: Dates sort properly.
+      It came in 1.2, and never reached the version that you're moving to.
+
+    ## Removed
+
+    - `tags`: It came in 1.2, and never reached the version that you're moving to.
+
+    ## Renamed
+
+    - `export` is now `dump`
+
+    """
+  with_project(up_to_1_2, written, () => {
+    expect run_command("guide p 1.2 1.0") == CommandResult { stdout }
+  })
 }

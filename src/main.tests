@@ -1,4 +1,6 @@
-// These tests run the real main on a simulated machine.
+// Runs the real main on a simulated machine. This file has the way to do that, which the other
+// tests share, and the tests of the commands themselves. cutting.tests has those of `draft` and
+// `cut`.
 import file_details
 import server/scenarios {
   CommandResult, check_concurrent, main_host, read_file, run_command, write_file,
@@ -57,6 +59,8 @@ pub const crash_and_export: [(Str, Str)] = [
   ("crash", "fixes: #1\nreleases: 1.0.1\n\nNo crash.\n"),
   ("export", "adds: export\nreleases: 2.0\n"),
 ]
+
+// ## check, guide and notes
 
 test "check reports each kind of failure with its own exit code" with scenarios {
   with_project(two_branches, crash_and_export, () => {
@@ -129,6 +133,19 @@ test "notes prints one release, or all of them" with scenarios {
   })
 }
 
+test "a mistake on another branch stops a release's notes" with scenarios {
+  written: [(Str, Str)] = [
+    ("tags", "adds: tags\nreleases: 1.1\n"),
+    ("labels", "renames: tags -> labels\nreleases: 1.2, 1.0.1\n"),
+  ]
+  with_project(up_to_1_2 + "1.0.1 follows 1.0\n", written, () => {
+    expect run_command("notes p 1.2")
+      == refusal(1, "fragments/labels.md: in 1.0.1, no feature is called `tags`")
+  })
+}
+
+// ## build
+
 const build_command = "build p --out o --guide 1.0.1 2.0 --guide 1.0 2.0"
 
 // Each file that `build_command` writes, and the command that prints the same text.
@@ -162,99 +179,11 @@ test "build writes nothing after a mistake, and never among the fragments" with 
   })
 }
 
-test "whatever fails, each file is whole or missing, and success means all are there"
-    with scenarios {
-  with_project(two_branches, crash_and_export, () => {
-    var exit_code = 1
-    simulate(() => { exit_code = run_command(build_command).exit_code })
-    for (file, command) in built_files {
-      written = read_file(file)
-      expect written == run_command(command).stdout or (written is none and exit_code != 0)
-    }
-  })
-}
-
-test "two builds can write to one folder at once" with scenarios {
-  with_project(two_branches, crash_and_export, () => {
-    check_concurrent(build_command, "build p --out o --guide 2.0 1.0")
-  })
-}
-
-test "check finds a placeholder in a fix that's in no feature" with scenarios {
-  fragment = "fixes: #12\nreleases: 1.1\nstep: Run `\{new-name}` again.\n"
-  with_project(with_branch, [("rows", fragment)], () => {
-    expect run_command("check p")
-      == refusal(1, "fragments/rows.md: it has a placeholder, so rows needs an \"in:\" line")
-  })
-}
-
-test "a new or removed feature is renamed, if its step spells out a name in between"
-    with scenarios {
-  written: [(Str, Str)] = [
-    ("add-ftp", "adds: ftp\nreleases: 1.0\n"),
-    ("add-x", "adds: x\nreleases: 1.1\nstep: Create x.conf.\n"),
-    ("rename-ftp", "renames: ftp -> sync\nreleases: 1.1\nstep: Move ftp.conf to sync.conf.\n"),
-    ("remove-sync", "removes: sync\nreleases: 1.2\nstep: Delete sync.conf.\n"),
-    ("rename-x", "renames: x -> y\nreleases: 1.2\nstep: Move x.conf to y.conf.\n"),
-  ]
-  stdout = """
-    # Upgrading from 1.0 to 1.2
-
-    ## Steps that you must take
-
-    1. Create x.conf.
-    2. Move ftp.conf to sync.conf.
-    3. Delete sync.conf.
-    4. Move x.conf to y.conf.
-
-    ## Removed
-
-    - `ftp`
-
-    ## Added
-
-    - `y`
-
-    """
-  with_project(up_to_1_4, written, () => {
-    expect run_command("guide p 1.0 1.2") == CommandResult { stdout }
-  })
-}
-
-test "once a fix spells out a name in between, each step has the name of its day" with scenarios {
-  move = `step: Move {old-name}.conf to {new-name}.conf.`
-  (first, second) =
-    ("renames: x -> y\nreleases: 1.2\n{move}", "renames: y -> z\nreleases: 1.4\n{move}")
-  written: [(Str, Str)] = [
-    (
-      "add",
-      "adds: x\nreleases: 1.1\nstep: Create \{new-name}.conf.\n\nSet it up in \{new-name}.conf.\n",
-    ),
-    ("r1", first),
-    ("fix", "fixes: #1\nin: y\nreleases: 1.3\nstep: Set a limit in y.conf.\n"),
-    ("r2", second),
-  ]
-  stdout = """
-    # Upgrading from 1.0 to 1.4
-
-    ## Steps that you must take
-
-    1. Create x.conf.
-    2. Move x.conf to y.conf.
-    3. Set a limit in y.conf.
-    4. Move y.conf to z.conf.
-
-    ## Added
-
-    - `z`: Set it up in z.conf.
-
-    ## Fixed
-
-    - **#1**
-
-    """
-  with_project(up_to_1_4, written, () => {
-    expect run_command("guide p 1.0 1.4") == CommandResult { stdout }
+test "build refuses a guide to a release that doesn't exist" with scenarios {
+  written: [(Str, Str)] = [("tags", "adds: tags\nreleases: 1.1\n")]
+  with_project(up_to_1_2, written, () => {
+    expect run_command("build p --out site --guide 1.0 3.0")
+      == refusal(2, "3.0 isn't in releases.txt")
   })
 }
 
@@ -273,110 +202,20 @@ test "build doesn't overwrite releases.txt through a link" with scenarios {
   })
 }
 
-test "a downgrade warns of the fixes that I lose, and reverses the renames" with scenarios {
-  written: [(Str, Str)] = [
-    ("dump", "adds: dump\nreleases: 1.0\n"),
-    (
-      "rename",
-      "renames: dump -> export\nreleases: 1.1\nstep: Change \{old-name} to \{new-name}.\n",
-    ),
-    ("tags", "adds: tags\nreleases: 1.2\n\nGroups entries.\n"),
-    ("dates", "fixes: #5\nreleases: 1.2\n\nDates sort properly.\n"),
-  ]
-  stdout = """
-    # Downgrading from 1.2 to 1.0
-
-    ## Warning: fixes that you lose
-
-    - **#5**: Dates sort properly.
-      It came in 1.2, and never reached the version that you're moving to.
-
-    ## Removed
-
-    - `tags`: It came in 1.2, and never reached the version that you're moving to.
-
-    ## Renamed
-
-    - `export` is now `dump`
-
-    """
-  with_project(up_to_1_2, written, () => {
-    expect run_command("guide p 1.2 1.0") == CommandResult { stdout }
-  })
-}
-
-test "a round trip's steps surround the fix that spells out its name" with scenarios {
-  written: [(Str, Str)] = [
-    ("add-x", "adds: x\nreleases: 1.0\n"),
-    ("r1", "renames: x -> t\nreleases: 1.1\nstep: Change \{old-name} to \{new-name}.\n"),
-    ("size", "fixes: #6\nin: t\nreleases: 1.1\nstep: Set a limit in t.conf.\n"),
-    ("r2", "renames: t -> x\nreleases: 1.2\nstep: Change \{old-name} to \{new-name}.\n"),
-  ]
-  stdout = """
-    # Upgrading from 1.0 to 1.2
-
-    ## Steps that you must take
-
-    1. Change x to t.
-    2. Set a limit in t.conf.
-    3. Change t to x.
-
-    ## Fixed
-
-    - **#6**
-
-    """
-  with_project(up_to_1_2, written, () => {
-    expect run_command("guide p 1.0 1.2") == CommandResult { stdout }
-  })
-}
-
-test "a feature that's brought back has the steps of its return, and not of its addition"
+test "whatever fails, each file is whole or missing, and success means all are there"
     with scenarios {
-  written: [(Str, Str)] = [
-    ("ftp", "adds: ftp\nreleases: 1.0\nstep: Open port 21.\n\nCopies entries to a server.\n"),
-    ("ftp-gone", "removes: ftp\nreleases: 1.1\n"),
-    (
-      "ftp-back",
-      "undoes: ftp-gone\nreleases: 1.2\nstep: Switch \{new-name} on again.\n\nMany people missed it.\n",
-    ),
-  ]
-  stdout = """
-    # 1.2
-
-    Follows 1.1.
-
-    ## Steps that you must take
-
-    1. Switch ftp on again.
-
-    ## Added
-
-    - `ftp`: Copies entries to a server.
-      Restored in 1.2.
-      Many people missed it.
-
-    """
-  with_project(up_to_1_2, written, () => {
-    expect run_command("notes p 1.2") == CommandResult { stdout }
+  with_project(two_branches, crash_and_export, () => {
+    var exit_code = 1
+    simulate(() => { exit_code = run_command(build_command).exit_code })
+    for (file, command) in built_files {
+      written = read_file(file)
+      expect written == run_command(command).stdout or (written is none and exit_code != 0)
+    }
   })
 }
 
-test "a mistake on another branch stops a release's notes" with scenarios {
-  written: [(Str, Str)] = [
-    ("tags", "adds: tags\nreleases: 1.1\n"),
-    ("labels", "renames: tags -> labels\nreleases: 1.2, 1.0.1\n"),
-  ]
-  with_project(up_to_1_2 + "1.0.1 follows 1.0\n", written, () => {
-    expect run_command("notes p 1.2")
-      == refusal(1, "fragments/labels.md: in 1.0.1, no feature is called `tags`")
-  })
-}
-
-test "build refuses a guide to a release that doesn't exist" with scenarios {
-  written: [(Str, Str)] = [("tags", "adds: tags\nreleases: 1.1\n")]
-  with_project(up_to_1_2, written, () => {
-    expect run_command("build p --out site --guide 1.0 3.0")
-      == refusal(2, "3.0 isn't in releases.txt")
+test "two builds can write to one folder at once" with scenarios {
+  with_project(two_branches, crash_and_export, () => {
+    check_concurrent(build_command, "build p --out o --guide 2.0 1.0")
   })
 }

@@ -360,67 +360,3 @@ test "the upgrades reach a returning feature whose name has to be stopped" {
     follow_loans(u64(seed)).any(guide => guide.contains("Stop using"))
   }
 }
-
-// Returns whether the changes are renames that leave each name as often as they reach it.
-fn are_round_trips(changes: Set<Int>, timeline: Timeline, product: Product) -> Bool {
-  var left = List<(Int, Int)>(), reached = List<(Int, Int)>()
-  for change in changes {
-    :renames(from, to) = timeline.notes[change].act else return false
-    (first, second) = if product.active.has(change) { (from, to) } else { (to, from) }
-    left.push((product.touched[change], first))
-    reached.push((product.touched[change], second))
-  }
-
-  left.sorted() == reached.sorted()
-}
-
-// Returns whether the change is a rename, and another kind of step for its feature has this
-// wording.
-fn is_retraced(
-  change: Int,
-  wording: Str,
-  guide: Str,
-  timeline: Timeline,
-  product: Product,
-) -> Bool {
-  timeline.notes[change].act is :renames(_, _) and product.seen.any(id => {
-    step_for(timeline, id, product) is some((step, feature))
-      and step != any_move
-      and feature == product.touched[change]
-      and guide.contains("<{id}> {wording}")
-  })
-}
-
-// Where steps can't be made safe to follow, they still have to be there.
-test "however steps are worded, every guide has the same ones, but for some renames" (seed: u64) {
-  var rng = random.new(seed)
-  timeline = Timeline.with_trades(edit rng)
-  all_names = "n0 n1 n2 n3"
-  wordings = [`{old-name} {new-name}`, `{old-name}`, `{new-name}`, all_names, all_names]
-  plain = timeline.history(id => "step: <{id}>")
-  named = timeline.history(id => {
-    has_feature = timeline.notes[id].releases.first() is some(release)
-      and step_for(timeline, id, timeline.product(release)) is not none
-    "step: <{id}> {if has_feature { wordings[rng.below(wordings.size)] } else { all_names }}"
-  })
-
-  for to in 0..timeline.parents.size {
-    for from in 0..timeline.parents.size {
-      expected = documents.upgrade_guide(plain, from, to)
-      guide = documents.upgrade_guide(named, from, to)
-      var extra = Set<Int>()
-      for id in 0..timeline.notes.size {
-        if expected.contains("<{id}>") {
-          expect guide.contains("<{id}>")
-        } else if guide.contains("<{id}>") {
-          extra.add(timeline.aim(id).0)
-        }
-      }
-
-      if extra.is_empty() { continue }
-      product = timeline.product(to)
-      extra.retain(change => not is_retraced(change, all_names, guide, timeline, product))
-      expect are_round_trips(extra, timeline, product)
-    }
-  }
-}
