@@ -230,7 +230,8 @@ says that VERSION is already in releases.txt, the cut had finished.
   steps again. To avoid that, list both branches in one fragment.
 - **A spelled-out name in between that another feature has in both versions.** If `t` is renamed or
   removed and comes back, it has no steps, so "`x` to `t`" and "`t` to `z`" hit it. To avoid that,
-  use placeholders in all of that feature's steps, or pass through a name that no other feature has.
+  use placeholders in all the steps of the feature that passes through `t`, or have it pass through
+  a name that no other feature has.
 - **A rename that makes room for another feature, and is then undone.** Say `x` is renamed to `t`,
   `y` goes through `x` to `z`, the first rename is undone, and `x` is renamed to `y`. The undone
   rename has no steps. So if both chains spell out their names, the reader is told "`y` to `x`"
@@ -245,10 +246,15 @@ says that VERSION is already in releases.txt, the cut had finished.
   to `z`". To avoid that, use both placeholders in the step, or spell out both names.
 - **A spelled-out step that's given under another name.** That happens if the name came from a
   rename that was undone, or if the change is undone and lands again after a rename. Use
-  placeholders there. An undo that brings a rename back shouldn't repeat that rename's step.
+  `{new-name}` if the step comes after the reader's renames of that feature, and `{old-name}` if it
+  comes before them. Read the guides to see which it is. An undo that brings a rename back shouldn't
+  repeat that rename's step, since the reader may get both.
 - **A fix's step that uses a name too early.** "Set `{new-name}`.limit" comes before the rename if
-  it arose first, and may then hit a feature that still has the name. Use `{old-name}` in such a
-  fix, or spell out the name of its day. Within a release, number the files.
+  it arose first, and may then hit a feature that still has the name. `{old-name}` isn't safe
+  either: if `w` becomes `x`, the fix lands, and `x` becomes `y`, a reader who has `w` gets "Move w
+  to y" and then "Set w.limit". Spell out the name of the fix's day, as in "Set x.limit". If the
+  fix's own release renames the feature, number the files, so that the fix comes while the feature
+  has that name.
 - **Moving across branches, or backward.** No steps are made up for it but "Stop using", and a
   downgrade doesn't say that its steps are incomplete. A spelled-out rename, or an addition's step,
   can hit a feature that the reader's branch gave that name. Use placeholders in renames, keep a
@@ -278,7 +284,9 @@ These can mislead you, or stop a command.
 - **If releases.txt or a fragment is a link,** a cut can stop partway with exit code 3, and the
   other commands then refuse the project. Replace the link with its file, and run the cut again.
 - **Memory** grows faster than the history. `check` takes 1.6 GB on 1,001 releases with 20,001
-  fragments, and 13 GB on three times that. Fold old releases into the first one.
+  fragments, and 13 GB on three times that. To use less, drop old releases from releases.txt, and
+  list their fragments in the first one that's left. Folding in the oldest 800 brought that 1.6 GB
+  down to 0.6 GB. There are then no notes for those releases, or guides from them.
 
 ## What's proved, and what's tested
 

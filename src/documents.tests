@@ -247,7 +247,7 @@ fn World.expected_bullet(self, slot: Slot, news: [Int], start: Product, target: 
   if words.is_empty() { label } else { "{label}: {words.join(" ")}" }
 }
 
-// A rename that has none of the `steps` is a detour, and accounts for nothing.
+// A rename that has none of the `steps` is part of a round trip, and accounts for nothing.
 fn World.expected_bullets(self, steps: [Int], start: Product, target: Product) -> List<Text> {
   news = @news(start, target)
     .sorted_by(id => target.log.find(@latest(id, target)) else panic("it's from the target's log"))
@@ -335,7 +335,7 @@ fn Edit.concerns(self, start: Product, target: Product) -> Bool {
   }
 }
 
-// The edits whose steps the user needs, in order, with any renames that only make a detour.
+// The edits whose steps the user needs, in order, with any renames that only make a round trip.
 fn World.expected_steps(self, start: Product, target: Product) -> List<Int> {
   var due = List<(Int, Int)>()  // Each step, after the edit whose place in the log it takes.
   for id in @news(start, target).filter(id => @edits[id].concerns(start, target)) {

@@ -171,6 +171,18 @@ test "only a name that's spelled out, and is in neither version, brings back the
   expect handover_steps(["renames: x -> t", fix[..], "renames: t -> z"]).join(" ") == expected
 }
 
+test "a fix between two renames can spell out the name of its day, as README.md advises" {
+  texts = [
+    "adds: w; releases: 1",
+    `renames: w -> x; releases: 2; step: {old-name} to {new-name}.`,
+    "fixes: #1; in: x; releases: 3; step: Set x.limit.",
+    `renames: x -> y; releases: 4; step: {old-name} to {new-name}.`,
+  ]
+  expect steps(texts, "1", "4") == ["w to x.", "Set x.limit.", "x to y."]
+  expect steps(texts, "1", "3") == ["w to x.", "Set x.limit."]
+  expect steps(texts, "2", "4") == ["Set x.limit.", "x to y."]
+}
+
 test "a name from before my version isn't one in between" {
   texts = [
     "adds: w; releases: 1",
