@@ -88,13 +88,13 @@ None.
 
 ### The steps of renames
 - A rename's steps are left out if the feature is new to the reader, is removed, or returns to the
-  earlier name. But a spelled-out chain keeps its round trips where they stop any step from using
+  earlier name. But an unfolded chain keeps its round trips where they stop any step from using
   a name for another feature while it still has it.
 - Where a step that isn't a rename's spells out a name in between, even its feature's round trips
   have their steps. The placeholders in its other steps give the name that the renames above them
   have led to, so never one from a rename that came and went.
 - A rename's step is given once if it has both placeholders, or if it and its fragment spell out
-  both of the reader's names. In a spelled-out chain, that's once for each rename. Other steps are
+  both of the reader's names. In an unfolded chain, that's once for each rename. Other steps are
   given again, unless all match those of the rename before.
 
 ### When a fix's steps come
@@ -120,7 +120,7 @@ None.
 - A rename's step gives a name only if it prints it. One such as "Update your scripts" gets no
   "Stop using" before it, and only the entries show the clash.
 - A name that's borrowed from a removed feature of mine is stopped whether a rename or an addition
-  gives it, and also if it's by a placeholder in a chain that's spelled out. The feature has to
+  gives it, and also if it's by a placeholder in an unfolded chain. The feature has to
   have been removed between my two versions. Features that both pass through another name keep the
   order in which they did so, even if the other order would have freed mine.
 

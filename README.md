@@ -1,25 +1,96 @@
 # relnotes
 
-Builds release notes and upgrade guides, in Markdown, from a small note (a *fragment*) for each
-change. A guide gives the net change between any two versions, allowing for reverted work,
-backported fixes and renamed features.
+`relnotes` writes release notes and upgrade guides in Markdown. You write a small note, called a
+*fragment*, for each change, and you list which release follows which. It then works out what really
+changes between any two versions. It folds a chain of renames into one, leaves out work that came
+and went, warns of any fix that the reader would lose, and puts the steps that they must take first.
 
-    stet build
-    tmp/main check example              # look for mistakes
-    tmp/main notes example              # the notes for every release
-    tmp/main notes example 2.0          # or for one
-    tmp/main guide example 1.0.1 2.0    # a guide, which may cross branches or go backward
-    tmp/main build example --out tmp/site --guide 1.0.1 2.0 --guide 1.0 2.1
+Which changes a guide lists is proved. Which steps it gives, and their order, is only tested, and
+has some [limits](#limits). [The details](#whats-proved-and-whats-tested) are further down.
 
-`draft` and `cut` make a new release (see "Making a release").
+## A first guide
+
+Run `stet build` in this folder, which makes the program as tmp/main. Then make a project with three
+releases and four fragments. A feature is renamed twice, and a bug is fixed along the way:
+
+```sh
+mkdir -p tmp/first/fragments
+
+cat > tmp/first/releases.txt <<'END'
+1.0
+1.1 follows 1.0
+2.0 follows 1.1
+END
+
+cat > tmp/first/fragments/add-dump.md <<'END'
+adds: dump
+releases: 1.0
+END
+
+cat > tmp/first/fragments/rename-dump.md <<'END'
+renames: dump -> save
+releases: 1.1
+step: In your scripts, change `{old-name}` to `{new-name}`.
+END
+
+cat > tmp/first/fragments/fix-last-row.md <<'END'
+fixes: #12
+in: save
+releases: 1.1
+
+`{new-name}` no longer drops the last row.
+END
+
+cat > tmp/first/fragments/rename-save.md <<'END'
+renames: save -> export
+releases: 2.0
+step: In your scripts, change `{old-name}` to `{new-name}`.
+END
+
+tmp/main guide tmp/first 1.0 2.0
+```
+
+That prints the guide below. Someone who goes straight from 1.0 to 2.0 never meets the name `save`,
+so they get one step and one rename.
+
+```markdown
+# Upgrading from 1.0 to 2.0
+
+## Steps that you must take
+
+1. In your scripts, change `dump` to `export`.
+
+## Renamed
+
+- `dump` is now `export`
+
+## Fixed
+
+- **#12**: `export` no longer drops the last row.
+```
+
+## The commands
+
+Each command takes the project's folder. These use example/, a larger project with a maintenance
+branch:
+
+```sh
+tmp/main check example              # look for mistakes
+tmp/main notes example              # print the notes for every release
+tmp/main notes example 2.0          # or for one
+tmp/main guide example 1.0.1 2.0    # print a guide, which may cross branches or go backward
+tmp/main build example --out tmp/site --guide 1.0.1 2.0 --guide 1.0 2.1
+```
 
 `build` writes `CHANGELOG.md`, `VERSION/notes.md` for each release, and `TO/from-FROM.md` for each
-guide. The exit code is 1 for a mistake in the files, 2 for one on the command line, and 3 if a file
-can't be read or written. If one of `build`'s files is a symbolic link, it names that file, writes
-nothing and exits with 2.
+guide. If one of those files is a symbolic link, it names that file, writes nothing and exits
+with 2. Two more commands, `draft` and `cut`, [make a release](#making-a-release).
 
-The guide above leaves out a fix that 1.0.1 already had, a feature that came and went, and a name
-that only 1.1 used:
+The exit code is 1 for a mistake in the files, 2 for one on the command line, and 3 if a file can't
+be read or written.
+
+The guide from 1.0.1 crosses branches, so it warns of a fix that 2.0 lacks. It leaves out a fix that
+1.0.1 already had, a feature that came and went, and a name that only 1.1 used:
 
 ```markdown
 # Moving from 1.0.1 to 2.0
@@ -49,7 +120,7 @@ These versions are on different branches, which parted after 1.0.
 - `search`: Finds entries by their words.
 ```
 
-## The files
+## Writing fragments
 
 `releases.txt` says which release follows which. Each one comes below the one that it follows.
 
@@ -79,91 +150,19 @@ A fragment needs one of the first five fields, and `releases`.
 | `quiet: yes` | For a fix, count it and don't announce it (see "Quiet fixes"). `quiet: no` is the same as leaving it out. |
 | `step: TEXT` | Something that users must do. It may be repeated, and goes on over indented lines. |
 
-A step's later lines lose only the leading spaces and tabs that all of them share, character for
-character, so code keeps its nesting. A blank line inside a step's fenced block belongs to the step.
-So do blank lines between a step and an indented fence, if that step is the last field so far. Any
-other blank line ends the fields.
-
-    step: Run:
-      ```sh
-      app stop
-
-      app migrate
-      ```
-
-A fence opens at a step's line that starts, after any indentation, with three or more backticks or
-tildes (if backticks, with no other backtick on that line). It closes at a line that holds only that
-character, at least as many times. It's a mistake if the file ends first, or an unindented line
-that isn't blank comes.
-
-A description's fences open and close in the same way, but only after at most three spaces, and
-their lines need no indentation. It's a mistake to leave one open.
-
-A description keeps its first line's indentation if that's four spaces or more, has a tab, or
-comes before a fence. Such code stands apart from its label after a blank line. So does a
-description that starts with a list, or with a heading (one to six `#`, and then a space).
-
-In a step or a description, `{old-name}` and `{new-name}` stand for what the feature is called in
-the reader's starting and target versions. Use them in a rename's steps, so that a chain's steps
-fold into one. But if any rename in the reader's chain has a step that spells out both of that
-rename's names, the placeholders in each rename's steps stand for its own two names. The entry is
-still one rename. A placeholder is a mistake in a fix with no `in:`, or in an undo that leads back
-to one. The rest of your text is printed as you wrote it.
-
-Any other step may spell out a name that its feature has only between the reader's two versions, as
-"Create x.conf" does if `x` is later renamed. The guide then gives the steps of each of that
-feature's renames, as in a spelled-out chain, even if the feature is new or removed. The
-placeholders in its other steps stand for its name when each arose. The entries stay the same, and a
-rename that was made and undone stays out.
-
-Steps are in the order in which they arose. But if a name passes from one feature to another, a step
-that uses it for the second waits, with that feature's later steps, for those that use it for the
-first. If features trade names, one goes through a spare name: `x` to `t`, `y` to `x`, `t` to `y`.
-
-A rename's step may give a name that another feature has in the reader's version, through a change
-that the target doesn't carry. Unless a step for that feature frees it, the steps begin with one
-like this for each such name, ordered as text:
-
-    Stop using `export` as you do now: that name passes to another feature.
-
-The same goes if a spelled-out step gives the reader's name for a feature that was removed and
-brought back, and has another name in the target, and no step can free that name first.
-
-If the target doesn't carry the fragment of the reader's fix, that backport's *original* is one of
-the bug's fixes which the target carries and the reader's version doesn't: the last to land whose
-steps print the same. The reader gets the steps and revert reasons of someone who has that original.
+In a step or a description, the *placeholders* `{old-name}` and `{new-name}` stand for what the
+feature is called in the reader's starting and target versions. Use them in a rename's steps, so
+that the steps of a chain of renames fold into one. The rest of your text is printed as you wrote
+it. [Fine points](#fine-points) has the rules for code in it, and for names that you write out.
 
 Within a release, fragments apply in the order of their file names, and one that doesn't fit yet
 waits for the others. Where the order matters, as when one release undoes both a rename and the
 feature itself, number the files.
 
-Whatever the files' names, and however often a change lands, a fix's steps come after those that
-add, or bring back, the feature that it's `in:`. They also come after the steps that undo the
-reader's own fix for that bug.
-
-## Quiet fixes
-
-Mark a fix that few people need to read about, such as a typo:
-
-    fixes: #52
-    quiet: yes
-    releases: 1.1
-
-Notes, the changelog and guides leave out its bullet, and their Fixed section ends with a count:
-
-    - **#50**: Large files open again.
-    - 2 minor fixes
-
-Its steps are still given, and a reader who would lose it still gets the warning that names it.
-It's the fragment that's quiet, so another one for the same bug is announced as usual. It's a
-mistake to give a value other than `yes` or `no`, or to put `quiet:` in anything but a fix. An undo
-can't have it, even if it undoes a fix.
-
-If a quiet fix's last field is a step, it's a mistake for its description to start with an indented
-line or a fence, since that code wouldn't be printed. To keep it in the step, take out the blank
-line above it and indent it, or put it in an indented fence.
-
 ## Making a release
+
+While a change is unreleased, leave its `releases:` empty. `draft` shows what the next release would
+say, and `cut` makes it.
 
     draft DIR VERSION --follows PARENT [--also NAME]... [--only NAME]... [--from FROM]
     cut DIR VERSION --follows PARENT [--also NAME]... [--only NAME]...
@@ -219,9 +218,102 @@ would come to mean another feature.
 releases.txt last, and until then the other commands refuse the fragments that list VERSION. If it
 says that VERSION is already in releases.txt, the cut had finished.
 
+## Quiet fixes
+
+Mark a fix that few people need to read about, such as a typo:
+
+    fixes: #52
+    quiet: yes
+    releases: 1.1
+
+Notes, the changelog and guides leave out its bullet, and their Fixed section ends with a count:
+
+    - **#50**: Large files open again.
+    - 2 minor fixes
+
+Its steps are still given, and a reader who would lose it still gets the warning that names it.
+It's the fragment that's quiet, so another one for the same bug is announced as usual. It's a
+mistake to give a value other than `yes` or `no`, or to put `quiet:` in anything but a fix. An undo
+can't have it, even if it undoes a fix.
+
+If a quiet fix's last field is a step, it's a mistake for its description to start with an indented
+line or a fence, since that code wouldn't be printed. To keep it in the step, take out the blank
+line above it and indent it, or put it in an indented fence.
+
+## Fine points
+
+### Code in steps and descriptions
+
+A step's later lines lose only the leading spaces and tabs that all of them share, character for
+character, so code keeps its nesting. A blank line inside a step's fenced block belongs to the step.
+So do blank lines between a step and an indented fence, if that step is the last field so far. Any
+other blank line ends the fields.
+
+    step: Run:
+      ```sh
+      app stop
+
+      app migrate
+      ```
+
+A fence opens at a step's line that starts, after any indentation, with three or more backticks or
+tildes (if backticks, with no other backtick on that line). It closes at a line that holds only that
+character, at least as many times. It's a mistake if the file ends first, or an unindented line
+that isn't blank comes.
+
+A description's fences open and close in the same way, but only after at most three spaces, and
+their lines need no indentation. It's a mistake to leave one open.
+
+A description keeps its first line's indentation if that's four spaces or more, has a tab, or
+comes before a fence. Such code stands apart from its label after a blank line. So does a
+description that starts with a list, or with a heading (one to six `#`, and then a space).
+
+### Names in steps
+
+A step *spells out* a name if it has the name itself, and not a placeholder. If any rename in the
+reader's chain has a step that spells out both of that rename's names, the chain *unfolds*: the
+placeholders in each rename's steps stand for its own two names. The entry is still one rename.
+
+Any other step may spell out a name that its feature has only between the reader's two versions, as
+"Create x.conf" does if `x` is later renamed. The guide then gives the steps of each of that
+feature's renames, as in an unfolded chain, even if the feature is new or removed. The
+placeholders in its other steps stand for its name when each arose. The entries stay the same, and a
+rename that was made and undone stays out.
+
+A placeholder is a mistake in a fix with no `in:`, or in an undo that leads back to one.
+
+### The order of the steps
+
+Steps are in the order in which they arose. But if a name passes from one feature to another, a step
+that uses it for the second waits, with that feature's later steps, for those that use it for the
+first. If features trade names, one goes through a spare name: `x` to `t`, `y` to `x`, `t` to `y`.
+
+Whatever the files' names, and however often a change lands, a fix's steps come after those that
+add, or bring back, the feature that it's `in:`. They also come after the steps that undo the
+reader's own fix for that bug.
+
+A rename's step may give a name that another feature has in the reader's version, through a change
+that the target doesn't carry. Unless a step for that feature frees it, the steps begin with one
+like this for each such name, ordered as text:
+
+    Stop using `export` as you do now: that name passes to another feature.
+
+The same goes if a spelled-out step gives the reader's name for a feature that was removed and
+brought back, and has another name in the target, and no step can free that name first.
+
+### Backports
+
+A backport may list both branches in one fragment, or have a fragment of its own.
+
+If the target doesn't carry the fragment of the reader's fix, that backport's *original* is one of
+the bug's fixes which the target carries and the reader's version doesn't: the last to land whose
+steps print the same. The reader gets the steps and revert reasons of someone who has that original.
+
 ## Limits
 
-`check` accepts these, and no guide warns of them, though their steps can lead a reader astray.
+### Steps that can lead a reader astray
+
+`check` accepts these cases, and no guide warns of them.
 
 - **A backport whose steps match no original.** If the main line undoes its fix and fixes the bug
   another way, the reader misses the undo's steps. If it keeps no fix, they get the steps of every
@@ -262,6 +354,8 @@ says that VERSION is already in releases.txt, the cut had finished.
 - **A name beside letters that aren't ASCII** counts as spelled out, as `r` does in "résumé", so a
   chain may not fold. Reword the step.
 
+### Other limits
+
 These can mislead you, or stop a command.
 
 - **A fix that lands while its feature is removed** is in no release's notes, and nor are its steps.
@@ -290,8 +384,8 @@ These can mislead you, or stop a command.
 
 ## What's proved, and what's tested
 
-The proofs about documents start from the files once they've been read, and end at a document's
-text. No proof rules out a crash.
+A proof holds for every input, while a test only tries some. The proofs about documents start
+from the files once they've been read, and end at a document's text. No proof rules out a crash.
 
 **What a release has** (src/history.stet, src/replay.stet). A release *carries* a fragment that
 lists it, or lists a release that leads to it. It's proved that:
@@ -336,7 +430,7 @@ that `build` writes, though the same code lays them out.
 - of the fixes found at the ends of the branches, one is left behind just if the new release carries
   no fix for its bug, not even an undone one.
 
-**Also only tested:**
+**These are also only tested:**
 
 - reading the files, and printing or saving the text;
 - the order in which one release's fragments apply, and what listing an inherited one does;
@@ -352,14 +446,30 @@ that `build` writes, though the same code lays them out.
 - saving a cut, and finishing one that was interrupted;
 - keeping code as it was written, from the file to the document, and not crashing.
 
+Each subject has its own file of tests, such as src/backports.tests or src/quiet.tests. These are
+the ones that try random input or failures:
+
 | Tests | What they do |
 |-|-|
 | src/documents.tests | Compare every document's bullets and steps with a model, on random branching histories. Check that making fixes quiet changes nothing but their bullets. |
 | src/contradictions.tests | Draw fragments that may contradict each other, and compare the refusal, or what each release has, with a model. Each placeholder has to be filled in or refused. |
-| src/following.tests | Take a random upgrade's steps in order, while names pass between features, and while a removed feature's name is borrowed. Any kind of step may have placeholders or spell out its names. They leave out the limits above. Across branches or backward, they only check that no step is lost, and that the right names are stopped. |
-| src/ordering.tests | Look in every guide for a fix that comes before its feature, or before the undo of the fix that it replaces, while random work is undone and lands again. |
+| src/steps/following.tests | Take a random upgrade's steps in order, while names pass between features, and while a removed feature's name is borrowed. Any kind of step may have placeholders or spell out its names. They leave out the limits above. |
+| src/steps/choosing.tests, src/steps/clashes.tests | Try random moves in any direction. Across branches or backward, no test follows the steps. These only check that no step is lost, and that the right names are stopped. |
+| src/steps/ordering.tests | Look in every guide for a fix that comes before its feature, or before the undo of the fix that it replaces, while random work is undone and lands again. |
 | src/backports.tests | Compare a backport's guide with its original's, while a bug is fixed and unfixed at random. |
 | src/passing.tests | Look for any step or description of work that came and went, in random upgrades. |
 | src/pasting.tests | Look for random blocks of code in every kind of document, also below a quiet fix's step, and compare a heading's layout with a list's. |
 | src/cutting.tests | Compare random cuts, their refusals and their warnings with a model that's edited by hand. Every earlier document has to stay the same. |
-| src/main.tests, test/ | Run `build` on a failing disk, and with each of its files as a link. Stop `cut` by a kill, a power cut or a failing disk at each file operation, and run it beside other commands. Run this page's walkthrough, and try `build`, `draft` and `cut` on 1,001 releases with 20,001 fragments, and `guide` once their fixes are quiet. |
+| src/main.tests, src/saving.tests, test/ | Run `build` on a failing disk, and with each of its files as a link. Stop `cut` by a kill, a power cut or a failing disk at each file operation, and run it beside other commands. Run this page's examples, and try `build`, `draft` and `cut` on 1,001 releases with 20,001 fragments, and `guide` once their fixes are quiet. |
+
+## Finding your way in the code
+
+src/main.stet is the only module that touches files. From there, a guide is made in this order:
+
+1. src/project.stet reads the text of releases.txt and the fragments.
+2. src/history.stet works out what each release has, and refuses contradictions.
+3. src/guide.stet compares two releases, and writes the entries.
+4. src/steps/pipeline.stet chooses and orders the steps. It shows each stage, and defines terms.
+5. src/documents.stet and src/markdown.stet lay out the text.
+
+NOTES.md has the rules that must always hold, and the smaller ones that this page leaves out.

@@ -21,17 +21,28 @@ expect_text() {
 root=$(dirname "$0")/..
 expect_exit 0 "$PROGRAM" check "$root/example"
 
-# The guide that README.md shows is the one that's printed, and the one that's built.
-sed -n '/^```markdown$/,/^```$/p' "$root/README.md" | sed '1d;$d' > expected
+# Prints README.md's nth block in this language.
+readme_block() {
+  awk -v fence='```'"$1" -v n="$2" '
+    $0 == "```" { is_inside = 0 }
+    is_inside { print }
+    $0 == fence && ++count == n { is_inside = 1 }' "$root/README.md"
+}
+
+# The guide that README.md shows for example/ is the one that's printed, and the one that's built.
+readme_block markdown 2 > expected
 expect_exit 0 "$PROGRAM" guide "$root/example" 1.0.1 2.0
 diff expected out
 expect_exit 0 "$PROGRAM" build "$root/example" --out docs/site --guide 1.0.1 2.0
 diff expected docs/site/2.0/from-1.0.1.md
 
-# README.md's walkthrough does what it says.
+# README.md's commands do what it says.
 mkdir tmp
 cp -R "$root/example" example
 ln -s "$PROGRAM" tmp/main
+readme_block sh 1 > first
+expect_exit 0 sh -e first
+readme_block markdown 1 | diff - out
 sed -n '/^```sh$/,/^```$/p' "$root/README.md" | grep -v '^```' > walkthrough
 expect_exit 0 sh -e walkthrough
 sed -n 's/^    \(relnotes: left behind\)/\1/p' "$root/README.md" | diff - err
