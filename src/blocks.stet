@@ -24,6 +24,9 @@ pub table Start  | is_code: Bool | stands_apart: Bool | ends_prose: Bool | could
 const markers: List<Text> = ["- ", "* ", "+ ", "1. ", "> ", "|", "```"]
 
 pub fn start_of(text: Str) -> Start {
+  // Most lines start with a letter, and every line of a description comes here.
+  if text.get(0) is some(byte) and byte.is_letter() { return :prose }
+
   if text.is_blank() { return :blank }
   if is_indented_code(text) { return :indented_code }
 

@@ -54,7 +54,8 @@ fn find_route(take hops: List<Hop>, keeps_round_trips: Bool) -> List<Hop> {
 // Adds every round trip that touches the route, which ends at `last_name`.
 fn full_route(hops: [Hop], last_name: Str) -> List<Hop> {
   var route = find_route(hops, keeps_round_trips: true)
-  var unused = hops.filter(hop => not route.has(hop)), at = route.size
+  taken = Set.of(route.map(hop => hop.at))
+  var unused = hops.filter(hop => not taken.has(hop.at)), at = route.size
   loop {
     round_trip = walk(edit unused, route.get(at)?.left else last_name, keeps_round_trips: true)
     if not round_trip.is_empty() {

@@ -48,16 +48,14 @@ fn parse_lines(name: Str, lines: [Str]) -> Fragment {
   header = Header.read(lines)
   (rest, rest_starts_at) = (lines[header.size..], header.size + 1)
   check_description(rest, rest_starts_at)
-  fragment = header.fragment(name, description_in(rest))
-  if fragment.is_quiet and header.last_field == :step {
-    check_not_part_of_step(rest, rest_starts_at)
-  }
-
+  ends_with_step = header.last_field == :step
+  fragment = header.into_fragment(name, description_in(rest))
+  if fragment.is_quiet and ends_with_step { check_not_part_of_step(rest, rest_starts_at) }
   fragment
 }
 
 // Checks the fields against each other.
-fn Header.fragment(self, name: Str, take description: Text) -> Fragment {
+fn Header.into_fragment(take self, name: Str, take description: Text) -> Fragment {
   change = @change
     else fail Mistake { message: "say what it adds, fixes, renames, removes or undoes" }
   releases = @releases
