@@ -10,7 +10,8 @@
 //   between. The reader has to pass through that name, so they get all of its renames, and all of
 //   its tasks are unfolded. If it's a rename that spells out its names, just the chain's are.
 //
-// chains.stet, in the folder above, says what a chain and a round trip are.
+// In the folder above, switches.stet says what a switch is, and chains.stet a chain and a round
+// trip.
 import ../moves { Move }
 import ../net { Difference }
 import ../switches { Switch }

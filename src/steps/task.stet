@@ -22,8 +22,8 @@ pub data Task {
   release: ReleaseId,
   position: Size,
 
-  // A fix that's in no feature has neither pair of names, and any other has names of the day only
-  // if it's unfolded. Those are one name twice, except in a rename.
+  // Only a rename has two different names of the day. A fix has none unless it's unfolded, and no
+  // reader's names either if it's in no feature.
   reader_names: Names?,
   day_names: Names?,
   is_unfolded: Bool = false,
